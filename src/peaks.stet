@@ -1,0 +1,44 @@
+// Diffraction peaks, and the rule for when two of them match.
+must not panic
+
+// Spacings and strengths are whole numbers of ten-thousandths, so that whether two peaks match
+// never depends on how a float was rounded.
+pub type Number = Decimal(4)
+
+// In ten-thousandths of an ångström. The index's bins cover 32 bits, which is about 43 micrometers.
+pub const max_spacing = 0xffff_ffff
+pub type Spacing = Int where 1 <= it <= max_spacing
+
+// In ten-thousandths of whatever unit the peak's list uses, such as counts or percent.
+pub type Strength = Int where it >= 1
+
+// A peak as someone wrote it down.
+pub data Peak { spacing: Spacing, strength: Strength }
+
+// In hundredths of a percent.
+pub type BasisPoints = Int where 0 <= it <= 10_000
+
+// How far a reference peak may lie from a measured one, as a share of the measured spacing.
+pub data Tolerance { basis_points: BasisPoints }
+
+// The rule that every claim about matching refers to.
+pub spec fn is_within(tolerance: Tolerance, measured: Int, reference: Int) -> Bool {
+  (reference - measured).abs() * 10_000 <= measured * tolerance.basis_points
+}
+
+// The reference spacings from `low` to `high`, inclusive.
+pub data Window { low: Size, high: Size }
+
+pub fn Window.has(self, reference: Spacing) -> Bool { @low <= reference <= @high }
+
+// Returns the reference spacings that match a measured one.
+pub fn Tolerance.window(self, measured: Spacing) -> Window {
+  claim every reference: Spacing {
+    result.has(reference) == is_within(self, measured, reference)
+  }
+
+  claim result.low <= measured <= result.high <= 2 * measured
+
+  reach = measured * @basis_points / 10_000
+  Window { low: measured - reach, high: measured + reach }
+}
