@@ -1,0 +1,58 @@
+// Reads peaks as people write them: a spacing and a strength on each line.
+//
+//   # A comment
+//   3.343 100
+//   4,257;22
+import ./peaks { Number, Peak, Spacing, Strength }
+
+pub table Problem | message: Str {
+  not_a_peak      | "expected a spacing and a strength, as in 3.343 100"
+  bad_spacing     | "a spacing must be a number from 0.0001 to 429496 angstroms"
+  bad_strength    | "a strength must be a number from 0.0001 to 900 trillion"
+}
+
+pub data Mistake { line_number: Int, problem: Problem }
+
+Mistake is Shown {
+  fn text(self) -> Text { "line {@line_number}: {@problem.message}" }
+}
+
+// A comma isn't one of these, since it's the decimal mark in French.
+const separators = ascii_set(" \t;")
+const byte_order_mark: [u8; 3] = [0xef, 0xbb, 0xbf]
+
+// Returns a measurement's peaks, in the order that they're written.
+pub fn parse_peaks(text: [u8]) -> List<Peak> {
+  var measured = List<Peak>()
+  for at, line in (text.strip_prefix(byte_order_mark) else text).lines() {
+    if content(line) is some(written) { measured.push(parse_peak(written, at + 1)) }
+  }
+
+  measured
+}
+
+// Returns the line without the space around it, or none if it's blank or a comment.
+pub fn content(line: [u8]) -> [u8]? {
+  trimmed = line.trim()
+  if trimmed.is_empty() or trimmed[0] == '#' { none } else { trimmed }
+}
+
+pub fn parse_peak(line: [u8], line_number: Int) -> Peak {
+  (first, some(rest)) = line.cut_in(separators)
+    else fail Mistake { line_number, problem: :not_a_peak }
+  second = rest[rest.skip(0, separators)..]
+  if second.find_in(separators) is not none { fail Mistake { line_number, problem: :not_a_peak } }
+
+  Peak {
+    spacing: parse_spacing(first) else fail Mistake { line_number, problem: :bad_spacing },
+    strength: parse_strength(second) else fail Mistake { line_number, problem: :bad_strength },
+  }
+}
+
+fn parse_spacing(word: [u8]) -> Spacing? { Spacing.of((try parse_number(word)).units) }
+fn parse_strength(word: [u8]) -> Strength? { Strength.of((try parse_number(word)).units) }
+
+// Rounds to four places, since instruments and spreadsheets print more digits than they know.
+fn parse_number(word: [u8]) -> Number? {
+  Number.from_float(try word.replace(",", ".").to_float(), :half_up)
+}
