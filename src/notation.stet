@@ -9,6 +9,9 @@ pub table Problem | message: Str {
   not_a_peak      | "expected a spacing and a strength, as in 3.343 100"
   bad_spacing     | "a spacing must be a number from 0.0001 to 429496 angstroms"
   bad_strength    | "a strength must be a number from 0.0001 to 900 trillion"
+  bad_name        | "expected a name in brackets, saved as UTF-8, as in [Quartz]"
+  no_name         | "expected a substance's name before its peaks, as in [Quartz]"
+  no_pair         | "a substance needs at least two peaks, since it's looked up by pairs"
 }
 
 pub data Mistake { line_number: Int, problem: Problem }
