@@ -1,0 +1,141 @@
+// The index file, which holds all that a search needs. Nothing in it is unpacked until it's asked
+// for. Fixed-width numbers are little-endian.
+//
+//   7 bytes     the signature
+//   1 byte      the format's version
+//   4 bytes     how many substances there are
+//   4 bytes     the size of the records
+//   records     one for each substance, in the library's order, which gives it its id
+//   4 bytes     for each record, where it starts among the records, and then where the last ends
+//   pair table  see pair_table.stet
+//   4 bytes     the CRC-32 of everything before it
+//
+// A record is its name's size as a varint, and the name. Then each peak has a varint for the gap
+// from the spacing before it, or from 0, and a byte for its percent.
+import bitset { BitSet }
+import crc
+import cursor
+import leb128
+import ./bins { BinSet }
+import ./pair_table { Damaged, Posting }
+import ./peaks { Spacing }
+import ./substance { Percent, ReferencePeak, Substance }
+
+// No text starts with 0x89, so neither a library nor a measurement can be taken for an index.
+pub const signature: [u8; 7] = [0x89, 'P', 'O', 'W', 'D', 'E', 'R']
+const version = 1
+const count_at = 8
+const records_size_at = 12
+const header_size = 16
+const checksum_size = 4
+
+pub type Unreadable = not_an_index | other_version
+
+// The records' offsets have 32 bits.
+pub data TooLarge {}
+
+pub type Builder {
+  bytes: List<u8> = List.filled(header_size, u8(0)),  // The records are written after the header.
+  offsets: List<u32> = [0],
+  postings: List<Posting> = [],
+}
+
+pub fn Builder.new() -> Builder { Builder {} }
+pub fn Builder.count(self) -> Int { @offsets.size - 1 }
+
+pub fn Builder.add(edit self, added: Substance) {
+  cursor.put_length_prefixed(edit @bytes, added.name)
+  var previous = 0
+  for peak in added.pattern {
+    leb128.put(edit @bytes, u64(peak.spacing - previous))
+    @bytes.push(u8(peak.percent))
+    previous = peak.spacing
+  }
+
+  id = u32(@count())
+  @offsets.push(u32.of(@bytes.size - header_size) else fail TooLarge {})
+  pair_table.add_pairs(edit @postings, id, substance.key_spacings(added.pattern))
+}
+
+pub fn Builder.finish(take self) -> List<u8> {
+  count = @count()
+  var bytes = take @bytes
+  bytes[..signature.size].copy_from(signature)
+  bytes[signature.size] = version
+  bytes.store_le32(count_at, u32(count))
+  bytes.store_le32(records_size_at, @offsets[count])
+  for offset in @offsets { bytes.put_le32(offset) }
+  bytes.extend(pair_table.pack(take @postings))
+  bytes.put_le32(crc.crc32(0, bytes))
+  bytes
+}
+
+// The parts of a file whose checksum is right. They're still checked as they're read.
+pub type Index { pub readonly count: Size, records: [u8], offsets: [u8], pairs: [u8] }
+  where offsets.size == 4 * (count + 1)
+
+pub fn open(file: [u8]) -> Index {
+  claim never panics
+
+  if not file.starts_with(signature) { fail Unreadable.not_an_index }
+  if file.size < header_size + checksum_size { fail Damaged {} }
+  if file[signature.size] != version { fail Unreadable.other_version }
+  end = file.size - checksum_size
+  if crc.crc32(0, file[..end]) != file.load_le32(end) { fail Damaged {} }
+
+  count = Int(file.load_le32(count_at))
+  offsets_at = header_size + Int(file.load_le32(records_size_at))
+  pairs_at = offsets_at + 4 * (count + 1)
+  if pairs_at > end { fail Damaged {} }
+
+  Index {
+    count,
+    records: file[header_size..offsets_at],
+    offsets: file[offsets_at..pairs_at],
+    pairs: file[pairs_at..end],
+  }
+}
+
+// Returns the ids of the substances that have two key peaks in the `measured` bins, at least one of
+// which is in the `unexplained` bins.
+pub fn Index.candidates(self, measured: BinSet, unexplained: BinSet) -> BitSet {
+  claim never panics
+
+  pair_table.search(@pairs, @count, measured, unexplained)
+}
+
+pub fn Index.substance(self, id: Size) -> Substance {
+  require id < @count
+  claim never panics
+
+  var pattern = List<ReferencePeak>()
+  @read_pattern(id, edit pattern)
+  Substance { name: @record(id).name.utf8() else fail Damaged {}, pattern }
+}
+
+// Replaces what's in `pattern`, so that one list can serve every candidate.
+pub fn Index.read_pattern(self, id: Size, edit pattern: List<ReferencePeak>) {
+  require id < @count
+  claim never panics
+
+  pattern.clear()
+  var input = cursor.new(@record(id).packed_pattern), previous: Size = 0
+  while not input.is_at_end() {
+    (gap, byte) = (input.varint_size(), input.u8()) catch cursor.Error(_) { fail Damaged {} }
+    spacing = Spacing.of(previous + gap) else fail Damaged {}
+    pattern.push(ReferencePeak { spacing, percent: Percent.of(byte) else fail Damaged {} })
+    previous = spacing
+  }
+}
+
+type Record { name: [u8], packed_pattern: [u8] }
+
+fn Index.record(self, id: Size) -> Record {
+  require id < @count
+
+  bytes = @records.slice(@offsets.load_le32(4 * id), @offsets.load_le32(4 * id + 4))
+    else fail Damaged {}
+  var input = cursor.new(bytes)
+  name = input.length_prefixed() catch cursor.Error(_) { fail Damaged {} }
+  Record { name, packed_pattern: input.rest }
+}
