@@ -31,8 +31,23 @@ const checksum_size = 4
 
 pub type Unreadable = not_an_index | other_version
 
+Unreadable is Shown {
+  fn text(self) -> Text {
+    match self {
+      :not_an_index => "this isn't an index: make one with `powder index`"
+      :other_version => "another version made this index: make it again with `powder index`"
+    }
+  }
+}
+
 // The records' offsets have 32 bits.
 pub data TooLarge {}
+
+TooLarge is Shown {
+  fn text(self) -> Text {
+    "the names and patterns pack to over 4 GiB, which no index can hold"
+  }
+}
 
 pub type Builder {
   bytes: List<u8> = List.filled(header_size, u8(0)),  // The records are written after the header.
