@@ -1,0 +1,93 @@
+// The substances that have been proposed for a sample, and the evidence for them. The search may
+// choose a substance however it likes, but only this module can add one.
+must not panic
+
+import ./peaks { Peak, Spacing, Tolerance, is_within }
+import ./substance { ReferencePeak, Substance }
+
+// The measured peaks run from the narrowest spacing to the widest.
+pub type Findings {
+  pub readonly measured: List<Peak>,
+  pub readonly tolerance: Tolerance,
+  pub readonly proposed: List<Substance> = [],
+}
+  // Each substance explains a peak that the earlier ones didn't.
+  claim every turn in 0..@proposed.size {
+    any peak in @measured { is_first_to_explain(@proposed, turn, @tolerance, peak) }
+  }
+
+spec fn explains(candidate: Substance, tolerance: Tolerance, peak: Peak) -> Bool {
+  any reference in candidate.pattern { is_within(tolerance, peak.spacing, reference.spacing) }
+}
+
+spec fn none_explains(proposed: [Substance], tolerance: Tolerance, peak: Peak) -> Bool {
+  every earlier in proposed { not explains(earlier, tolerance, peak) }
+}
+
+spec fn is_first_to_explain(
+  proposed: [Substance],
+  turn: Int,
+  tolerance: Tolerance,
+  peak: Peak,
+) -> Bool {
+  0 <= turn < proposed.size
+    and explains(proposed[turn], tolerance, peak)
+    and none_explains(proposed[..turn], tolerance, peak)
+}
+
+pub fn Findings.new(measured: [Peak], tolerance: Tolerance) -> Findings {
+  claim is_permutation(result.measured, measured)
+  claim result.tolerance == tolerance and result.proposed.is_empty()
+
+  Findings { measured: measured.sorted_by(peak => peak.spacing), tolerance }
+}
+
+// Returns false, and adds nothing, if the substance explains nothing new.
+pub fn Findings.propose(edit self, candidate: Substance) -> Bool {
+  claim result == any peak in @measured {
+    explains(candidate, @tolerance, peak) and none_explains(old @proposed, @tolerance, peak)
+  }
+
+  claim @proposed == if result { old @proposed + [candidate] } else { old @proposed }
+  claim @measured == old @measured and @tolerance == old @tolerance
+
+  if not @measured.any(peak => @has_match(candidate, peak) and @explainer(peak) is none) {
+    return false
+  }
+
+  @proposed.push(candidate)
+  true
+}
+
+// Whether the substance has a peak that matches a measured one.
+pub fn Findings.has_match(self, candidate: Substance, peak: Peak) -> Bool {
+  claim result == explains(candidate, @tolerance, peak)
+
+  window = @tolerance.window(peak.spacing)
+  candidate.pattern.any(reference => window.has(reference.spacing))
+}
+
+// Returns the position of the first proposed substance that explains the peak.
+pub fn Findings.explainer(self, peak: Peak) -> Size? {
+  claim match result {
+    some(turn) => is_first_to_explain(@proposed, turn, @tolerance, peak)
+    none => none_explains(@proposed, @tolerance, peak)
+  }
+
+  @proposed.find_where(earlier => @has_match(earlier, peak))
+}
+
+// Returns the substance's peaks that weren't measured.
+pub fn Findings.missing_from(self, candidate: Substance) -> List<ReferencePeak> {
+  claim result == candidate.pattern.filter(reference => {
+    every peak in @measured { not is_within(@tolerance, peak.spacing, reference.spacing) }
+  })
+
+  candidate.pattern.filter(reference => not @was_measured(reference.spacing))
+}
+
+fn Findings.was_measured(self, reference: Spacing) -> Bool {
+  claim result == any peak in @measured { is_within(@tolerance, peak.spacing, reference) }
+
+  @measured.any(peak => @tolerance.window(peak.spacing).has(reference))
+}
