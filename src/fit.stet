@@ -1,0 +1,104 @@
+// Checks a candidate's full pattern against a sample, some of which may be explained already.
+//
+// Each of the candidate's peaks is new if it matches an unexplained peak, shared if it only matches
+// explained ones, and missing if it matches none. A shared peak counts neither for it nor against.
+import ./bins { BinSet, bin_of }
+import ./findings { Findings }
+import ./peaks { Peak, Spacing, Tolerance, Window }
+import ./substance { ReferencePeak }
+
+// A measured peak, and the reference spacings that match it.
+type Target { spacing: Spacing, window: Window, strength: F64 }
+
+// Measured peaks from the narrowest spacing to the widest, and the bins that their windows touch.
+pub type Targets { sorted: List<Target>, pub readonly bins: BinSet }
+
+fn Targets.of(sorted: [Peak], tolerance: Tolerance) -> Targets {
+  targets = sorted.map(peak => Target {
+    spacing: peak.spacing,
+    window: tolerance.window(peak.spacing),
+    strength: F64(peak.strength),
+  })
+
+  Targets { bins: bins.touched_by(targets.map(target => target.window)), sorted: targets }
+}
+
+// Returns the position of the closest peak that matches.
+fn Targets.closest(self, reference: Spacing) -> Size? {
+  if not @bins.has(bin_of(reference)) { return none }
+
+  // Both ends of a window rise with its spacing, so if any peak matches, one of these two does.
+  above = @sorted.partition_point(target => target.spacing < reference)
+  matches_above = above < @sorted.size and @sorted[above].window.has(reference)
+  matches_below = above > 0 and @sorted[above - 1].window.has(reference)
+  if matches_above and matches_below {
+    is_below_closer = reference - @sorted[above - 1].spacing < @sorted[above].spacing - reference
+    return if is_below_closer { above - 1 } else { above }
+  }
+
+  if matches_above { above } else if matches_below { above - 1 } else { none }
+}
+
+fn Targets.has_match(self, reference: Spacing) -> Bool { @closest(reference) is not none }
+
+// A sample as it stands in one round of the search.
+pub type Sample { pub readonly measured: Targets, pub readonly unexplained: Targets }
+
+pub fn Sample.of(found: Findings) -> Sample {
+  unexplained = found.measured.filter(peak => found.explainer(peak) is none)
+  Sample {
+    measured: Targets.of(found.measured, found.tolerance),
+    unexplained: Targets.of(unexplained, found.tolerance),
+  }
+}
+
+// Returns how well the pattern fits the unexplained peaks, where more is better, or none if it
+// isn't good enough to propose.
+pub fn Sample.score(self, pattern: [ReferencePeak]) -> F64? {
+  var new_percent = 0, missing_percent = 0
+  for peak in pattern {
+    if @unexplained.has_match(peak.spacing) {
+      new_percent += peak.percent
+    } else if not @measured.has_match(peak.spacing) {
+      missing_percent += peak.percent
+    }
+  }
+
+  if new_percent <= missing_percent or not @has_key_pair(pattern) { return none }
+
+  // The first factor is the square of the cosine between the two patterns, apart from a scale that
+  // all candidates share. The second counts against a dense pattern that matches by chance.
+  weighed = F64(new_percent + missing_percent)
+  @overlap(pattern).powi(2) / weighed * (F64(new_percent) / weighed)
+}
+
+// The index asks this of bins, which are coarser. Asking it again of the peaks themselves means
+// that the answer never depends on where the bins' boundaries fall.
+fn Sample.has_key_pair(self, pattern: [ReferencePeak]) -> Bool {
+  keys = substance.key_spacings(pattern)
+  keys.count(key => @measured.has_match(key)) >= 2 and keys.any(key => @unexplained.has_match(key))
+}
+
+// Returns the dot product of the pattern and the unexplained peaks. It's taken over the square
+// roots of their strengths, so that the strongest peak doesn't drown out the rest. Reference peaks
+// that are closest to the same measured one are added up first, as the instrument would see them.
+fn Sample.overlap(self, pattern: [ReferencePeak]) -> F64 {
+  var total = 0.0, merged = 0.0, merged_at = 0
+  targets = @unexplained.sorted
+  for peak in pattern {
+    at = @unexplained.closest(peak.spacing) else continue
+    if at != merged_at {
+      total += (merged * targets[merged_at].strength).sqrt()
+      (merged, merged_at) = (0.0, at)
+    }
+
+    merged += F64(peak.percent) * targets[at].closeness(peak.spacing)
+  }
+
+  total + (merged * targets[merged_at].strength).sqrt()
+}
+
+// Falls from 1 at the middle of the window to nearly 0 at its ends.
+fn Target.closeness(self, reference: Spacing) -> F64 {
+  1.0 - (F64(reference - @spacing) / F64(@window.high - @spacing + 1)).powi(2)
+}
