@@ -1,10 +1,5 @@
 import ./peaks { Peak, Window, max_spacing }
-
-fn packed(library: [Substance]) -> List<u8> {
-  var builder = Builder.new()
-  for added in library { builder.add(added) }
-  builder.finish()
-}
+import ./samples { packed }
 
 fn small_index() -> List<u8> {
   listed = [Peak { spacing: 300, strength: 2 }, Peak { spacing: 5, strength: 1 }]

@@ -1,5 +1,6 @@
 // Short ways for tests to write peaks, each as a spacing in ten-thousandths and a strength.
 import ./findings { Findings }
+import ./index { Builder }
 import ./peaks { Peak, Spacing, Tolerance }
 import ./substance { Substance }
 
@@ -14,4 +15,10 @@ pub fn card(name: Str, listed: [(Spacing, Int)]) -> Substance {
 // The tolerance is 1%.
 pub fn sample(listed: [(Spacing, Int)]) -> Findings {
   Findings.new(peaks_of(listed), Tolerance { basis_points: 100 })
+}
+
+pub fn packed(library: [Substance]) -> List<u8> {
+  var builder = Builder.new()
+  for added in library { builder.add(added) }
+  builder.finish()
 }

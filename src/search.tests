@@ -1,0 +1,118 @@
+import ./peaks { Spacing }
+import ./samples { card, packed, peaks_of }
+import ./substance { Substance }
+
+// The tolerance is 0.5%.
+fn names_found(library: [Substance], measured: [(Spacing, Int)]) -> List<Text> {
+  found = identify(index.open(packed(library)), peaks_of(measured), Tolerance { basis_points: 50 })
+  found.proposed.map(proposed => proposed.name)
+}
+
+test "a peak within the tolerance matches, whichever side of a boundary it's on" {
+  // These cover several bins, on both sides of the place where bins double in width.
+  for measured in 3_2568..3_2968 {
+    reach = measured / 200
+    for (offset, matches) in [
+      (-reach - 1, false),
+      (-reach, true),
+      (reach, true),
+      (reach + 1, false),
+    ] {
+      // The other peak of the pair may be the narrower or the wider.
+      for other in [2_0000, 5_0000] {
+        library = [card("x", [(measured + offset, 1), (other, 9)])]
+        expect names_found(library, [(measured, 1), (other, 9)]).size == Int(matches)
+      }
+    }
+  }
+}
+
+test "a mixture is taken apart, with its main substance first" {
+  library = [
+    card("trace", [(1500, 100), (2500, 50)]),
+    card("absent", [(1000, 20), (2000, 20), (7000, 100)]),
+    card("minor", [(1000, 100), (4000, 60), (5000, 30)]),
+    card("main", [(1000, 100), (2000, 70), (3000, 40)]),
+  ]
+  measured: List<(Spacing, Int)> = [
+    (1000, 130),
+    (2000, 70),
+    (3000, 40),
+    (4000, 18),
+    (5000, 9),
+    (1500, 4),
+    (2500, 2),
+    (9000, 3),
+  ]
+  expect names_found(library, measured) == ["main", "minor", "trace"]
+}
+
+test "of two identical substances, only the first is proposed" {
+  listed: List<(Spacing, Int)> = [(1000, 100), (2000, 70)]
+  expect names_found([card("first", listed), card("second", listed)], listed) == ["first"]
+}
+
+test "one new peak can be enough for another substance" {
+  library = [card("a", [(1000, 100), (2000, 70), (3000, 70)]), card("b", [(1000, 100), (4000, 50)])]
+  expect names_found(library, [(1000, 100), (2000, 70), (3000, 70), (4000, 5)]) == ["a", "b"]
+}
+
+test "an empty sample or an empty library finds nothing" {
+  expect names_found([card("x", [(1000, 1), (2000, 1)])], []) == []
+  expect names_found([], [(1000, 1), (2000, 1)]) == []
+}
+
+// A generated peak lies near one of a few places, so that near misses are common.
+type Place = Int where 0 <= it < 8
+type Drawn { place: Place, offset: u8, strength: u8 }
+type DrawnTolerance = Int where 0 <= it <= 150
+
+fn Drawn.peak(self) -> Peak {
+  Peak { spacing: 8100 + 4096 * @place + @offset, strength: 1 + Int(@strength) }
+}
+
+// The model has no index, bins or windows.
+type Model { measured: List<Peak>, unexplained: List<Peak>, basis_points: Int }
+
+fn Model.is_near(self, peak: Peak, reference: ReferencePeak) -> Bool {
+  (peak.spacing - reference.spacing).abs() * 10_000 <= peak.spacing * @basis_points
+}
+
+fn Model.may_propose(self, candidate: Substance) -> Bool {
+  pattern = candidate.pattern
+  missing = pattern.filter(reference => not @measured.any(peak => @is_near(peak, reference)))
+  fresh = pattern.filter(reference => @unexplained.any(peak => @is_near(peak, reference)))
+  keys = pattern.sorted_by(peak => peak.percent).reversed()
+
+  keys.first_items(4).count(key => not missing.has(key)) >= 2
+    and keys.first_items(4).any(key => fresh.has(key))
+    and fresh.sum(peak => peak.percent) > missing.sum(peak => peak.percent)
+}
+
+test "each round considers just what a scan of the whole library would" (
+  cards: List<(Drawn, Drawn, List<Drawn>)>,
+  drawn: List<Drawn>,
+  basis_points: DrawnTolerance,
+) {
+  library = cards.map(((first, second, more)) => {
+    Substance.of("x", (more.first_items(5) + [first, second]).map(one => one.peak()))
+  })
+
+  measured = drawn.map(one => one.peak())
+  file = packed(library)
+  opened = index.open(file)
+  tolerance = Tolerance { basis_points }
+
+  var model = Model { measured, unexplained: measured, basis_points }
+  var so_far = Findings.new(measured, tolerance)
+  for proposed in identify(opened, measured, tolerance).proposed {
+    considered = contenders(opened, Sample.of(so_far)).map(contender => library[contender.id])
+    expect considered == library.filter(candidate => model.may_propose(candidate))
+    expect considered.has(proposed) and so_far.propose(proposed)
+    model.unexplained = model.unexplained.filter(peak => {
+      not proposed.pattern.any(reference => model.is_near(peak, reference))
+    })
+  }
+
+  expect not library.any(candidate => model.may_propose(candidate))
+}
