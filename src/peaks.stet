@@ -21,6 +21,14 @@ pub type BasisPoints = Int where 0 <= it <= 10_000
 // How far a reference peak may lie from a measured one, as a share of the measured spacing.
 pub data Tolerance { basis_points: BasisPoints }
 
+type Percentage = Decimal(2)
+
+Tolerance is Shown {
+  fn text(self) -> Text {
+    "{Percentage.units(@basis_points).text().without_trailing_zeros()}%"
+  }
+}
+
 // The rule that every claim about matching refers to.
 pub spec fn is_within(tolerance: Tolerance, measured: Int, reference: Int) -> Bool {
   (reference - measured).abs() * 10_000 <= measured * tolerance.basis_points

@@ -1,0 +1,70 @@
+import ./samples { card, sample }
+
+test "the report shows each match, what it's missing, and every measured peak" {
+  var found = sample([(1_5000, 7), (3_0000, 900), (2_0000, 450), (2_5000, 30), (2_0000, 5)])
+  expect found.propose(card("Main", [
+    (3_0100, 100),
+    (2_0000, 50),
+    (1_7000, 8),
+    (1_0000, 3),
+    (9_0000, 1),
+  ]))
+  expect found.propose(card("Trace", [(3_0000, 100), (2_5000, 60)]))
+  expect text(found) == """
+    5 peaks measured: 4 explained, 1 unexplained. The tolerance is 1%.
+
+    1. Main
+       Explains 3 peaks.
+       Missing 3 of its 5 reference peaks, 8% of its pattern's strength:
+         spacing     strength
+          9.0000           1%  beyond the measured peaks
+          1.7000           8%
+          1.0000           3%  beyond the measured peaks
+
+    2. Trace
+       Explains 1 peak that no earlier substance did.
+       Take care: a single peak can match by chance.
+       All 2 of its reference peaks were measured.
+
+    Measured peaks
+         spacing     strength
+          3.0000          900  explained by 1. Main
+          2.5000           30  explained by 2. Trace
+          2.0000            5  explained by 1. Main
+          2.0000          450  explained by 1. Main
+          1.5000            7  unexplained
+
+    """
+}
+
+test "the peaks are listed even if nothing matches" {
+  expect text(sample([(2_0000, 10)])) == """
+    1 peak measured: 0 explained, 1 unexplained. The tolerance is 1%.
+
+    No substance in the library matches.
+
+    Measured peaks
+         spacing     strength
+          2.0000           10  unexplained
+
+    """
+}
+
+test "every measured peak has a row of its own" (spacings: List<Spacing>, known: Spacing) {
+  var found = sample(spacings.map(spacing => (spacing, 1)))
+  _ = found.propose(card("x", [(known, 1)]))
+  report = text(found)
+  rows = report.split_text("Measured peaks\n").list()[1].lines()[1..].map(row => row.words().list())
+  expect rows.size == spacings.size
+  for at, spacing in spacings.sorted().reversed() {
+    is_explained = (spacing - known).abs() * 100 <= spacing
+    expect rows[at][0] == "{spacing / 10_000}.{(spacing % 10_000).zero_pad(4)}"
+    expect rows[at][2] == if is_explained { "explained" } else { "unexplained" }
+  }
+}
+
+test "a name can't send commands to the terminal" {
+  var found = sample([(100, 1)])
+  expect found.propose(card("a\u{1b}[2J\nb", [(100, 1)]))
+  expect text(found).contains("1. a\u{fffd}[2J\u{fffd}b\n")
+}
