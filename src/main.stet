@@ -4,15 +4,26 @@ import io
 import system
 import ./index
 import ./library
+import ./notation
+import ./peaks { Peak, Tolerance }
+import ./report
+import ./search
 
 // Identifies crystalline powders from their X-ray diffraction peaks.
 data Options { command: Command }
 
 type Command =
-  | index(library: cli.File, index: cli.File)  // pack a reference library into an index
+  | index(library: cli.File, index: cli.File)             // pack a reference library into an index
+  | identify(index: cli.File, peaks: cli.File, Identify)  // name the substances in a list of peaks
+
+data Identify {
+  tolerance: Tolerance = Tolerance { basis_points: 50 },  // how far apart matching spacings may be
+}
 
 Options is cli.Cli { command as "COMMAND" }
+Identify is cli.Cli { tolerance as "-t --tolerance PERCENT" }
 
+const exit_no_match = 1
 const exit_refused = 2
 
 // What's wrong with one of the files that the command was given.
@@ -36,6 +47,8 @@ fn main() -> u8 {
 fn run(command: Command) -> u8 {
   match command {
     :index(library_file, index_file) => make_index(library_file, index_file)
+    :identify(index_file, peaks_file, options) =>
+      identify(index_file, peaks_file, options.tolerance)
   }
 }
 
@@ -85,4 +98,22 @@ fn read_library(file: cli.File) -> index.Builder {
   }
 
   builder
+}
+
+fn identify(index_file: cli.File, peaks_file: cli.File, tolerance: Tolerance) -> u8 {
+  claim never uses files except [files.read]
+
+  packed = io.read(index_file.path())
+  opened = index.open(packed) catch e { fail refusal(index_file, "{e}") }
+  measured = read_measurement(peaks_file)
+  found = search.identify(opened, measured, tolerance) catch e { fail refusal(index_file, "{e}") }
+  io.with_stdout(add => add(report.text(found)))
+  if found.proposed.is_empty() { exit_no_match } else { 0 }
+}
+
+fn read_measurement(file: cli.File) -> List<Peak> {
+  text = io.read(file.path())
+  measured = notation.parse_peaks(text) catch e { fail refusal(file, "{e}") }
+  if measured.is_empty() { fail refusal(file, "there are no peaks in it") }
+  measured
 }

@@ -29,6 +29,16 @@ Tolerance is Shown {
   }
 }
 
+pub Tolerance is FromText {
+  misfit = "must be from 0% to 100%, with its % sign and at most two decimals"
+
+  // The sign is required, so that a number of ångströms isn't taken for a percentage.
+  fn read(text: Str) -> Tolerance? {
+    percentage = try Percentage.read((try text.strip_suffix("%")).replace(",", "."))
+    Tolerance { basis_points: try BasisPoints.of(percentage.units) }
+  }
+}
+
 // The rule that every claim about matching refers to.
 pub spec fn is_within(tolerance: Tolerance, measured: Int, reference: Int) -> Bool {
   (reference - measured).abs() * 10_000 <= measured * tolerance.basis_points

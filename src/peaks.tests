@@ -12,3 +12,12 @@ test "a window never reaches past the tolerance" {
 test "with no tolerance, only the same spacing matches" (spacing: Spacing) {
   expect Tolerance { basis_points: 0 }.window(spacing) == Window { low: spacing, high: spacing }
 }
+
+test "a tolerance reads back as it's printed" (tolerance: Tolerance) {
+  expect Tolerance.read("{tolerance}") == tolerance
+}
+
+test "a tolerance is a percentage, with its sign" {
+  expect Tolerance.read("0,25%") == Tolerance { basis_points: 25 }
+  expect Tolerance.read(each("0.02", "%", "-1%", "100.01%", "0.125%")) is none
+}
