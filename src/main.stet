@@ -106,9 +106,9 @@ fn identify(index_file: cli.File, peaks_file: cli.File, tolerance: Tolerance) ->
   packed = io.read(index_file.path())
   opened = index.open(packed) catch e { fail refusal(index_file, "{e}") }
   measured = read_measurement(peaks_file)
-  found = search.identify(opened, measured, tolerance) catch e { fail refusal(index_file, "{e}") }
-  io.with_stdout(add => add(report.text(found)))
-  if found.proposed.is_empty() { exit_no_match } else { 0 }
+  outcome = search.identify(opened, measured, tolerance) catch e { fail refusal(index_file, "{e}") }
+  io.with_stdout(add => add(report.text(outcome)))
+  if outcome.found.proposed.is_empty() { exit_no_match } else { 0 }
 }
 
 fn read_measurement(file: cli.File) -> List<Peak> {

@@ -3,11 +3,15 @@
 import printf
 import ./findings { Findings }
 import ./peaks { Number, Spacing }
+import ./search { Outcome }
 import ./substance { Substance }
 
 const column_width = 12
+const look_alikes_named = 3
 
-pub fn text(found: Findings) -> Text {
+pub fn text(outcome: Outcome) -> Text {
+  found = outcome.found
+
   // For each measured peak, the position of the first substance that explains it.
   explainers = found.measured.map(peak => found.explainer(peak))
   unexplained = explainers.count(explainer => explainer is none)
@@ -19,6 +23,7 @@ pub fn text(found: Findings) -> Text {
   for turn, proposed in found.proposed {
     out.add("\n{label(found, turn)}\n")
     add_support(edit out, turn, explainers.count(explainer => explainer == turn))
+    add_look_alikes(edit out, outcome.look_alikes[turn])
     add_missing(edit out, found, proposed)
   }
 
@@ -44,6 +49,16 @@ fn add_support(edit out: Text, turn: Size, new_peaks: Int) {
   )
   if new_peaks == 1 {
     out.add("   Take care: a single peak can match by chance.\n")
+  }
+}
+
+fn add_look_alikes(edit out: Text, names: [Text]) {
+  for name in names.first_items(look_alikes_named) {
+    out.add("   Could also be: {printf.replace_control_chars(name)}\n")
+  }
+
+  if names.size > look_alikes_named {
+    out.add("   Could also be {(names.size - look_alikes_named).with_noun("other", "others")}.\n")
   }
 }
 

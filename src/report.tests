@@ -1,5 +1,9 @@
 import ./samples { card, sample }
 
+fn text_without_look_alikes(found: Findings) -> Text {
+  text(Outcome { found, look_alikes: List.filled(found.proposed.size, List<Text>()) })
+}
+
 test "the report shows each match, what it's missing, and every measured peak" {
   var found = sample([(1_5000, 7), (3_0000, 900), (2_0000, 450), (2_5000, 30), (2_0000, 5)])
   expect found.propose(card("Main", [
@@ -10,7 +14,7 @@ test "the report shows each match, what it's missing, and every measured peak" {
     (9_0000, 1),
   ]))
   expect found.propose(card("Trace", [(3_0000, 100), (2_5000, 60)]))
-  expect text(found) == """
+  expect text_without_look_alikes(found) == """
     5 peaks measured: 4 explained, 1 unexplained. The tolerance is 1%.
 
     1. Main
@@ -38,7 +42,7 @@ test "the report shows each match, what it's missing, and every measured peak" {
 }
 
 test "the peaks are listed even if nothing matches" {
-  expect text(sample([(2_0000, 10)])) == """
+  expect text_without_look_alikes(sample([(2_0000, 10)])) == """
     1 peak measured: 0 explained, 1 unexplained. The tolerance is 1%.
 
     No substance in the library matches.
@@ -53,7 +57,7 @@ test "the peaks are listed even if nothing matches" {
 test "every measured peak has a row of its own" (spacings: List<Spacing>, known: Spacing) {
   var found = sample(spacings.map(spacing => (spacing, 1)))
   _ = found.propose(card("x", [(known, 1)]))
-  report = text(found)
+  report = text_without_look_alikes(found)
   rows = report.split_text("Measured peaks\n").list()[1].lines()[1..].map(row => row.words().list())
   expect rows.size == spacings.size
   for at, spacing in spacings.sorted().reversed() {
@@ -66,5 +70,15 @@ test "every measured peak has a row of its own" (spacings: List<Spacing>, known:
 test "a name can't send commands to the terminal" {
   var found = sample([(100, 1)])
   expect found.propose(card("a\u{1b}[2J\nb", [(100, 1)]))
-  expect text(found).contains("1. a\u{fffd}[2J\u{fffd}b\n")
+  report = text(Outcome { found, look_alikes: [["c\u{1b}"]] })
+  expect report.contains("1. a\u{fffd}[2J\u{fffd}b\n") and report.contains("be: c\u{fffd}\n")
+}
+
+test "three look-alikes are named, and the rest are counted" {
+  var found = sample([(100, 1)])
+  expect found.propose(card("x", [(100, 1)]))
+  named = "   Could also be: a\n   Could also be: b\n   Could also be: c\n"
+  expect text(Outcome { found, look_alikes: [["a", "b", "c"]] }).contains("{named}   All")
+  expect text(Outcome { found, look_alikes: [["a", "b", "c", "d", "e"]] })
+    .contains("{named}   Could also be 2 others.\n   All")
 }

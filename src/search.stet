@@ -3,22 +3,32 @@ import ./findings { Findings }
 import ./fit { Sample }
 import ./index { Index }
 import ./peaks { Peak, Tolerance }
-import ./substance { ReferencePeak }
+import ./substance { ReferencePeak, Substance }
 
 // A substance that's good enough to propose.
 type Contender { id: Size, score: F64 }
 
-pub fn identify(library: Index, measured: [Peak], tolerance: Tolerance) -> Findings {
+pub data Outcome {
+  found: Findings,
+
+  // For each proposed substance, the names of the others that could have been proposed for the
+  // same peaks, best first. Gold and silver, for one, have almost the same pattern.
+  look_alikes: List<List<Text>>,
+}
+
+pub fn identify(library: Index, measured: [Peak], tolerance: Tolerance) -> Outcome {
   claim if succeeds {
-    is_permutation(result.measured, measured) and result.tolerance == tolerance
+    is_permutation(result.found.measured, measured) and result.found.tolerance == tolerance
   }
 
-  var found = Findings.new(measured, tolerance)
+  var found = Findings.new(measured, tolerance), look_alikes = List<List<Text>>()
   loop {
-    // Of two that score the same, this picks the first in the library.
-    best =
-      contenders(library, Sample.of(found)).max_by(contender => contender.score) else return found
-    if not found.propose(library.substance(best.id)) { panic("a contender has a new peak") }
+    // The sort is stable, so the first in the library wins a tie.
+    ranked = contenders(library, Sample.of(found)).sorted_by(contender => -contender.score)
+    best = ranked.first() else return Outcome { found, look_alikes }
+    chosen = library.substance(best.id)
+    look_alikes.push(names_of_look_alikes(library, found, chosen, ranked[1..]))
+    if not found.propose(chosen) { panic("a contender has a new peak") }
   }
 }
 
@@ -30,4 +40,19 @@ fn contenders(library: Index, sample: Sample) -> List<Contender> {
   }
 
   passed
+}
+
+// Returns the rivals that match every peak that `chosen` is about to explain.
+fn names_of_look_alikes(
+  library: Index,
+  found: Findings,
+  chosen: Substance,
+  rivals: [Contender],
+) -> List<Text> {
+  new_peaks =
+    found.measured.filter(peak => found.has_match(chosen, peak) and found.explainer(peak) is none)
+  rivals.filter_map(contender => {
+    rival = library.substance(contender.id)
+    if new_peaks.all(peak => found.has_match(rival, peak)) { rival.name } else { none }
+  })
 }

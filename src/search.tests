@@ -1,11 +1,13 @@
 import ./peaks { Spacing }
 import ./samples { card, packed, peaks_of }
-import ./substance { Substance }
 
 // The tolerance is 0.5%.
+fn outcome_of(library: [Substance], measured: [(Spacing, Int)]) -> Outcome {
+  identify(index.open(packed(library)), peaks_of(measured), Tolerance { basis_points: 50 })
+}
+
 fn names_found(library: [Substance], measured: [(Spacing, Int)]) -> List<Text> {
-  found = identify(index.open(packed(library)), peaks_of(measured), Tolerance { basis_points: 50 })
-  found.proposed.map(proposed => proposed.name)
+  outcome_of(library, measured).found.proposed.map(proposed => proposed.name)
 }
 
 test "a peak within the tolerance matches, whichever side of a boundary it's on" {
@@ -57,6 +59,20 @@ test "one new peak can be enough for another substance" {
   expect names_found(library, [(1000, 100), (2000, 70), (3000, 70), (4000, 5)]) == ["a", "b"]
 }
 
+test "substances that would explain the same peaks are named, best first" {
+  library = [
+    card("far", [(1004, 100), (2008, 70), (3012, 40)]),
+    card("partial", [(1000, 100), (2000, 70)]),
+    card("near", [(1001, 100), (2002, 70), (3003, 40)]),
+    card("exact", [(1000, 100), (2000, 70), (3000, 40)]),
+    card("minor", [(1000, 100), (4000, 50), (5000, 50)]),
+    card("minor's twin", [(4001, 100), (5001, 50), (6000, 40)]),
+  ]
+  outcome = outcome_of(library, [(1000, 100), (2000, 70), (3000, 40), (4000, 5), (5000, 5)])
+  expect outcome.found.proposed.map(proposed => proposed.name) == ["exact", "minor"]
+  expect outcome.look_alikes == [["near", "far"], ["minor's twin"]]
+}
+
 test "an empty sample or an empty library finds nothing" {
   expect names_found([card("x", [(1000, 1), (2000, 1)])], []) == []
   expect names_found([], [(1000, 1), (2000, 1)]) == []
@@ -105,7 +121,7 @@ test "each round considers just what a scan of the whole library would" (
 
   var model = Model { measured, unexplained: measured, basis_points }
   var so_far = Findings.new(measured, tolerance)
-  for proposed in identify(opened, measured, tolerance).proposed {
+  for proposed in identify(opened, measured, tolerance).found.proposed {
     considered = contenders(opened, Sample.of(so_far)).map(contender => library[contender.id])
     expect considered == library.filter(candidate => model.may_propose(candidate))
     expect considered.has(proposed) and so_far.propose(proposed)
