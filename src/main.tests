@@ -78,6 +78,7 @@ test "a mixture is identified, whatever order its peaks are in" with scenarios {
 
         2. Sylvite
            Explains 2 peaks that no earlier substance did.
+           Take care: so few peaks can match by chance.
            All 2 of its reference peaks were measured.
 
         Measured peaks

@@ -9,6 +9,9 @@ import ./substance { Substance }
 const column_width = 12
 const look_alikes_named = 3
 
+// In a large library, one or two stray peaks will nearly always match something.
+const convincing_peaks = 3
+
 pub fn text(outcome: Outcome) -> Text {
   found = outcome.found
 
@@ -47,9 +50,7 @@ fn add_support(edit out: Text, turn: Size, new_peaks: Int) {
   out.add(
     "   Explains {count_peaks(new_peaks)}{if turn > 0 { " that no earlier substance did" } else { "" }}.\n"
   )
-  if new_peaks == 1 {
-    out.add("   Take care: a single peak can match by chance.\n")
-  }
+  if new_peaks < convincing_peaks { out.add("   Take care: so few peaks can match by chance.\n") }
 }
 
 fn add_look_alikes(edit out: Text, names: [Text]) {

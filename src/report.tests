@@ -27,7 +27,7 @@ test "the report shows each match, what it's missing, and every measured peak" {
 
     2. Trace
        Explains 1 peak that no earlier substance did.
-       Take care: a single peak can match by chance.
+       Take care: so few peaks can match by chance.
        All 2 of its reference peaks were measured.
 
     Measured peaks
