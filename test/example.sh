@@ -1,0 +1,16 @@
+#!/bin/sh
+# Runs the example in README.md through the built program.
+set -eu
+examples=$(dirname "$0")/../examples
+
+"$PROGRAM" index "$examples/minerals.txt" minerals.idx
+"$PROGRAM" identify minerals.idx "$examples/sand.txt" > report
+printf '1. Quartz, SiO2\n2. Zircon, ZrSiO4\n' > expected
+grep '^[0-9]*\. ' report | diff expected -
+grep -q '^ *2.9540 *45  unexplained$' report
+
+# Gold and silver are too alike to tell apart, and the report has to say so.
+printf '2.355 100\n2.039 50\n1.442 30\n' > metal.txt
+"$PROGRAM" identify minerals.idx metal.txt > report
+grep -q '^1. Gold, Au$' report
+grep -q 'Could also be: Silver, Ag$' report

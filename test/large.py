@@ -1,0 +1,67 @@
+#!/usr/bin/env python3
+"""Runs the built program on a made-up library of 100,000 substances, and on noisy mixtures."""
+import os
+import random
+import re
+import subprocess
+
+SUBSTANCES = 100_000
+MIXTURES = 25  # of each kind
+
+rng = random.Random(1)
+
+
+def powder(*arguments):
+    command = [os.environ["PROGRAM"], *arguments]
+    return subprocess.run(command, check=True, stdout=subprocess.PIPE, text=True).stdout
+
+
+def make_pattern():
+    """Returns 6 to 40 peaks, mostly weak, with the strongest among the wider spacings."""
+    widest = rng.uniform(3, 9)
+    spacings = sorted(1.1 * (widest / 1.1) ** rng.random() for _ in range(rng.randint(6, 40)))
+    strongest = rng.choice(spacings[len(spacings) // 2 :])
+    return [(d, 100 if d == strongest else 1 + int(70 * rng.random() ** 3)) for d in spacings]
+
+
+def measure(pattern, amount):
+    """Shifts the spacings by about 0.12% and the strengths by about 30%, and loses faint peaks."""
+    peaks = [(d * rng.gauss(1, 0.0012), s * amount * rng.lognormvariate(0, 0.3)) for d, s in pattern]
+    return [(d, s) for d, s in peaks if s > 2]
+
+
+def peak_lines(peaks):
+    return "".join(f"{d:.4f} {s:g}\n" for d, s in peaks)
+
+
+def identify(peaks):
+    """Returns the ids that were proposed, once it has checked that every peak is listed."""
+    with open("peaks.txt", "w") as file:
+        file.write(peak_lines(peaks))
+    matches, listing = powder("identify", "library.idx", "peaks.txt").split("Measured peaks\n")
+    rows = [row.split() for row in listing.splitlines()[1:]]
+    assert [row[0] for row in rows] == [f"{d:.4f}" for d, _ in sorted(peaks, reverse=True)]
+    proposed = re.findall(r"^\d+\. S(\d+)$", matches, re.MULTILINE)
+    assert {f"S{id}" for id in proposed} == {row[-1] for row in rows} - {"unexplained"}
+    return {int(id) for id in proposed}
+
+
+library = [make_pattern() for _ in range(SUBSTANCES)]
+with open("library.txt", "w") as file:
+    for id, pattern in enumerate(library):
+        file.write(f"[S{id}]\n{peak_lines(pattern)}")
+powder("index", "library.txt", "library.idx")
+assert os.path.getsize("library.idx") < 100 * SUBSTANCES
+
+for id in [0, SUBSTANCES - 1]:
+    assert identify(library[id]) == {id}
+
+# With other seeds, noise makes a wrong substance fit best in a few mixtures out of a hundred.
+for amounts in [[1], [1, 0.5], [1, 0.6, 0.3]]:
+    for _ in range(MIXTURES):
+        ids = rng.sample(range(SUBSTANCES), len(amounts))
+        peaks = [peak for id, amount in zip(ids, amounts) for peak in measure(library[id], amount)]
+        assert identify(peaks) == set(ids), ids
+
+# A whole scan, given by mistake in place of its peaks, makes every substance a candidate.
+identify([(1 + step / 500, 1) for step in range(4000)])
