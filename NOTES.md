@@ -18,3 +18,20 @@
 6. A mistyped line or a damaged index is refused with the reason. It's never skipped, and never
    crashes the command.
 7. Building an index never destroys my library or my measurements, or leaves half an index.
+
+## Other rules
+- Spacings and strengths are rounded to four decimals as they're read, and must then be above zero.
+- A spacing may be up to 429,496 Å, and an index's names and patterns up to 4 GiB, since the format
+  has 32 bits for each.
+- A tolerance is from 0% to 100%, with at most two decimals. It needs its % sign, so that a number
+  of ångströms isn't misread.
+- A reference strength is kept as a whole percent of its substance's strongest peak, and at least
+  1%. Where those tie for the four strongest, the wider spacing wins.
+- A library is refused if it's empty, or if a substance has fewer than two peaks. A measurement is
+  refused if it has no peaks.
+- Names are UTF-8, and may repeat. Of substances that fit equally well, the first in the library is
+  proposed.
+- Several reference peaks may match one measured peak, and the other way around. A peak that's
+  written twice is listed twice.
+- There's no limit on how many substances are proposed. For each, the report names at most three
+  look-alikes, and counts the rest.
