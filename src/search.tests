@@ -1,4 +1,6 @@
-import ./peaks { Spacing }
+import random
+import ./peaks { BasisPoints, Spacing, max_spacing }
+import ./plain
 import ./samples { card, packed, peaks_of }
 
 // The tolerance is 0.5%.
@@ -131,4 +133,55 @@ test "each round considers just what a scan of the whole library would" (
   }
 
   expect not library.any(candidate => model.may_propose(candidate))
+}
+
+fn expect_plain_outcome(library: [Substance], measured: [Peak], tolerance: Tolerance) {
+  outcome = identify(index.open(packed(library)), measured, tolerance)
+  expected = plain.proposals(library, measured, tolerance)
+  expect outcome.found.proposed == expected.map(proposal => proposal.chosen)
+  expect outcome.look_alikes == expected.map(proposal => proposal.look_alikes)
+}
+
+test "near misses and ties come out as in the plain search" (
+  cards: List<(Drawn, Drawn, List<Drawn>)>,
+  drawn: List<Drawn>,
+  basis_points: DrawnTolerance,
+) {
+  library = List.filled_by(cards.size, id => {
+    (first, second, more) = cards[id]
+    Substance.of("{id}", (more.first_items(9) + [first, second]).map(one => one.peak()))
+  })
+
+  expect_plain_outcome(library, drawn.map(one => one.peak()), Tolerance { basis_points })
+}
+
+// Each is the narrowest spacing of a made-up library. Its widest is eleven times that.
+const scales = [1, 100, 1_1000, 5_0000, max_spacing / 11]
+const tolerances: List<BasisPoints> = [0, 5, 50, 50, 100, 100, 700, 10_000]
+
+fn any_peaks(edit rng: random.Rng, count: Size, scale: Int, unit: Int) -> List<Peak> {
+  List.filled_by(count, _ => Peak {
+    spacing: scale + rng.below(1 + rng.below(10 * scale)),
+    strength: unit * (1 + rng.below(1 + rng.below(1 + rng.below(100)))),
+  })
+}
+
+test "noisy mixtures come out as in the plain search, at any scale" (seed: u32) {
+  var rng = random.new(seed)
+  scale = scales[rng.below(scales.size)]
+  unit = 1 << rng.below(54)
+  patterns = List.filled_by(60, _ => any_peaks(edit rng, 2 + rng.below(20), scale, unit))
+  var measured = any_peaks(edit rng, rng.below(20), scale, 1)
+  for _ in 0..=rng.below(3) {
+    for peak in patterns[rng.below(patterns.size)] {
+      if rng.below(8) == 0 { continue }
+      spacing = peak.spacing - rng.below(2) * rng.below(1 + peak.spacing / 300)
+      measured.push(Peak { spacing, strength: peak.strength + rng.below(peak.strength) })
+    }
+  }
+
+  // Some patterns come twice.
+  library = List.filled_by(80, id => Substance.of("{id}", patterns[id % patterns.size]))
+  tolerance = Tolerance { basis_points: tolerances[rng.below(tolerances.size)] }
+  expect_plain_outcome(library, measured, tolerance)
 }
