@@ -3,7 +3,6 @@
 // Each of the candidate's peaks is new if it matches an unexplained peak, shared if it only matches
 // explained ones, and missing if it matches none. A shared peak counts neither for it nor against.
 import ./bins { BinSet, bin_of }
-import ./findings { Findings }
 import ./peaks { Peak, Spacing, Tolerance, Window }
 import ./substance { ReferencePeak }
 
@@ -44,11 +43,11 @@ fn Targets.has_match(self, reference: Spacing) -> Bool { @closest(reference) is 
 // A sample as it stands in one round of the search.
 pub type Sample { pub readonly measured: Targets, pub readonly unexplained: Targets }
 
-pub fn Sample.of(found: Findings) -> Sample {
-  unexplained = found.measured.filter(peak => found.explainer(peak) is none)
+// Both lists run from the narrowest spacing to the widest.
+pub fn Sample.new(measured: [Peak], unexplained: [Peak], tolerance: Tolerance) -> Sample {
   Sample {
-    measured: Targets.of(found.measured, found.tolerance),
-    unexplained: Targets.of(unexplained, found.tolerance),
+    measured: Targets.of(measured, tolerance),
+    unexplained: Targets.of(unexplained, tolerance),
   }
 }
 

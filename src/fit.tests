@@ -1,7 +1,9 @@
+import ./findings { Findings }
 import ./samples { card, peaks_of, sample }
 
 fn score_of(found: Findings, listed: [(Spacing, Int)]) -> F64? {
-  Sample.of(found).score(card("x", listed).pattern)
+  unexplained = found.measured.filter(peak => found.explainer(peak) is none)
+  Sample.new(found.measured, unexplained, found.tolerance).score(card("x", listed).pattern)
 }
 
 fn is_better(found: Findings, better: [(Spacing, Int)], worse: [(Spacing, Int)]) -> Bool {

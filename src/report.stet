@@ -3,11 +3,10 @@
 import printf
 import ./findings { Findings }
 import ./peaks { Number, Spacing }
-import ./search { Outcome }
+import ./search { LookAlikes, Outcome }
 import ./substance { Substance }
 
 const column_width = 12
-const look_alikes_named = 3
 
 // In a large library, one or two stray peaks will nearly always match something.
 const convincing_peaks = 3
@@ -53,13 +52,13 @@ fn add_support(edit out: Text, turn: Size, new_peaks: Int) {
   if new_peaks < convincing_peaks { out.add("   Take care: so few peaks can match by chance.\n") }
 }
 
-fn add_look_alikes(edit out: Text, names: [Text]) {
-  for name in names.first_items(look_alikes_named) {
+fn add_look_alikes(edit out: Text, alike: LookAlikes) {
+  for name in alike.names {
     out.add("   Could also be: {printf.replace_control_chars(name)}\n")
   }
 
-  if names.size > look_alikes_named {
-    out.add("   Could also be {(names.size - look_alikes_named).with_noun("other", "others")}.\n")
+  if alike.unnamed > 0 {
+    out.add("   Could also be {alike.unnamed.with_noun("other", "others")}.\n")
   }
 }
 

@@ -1,7 +1,7 @@
 import ./samples { card, sample }
 
 fn text_without_look_alikes(found: Findings) -> Text {
-  text(Outcome { found, look_alikes: List.filled(found.proposed.size, List<Text>()) })
+  text(Outcome { found, look_alikes: List.filled(found.proposed.size, LookAlikes {}) })
 }
 
 test "the report shows each match, what it's missing, and every measured peak" {
@@ -70,7 +70,7 @@ test "every measured peak has a row of its own" (spacings: List<Spacing>, known:
 test "a name can't send commands to the terminal" {
   var found = sample([(100, 1)])
   expect found.propose(card("a\u{1b}[2J\nb", [(100, 1)]))
-  report = text(Outcome { found, look_alikes: [["c\u{1b}"]] })
+  report = text(Outcome { found, look_alikes: [LookAlikes { names: ["c\u{1b}"] }] })
   expect report.contains("1. a\u{fffd}[2J\u{fffd}b\n") and report.contains("be: c\u{fffd}\n")
 }
 
@@ -78,7 +78,8 @@ test "three look-alikes are named, and the rest are counted" {
   var found = sample([(100, 1)])
   expect found.propose(card("x", [(100, 1)]))
   named = "   Could also be: a\n   Could also be: b\n   Could also be: c\n"
-  expect text(Outcome { found, look_alikes: [["a", "b", "c"]] }).contains("{named}   All")
-  expect text(Outcome { found, look_alikes: [["a", "b", "c", "d", "e"]] })
+  expect text(Outcome { found, look_alikes: [LookAlikes { names: ["a", "b", "c"] }] })
+    .contains("{named}   All")
+  expect text(Outcome { found, look_alikes: [LookAlikes { names: ["a", "b", "c"], unnamed: 2 }] })
     .contains("{named}   Could also be 2 others.\n   All")
 }

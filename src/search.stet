@@ -3,56 +3,110 @@ import ./findings { Findings }
 import ./fit { Sample }
 import ./index { Index }
 import ./peaks { Peak, Tolerance }
+import ./shortlist { Candidate, Id, Shortlist }
+import ./sieve { Sieve }
 import ./substance { ReferencePeak, Substance }
+import ./slots
+
+const look_alikes_named = 3
+
+// The other substances that could have been proposed for the same peaks. Gold and silver, for one,
+// have almost the same pattern. Only the best few are named, best first.
+pub data LookAlikes { names: List<Text> = [], unnamed: Size = 0 }
+
+// Each proposed substance has its look-alikes at the same position.
+pub data Outcome { found: Findings, look_alikes: List<LookAlikes> }
 
 // A substance that's good enough to propose.
-type Contender { id: Size, score: F64 }
+type Contender { id: Id, score: F64 }
 
-pub data Outcome {
-  found: Findings,
-
-  // For each proposed substance, the names of the others that could have been proposed for the
-  // same peaks, best first. Gold and silver, for one, have almost the same pattern.
-  look_alikes: List<List<Text>>,
-}
+// The best is the least, and the first in the library wins a tie.
+fn Contender.rank(self) -> (F64, Id) { (-@score, @id) }
 
 pub fn identify(library: Index, measured: [Peak], tolerance: Tolerance) -> Outcome {
-  claim if succeeds {
+  tested claim if succeeds {
     is_permutation(result.found.measured, measured) and result.found.tolerance == tolerance
   }
 
-  var found = Findings.new(measured, tolerance), look_alikes = List<List<Text>>()
+  var found = Findings.new(measured, tolerance), look_alikes = List<LookAlikes>()
+  var unexplained = copy found.measured
+  var sieve = Sieve.new(unexplained, [], tolerance)
+  var lists = first_shortlists(library, Sample.new(unexplained, unexplained, tolerance), sieve)
   loop {
-    // The sort is stable, so the first in the library wins a tie.
-    ranked = contenders(library, Sample.of(found)).sorted_by(contender => -contender.score)
-    best = ranked.first() else return Outcome { found, look_alikes }
-    chosen = library.substance(best.id)
-    look_alikes.push(names_of_look_alikes(library, found, chosen, ranked[1..]))
+    sample = Sample.new(found.measured, unexplained, tolerance)
+    (id, pattern) = best_of(lists, sample, sieve) else return Outcome { found, look_alikes }
+    chosen = Substance { name: name_of(library, id), pattern }
+    new_peaks = unexplained.filter(peak => found.has_match(chosen, peak))
+    unexplained.retain(peak => not found.has_match(chosen, peak))
+
+    next_sieve = Sieve.new(unexplained, new_peaks, tolerance)
+    var alike = List<Contender>(), rival = Substance { name: "", pattern: [] }
+    for edit list in lists {
+      sifted = list.sift(next_sieve)
+      sifted.rivals.each(sieve, (rival_id, packed, _) => {
+        slots.unpack(packed, edit rival.pattern)
+        if rival_id == id or not new_peaks.all(peak => found.has_match(rival, peak)) { return }
+        if sample.score(rival.pattern) is some(score) {
+          alike.push(Contender { id: rival_id, score })
+        }
+      })
+
+      list = sifted.remaining
+    }
+
+    lists.retain(list => list.size() > 0)
+    sieve = next_sieve
+    look_alikes.push(name_the_best(library, alike))
     if not found.propose(chosen) { panic("a contender has a new peak") }
   }
 }
 
-fn contenders(library: Index, sample: Sample) -> List<Contender> {
-  var passed = List<Contender>(), pattern = List<ReferencePeak>()
-  for id in library.candidates(sample.measured.bins, sample.unexplained.bins).iter() {
-    library.read_pattern(id, edit pattern)
-    if sample.score(pattern) is some(score) { passed.push(Contender { id, score }) }
+// Returns the best contender's id and pattern. It only scores those that might beat the best so
+// far.
+fn best_of(lists: [Shortlist], sample: Sample, sieve: Sieve) -> (Id, List<ReferencePeak>)? {
+  var best: Contender? = none, best_pattern = List<ReferencePeak>(), pattern = List<ReferencePeak>()
+  for at in lists.sorted_indexes((one, other) => one.ceiling > other.ceiling) {
+    if best is some(leader) and lists[at].ceiling < leader.score { break }
+
+    lists[at].each(sieve, (id, packed, ceiling) => {
+      if best is some(leader) and ceiling < leader.score { return }
+
+      slots.unpack(packed, edit pattern)
+      contender = Contender { id, score: sample.score(pattern) else return }
+      if best is some(leader) and leader.rank() < contender.rank() { return }
+
+      best = contender
+      swap(edit best_pattern, edit pattern)
+    })
   }
 
-  passed
+  ((try best).id, best_pattern)
 }
 
-// Returns the rivals that match every peak that `chosen` is about to explain.
-fn names_of_look_alikes(
-  library: Index,
-  found: Findings,
-  chosen: Substance,
-  rivals: [Contender],
-) -> List<Text> {
-  new_peaks =
-    found.measured.filter(peak => found.has_match(chosen, peak) and found.explainer(peak) is none)
-  rivals.filter_map(contender => {
-    rival = library.substance(contender.id)
-    if new_peaks.all(peak => found.has_match(rival, peak)) { rival.name } else { none }
+fn name_the_best(library: Index, alike: [Contender]) -> LookAlikes {
+  ranked = alike.sorted_by(contender => contender.rank())
+  names = ranked.first_items(look_alikes_named).map(contender => name_of(library, contender.id))
+  LookAlikes { unnamed: ranked.size - names.size, names }
+}
+
+const block_size = 2048
+
+fn name_of(library: Index, id: Id) -> Text {
+  library.substance(id.block * block_size + id.place).name
+}
+
+fn first_shortlists(library: Index, sample: Sample, sieve: Sieve) -> List<Shortlist> {
+  ids = library.candidates(sample.measured.bins, sample.unexplained.bins).list()
+  ids.chunks_by(id => id / block_size).map(block => {
+    var records = List<u8>(), pattern = List<ReferencePeak>()
+    candidates = block.map(id => {
+      library.read_pattern(id, edit pattern)
+      at = u32(records.size)
+      slots.pack(pattern, edit records)
+      total_percent = u16(min(pattern.sum(peak => peak.percent), 0xffff))
+      Candidate { at, size: u32(records.size) - at, place: u16(id % block_size), total_percent }
+    })
+
+    Shortlist.first(block[0] / block_size, records, candidates, sieve)
   })
 }

@@ -72,7 +72,7 @@ test "substances that would explain the same peaks are named, best first" {
   ]
   outcome = outcome_of(library, [(1000, 100), (2000, 70), (3000, 40), (4000, 5), (5000, 5)])
   expect outcome.found.proposed.map(proposed => proposed.name) == ["exact", "minor"]
-  expect outcome.look_alikes == [["near", "far"], ["minor's twin"]]
+  expect outcome.look_alikes.map(alike => alike.names) == [["near", "far"], ["minor's twin"]]
 }
 
 test "an empty sample or an empty library finds nothing" {
@@ -116,20 +116,29 @@ test "each round considers just what a scan of the whole library would" (
     Substance.of("x", (more.first_items(5) + [first, second]).map(one => one.peak()))
   })
 
-  measured = drawn.map(one => one.peak())
+  measured = drawn.map(one => one.peak()).sorted_by(peak => peak.spacing)
   file = packed(library)
   opened = index.open(file)
   tolerance = Tolerance { basis_points }
 
   var model = Model { measured, unexplained: measured, basis_points }
   var so_far = Findings.new(measured, tolerance)
+  sieve = Sieve.new(measured, [], tolerance)
+  var lists = first_shortlists(opened, Sample.new(measured, measured, tolerance), sieve)
   for proposed in identify(opened, measured, tolerance).found.proposed {
-    considered = contenders(opened, Sample.of(so_far)).map(contender => library[contender.id])
+    sample = Sample.new(measured, model.unexplained, tolerance)
+    var places = List<Int>()
+    for list in lists { list.each(sieve, (id, _, _) => places.push(id.place)) }
+    considered = places.sorted()
+      .map(place => library[place])
+      .filter(listed => sample.score(listed.pattern) is not none)
     expect considered == library.filter(candidate => model.may_propose(candidate))
     expect considered.has(proposed) and so_far.propose(proposed)
     model.unexplained = model.unexplained.filter(peak => {
       not proposed.pattern.any(reference => model.is_near(peak, reference))
     })
+
+    lists = lists.map(list => list.sift(Sieve.new(model.unexplained, [], tolerance)).remaining)
   }
 
   expect not library.any(candidate => model.may_propose(candidate))
@@ -139,7 +148,10 @@ fn expect_plain_outcome(library: [Substance], measured: [Peak], tolerance: Toler
   outcome = identify(index.open(packed(library)), measured, tolerance)
   expected = plain.proposals(library, measured, tolerance)
   expect outcome.found.proposed == expected.map(proposal => proposal.chosen)
-  expect outcome.look_alikes == expected.map(proposal => proposal.look_alikes)
+  expect outcome.look_alikes == expected.map(proposal => LookAlikes {
+    names: proposal.look_alikes.first_items(3),
+    unnamed: max(proposal.look_alikes.size - 3, 0),
+  })
 }
 
 test "near misses and ties come out as in the plain search" (

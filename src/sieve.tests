@@ -41,7 +41,7 @@ test "a pattern never looks worse to the sieve than it is" (
   sieve = Sieve.new(found.measured, explained, tolerance)
   weight = sieve.weigh(slots_of(candidate))
   expect weight.new_percent >= new_percent and weight.may_look_alike
-  if Sample.of(found).score(candidate.pattern) is some(score) {
+  if Sample.new(found.measured, found.measured, tolerance).score(candidate.pattern) is some(score) {
     expect sieve.ceiling(slots_of(candidate), new_percent, missing_percent) > score
   }
 }
