@@ -2,9 +2,10 @@
 import cli
 import io
 import system
-import ./index
+import ./index_format
 import ./library
 import ./notation
+import ./old_index
 import ./peaks { Peak, Tolerance }
 import ./report
 import ./search
@@ -79,11 +80,11 @@ fn make_index(library_file: cli.File, index_file: cli.File) -> u8 {
 fn may_replace(path: Path) -> Bool {
   file = io.open(path) catch io.Error { reason: :missing, .. } { return true }
   if file.size() == 0 { return true }
-  file.read_exact(0, index.signature.size) is some(start) and start == index.signature
+  file.read_exact(0, index_format.signature.size) is some(start) and start == index_format.signature
 }
 
-fn read_library(file: cli.File) -> index.Builder {
-  var reader = library.Reader.new(), builder = index.Builder.new()
+fn read_library(file: cli.File) -> old_index.Builder {
+  var reader = library.Reader.new(), builder = old_index.Builder.new()
   {
     io.reader(file.path()).each_line(line => {
       if reader.read_line(line) is some(substance) { builder.add(substance) }
@@ -104,7 +105,7 @@ fn identify(index_file: cli.File, peaks_file: cli.File, tolerance: Tolerance) ->
   claim never uses files except [files.read]
 
   packed = io.read(index_file.path())
-  opened = index.open(packed) catch e { fail refusal(index_file, "{e}") }
+  opened = old_index.open(packed) catch e { fail refusal(index_file, "{e}") }
   measured = read_measurement(peaks_file)
   outcome = search.identify(opened, measured, tolerance) catch e { fail refusal(index_file, "{e}") }
   io.with_stdout(add => add(report.text(outcome)))

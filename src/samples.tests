@@ -1,6 +1,6 @@
 // Short ways for tests to write peaks, each as a spacing in ten-thousandths and a strength.
 import ./findings { Findings }
-import ./index { Builder }
+import ./old_index { Builder }
 import ./peaks { Peak, Spacing, Tolerance }
 import ./substance { Substance }
 

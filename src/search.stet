@@ -1,7 +1,7 @@
 // Proposes one substance after another, each time searching the peaks that are still unexplained.
 import ./findings { Findings }
 import ./fit { Sample }
-import ./index { Index }
+import ./old_index { Index }
 import ./peaks { Peak, Tolerance }
 import ./shortlist { Candidate, Id, Shortlist }
 import ./sieve { Sieve }

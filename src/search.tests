@@ -5,7 +5,7 @@ import ./samples { card, packed, peaks_of }
 
 // The tolerance is 0.5%.
 fn outcome_of(library: [Substance], measured: [(Spacing, Int)]) -> Outcome {
-  identify(index.open(packed(library)), peaks_of(measured), Tolerance { basis_points: 50 })
+  identify(old_index.open(packed(library)), peaks_of(measured), Tolerance { basis_points: 50 })
 }
 
 fn names_found(library: [Substance], measured: [(Spacing, Int)]) -> List<Text> {
@@ -118,7 +118,7 @@ test "each round considers just what a scan of the whole library would" (
 
   measured = drawn.map(one => one.peak()).sorted_by(peak => peak.spacing)
   file = packed(library)
-  opened = index.open(file)
+  opened = old_index.open(file)
   tolerance = Tolerance { basis_points }
 
   var model = Model { measured, unexplained: measured, basis_points }
@@ -145,7 +145,7 @@ test "each round considers just what a scan of the whole library would" (
 }
 
 fn expect_plain_outcome(library: [Substance], measured: [Peak], tolerance: Tolerance) {
-  outcome = identify(index.open(packed(library)), measured, tolerance)
+  outcome = identify(old_index.open(packed(library)), measured, tolerance)
   expected = plain.proposals(library, measured, tolerance)
   expect outcome.found.proposed == expected.map(proposal => proposal.chosen)
   expect outcome.look_alikes == expected.map(proposal => LookAlikes {

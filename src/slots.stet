@@ -7,7 +7,7 @@
 // more slots follow, with the low and the high half of the spacing as their codes. Their percent is
 // 0, so they add nothing to a sum. The peaks may be in any order.
 import ./bins { bin_of }
-import ./pair_table { Damaged }
+import ./index_format { Damaged }
 import ./peaks { Spacing }
 import ./substance { Percent, ReferencePeak }
 

@@ -13,14 +13,8 @@ import bitset { BitSet }
 import cursor
 import leb128
 import ./bins { Bin, BinSet, bin_count, bin_of }
+import ./index_format { Damaged }
 import ./peaks { Spacing }
-
-// An index isn't what was written, because a part of it makes no sense.
-pub data Damaged {}
-
-Damaged is Shown {
-  fn text(self) -> Text { "the index is damaged: make it again with `powder index`" }
-}
 
 // One pair of one substance. The fields are narrow because a library has many of these.
 pub type Posting { row: u16, cell: u16, id: u32 }

@@ -7,7 +7,7 @@
 //   4 bytes     the size of the records
 //   records     one for each substance, in the library's order, which gives it its id
 //   4 bytes     for each record, where it starts among the records, and then where the last ends
-//   pair table  see pair_table.stet
+//   pair table  see old_pairs.stet
 //   4 bytes     the CRC-32 of everything before it
 //
 // A record is its name's size as a varint, and the name. Then each peak has a varint for the gap
@@ -17,37 +17,16 @@ import crc
 import cursor
 import leb128
 import ./bins { BinSet }
-import ./pair_table { Damaged, Posting }
+import ./index_format { Damaged, TooLarge, Unreadable, signature }
+import ./old_pairs { Posting }
 import ./peaks { Spacing }
 import ./substance { Percent, ReferencePeak, Substance }
 
-// No text starts with 0x89, so neither a library nor a measurement can be taken for an index.
-pub const signature: [u8; 7] = [0x89, 'P', 'O', 'W', 'D', 'E', 'R']
 const version = 1
 const count_at = 8
 const records_size_at = 12
 const header_size = 16
 const checksum_size = 4
-
-pub type Unreadable = not_an_index | other_version
-
-Unreadable is Shown {
-  fn text(self) -> Text {
-    match self {
-      :not_an_index => "this isn't an index: make one with `powder index`"
-      :other_version => "another version made this index: make it again with `powder index`"
-    }
-  }
-}
-
-// The records' offsets have 32 bits.
-pub data TooLarge {}
-
-TooLarge is Shown {
-  fn text(self) -> Text {
-    "the names and patterns pack to over 4 GiB, which no index can hold"
-  }
-}
 
 pub type Builder {
   bytes: List<u8> = List.filled(header_size, u8(0)),  // The records are written after the header.
@@ -69,7 +48,7 @@ pub fn Builder.add(edit self, added: Substance) {
 
   id = u32(@count())
   @offsets.push(u32.of(@bytes.size - header_size) else fail TooLarge {})
-  pair_table.add_pairs(edit @postings, id, substance.key_spacings(added.pattern))
+  old_pairs.add_pairs(edit @postings, id, substance.key_spacings(added.pattern))
 }
 
 pub fn Builder.finish(take self) -> List<u8> {
@@ -80,7 +59,7 @@ pub fn Builder.finish(take self) -> List<u8> {
   bytes.store_le32(count_at, u32(count))
   bytes.store_le32(records_size_at, @offsets[count])
   for offset in @offsets { bytes.put_le32(offset) }
-  bytes.extend(pair_table.pack(take @postings))
+  bytes.extend(old_pairs.pack(take @postings))
   bytes.put_le32(crc.crc32(0, bytes))
   bytes
 }
@@ -116,7 +95,7 @@ pub fn open(file: [u8]) -> Index {
 pub fn Index.candidates(self, measured: BinSet, unexplained: BinSet) -> BitSet {
   claim never panics
 
-  pair_table.search(@pairs, @count, measured, unexplained)
+  old_pairs.search(@pairs, @count, measured, unexplained)
 }
 
 pub fn Index.substance(self, id: Size) -> Substance {
