@@ -1,0 +1,63 @@
+import ./peaks { Peak, Window, max_spacing }
+import ./samples { card }
+import ./substance { Substance }
+
+fn block_of(library: [Substance]) -> Block {
+  var builder = Builder.new()
+  for added in library { builder.add(added.name, added.pattern) }
+  builder.finish()
+}
+
+// Reads every part of the block.
+fn read_all(packed: Block) -> List<Substance> {
+  every_bin = bins.touched_by([Window { low: 1, high: max_spacing }])
+  found = candidates(packed.count, packed.pairs, packed.records, every_bin)
+  found.sorted_by(candidate => candidate.place).map(candidate => {
+    var pattern = List<ReferencePeak>()
+    slots.unpack(packed.records[Int(candidate.at)..][..Int(candidate.size)], edit pattern)
+    Substance { name: name_at(packed.names, candidate.place), pattern }
+  })
+}
+
+fn small_block() -> Block {
+  block_of([card("é", [(2, 1), (4, 2), (7, 4)]), card("b", [(8, 1), (300, 1)])])
+}
+
+test "the format, worked by hand" {
+  expect small_block().names == [2, 0xc3, 0xa9, 1, 'b']
+  expect small_block().records == concat([
+    [6, 1, 1, 0, 200, 0, 4, 0, 100, 150, 0, 100],  // The shorter comes first.
+    [9, 1, 0, 0, 175, 0, 1, 0, 25, 2, 0, 50, 3, 0, 128 + 100],
+  ])
+}
+
+test "every substance is read back" (entries: List<(Text, Peak, Peak, List<Peak>)>) {
+  library = entries.map(((name, first, second, more)) => Substance.of(name, more + [first, second]))
+  expect read_all(block_of(library)) == library
+}
+
+test "a full block may have all its pairs in one row" {
+  library = List.filled(max_substances, card("x", [(9, 1), (9, 1), (9, 1), (9, 1)]))
+  packed = block_of(library)
+  wanted = bins.touched_by([Window { low: 9, high: 9 }])
+  expect candidates(packed.count, packed.pairs, packed.records, wanted).size == max_substances
+}
+
+test "records that make no sense are refused" {
+  (at, byte) = each(
+    (0, 99),   // A record is longer than all of them.
+    (1, 3),    // There are too many.
+    (12, 10),  // The last is cut short.
+    (13, 0),   // There are too few.
+  )
+
+  var packed = small_block()
+  packed.records[at] = u8(byte)
+  expect read_all(packed) fails Damaged {}
+}
+
+test "a name that's cut short, missing or not UTF-8 is refused" {
+  expect name_at([2, 'a'], 0) fails Damaged {}
+  expect name_at([1, 'a'], 1) fails Damaged {}
+  expect name_at([1, 0xff], 0) fails Damaged {}
+}
