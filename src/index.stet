@@ -1,0 +1,175 @@
+// The index file, which holds all that a search needs. It's read a block at a time, and no part is
+// used before its checksum has been checked. Numbers are little-endian.
+//
+//   7 bytes     the signature
+//   1 byte      the format's version
+//   blocks      in the library's order, each with three parts: its pairs, records and names
+//   directory   for each block, 2 bytes for how many substances it has, and then for each of its
+//               parts, 4 bytes for its size and 4 for its CRC-32
+//   4 bytes     how many blocks there are
+//   4 bytes     the CRC-32 of the directory and that number
+import cores
+import crc
+import io
+import ./bins { BinSet }
+import ./block { Block }
+import ./index_format { Damaged, TooLarge, Unreadable, signature }
+import ./shortlist { Id, Shortlist }
+import ./sieve { Sieve }
+
+const version = 2
+pub const header: List<u8> = concat([signature, [version]])
+const listing_size = 26
+const trailer_size = 8
+
+// What's been written so far, apart from the header.
+pub type Writer {
+  directory: List<u8> = [],
+  pub readonly count: Int = 0,
+  // This is the whole file's, once it's ended.
+  pub readonly size: Int = header.size + trailer_size,
+}
+
+pub fn Writer.new() -> Writer { Writer {} }
+
+// A block as it's written, and its line in the directory.
+pub type Sealed { pub readonly bytes: List<u8>, count: u16, listing: List<u8> }
+
+pub fn seal(packed: Block) -> Sealed {
+  var listing = List<u8>()
+  listing.put_le16(packed.count)
+  for part in [packed.pairs[..], packed.records[..], packed.names[..]] {
+    listing.put_le32(u32.of(part.size) else fail TooLarge {})
+    listing.put_le32(crc.crc32(0, part))
+  }
+
+  Sealed {
+    bytes: concat([packed.pairs, packed.records, packed.names]),
+    count: packed.count,
+    listing,
+  }
+}
+
+// The caller writes the block's bytes.
+pub fn Writer.list(edit self, sealed: Sealed) {
+  @directory.extend(sealed.listing)
+  @count += sealed.count
+  @size += sealed.bytes.size + listing_size
+}
+
+// Returns what follows the last block.
+pub fn Writer.ending(self) -> List<u8> {
+  var bytes = copy @directory
+  bytes.put_le32(u32(@directory.size / listing_size))
+  bytes.put_le32(crc.crc32(0, bytes))
+  bytes
+}
+
+// Where an index's bytes are.
+pub trait Source {
+  // Returns how many bytes it read, which only falls short at the end.
+  read_at(self, at: Int, edit into: [u8]) -> Int fails io.Error
+}
+
+type Part { at: Int, size: Size, checksum: u32 }
+type Listing { count: u16, pairs: Part, records: Part, names: Part }
+
+pub type Index<S: Source> { source: S, blocks: List<Listing> }
+
+pub fn open<S: Source>(take source: S, size: Size) -> Index<S> {
+  var start = [u8(0); 8]
+  if not start[..source.read_at(0, edit start)].starts_with(signature) {
+    fail Unreadable.not_an_index
+  }
+
+  if size < header.size + trailer_size { fail Damaged {} }
+  if start[signature.size] != version { fail Unreadable.other_version }
+
+  trailer = read_exact(source, size - trailer_size, trailer_size)
+  directory_size = Int(trailer.load_le32(0)) * listing_size
+  directory_at = size - trailer_size - directory_size
+  if directory_at < header.size { fail Damaged {} }
+  directory = read_exact(source, directory_at, directory_size)
+  if crc.crc32(crc.crc32(0, directory), trailer[..4]) != trailer.load_le32(4) { fail Damaged {} }
+
+  Index { source, blocks: read_directory(directory, directory_at) }
+}
+
+// The blocks have to fill the file up to `end`, so that every byte is under a checksum.
+fn read_directory(directory: [u8], end: Size) -> List<Listing> {
+  tested claim never panics
+
+  var blocks = List<Listing>(), rest = directory, at: Size = header.size
+  while rest.size >= listing_size {
+    pairs = Part { at, size: rest.load_le32(2), checksum: rest.load_le32(6) }
+    records = Part { at: at + pairs.size, size: rest.load_le32(10), checksum: rest.load_le32(14) }
+    names = Part {
+      at: records.at + records.size,
+      size: rest.load_le32(18),
+      checksum: rest.load_le32(22),
+    }
+
+    blocks.push(Listing { count: rest.load_le16(0), pairs, records, names })
+    at = Size.of(names.at + names.size) else fail Damaged {}
+    rest = rest[listing_size..]
+  }
+
+  if at != end { fail Damaged {} }
+  blocks
+}
+
+fn read_exact<S: Source>(source: S, at: Int, size: Size) -> List<u8> {
+  var bytes = List.filled(size, u8(0))
+  if source.read_at(at, edit bytes) != size { fail Damaged {} }
+  bytes
+}
+
+// `bytes` are the file's from `at` on.
+fn Part.checked(self, bytes: [u8], at: Int) -> [u8] {
+  part = bytes.slice(@at - at, @at - at + @size) else fail Damaged {}
+  if crc.crc32(0, part) != @checksum { fail Damaged {} }
+  part
+}
+
+const blocks_per_job = 4
+
+// Checks every byte of the index, and returns the first round's shortlist for each block.
+pub fn Index.shortlists(self, measured: BinSet, sieve: Sieve) -> List<Shortlist> {
+  jobs = List.filled_by(@blocks.size.ceil_div(blocks_per_job), job => job * blocks_per_job)
+  found = cores.map(jobs, first => {
+    var buffer = List<u8>(), lists = List<Shortlist>()
+    for number in first..min(first + blocks_per_job, @blocks.size) {
+      lists.push(@shortlist(number, measured, sieve, edit buffer))
+    }
+
+    lists
+  })
+
+  var lists = List<Shortlist>()
+  for some_lists in take found { lists.append(some_lists) }
+  lists
+}
+
+fn Index.shortlist(
+  self,
+  number: Size,
+  measured: BinSet,
+  sieve: Sieve,
+  edit buffer: List<u8>,
+) -> Shortlist {
+  listing = @blocks[number]
+  at = listing.pairs.at
+  size = listing.pairs.size + listing.records.size + listing.names.size
+  buffer.grow_to(size, 0)
+  if @source.read_at(at, edit buffer[..size]) != size { fail Damaged {} }
+
+  pairs = listing.pairs.checked(buffer, at)
+  records = listing.records.checked(buffer, at)
+  _ = listing.names.checked(buffer, at)
+  Shortlist.first(number, records, block.candidates(listing.count, pairs, records, measured), sieve)
+}
+
+pub fn Index.name(self, id: Id) -> Text {
+  names = @blocks[id.block].names
+  block.name_at(names.checked(read_exact(@source, names.at, names.size), names.at), id.place)
+}

@@ -1,0 +1,75 @@
+import ./peaks { Peak, Tolerance, Window, max_spacing }
+import ./samples { card, index_of, opened }
+import ./substance { ReferencePeak, Substance }
+import ./slots
+
+fn small_index() -> List<u8> { index_of([card("é", [(300, 2), (100, 1)])]) }
+
+// Reads every part of the file.
+fn read_all(file: [u8]) -> List<Substance> {
+  library = opened(file)
+  every_bin = bins.touched_by([Window { low: 1, high: max_spacing }])
+  sieve =
+    Sieve.new([Peak { spacing: max_spacing, strength: 1 }], [], Tolerance { basis_points: 10_000 })
+  var found = List<(Id, Substance)>()
+  for list in library.shortlists(every_bin, sieve) {
+    list.each(sieve, (id, packed, _) => {
+      var pattern = List<ReferencePeak>()
+      slots.unpack(packed, edit pattern)
+      found.push((id, Substance { name: library.name(id), pattern }))
+    })
+  }
+
+  found.sorted_by(((id, _)) => id).map(((_, listed)) => listed)
+}
+
+test "the format, worked by hand" {
+  pairs: List<u8> = [0x2c, 1, 1, 0, 200, 0, 0]
+  records: List<u8> = [6, 1, 0, 0, 150, 0, 50, 0, 50, 150, 0, 100]
+  names: List<u8> = [2, 0xc3, 0xa9]
+  var ending: List<u8> = [1, 0]
+  for part in [pairs, records, names] {
+    ending.extend([u8(part.size), 0, 0, 0])
+    ending.put_le32(crc.crc32(0, part))
+  }
+
+  ending.extend([1, 0, 0, 0])
+  ending.put_le32(crc.crc32(0, ending))
+  expect small_index() == concat([[0x89], "POWDER", [2], pairs, records, names, ending])
+}
+
+test "every substance is read back" (entries: List<(Text, Peak, Peak, List<Peak>)>) {
+  library = entries.map(((name, first, second, more)) => Substance.of(name, more + [first, second]))
+  expect read_all(index_of(library)) == library
+}
+
+// Nothing is measured, so the search has no use for any part of the file.
+fn check(file: [u8]) {
+  _ = opened(file).shortlists(bins.touched_by([]), Sieve.new([], [], Tolerance { basis_points: 0 }))
+}
+
+test "a file that's cut short, is too long, or has any bit flipped, is refused" {
+  file = small_index()
+  for size in 0..signature.size { expect check(file[..size]) fails Unreadable.not_an_index }
+  for size in signature.size..file.size { expect check(file[..size]) fails Damaged {} }
+  expect check(concat([file, [0]])) fails Damaged {}
+  expect check(concat([file, file])) fails Damaged {}
+  for bit in 0..8 * file.size {
+    var flipped = copy file
+    flipped[bit / 8] ^= u8(1) << (bit % 8)
+    match bit / 8 {
+      0..=6 => expect check(flipped) fails Unreadable.not_an_index
+      7 => expect check(flipped) fails Unreadable.other_version
+      else => expect check(flipped) fails Damaged {}
+    }
+  }
+}
+
+test "damage is noticed in any of several blocks" {
+  file = index_of(List.filled(40, card("x", [(300, 2), (100, 1)])))
+  for at in header.size..file.size {
+    var flipped = copy file
+    flipped[at] ^= u8(1) << (at % 8)
+    expect check(flipped) fails Damaged {}
+  }
+}
