@@ -1,7 +1,7 @@
 // Sorts spacings into bins that are 0.2% to 0.4% wide, which is close to the usual tolerance.
 must not panic
 
-import ./peaks { Spacing, Window, max_spacing }
+import ./peaks { Peak, Spacing, Tolerance, Window, max_spacing }
 
 // A bin is like a small float: the spacing's leading bits, and how many were dropped after them.
 // Changing this changes the index's format.
@@ -36,6 +36,11 @@ pub fn touched_by(windows: [Window]) -> BinSet {
   var touched = BinSet { members: [false; bin_count] }
   for window in windows { touched.add_window(window) }
   touched
+}
+
+// Returns every bin that has a spacing within the tolerance of a measured peak.
+pub fn around(measured: [Peak], tolerance: Tolerance) -> BinSet {
+  touched_by(measured.map(peak => tolerance.window(peak.spacing)))
 }
 
 fn BinSet.add_window(edit self, window: Window) {

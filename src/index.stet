@@ -16,6 +16,7 @@ import ./block { Block }
 import ./index_format { Damaged, TooLarge, Unreadable, signature }
 import ./shortlist { Id, Shortlist }
 import ./sieve { Sieve }
+import ./substance { ReferencePeak }
 
 const version = 2
 pub const header: List<u8> = concat([signature, [version]])
@@ -65,8 +66,38 @@ pub fn Writer.ending(self) -> List<u8> {
   bytes
 }
 
+// Builds a whole index in memory.
+pub type Builder {
+  block_size: Size,
+  bytes: List<u8> = header,
+  writer: Writer = Writer.new(),
+  unsealed: block.Builder = block.Builder.new(),
+}
+
+pub fn Builder.new(block_size: Size = 1024) -> Builder { Builder { block_size } }
+pub fn Builder.count(self) -> Int { @writer.count + @unsealed.count() }
+
+pub fn Builder.add(edit self, name: Str, pattern: [ReferencePeak]) {
+  @unsealed.add(name, pattern)
+  if @unsealed.count() == @block_size { @end_block() }
+}
+
+pub fn Builder.finish(take self) -> List<u8> {
+  if @unsealed.count() > 0 { @end_block() }
+  @bytes.extend(@writer.ending())
+  take @bytes
+}
+
+fn Builder.end_block(edit self) {
+  sealed = seal(replace(edit @unsealed, block.Builder.new()).finish())
+  @writer.list(sealed)
+  @bytes.extend(sealed.bytes)
+}
+
 // Where an index's bytes are.
 pub trait Source {
+  size(self) -> Size
+
   // Returns how many bytes it read, which only falls short at the end.
   read_at(self, at: Int, edit into: [u8]) -> Int fails io.Error
 }
@@ -76,7 +107,8 @@ type Listing { count: u16, pairs: Part, records: Part, names: Part }
 
 pub type Index<S: Source> { source: S, blocks: List<Listing> }
 
-pub fn open<S: Source>(take source: S, size: Size) -> Index<S> {
+pub fn open<S: Source>(take source: S) -> Index<S> {
+  size = source.size()
   var start = [u8(0); 8]
   if not start[..source.read_at(0, edit start)].starts_with(signature) {
     fail Unreadable.not_an_index
@@ -169,7 +201,17 @@ fn Index.shortlist(
   Shortlist.first(number, records, block.candidates(listing.count, pairs, records, measured), sieve)
 }
 
-pub fn Index.name(self, id: Id) -> Text {
-  names = @blocks[id.block].names
-  block.name_at(names.checked(read_exact(@source, names.at, names.size), names.at), id.place)
+// Checks every byte of the index, for a run that won't search it.
+pub fn Index.check(self) {
+  for listing in @blocks {
+    for part in [listing.pairs, listing.records, listing.names] { _ = @read(part) }
+  }
+}
+
+pub fn Index.name(self, id: Id) -> Text { block.name_at(@read(@blocks[id.block].names), id.place) }
+
+fn Index.read(self, part: Part) -> List<u8> {
+  bytes = read_exact(@source, part.at, part.size)
+  _ = part.checked(bytes, part.at)
+  bytes
 }

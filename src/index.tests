@@ -44,32 +44,42 @@ test "every substance is read back" (entries: List<(Text, Peak, Peak, List<Peak>
 }
 
 // Nothing is measured, so the search has no use for any part of the file.
-fn check(file: [u8]) {
+fn check(file: [u8], by_searching: Bool) {
+  if not by_searching { return opened(file).check() }
+
   _ = opened(file).shortlists(bins.touched_by([]), Sieve.new([], [], Tolerance { basis_points: 0 }))
 }
 
 test "a file that's cut short, is too long, or has any bit flipped, is refused" {
+  by_searching = each(true, false)
   file = small_index()
-  for size in 0..signature.size { expect check(file[..size]) fails Unreadable.not_an_index }
-  for size in signature.size..file.size { expect check(file[..size]) fails Damaged {} }
-  expect check(concat([file, [0]])) fails Damaged {}
-  expect check(concat([file, file])) fails Damaged {}
+  for size in 0..signature.size {
+    expect check(file[..size], by_searching) fails Unreadable.not_an_index
+  }
+
+  for size in signature.size..file.size {
+    expect check(file[..size], by_searching) fails Damaged {}
+  }
+
+  expect check(concat([file, [0]]), by_searching) fails Damaged {}
+  expect check(concat([file, file]), by_searching) fails Damaged {}
   for bit in 0..8 * file.size {
     var flipped = copy file
     flipped[bit / 8] ^= u8(1) << (bit % 8)
     match bit / 8 {
-      0..=6 => expect check(flipped) fails Unreadable.not_an_index
-      7 => expect check(flipped) fails Unreadable.other_version
-      else => expect check(flipped) fails Damaged {}
+      0..=6 => expect check(flipped, by_searching) fails Unreadable.not_an_index
+      7 => expect check(flipped, by_searching) fails Unreadable.other_version
+      else => expect check(flipped, by_searching) fails Damaged {}
     }
   }
 }
 
 test "damage is noticed in any of several blocks" {
+  by_searching = each(true, false)
   file = index_of(List.filled(40, card("x", [(300, 2), (100, 1)])))
   for at in header.size..file.size {
     var flipped = copy file
     flipped[at] ^= u8(1) << (at % 8)
-    expect check(flipped) fails Damaged {}
+    expect check(flipped, by_searching) fails Damaged {}
   }
 }

@@ -2,6 +2,7 @@
 import cli
 import io
 import system
+import ./index
 import ./index_format
 import ./library
 import ./notation
@@ -9,6 +10,7 @@ import ./old_index
 import ./peaks { Peak, Tolerance }
 import ./report
 import ./search
+import ./bins
 
 // Identifies crystalline powders from their X-ray diffraction peaks.
 data Options { command: Command }
@@ -67,7 +69,7 @@ fn make_index(library_file: cli.File, index_file: cli.File) -> u8 {
   count = builder.count()
   if count == 0 { fail refusal(library_file, "there are no substances in it") }
 
-  packed = builder.finish()
+  packed = builder.finish() catch e { fail refusal(library_file, "{e}") }
   io.save(path, packed)
   Console.print(
     "Indexed {count.with_noun("substance", "substances")} in {packed.size.with_commas()} bytes."
@@ -83,14 +85,16 @@ fn may_replace(path: Path) -> Bool {
   file.read_exact(0, index_format.signature.size) is some(start) and start == index_format.signature
 }
 
-fn read_library(file: cli.File) -> old_index.Builder {
-  var reader = library.Reader.new(), builder = old_index.Builder.new()
+fn read_library(file: cli.File) -> index.Builder {
+  var reader = library.Reader.new(), builder = index.Builder.new()
   {
     io.reader(file.path()).each_line(line => {
-      if reader.read_line(line) is some(substance) { builder.add(substance) }
+      if reader.read_line(line) is some(substance) {
+        builder.add(substance.name, substance.pattern)
+      }
     })
 
-    if reader.finish() is some(substance) { builder.add(substance) }
+    if reader.finish() is some(substance) { builder.add(substance.name, substance.pattern) }
   } catch e {
     match e {
       io.Error(error) => fail error
@@ -104,12 +108,74 @@ fn read_library(file: cli.File) -> old_index.Builder {
 fn identify(index_file: cli.File, peaks_file: cli.File, tolerance: Tolerance) -> u8 {
   claim never uses files except [files.read]
 
-  packed = io.read(index_file.path())
-  opened = old_index.open(packed) catch e { fail refusal(index_file, "{e}") }
-  measured = read_measurement(peaks_file)
-  outcome = search.identify(opened, measured, tolerance) catch e { fail refusal(index_file, "{e}") }
+  outcome = search_index(index_file, peaks_file, tolerance) catch e {
+    match e {
+      io.Error(error) => fail error
+      Refusal(refused) => fail refused
+      else => fail refusal(index_file, "{e}")
+    }
+  }
+
   io.with_stdout(add => add(report.text(outcome)))
   if outcome.found.proposed.is_empty() { exit_no_match } else { 0 }
+}
+
+// If both files are bad, it's the index that's refused.
+fn search_index(
+  index_file: cli.File,
+  peaks_file: cli.File,
+  tolerance: Tolerance,
+) -> search.Outcome {
+  stored = Stored.open(index_file.path())
+  if stored is :in_memory(bytes) and old_index.is_old(bytes) {
+    opened = old_index.open(bytes)
+    measured = read_measurement(peaks_file)
+    excerpt = Stored.in_memory(opened.excerpt(bins.around(measured, tolerance)))
+    return search.identify(index.open(excerpt), measured, tolerance)
+  }
+
+  opened = index.open(stored)
+  measured = read_measurement(peaks_file) catch e {
+    opened.check()
+    fail e
+  }
+
+  search.identify(opened, measured, tolerance)
+}
+
+// An index is only read whole if it's an old one, or comes through a pipe.
+type Stored = on_disk(file: io.File, size: Size) | in_memory(List<u8>)
+
+fn Stored.open(path: Path) -> Stored {
+  file = io.open(path)
+  stat = file.stat()
+  if stat.kind is :file
+      and file.read_exact(0, index.header.size) is some(start)
+      and not old_index.is_old(start) {
+    return :on_disk(file, stat.size)
+  }
+
+  :in_memory(file.read_all())
+}
+
+Stored is index.Source {
+  fn size(self) -> Size {
+    match self {
+      :on_disk(_, size) => size
+      :in_memory(bytes) => bytes.size
+    }
+  }
+
+  fn read_at(self, at: Int, edit into: [u8]) -> Int {
+    match self {
+      :on_disk(file, _) => file.read_at(at, edit into)
+      :in_memory(bytes) => {
+        part = bytes[at..].first_items(into.size)
+        into[..part.size].copy_from(part)
+        part.size
+      }
+    }
+  }
 }
 
 fn read_measurement(file: cli.File) -> List<Peak> {

@@ -1,4 +1,5 @@
 // These tests run the real main on a simulated machine.
+import codec
 import server/scenarios {
   CommandResult, check_all_or_nothing, check_concurrent, read_file, read_file_bytes, run_command,
   write_file,
@@ -19,9 +20,9 @@ test "a library is indexed, and may be indexed again" with scenarios {
   with_tool(() => {
     write_file("idx", "")
     expect run_command("index other idx")
-      == CommandResult { stdout: "Indexed 1 substance in 48 bytes.\n" }
+      == CommandResult { stdout: "Indexed 1 substance in 67 bytes.\n" }
     expect run_command("index salts idx")
-      == CommandResult { stdout: "Indexed 2 substances in 102 bytes.\n" }
+      == CommandResult { stdout: "Indexed 2 substances in 124 bytes.\n" }
   })
 }
 
@@ -131,5 +132,36 @@ test "a search sees the old index or the new one while it's rebuilt" with scenar
     write_file("peaks", "2.82 100\n1.99 55\n")
     check_concurrent("index salts idx", "identify idx peaks")
     check_concurrent("identify idx peaks", "index other idx")
+  })
+}
+
+// The program's first version made this from `salts`.
+const old_salts_index = "iVBPV0RFUgECAAAAIgAAAAZIYWxpdGWYfw/MHDfOQGSSIg0HU3lsdml0ZeCtATuESGQA"
+  + "AAAAEwAAACIAAAC3DgT8DQEAgQEH/A0BADsBADME2w4BARIL/A0BADsBAIEBAQCWa3A7"
+
+test "an old index gives the same report, is still checked, and may be replaced" with scenarios {
+  with_tool(() => {
+    var bytes = codec.from_base64(old_salts_index) else panic("it's base64")
+    write_file("old", bytes)
+    write_file("peaks", "1.995 600\n3.15 210\n2.82 1100\n5 12\n2.22 130\n")
+    _ = run_command("index salts idx")
+    expect run_command("identify old peaks") == run_command("identify idx peaks")
+
+    bytes[30] ^= 1
+    write_file("old", bytes)
+    expect run_command("identify old peaks")
+      == refused("old: the index is damaged: make it again with `powder index`")
+    expect run_command("index salts old").exit_code == 0
+  })
+}
+
+test "if both files are bad, the index is refused" with scenarios {
+  with_tool(() => {
+    _ = run_command("index salts idx")
+    var bytes = read_file_bytes("idx") else panic("it was just made")
+    bytes[30] ^= 1
+    write_file("idx", bytes)
+    expect run_command("identify idx absent")
+      == refused("idx: the index is damaged: make it again with `powder index`")
   })
 }

@@ -1,4 +1,4 @@
-// The index file, which holds all that a search needs. Nothing in it is unpacked until it's asked
+// Reads an index that the program's first version made. Nothing in it is unpacked until it's asked
 // for. Fixed-width numbers are little-endian.
 //
 //   7 bytes     the signature
@@ -15,10 +15,10 @@
 import bitset { BitSet }
 import crc
 import cursor
-import leb128
 import ./bins { BinSet }
-import ./index_format { Damaged, TooLarge, Unreadable, signature }
-import ./old_pairs { Posting }
+import ./index
+import ./index_format { Damaged, Unreadable, signature }
+import ./old_pairs
 import ./peaks { Spacing }
 import ./substance { Percent, ReferencePeak, Substance }
 
@@ -28,45 +28,13 @@ const records_size_at = 12
 const header_size = 16
 const checksum_size = 4
 
-pub type Builder {
-  bytes: List<u8> = List.filled(header_size, u8(0)),  // The records are written after the header.
-  offsets: List<u32> = [0],
-  postings: List<Posting> = [],
-}
-
-pub fn Builder.new() -> Builder { Builder {} }
-pub fn Builder.count(self) -> Int { @offsets.size - 1 }
-
-pub fn Builder.add(edit self, added: Substance) {
-  cursor.put_length_prefixed(edit @bytes, added.name)
-  var previous = 0
-  for peak in added.pattern {
-    leb128.put(edit @bytes, u64(peak.spacing - previous))
-    @bytes.push(u8(peak.percent))
-    previous = peak.spacing
-  }
-
-  id = u32(@count())
-  @offsets.push(u32.of(@bytes.size - header_size) else fail TooLarge {})
-  old_pairs.add_pairs(edit @postings, id, substance.key_spacings(added.pattern))
-}
-
-pub fn Builder.finish(take self) -> List<u8> {
-  count = @count()
-  var bytes = take @bytes
-  bytes[..signature.size].copy_from(signature)
-  bytes[signature.size] = version
-  bytes.store_le32(count_at, u32(count))
-  bytes.store_le32(records_size_at, @offsets[count])
-  for offset in @offsets { bytes.put_le32(offset) }
-  bytes.extend(old_pairs.pack(take @postings))
-  bytes.put_le32(crc.crc32(0, bytes))
-  bytes
-}
-
 // The parts of a file whose checksum is right. They're still checked as they're read.
 pub type Index { pub readonly count: Size, records: [u8], offsets: [u8], pairs: [u8] }
   where offsets.size == 4 * (count + 1)
+
+pub fn is_old(file: [u8]) -> Bool {
+  file.starts_with(signature) and file.get(signature.size) == version
+}
 
 pub fn open(file: [u8]) -> Index {
   claim never panics
@@ -88,6 +56,18 @@ pub fn open(file: [u8]) -> Index {
     offsets: file[offsets_at..pairs_at],
     pairs: file[pairs_at..end],
   }
+}
+
+// Returns an index in today's format, of just the substances that have two key peaks in the
+// `measured` bins.
+pub fn Index.excerpt(self, measured: BinSet) -> List<u8> {
+  var builder = index.Builder.new(), pattern = List<ReferencePeak>()
+  for id in @candidates(measured, measured).iter() {
+    @read_pattern(id, edit pattern)
+    builder.add(@record(id).name.utf8() else fail Damaged {}, pattern)
+  }
+
+  builder.finish()
 }
 
 // Returns the ids of the substances that have two key peaks in the `measured` bins, at least one of

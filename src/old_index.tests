@@ -1,5 +1,5 @@
+import ./old_writer { packed }
 import ./peaks { Peak, Window, max_spacing }
-import ./samples { packed }
 
 fn small_index() -> List<u8> {
   listed = [Peak { spacing: 300, strength: 2 }, Peak { spacing: 5, strength: 1 }]

@@ -1,4 +1,4 @@
-// Finds substances by pairs of their key peaks. The table is searched in its packed form.
+// The pair table of an old index. The table is searched in its packed form.
 //
 // It's a list of rows, one for each bin that has a pair's wider spacing. A row is a list of cells,
 // one for each bin that has the narrower spacing. Rows and cells are written alike, in rising
@@ -11,61 +11,8 @@
 // A cell's contents are its substances' ids in rising order, each a varint gap from the one before.
 import bitset { BitSet }
 import cursor
-import leb128
-import ./bins { Bin, BinSet, bin_count, bin_of }
+import ./bins { Bin, BinSet }
 import ./index_format { Damaged }
-import ./peaks { Spacing }
-
-// One pair of one substance. The fields are narrow because a library has many of these.
-pub type Posting { row: u16, cell: u16, id: u32 }
-
-// Adds every pair among a substance's key peaks.
-pub fn add_pairs(edit postings: List<Posting>, id: u32, keys: [Spacing]) {
-  for at, first in keys {
-    for second in keys[..at] {
-      row = u16(bin_of(max(first, second)))
-      cell = u16(bin_of(min(first, second)))
-      postings.push(Posting { row, cell, id })
-    }
-  }
-}
-
-pub fn pack(take postings: List<Posting>) -> List<u8> {
-  postings.sort_by_int(
-    posting => (Int(posting.row) * bin_count + posting.cell) * (1 << 32) + posting.id
-  )
-  postings.dedup()
-  pack_bins(
-    postings,
-    posting => posting.row,
-    row => pack_bins(row, posting => posting.cell, pack_ids),
-  )
-}
-
-inline fn pack_bins(
-  sorted: [Posting],
-  bin: fn(Posting) -> u16,
-  contents: fn([Posting]) -> List<u8>,
-) -> List<u8> {
-  var packed = List<u8>(), previous = u16(0)
-  for group in sorted.chunks_by(bin) {
-    leb128.put(edit packed, bin(group[0]) - previous)
-    cursor.put_length_prefixed(edit packed, contents(group))
-    previous = bin(group[0])
-  }
-
-  packed
-}
-
-fn pack_ids(sorted: [Posting]) -> List<u8> {
-  var packed = List<u8>(), previous = u32(0)
-  for posting in sorted {
-    leb128.put(edit packed, posting.id - previous)
-    previous = posting.id
-  }
-
-  packed
-}
 
 // Returns the ids that have a pair with both of its bins in `measured`, and at least one of them in
 // `unexplained`. Every id has to be below `id_count`.

@@ -1,4 +1,5 @@
-import ./peaks { Window }
+import ./old_writer { Posting, add_pairs, pack }
+import ./peaks { Spacing, Window }
 
 fn table_of(library: [List<Spacing>]) -> List<u8> {
   var postings = List<Posting>()

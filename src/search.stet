@@ -1,12 +1,13 @@
 // Proposes one substance after another, each time searching the peaks that are still unexplained.
 import ./findings { Findings }
 import ./fit { Sample }
-import ./old_index { Index }
+import ./index { Index, Source }
 import ./peaks { Peak, Tolerance }
 import ./shortlist { Candidate, Id, Shortlist }
 import ./sieve { Sieve }
 import ./substance { ReferencePeak, Substance }
 import ./slots
+import ./bins
 
 const look_alikes_named = 3
 
@@ -23,7 +24,7 @@ type Contender { id: Id, score: F64 }
 // The best is the least, and the first in the library wins a tie.
 fn Contender.rank(self) -> (F64, Id) { (-@score, @id) }
 
-pub fn identify(library: Index, measured: [Peak], tolerance: Tolerance) -> Outcome {
+pub fn identify<S: Source>(library: Index<S>, measured: [Peak], tolerance: Tolerance) -> Outcome {
   tested claim if succeeds {
     is_permutation(result.found.measured, measured) and result.found.tolerance == tolerance
   }
@@ -31,11 +32,11 @@ pub fn identify(library: Index, measured: [Peak], tolerance: Tolerance) -> Outco
   var found = Findings.new(measured, tolerance), look_alikes = List<LookAlikes>()
   var unexplained = copy found.measured
   var sieve = Sieve.new(unexplained, [], tolerance)
-  var lists = first_shortlists(library, Sample.new(unexplained, unexplained, tolerance), sieve)
+  var lists = library.shortlists(bins.around(measured, tolerance), sieve)
   loop {
     sample = Sample.new(found.measured, unexplained, tolerance)
     (id, pattern) = best_of(lists, sample, sieve) else return Outcome { found, look_alikes }
-    chosen = Substance { name: name_of(library, id), pattern }
+    chosen = Substance { name: library.name(id), pattern }
     new_peaks = unexplained.filter(peak => found.has_match(chosen, peak))
     unexplained.retain(peak => not found.has_match(chosen, peak))
 
@@ -83,30 +84,8 @@ fn best_of(lists: [Shortlist], sample: Sample, sieve: Sieve) -> (Id, List<Refere
   ((try best).id, best_pattern)
 }
 
-fn name_the_best(library: Index, alike: [Contender]) -> LookAlikes {
+fn name_the_best<S: Source>(library: Index<S>, alike: [Contender]) -> LookAlikes {
   ranked = alike.sorted_by(contender => contender.rank())
-  names = ranked.first_items(look_alikes_named).map(contender => name_of(library, contender.id))
+  names = ranked.first_items(look_alikes_named).map(contender => library.name(contender.id))
   LookAlikes { unnamed: ranked.size - names.size, names }
-}
-
-const block_size = 2048
-
-fn name_of(library: Index, id: Id) -> Text {
-  library.substance(id.block * block_size + id.place).name
-}
-
-fn first_shortlists(library: Index, sample: Sample, sieve: Sieve) -> List<Shortlist> {
-  ids = library.candidates(sample.measured.bins, sample.unexplained.bins).list()
-  ids.chunks_by(id => id / block_size).map(block => {
-    var records = List<u8>(), pattern = List<ReferencePeak>()
-    candidates = block.map(id => {
-      library.read_pattern(id, edit pattern)
-      at = u32(records.size)
-      slots.pack(pattern, edit records)
-      total_percent = u16(min(pattern.sum(peak => peak.percent), 0xffff))
-      Candidate { at, size: u32(records.size) - at, place: u16(id % block_size), total_percent }
-    })
-
-    Shortlist.first(block[0] / block_size, records, candidates, sieve)
-  })
 }

@@ -1,11 +1,14 @@
 import random
+import ./old_index
+import ./old_writer
 import ./peaks { BasisPoints, Spacing, max_spacing }
 import ./plain
-import ./samples { card, packed, peaks_of }
+import ./samples { block_size, card, index_of, opened, peaks_of }
+import ./bins
 
 // The tolerance is 0.5%.
 fn outcome_of(library: [Substance], measured: [(Spacing, Int)]) -> Outcome {
-  identify(old_index.open(packed(library)), peaks_of(measured), Tolerance { basis_points: 50 })
+  identify(opened(index_of(library)), peaks_of(measured), Tolerance { basis_points: 50 })
 }
 
 fn names_found(library: [Substance], measured: [(Spacing, Int)]) -> List<Text> {
@@ -117,18 +120,20 @@ test "each round considers just what a scan of the whole library would" (
   })
 
   measured = drawn.map(one => one.peak()).sorted_by(peak => peak.spacing)
-  file = packed(library)
-  opened = old_index.open(file)
+  indexed = opened(index_of(library))
   tolerance = Tolerance { basis_points }
 
   var model = Model { measured, unexplained: measured, basis_points }
   var so_far = Findings.new(measured, tolerance)
   sieve = Sieve.new(measured, [], tolerance)
-  var lists = first_shortlists(opened, Sample.new(measured, measured, tolerance), sieve)
-  for proposed in identify(opened, measured, tolerance).found.proposed {
+  var lists = indexed.shortlists(bins.around(measured, tolerance), sieve)
+  for proposed in identify(indexed, measured, tolerance).found.proposed {
     sample = Sample.new(measured, model.unexplained, tolerance)
     var places = List<Int>()
-    for list in lists { list.each(sieve, (id, _, _) => places.push(id.place)) }
+    for list in lists {
+      list.each(sieve, (id, _, _) => places.push(id.block * block_size + id.place))
+    }
+
     considered = places.sorted()
       .map(place => library[place])
       .filter(listed => sample.score(listed.pattern) is not none)
@@ -145,7 +150,11 @@ test "each round considers just what a scan of the whole library would" (
 }
 
 fn expect_plain_outcome(library: [Substance], measured: [Peak], tolerance: Tolerance) {
-  outcome = identify(old_index.open(packed(library)), measured, tolerance)
+  outcome = identify(opened(index_of(library)), measured, tolerance)
+  old_file = old_writer.packed(library)
+  excerpt = old_index.open(old_file).excerpt(bins.around(measured, tolerance))
+  expect identify(opened(excerpt), measured, tolerance) == outcome
+
   expected = plain.proposals(library, measured, tolerance)
   expect outcome.found.proposed == expected.map(proposal => proposal.chosen)
   expect outcome.look_alikes == expected.map(proposal => LookAlikes {
