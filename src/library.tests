@@ -1,9 +1,11 @@
+import random
 import ./notation { Problem }
+import ./substance { Substance }
 
 fn read_all(text: [u8]) -> List<Substance> {
-  var reader = Reader.new()
-  var substances = text.lines().filter_map(line => reader.read_line(line))
-  if reader.finish() is some(last) { substances.push(last) }
+  var substances = List<Substance>()
+  lines = read(text, (name, listed) => substances.push(Substance.of(name, listed)))
+  expect lines == text.lines().size
   substances
 }
 
@@ -32,4 +34,76 @@ test "a mistake is refused with its line" {
 
 test "a name that isn't UTF-8 is refused" {
   expect read_all(['[', 0xe9, ']']) fails Mistake { line_number: 1, problem: :bad_name }
+}
+
+test "a piece may end before any substance's name" {
+  text = "[a]\n1 1\n2 2\n \t[b]\n# [c]\n1 1"
+  expect last_heading(text, each(0, 11)) == 12
+  expect last_heading(text, 12) is none
+}
+
+// The plain reader takes a line at a time.
+type Entry { name: Text, line_number: Int, listed: List<Peak> = [] }
+
+type Reader { line_number: Int = 0, entry: Entry? = none }
+
+fn Reader.new() -> Reader { Reader {} }
+
+// Returns the substance above this line, if the line starts another.
+fn Reader.read_line(edit self, line: [u8]) -> Substance? {
+  @line_number += 1
+  written = try notation.content(line)
+  if written.starts_with("[") {
+    finished = @finish()
+    name = parse_name(written) else fail Mistake { line_number: @line_number, problem: :bad_name }
+    @entry = Entry { name, line_number: @line_number }
+    return finished
+  }
+
+  edit entry = @entry else fail Mistake { line_number: @line_number, problem: :no_name }
+  entry.listed.push(notation.parse_peak(written, @line_number))
+  none
+}
+
+// Returns the last substance, or none if the library had none.
+fn Reader.finish(edit self) -> Substance? {
+  entry = try @entry.take()
+  if entry.listed.size < 2 {
+    fail Mistake { line_number: entry.line_number, problem: :no_pair }
+  }
+
+  Substance.of(entry.name, entry.listed)
+}
+
+fn plain_read_all(text: [u8]) -> List<Substance> {
+  var reader = Reader.new()
+  var substances = text.lines().filter_map(line => reader.read_line(line))
+  if reader.finish() is some(last) { substances.push(last) }
+  substances
+}
+
+const good_lines = [
+  "2.821 100", "11,9945;5,5", "1 2", "3.343\t1e2", " 1.5  20 ", "", "# [x]", "[a]", " [b c]",
+]
+
+const bad_lines = ["0 1", "1.5 0", "1.5", "1 2 3", "[", "999999 1", "1 2\r3 4"]
+
+test "a library is read, or refused, as the plain reader would" (seed: u32, size: u8) {
+  var rng = random.new(seed), text = ""
+  for _ in 0..size / 8 {
+    line = if rng.below(40) == 0 { bad_lines[rng.below(7)] } else { good_lines[rng.below(9)] }
+    text.add(line + ["\n", "\r\n", "\n7.25 9\n"][rng.below(3)])
+  }
+
+  library = each("[first]\n", "") + text + each("", "4 4")
+  expected = plain_read_all(library) catch mistake {
+    expect read_all(library) fails Mistake {
+      line_number: mistake.line_number,
+      problem: mistake.problem,
+    }
+
+    return
+  }
+
+  expect read_all(library) == expected
 }

@@ -11,6 +11,7 @@ import ./peaks { Peak, Tolerance }
 import ./report
 import ./search
 import ./bins
+import ./substance
 
 // Identifies crystalline powders from their X-ray diffraction peaks.
 data Options { command: Command }
@@ -86,15 +87,12 @@ fn may_replace(path: Path) -> Bool {
 }
 
 fn read_library(file: cli.File) -> index.Builder {
-  var reader = library.Reader.new(), builder = index.Builder.new()
+  var builder = index.Builder.new()
   {
-    io.reader(file.path()).each_line(line => {
-      if reader.read_line(line) is some(substance) {
-        builder.add(substance.name, substance.pattern)
-      }
+    text = io.read(file.path())
+    _ = library.read(text.strip_prefix(notation.byte_order_mark) else text, (name, listed) => {
+      builder.add(name, substance.Substance.of(name, listed).pattern)
     })
-
-    if reader.finish() is some(substance) { builder.add(substance.name, substance.pattern) }
   } catch e {
     match e {
       io.Error(error) => fail error

@@ -1,3 +1,5 @@
+import random
+
 const quartz_peak = Peak { spacing: 3_3430, strength: 100_0000 }
 
 test "a peak may have spaces, a tab or a semicolon, and either decimal mark" {
@@ -36,4 +38,49 @@ test "a mistake is refused with its line" {
   )
 
   expect parse_peaks("# d I\n4.257 22\n{line}\n") fails Mistake { line_number: 3, problem }
+}
+
+// Digits are the likeliest, and the rest are those that might be taken for a part of a number.
+const alphabet: List<u8> = concat(["00000123445567899999....,,e-+/:", [0, 0xb0, 0xfe]])
+
+fn any_word(edit rng: random.Rng) -> List<u8> {
+  List.filled_by(rng.below(11), _ => alphabet[rng.below(alphabet.size)])
+}
+
+test "a short number is read as a float would be" (seed: u32) {
+  var rng = random.new(seed)
+  for _ in 0..500 {
+    word = any_word(edit rng)
+    expect parse_number(word) == parse_any_number(word)
+  }
+}
+
+test "no byte is mistaken for a digit or a decimal mark, and ties round up" {
+  number = each("12345678", "1.234450", "9,999950")
+  for byte in 0..256 {
+    for at in 0..8 {
+      var word = copy number.bytes
+      word[at] = u8(byte)
+      expect parse_number(word) == parse_any_number(word)
+    }
+  }
+}
+
+test "the usual lines are short peaks" {
+  line = each("3.343 100\n", "3,3430;100,0\r\n", "3.34304\t100\n")
+  expect short_peak(line + line + line) == (quartz_peak, line.size)
+}
+
+test "a short peak is read as any other" (seed: u32) {
+  var rng = random.new(seed)
+  for _ in 0..500 {
+    var text = List<u8>()
+    while text.size < look_ahead {
+      text.extend(any_word(edit rng))
+      text.extend([" ", " ", ";", "\t", "\n", "\n", "\r\n", "\r"][rng.below(8)])
+    }
+
+    (peak, size) = short_peak(text) else continue
+    expect text.find('\n') == size - 1 and parse_peaks(text[..size]) == [peak]
+  }
 }
