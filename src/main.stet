@@ -1,17 +1,18 @@
 // The command line. This is the only module that reads files or prints.
 import cli
+import cores
+import file_changes
 import io
 import system
 import ./index
 import ./index_format
-import ./library
 import ./notation
 import ./old_index
 import ./peaks { Peak, Tolerance }
 import ./report
 import ./search
 import ./bins
-import ./substance
+import ./packing
 
 // Identifies crystalline powders from their X-ray diffraction peaks.
 data Options { command: Command }
@@ -58,22 +59,38 @@ fn run(command: Command) -> u8 {
 
 fn make_index(library_file: cli.File, index_file: cli.File) -> u8 {
   // The only thing that it changes is a file that it found it may replace, and that's atomic.
+  claim before file_changes.save_by_writer(path, _, _) { may_replace(path) returned true }
   claim before io.save(path, _, _) { may_replace(path) returned true }
-  claim never uses files except [files.read, io.save]
+  claim never uses files except [
+    files.read,
+    io.save,
+    file_changes.save_by_writer,
+    file_changes.Writer.add,
+  ]
 
   path = index_file.path()
   if not may_replace(path) {
     fail refusal(index_file, "this isn't an index, so it won't be replaced")
   }
 
-  builder = read_library(library_file)
-  count = builder.count()
-  if count == 0 { fail refusal(library_file, "there are no substances in it") }
+  var written = index.Writer.new(), has_begun = false
+  file_changes.save_by_writer(path, (edit file) => {
+    has_begun = true
+    (writer, :on_disk(returned)) = write_index(library_file, :on_disk(file.take()))
+      else panic("it returns the output that it was given")
+    (written, file) = (writer, returned)
+  }) catch e {
+    if has_begun { fail e }
 
-  packed = builder.finish() catch e { fail refusal(library_file, "{e}") }
-  io.save(path, packed)
+    // Some places, such as /dev/null, can only be saved whole.
+    (writer, :in_memory(bytes)) = write_index(library_file, :in_memory([]))
+      else panic("it returns the output that it was given")
+    io.save(path, bytes)
+    written = writer
+  }
+
   Console.print(
-    "Indexed {count.with_noun("substance", "substances")} in {packed.size.with_commas()} bytes."
+    "Indexed {written.count.with_noun("substance", "substances")} in {written.size.with_commas()} bytes."
   )
   0
 }
@@ -86,21 +103,41 @@ fn may_replace(path: Path) -> Bool {
   file.read_exact(0, index_format.signature.size) is some(start) and start == index_format.signature
 }
 
-fn read_library(file: cli.File) -> index.Builder {
-  var builder = index.Builder.new()
-  {
-    text = io.read(file.path())
-    _ = library.read(text.strip_prefix(notation.byte_order_mark) else text, (name, listed) => {
-      builder.add(name, substance.Substance.of(name, listed).pattern)
-    })
-  } catch e {
+type Output = on_disk(file_changes.Writer) | in_memory(List<u8>)
+
+fn Output.add(edit self, bytes: [u8]) {
+  match edit self {
+    :on_disk(file) => file.add(bytes)
+    :in_memory(list) => list.extend(bytes)
+  }
+}
+
+type Input { reader: io.Reader, cutter: packing.Cutter }
+type Progress { joined: packing.Joined, output: Output }
+
+// The cores take turns to read a piece and to write one, and pack them side by side.
+fn write_index(file: cli.File, take output: Output) -> (index.Writer, Output) {
+  output.add(index.header)
+  var (done, _) = cores.fold_stream(
+    Input { reader: io.reader(file.path()), cutter: packing.Cutter.new() },
+    (edit input) => input.cutter.next(() => input.reader.next()),
+    :in_order,
+    Progress { joined: packing.Joined.new(), output },
+    piece => packing.pack(piece),
+    (edit progress, take packed) => progress.joined.add(
+      packed,
+      bytes => progress.output.add(bytes),
+    ),
+  ) catch e {
     match e {
       io.Error(error) => fail error
       else => fail refusal(file, "{e}")
     }
   }
 
-  builder
+  if done.joined.writer.count == 0 { fail refusal(file, "there are no substances in it") }
+  done.output.add(done.joined.writer.ending())
+  (done.joined.writer, take done.output)
 }
 
 fn identify(index_file: cli.File, peaks_file: cli.File, tolerance: Tolerance) -> u8 {

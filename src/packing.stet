@@ -1,0 +1,76 @@
+// Packs a library a piece at a time, so that every core can take a piece.
+import ./block
+import ./index { Sealed }
+import ./library
+import ./notation { Mistake }
+import ./substance
+
+// Cuts a library's text into pieces that each start with a substance.
+pub type Cutter { piece_size: Size, text: List<u8> = [], is_first: Bool = true }
+
+pub fn Cutter.new(piece_size: Size = 512 * 1024) -> Cutter { Cutter { piece_size } }
+
+// `more` returns the library's next bytes, or none at its end.
+pub fn Cutter.next<E>(edit self, more: fn() -> List<u8>? fails E) -> List<u8>? {
+  var piece = @cut(more)
+  if @is_first and piece.starts_with(notation.byte_order_mark) {
+    piece.remove_range(0, notation.byte_order_mark.size)
+  }
+
+  @is_first = false
+  if piece.is_empty() { none } else { piece }
+}
+
+fn Cutter.cut<E>(edit self, more: fn() -> List<u8>? fails E) -> List<u8> {
+  var searched: Size = 0
+  @text.reserve_exact(@piece_size)
+  while more() is some(bytes) {
+    @text.extend(bytes)
+    if @text.size < @piece_size { continue }
+    if library.last_heading(@text, searched) is some(start) {
+      rest = @text.split_off(start)
+      return replace(edit @text, rest)
+    }
+
+    searched = @text.size
+  }
+
+  @text.take()
+}
+
+// A mistake's line is counted from the start of its piece.
+pub type Packed = blocks(List<Sealed>, lines: Int) | mistake(Mistake)
+
+pub fn pack(piece: [u8]) -> Packed {
+  var blocks = List<Sealed>(), builder = block.Builder.new()
+  lines = library.read(piece, (name, listed) => {
+    builder.add(name, substance.Substance.of(name, listed).pattern)
+    if builder.count() == block.max_substances {
+      blocks.push(index.seal(replace(edit builder, block.Builder.new()).finish()))
+    }
+  }) catch Mistake(mistake) {
+    return :mistake(mistake)
+  }
+
+  if builder.count() > 0 { blocks.push(index.seal(builder.finish())) }
+  :blocks(blocks, lines)
+}
+
+// The pieces that have been joined so far.
+pub type Joined { pub readonly writer: index.Writer = index.Writer.new(), lines: Int = 0 }
+
+pub fn Joined.new() -> Joined { Joined {} }
+
+// Passes the next piece's part of the index to `write`, or fails with its mistake.
+pub fn Joined.add<E>(edit self, piece: Packed, write: fn([u8]) fails E | Mistake) {
+  match piece {
+    :mistake(mistake) => fail Mistake { ..mistake, line_number: @lines + mistake.line_number }
+    :blocks(blocks, lines) => {
+      @lines += lines
+      for sealed in blocks {
+        @writer.list(sealed)
+        write(sealed.bytes)
+      }
+    }
+  }
+}
