@@ -10,13 +10,17 @@ fn block_of(library: [Substance]) -> Block {
 
 // Reads every part of the block.
 fn read_all(packed: Block) -> List<Substance> {
-  every_bin = bins.touched_by([Window { low: 1, high: max_spacing }])
-  found = candidates(packed.count, packed.pairs, packed.records, every_bin)
-  found.sorted_by(candidate => candidate.place).map(candidate => {
+  Block { bytes, records_at, names_at, .. } = packed
+  every_bin = Wanted.of(bins.touched_by([Window { low: 1, high: max_spacing }]))
+  var found = List<(u16, Substance)>()
+  each_candidate(bytes[..records_at], bytes[records_at..names_at], every_bin, candidate => {
     var pattern = List<ReferencePeak>()
-    slots.unpack(packed.records[Int(candidate.at)..][..Int(candidate.size)], edit pattern)
-    Substance { name: name_at(packed.names, candidate.place), pattern }
+    slots.unpack(candidate.slots, edit pattern)
+    name = name_at(bytes[names_at..], candidate.place)
+    found.push((candidate.place, Substance { name, pattern }))
   })
+
+  found.sorted_by(((place, _)) => place).map(((_, listed)) => listed)
 }
 
 fn small_block() -> Block {
@@ -24,8 +28,9 @@ fn small_block() -> Block {
 }
 
 test "the format, worked by hand" {
-  expect small_block().names == [2, 0xc3, 0xa9, 1, 'b']
-  expect small_block().records == concat([
+  Block { bytes, records_at, names_at, .. } = small_block()
+  expect bytes[names_at..] == [2, 0xc3, 0xa9, 1, 'b']
+  expect bytes[records_at..names_at] == concat([
     [6, 1, 1, 0, 200, 0, 4, 0, 100, 150, 0, 100],  // The shorter comes first.
     [9, 1, 0, 0, 175, 0, 1, 0, 25, 2, 0, 50, 3, 0, 128 + 100],
   ])
@@ -33,14 +38,22 @@ test "the format, worked by hand" {
 
 test "every substance is read back" (entries: List<(Text, Peak, Peak, List<Peak>)>) {
   library = entries.map(((name, first, second, more)) => Substance.of(name, more + [first, second]))
+  if library.is_empty() { return }
   expect read_all(block_of(library)) == library
 }
 
-test "a full block may have all its pairs in one row" {
+test "a full block may have all its pairs in one row, and all its records in one run" {
   library = List.filled(max_substances, card("x", [(9, 1), (9, 1), (9, 1), (9, 1)]))
-  packed = block_of(library)
-  wanted = bins.touched_by([Window { low: 9, high: 9 }])
-  expect candidates(packed.count, packed.pairs, packed.records, wanted).size == max_substances
+  Block { bytes, records_at, names_at, .. } = block_of(library)
+  wanted = Wanted.of(bins.touched_by([Window { low: 9, high: 9 }]))
+  var places = List<Int>()
+  each_candidate(
+    bytes[..records_at],
+    bytes[records_at..names_at],
+    wanted,
+    found => places.push(found.place),
+  )
+  expect places == List.filled_by(max_substances, place => place)
 }
 
 test "records that make no sense are refused" {
@@ -52,7 +65,7 @@ test "records that make no sense are refused" {
   )
 
   var packed = small_block()
-  packed.records[at] = u8(byte)
+  packed.bytes[packed.records_at + at] = u8(byte)
   expect read_all(packed) fails Damaged {}
 }
 

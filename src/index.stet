@@ -4,8 +4,7 @@
 //   7 bytes     the signature
 //   1 byte      the format's version
 //   blocks      in the library's order, each with three parts: its pairs, records and names
-//   directory   for each block, 2 bytes for how many substances it has, and then for each of its
-//               parts, 4 bytes for its size and 4 for its CRC-32
+//   directory   for each part of each block, 4 bytes for its size and 4 for its CRC-32
 //   4 bytes     how many blocks there are
 //   4 bytes     the CRC-32 of the directory and that number
 import cores
@@ -14,13 +13,14 @@ import io
 import ./bins { BinSet }
 import ./block { Block }
 import ./index_format { Damaged, TooLarge, Unreadable, signature }
+import ./pair_table { Wanted }
 import ./shortlist { Id, Shortlist }
 import ./sieve { Sieve }
 import ./substance { ReferencePeak }
 
 const version = 2
 pub const header: List<u8> = concat([signature, [version]])
-const listing_size = 26
+const listing_size = 24
 const trailer_size = 8
 
 // What's been written so far, apart from the header.
@@ -36,19 +36,15 @@ pub fn Writer.new() -> Writer { Writer {} }
 // A block as it's written, and its line in the directory.
 pub type Sealed { pub readonly bytes: List<u8>, count: u16, listing: List<u8> }
 
-pub fn seal(packed: Block) -> Sealed {
+pub fn seal(take packed: Block) -> Sealed {
+  Block { count, bytes, records_at, names_at } = take packed
   var listing = List<u8>()
-  listing.put_le16(packed.count)
-  for part in [packed.pairs[..], packed.records[..], packed.names[..]] {
+  for part in [bytes[..records_at], bytes[records_at..names_at], bytes[names_at..]] {
     listing.put_le32(u32.of(part.size) else fail TooLarge {})
     listing.put_le32(crc.crc32(0, part))
   }
 
-  Sealed {
-    bytes: concat([packed.pairs, packed.records, packed.names]),
-    count: packed.count,
-    listing,
-  }
+  Sealed { bytes, count, listing }
 }
 
 // The caller writes the block's bytes.
@@ -103,7 +99,7 @@ pub trait Source {
 }
 
 type Part { at: Int, size: Size, checksum: u32 }
-type Listing { count: u16, pairs: Part, records: Part, names: Part }
+type Listing { pairs: Part, records: Part, names: Part }
 
 pub type Index<S: Source> { source: S, blocks: List<Listing> }
 
@@ -133,15 +129,15 @@ fn read_directory(directory: [u8], end: Size) -> List<Listing> {
 
   var blocks = List<Listing>(), rest = directory, at: Size = header.size
   while rest.size >= listing_size {
-    pairs = Part { at, size: rest.load_le32(2), checksum: rest.load_le32(6) }
-    records = Part { at: at + pairs.size, size: rest.load_le32(10), checksum: rest.load_le32(14) }
+    pairs = Part { at, size: rest.load_le32(0), checksum: rest.load_le32(4) }
+    records = Part { at: at + pairs.size, size: rest.load_le32(8), checksum: rest.load_le32(12) }
     names = Part {
       at: records.at + records.size,
-      size: rest.load_le32(18),
-      checksum: rest.load_le32(22),
+      size: rest.load_le32(16),
+      checksum: rest.load_le32(20),
     }
 
-    blocks.push(Listing { count: rest.load_le16(0), pairs, records, names })
+    blocks.push(Listing { pairs, records, names })
     at = Size.of(names.at + names.size) else fail Damaged {}
     rest = rest[listing_size..]
   }
@@ -167,11 +163,12 @@ const blocks_per_job = 4
 
 // Checks every byte of the index, and returns the first round's shortlist for each block.
 pub fn Index.shortlists(self, measured: BinSet, sieve: Sieve) -> List<Shortlist> {
+  wanted = Wanted.of(measured)
   jobs = List.filled_by(@blocks.size.ceil_div(blocks_per_job), job => job * blocks_per_job)
   found = cores.map(jobs, first => {
     var buffer = List<u8>(), lists = List<Shortlist>()
     for number in first..min(first + blocks_per_job, @blocks.size) {
-      lists.push(@shortlist(number, measured, sieve, edit buffer))
+      lists.push(@shortlist(number, wanted, sieve, edit buffer))
     }
 
     lists
@@ -185,7 +182,7 @@ pub fn Index.shortlists(self, measured: BinSet, sieve: Sieve) -> List<Shortlist>
 fn Index.shortlist(
   self,
   number: Size,
-  measured: BinSet,
+  wanted: Wanted,
   sieve: Sieve,
   edit buffer: List<u8>,
 ) -> Shortlist {
@@ -198,7 +195,7 @@ fn Index.shortlist(
   pairs = listing.pairs.checked(buffer, at)
   records = listing.records.checked(buffer, at)
   _ = listing.names.checked(buffer, at)
-  Shortlist.first(number, records, block.candidates(listing.count, pairs, records, measured), sieve)
+  Shortlist.first(number, pairs, records, wanted, sieve)
 }
 
 // Checks every byte of the index, for a run that won't search it.

@@ -24,10 +24,10 @@ fn read_all(file: [u8]) -> List<Substance> {
 }
 
 test "the format, worked by hand" {
-  pairs: List<u8> = [0x2c, 1, 1, 0, 200, 0, 0]
+  pairs: List<u8> = [0x2c, 1, 1, 0, 0, 0, 0x2c, 1, 1, 0, 100, 0, 0x37, 0x07, 0, 0]
   records: List<u8> = [6, 1, 0, 0, 150, 0, 50, 0, 50, 150, 0, 100]
   names: List<u8> = [2, 0xc3, 0xa9]
-  var ending: List<u8> = [1, 0]
+  var ending = List<u8>()
   for part in [pairs, records, names] {
     ending.extend([u8(part.size), 0, 0, 0])
     ending.put_le32(crc.crc32(0, part))

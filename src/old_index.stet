@@ -64,6 +64,7 @@ pub fn Index.excerpt(self, measured: BinSet) -> List<u8> {
   var builder = index.Builder.new(), pattern = List<ReferencePeak>()
   for id in @candidates(measured, measured).iter() {
     @read_pattern(id, edit pattern)
+    if pattern.size < 2 { fail Damaged {} }
     builder.add(@record(id).name.utf8() else fail Damaged {}, pattern)
   }
 

@@ -3,7 +3,7 @@ import ./findings { Findings }
 import ./fit { Sample }
 import ./index { Index, Source }
 import ./peaks { Peak, Tolerance }
-import ./shortlist { Candidate, Id, Shortlist }
+import ./shortlist { Id, Shortlist }
 import ./sieve { Sieve }
 import ./substance { ReferencePeak, Substance }
 import ./slots

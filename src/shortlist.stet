@@ -3,16 +3,14 @@
 // A substance's missing peaks never change, and a round can only take new peaks from it. So one
 // that isn't good enough in some round never is again, and each round only sifts the last one's
 // list.
+import ./block { Candidate, each_candidate }
+import ./pair_table { Wanted }
 import ./sieve { Sieve }
 
 // Substances are in the library's order if their ids are in order.
 pub data Id { block: Size, place: u16 }
 
 Id is Ordered
-
-// `at` and `size` say where its slots are among the records. `total_percent` is no more than the
-// total of its peaks.
-pub data Candidate { at: u32, size: u32, place: u16, total_percent: u16 }
 
 // `missing_percent` is no more than the total of its missing peaks.
 type Entry { at: u32, size: u32, place: u16, missing_percent: u16 }
@@ -29,19 +27,21 @@ pub type Shortlist {
 pub fn Shortlist.size(self) -> Size { @entries.size }
 
 // Makes the first round's list, with a sieve in which nothing is explained.
-pub fn Shortlist.first(
-  block: Size,
+pub simd fn Shortlist.first(
+  number: Size,
+  pairs: [u8],
   records: [u8],
-  candidates: [Candidate],
+  wanted: Wanted,
   sieve: Sieve,
 ) -> Shortlist {
-  var list = Shortlist { block }
-  for candidate in candidates {
-    Candidate { at, size, place, total_percent } = candidate
-    new_percent = sieve.weigh(records[Int(at)..Int(at) + size]).new_percent
+  var list = Shortlist { block: number }
+  each_candidate(pairs, records, wanted, candidate => {
+    Candidate { at, slots, place, total_percent } = candidate
+    new_percent = sieve.weigh(slots).new_percent
     missing_percent = u16(max(Int(total_percent) - new_percent, 0))
-    list.consider(Entry { at, size, place, missing_percent }, new_percent, records, sieve)
-  }
+    entry = Entry { at, size: u32(slots.size), place, missing_percent }
+    list.consider(entry, new_percent, records, sieve)
+  })
 
   list.copy_records(records)
   list
