@@ -7,7 +7,6 @@
 //   directory   for each part of each block, 4 bytes for its size and 4 for its CRC-32
 //   4 bytes     how many blocks there are
 //   4 bytes     the CRC-32 of the directory and that number
-import cores
 import crc
 import io
 import ./bins { BinSet }
@@ -17,6 +16,7 @@ import ./pair_table { Wanted }
 import ./shortlist { Id, Shortlist }
 import ./sieve { Sieve }
 import ./substance { ReferencePeak }
+import ./jobs
 
 const version = 2
 pub const header: List<u8> = concat([signature, [version]])
@@ -159,24 +159,34 @@ fn Part.checked(self, bytes: [u8], at: Int) -> [u8] {
   part
 }
 
-const blocks_per_job = 4
-
-// Checks every byte of the index, and returns the first round's shortlist for each block.
+// Checks every byte of the index, and returns the first round's shortlists, in any order.
 pub fn Index.shortlists(self, measured: BinSet, sieve: Sieve) -> List<Shortlist> {
   wanted = Wanted.of(measured)
-  jobs = List.filled_by(@blocks.size.ceil_div(blocks_per_job), job => job * blocks_per_job)
-  found = cores.map(jobs, first => {
-    var buffer = List<u8>(), lists = List<Shortlist>()
-    for number in first..min(first + blocks_per_job, @blocks.size) {
-      lists.push(@shortlist(number, wanted, sieve, edit buffer))
-    }
+  jobs.run(
+    @blocks.size,
+    @source.size(),
+    (number, edit buffer) => @shortlist(number, wanted, sieve, edit buffer),
+  )
+}
 
-    lists
-  })
+// Calls `use` with the records that the list refers to.
+pub inline fn Index.with_records<S: Source, R: Owned, E>(
+  self,
+  list: Shortlist,
+  edit buffer: List<u8>,
+  use: fn([u8]) -> R fails E | Damaged | io.Error,
+) -> R {
+  if list.kept is some(kept) { return use(kept) }
 
-  var lists = List<Shortlist>()
-  for some_lists in take found { lists.append(some_lists) }
-  lists
+  part = @blocks[list.block].records
+  @fill(edit buffer, part.at, part.size)
+  use(part.checked(buffer, part.at))
+}
+
+fn Index.fill(self, edit buffer: List<u8>, at: Int, size: Size) {
+  // Blocks are much the same size, so with a little to spare it seldom has to grow again.
+  if buffer.size < size { buffer = List.filled(size + size / 16, u8(0)) }
+  if @source.read_at(at, edit buffer[..size]) != size { fail Damaged {} }
 }
 
 fn Index.shortlist(
@@ -188,9 +198,7 @@ fn Index.shortlist(
 ) -> Shortlist {
   listing = @blocks[number]
   at = listing.pairs.at
-  size = listing.pairs.size + listing.records.size + listing.names.size
-  buffer.grow_to(size, 0)
-  if @source.read_at(at, edit buffer[..size]) != size { fail Damaged {} }
+  @fill(edit buffer, at, listing.pairs.size + listing.records.size + listing.names.size)
 
   pairs = listing.pairs.checked(buffer, at)
   records = listing.records.checked(buffer, at)

@@ -13,7 +13,9 @@ fn read_all(file: [u8]) -> List<Substance> {
     Sieve.new([Peak { spacing: max_spacing, strength: 1 }], [], Tolerance { basis_points: 10_000 })
   var found = List<(Id, Substance)>()
   for list in library.shortlists(every_bin, sieve) {
-    list.each(sieve, (id, packed, _) => {
+    var buffer = List<u8>()
+    records = library.with_records(list, edit buffer, bytes => bytes.list())
+    list.each(records, sieve, (id, packed, _) => {
       var pattern = List<ReferencePeak>()
       slots.unpack(packed, edit pattern)
       found.push((id, Substance { name: library.name(id), pattern }))

@@ -8,6 +8,7 @@ import ./sieve { Sieve }
 import ./substance { ReferencePeak, Substance }
 import ./slots
 import ./bins
+import ./jobs
 
 const look_alikes_named = 3
 
@@ -35,28 +36,15 @@ pub fn identify<S: Source>(library: Index<S>, measured: [Peak], tolerance: Toler
   var lists = library.shortlists(bins.around(measured, tolerance), sieve)
   loop {
     sample = Sample.new(found.measured, unexplained, tolerance)
-    (id, pattern) = best_of(lists, sample, sieve) else return Outcome { found, look_alikes }
+    (id, pattern) = best_of(library, lists, sample, sieve)
+      else return Outcome { found, look_alikes }
     chosen = Substance { name: library.name(id), pattern }
     new_peaks = unexplained.filter(peak => found.has_match(chosen, peak))
     unexplained.retain(peak => not found.has_match(chosen, peak))
 
-    next_sieve = Sieve.new(unexplained, new_peaks, tolerance)
-    var alike = List<Contender>(), rival = Substance { name: "", pattern: [] }
-    for edit list in lists {
-      sifted = list.sift(next_sieve)
-      sifted.rivals.each(sieve, (rival_id, packed, _) => {
-        slots.unpack(packed, edit rival.pattern)
-        if rival_id == id or not new_peaks.all(peak => found.has_match(rival, peak)) { return }
-        if sample.score(rival.pattern) is some(score) {
-          alike.push(Contender { id: rival_id, score })
-        }
-      })
-
-      list = sifted.remaining
-    }
-
-    lists.retain(list => list.size() > 0)
-    sieve = next_sieve
+    sieve = Sieve.new(unexplained, new_peaks, tolerance)
+    var alike = sift_all(library, edit lists, Round { found, sample, new_peaks }, sieve)
+    alike.retain(rival => rival.id != id)
     look_alikes.push(name_the_best(library, alike))
     if not found.propose(chosen) { panic("a contender has a new peak") }
   }
@@ -64,24 +52,80 @@ pub fn identify<S: Source>(library: Index<S>, measured: [Peak], tolerance: Toler
 
 // Returns the best contender's id and pattern. It only scores those that might beat the best so
 // far.
-fn best_of(lists: [Shortlist], sample: Sample, sieve: Sieve) -> (Id, List<ReferencePeak>)? {
-  var best: Contender? = none, best_pattern = List<ReferencePeak>(), pattern = List<ReferencePeak>()
+fn best_of<S: Source>(
+  library: Index<S>,
+  lists: [Shortlist],
+  sample: Sample,
+  sieve: Sieve,
+) -> (Id, List<ReferencePeak>)? {
+  var best: Contender? = none, best_pattern = List<ReferencePeak>()
+  var pattern = List<ReferencePeak>(), buffer = List<u8>()
   for at in lists.sorted_indexes((one, other) => one.ceiling > other.ceiling) {
     if best is some(leader) and lists[at].ceiling < leader.score { break }
 
-    lists[at].each(sieve, (id, packed, ceiling) => {
-      if best is some(leader) and ceiling < leader.score { return }
+    library.with_records(lists[at], edit buffer, records => {
+      lists[at].each(records, sieve, (id, packed, ceiling) => {
+        if best is some(leader) and ceiling < leader.score { return }
 
-      slots.unpack(packed, edit pattern)
-      contender = Contender { id, score: sample.score(pattern) else return }
-      if best is some(leader) and leader.rank() < contender.rank() { return }
+        slots.unpack(packed, edit pattern)
+        contender = Contender { id, score: sample.score(pattern) else return }
+        if best is some(leader) and leader.rank() < contender.rank() { return }
 
-      best = contender
-      swap(edit best_pattern, edit pattern)
+        best = contender
+        swap(edit best_pattern, edit pattern)
+      })
     })
   }
 
   ((try best).id, best_pattern)
+}
+
+// A round whose choice explains `new_peaks`. The sample is as it was before that.
+type Round { found: read Findings, sample: read Sample, new_peaks: [Peak] }
+
+// Sifting one substance takes about as long as searching this much of an index.
+const bytes_per_substance = 150
+
+// Replaces the lists with the next round's, and returns the contenders that match every new peak.
+fn sift_all<S: Source>(
+  library: Index<S>,
+  edit lists: List<Shortlist>,
+  round: Round,
+  next_sieve: Sieve,
+) -> List<Contender> {
+  before = lists.take()
+  bytes = bytes_per_substance * before.sum(list => list.size())
+  sifted = jobs.run(before.size, bytes, (at, edit buffer) => {
+    library.with_records(
+      before[at],
+      edit buffer,
+      records => round.sift(before[at], records, next_sieve),
+    )
+  })
+
+  var alike = List<Contender>()
+  for (list, rivals) in take sifted {
+    if list.size() > 0 { lists.push(list) }
+    alike.append(rivals)
+  }
+
+  alike
+}
+
+fn Round.sift(
+  self,
+  list: Shortlist,
+  records: [u8],
+  next_sieve: Sieve,
+) -> (Shortlist, List<Contender>) {
+  var alike = List<Contender>(), rival = Substance { name: "", pattern: [] }
+  remaining = list.sift(records, next_sieve, (id, packed) => {
+    slots.unpack(packed, edit rival.pattern)
+    if not @new_peaks.all(peak => @found.has_match(rival, peak)) { return }
+    if @sample.score(rival.pattern) is some(score) { alike.push(Contender { id, score }) }
+  })
+
+  (remaining, alike)
 }
 
 fn name_the_best<S: Source>(library: Index<S>, alike: [Contender]) -> LookAlikes {

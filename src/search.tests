@@ -124,14 +124,16 @@ test "each round considers just what a scan of the whole library would" (
   tolerance = Tolerance { basis_points }
 
   var model = Model { measured, unexplained: measured, basis_points }
-  var so_far = Findings.new(measured, tolerance)
+  var so_far = Findings.new(measured, tolerance), buffer = List<u8>()
   sieve = Sieve.new(measured, [], tolerance)
   var lists = indexed.shortlists(bins.around(measured, tolerance), sieve)
   for proposed in identify(indexed, measured, tolerance).found.proposed {
     sample = Sample.new(measured, model.unexplained, tolerance)
     var places = List<Int>()
     for list in lists {
-      list.each(sieve, (id, _, _) => places.push(id.block * block_size + id.place))
+      indexed.with_records(list, edit buffer, records => {
+        list.each(records, sieve, (id, _, _) => places.push(id.block * block_size + id.place))
+      })
     }
 
     considered = places.sorted()
@@ -143,7 +145,14 @@ test "each round considers just what a scan of the whole library would" (
       not proposed.pattern.any(reference => model.is_near(peak, reference))
     })
 
-    lists = lists.map(list => list.sift(Sieve.new(model.unexplained, [], tolerance)).remaining)
+    next_sieve = Sieve.new(model.unexplained, [], tolerance)
+    lists = lists.map(list => {
+      indexed.with_records(
+        list,
+        edit buffer,
+        records => list.sift(records, next_sieve, (_, _) => {}),
+      )
+    })
   }
 
   expect not library.any(candidate => model.may_propose(candidate))

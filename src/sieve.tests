@@ -15,10 +15,10 @@ test "only unexplained peaks weigh, and a look-alike has to match every witness"
     basis_points: 100,
   })
 
-  expect sieve.weigh(slots_of(card("x", [(1010, 30), (2000, 100), (4000, 5)])))
-    == Weight { new_percent: 30, may_look_alike: false }
-  expect sieve.weigh(slots_of(card("x", [(1020, 30), (2020, 100), (2970, 5)])))
-    == Weight { new_percent: 0, may_look_alike: true }
+  inside = sieve.weigh(slots_of(card("x", [(1010, 30), (2000, 100), (4000, 5)])))
+  expect inside.new_percent == 30 and not inside.may_look_alike
+  outside = sieve.weigh(slots_of(card("x", [(1020, 30), (2020, 100), (2970, 5)])))
+  expect outside.new_percent == 0 and outside.may_look_alike
 }
 
 type DrawnTolerance = Int where 0 <= it <= 30
@@ -42,7 +42,7 @@ test "a pattern never looks worse to the sieve than it is" (
   weight = sieve.weigh(slots_of(candidate))
   expect weight.new_percent >= new_percent and weight.may_look_alike
   if Sample.new(found.measured, found.measured, tolerance).score(candidate.pattern) is some(score) {
-    expect sieve.ceiling(slots_of(candidate), new_percent, missing_percent) > score
+    expect sieve.ceiling(weight, u16(missing_percent)) > score
   }
 }
 
