@@ -2,12 +2,14 @@
 // searched by itself, so it stays in one core's cache.
 //
 // Its records are in runs of the same size, so that the processor can predict the loop over their
-// slots. A run starts with two varints: how many bytes of slots each has, and how many there are.
+// slots. A run starts with two varints: how many slots each has, and how many there are.
 // A record is:
 //
 //   2 bytes   the substance's place in the block, in the library's order
 //   2 bytes   the total of its percents, or 65,535 if that's less
 //   slots     see slots.stet
+//
+// The last run is followed by the padding that slots need.
 //
 // The names are in the library's order, each after its size as a varint.
 import cursor
@@ -16,7 +18,7 @@ import masks
 import ./bins { bin_of }
 import ./index_format { Damaged }
 import ./pair_table { Posting, Wanted }
-import ./slots
+import ./slots { Slots, lanes, slot_size }
 import ./substance { Keys, ReferencePeak, key_peak_count }
 
 pub const max_substances = pair_table.max_records
@@ -40,7 +42,7 @@ pub fn Builder.add(edit self, name: Str, pattern: [ReferencePeak]) {
   at = @records.size
   @records.put_le16(u16(@count()))
   @records.put_le16(u16(min(pattern.sum(peak => peak.percent), 0xffff)))
-  slots.pack(pattern, edit @records)
+  _ = slots.pack(pattern, edit @records)
 
   keys = Keys.of(pattern)
   var key_bins = [u16(0); key_peak_count]
@@ -66,55 +68,63 @@ pub fn Builder.finish(take self) -> Block {
   pair_table.pack(postings, edit bytes)
   records_at = bytes.size
   runs = @added.chunks_by(added => added.size)
-  bytes.reserve_exact(2 * leb128.max_size * runs.size + @records.size + @names.size)
+  bytes.reserve_exact(2 * leb128.max_size * runs.size + @records.size + lanes + @names.size)
   for run in runs {
-    leb128.put(edit bytes, u64(run[0].size - record_header_size))
+    leb128.put(edit bytes, u64((run[0].size - record_header_size) / slot_size))
     leb128.put(edit bytes, u64(run.size))
     for added in run { bytes.extend(@records[added.at..added.at + added.size]) }
   }
 
+  bytes.grow_by(lanes, 0)
   names_at = bytes.size
   bytes.extend(@names)
   Block { count: u16(@count()), bytes, records_at, names_at }
 }
 
-// `at` is where its slots are among the records. `total_percent` is no more than their total.
-pub data Candidate { at: u32, slots: [u8], place: u16, total_percent: u16 }
+// It has `count` slots, at `at` among the records. `total_percent` is no more than their total.
+pub data Candidate { at: u32 = 0, count: u32 = 0, place: u16 = 0, total_percent: u16 = 0 }
 
-// Calls `visit` with each substance that has two key peaks in the wanted bins.
-pub inline fn each_candidate(pairs: [u8], records: [u8], wanted: Wanted, visit: fn(Candidate)) {
-  if u32.of(records.size) is none { fail Damaged {} }
-  found = pair_table.search(pairs, wanted)
+pub inline fn Candidate.slots(self, records: [u8]) -> Slots { Slots.at(records, @at, @count) }
 
-  var input = cursor.new(records), first: Size = 0
+// Returns the substances that have two key peaks in the wanted bins.
+pub simd fn candidates(pairs: [u8], records: [u8], wanted: Wanted) -> List<Candidate> {
+  tested claim never panics
+
+  if records.size < lanes or u32.of(records.size) is none { fail Damaged {} }
+  has_pair = pair_table.search(pairs, wanted)
+
+  var found = List<Candidate>()
+  found.reserve_exact(has_pair.count(is_found => is_found))
+  var input = cursor.new(records[..records.size - lanes]), first: Size = 0
   while not input.is_at_end() {
-    (slots_size, length) = (input.varint_size(), input.varint_size()) catch cursor.Error(_) {
+    (count, length) = (input.varint_size(), input.varint_size()) catch cursor.Error(_) {
       fail Damaged {}
     }
 
-    if slots_size > records.size or length > max_substances - first { fail Damaged {} }
-    size = record_header_size + slots_size
+    if count > records.size or length > max_substances - first { fail Damaged {} }
+    size = record_header_size + slot_size * count
     run_at = input.position()
     _ = input.bytes(length * size) catch cursor.Error(_) { fail Damaged {} }
 
     for done in 0..length by 64 {
-      var mask =
-        masks.bitmask_x64(k => found[first + done + k]) & (~u64(0) >> max(done + 64 - length, 0))
+      in_run = ~u64(0) >> max(done + 64 - length, 0)
+      var mask = masks.bitmask_x64(k => has_pair[first + done + k]) & in_run
       while mask != 0 {
         at = run_at + (done + masks.first_set_bit(mask)) * size
         mask = masks.clear_first_set_bit(mask)
-        record = records[at..at + size]
-        visit(Candidate {
+        found.push(Candidate {
           at: u32(at + record_header_size),
-          slots: record[record_header_size..],
-          place: record.load_le16(0),
-          total_percent: record.load_le16(2),
+          count: u32(count),
+          place: records.load_le16(at),
+          total_percent: records.load_le16(at + 2),
         })
       }
     }
 
     first += length
   }
+
+  found
 }
 
 pub fn name_at(names: [u8], place: u16) -> Text {

@@ -12,15 +12,13 @@ fn block_of(library: [Substance]) -> Block {
 fn read_all(packed: Block) -> List<Substance> {
   Block { bytes, records_at, names_at, .. } = packed
   every_bin = Wanted.of(bins.touched_by([Window { low: 1, high: max_spacing }]))
-  var found = List<(u16, Substance)>()
-  each_candidate(bytes[..records_at], bytes[records_at..names_at], every_bin, candidate => {
+  records = bytes[records_at..names_at]
+  found = candidates(bytes[..records_at], records, every_bin)
+  found.sorted_by(candidate => candidate.place).map(candidate => {
     var pattern = List<ReferencePeak>()
-    slots.unpack(candidate.slots, edit pattern)
-    name = name_at(bytes[names_at..], candidate.place)
-    found.push((candidate.place, Substance { name, pattern }))
+    candidate.slots(records).unpack(edit pattern)
+    Substance { name: name_at(bytes[names_at..], candidate.place), pattern }
   })
-
-  found.sorted_by(((place, _)) => place).map(((_, listed)) => listed)
 }
 
 fn small_block() -> Block {
@@ -31,8 +29,9 @@ test "the format, worked by hand" {
   Block { bytes, records_at, names_at, .. } = small_block()
   expect bytes[names_at..] == [2, 0xc3, 0xa9, 1, 'b']
   expect bytes[records_at..names_at] == concat([
-    [6, 1, 1, 0, 200, 0, 4, 0, 100, 150, 0, 100],  // The shorter comes first.
-    [9, 1, 0, 0, 175, 0, 1, 0, 25, 2, 0, 50, 3, 0, 128 + 100],
+    [2, 1, 1, 0, 200, 0, 0, 0, 4, 150, 100, 100],  // The shorter comes first.
+    [3, 1, 0, 0, 175, 0, 0, 0, 0, 1, 2, 3, 25, 50, 128 + 100],
+    [0; lanes],
   ])
 }
 
@@ -46,13 +45,8 @@ test "a full block may have all its pairs in one row, and all its records in one
   library = List.filled(max_substances, card("x", [(9, 1), (9, 1), (9, 1), (9, 1)]))
   Block { bytes, records_at, names_at, .. } = block_of(library)
   wanted = Wanted.of(bins.touched_by([Window { low: 9, high: 9 }]))
-  var places = List<Int>()
-  each_candidate(
-    bytes[..records_at],
-    bytes[records_at..names_at],
-    wanted,
-    found => places.push(found.place),
-  )
+  found = candidates(bytes[..records_at], bytes[records_at..names_at], wanted)
+  places = found.map(candidate => Int(candidate.place))
   expect places == List.filled_by(max_substances, place => place)
 }
 

@@ -203,7 +203,7 @@ fn Index.shortlist(
   pairs = listing.pairs.checked(buffer, at)
   records = listing.records.checked(buffer, at)
   _ = listing.names.checked(buffer, at)
-  Shortlist.first(number, pairs, records, wanted, sieve)
+  Shortlist.first(number, records, block.candidates(pairs, records, wanted), sieve)
 }
 
 // Checks every byte of the index, for a run that won't search it.

@@ -1,7 +1,6 @@
 import ./peaks { Peak, Tolerance, Window, max_spacing }
 import ./samples { card, index_of, opened }
 import ./substance { ReferencePeak, Substance }
-import ./slots
 
 fn small_index() -> List<u8> { index_of([card("é", [(300, 2), (100, 1)])]) }
 
@@ -9,16 +8,21 @@ fn small_index() -> List<u8> { index_of([card("é", [(300, 2), (100, 1)])]) }
 fn read_all(file: [u8]) -> List<Substance> {
   library = opened(file)
   every_bin = bins.touched_by([Window { low: 1, high: max_spacing }])
-  sieve =
-    Sieve.new([Peak { spacing: max_spacing, strength: 1 }], [], Tolerance { basis_points: 10_000 })
+  sieve = Sieve.new(
+    [Peak { spacing: max_spacing, strength: 1 }],
+    Tolerance { basis_points: 10_000 },
+    :bytes64,
+  )
   var found = List<(Id, Substance)>()
-  for list in library.shortlists(every_bin, sieve) {
+  var lists = library.shortlists(every_bin, sieve)
+  for edit list in lists {
     var buffer = List<u8>()
     records = library.with_records(list, edit buffer, bytes => bytes.list())
-    list.each(records, sieve, (id, packed, _) => {
+    list.retain(records, sieve, (id, packed, _) => {
       var pattern = List<ReferencePeak>()
-      slots.unpack(packed, edit pattern)
+      packed.unpack(edit pattern)
       found.push((id, Substance { name: library.name(id), pattern }))
+      true
     })
   }
 
@@ -27,7 +31,7 @@ fn read_all(file: [u8]) -> List<Substance> {
 
 test "the format, worked by hand" {
   pairs: List<u8> = [0x2c, 1, 1, 0, 0, 0, 0x2c, 1, 1, 0, 100, 0, 0x37, 0x07, 0, 0]
-  records: List<u8> = [6, 1, 0, 0, 150, 0, 50, 0, 50, 150, 0, 100]
+  records: List<u8> = concat([[2, 1, 0, 0, 150, 0, 0, 0, 50, 150, 50, 100], [0; 64]])
   names: List<u8> = [2, 0xc3, 0xa9]
   var ending = List<u8>()
   for part in [pairs, records, names] {
@@ -49,7 +53,8 @@ test "every substance is read back" (entries: List<(Text, Peak, Peak, List<Peak>
 fn check(file: [u8], by_searching: Bool) {
   if not by_searching { return opened(file).check() }
 
-  _ = opened(file).shortlists(bins.touched_by([]), Sieve.new([], [], Tolerance { basis_points: 0 }))
+  _ = opened(file)
+    .shortlists(bins.touched_by([]), Sieve.new([], Tolerance { basis_points: 0 }, :bytes64))
 }
 
 test "a file that's cut short, is too long, or has any bit flipped, is refused" {

@@ -20,9 +20,9 @@ test "a library is indexed, and may be indexed again" with scenarios {
   with_tool(() => {
     write_file("idx", "")
     expect run_command("index other idx")
-      == CommandResult { stdout: "Indexed 1 substance in 74 bytes.\n" }
+      == CommandResult { stdout: "Indexed 1 substance in 138 bytes.\n" }
     expect run_command("index salts idx")
-      == CommandResult { stdout: "Indexed 2 substances in 911 bytes.\n" }
+      == CommandResult { stdout: "Indexed 2 substances in 975 bytes.\n" }
   })
 }
 

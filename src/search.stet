@@ -1,12 +1,13 @@
 // Proposes one substance after another, each time searching the peaks that are still unexplained.
+import chip { VectorWidth }
 import ./findings { Findings }
 import ./fit { Sample }
 import ./index { Index, Source }
 import ./peaks { Peak, Tolerance }
 import ./shortlist { Id, Shortlist }
-import ./sieve { Sieve }
+import ./sieve { Sieve, codes_near }
 import ./substance { ReferencePeak, Substance }
-import ./slots
+import ./slots { Codes }
 import ./bins
 import ./jobs
 
@@ -25,25 +26,33 @@ type Contender { id: Id, score: F64 }
 // The best is the least, and the first in the library wins a tie.
 fn Contender.rank(self) -> (F64, Id) { (-@score, @id) }
 
-pub fn identify<S: Source>(library: Index<S>, measured: [Peak], tolerance: Tolerance) -> Outcome {
+pub fn identify<S: Source>(
+  library: Index<S>,
+  measured: [Peak],
+  tolerance: Tolerance,
+  width: VectorWidth,
+) -> Outcome {
   tested claim if succeeds {
     is_permutation(result.found.measured, measured) and result.found.tolerance == tolerance
   }
 
   var found = Findings.new(measured, tolerance), look_alikes = List<LookAlikes>()
   var unexplained = copy found.measured
-  var sieve = Sieve.new(unexplained, [], tolerance)
+  var sieve = Sieve.new(unexplained, tolerance, width)
   var lists = library.shortlists(bins.around(measured, tolerance), sieve)
   loop {
     sample = Sample.new(found.measured, unexplained, tolerance)
-    (id, pattern) = best_of(library, lists, sample, sieve)
+    (id, pattern) = best_of(library, edit lists, sample, sieve)
       else return Outcome { found, look_alikes }
     chosen = Substance { name: library.name(id), pattern }
     new_peaks = unexplained.filter(peak => found.has_match(chosen, peak))
     unexplained.retain(peak => not found.has_match(chosen, peak))
 
-    sieve = Sieve.new(unexplained, new_peaks, tolerance)
-    var alike = sift_all(library, edit lists, Round { found, sample, new_peaks }, sieve)
+    sieve = Sieve.new(unexplained, tolerance, width)
+
+    // The widest come first, since they rule out the most look-alikes.
+    new_codes = new_peaks.reversed().map(peak => codes_near(peak, tolerance))
+    var alike = sift_all(library, edit lists, Round { found, sample, new_peaks, new_codes }, sieve)
     alike.retain(rival => rival.id != id)
     look_alikes.push(name_the_best(library, alike))
     if not found.propose(chosen) { panic("a contender has a new peak") }
@@ -54,7 +63,7 @@ pub fn identify<S: Source>(library: Index<S>, measured: [Peak], tolerance: Toler
 // far.
 fn best_of<S: Source>(
   library: Index<S>,
-  lists: [Shortlist],
+  edit lists: [Shortlist],
   sample: Sample,
   sieve: Sieve,
 ) -> (Id, List<ReferencePeak>)? {
@@ -63,16 +72,18 @@ fn best_of<S: Source>(
   for at in lists.sorted_indexes((one, other) => one.ceiling > other.ceiling) {
     if best is some(leader) and lists[at].ceiling < leader.score { break }
 
-    library.with_records(lists[at], edit buffer, records => {
-      lists[at].each(records, sieve, (id, packed, ceiling) => {
-        if best is some(leader) and ceiling < leader.score { return }
+    list = copy lists[at]
+    library.with_records(list, edit buffer, records => {
+      lists[at].retain(records, sieve, (id, packed, ceiling) => {
+        if best is some(leader) and ceiling < leader.score { return true }
 
-        slots.unpack(packed, edit pattern)
-        contender = Contender { id, score: sample.score(pattern) else return }
-        if best is some(leader) and leader.rank() < contender.rank() { return }
+        packed.unpack(edit pattern)
+        contender = Contender { id, score: sample.score(pattern) else return false }
+        if best is some(leader) and leader.rank() < contender.rank() { return true }
 
         best = contender
         swap(edit best_pattern, edit pattern)
+        true
       })
     })
   }
@@ -81,7 +92,7 @@ fn best_of<S: Source>(
 }
 
 // A round whose choice explains `new_peaks`. The sample is as it was before that.
-type Round { found: read Findings, sample: read Sample, new_peaks: [Peak] }
+type Round { found: read Findings, sample: read Sample, new_peaks: [Peak], new_codes: [Codes] }
 
 // Sifting one substance takes about as long as searching this much of an index.
 const bytes_per_substance = 150
@@ -119,13 +130,13 @@ fn Round.sift(
   next_sieve: Sieve,
 ) -> (Shortlist, List<Contender>) {
   var alike = List<Contender>(), rival = Substance { name: "", pattern: [] }
-  remaining = list.sift(records, next_sieve, (id, packed) => {
-    slots.unpack(packed, edit rival.pattern)
+  list.each_with(records, @new_codes, (id, packed) => {
+    packed.unpack(edit rival.pattern)
     if not @new_peaks.all(peak => @found.has_match(rival, peak)) { return }
     if @sample.score(rival.pattern) is some(score) { alike.push(Contender { id, score }) }
   })
 
-  (remaining, alike)
+  (list.sift(records, next_sieve), alike)
 }
 
 fn name_the_best<S: Source>(library: Index<S>, alike: [Contender]) -> LookAlikes {

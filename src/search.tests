@@ -8,7 +8,7 @@ import ./bins
 
 // The tolerance is 0.5%.
 fn outcome_of(library: [Substance], measured: [(Spacing, Int)]) -> Outcome {
-  identify(opened(index_of(library)), peaks_of(measured), Tolerance { basis_points: 50 })
+  identify(opened(index_of(library)), peaks_of(measured), Tolerance { basis_points: 50 }, :bytes64)
 }
 
 fn names_found(library: [Substance], measured: [(Spacing, Int)]) -> List<Text> {
@@ -125,14 +125,17 @@ test "each round considers just what a scan of the whole library would" (
 
   var model = Model { measured, unexplained: measured, basis_points }
   var so_far = Findings.new(measured, tolerance), buffer = List<u8>()
-  sieve = Sieve.new(measured, [], tolerance)
+  sieve = Sieve.new(measured, tolerance, :bytes64)
   var lists = indexed.shortlists(bins.around(measured, tolerance), sieve)
-  for proposed in identify(indexed, measured, tolerance).found.proposed {
+  for proposed in identify(indexed, measured, tolerance, :bytes64).found.proposed {
     sample = Sample.new(measured, model.unexplained, tolerance)
     var places = List<Int>()
-    for list in lists {
-      indexed.with_records(list, edit buffer, records => {
-        list.each(records, sieve, (id, _, _) => places.push(id.block * block_size + id.place))
+    for edit list in lists {
+      indexed.with_records(copy list, edit buffer, records => {
+        list.retain(records, sieve, (id, _, _) => {
+          places.push(id.block * block_size + id.place)
+          true
+        })
       })
     }
 
@@ -145,13 +148,9 @@ test "each round considers just what a scan of the whole library would" (
       not proposed.pattern.any(reference => model.is_near(peak, reference))
     })
 
-    next_sieve = Sieve.new(model.unexplained, [], tolerance)
+    next_sieve = Sieve.new(model.unexplained, tolerance, :bytes64)
     lists = lists.map(list => {
-      indexed.with_records(
-        list,
-        edit buffer,
-        records => list.sift(records, next_sieve, (_, _) => {}),
-      )
+      indexed.with_records(list, edit buffer, records => list.sift(records, next_sieve))
     })
   }
 
@@ -159,10 +158,11 @@ test "each round considers just what a scan of the whole library would" (
 }
 
 fn expect_plain_outcome(library: [Substance], measured: [Peak], tolerance: Tolerance) {
-  outcome = identify(opened(index_of(library)), measured, tolerance)
+  width: VectorWidth = each(:bytes16, :bytes64)
+  outcome = identify(opened(index_of(library)), measured, tolerance, width)
   old_file = old_writer.packed(library)
   excerpt = old_index.open(old_file).excerpt(bins.around(measured, tolerance))
-  expect identify(opened(excerpt), measured, tolerance) == outcome
+  expect identify(opened(excerpt), measured, tolerance, width) == outcome
 
   expected = plain.proposals(library, measured, tolerance)
   expect outcome.found.proposed == expected.map(proposal => proposal.chosen)

@@ -3,118 +3,127 @@
 // A substance's missing peaks never change, and a round can only take new peaks from it. So one
 // that isn't good enough in some round never is again, and each round only sifts the last one's
 // list.
-import ./block { Candidate, each_candidate, max_substances }
-import ./pair_table { Wanted }
+import ./block { Candidate }
 import ./sieve { Sieve, Weight }
+import ./slots { Codes, Slots, lanes, slot_size }
 
 // Substances are in the library's order if their ids are in order.
 pub data Id { block: Size, place: u16 }
 
 Id is Ordered
 
-// `missing_percent` is no more than the total of its missing peaks.
-type Entry { at: u32, size: u32, place: u16, missing_percent: u16 }
-
-fn Entry.slots(self, records: [u8]) -> [u8] { records[Int(@at)..Int(@at) + @size] }
-
 pub type Shortlist {
   pub readonly block: Size,
-  entries: List<Entry>,
+  candidates: List<Candidate>,
+
+  // For each, no more than the total of its missing peaks.
+  missing_percents: List<u16>,
 
   // A copy of their slots. If it's none, they have to be read from the block's records again.
-  pub readonly kept: Frozen<List<u8>>?,
+  pub readonly kept: Frozen<List<u8>>? = none,
 
   // None of them scores this much.
-  pub readonly ceiling: F64,
+  pub readonly ceiling: F64 = 0.0,
 }
 
-pub fn Shortlist.size(self) -> Size { @entries.size }
-
-// Collects entries without a branch, since nobody can predict which will pass.
-type Passed { entries: [Entry; max_substances], count: Size = 0, ceiling: F64 = 0.0 }
-
-inline fn Passed.new() -> Passed {
-  Passed { entries: [Entry { at: 0, size: 0, place: 0, missing_percent: 0 }; max_substances] }
-}
-
-inline fn Passed.consider(edit self, entry: Entry, weight: Weight, sieve: Sieve) {
-  passes = weight.new_percent > entry.missing_percent
-  @entries[@count] = entry
-  @count += Int(passes)
-  ceiling = sieve.ceiling(weight, entry.missing_percent)
-  if passes & (ceiling > @ceiling) { @ceiling = ceiling }
-}
+pub fn Shortlist.size(self) -> Size { @candidates.size }
 
 // Makes the first round's list, with a sieve in which nothing is explained.
-pub simd fn Shortlist.first(
+pub fn Shortlist.first(
   number: Size,
-  pairs: [u8],
   records: [u8],
-  wanted: Wanted,
+  take candidates: List<Candidate>,
   sieve: Sieve,
 ) -> Shortlist {
-  var passed = Passed.new()
-  each_candidate(pairs, records, wanted, candidate => {
-    Candidate { at, slots, place, total_percent } = candidate
-    size = u32(slots.size)
-    weight = sieve.weigh(slots)
-    missing_percent = u16(max(Int(total_percent) - weight.new_percent, 0))
-    passed.consider(Entry { at, size, place, missing_percent }, weight, sieve)
+  weights = sieve.weigh(records, candidates)
+  missing_percents = List.filled_by(candidates.size, at => {
+    u16(max(candidates[at].total_percent - weights[at].new_percent, 0))
   })
 
-  Shortlist.of(number, passed, records, none)
+  Shortlist { block: number, candidates, missing_percents }.good_enough(records, weights, sieve)
 }
 
-// Returns the next round's list. It calls `visit_rival` with the id and the slots of every
-// substance that may look like the one that this round chose.
-pub simd fn Shortlist.sift<E>(
-  self,
-  records: [u8],
-  sieve: Sieve,
-  visit_rival: fn(Id, [u8]) fails E,
-) -> Shortlist {
-  var passed = Passed.new()
-  for entry in @entries {
-    weight = sieve.weigh(entry.slots(records))
-    if weight.may_look_alike { visit_rival(@id_of(entry), entry.slots(records)) }
-    passed.consider(entry, weight, sieve)
+// Returns the next round's list.
+pub fn Shortlist.sift(self, records: [u8], sieve: Sieve) -> Shortlist {
+  @good_enough(records, sieve.weigh(records, @candidates), sieve)
+}
+
+fn Shortlist.good_enough(self, records: [u8], weights: [Weight], sieve: Sieve) -> Shortlist {
+  // This takes no branch, since nobody can predict which will pass.
+  var passed = List.filled(weights.size, u16(0)), count = 0
+  for at, weight in weights {
+    passed[count] = u16(at)
+    count += Int(weight.new_percent > @missing_percents[at])
   }
 
-  Shortlist.of(@block, passed, records, @kept)
+  passed.truncate(count)
+  var list = Shortlist {
+    block: @block,
+    candidates: passed.map(at => @candidates[Int(at)]),
+    missing_percents: passed.map(at => @missing_percents[Int(at)]),
+    kept: @kept,
+  }
+
+  for at in passed {
+    ceiling = sieve.ceiling(weights[Int(at)], @missing_percents[Int(at)])
+    if ceiling > list.ceiling { list.ceiling = ceiling }
+  }
+
+  if list.kept is none { list.keep_if_small(records) }
+  list
 }
 
 // Fresh memory is so slow that it's quicker to read a block again than to keep more of it.
-const most_kept = 8
+const block_sizes_per_kept = 8
 
-fn Shortlist.of(
-  number: Size,
-  passed: Passed,
+fn Shortlist.keep_if_small(edit self, records: [u8]) {
+  size = slot_size * @candidates.sum(candidate => Int(candidate.count))
+  if size > records.size / block_sizes_per_kept { return }
+
+  var kept = List<u8>()
+  kept.reserve_exact(size + lanes)
+  for edit candidate in @candidates {
+    at = u32(kept.size)
+    kept.extend(records[Int(candidate.at)..][..slot_size * Int(candidate.count)])
+    candidate.at = at
+  }
+
+  kept.grow_by(lanes, 0)
+  @kept = Frozen.of(kept)
+}
+
+// Calls `visit` with each substance that has a code in every one of the ranges.
+pub simd fn Shortlist.each_with<E>(
+  self,
   records: [u8],
-  take kept: Frozen<List<u8>>?,
-) -> Shortlist {
-  var entries = passed.entries[..passed.count].list()
-  size = entries.sum(entry => Int(entry.size))
-  if kept is none and size <= records.size / most_kept {
-    var copied = List<u8>()
-    copied.reserve_exact(size)
-    for edit entry in entries {
-      at = u32(copied.size)
-      copied.extend(entry.slots(records))
-      entry.at = at
+  ranges: [Codes],
+  visit: fn(Id, Slots) fails E,
+) {
+  for candidate in @candidates {
+    packed = candidate.slots(records)
+    var held = 0
+    while held < ranges.size and packed.has_any(ranges[held]) { held += 1 }
+    if held == ranges.size { visit(Id { block: @block, place: candidate.place }, packed) }
+  }
+}
+
+// Keeps the substances that `keep` accepts. It's also given a score that each can't reach.
+pub fn Shortlist.retain<E>(
+  edit self,
+  records: [u8],
+  sieve: Sieve,
+  keep: fn(Id, Slots, F64) -> Bool fails E,
+) {
+  var count = 0
+  for at, weight in sieve.weigh(records, @candidates) {
+    (candidate, missing_percent) = (@candidates[at], @missing_percents[at])
+    id = Id { block: @block, place: candidate.place }
+    if keep(id, candidate.slots(records), sieve.ceiling(weight, missing_percent)) {
+      (@candidates[count], @missing_percents[count]) = (candidate, missing_percent)
+      count += 1
     }
-
-    kept = Frozen.of(copied)
   }
 
-  Shortlist { block: number, entries, kept, ceiling: passed.ceiling }
+  @candidates.truncate(count)
+  @missing_percents.truncate(count)
 }
-
-// Calls `visit` with each substance's id and slots, and a score that it can't reach.
-pub fn Shortlist.each<E>(self, records: [u8], sieve: Sieve, visit: fn(Id, [u8], F64) fails E) {
-  for entry in @entries {
-    packed = entry.slots(records)
-    visit(@id_of(entry), packed, sieve.ceiling(sieve.weigh(packed), entry.missing_percent))
-  }
-}
-
-fn Shortlist.id_of(self, entry: Entry) -> Id { Id { block: @block, place: entry.place } }

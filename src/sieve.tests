@@ -2,23 +2,30 @@ import ./findings { Findings }
 import ./fit { Sample }
 import ./peaks { Spacing }
 import ./samples { card, peaks_of }
+import ./slots
 import ./substance { Substance }
 
-fn slots_of(candidate: Substance) -> List<u8> {
-  var bytes = List<u8>()
-  slots.pack(candidate.pattern, edit bytes)
-  bytes
+// Both ways of weighing have to agree.
+fn weigh(unexplained: [Peak], tolerance: Tolerance, candidate: Substance) -> Weight {
+  var records = List<u8>()
+  count = u32(slots.pack(candidate.pattern, edit records))
+  records.grow_by(lanes, records[0])
+  candidates = [Candidate { at: 0, count, place: 0, total_percent: 0 }]
+  weights = Sieve.new(unexplained, tolerance, :bytes64).weigh(records, candidates)
+  expect Sieve.new(unexplained, tolerance, :bytes16).weigh(records, candidates) == weights
+  weights[0]
 }
 
-test "only unexplained peaks weigh, and a look-alike has to match every witness" {
-  sieve = Sieve.new(peaks_of([(1000, 1)]), peaks_of([(2000, 1), (3000, 1)]), Tolerance {
-    basis_points: 100,
-  })
+test "only peaks that match unexplained ones weigh" {
+  (unexplained, tolerance) = (peaks_of([(1000, 1)]), Tolerance { basis_points: 100 })
+  expect weigh(unexplained, tolerance, card("x", [(1010, 30), (2000, 100)])).new_percent == 30
+  expect weigh(unexplained, tolerance, card("x", [(1030, 30), (2000, 100)])).new_percent == 0
+}
 
-  inside = sieve.weigh(slots_of(card("x", [(1010, 30), (2000, 100), (4000, 5)])))
-  expect inside.new_percent == 30 and not inside.may_look_alike
-  outside = sieve.weigh(slots_of(card("x", [(1020, 30), (2020, 100), (2970, 5)])))
-  expect outside.new_percent == 0 and outside.may_look_alike
+test "a pattern may fill several vectors" (count: u8) {
+  listed: List<(Spacing, Int)> = List.filled_by(Int(count) + 1, at => (1 + 499 * at, 1))
+  weight = weigh(peaks_of(listed), Tolerance { basis_points: 0 }, card("x", listed))
+  expect weight.new_percent == 100 * listed.size
 }
 
 type DrawnTolerance = Int where 0 <= it <= 30
@@ -28,19 +35,18 @@ test "a pattern never looks worse to the sieve than it is" (
   first: (u8, u32),
   more: List<(u8, u32)>,
   basis_points: DrawnTolerance,
+  anywhere: u16,
 ) {
   // The second is just below the first wide spacing.
-  from = each(1, 122_750, max_spacing - 255)
+  from = each(1, 122_750, 1 + 2 * Int(anywhere), max_spacing - 255)
   tolerance = Tolerance { basis_points }
   candidate = Substance.of("x", peaks_above(from, more + [first]))
   found = Findings.new(peaks_above(from, drawn), tolerance)
   missing_percent = found.missing_from(candidate).sum(peak => peak.percent)
   new_percent = candidate.pattern.sum(peak => peak.percent) - missing_percent
-  explained = found.measured.filter(peak => found.has_match(candidate, peak))
-
-  sieve = Sieve.new(found.measured, explained, tolerance)
-  weight = sieve.weigh(slots_of(candidate))
-  expect weight.new_percent >= new_percent and weight.may_look_alike
+  weight = weigh(found.measured, tolerance, candidate)
+  expect weight.new_percent >= new_percent
+  sieve = Sieve.new(found.measured, tolerance, :bytes64)
   if Sample.new(found.measured, found.measured, tolerance).score(candidate.pattern) is some(score) {
     expect sieve.ceiling(weight, u16(missing_percent)) > score
   }

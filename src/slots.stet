@@ -1,11 +1,14 @@
-// Packs a pattern so that it can be checked without being unpacked. Each peak has a slot:
+// Packs a pattern so that it can be checked without being unpacked. Each peak has a slot of three
+// bytes. So that a vector can load many at once, all the first bytes come first, and so on:
 //
-//   2 bytes   its spacing's code, little-endian
-//   1 byte    its percent, with its spacing's lowest bit on top
+//   the high byte of its spacing's code
+//   the low byte of that code
+//   its percent, with its spacing's lowest bit on top
 //
 // A narrow spacing's code is the rest of its bits. A wide one's only says which bin it's in, so two
 // more slots follow, with the low and the high half of the spacing as their codes. Their percent is
 // 0, so they add nothing to a sum. The peaks may be in any order.
+import masks
 import ./bins { bin_of }
 import ./index_format { Damaged }
 import ./peaks { Spacing }
@@ -25,35 +28,68 @@ pub fn code_of(spacing: Spacing) -> u16 {
   u16(first_wide_code + bin_of(spacing) - bin_of(first_wide_spacing))
 }
 
-pub fn pack(pattern: [ReferencePeak], edit out: List<u8>) {
+// Returns how many slots it added.
+pub fn pack(pattern: [ReferencePeak], edit out: List<u8>) -> Size {
+  count = pattern.size + 2 * pattern.count(peak => peak.spacing >= first_wide_spacing)
+  start = out.size
+  out.grow_by(slot_size * count, 0)
+  edit packed = out[start..]
+  var at: Size = 0
   for peak in pattern {
-    out.put_le16(code_of(peak.spacing))
-    out.push(u8(peak.spacing % 2 * 128 + peak.percent))
+    store(edit packed, count, at, code_of(peak.spacing), u8(peak.spacing % 2 * 128 + peak.percent))
+    at += 1
     if peak.spacing >= first_wide_spacing {
-      for half in [peak.spacing & 0xffff, peak.spacing >> 16] {
-        out.put_le16(u16(half))
-        out.push(0)
-      }
+      store(edit packed, count, at, u16.wrap(peak.spacing), 0)
+      store(edit packed, count, at + 1, u16(peak.spacing >> 16), 0)
+      at += 2
     }
   }
+
+  count
+}
+
+inline fn store(edit packed: [u8], count: Size, at: Size, code: u16, last: u8) {
+  packed[at] = u8(code >> 8)
+  packed[count + at] = u8.wrap(code)
+  packed[2 * count + at] = last
+}
+
+// This many bytes have to follow a pattern, so that a vector can be loaded from any of its slots.
+pub const lanes = 64
+
+pub data Slots { padded: [u8], count: Size } where padded.size == slot_size * count + lanes
+
+pub inline fn Slots.at(bytes: [u8], at: u32, count: u32) -> Slots {
+  Slots { padded: bytes[Int(at)..at + slot_size * Int(count) + lanes], count }
+}
+
+pub fn Slots.code(self, at: Size) -> u16 {
+  require at < @count
+
+  (u16(@padded[at]) << 8) | @padded[@count + at]
+}
+
+pub fn Slots.last_byte(self, at: Size) -> u8 {
+  require at < @count
+
+  @padded[2 * @count + at]
 }
 
 // Replaces what's in `pattern`, so that one list can serve every candidate. It's left in the order
 // of a Substance's.
-pub fn unpack(packed: [u8], edit pattern: List<ReferencePeak>) {
+pub fn Slots.unpack(self, edit pattern: List<ReferencePeak>) {
   tested claim never panics
 
   pattern.clear()
-  var rest = packed
-  while not rest.is_empty() {
-    if rest.size < slot_size { fail Damaged {} }
-    percent = Percent.of(rest[2] & percent_mask) else fail Damaged {}
-    var spacing = 2 * Int(rest.load_le16(0)) + Int(rest[2] >> 7)
-    rest = rest[slot_size..]
+  var at: Size = 0
+  while at < @count {
+    percent = Percent.of(@last_byte(at) & percent_mask) else fail Damaged {}
+    var spacing = 2 * Int(@code(at)) + Int(@last_byte(at) >> 7)
+    at += 1
     if spacing >= first_wide_spacing {
-      if rest.size < 2 * slot_size { fail Damaged {} }
-      spacing = Int(rest.load_le16(slot_size)) * 0x1_0000 + rest.load_le16(0)
-      rest = rest[2 * slot_size..]
+      if at + 2 > @count { fail Damaged {} }
+      spacing = Int(@code(at + 1)) * 0x1_0000 + @code(at)
+      at += 2
     }
 
     pattern.push(ReferencePeak { spacing: Spacing.of(spacing) else fail Damaged {}, percent })
@@ -62,11 +98,22 @@ pub fn unpack(packed: [u8], edit pattern: List<ReferencePeak>) {
   pattern.sort_by(peak => peak.spacing)
 }
 
-// Calls `visit` with each slot's code and last byte.
-pub inline fn each_slot(packed: [u8], visit: fn(u16, u8)) {
-  var at = 0
-  while at + slot_size <= packed.size {
-    visit(packed.load_le16(at), packed[at + 2])
-    at += slot_size
+// The codes from `first` to `last`, inclusive.
+pub data Codes { first: u16, last: u16 }
+
+pub inline fn Slots.has_any(self, codes: Codes) -> Bool {
+  (first_high, first_low) = (u8(codes.first >> 8), u8.wrap(codes.first))
+  (last_high, last_low) = (u8(codes.last >> 8), u8.wrap(codes.last))
+  for done in 0..@count by lanes {
+    high = @padded[done..done + lanes]
+    low = @padded[@count + done..@count + done + lanes]
+    inside = masks.bitmask_x64(k => {
+      ((high[k] > first_high) | ((high[k] == first_high) & (low[k] >= first_low)))
+        & ((high[k] < last_high) | ((high[k] == last_high) & (low[k] <= last_low)))
+    })
+
+    if masks.first_set_bit(inside) < min(@count - done, lanes) { return true }
   }
+
+  false
 }
