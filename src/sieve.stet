@@ -65,6 +65,21 @@ inline fn mark_of(low: u8) -> u8 { bits[Int(low >> 5)] }
 const strengths_bit = 6
 const units_in_strongest = 254.0
 
+// For each percent, more than its square root times `root_scale`.
+const root_scale = 11.0
+const percent_roots: [[u8; lanes]; 2] = make_percent_roots()
+
+fn make_percent_roots() -> [[u8; lanes]; 2] {
+  var roots = [[u8(0); lanes]; 2]
+  for percent in 1..2 * lanes {
+    roots[percent / lanes][percent % lanes] = byte_above(F64(percent).sqrt() * root_scale)
+  }
+
+  roots
+}
+
+fn byte_above(number: F64) -> u8 { u8((number.to_int() else panic("it's a small number")) + 1) }
+
 // This outweighs the rounding of every float in a score.
 const margin = 1.000_001
 
@@ -75,7 +90,8 @@ pub type Sieve {
   // Which codes match an unexplained peak.
   marks: Table = [[0; lanes]; 8],
 
-  // At least the strength of any unexplained peak that a code matches, in `unit`s.
+  // More than the square root of the strength of any unexplained peak that a code matches, in
+  // `unit`s.
   strengths: Table = [[0; lanes]; 8],
   unit: F64,
 
@@ -85,9 +101,9 @@ pub type Sieve {
 
 pub fn Sieve.new(unexplained: [Peak], tolerance: Tolerance, width: VectorWidth) -> Sieve {
   strongest = unexplained.max_by(peak => peak.strength)?.strength else 1
-  var sieve = Sieve { unit: F64(strongest) / units_in_strongest }
+  var sieve = Sieve { unit: F64(strongest).sqrt() / units_in_strongest }
   for peak in unexplained {
-    units = u8((F64(peak.strength) / sieve.unit).to_int() else panic("it's a small number")) + 1
+    units = byte_above(F64(peak.strength).sqrt() / sieve.unit)
     codes = codes_near(peak, tolerance)
     for mark in Int(codes.first) / codes_per_mark..=Int(codes.last) / codes_per_mark {
       code = u16(mark * codes_per_mark)
@@ -123,9 +139,10 @@ pub fn codes_near(peak: Peak, tolerance: Tolerance) -> Codes {
   }
 }
 
-// `new_percent` is at least the total of a pattern's peaks that match unexplained ones, and `units`
-// is at least the total strength of the peaks that they match.
-pub type Weight { pub readonly new_percent: Int = 0, units: Int = 0 }
+// `new_percent` is at least the total of a pattern's peaks that match unexplained ones. `overlap`
+// is at least the one that fit.stet works out, in `unit`s over `root_scale`. It's as if each of
+// those peaks were in the middle of a window, and had the measured peak to itself.
+pub type Weight { pub readonly new_percent: Int = 0, overlap: Int = 0 }
 
 pub fn Sieve.weigh(self, records: [u8], candidates: [Candidate]) -> List<Weight> {
   var weights = List.filled(candidates.size, Weight {})
@@ -142,14 +159,15 @@ fn weigh_by_slots(cells: [Cell], records: [u8], candidates: [Candidate], edit we
 
   for position, candidate in candidates {
     packed = candidate.slots(records)
-    var new_percent = 0, units = 0
+    var new_percent = 0, overlap = 0
     for at in 0..packed.count {
       cell = cells[Int(packed.code(at)) / codes_per_mark]
-      new_percent += packed.last_byte(at) & cell.percent_mask
-      units += cell.units
+      percent = Int(packed.last_byte(at) & cell.percent_mask & percent_mask)
+      new_percent += percent
+      overlap += Int(cell.units) * percent_roots[percent / lanes][percent % lanes]
     }
 
-    weights[position] = Weight { new_percent, units }
+    weights[position] = Weight { new_percent, overlap }
   }
 }
 
@@ -165,25 +183,24 @@ simd fn Sieve.weigh_by_vectors(
   (marks, strengths) = (copy @marks, copy @strengths)  // These stay in registers.
   for position, candidate in candidates {
     packed = candidate.slots(records)
-    var new_percent = 0, units = 0
+    var new_percent = 0, overlap = 0
     for done in 0..packed.count by lanes {
       high = row_at(packed.padded, done)
       low = row_at(packed.padded, packed.count + done)
       var percents = row_at(packed.padded, 2 * packed.count + done)
-      var matched = look_up(strengths, high, low, strengths_bit)
+      units = look_up(strengths, high, low, strengths_bit)
       marked = look_up(marks, high, low, marks_bit)
       left = u8(min(packed.count - done, lanes))
       for k in 0..lanes {
         is_new = ((marked[k] & mark_of(low[k])) != 0) & (u8(k) < left)
         percents[k] = if is_new { percents[k] & percent_mask } else { 0 }
-        matched[k] = if is_new { matched[k] } else { 0 }
       }
 
       new_percent += sum_of(percents)
-      units += sum_of(matched)
+      overlap += overlap_of(percents, units)
     }
 
-    weights[position] = Weight { new_percent, units }
+    weights[position] = Weight { new_percent, overlap }
   }
 }
 
@@ -201,12 +218,20 @@ inline fn sum_of(row: [u8; lanes]) -> Int {
   total
 }
 
+inline fn overlap_of(percents: [u8; lanes], units: [u8; lanes]) -> Int {
+  var roots = [i8(0); lanes], total = i32(0)
+  for k in 0..lanes {
+    lane = Int(percents[k] % lanes)
+    roots[k] = i8.wrap(choose(percents[k], 6, percent_roots[0][lane], percent_roots[1][lane]))
+  }
+
+  for k in 0..lanes { total += i32(units[k]) * i32(roots[k]) }
+  total
+}
+
 // Returns a score that the pattern can't reach. `missing_percent` may be too low.
-//
-// By the Cauchy-Schwarz inequality, the square of a pattern's overlap is at most its new percent
-// times the total strength of the peaks that it matches.
 pub inline fn Sieve.ceiling(self, weight: Weight, missing_percent: u16) -> F64 {
+  overlap = F64(weight.overlap) * (@unit / root_scale * margin)
   new_percent = F64(weight.new_percent)
-  F64(weight.units) * (@unit * margin)
-    * (new_percent / (new_percent + F64(missing_percent))).powi(2)
+  (overlap / (new_percent + F64(missing_percent))).powi(2) * new_percent
 }
