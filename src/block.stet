@@ -15,6 +15,8 @@
 import cursor
 import leb128
 import masks
+import cpu/simd512
+import sorted/numbers
 import ./bins { bin_of }
 import ./index_format { Damaged }
 import ./pair_table { Posting, Wanted }
@@ -36,9 +38,10 @@ pub fn Builder.new() -> Builder { Builder {} }
 pub fn Builder.count(self) -> Size { @added.size }
 
 // The pattern's peaks may be in any order.
-pub fn Builder.add(edit self, name: Str, pattern: [ReferencePeak]) {
+pub simd fn Builder.add(edit self, name: Str, pattern: [ReferencePeak]) {
   require @count() < max_substances, pattern.size >= 2
 
+  simd512.enable()
   at = @records.size
   @records.put_le16(u16(@count()))
   @records.put_le16(u16(min(pattern.sum(peak => peak.percent), 0xffff)))
@@ -58,8 +61,12 @@ pub fn Builder.add(edit self, name: Str, pattern: [ReferencePeak]) {
 pub fn Builder.finish(take self) -> Block {
   require @count() > 0
 
-  @added.sort_by_int(added => added.size)
+  var order = List.filled_by(@count(), place => @added[place].size * max_substances + place)
+  numbers.sort_ints(edit order)
+  @added = order.map(key => @added[key % max_substances])
+
   var postings = List<Posting>()
+  postings.reserve_exact(@count() * key_peak_count * (key_peak_count - 1) / 2)
   for position, added in @added {
     pair_table.add_pairs(edit postings, u16(position), added.key_bins[..added.key_count])
   }

@@ -4,56 +4,50 @@
 //   [Halite, NaCl]
 //   2.821 100
 //   1.994 55
-import ./notation { Mistake, look_ahead }
+import ./notation { Mistake }
 import ./peaks { Peak }
+import ./short_lines { Batch }
 
 // Calls `add` with each substance's name and peaks, and returns how many lines there were. A piece
 // of a library has to start where the library or a substance does, and its lines count from there.
 pub fn read<E>(piece: [u8], add: fn(Str, [Peak]) fails E | Mistake) -> Int {
-  var rest = piece, line_number = 0, listed = List<Peak>()
-  while not rest.is_empty() {
-    (line, after) = rest.cut('\n')
-    rest = after else []
-    line_number += 1
-    heading = notation.content(line) else continue
-    if not is_heading(heading) { fail Mistake { line_number, problem: :no_name } }
-    name = parse_name(heading) else fail Mistake { line_number, problem: :bad_name }
+  var batch = Batch.new(), lines_before = 0, heading: Heading? = none, listed = List<Peak>()
+  while batch.next(piece) {
+    for at in 0..batch.count {
+      if batch.spacings[at] != 0 and heading is not none {
+        listed.push(Peak { spacing: batch.spacings[at], strength: batch.strengths[at] })
+        continue
+      }
 
-    heading_number = line_number
-    listed.clear()
-    rest = rest[read_peaks(rest, edit line_number, edit listed)..]
-    if listed.size < 2 {
-      fail Mistake { line_number: heading_number, problem: :no_pair }
+      line_number = lines_before + at + 1
+      written = notation.content(piece[batch.starts[at]..batch.starts[at + 1] - 1]) else continue
+      if not is_heading(written) {
+        if heading is none { fail Mistake { line_number, problem: :no_name } }
+        listed.push(notation.parse_peak(written, line_number))
+        continue
+      }
+
+      if heading is some(above) { add(above.name_for(listed), listed) }
+      name = parse_name(written) else fail Mistake { line_number, problem: :bad_name }
+      heading = Heading { name, line_number }
+      listed.clear()
     }
 
-    add(name, listed)
+    lines_before += batch.count
   }
 
-  line_number
+  if heading is some(last) { add(last.name_for(listed), listed) }
+  lines_before
 }
 
-// Reads up to the next substance, and returns how many bytes that took.
-simd fn read_peaks(text: [u8], edit line_number: Int, edit listed: List<Peak>) -> Size {
-  var at: Size = 0
-  while at < text.size {
-    known = listed.size
-    while at + look_ahead <= text.size and notation.short_peak(text[at..]) is some((peak, size)) {
-      listed.push(peak)
-      at += size
-    }
+type Heading { name: Str, line_number: Int }
 
-    line_number += listed.size - known
-    line = text[at..].cut('\n').0
-    if notation.content(line) is some(written) {
-      if is_heading(written) { return at }
-      listed.push(notation.parse_peak(written, line_number + 1))
-    }
-
-    line_number += 1
-    at += line.size + 1
+fn Heading.name_for(self, listed: [Peak]) -> Str {
+  if listed.size < 2 {
+    fail Mistake { line_number: @line_number, problem: :no_pair }
   }
 
-  text.size
+  @name
 }
 
 // Returns where the last substance starts, if that's on a line that starts after `from`.

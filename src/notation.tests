@@ -66,21 +66,53 @@ test "no byte is mistaken for a digit or a decimal mark, and ties round up" {
   }
 }
 
-test "the usual lines are short peaks" {
-  line = each("3.343 100\n", "3,3430;100,0\r\n", "3.34304\t100\n")
-  expect short_peak(line + line + line) == (quartz_peak, line.size)
+// Returns how many of the lines were short.
+fn expect_same_lines(text: [u8]) -> Int {
+  var batch = short_lines.Batch.new(), lines = List<[u8]>(), short = 0
+  while batch.next(text) {
+    for at in 0..batch.count {
+      line = text[batch.starts[at]..batch.starts[at + 1] - 1]
+      lines.push(line)
+      if batch.spacings[at] == 0 { continue }
+
+      short += 1
+      expect parse_peaks(line)
+        == [Peak { spacing: batch.spacings[at], strength: batch.strengths[at] }]
+    }
+  }
+
+  expect lines == text.split_inclusive('\n').map(line => line.strip_suffix("\n") else line)
+  short
 }
 
-test "a short peak is read as any other" (seed: u32) {
-  var rng = random.new(seed)
-  for _ in 0..500 {
+test "the usual lines are short" {
+  line = each("3.343 100\n", "3,3430;100,0\r\n", "3.34304\t12345678\n")
+  expect expect_same_lines(line.repeat(600)) == 600
+}
+
+test "lines are found however many or long they are" (count: u16) {
+  expect expect_same_lines(each("\n", "#", "#\r\n").repeat(count % 700)) == 0
+}
+
+test "no byte makes a short line of one that would be read another way" {
+  line = each("12.3456 12345678\n", "429496;1,5\r\n")
+  for at in 0..line.size {
     var text = List<u8>()
-    while text.size < look_ahead {
-      text.extend(any_word(edit rng))
-      text.extend([" ", " ", ";", "\t", "\n", "\n", "\r\n", "\r"][rng.below(8)])
+    for byte in 0..256 {
+      text.extend(line)
+      text[byte * line.size + at] = u8(byte)
     }
 
-    (peak, size) = short_peak(text) else continue
-    expect text.find('\n') == size - 1 and parse_peaks(text[..size]) == [peak]
+    _ = expect_same_lines(text)
   }
+}
+
+test "a short line is read as any other" (seed: u32) {
+  var rng = random.new(seed), text = List<u8>()
+  for _ in 0..rng.below(2000) {
+    text.extend(any_word(edit rng))
+    text.extend([" ", " ", ";", "\t", "\n", "\n", "\r\n", "\r"][rng.below(8)])
+  }
+
+  _ = expect_same_lines(text)
 }

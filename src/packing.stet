@@ -3,7 +3,7 @@ import ./block
 import ./index { Sealed }
 import ./library
 import ./notation { Mistake }
-import ./substance
+import ./substance { ReferencePeak }
 
 // Cuts a library's text into pieces that each start with a substance.
 pub type Cutter { piece_size: Size, text: List<u8> = [], is_first: Bool = true }
@@ -23,7 +23,7 @@ pub fn Cutter.next<E>(edit self, more: fn() -> List<u8>? fails E) -> List<u8>? {
 
 fn Cutter.cut<E>(edit self, more: fn() -> List<u8>? fails E) -> List<u8> {
   var searched: Size = 0
-  @text.reserve_exact(@piece_size)
+  @text.reserve_exact(@piece_size + @piece_size / 8)  // The last read usually goes past the size.
   while more() is some(bytes) {
     @text.extend(bytes)
     if @text.size < @piece_size { continue }
@@ -42,9 +42,10 @@ fn Cutter.cut<E>(edit self, more: fn() -> List<u8>? fails E) -> List<u8> {
 pub type Packed = blocks(List<Sealed>, lines: Int) | mistake(Mistake)
 
 pub fn pack(piece: [u8]) -> Packed {
-  var blocks = List<Sealed>(), builder = block.Builder.new()
+  var blocks = List<Sealed>(), builder = block.Builder.new(), pattern = List<ReferencePeak>()
   lines = library.read(piece, (name, listed) => {
-    builder.add(name, substance.Substance.of(name, listed).pattern)
+    substance.scale(listed, edit pattern)
+    builder.add(name, pattern)
     if builder.count() == block.max_substances {
       blocks.push(index.seal(replace(edit builder, block.Builder.new()).finish()))
     }

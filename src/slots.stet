@@ -29,14 +29,24 @@ pub fn code_of(spacing: Spacing) -> u16 {
 }
 
 // Returns how many slots it added.
-pub fn pack(pattern: [ReferencePeak], edit out: List<u8>) -> Size {
+pub inline fn pack(pattern: [ReferencePeak], edit out: List<u8>) -> Size {
   count = pattern.size + 2 * pattern.count(peak => peak.spacing >= first_wide_spacing)
   start = out.size
   out.grow_by(slot_size * count, 0)
   edit packed = out[start..]
+  if count == pattern.size {
+    pack_narrow(
+      pattern,
+      edit packed[..count],
+      edit packed[count..2 * count],
+      edit packed[2 * count..],
+    )
+    return count
+  }
+
   var at: Size = 0
   for peak in pattern {
-    store(edit packed, count, at, code_of(peak.spacing), u8(peak.spacing % 2 * 128 + peak.percent))
+    store(edit packed, count, at, code_of(peak.spacing), last_byte_of(peak))
     at += 1
     if peak.spacing >= first_wide_spacing {
       store(edit packed, count, at, u16.wrap(peak.spacing), 0)
@@ -47,6 +57,19 @@ pub fn pack(pattern: [ReferencePeak], edit out: List<u8>) -> Size {
 
   count
 }
+
+// Without wide spacings, the loop can be vectorized.
+inline fn pack_narrow(pattern: [ReferencePeak], edit high: [u8], edit low: [u8], edit last: [u8]) {
+  require high.size == pattern.size, low.size == pattern.size, last.size == pattern.size
+
+  for at, peak in pattern {
+    high[at] = u8.wrap(peak.spacing >> 9)
+    low[at] = u8.wrap(peak.spacing >> 1)
+    last[at] = last_byte_of(peak)
+  }
+}
+
+fn last_byte_of(peak: ReferencePeak) -> u8 { u8(peak.spacing % 2 * 128 + peak.percent) }
 
 inline fn store(edit packed: [u8], count: Size, at: Size, code: u16, last: u8) {
   packed[at] = u8(code >> 8)

@@ -1,4 +1,5 @@
 // A substance in the reference library, and the peaks that it's looked up by.
+import cpu/simd512
 import ./peaks { Peak, Spacing, Strength }
 
 // A strength, as a share of the strongest peak in the same pattern.
@@ -19,40 +20,48 @@ pub fn Substance.of(name: Str, listed: [Peak]) -> Substance {
   Substance { name, pattern: pattern.sorted_by(peak => peak.spacing) }
 }
 
-// Up to this, a percent can be worked out in 64 bits.
-const max_usual_strength = 1 << 55
+// Up to this, a float is far too exact to put a percent on the wrong side of a whole number.
+const max_float_strength = 1 << 40
 
 // Replaces what's in `pattern` with the listed peaks, in the same order.
-pub inline fn scale(listed: [Peak], edit pattern: List<ReferencePeak>) {
+pub simd fn scale(listed: [Peak], edit pattern: List<ReferencePeak>) {
+  simd512.enable()
   var strongest: Strength = 1
   for peak in listed { strongest = max(strongest, peak.strength) }
 
   pattern.clear()
-  for peak in listed {
-    percent = if strongest <= max_usual_strength {
-      (200 * peak.strength + strongest) / (2 * strongest)
-    } else {
-      peak.strength.mul_div(100, strongest, :half_up) else panic("it's at most 100")
+  if strongest > max_float_strength {
+    for peak in listed {
+      percent = peak.strength.mul_div(100, strongest, :half_up) else panic("it's at most 100")
+      pattern.push(ReferencePeak { spacing: peak.spacing, percent: max(percent, 1) })
     }
 
+    return
+  }
+
+  // It's a little over a half, so that a tie rounds up. Nothing else comes that close to one.
+  (factor, half) = (100.0 / F64(strongest), 0.5 + 0.25 / F64(strongest))
+  for peak in listed {
     // A faint peak still counts.
-    pattern.push(ReferencePeak { spacing: peak.spacing, percent: max(percent, 1) })
+    percent = (F64(peak.strength) * factor + half).to_int_clamped(1, 100)
+    pattern.push(ReferencePeak { spacing: peak.spacing, percent })
   }
 }
 
 // A pattern's strongest peaks. Each has its percent above its spacing, so the wider wins a tie.
-pub type Keys { ranks: [u64; key_peak_count] = [0; key_peak_count] }
+pub type Keys { ranks: [u64; key_peak_count] }
 
 pub inline fn Keys.of(pattern: [ReferencePeak]) -> Keys {
-  var keys = Keys {}
+  var first = u64(0), second = u64(0), third = u64(0), fourth = u64(0)
   for peak in pattern {
-    var rank = (u64(peak.percent) << 32) | u64(peak.spacing)
-    for k in 0..key_peak_count {
-      (keys.ranks[k], rank) = (max(keys.ranks[k], rank), min(keys.ranks[k], rank))
-    }
+    rank = (u64(peak.percent) << 32) | u64(peak.spacing)
+    fourth = max(fourth, min(third, rank))
+    third = max(third, min(second, rank))
+    second = max(second, min(first, rank))
+    first = max(first, rank)
   }
 
-  keys
+  Keys { ranks: [first, second, third, fourth] }
 }
 
 // The strongest is first. It's none if the pattern has too few peaks.

@@ -21,3 +21,15 @@ test "the key peaks are the four strongest, and the wider spacing wins a tie" {
   expect key_spacings(pattern) == [1, 3, 6, 4]
   expect key_spacings(substance([(1, 5), (2, 9)]).pattern) == [2, 1]
 }
+
+test "a percent is rounded exactly, even beside a tie" (drawn: u64, shift: u8, percent: Percent) {
+  strongest = (1 + Int(drawn >> (20 + shift % 44))) * each(1, 200)
+  strength = max(strongest * (2 * percent - 1) / 200 + each(-1, 0, 1), 1)
+  expect substance([(1, strength), (2, strongest)]).pattern[0].percent
+    == max((200 * strength + strongest) / (2 * strongest), 1)
+}
+
+test "the key peaks are the first four of a full sort" (pattern: List<ReferencePeak>) {
+  ranked = pattern.sorted_by(peak => (-peak.percent, -peak.spacing))
+  expect key_spacings(pattern) == ranked.first_items(4).map(peak => peak.spacing)
+}
