@@ -67,12 +67,12 @@ const units_in_strongest = 254.0
 
 // For each percent, more than its square root times `root_scale`.
 const root_scale = 11.0
-const percent_roots: [[u8; lanes]; 2] = make_percent_roots()
+const percent_roots = make_percent_roots()
 
-fn make_percent_roots() -> [[u8; lanes]; 2] {
-  var roots = [[u8(0); lanes]; 2]
+fn make_percent_roots() -> [u8; 2 * lanes] {
+  var roots = [u8(0); 2 * lanes]
   for percent in 1..2 * lanes {
-    roots[percent / lanes][percent % lanes] = byte_above(F64(percent).sqrt() * root_scale)
+    roots[percent] = byte_above(F64(percent).sqrt() * root_scale)
   }
 
   roots
@@ -164,7 +164,7 @@ fn weigh_by_slots(cells: [Cell], records: [u8], candidates: [Candidate], edit we
       cell = cells[Int(packed.code(at)) / codes_per_mark]
       percent = Int(packed.last_byte(at) & cell.percent_mask & percent_mask)
       new_percent += percent
-      overlap += Int(cell.units) * percent_roots[percent / lanes][percent % lanes]
+      overlap += Int(cell.units) * percent_roots[percent]
     }
 
     weights[position] = Weight { new_percent, overlap }
@@ -219,10 +219,11 @@ inline fn sum_of(row: [u8; lanes]) -> Int {
 }
 
 inline fn overlap_of(percents: [u8; lanes], units: [u8; lanes]) -> Int {
+  (first_roots, last_roots) = (row_at(percent_roots, 0), row_at(percent_roots, lanes))
   var roots = [i8(0); lanes], total = i32(0)
   for k in 0..lanes {
     lane = Int(percents[k] % lanes)
-    roots[k] = i8.wrap(choose(percents[k], 6, percent_roots[0][lane], percent_roots[1][lane]))
+    roots[k] = i8.wrap(choose(percents[k], 6, first_roots[lane], last_roots[lane]))
   }
 
   for k in 0..lanes { total += i32(units[k]) * i32(roots[k]) }
