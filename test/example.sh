@@ -14,3 +14,9 @@ printf '2.355 100\n2.039 50\n1.442 30\n' > metal.txt
 "$PROGRAM" identify minerals.idx metal.txt > report
 grep -q '^1. Gold, Au$' report
 grep -q 'Could also be: Silver, Ag$' report
+
+# Either file may come through a pipe, and a library may be checked without keeping its index.
+cat "$examples/minerals.txt" | "$PROGRAM" index /dev/stdin piped.idx > piped
+cmp minerals.idx piped.idx
+"$PROGRAM" index "$examples/minerals.txt" /dev/null | diff piped -
+cat minerals.idx | "$PROGRAM" identify /dev/stdin metal.txt | diff report -

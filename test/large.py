@@ -65,3 +65,20 @@ for amounts in [[1], [1, 0.5], [1, 0.6, 0.3]]:
 
 # A whole scan, given by mistake in place of its peaks, makes every substance a candidate.
 identify([(1 + step / 500, 1) for step in range(4000)])
+
+# An index this large is searched on every core, and at 2% its blocks are read again in later rounds.
+with open("peaks.txt", "w") as file:
+    file.write(peak_lines(peaks))
+search = ["identify", "library.idx", "peaks.txt", "--tolerance", "2%"]
+report = powder(*search)
+os.environ["STET_CORES"] = "1"
+assert powder(*search) == report
+del os.environ["STET_CORES"]
+
+with open("library.idx", "rb") as file:
+    index = file.read()
+for at in rng.sample(range(8, len(index)), 10):
+    with open("library.idx", "wb") as file:
+        file.write(index[:at] + bytes([index[at] ^ 1]) + index[at + 1 :])
+    run = subprocess.run([os.environ["PROGRAM"], *search], capture_output=True, text=True)
+    assert (run.returncode, run.stdout) == (2, "") and "the index is damaged" in run.stderr, at

@@ -1,0 +1,19 @@
+type Broken { number: Int }
+
+test "every job is done once, however the cores take turns" {
+  bytes = each(0, bytes_for_one_core + 1)
+  simulate(() => {
+    done = run(9, bytes, (number, edit _buffer) => number)
+    expect done.sorted() == List.filled_by(9, number => number)
+  })
+}
+
+test "one job's failure is never lost among the others" {
+  broken = each(0, 4, 8)
+  simulate(() => {
+    expect run(9, bytes_for_one_core + 1, (number, edit _buffer) => {
+      if number == broken { fail Broken { number } }
+      number
+    }) fails Broken { number: broken }
+  })
+}
