@@ -1,7 +1,7 @@
 // Sorts spacings into bins that are 0.2% to 0.4% wide, which is close to the usual tolerance.
 must not panic
 
-import ./peaks { Peak, Spacing, Tolerance, Window, max_spacing }
+import ./peaks { Peak, Spacing, Tolerance, Window, is_within, max_spacing }
 
 // A bin is like a small float: the spacing's leading bits, and how many were dropped after them.
 // Changing this changes the index's format.
@@ -40,6 +40,12 @@ pub fn touched_by(windows: [Window]) -> BinSet {
 
 // Returns every bin that has a spacing within the tolerance of a measured peak.
 pub fn around(measured: [Peak], tolerance: Tolerance) -> BinSet {
+  claim every peak in measured {
+    every spacing: Spacing {
+      if is_within(tolerance, peak.spacing, spacing) { result.has(bin_of(spacing)) }
+    }
+  }
+
   touched_by(measured.map(peak => tolerance.window(peak.spacing)))
 }
 

@@ -95,7 +95,12 @@ pub inline fn Candidate.slots(self, records: [u8]) -> Slots { Slots.at(records, 
 
 // Returns the substances that have two key peaks in the wanted bins.
 pub simd fn candidates(pairs: [u8], records: [u8], wanted: Wanted) -> List<Candidate> {
-  tested claim never panics
+  claim never panics
+  claim if succeeds {
+    every listed in result {
+      listed.at + slot_size * Int(listed.count) + lanes <= records.size
+    }
+  }
 
   if records.size < lanes or u32.of(records.size) is none { fail Damaged {} }
   has_pair = pair_table.search(pairs, wanted)
@@ -114,9 +119,8 @@ pub simd fn candidates(pairs: [u8], records: [u8], wanted: Wanted) -> List<Candi
     _ = input.bytes(length * size) catch cursor.Error(_) { fail Damaged {} }
 
     for done in 0..length by 64 {
-      in_run = ~u64(0) >> max(done + 64 - length, 0)
-      var mask = masks.bitmask_x64(k => has_pair[first + done + k]) & in_run
-      while mask != 0 {
+      var mask = masks.bitmask_x64(k => has_pair[first + done + k])
+      while masks.first_set_bit(mask) < min(length - done, 64) {
         at = run_at + (done + masks.first_set_bit(mask)) * size
         mask = masks.clear_first_set_bit(mask)
         found.push(Candidate {
@@ -135,7 +139,7 @@ pub simd fn candidates(pairs: [u8], records: [u8], wanted: Wanted) -> List<Candi
 }
 
 pub fn name_at(names: [u8], place: u16) -> Text {
-  tested claim never panics
+  claim never panics
 
   var input = cursor.new(names)
   name = {

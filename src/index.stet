@@ -104,6 +104,8 @@ type Listing { pairs: Part, records: Part, names: Part }
 pub type Index<S: Source> { source: S, blocks: List<Listing> }
 
 pub fn open<S: Source>(take source: S) -> Index<S> {
+  claim never panics
+
   size = source.size()
   var start = [u8(0); 8]
   if not start[..source.read_at(0, edit start)].starts_with(signature) {
@@ -125,7 +127,7 @@ pub fn open<S: Source>(take source: S) -> Index<S> {
 
 // The blocks have to fill the file up to `end`, so that every byte is under a checksum.
 fn read_directory(directory: [u8], end: Size) -> List<Listing> {
-  tested claim never panics
+  claim never panics
 
   var blocks = List<Listing>(), rest = directory, at: Size = header.size
   while rest.size >= listing_size {

@@ -114,7 +114,7 @@ pub type Found = [Bool; max_records + 65]
 
 // Says whether each record has a pair with both of its bins wanted.
 pub fn search(packed: [u8], wanted: Wanted) -> Found {
-  tested claim never panics
+  claim never panics
 
   if packed.size < header_size { fail Damaged {} }
   first_row = Int(packed.load_le16(0))

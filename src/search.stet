@@ -32,7 +32,7 @@ pub fn identify<S: Source>(
   tolerance: Tolerance,
   width: VectorWidth,
 ) -> Outcome {
-  tested claim if succeeds {
+  claim if succeeds {
     is_permutation(result.found.measured, measured) and result.found.tolerance == tolerance
   }
 

@@ -101,7 +101,7 @@ pub fn Slots.last_byte(self, at: Size) -> u8 {
 // Replaces what's in `pattern`, so that one list can serve every candidate. It's left in the order
 // of a Substance's.
 pub fn Slots.unpack(self, edit pattern: List<ReferencePeak>) {
-  tested claim never panics
+  claim never panics
 
   pattern.clear()
   var at: Size = 0

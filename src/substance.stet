@@ -27,7 +27,11 @@ const max_float_strength = 1 << 40
 pub simd fn scale(listed: [Peak], edit pattern: List<ReferencePeak>) {
   simd512.enable()
   var strongest: Strength = 1
-  for peak in listed { strongest = max(strongest, peak.strength) }
+  for at, peak in listed {
+    invariant every earlier in 0..at { listed[earlier].strength <= strongest }
+
+    strongest = max(strongest, peak.strength)
+  }
 
   pattern.clear()
   if strongest > max_float_strength {
@@ -69,8 +73,10 @@ pub fn Keys.spacing(self, at: Int) -> Spacing? { Spacing.of(u32.wrap(try @ranks.
 
 pub fn key_spacings(pattern: [ReferencePeak]) -> List<Spacing> {
   keys = Keys.of(pattern)
-  List.filled_by(
-    min(pattern.size, key_peak_count),
-    at => keys.spacing(at) else panic("there's a peak for each"),
-  )
+  var spacings = List<Spacing>()
+  for at in 0..key_peak_count {
+    if keys.spacing(at) is some(spacing) { spacings.push(spacing) }
+  }
+
+  spacings
 }
