@@ -1,4 +1,6 @@
 import random
+import ./block
+import ./index_format { Damaged }
 import ./old_index
 import ./old_writer
 import ./peaks { BasisPoints, Spacing, max_spacing }
@@ -214,4 +216,39 @@ test "noisy mixtures come out as in the plain search, at any scale" (seed: u32) 
   library = List.filled_by(80, id => Substance.of("{id}", patterns[id % patterns.size]))
   tolerance = Tolerance { basis_points: tolerances[rng.below(tolerances.size)] }
   expect_plain_outcome(library, measured, tolerance)
+}
+
+test "a pattern may have more strength than a record can total" {
+  listed: List<(Spacing, Int)> = List.filled_by(700, at => (1000 + 100 * at, 1))
+
+  // Just over half of its peaks have to be there.
+  for count in [350, 351] {
+    measured = peaks_of(listed[700 - count..])
+    outcome = identify(
+      opened(index_of([card("x", listed)])),
+      measured,
+      Tolerance { basis_points: 0 },
+      :bytes64,
+    )
+    expect outcome.found.proposed.size == count - 350
+  }
+}
+
+test "nonsense with the right checksums is refused or searched, and never crashes" (
+  edits: List<(u16, u8)>,
+) {
+  listed: List<(Spacing, Int)> = [(12_2000, 9), (12_2500, 5), (12_3500, 3)]
+  var builder = block.Builder.new()
+  for count in [2, 3, 3] { builder.add("x", card("x", listed[..count]).pattern) }
+  var packed = builder.finish()
+  for (at, byte) in edits.first_items(3) { packed.bytes[Int(at) % packed.bytes.size] = byte }
+
+  sealed = index.seal(packed)
+  var writer = index.Writer.new()
+  writer.list(sealed)
+  library = opened(concat([index.header, sealed.bytes, writer.ending()]))
+  width: VectorWidth = each(:bytes16, :bytes64)
+  _ = identify(library, peaks_of(listed), Tolerance { basis_points: 10 }, width) catch Damaged(_) {
+    return
+  }
 }
