@@ -12,18 +12,18 @@ import io
 import ./bins { BinSet }
 import ./block { Block }
 import ./index_format { Damaged, TooLarge, Unreadable, signature }
+import ./jobs
 import ./pair_table { Wanted }
 import ./shortlist { Id, Shortlist }
 import ./sieve { Sieve }
 import ./substance { ReferencePeak }
-import ./jobs
 
 const version = 2
 pub const header: List<u8> = concat([signature, [version]])
 const listing_size = 24
 const trailer_size = 8
 
-// What's been written so far, apart from the header.
+// Keeps track of the blocks that have been written. `count` is how many substances they have.
 pub type Writer {
   directory: List<u8> = [],
   pub readonly count: Int = 0,
@@ -71,7 +71,6 @@ pub type Builder {
 }
 
 pub fn Builder.new(block_size: Size = 1024) -> Builder { Builder { block_size } }
-pub fn Builder.count(self) -> Int { @writer.count + @unsealed.count() }
 
 pub fn Builder.add(edit self, name: Str, pattern: [ReferencePeak]) {
   @unsealed.add(name, pattern)

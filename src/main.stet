@@ -4,15 +4,15 @@ import cores
 import file_changes
 import io
 import system
+import ./bins
 import ./index
 import ./index_format
 import ./notation
 import ./old_index
+import ./packing
 import ./peaks { Peak, Tolerance }
 import ./report
 import ./search
-import ./bins
-import ./packing
 
 // Identifies crystalline powders from their X-ray diffraction peaks.
 data Options { command: Command }

@@ -20,7 +20,7 @@ import ./index
 import ./index_format { Damaged, Unreadable, signature }
 import ./old_pairs
 import ./peaks { Spacing }
-import ./substance { Percent, ReferencePeak, Substance }
+import ./substance { Percent, ReferencePeak }
 
 const version = 1
 const count_at = 8
@@ -65,7 +65,7 @@ pub fn Index.excerpt(self, measured: BinSet) -> List<u8> {
   for id in @candidates(measured, measured).iter() {
     @read_pattern(id, edit pattern)
     if pattern.size < 2 { fail Damaged {} }
-    builder.add(@record(id).name.utf8() else fail Damaged {}, pattern)
+    builder.add(@name(id), pattern)
   }
 
   builder.finish()
@@ -79,13 +79,11 @@ pub fn Index.candidates(self, measured: BinSet, unexplained: BinSet) -> BitSet {
   old_pairs.search(@pairs, @count, measured, unexplained)
 }
 
-pub fn Index.substance(self, id: Size) -> Substance {
+fn Index.name(self, id: Size) -> Str {
   require id < @count
   claim never panics
 
-  var pattern = List<ReferencePeak>()
-  @read_pattern(id, edit pattern)
-  Substance { name: @record(id).name.utf8() else fail Damaged {}, pattern }
+  @record(id).name.utf8() else fail Damaged {}
 }
 
 // Replaces what's in `pattern`, so that one list can serve every candidate.

@@ -1,5 +1,6 @@
 import ./old_writer { packed }
 import ./peaks { Peak, Window, max_spacing }
+import ./substance { Substance }
 
 fn small_index() -> List<u8> {
   listed = [Peak { spacing: 300, strength: 2 }, Peak { spacing: 5, strength: 1 }]
@@ -10,7 +11,11 @@ fn small_index() -> List<u8> {
 fn read_all(file: [u8]) -> List<Substance> {
   opened = open(file)
   every_bin = bins.touched_by([Window { low: 1, high: max_spacing }])
-  opened.candidates(every_bin, every_bin).list().map(id => opened.substance(id))
+  opened.candidates(every_bin, every_bin).list().map(id => {
+    var pattern = List<ReferencePeak>()
+    opened.read_pattern(id, edit pattern)
+    Substance { name: opened.name(id), pattern }
+  })
 }
 
 test "the format, worked by hand" {

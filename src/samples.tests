@@ -1,8 +1,8 @@
 // Short ways for tests to write peaks, each as a spacing in ten-thousandths and a strength.
 import ./findings { Findings }
+import ./index
 import ./peaks { Peak, Spacing, Tolerance }
 import ./substance { Substance }
-import ./index
 
 pub fn peaks_of(listed: [(Spacing, Int)]) -> List<Peak> {
   listed.map(((spacing, strength)) => Peak { spacing, strength: strength * 10_000 })

@@ -1,15 +1,15 @@
 // Proposes one substance after another, each time searching the peaks that are still unexplained.
 import chip { VectorWidth }
+import ./bins
 import ./findings { Findings }
 import ./fit { Sample }
 import ./index { Index, Source }
+import ./jobs
 import ./peaks { Peak, Tolerance }
 import ./shortlist { Id, Shortlist }
 import ./sieve { Sieve, codes_near }
-import ./substance { ReferencePeak, Substance }
 import ./slots { Codes }
-import ./bins
-import ./jobs
+import ./substance { ReferencePeak, Substance }
 
 const look_alikes_named = 3
 
@@ -60,7 +60,7 @@ pub fn identify<S: Source>(
 }
 
 // Returns the best contender's id and pattern. It only scores those that might beat the best so
-// far.
+// far, and drops any of those that turns out not to be good enough.
 fn best_of<S: Source>(
   library: Index<S>,
   edit lists: [Shortlist],

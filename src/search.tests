@@ -1,4 +1,5 @@
 import random
+import ./bins
 import ./block
 import ./index_format { Damaged }
 import ./old_index
@@ -6,7 +7,6 @@ import ./old_writer
 import ./peaks { BasisPoints, Spacing, max_spacing }
 import ./plain
 import ./samples { block_size, card, index_of, opened, peaks_of }
-import ./bins
 
 // The tolerance is 0.5%.
 fn outcome_of(library: [Substance], measured: [(Spacing, Int)]) -> Outcome {
