@@ -50,15 +50,24 @@ report warns of a match that rests on one or two peaks, and names other substanc
 explain the same ones.
 
 ## Size and speed
-These are for a made-up library of 100,000 substances, with 23 peaks each on average, on one core
-of a modern machine. A search needs little more memory than the index's own size.
+These are for a made-up library of 300,000 substances, with 35 peaks each on average, on a shared
+machine with four cores and AVX-512.
 
-| | Time | Memory |
-|-|-|-|
-| Packing 23 MB of text into an index of 9.8 MB | 0.4 s | 19 MB |
-| Identifying one to three substances | 0.01 to 0.06 s | 12 MB |
+| | Time | Memory | Time on one core, without AVX-512 |
+|-|-|-|-|
+| Packing 106 MB of text into an index of 44 MB | 0.08 s | 13 MB | 0.3 s |
+| Identifying one to three substances, on average | 0.007 s | 5 MB, and at most 10 | 0.022 s |
 
-Thousands of measured peaks at a tolerance near zero can take a minute or more in that library.
+    bench/make_load.py tmp/load
+    bench/time_load.py tmp/load 5 tmp/powder
+
+A search reads the index a block at a time, and checks every block's checksums, which is about half
+of its time. Each block's pair table gives its candidates, and a quick, generous look at their packed
+patterns leaves a shortlist. Later rounds only sift that list, and a substance is only scored exactly
+if it might win or be a look-alike.
+
+An index from the program's first version still works. It's read into memory whole and takes about
+ten times as long to search, so it's worth making again.
 
 ## What's proved
 - A measured peak is explained exactly when a proposed substance has a peak within the tolerance,
@@ -67,15 +76,19 @@ Thousands of measured peaks at a tolerance near zero can take a minute or more i
 - A substance's missing peaks are exactly those with no measured peak within the tolerance.
 - The bins worked out for a peak cover every spacing within its tolerance, across any boundary.
   Looking those bins up in the index is only tested.
-- No file, however damaged, can crash the code that opens and decodes an index.
+- No file, however damaged, can crash the code that decodes an index's directory, pair tables,
+  patterns and names. Fetching its bytes and weighing its patterns are only tested.
 - `identify` changes no file. `index` only saves, and only after its check that the file may be
   replaced. The check itself, which allows only an index or an empty file, is tested.
 
 ## What's only tested
 - The index finds the same candidates as a scan of the whole library, and peaks at the very edge of
   the tolerance match across many bin boundaries.
+- The shortlists and the bounds on scores change no answer, with or without AVX-512. The search is
+  compared with a plain one that scores every substance in every round, for old indexes too.
 - The ranking, on examples and on noisy mixtures from the library of 100,000. It's a heuristic, and
   names a wrong substance in a few such mixtures out of a hundred.
+- The quick way of reading a library agrees with a plain one.
 - Reading the text files, reading back what was packed, and the report's text.
-- An index that's cut short or has a flipped bit is refused. Its checksum is checked on every run.
+- An index that's cut short or has a flipped bit is refused. All of it is checked on every run.
 - A crash, a power cut or a second run leaves the old index or the new one.
