@@ -78,6 +78,7 @@ ten times as long to search, so it's worth making again.
   Looking those bins up in the index is only tested.
 - No file, however damaged, can crash the code that decodes an index's directory, pair tables,
   patterns and names. Fetching its bytes and weighing its patterns are only tested.
+- Looking up a pattern's peaks gives the same result with AVX-512 as without it.
 - `identify` changes no file. `index` only saves, and only after its check that the file may be
   replaced. The check itself, which allows only an index or an empty file, is tested.
 

@@ -15,7 +15,6 @@
 import cursor
 import leb128
 import masks
-import cpu/simd512
 import sorted/numbers
 import ./bins { bin_of }
 import ./index_format { Damaged }
@@ -41,7 +40,6 @@ pub fn Builder.count(self) -> Size { @added.size }
 pub simd fn Builder.add(edit self, name: Str, pattern: [ReferencePeak]) {
   require @count() < max_substances, pattern.size >= 2
 
-  simd512.enable()
   at = @records.size
   @records.put_le16(u16(@count()))
   @records.put_le16(u16(min(pattern.sum(peak => peak.percent), 0xffff)))

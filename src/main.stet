@@ -166,7 +166,7 @@ fn search_index(
     opened = old_index.open(bytes)
     measured = read_measurement(peaks_file)
     excerpt = Stored.in_memory(opened.excerpt(bins.around(measured, tolerance)))
-    return search.identify(index.open(excerpt), measured, tolerance, Chip.vector_width())
+    return search.identify(index.open(excerpt), measured, tolerance)
   }
 
   opened = index.open(stored)
@@ -175,7 +175,7 @@ fn search_index(
     fail e
   }
 
-  search.identify(opened, measured, tolerance, Chip.vector_width())
+  search.identify(opened, measured, tolerance)
 }
 
 // An index is only read whole if it's an old one, or comes through a pipe.

@@ -1,5 +1,4 @@
 // Proposes one substance after another, each time searching the peaks that are still unexplained.
-import chip { VectorWidth }
 import ./bins
 import ./findings { Findings }
 import ./fit { Sample }
@@ -26,19 +25,14 @@ type Contender { id: Id, score: F64 }
 // The best is the least, and the first in the library wins a tie.
 fn Contender.rank(self) -> (F64, Id) { (-@score, @id) }
 
-pub fn identify<S: Source>(
-  library: Index<S>,
-  measured: [Peak],
-  tolerance: Tolerance,
-  width: VectorWidth,
-) -> Outcome {
+pub fn identify<S: Source>(library: Index<S>, measured: [Peak], tolerance: Tolerance) -> Outcome {
   claim if succeeds {
     is_permutation(result.found.measured, measured) and result.found.tolerance == tolerance
   }
 
   var found = Findings.new(measured, tolerance), look_alikes = List<LookAlikes>()
   var unexplained = copy found.measured
-  var sieve = Sieve.new(unexplained, tolerance, width)
+  var sieve = Sieve.new(unexplained, tolerance)
   var lists = library.shortlists(bins.around(measured, tolerance), sieve)
   loop {
     sample = Sample.new(found.measured, unexplained, tolerance)
@@ -48,7 +42,7 @@ pub fn identify<S: Source>(
     new_peaks = unexplained.filter(peak => found.has_match(chosen, peak))
     unexplained.retain(peak => not found.has_match(chosen, peak))
 
-    sieve = Sieve.new(unexplained, tolerance, width)
+    sieve = Sieve.new(unexplained, tolerance)
 
     // The widest come first, since they rule out the most look-alikes.
     new_codes = new_peaks.reversed().map(peak => codes_near(peak, tolerance))

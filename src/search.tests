@@ -10,7 +10,7 @@ import ./samples { block_size, card, index_of, opened, peaks_of }
 
 // The tolerance is 0.5%.
 fn outcome_of(library: [Substance], measured: [(Spacing, Int)]) -> Outcome {
-  identify(opened(index_of(library)), peaks_of(measured), Tolerance { basis_points: 50 }, :bytes64)
+  identify(opened(index_of(library)), peaks_of(measured), Tolerance { basis_points: 50 })
 }
 
 fn names_found(library: [Substance], measured: [(Spacing, Int)]) -> List<Text> {
@@ -127,9 +127,9 @@ test "each round considers just what a scan of the whole library would" (
 
   var model = Model { measured, unexplained: measured, basis_points }
   var so_far = Findings.new(measured, tolerance), buffer = List<u8>()
-  sieve = Sieve.new(measured, tolerance, :bytes64)
+  sieve = Sieve.new(measured, tolerance)
   var lists = indexed.shortlists(bins.around(measured, tolerance), sieve)
-  for proposed in identify(indexed, measured, tolerance, :bytes64).found.proposed {
+  for proposed in identify(indexed, measured, tolerance).found.proposed {
     sample = Sample.new(measured, model.unexplained, tolerance)
     var places = List<Int>()
     for edit list in lists {
@@ -150,7 +150,7 @@ test "each round considers just what a scan of the whole library would" (
       not proposed.pattern.any(reference => model.is_near(peak, reference))
     })
 
-    next_sieve = Sieve.new(model.unexplained, tolerance, :bytes64)
+    next_sieve = Sieve.new(model.unexplained, tolerance)
     lists = lists.map(list => {
       indexed.with_records(list, edit buffer, records => list.sift(records, next_sieve))
     })
@@ -160,11 +160,10 @@ test "each round considers just what a scan of the whole library would" (
 }
 
 fn expect_plain_outcome(library: [Substance], measured: [Peak], tolerance: Tolerance) {
-  width: VectorWidth = each(:bytes16, :bytes64)
-  outcome = identify(opened(index_of(library)), measured, tolerance, width)
+  outcome = identify(opened(index_of(library)), measured, tolerance)
   old_file = old_writer.packed(library)
   excerpt = old_index.open(old_file).excerpt(bins.around(measured, tolerance))
-  expect identify(opened(excerpt), measured, tolerance, width) == outcome
+  expect identify(opened(excerpt), measured, tolerance) == outcome
 
   expected = plain.proposals(library, measured, tolerance)
   expect outcome.found.proposed == expected.map(proposal => proposal.chosen)
@@ -224,12 +223,8 @@ test "a pattern may have more strength than a record can total" {
   // Just over half of its peaks have to be there.
   for count in [350, 351] {
     measured = peaks_of(listed[700 - count..])
-    outcome = identify(
-      opened(index_of([card("x", listed)])),
-      measured,
-      Tolerance { basis_points: 0 },
-      :bytes64,
-    )
+    outcome =
+      identify(opened(index_of([card("x", listed)])), measured, Tolerance { basis_points: 0 })
     expect outcome.found.proposed.size == count - 350
   }
 }
@@ -247,8 +242,7 @@ test "nonsense with the right checksums is refused or searched, and never crashe
   var writer = index.Writer.new()
   writer.list(sealed)
   library = opened(concat([index.header, sealed.bytes, writer.ending()]))
-  width: VectorWidth = each(:bytes16, :bytes64)
-  _ = identify(library, peaks_of(listed), Tolerance { basis_points: 10 }, width) catch Damaged(_) {
+  _ = identify(library, peaks_of(listed), Tolerance { basis_points: 10 }) catch Damaged(_) {
     return
   }
 }

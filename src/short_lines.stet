@@ -5,15 +5,15 @@
 // A word here is eight bytes of text in a u64, with the first at the bottom. So that a loop over
 // lines can be vectorized, nothing that's done to a word takes a branch.
 import masks
-import cpu/simd512
 
 const batch_size = 256
+const lines_per_row = 16
 
-// It has room for what `find_ends` writes past the end of a batch.
-const capacity = batch_size + 64 + 8
+// It has room for what's written past the end of a batch.
+const capacity = batch_size + 64 + lines_per_row
 
 pub type Batch {
-  pub readonly count: Int where 0 <= it < capacity = 0,
+  pub readonly count: Int where 0 <= it < batch_size + 64 = 0,
 
   // Where each line starts, and then where the next one would.
   pub readonly starts: [Int; capacity] = [0; capacity],
@@ -27,7 +27,6 @@ pub fn Batch.new() -> Batch { Batch {} }
 
 // Moves on to the text's next lines, and returns false if there are none.
 pub simd fn Batch.next(edit self, text: [u8]) -> Bool {
-  simd512.enable()
   @starts[0] = @starts[@count]
   @count = find_ends(text, edit @starts)
 
@@ -41,10 +40,16 @@ pub simd fn Batch.next(edit self, text: [u8]) -> Bool {
     bit_counts[at] = u64(8 * (end - start))
   }
 
-  for at in 0..@count {
-    (spacing, strength) = peak_of(heads[at], tails[at], bit_counts[at])
-    @spacings[at] = u32.wrap(if (spacing <= 0xffff_ffff) & (strength != 0) { spacing } else { 0 })
-    @strengths[at] = Int.wrap(strength)
+  for first in 0..@count by lines_per_row {
+    var spacings = [u64(0); lines_per_row], strengths = [u64(0); lines_per_row]
+    for k in 0..lines_per_row {
+      (spacing, strength) = peak_of(heads[first + k], tails[first + k], bit_counts[first + k])
+      spacings[k] = if (spacing <= 0xffff_ffff) & (strength != 0) { spacing } else { 0 }
+      strengths[k] = strength
+    }
+
+    for k in 0..lines_per_row { @spacings[first + k] = u32.wrap(spacings[k]) }
+    for k in 0..lines_per_row { @strengths[first + k] = Int.wrap(strengths[k]) }
   }
 
   @count > 0

@@ -2,8 +2,6 @@
 //
 // A table has one entry for several codes, which counts as matched if any of them matches. So a
 // pattern never looks worse here than it does to fit.stet, which has the last word.
-import chip { VectorWidth }
-import cpu/simd512
 import ./block { Candidate }
 import ./peaks { Peak, Tolerance, max_spacing }
 import ./slots { Codes, code_of, lanes, percent_mask }
@@ -20,44 +18,25 @@ fn row_of(code: u16, lower_bit: Int) -> Int {
   [part, 4 + part / 2, 6, 7][Int(code >> 14)]
 }
 
-// Like `table[row_of(code, lower_bit)][lane_of(code)]`, for a code in each lane.
-inline fn look_up(
-  table: Table,
-  high: [u8; lanes],
-  low: [u8; lanes],
-  lower_bit: Int,
-) -> [u8; lanes] {
-  var found = [u8(0); lanes]
-  for k in 0..lanes {
-    lane = Int(high[k] % lanes)
-    rows = [
-      table[0][lane],
-      table[1][lane],
-      table[2][lane],
-      table[3][lane],
-      table[4][lane],
-      table[5][lane],
-      table[6][lane],
-      table[7][lane],
-    ]
-    first_pair = choose(low[k], lower_bit, rows[0], rows[1])
-    second_pair = choose(low[k], lower_bit, rows[2], rows[3])
-    first_quarter = choose(low[k], lower_bit + 1, first_pair, second_pair)
-    second_quarter = choose(low[k], lower_bit + 1, rows[4], rows[5])
-    first_half = choose(high[k], 6, first_quarter, second_quarter)
-    found[k] = choose(high[k], 7, first_half, choose(high[k], 6, rows[6], rows[7]))
-  }
-
-  found
+// Like `table[row_of(code, lower_bit)][lane_of(code)]`, in a form that can be vectorized.
+inline fn look_up(table: Table, high: u8, low: u8, lower_mask: u8, upper_mask: u8) -> u8 {
+  lane = Int(high % lanes)
+  first_pair = choose(low, lower_mask, table[0][lane], table[1][lane])
+  second_pair = choose(low, lower_mask, table[2][lane], table[3][lane])
+  first_quarter = choose(low, upper_mask, first_pair, second_pair)
+  second_quarter = choose(low, upper_mask, table[4][lane], table[5][lane])
+  first_half = choose(high, 64, first_quarter, second_quarter)
+  choose(high, 128, first_half, choose(high, 64, table[6][lane], table[7][lane]))
 }
 
-inline fn choose(byte: u8, bit: Int, if_clear: u8, if_set: u8) -> u8 {
-  if (byte & (u8(1) << bit)) != 0 { if_set } else { if_clear }
+inline fn choose(byte: u8, mask: u8, if_clear: u8, if_set: u8) -> u8 {
+  if (byte & mask) != 0 { if_set } else { if_clear }
 }
 
 // In the table of marks, the top three bits of a code's low byte pick a bit of the entry.
 const marks_bit = 3
 const codes_per_mark = 1 << marks_bit
+const marks_per_high = 256 / codes_per_mark
 const bits: [u8; 8] = [1, 2, 4, 8, 16, 32, 64, 128]
 
 inline fn mark_of(low: u8) -> u8 { bits[Int(low >> 5)] }
@@ -83,50 +62,73 @@ fn byte_above(number: F64) -> u8 { u8((number.to_int() else panic("it's a small 
 // This outweighs the rounding of every float in a score.
 const margin = 1.000_001
 
-// What both tables say of some codes.
-type Cell { percent_mask: u8, units: u8 }
-
-pub type Sieve {
+type Tables {
   // Which codes match an unexplained peak.
   marks: Table = [[0; lanes]; 8],
 
   // More than the square root of the strength of any unexplained peak that a code matches, in
-  // `unit`s.
+  // units.
   strengths: Table = [[0; lanes]; 8],
-  unit: F64,
-
-  // Without vectors of 64 bytes, it's quicker to look up one slot at a time in this.
-  cells: List<Cell>? = none,
 }
 
-pub fn Sieve.new(unexplained: [Peak], tolerance: Tolerance, width: VectorWidth) -> Sieve {
+// Returns the strength for a code, or 0 if it matches nothing.
+inline fn Tables.units(self, high: u8, low: u8) -> u8 {
+  mark = look_up(@marks, high, low, 1 << marks_bit, 2 << marks_bit)
+  strength = look_up(@strengths, high, low, 1 << strengths_bit, 2 << strengths_bit)
+  choose(mark, mark_of(low), 0, strength)
+}
+
+// What the tables say of each mark, by its code's low byte and then its high byte.
+type Flat = [[u8; 256]; marks_per_high]
+
+spec fn agrees(flat: Flat, tables: Tables, parts: Int) -> Bool {
+  every part in 0..min(parts, marks_per_high) {
+    every high in 0..256 {
+      flat[part][high] == tables.units(u8(high), u8(part * codes_per_mark))
+    }
+  }
+}
+
+simd fn Tables.flat(self) -> Flat {
+  claim agrees(result, self, marks_per_high)
+
+  var flat: Flat = [[0; 256]; marks_per_high]
+  for part in 0..marks_per_high {
+    invariant agrees(flat, self, part)
+
+    flat[part] = @units_by_high(u8(part * codes_per_mark))
+  }
+
+  flat
+}
+
+inline fn Tables.units_by_high(self, low: u8) -> [u8; 256] {
+  claim every high in 0..256 { result[high] == @units(u8(high), low) }
+
+  var found = [u8(0); 256]
+  for high in 0..256 { found[high] = @units(u8(high), low) }
+  found
+}
+
+pub type Sieve { tables: Tables, flat: Flat, unit: F64 }
+  claim agrees(@flat, @tables, marks_per_high)
+
+pub fn Sieve.new(unexplained: [Peak], tolerance: Tolerance) -> Sieve {
   strongest = unexplained.max_by(peak => peak.strength)?.strength else 1
-  var sieve = Sieve { unit: F64(strongest).sqrt() / units_in_strongest }
+  unit = F64(strongest).sqrt() / units_in_strongest
+  var tables = Tables {}
   for peak in unexplained {
-    units = byte_above(F64(peak.strength).sqrt() / sieve.unit)
+    units = byte_above(F64(peak.strength).sqrt() / unit)
     codes = codes_near(peak, tolerance)
     for mark in Int(codes.first) / codes_per_mark..=Int(codes.last) / codes_per_mark {
       code = u16(mark * codes_per_mark)
-      sieve.marks[row_of(code, marks_bit)][lane_of(code)] |= mark_of(u8.wrap(code))
-      edit strength = sieve.strengths[row_of(code, strengths_bit)][lane_of(code)]
+      tables.marks[row_of(code, marks_bit)][lane_of(code)] |= mark_of(u8.wrap(code))
+      edit strength = tables.strengths[row_of(code, strengths_bit)][lane_of(code)]
       strength = max(strength, units)
     }
   }
 
-  if width is not :bytes64 {
-    sieve.cells =
-      List.filled_by(0x1_0000 / codes_per_mark, mark => sieve.cell(u16(mark * codes_per_mark)))
-  }
-
-  sieve
-}
-
-fn Sieve.cell(self, code: u16) -> Cell {
-  if (@marks[row_of(code, marks_bit)][lane_of(code)] & mark_of(u8.wrap(code))) == 0 {
-    return Cell { percent_mask: 0, units: 0 }
-  }
-
-  Cell { percent_mask, units: @strengths[row_of(code, strengths_bit)][lane_of(code)] }
+  Sieve { flat: tables.flat(), tables, unit }
 }
 
 // Returns the codes of all the spacings that match the peak.
@@ -144,56 +146,19 @@ pub fn codes_near(peak: Peak, tolerance: Tolerance) -> Codes {
 // those peaks were in the middle of a window, and had the measured peak to itself.
 pub type Weight { pub readonly new_percent: Int = 0, overlap: Int = 0 }
 
-pub fn Sieve.weigh(self, records: [u8], candidates: [Candidate]) -> List<Weight> {
+pub simd fn Sieve.weigh(self, records: [u8], candidates: [Candidate]) -> List<Weight> {
+  tables = copy @tables  // These stay in registers.
   var weights = List.filled(candidates.size, Weight {})
-  match @cells {
-    some(cells) => weigh_by_slots(cells, records, candidates, edit weights)
-    none => @weigh_by_vectors(records, candidates, edit weights)
-  }
-
-  weights
-}
-
-fn weigh_by_slots(cells: [Cell], records: [u8], candidates: [Candidate], edit weights: [Weight]) {
-  require cells.size == 0x1_0000 / codes_per_mark, weights.size == candidates.size
-
-  for position, candidate in candidates {
-    packed = candidate.slots(records)
-    var new_percent = 0, overlap = 0
-    for at in 0..packed.count {
-      cell = cells[Int(packed.code(at)) / codes_per_mark]
-      percent = Int(packed.last_byte(at) & cell.percent_mask & percent_mask)
-      new_percent += percent
-      overlap += Int(cell.units) * percent_roots[percent]
-    }
-
-    weights[position] = Weight { new_percent, overlap }
-  }
-}
-
-simd fn Sieve.weigh_by_vectors(
-  self,
-  records: [u8],
-  candidates: [Candidate],
-  edit weights: [Weight],
-) {
-  require weights.size == candidates.size
-
-  simd512.enable()
-  (marks, strengths) = (copy @marks, copy @strengths)  // These stay in registers.
   for position, candidate in candidates {
     packed = candidate.slots(records)
     var new_percent = 0, overlap = 0
     for done in 0..packed.count by lanes {
       high = row_at(packed.padded, done)
       low = row_at(packed.padded, packed.count + done)
+      units = units_of(tables, @flat, high, low, min(packed.count - done, lanes))
       var percents = row_at(packed.padded, 2 * packed.count + done)
-      units = look_up(strengths, high, low, strengths_bit)
-      marked = look_up(marks, high, low, marks_bit)
-      left = u8(min(packed.count - done, lanes))
       for k in 0..lanes {
-        is_new = ((marked[k] & mark_of(low[k])) != 0) & (u8(k) < left)
-        percents[k] = if is_new { percents[k] & percent_mask } else { 0 }
+        percents[k] = if units[k] != 0 { percents[k] & percent_mask } else { 0 }
       }
 
       new_percent += sum_of(percents)
@@ -202,6 +167,52 @@ simd fn Sieve.weigh_by_vectors(
 
     weights[position] = Weight { new_percent, overlap }
   }
+
+  weights
+}
+
+type Row = [u8; lanes]
+type Used = Int where 0 <= it <= lanes
+
+// Without vectors of 64 bytes, it's quicker to look up one slot at a time.
+inline fn units_of(tables: Tables, flat: Flat, high: Row, low: Row, used: Used) -> Row {
+  proved require agrees(flat, tables, marks_per_high)
+  claim result == units_by_vector(tables, high, low, used)
+  claim never panics
+  claim terminates
+
+  if has_avx512() { return units_by_vector(tables, high, low, used) }
+
+  units_by_slots(flat, high, low, used)
+}
+
+inline fn units_by_slots(flat: Flat, high: Row, low: Row, used: Used) -> Row {
+  claim every k in 0..lanes {
+    result[k] == if k < used { flat[Int(low[k]) / codes_per_mark][Int(high[k])] } else { 0 }
+  }
+
+  var units = [u8(0); lanes]
+  for k in 0..used { units[k] = flat[Int(low[k]) / codes_per_mark][Int(high[k])] }
+  units
+}
+
+inline fn units_by_vector(tables: Tables, high: Row, low: Row, used: Used) -> Row {
+  claim every k in 0..lanes {
+    result[k]
+      == if k < used {
+        tables.units(high[k], low[k] / codes_per_mark * codes_per_mark)
+      } else {
+        0
+      }
+  }
+
+  var units = [u8(0); lanes]
+  for k in 0..lanes {
+    found = tables.units(high[k], low[k] / codes_per_mark * codes_per_mark)
+    units[k] = if u8(k) < u8(used) { found } else { 0 }
+  }
+
+  units
 }
 
 inline fn row_at(bytes: [u8], at: Size) -> [u8; lanes] {
@@ -223,7 +234,7 @@ inline fn overlap_of(percents: [u8; lanes], units: [u8; lanes]) -> Int {
   var roots = [i8(0); lanes], total = i32(0)
   for k in 0..lanes {
     lane = Int(percents[k] % lanes)
-    roots[k] = i8.wrap(choose(percents[k], 6, first_roots[lane], last_roots[lane]))
+    roots[k] = i8.wrap(choose(percents[k], lanes, first_roots[lane], last_roots[lane]))
   }
 
   for k in 0..lanes { total += i32(units[k]) * i32(roots[k]) }

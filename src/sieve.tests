@@ -5,15 +5,12 @@ import ./samples { card, peaks_of }
 import ./slots
 import ./substance { Substance }
 
-// Both ways of weighing have to agree.
 fn weigh(unexplained: [Peak], tolerance: Tolerance, candidate: Substance) -> Weight {
   var records = List<u8>()
   count = u32(slots.pack(candidate.pattern, edit records))
   records.grow_by(lanes, records[0])
   candidates = [Candidate { at: 0, count, place: 0, total_percent: 0 }]
-  weights = Sieve.new(unexplained, tolerance, :bytes64).weigh(records, candidates)
-  expect Sieve.new(unexplained, tolerance, :bytes16).weigh(records, candidates) == weights
-  weights[0]
+  Sieve.new(unexplained, tolerance).weigh(records, candidates)[0]
 }
 
 test "only peaks that match unexplained ones weigh" {
@@ -46,7 +43,7 @@ test "a pattern never looks worse to the sieve than it is" (
   new_percent = candidate.pattern.sum(peak => peak.percent) - missing_percent
   weight = weigh(found.measured, tolerance, candidate)
   expect weight.new_percent >= new_percent
-  sieve = Sieve.new(found.measured, tolerance, :bytes64)
+  sieve = Sieve.new(found.measured, tolerance)
   if Sample.new(found.measured, found.measured, tolerance).score(candidate.pattern) is some(score) {
     expect sieve.ceiling(weight, u16(missing_percent)) > score
   }
@@ -54,4 +51,11 @@ test "a pattern never looks worse to the sieve than it is" (
 
 fn peaks_above(from: Spacing, drawn: [(u8, u32)]) -> List<Peak> {
   drawn.map(((offset, strength)) => Peak { spacing: from + offset, strength: 1 + Int(strength) })
+}
+
+test "both ways of looking up slots agree" (spacings: List<u16>, high: Row, low: Row, used: Used) {
+  unexplained = spacings.map(half => Peak { spacing: 1 + 2 * Int(half), strength: 1 + Int(half) })
+  sieve = Sieve.new(unexplained, Tolerance { basis_points: 300 })
+  expect units_by_slots(sieve.flat, high, low, used)
+    == units_by_vector(sieve.tables, high, low, used)
 }

@@ -1,5 +1,4 @@
 // A substance in the reference library, and the peaks that it's looked up by.
-import cpu/simd512
 import ./peaks { Peak, Spacing, Strength }
 
 // A strength, as a share of the strongest peak in the same pattern.
@@ -25,7 +24,6 @@ const max_float_strength = 1 << 40
 
 // Replaces what's in `pattern` with the listed peaks, in the same order.
 pub simd fn scale(listed: [Peak], edit pattern: List<ReferencePeak>) {
-  simd512.enable()
   var strongest: Strength = 1
   for at, peak in listed {
     invariant every earlier in 0..at { listed[earlier].strength <= strongest }
