@@ -56,12 +56,12 @@ machine with four cores and AVX-512.
 | | Time | Memory | Time on one core, without AVX-512 |
 |-|-|-|-|
 | Packing 106 MB of text into an index of 44 MB | 0.08 s | 13 MB | 0.3 s |
-| Identifying one to three substances, on average | 0.007 s | 5 MB, and at most 10 | 0.022 s |
+| Identifying one to three substances, on average | 0.007 s | 5 MB, and at most 10 | 0.02 s |
 
     bench/make_load.py tmp/load
     bench/time_load.py tmp/load 5 tmp/powder
 
-A search reads the index a block at a time, and checks every block's checksums, which is about half
+A search reads the index a block at a time, and checks every block's checksums, which is about a third
 of its time. Each block's pair table gives its candidates, and a quick, generous look at their packed
 patterns leaves a shortlist. Later rounds only sift that list, and a substance is only scored exactly
 if it might win or be a look-alike.

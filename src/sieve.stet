@@ -81,8 +81,8 @@ inline fn Tables.units(self, high: u8, low: u8) -> u8 {
 // What the tables say of each mark, by its code's low byte and then its high byte.
 type Flat = [[u8; 256]; marks_per_high]
 
-spec fn agrees(flat: Flat, tables: Tables, parts: Int) -> Bool {
-  every part in 0..min(parts, marks_per_high) {
+spec fn agrees(flat: Flat, tables: Tables) -> Bool {
+  every part in 0..marks_per_high {
     every high in 0..256 {
       flat[part][high] == tables.units(u8(high), u8(part * codes_per_mark))
     }
@@ -90,14 +90,10 @@ spec fn agrees(flat: Flat, tables: Tables, parts: Int) -> Bool {
 }
 
 simd fn Tables.flat(self) -> Flat {
-  claim agrees(result, self, marks_per_high)
+  claim agrees(result, self)
 
   var flat: Flat = [[0; 256]; marks_per_high]
-  for part in 0..marks_per_high {
-    invariant agrees(flat, self, part)
-
-    flat[part] = @units_by_high(u8(part * codes_per_mark))
-  }
+  for part in 0..marks_per_high { flat[part] = @units_by_high(u8(part * codes_per_mark)) }
 
   flat
 }
@@ -111,7 +107,7 @@ inline fn Tables.units_by_high(self, low: u8) -> [u8; 256] {
 }
 
 pub type Sieve { tables: Tables, flat: Flat, unit: F64 }
-  claim agrees(@flat, @tables, marks_per_high)
+  claim agrees(@flat, @tables)
 
 pub fn Sieve.new(unexplained: [Peak], tolerance: Tolerance) -> Sieve {
   strongest = unexplained.max_by(peak => peak.strength)?.strength else 1
@@ -176,7 +172,7 @@ type Used = Int where 0 <= it <= lanes
 
 // Without vectors of 64 bytes, it's quicker to look up one slot at a time.
 inline fn units_of(tables: Tables, flat: Flat, high: Row, low: Row, used: Used) -> Row {
-  proved require agrees(flat, tables, marks_per_high)
+  proved require agrees(flat, tables)
   claim result == units_by_vector(tables, high, low, used)
   claim never panics
   claim terminates
