@@ -8,8 +8,8 @@ fn small_index() -> List<u8> { index_of([card("é", [(300, 2), (100, 1)])]) }
 fn read_all(file: [u8]) -> List<Substance> {
   library = opened(file)
   every_bin = bins.touched_by([Window { low: 1, high: max_spacing }])
-  sieve =
-    Sieve.new([Peak { spacing: max_spacing, strength: 1 }], Tolerance { basis_points: 10_000 })
+  measured = [Peak { spacing: max_spacing, strength: 1 }]
+  sieve = Sieve.new(measured, measured, Tolerance { basis_points: 10_000 })
   var found = List<(Id, Substance)>()
   var lists = library.shortlists(every_bin, sieve)
   for edit list in lists {
@@ -50,7 +50,7 @@ test "every substance is read back" (entries: List<(Text, Peak, Peak, List<Peak>
 fn check(file: [u8], by_searching: Bool) {
   if not by_searching { return opened(file).check() }
 
-  _ = opened(file).shortlists(bins.touched_by([]), Sieve.new([], Tolerance { basis_points: 0 }))
+  _ = opened(file).shortlists(bins.touched_by([]), Sieve.new([], [], Tolerance { basis_points: 0 }))
 }
 
 test "a file that's cut short, is too long, or has any bit flipped, is refused" {

@@ -6,7 +6,7 @@ import ./index { Index, Source }
 import ./jobs
 import ./peaks { Peak, Tolerance }
 import ./shortlist { Id, Shortlist }
-import ./sieve { Sieve, codes_near }
+import ./sieve { Sieve, codes_in }
 import ./slots { Codes }
 import ./substance { ReferencePeak, Substance }
 
@@ -32,7 +32,7 @@ pub fn identify<S: Source>(library: Index<S>, measured: [Peak], tolerance: Toler
 
   var found = Findings.new(measured, tolerance), look_alikes = List<LookAlikes>()
   var unexplained = copy found.measured
-  var sieve = Sieve.new(unexplained, tolerance)
+  var sieve = Sieve.new(found.measured, unexplained, tolerance)
   var lists = library.shortlists(bins.around(measured, tolerance), sieve)
   loop {
     sample = Sample.new(found.measured, unexplained, tolerance)
@@ -42,10 +42,10 @@ pub fn identify<S: Source>(library: Index<S>, measured: [Peak], tolerance: Toler
     new_peaks = unexplained.filter(peak => found.has_match(chosen, peak))
     unexplained.retain(peak => not found.has_match(chosen, peak))
 
-    sieve = Sieve.new(unexplained, tolerance)
+    sieve = Sieve.new(found.measured, unexplained, tolerance)
 
     // The widest come first, since they rule out the most look-alikes.
-    new_codes = new_peaks.reversed().map(peak => codes_near(peak, tolerance))
+    new_codes = new_peaks.reversed().map(peak => codes_in(tolerance.window(peak.spacing)))
     var alike = sift_all(library, edit lists, Round { found, sample, new_peaks, new_codes }, sieve)
     alike.retain(rival => rival.id != id)
     look_alikes.push(name_the_best(library, alike))

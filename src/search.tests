@@ -80,6 +80,23 @@ test "substances that would explain the same peaks are named, best first" {
   expect outcome.look_alikes.map(alike => alike.names) == [["near", "far"], ["minor's twin"]]
 }
 
+test "a faint peak beside an explained one doesn't hide the best second substance" {
+  library = [
+    card("main", [(3_3430, 100), (4_2570, 60), (1_8180, 40)]),
+    card("right", [(3_3430, 100), (2_5000, 30), (2_0000, 30)]),
+    card("wrong", [(2_5000, 100), (2_0000, 20)]),
+  ]
+  measured: List<(Spacing, Int)> = [
+    (3_3430, 1000),
+    (4_2570, 600),
+    (1_8180, 400),
+    (2_5000, 200),
+    (2_0000, 200),
+    (3_3605, 5),
+  ]
+  expect names_found(library, measured) == ["main", "right"]
+}
+
 test "an empty sample or an empty library finds nothing" {
   expect names_found([card("x", [(1000, 1), (2000, 1)])], []) == []
   expect names_found([], [(1000, 1), (2000, 1)]) == []
@@ -127,7 +144,7 @@ test "each round considers just what a scan of the whole library would" (
 
   var model = Model { measured, unexplained: measured, basis_points }
   var so_far = Findings.new(measured, tolerance), buffer = List<u8>()
-  sieve = Sieve.new(measured, tolerance)
+  sieve = Sieve.new(measured, measured, tolerance)
   var lists = indexed.shortlists(bins.around(measured, tolerance), sieve)
   for proposed in identify(indexed, measured, tolerance).found.proposed {
     sample = Sample.new(measured, model.unexplained, tolerance)
@@ -150,7 +167,7 @@ test "each round considers just what a scan of the whole library would" (
       not proposed.pattern.any(reference => model.is_near(peak, reference))
     })
 
-    next_sieve = Sieve.new(model.unexplained, tolerance)
+    next_sieve = Sieve.new(measured, model.unexplained, tolerance)
     lists = lists.map(list => {
       indexed.with_records(list, edit buffer, records => list.sift(records, next_sieve))
     })
@@ -215,6 +232,25 @@ test "noisy mixtures come out as in the plain search, at any scale" (seed: u32) 
   library = List.filled_by(80, id => Substance.of("{id}", patterns[id % patterns.size]))
   tolerance = Tolerance { basis_points: tolerances[rng.below(tolerances.size)] }
   expect_plain_outcome(library, measured, tolerance)
+}
+
+// The sieve can't tell a peak that's just outside a window from one that's just inside it.
+test "mixtures with faint peaks at the edges of windows come out as in the plain search" (
+  seed: u32,
+) {
+  var rng = random.new(seed)
+  places = List.filled_by(8, _ => 1_0000 + rng.below(3_0000))
+  library = List.filled_by(30, id => card("{id}", List.filled_by(2 + rng.below(3), _ => {
+    (places[rng.below(places.size)], 1 + rng.below(100))
+  })))
+
+  var measured = List<(Spacing, Int)>()
+  for place in places {
+    measured.push((place, 100 + rng.below(900)))
+    measured.push((place + place / 199 + 1 + rng.below(3), 1))
+  }
+
+  expect_plain_outcome(library, peaks_of(measured), Tolerance { basis_points: 50 })
 }
 
 test "a pattern may have more strength than a record can total" {

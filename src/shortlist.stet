@@ -64,8 +64,7 @@ fn Shortlist.good_enough(self, records: [u8], weights: [Weight], sieve: Sieve) -
     kept: @kept,
   }
 
-  for at in passed {
-    ceiling = sieve.ceiling(weights[Int(at)], @missing_percents[Int(at)])
+  for ceiling in sieve.ceilings(records, list.candidates, passed.map(at => weights[Int(at)])) {
     if ceiling > list.ceiling { list.ceiling = ceiling }
   }
 
@@ -115,10 +114,10 @@ pub fn Shortlist.retain<E>(
   keep: fn(Id, Slots, F64) -> Bool fails E,
 ) {
   var count = 0
-  for at, weight in sieve.weigh(records, @candidates) {
+  for at, ceiling in sieve.ceilings(records, @candidates, sieve.weigh(records, @candidates)) {
     (candidate, missing_percent) = (@candidates[at], @missing_percents[at])
     id = Id { block: @block, place: candidate.place }
-    if keep(id, candidate.slots(records), sieve.ceiling(weight, missing_percent)) {
+    if keep(id, candidate.slots(records), ceiling) {
       (@candidates[count], @missing_percents[count]) = (candidate, missing_percent)
       count += 1
     }

@@ -3,7 +3,7 @@
 // A table has one entry for several codes, which counts as matched if any of them matches. So a
 // pattern never looks worse here than it does to fit.stet, which has the last word.
 import ./block { Candidate }
-import ./peaks { Peak, Tolerance, max_spacing }
+import ./peaks { Peak, Strength, Tolerance, Window, max_spacing }
 import ./slots { Codes, code_of, lanes, percent_mask }
 
 // A table that fits in eight vector registers. A code's high byte picks a lane and some of the
@@ -63,11 +63,10 @@ fn byte_above(number: F64) -> u8 { u8((number.to_int() else panic("it's a small 
 const margin = 1.000_001
 
 type Tables {
-  // Which codes match an unexplained peak.
+  // Which codes are in one of the spans.
   marks: Table = [[0; lanes]; 8],
 
-  // More than the square root of the strength of any unexplained peak that a code matches, in
-  // units.
+  // More than the square root of the strength of any span that a code is in, in units.
   strengths: Table = [[0; lanes]; 8],
 }
 
@@ -106,16 +105,19 @@ inline fn Tables.units_by_high(self, low: u8) -> [u8; 256] {
   found
 }
 
-pub type Sieve { tables: Tables, flat: Flat, unit: F64 }
+// Some reference spacings, and the strength of the peak that they match.
+type Span { window: Window, strength: Strength }
+
+type Mesh { tables: Tables, flat: Flat, unit: F64 }
   claim agrees(@flat, @tables)
 
-pub fn Sieve.new(unexplained: [Peak], tolerance: Tolerance) -> Sieve {
-  strongest = unexplained.max_by(peak => peak.strength)?.strength else 1
+fn Mesh.of(spans: [Span]) -> Mesh {
+  strongest = spans.max_by(span => span.strength)?.strength else 1
   unit = F64(strongest).sqrt() / units_in_strongest
   var tables = Tables {}
-  for peak in unexplained {
-    units = byte_above(F64(peak.strength).sqrt() / unit)
-    codes = codes_near(peak, tolerance)
+  for span in spans {
+    units = byte_above(F64(span.strength).sqrt() / unit)
+    codes = codes_in(span.window)
     for mark in Int(codes.first) / codes_per_mark..=Int(codes.last) / codes_per_mark {
       code = u16(mark * codes_per_mark)
       tables.marks[row_of(code, marks_bit)][lane_of(code)] |= mark_of(u8.wrap(code))
@@ -124,13 +126,45 @@ pub fn Sieve.new(unexplained: [Peak], tolerance: Tolerance) -> Sieve {
     }
   }
 
-  Sieve { flat: tables.flat(), tables, unit }
+  Mesh { flat: tables.flat(), tables, unit }
 }
 
-// Returns the codes of all the spacings that match the peak.
-pub fn codes_near(peak: Peak, tolerance: Tolerance) -> Codes {
+// A sample as it stands in one round of the search. `shared` has the spacings that only match
+// explained peaks, if there are any.
+pub type Sieve { unexplained: Mesh, shared: Mesh? }
+
+// Both lists run from the narrowest spacing to the widest.
+pub fn Sieve.new(measured: [Peak], unexplained: [Peak], tolerance: Tolerance) -> Sieve {
+  shared = measured.filter_map(peak => shared_span(peak, unexplained, tolerance))
+  Sieve {
+    unexplained: Mesh.of(unexplained.map(peak => Span {
+      window: tolerance.window(peak.spacing),
+      strength: peak.strength,
+    })),
+    shared: if shared.is_empty() { none } else { Mesh.of(shared) },
+  }
+}
+
+// Returns the part of the peak's window that no unexplained peak's overlaps.
+fn shared_span(peak: Peak, unexplained: [Peak], tolerance: Tolerance) -> Span? {
+  var window = tolerance.window(peak.spacing)
+  above = unexplained.partition_point(other => other.spacing < peak.spacing)
+  if above > 0 {
+    window.low = max(window.low, tolerance.window(unexplained[above - 1].spacing).high + 1)
+  }
+
+  if above < unexplained.size {
+    next_low = tolerance.window(unexplained[above].spacing).low
+    if next_low <= window.low { return none }
+    window.high = min(window.high, next_low - 1)
+  }
+
+  if window.low > window.high { none } else { Span { window, strength: peak.strength } }
+}
+
+// Returns the codes of all the spacings in the window.
+pub fn codes_in(window: Window) -> Codes {
   // A window can reach past the ends of what a spacing may be.
-  window = tolerance.window(peak.spacing)
   Codes {
     first: code_of(window.low.clamp(1, max_spacing)),
     last: code_of(window.high.clamp(1, max_spacing)),
@@ -142,7 +176,11 @@ pub fn codes_near(peak: Peak, tolerance: Tolerance) -> Codes {
 // those peaks were in the middle of a window, and had the measured peak to itself.
 pub type Weight { pub readonly new_percent: Int = 0, overlap: Int = 0 }
 
-pub simd fn Sieve.weigh(self, records: [u8], candidates: [Candidate]) -> List<Weight> {
+pub fn Sieve.weigh(self, records: [u8], candidates: [Candidate]) -> List<Weight> {
+  @unexplained.weigh(records, candidates)
+}
+
+simd fn Mesh.weigh(self, records: [u8], candidates: [Candidate]) -> List<Weight> {
   tables = copy @tables  // These stay in registers.
   var weights = List.filled(candidates.size, Weight {})
   for position, candidate in candidates {
@@ -237,9 +275,28 @@ inline fn overlap_of(percents: [u8; lanes], units: [u8; lanes]) -> Int {
   total
 }
 
-// Returns a score that the pattern can't reach. `missing_percent` may be too low.
-pub inline fn Sieve.ceiling(self, weight: Weight, missing_percent: u16) -> F64 {
-  overlap = F64(weight.overlap) * (@unit / root_scale * margin)
-  new_percent = F64(weight.new_percent)
-  (overlap / (new_percent + F64(missing_percent))).powi(2) * new_percent
+// Returns a score that each candidate can't reach, given what it weighs.
+//
+// A score is divided by the total of the peaks that aren't shared, so this needs the least that
+// that can be. A peak that weighs as new may really be shared, so it can't be counted on.
+pub fn Sieve.ceilings(
+  self,
+  records: [u8],
+  candidates: [Candidate],
+  weights: [Weight],
+) -> List<F64> {
+  require weights.size == candidates.size
+
+  shared = if @shared is some(mesh) {
+    mesh.weigh(records, candidates)
+  } else {
+    List.filled(candidates.size, Weight {})
+  }
+
+  scale = @unexplained.unit / root_scale * margin
+  List.filled_by(candidates.size, at => {
+    unshared_percent = max(candidates[at].total_percent - shared[at].new_percent, 1)
+    new_percent = min(weights[at].new_percent, unshared_percent)
+    (F64(weights[at].overlap) * scale / F64(unshared_percent)).powi(2) * F64(new_percent)
+  })
 }

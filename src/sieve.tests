@@ -5,12 +5,18 @@ import ./samples { card, peaks_of }
 import ./slots
 import ./substance { Substance }
 
-fn weigh(unexplained: [Peak], tolerance: Tolerance, candidate: Substance) -> Weight {
+// Returns records of just this substance, and its place in them.
+fn packed(substance: Substance) -> (List<u8>, Candidate) {
   var records = List<u8>()
-  count = u32(slots.pack(candidate.pattern, edit records))
+  count = u32(slots.pack(substance.pattern, edit records))
   records.grow_by(lanes, records[0])
-  candidates = [Candidate { at: 0, count, place: 0, total_percent: 0 }]
-  Sieve.new(unexplained, tolerance).weigh(records, candidates)[0]
+  total_percent = u16(min(substance.pattern.sum(peak => peak.percent), 0xffff))
+  (records, Candidate { count, total_percent })
+}
+
+fn weigh(unexplained: [Peak], tolerance: Tolerance, substance: Substance) -> Weight {
+  (records, candidate) = packed(substance)
+  Sieve.new(unexplained, unexplained, tolerance).weigh(records, [candidate])[0]
 }
 
 test "only peaks that match unexplained ones weigh" {
@@ -38,14 +44,36 @@ test "a pattern never looks worse to the sieve than it is" (
   from = each(1, 122_750, 1 + 2 * Int(anywhere), max_spacing - 255)
   tolerance = Tolerance { basis_points }
   candidate = Substance.of("x", peaks_above(from, more + [first]))
-  found = Findings.new(peaks_above(from, drawn), tolerance)
-  missing_percent = found.missing_from(candidate).sum(peak => peak.percent)
-  new_percent = candidate.pattern.sum(peak => peak.percent) - missing_percent
-  weight = weigh(found.measured, tolerance, candidate)
-  expect weight.new_percent >= new_percent
-  sieve = Sieve.new(found.measured, tolerance)
-  if Sample.new(found.measured, found.measured, tolerance).score(candidate.pattern) is some(score) {
-    expect sieve.ceiling(weight, u16(missing_percent)) > score
+  measured = peaks_above(from, drawn).sorted_by(peak => peak.spacing)
+
+  // Nothing is explained in the first round, and any of the peaks may be in a later one.
+  is_later = each(false, true)
+  explained = measured.filter(peak => is_later and peak.strength % 2 == 0)
+  expect_no_worse(candidate, measured, explained, tolerance)
+}
+
+test "a shared peak that weighs as new doesn't lower the ceiling" {
+  measured = peaks_of([(2_0000, 200), (2_5000, 200), (3_3430, 1000), (3_3605, 5)])
+  candidate = card("x", [(3_3430, 100), (2_5000, 30), (2_0000, 30)])
+  expect_no_worse(candidate, measured, [measured[2]], Tolerance { basis_points: 50 })
+}
+
+fn expect_no_worse(
+  substance: Substance,
+  measured: [Peak],
+  explained: [Peak],
+  tolerance: Tolerance,
+) {
+  unexplained = measured.filter(peak => not explained.has(peak))
+  not_new = Findings.new(unexplained, tolerance).missing_from(substance)
+  new_percent = substance.pattern.sum(peak => peak.percent) - not_new.sum(peak => peak.percent)
+
+  (records, candidate) = packed(substance)
+  sieve = Sieve.new(measured, unexplained, tolerance)
+  weights = sieve.weigh(records, [candidate])
+  expect weights[0].new_percent >= new_percent
+  if Sample.new(measured, unexplained, tolerance).score(substance.pattern) is some(score) {
+    expect sieve.ceilings(records, [candidate], weights)[0] > score
   }
 }
 
@@ -54,8 +82,8 @@ fn peaks_above(from: Spacing, drawn: [(u8, u32)]) -> List<Peak> {
 }
 
 test "both ways of looking up slots agree" (spacings: List<u16>, high: Row, low: Row, used: Used) {
-  unexplained = spacings.map(half => Peak { spacing: 1 + 2 * Int(half), strength: 1 + Int(half) })
-  sieve = Sieve.new(unexplained, Tolerance { basis_points: 300 })
-  expect units_by_slots(sieve.flat, high, low, used)
-    == units_by_vector(sieve.tables, high, low, used)
+  measured =
+    spacings.sorted().map(half => Peak { spacing: 1 + 2 * Int(half), strength: 1 + Int(half) })
+  mesh = Sieve.new(measured, measured, Tolerance { basis_points: 300 }).unexplained
+  expect units_by_slots(mesh.flat, high, low, used) == units_by_vector(mesh.tables, high, low, used)
 }
