@@ -2,7 +2,7 @@
 // choose a substance however it likes, but only this module can add one.
 must not panic
 
-import ./peaks { Peak, Spacing, Tolerance, is_within }
+import ./peaks { Peak, Spacing, Tolerance, is_ascending, is_within }
 import ./substance { ReferencePeak, Substance }
 
 // The measured peaks run from the narrowest spacing to the widest.
@@ -11,6 +11,8 @@ pub type Findings {
   pub readonly tolerance: Tolerance,
   pub readonly proposed: List<Substance> = [],
 }
+  claim is_ascending(@measured)
+
   // Each substance explains a peak that the earlier ones didn't.
   claim every turn in 0..@proposed.size {
     any peak in @measured { is_first_to_explain(@proposed, turn, @tolerance, peak) }

@@ -3,16 +3,28 @@
 // Each of the candidate's peaks is new if it matches an unexplained peak, shared if it only matches
 // explained ones, and missing if it matches none. A shared peak counts neither for it nor against.
 import ./bins { BinSet, bin_of }
-import ./peaks { Peak, Spacing, Tolerance, Window }
+import ./peaks { Peak, Spacing, Tolerance, Window, is_ascending, is_within, nearer_matches_too }
+import ./rules { Stage, matches_any }
 import ./substance { ReferencePeak }
 
 // A measured peak, and the reference spacings that match it.
 type Target { spacing: Spacing, window: Window, strength: F64 }
 
 // Measured peaks from the narrowest spacing to the widest, and the bins that their windows touch.
-pub type Targets { sorted: List<Target>, pub readonly bins: BinSet }
+type Targets { sorted: List<Target>, bins: BinSet }
+
+spec fn Targets.stands_for(self, listed: [Peak], tolerance: Tolerance) -> Bool {
+  is_ascending(listed) and @sorted.size == listed.size and every at, target in @sorted {
+    target.spacing == listed[at].spacing and every reference: Spacing {
+      target.window.has(reference) == is_within(tolerance, target.spacing, reference)
+        and if target.window.has(reference) { @bins.has(bin_of(reference)) }
+    }
+  }
+}
 
 fn Targets.of(sorted: [Peak], tolerance: Tolerance) -> Targets {
+  claim if is_ascending(sorted) { result.stands_for(sorted, tolerance) }
+
   targets = sorted.map(peak => Target {
     spacing: peak.spacing,
     window: tolerance.window(peak.spacing),
@@ -24,12 +36,34 @@ fn Targets.of(sorted: [Peak], tolerance: Tolerance) -> Targets {
 
 // Returns the position of the closest peak that matches.
 fn Targets.closest(self, reference: Spacing) -> Size? {
+  claim if result is some(at) { at < @sorted.size and @sorted[at].window.has(reference) }
+  claim every listed: List<Peak> {
+    every tolerance: Tolerance {
+      if @stands_for(listed, tolerance) {
+        (result is not none) == matches_any(listed, tolerance, reference)
+      }
+    }
+  }
+
   if not @bins.has(bin_of(reference)) { return none }
 
   // Both ends of a window rise with its spacing, so if any peak matches, one of these two does.
   above = @sorted.partition_point(target => target.spacing < reference)
   matches_above = above < @sorted.size and @sorted[above].window.has(reference)
   matches_below = above > 0 and @sorted[above - 1].window.has(reference)
+  prove every listed: List<Peak> {
+    every tolerance: Tolerance {
+      every far in 0..listed.size {
+        if @stands_for(listed, tolerance) and is_within(tolerance, listed[far].spacing, reference) {
+          matches_above or matches_below
+        }
+      }
+    }
+  } by {
+    near = if far < above { above - 1 } else { above }
+    nearer_matches_too(tolerance, listed[far].spacing, listed[near].spacing, reference)
+  }
+
   if matches_above and matches_below {
     is_below_closer = reference - @sorted[above - 1].spacing < @sorted[above].spacing - reference
     return if is_below_closer { above - 1 } else { above }
@@ -41,11 +75,18 @@ fn Targets.closest(self, reference: Spacing) -> Size? {
 fn Targets.has_match(self, reference: Spacing) -> Bool { @closest(reference) is not none }
 
 // A sample as it stands in one round of the search.
-pub type Sample { pub readonly measured: Targets, pub readonly unexplained: Targets }
+pub type Sample { measured: Targets, unexplained: Targets, pub readonly stage: ProofOnly<Stage> }
+  claim @measured.stands_for(@stage.measured, @stage.tolerance)
+  claim @unexplained.stands_for(@stage.unexplained, @stage.tolerance)
+  claim every peak in @stage.unexplained { @stage.measured.has(peak) }
 
-// Both lists run from the narrowest spacing to the widest.
 pub fn Sample.new(measured: [Peak], unexplained: [Peak], tolerance: Tolerance) -> Sample {
+  proved require is_ascending(measured) and is_ascending(unexplained)
+  proved require every peak in unexplained { measured.has(peak) }
+  claim result.stage == Stage { measured, unexplained, tolerance }
+
   Sample {
+    stage: proof_only(Stage { measured, unexplained, tolerance }),
     measured: Targets.of(measured, tolerance),
     unexplained: Targets.of(unexplained, tolerance),
   }
@@ -54,8 +95,14 @@ pub fn Sample.new(measured: [Peak], unexplained: [Peak], tolerance: Tolerance) -
 // Returns how well the pattern fits the unexplained peaks, where more is better, or none if it
 // isn't good enough to propose.
 pub fn Sample.score(self, pattern: [ReferencePeak]) -> F64? {
+  claim (result is not none) == @stage.allows(pattern)
+  claim never panics
+
   var new_percent = 0, missing_percent = 0
-  for peak in pattern {
+  for at, peak in pattern {
+    invariant new_percent == @stage.new_percent(pattern[..at])
+    invariant missing_percent == @stage.missing_percent(pattern[..at])
+
     if @unexplained.has_match(peak.spacing) {
       new_percent += peak.percent
     } else if not @measured.has_match(peak.spacing) {
@@ -74,6 +121,8 @@ pub fn Sample.score(self, pattern: [ReferencePeak]) -> F64? {
 // The index asks this of bins, which are coarser. Asking it again of the peaks themselves means
 // that the answer never depends on where the bins' boundaries fall.
 fn Sample.has_key_pair(self, pattern: [ReferencePeak]) -> Bool {
+  claim result == @stage.has_key_pair(pattern)
+
   keys = substance.key_spacings(pattern)
   keys.count(key => @measured.has_match(key)) >= 2 and keys.any(key => @unexplained.has_match(key))
 }
@@ -82,6 +131,8 @@ fn Sample.has_key_pair(self, pattern: [ReferencePeak]) -> Bool {
 // roots of their strengths, so that the strongest peak doesn't drown out the rest. Reference peaks
 // that are closest to the same measured one are added up first, as the instrument would see them.
 fn Sample.overlap(self, pattern: [ReferencePeak]) -> F64 {
+  require @unexplained.sorted.size > 0
+
   var total = 0.0, merged = 0.0, merged_at = 0
   targets = @unexplained.sorted
   for peak in pattern {

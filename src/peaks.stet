@@ -44,6 +44,12 @@ pub spec fn is_within(tolerance: Tolerance, measured: Int, reference: Int) -> Bo
   (reference - measured).abs() * 10_000 <= measured * tolerance.basis_points
 }
 
+pub spec fn is_ascending(listed: [Peak]) -> Bool {
+  every later in 0..listed.size {
+    every earlier in 0..later { listed[earlier].spacing <= listed[later].spacing }
+  }
+}
+
 // The reference spacings from `low` to `high`, inclusive.
 pub data Window { low: Size, high: Size }
 
@@ -59,4 +65,15 @@ pub fn Tolerance.window(self, measured: Spacing) -> Window {
 
   reach = measured * @basis_points / 10_000
   Window { low: measured - reach, high: measured + reach }
+}
+
+// A peak that lies between a reference spacing and a peak that matches it matches it too.
+pub proof fn nearer_matches_too(
+  tolerance: Tolerance,
+  far: Spacing,
+  near: Spacing,
+  reference: Spacing,
+) {
+  require far <= near <= reference or reference <= near <= far
+  claim if is_within(tolerance, far, reference) { is_within(tolerance, near, reference) }
 }

@@ -50,12 +50,64 @@ pub simd fn scale(listed: [Peak], edit pattern: List<ReferencePeak>) {
   }
 }
 
+// Puts peaks in order of their percents, and the wider wins a tie.
+pub spec fn rank_of(peak: ReferencePeak) -> Int { peak.percent * 0x1_0000_0000 + peak.spacing }
+
+// The rank of the pattern's strongest peak if `place` is 0, of the next if it's 1, and so on. It's
+// 0 past the weakest.
+pub spec fn key_rank(pattern: [ReferencePeak], place: Int) -> Int {
+  claim result >= 0
+  claim if place >= 0 {
+    every rank in 1..1 << 40 {
+      (result >= rank) == (pattern.count(peak => rank_of(peak) >= rank) > place)
+    }
+  }
+
+  last = pattern.last() else return 0
+  earlier = pattern[..pattern.size - 1]
+  pushed_down = if place <= 0 {
+    rank_of(last)
+  } else {
+    min(key_rank(earlier, place - 1), rank_of(last))
+  }
+
+  max(key_rank(earlier, place), pushed_down)
+}
+
+pub spec fn key_total(pattern: [ReferencePeak]) -> Int { min(pattern.size, key_peak_count) }
+
+pub spec fn key_spacing(pattern: [ReferencePeak], place: Int) -> Int {
+  key_rank(pattern, place) % 0x1_0000_0000
+}
+
+pub proof fn key_is_a_peak(pattern: [ReferencePeak], place: Int) {
+  require place >= 0
+  claim if place < pattern.size {
+    1 <= key_spacing(pattern, place) and key_rank(pattern, place) < 1 << 39
+  } else {
+    key_rank(pattern, place) == 0
+  }
+}
+
 // A pattern's strongest peaks. Each has its percent above its spacing, so the wider wins a tie.
 pub type Keys { ranks: [u64; key_peak_count] }
 
 pub inline fn Keys.of(pattern: [ReferencePeak]) -> Keys {
+  claim every place in 0..key_peak_count {
+    if place < pattern.size {
+      result.spacing(place) is some(spacing) and spacing == key_spacing(pattern, place)
+    } else {
+      result.spacing(place) is none
+    }
+  } by {
+    key_is_a_peak(pattern, place)
+  }
+
   var first = u64(0), second = u64(0), third = u64(0), fourth = u64(0)
-  for peak in pattern {
+  for at, peak in pattern {
+    invariant first == key_rank(pattern[..at], 0) and second == key_rank(pattern[..at], 1)
+    invariant third == key_rank(pattern[..at], 2) and fourth == key_rank(pattern[..at], 3)
+
     rank = (u64(peak.percent) << 32) | u64(peak.spacing)
     fourth = max(fourth, min(third, rank))
     third = max(third, min(second, rank))
@@ -70,6 +122,9 @@ pub inline fn Keys.of(pattern: [ReferencePeak]) -> Keys {
 pub fn Keys.spacing(self, at: Int) -> Spacing? { Spacing.of(u32.wrap(try @ranks.get(at))) }
 
 pub fn key_spacings(pattern: [ReferencePeak]) -> List<Spacing> {
+  claim result.size == key_total(pattern)
+  claim every place, spacing in result { spacing == key_spacing(pattern, place) }
+
   keys = Keys.of(pattern)
   var spacings = List<Spacing>()
   for at in 0..key_peak_count {

@@ -1,0 +1,48 @@
+// When a substance may be proposed, as README.md puts it. This is only for claims: it knows nothing
+// of bins, windows or the index, and none of it runs.
+import ./peaks { Peak, Tolerance, is_within }
+import ./substance { ReferencePeak, key_spacing, key_total }
+
+// A sample at the start of one round of the search.
+pub spec data Stage { measured: List<Peak>, unexplained: List<Peak>, tolerance: Tolerance }
+
+pub spec fn matches_any(listed: [Peak], tolerance: Tolerance, reference: Int) -> Bool {
+  any peak in listed { is_within(tolerance, peak.spacing, reference) }
+}
+
+pub spec fn Stage.is_measured(self, reference: Int) -> Bool {
+  matches_any(@measured, @tolerance, reference)
+}
+
+pub spec fn Stage.is_new(self, reference: Int) -> Bool {
+  matches_any(@unexplained, @tolerance, reference)
+}
+
+pub spec fn Stage.new_percent(self, pattern: [ReferencePeak]) -> Int {
+  pattern.sum(peak => if @is_new(peak.spacing) { peak.percent } else { 0 })
+}
+
+pub spec fn Stage.missing_percent(self, pattern: [ReferencePeak]) -> Int {
+  pattern.sum(peak => if @is_measured(peak.spacing) { 0 } else { peak.percent })
+}
+
+// Two of its strongest peaks match, and one of them matches an unexplained peak.
+pub spec fn Stage.has_key_pair(self, pattern: [ReferencePeak]) -> Bool {
+  any one in 0..key_total(pattern) {
+    any other in 0..key_total(pattern) {
+      one != other
+        and @is_new(key_spacing(pattern, one))
+        and @is_measured(key_spacing(pattern, other))
+    }
+  }
+}
+
+pub spec fn Stage.allows(self, pattern: [ReferencePeak]) -> Bool {
+  @has_key_pair(pattern) and @new_percent(pattern) > @missing_percent(pattern)
+}
+
+// Whatever is allowed explains something new.
+pub proof fn has_new_peak(stage: Stage, pattern: [ReferencePeak]) {
+  require stage.allows(pattern)
+  claim any peak in pattern { stage.is_new(peak.spacing) }
+}
