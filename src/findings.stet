@@ -3,6 +3,7 @@
 must not panic
 
 import ./peaks { Peak, Spacing, Tolerance, is_ascending, is_within }
+import ./rules { Stage }
 import ./substance { ReferencePeak, Substance }
 
 // The measured peaks run from the narrowest spacing to the widest.
@@ -18,11 +19,11 @@ pub type Findings {
     any peak in @measured { is_first_to_explain(@proposed, turn, @tolerance, peak) }
   }
 
-spec fn explains(candidate: Substance, tolerance: Tolerance, peak: Peak) -> Bool {
+pub spec fn explains(candidate: Substance, tolerance: Tolerance, peak: Peak) -> Bool {
   any reference in candidate.pattern { is_within(tolerance, peak.spacing, reference.spacing) }
 }
 
-spec fn none_explains(proposed: [Substance], tolerance: Tolerance, peak: Peak) -> Bool {
+pub spec fn none_explains(proposed: [Substance], tolerance: Tolerance, peak: Peak) -> Bool {
   every earlier in proposed { not explains(earlier, tolerance, peak) }
 }
 
@@ -35,6 +36,15 @@ spec fn is_first_to_explain(
   0 <= turn < proposed.size
     and explains(proposed[turn], tolerance, peak)
     and none_explains(proposed[..turn], tolerance, peak)
+}
+
+// The sample as it stands once these substances have been proposed.
+pub spec fn Findings.stage_after(self, earlier: [Substance]) -> Stage {
+  Stage {
+    measured: @measured,
+    unexplained: @measured.filter(peak => none_explains(earlier, @tolerance, peak)),
+    tolerance: @tolerance,
+  }
 }
 
 pub fn Findings.new(measured: [Peak], tolerance: Tolerance) -> Findings {
@@ -59,6 +69,32 @@ pub fn Findings.propose(edit self, candidate: Substance) -> Bool {
 
   @proposed.push(candidate)
   true
+}
+
+// Returns the peaks that would still be unexplained if the substance were proposed.
+pub fn Findings.left_by(self, candidate: Substance, unexplained: [Peak]) -> List<Peak> {
+  proved require unexplained == @stage_after(@proposed).unexplained
+  claim result == @stage_after(@proposed + [candidate]).unexplained
+  claim is_ascending(result)
+
+  proof filter_twice(
+    @measured,
+    peak => none_explains(@proposed, @tolerance, peak),
+    peak => not explains(candidate, @tolerance, peak),
+    peak => none_explains(@proposed + [candidate], @tolerance, peak),
+  )
+
+  unexplained.filter(peak => not @has_match(candidate, peak))
+}
+
+proof fn filter_twice(
+  listed: [Peak],
+  first: fn(Peak) -> Bool,
+  second: fn(Peak) -> Bool,
+  both: fn(Peak) -> Bool,
+) {
+  require every peak in listed { both(peak) == (first(peak) and second(peak)) }
+  claim listed.filter(first).filter(second) == listed.filter(both)
 }
 
 // Whether the substance has a peak that matches a measured one.

@@ -4,7 +4,8 @@ import ./findings { Findings }
 import ./fit { Sample }
 import ./index { Index, Source }
 import ./jobs
-import ./peaks { Peak, Tolerance }
+import ./peaks { Peak, Tolerance, is_ascending }
+import ./rules { has_new_peak }
 import ./shortlist { Id, Shortlist }
 import ./sieve { Sieve, codes_in }
 import ./slots { Codes }
@@ -18,6 +19,7 @@ pub data LookAlikes { names: List<Text> = [], unnamed: Size = 0 }
 
 // Each proposed substance has its look-alikes at the same position.
 pub data Outcome { found: Findings, look_alikes: List<LookAlikes> }
+  where look_alikes.size == found.proposed.size
 
 // A substance that's good enough to propose.
 type Contender { id: Id, score: F64 }
@@ -25,22 +27,34 @@ type Contender { id: Id, score: F64 }
 // The best is the least, and the first in the library wins a tie.
 fn Contender.rank(self) -> (F64, Id) { (-@score, @id) }
 
+spec fn all_were_allowed(found: Findings) -> Bool {
+  every turn, chosen in found.proposed {
+    found.stage_after(found.proposed[..turn]).allows(chosen.pattern)
+  }
+}
+
 pub fn identify<S: Source>(library: Index<S>, measured: [Peak], tolerance: Tolerance) -> Outcome {
   claim if succeeds {
     is_permutation(result.found.measured, measured) and result.found.tolerance == tolerance
   }
+
+  // Each substance that it proposes meets README.md's two conditions, given the earlier ones.
+  claim if succeeds { all_were_allowed(result.found) }
 
   var found = Findings.new(measured, tolerance), look_alikes = List<LookAlikes>()
   var unexplained = copy found.measured
   var sieve = Sieve.new(found.measured, unexplained, tolerance)
   var lists = library.shortlists(bins.around(measured, tolerance), sieve)
   loop {
+    invariant unexplained == found.stage_after(found.proposed).unexplained
+    invariant is_ascending(unexplained) and all_were_allowed(found)
+
     sample = Sample.new(found.measured, unexplained, tolerance)
     (id, pattern) = best_of(library, edit lists, sample, sieve)
       else return Outcome { found, look_alikes }
     chosen = Substance { name: library.name(id), pattern }
     new_peaks = unexplained.filter(peak => found.has_match(chosen, peak))
-    unexplained.retain(peak => not found.has_match(chosen, peak))
+    unexplained = found.left_by(chosen, unexplained)
 
     sieve = Sieve.new(found.measured, unexplained, tolerance)
 
@@ -49,7 +63,9 @@ pub fn identify<S: Source>(library: Index<S>, measured: [Peak], tolerance: Toler
     var alike = sift_all(library, edit lists, Round { found, sample, new_peaks, new_codes }, sieve)
     alike.retain(rival => rival.id != id)
     look_alikes.push(name_the_best(library, alike))
-    if not found.propose(chosen) { panic("a contender has a new peak") }
+    proof has_new_peak(sample.stage, chosen.pattern)
+    is_new = found.propose(chosen)
+    prove is_new
   }
 }
 
@@ -61,6 +77,8 @@ fn best_of<S: Source>(
   sample: Sample,
   sieve: Sieve,
 ) -> (Id, List<ReferencePeak>)? {
+  claim if succeeds and result is some((_, pattern)) { sample.stage.allows(pattern) }
+
   var best: Contender? = none, best_pattern = List<ReferencePeak>()
   var pattern = List<ReferencePeak>(), buffer = List<u8>()
   for at in lists.sorted_indexes((one, other) => one.ceiling > other.ceiling) {

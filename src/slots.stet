@@ -28,8 +28,39 @@ pub fn code_of(spacing: Spacing) -> u16 {
   u16(first_wide_code + bin_of(spacing) - bin_of(first_wide_spacing))
 }
 
+pub spec fn slot_count(pattern: [ReferencePeak]) -> Int {
+  pattern.size + 2 * pattern.count(peak => peak.spacing >= first_wide_spacing)
+}
+
+spec fn has_slot(packed: [u8], count: Int, at: Int, code: Int, last: Int) -> Bool {
+  packed.size == slot_size * count
+    and 0 <= at < count
+    and packed[at] == code / 256
+    and packed[count + at] == code % 256
+    and packed[2 * count + at] == last
+}
+
+spec fn has_peak(packed: [u8], count: Int, at: Int, peak: ReferencePeak) -> Bool {
+  has_slot(packed, count, at, code_of(peak.spacing), peak.spacing % 2 * 128 + peak.percent)
+    and if peak.spacing >= first_wide_spacing {
+      has_slot(packed, count, at + 1, peak.spacing % 0x1_0000, 0)
+        and has_slot(packed, count, at + 2, peak.spacing / 0x1_0000, 0)
+    }
+}
+
+// These are the pattern's slots, and nothing more.
+pub spec fn is_packed(packed: [u8], pattern: [ReferencePeak]) -> Bool {
+  packed.size == slot_size * slot_count(pattern) and every at, peak in pattern {
+    has_peak(packed, slot_count(pattern), slot_count(pattern[..at]), peak)
+  }
+}
+
 // Returns how many slots it added.
 pub inline fn pack(pattern: [ReferencePeak], edit out: List<u8>) -> Size {
+  claim result == slot_count(pattern) and out.size == (old out).size + slot_size * result
+  claim out[..(old out).size] == old out
+  claim is_packed(out[(old out).size..], pattern)
+
   count = pattern.size + 2 * pattern.count(peak => peak.spacing >= first_wide_spacing)
   start = out.size
   out.grow_by(slot_size * count, 0)
@@ -41,11 +72,26 @@ pub inline fn pack(pattern: [ReferencePeak], edit out: List<u8>) -> Size {
       edit packed[count..2 * count],
       edit packed[2 * count..],
     )
+    prove every at in 0..pattern.size { slot_count(pattern[..at]) == at }
     return count
   }
 
+  pack_wide(pattern, edit packed, count)
+  count
+}
+
+inline fn pack_wide(pattern: [ReferencePeak], edit packed: [u8], count: Size) {
+  proved require count == slot_count(pattern) and packed.size == slot_size * count
+  claim is_packed(packed, pattern)
+
   var at: Size = 0
-  for peak in pattern {
+  for done, peak in pattern {
+    invariant at == slot_count(pattern[..done])
+    invariant every k in 0..done {
+      has_peak(packed, count, slot_count(pattern[..k]), pattern[k])
+        and slot_count(pattern[..k]) + slot_count([pattern[k]]) <= at
+    }
+
     store(edit packed, count, at, code_of(peak.spacing), last_byte_of(peak))
     at += 1
     if peak.spacing >= first_wide_spacing {
@@ -54,13 +100,18 @@ pub inline fn pack(pattern: [ReferencePeak], edit out: List<u8>) -> Size {
       at += 2
     }
   }
-
-  count
 }
 
 // Without wide spacings, the loop can be vectorized.
 inline fn pack_narrow(pattern: [ReferencePeak], edit high: [u8], edit low: [u8], edit last: [u8]) {
   require high.size == pattern.size, low.size == pattern.size, last.size == pattern.size
+  claim every at, peak in pattern {
+    if peak.spacing < first_wide_spacing {
+      high[at] == code_of(peak.spacing) / 256
+        and low[at] == code_of(peak.spacing) % 256
+        and last[at] == last_byte_of(peak)
+    }
+  }
 
   for at, peak in pattern {
     high[at] = u8.wrap(peak.spacing >> 9)
@@ -86,6 +137,10 @@ pub inline fn Slots.at(bytes: [u8], at: u32, count: u32) -> Slots {
   Slots { padded: bytes[Int(at)..at + slot_size * Int(count) + lanes], count }
 }
 
+pub spec fn Slots.holds(self, pattern: [ReferencePeak]) -> Bool {
+  is_packed(@padded[..slot_size * @count], pattern)
+}
+
 pub fn Slots.code(self, at: Size) -> u16 {
   require at < @count
 
@@ -102,10 +157,30 @@ pub fn Slots.last_byte(self, at: Size) -> u8 {
 // of a Substance's.
 pub fn Slots.unpack(self, edit pattern: List<ReferencePeak>) {
   claim never panics
+  claim every listed: List<ReferencePeak> {
+    if @holds(listed) {
+      succeeds and pattern == listed.sorted_by(peak => peak.spacing)
+    }
+  }
 
   pattern.clear()
   var at: Size = 0
   while at < @count {
+    invariant every listed: List<ReferencePeak> {
+      if @holds(listed) {
+        pattern.size <= listed.size
+          and pattern == listed[..pattern.size]
+          and at == slot_count(listed[..pattern.size])
+      }
+    }
+
+    prove every listed: List<ReferencePeak> {
+      if @holds(listed) {
+        pattern.size < listed.size
+          and has_peak(@padded[..slot_size * @count], @count, at, listed[pattern.size])
+      }
+    }
+
     percent = Percent.of(@last_byte(at) & percent_mask) else fail Damaged {}
     var spacing = 2 * Int(@code(at)) + Int(@last_byte(at) >> 7)
     at += 1
