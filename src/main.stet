@@ -143,6 +143,13 @@ fn write_index(file: cli.File, take output: Output) -> (index.Writer, Output) {
 fn identify(index_file: cli.File, peaks_file: cli.File, tolerance: Tolerance) -> u8 {
   claim never uses files except [files.read]
 
+  // It prints every peak that it read from the measurement, and every missing peak.
+  claim if succeeds {
+    any search_index returned outcome {
+      io.printed() is some(printed) and report.shows(printed, outcome.found)
+    }
+  }
+
   outcome = search_index(index_file, peaks_file, tolerance) catch e {
     match e {
       io.Error(error) => fail error
@@ -161,6 +168,10 @@ fn search_index(
   peaks_file: cli.File,
   tolerance: Tolerance,
 ) -> search.Outcome {
+  claim if succeeds {
+    any read_measurement(_) returned measured { is_permutation(result.found.measured, measured) }
+  }
+
   stored = Stored.open(index_file.path())
   if stored is :in_memory(bytes) and old_index.is_old(bytes) {
     opened = old_index.open(bytes)

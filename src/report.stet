@@ -2,16 +2,78 @@
 // the names it's all ASCII, which any old terminal can show.
 import printf
 import ./findings { Findings }
-import ./peaks { Number, Spacing }
+import ./peaks { Number, Peak, Spacing, Strength, is_within }
 import ./search { LookAlikes, Outcome }
-import ./substance { Substance }
+import ./substance { ReferencePeak, Substance }
 
 const column_width = 12
+const beyond_note = "beyond the measured peaks"
 
 // In a large library, one or two stray peaks will nearly always match something.
 const convincing_peaks = 3
 
+// The report ends with a section for each proposed substance, and then the measured peaks.
+pub spec fn shows(report: [u8], found: Findings) -> Bool {
+  any sections: List<Text> {
+    sections.size == found.proposed.size
+      and (every turn, section in sections { is_section(section.bytes, found, turn) })
+      and report.ends_with(sections.flat_map(section => section.bytes) + measured_table(found))
+  }
+}
+
+// It starts with the substance's name, and ends with a row for each of its missing peaks.
+spec fn is_section(section: [u8], found: Findings, turn: Int) -> Bool {
+  0 <= turn < found.proposed.size
+    and section.starts_with("\n".bytes + label_of(found, turn) + "\n".bytes)
+    and section.ends_with(missing_rows(found, found.proposed[turn].pattern.filter(reference => {
+      every peak in found.measured {
+        not is_within(found.tolerance, peak.spacing, reference.spacing)
+      }
+    })))
+}
+
+spec fn missing_rows(found: Findings, missing: [ReferencePeak]) -> [u8] {
+  missing.reversed().flat_map(peak => missing_row(found, peak))
+}
+
+spec fn missing_row(found: Findings, peak: ReferencePeak) -> [u8] {
+  note = if is_beyond_measured(found, peak.spacing) { beyond_note } else { "" }
+  row_of(spacing_text(peak.spacing).bytes, "{peak.percent}%".bytes, note.bytes)
+}
+
+spec fn measured_table(found: Findings) -> [u8] {
+  "\nMeasured peaks\n".bytes
+    + row_of("spacing".bytes, "strength".bytes, [])
+    + found.measured.reversed().flat_map(peak => measured_row(found, peak))
+}
+
+spec fn measured_row(found: Findings, peak: Peak) -> [u8] {
+  verdict = match found.explainer(peak) {
+    some(turn) => "explained by ".bytes + label_of(found, turn)
+    none => "unexplained".bytes
+  }
+
+  row_of(spacing_text(peak.spacing).bytes, strength_text(peak.strength).bytes, verdict)
+}
+
+spec fn row_of(spacing: [u8], strength: [u8], note: [u8]) -> [u8] {
+  columns = spacing.pad_start(column_width, ' ') + [' '] + strength.pad_start(column_width, ' ')
+  columns + (if note.size == 0 { [] } else { "  ".bytes + note }) + ['\n']
+}
+
+// A name can't break its line, and so pass for a row.
+spec fn label_of(found: Findings, turn: Int) -> [u8] {
+  require 0 <= turn < found.proposed.size
+  claim not result.has('\n')
+
+  signed_decimal(turn + 1)
+    + ". ".bytes
+    + printf.replace_control_chars(found.proposed[turn].name).bytes
+}
+
 pub fn text(outcome: Outcome) -> Text {
+  claim shows(result.bytes, outcome.found)
+
   found = outcome.found
 
   // For each measured peak, the position of the first substance that explains it.
@@ -22,30 +84,53 @@ pub fn text(outcome: Outcome) -> Text {
     "{count_peaks(found.measured.size)} measured: {found.measured.size - unexplained} explained, "
   out.add("{unexplained} unexplained. The tolerance is {found.tolerance}.\n")
   if found.proposed.is_empty() { out.add("\nNo substance in the library matches.\n") }
-  for turn, proposed in found.proposed {
-    out.add("\n{label(found, turn)}\n")
-    add_support(edit out, turn, explainers.count(explainer => explainer == turn))
-    add_look_alikes(edit out, outcome.look_alikes[turn])
-    add_missing(edit out, found, proposed)
-  }
+
+  sections = List.filled_by(found.proposed.size, turn => {
+    section_for(outcome, turn, explainers.count(explainer => explainer == turn))
+  })
+
+  spec summary = out.bytes
+  for section in sections { out.add(section) }
+  add_measured(edit out, found, explainers)
+  prove out.bytes == summary + (sections.flat_map(section => section.bytes) + measured_table(found))
+  out
+}
+
+fn section_for(outcome: Outcome, turn: Size, new_peaks: Int) -> Text {
+  require turn < outcome.found.proposed.size
+  claim is_section(result.bytes, outcome.found, turn)
+
+  var out = "\n{label(outcome.found, turn)}\n"
+  add_support(edit out, turn, new_peaks)
+  add_look_alikes(edit out, outcome.look_alikes[turn])
+  add_missing(edit out, outcome.found, outcome.found.proposed[turn])
+  out
+}
+
+fn add_measured(edit out: Text, found: Findings, explainers: [Size?]) {
+  proved require explainers == found.measured.map(peak => found.explainer(peak))
+  claim out.bytes == old out.bytes + measured_table(found)
 
   out.add("\nMeasured peaks\n")
   add_row(edit out, "spacing", "strength", "")
+  spec heading = out.bytes
   for at, peak in reverse found.measured {
+    invariant out.bytes
+      == heading + found.measured[at..].reversed().flat_map(done => measured_row(found, done))
+
     verdict = if explainers[at] is some(turn) {
       "explained by {label(found, turn)}"
     } else {
       "unexplained"
     }
 
-    strength = Number.units(peak.strength).text().without_trailing_zeros()
-    add_row(edit out, spacing_text(peak.spacing), strength, verdict)
+    add_row(edit out, spacing_text(peak.spacing), strength_text(peak.strength), verdict)
   }
-
-  out
 }
 
 fn add_support(edit out: Text, turn: Size, new_peaks: Int) {
+  claim out.starts_with(old out)
+
   out.add(
     "   Explains {count_peaks(new_peaks)}{if turn > 0 { " that no earlier substance did" } else { "" }}.\n"
   )
@@ -53,6 +138,8 @@ fn add_support(edit out: Text, turn: Size, new_peaks: Int) {
 }
 
 fn add_look_alikes(edit out: Text, alike: LookAlikes) {
+  claim out.starts_with(old out)
+
   for name in alike.names {
     out.add("   Could also be: {printf.replace_control_chars(name)}\n")
   }
@@ -63,6 +150,9 @@ fn add_look_alikes(edit out: Text, alike: LookAlikes) {
 }
 
 fn add_missing(edit out: Text, found: Findings, proposed: Substance) {
+  claim out.starts_with(old out)
+  claim out.bytes.ends_with(missing_rows(found, found.missing_from(proposed)))
+
   missing = found.missing_from(proposed)
   if missing.is_empty() {
     out.add("   All {proposed.pattern.size} of its reference peaks were measured.\n")
@@ -76,8 +166,11 @@ fn add_missing(edit out: Text, found: Findings, proposed: Substance) {
     "   Missing {missing.size} of its {proposed.pattern.size} reference peaks, {share}% of its pattern's strength:\n"
   )
   add_row(edit out, "spacing", "strength", "")
-  for peak in reverse missing {
-    note = if is_beyond_measured(found, peak.spacing) { "beyond the measured peaks" } else { "" }
+  spec heading = out.bytes
+  for at, peak in reverse missing {
+    invariant out.bytes == heading + missing_rows(found, missing[at..])
+
+    note = if is_beyond_measured(found, peak.spacing) { beyond_note } else { "" }
     add_row(edit out, spacing_text(peak.spacing), "{peak.percent}%", note)
   }
 }
@@ -89,14 +182,28 @@ fn is_beyond_measured(found: Findings, spacing: Spacing) -> Bool {
 }
 
 fn add_row(edit out: Text, spacing: Str, strength: Str, note: Str) {
+  claim out.bytes == old out.bytes + row_of(spacing.bytes, strength.bytes, note.bytes)
+
   out.add("{spacing.pad_start(column_width)} {strength.pad_start(column_width)}")
   if not note.is_empty() { out.add("  {note}") }
   out.add("\n")
 }
 
 fn label(found: Findings, turn: Size) -> Text {
+  require turn < found.proposed.size
+  claim result.bytes == label_of(found, turn)
+
   "{turn + 1}. {printf.replace_control_chars(found.proposed[turn].name)}"
 }
 
 fn count_peaks(count: Int) -> Text { count.with_noun("peak", "peaks") }
-fn spacing_text(spacing: Spacing) -> Text { Number.units(spacing).text() }
+
+fn spacing_text(spacing: Spacing) -> Text {
+  claim result.bytes == fixed_point_text(spacing, 4)
+
+  Number.units(spacing).text()
+}
+
+fn strength_text(strength: Strength) -> Text {
+  Number.units(strength).text().without_trailing_zeros()
+}
