@@ -15,7 +15,7 @@ pub fn read<E>(piece: [u8], add: fn(Str, [Peak]) fails E | Mistake) -> Int {
   while batch.next(piece) {
     for at in 0..batch.count {
       if batch.spacings[at] != 0 and heading is not none {
-        listed.push(Peak { spacing: batch.spacings[at], strength: batch.strengths[at] })
+        listed.push(short_peak(batch, at, piece))
         continue
       }
 
@@ -38,6 +38,19 @@ pub fn read<E>(piece: [u8], add: fn(Str, [Peak]) fails E | Mistake) -> Int {
 
   if heading is some(last) { add(last.name_for(listed), listed) }
   lines_before
+}
+
+inline fn short_peak(batch: Batch, at: Size, piece: [u8]) -> Peak {
+  proved require batch.is_read_from(piece) and at < batch.count and batch.spacings[at] != 0
+
+  // It's what reading the line in the ordinary way would give.
+  claim notation.content(batch.line(piece, at)) is some(written)
+    and not is_heading(written)
+    and result == notation.parse_peak(written, 1)
+
+  peak = Peak { spacing: batch.spacings[at], strength: batch.strengths[at] }
+  proof notation.reads_short_line(batch.line(piece, at), peak, 1)
+  peak
 }
 
 type Heading { name: Str, line_number: Int }
