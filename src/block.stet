@@ -16,7 +16,7 @@ import cursor
 import leb128
 import masks
 import sorted/numbers
-import ./bins { bin_of }
+import ./bins { bin_count, bin_of }
 import ./index_format { Damaged }
 import ./pair_table { Posting, Wanted }
 import ./slots { Slots, lanes, slot_size }
@@ -30,8 +30,10 @@ pub data Block { count: u16, bytes: List<u8>, records_at: Size, names_at: Size }
 
 // A substance whose record is at `at` in its builder.
 type Added { at: Size, size: Size, key_bins: [u16; key_peak_count], key_count: Size }
+  claim 2 <= @key_count <= key_peak_count and every bin in @key_bins { bin < bin_count }
 
 pub type Builder { added: List<Added> = [], records: List<u8> = [], names: List<u8> = [] }
+  claim @added.size <= max_substances
 
 pub fn Builder.new() -> Builder { Builder {} }
 pub fn Builder.count(self) -> Size { @added.size }
@@ -69,8 +71,7 @@ pub fn Builder.finish(take self) -> Block {
     pair_table.add_pairs(edit postings, u16(position), added.key_bins[..added.key_count])
   }
 
-  var bytes = List<u8>()
-  pair_table.pack(postings, edit bytes)
+  var bytes = pair_table.pack(postings)
   records_at = bytes.size
   runs = @added.chunks_by(added => added.size)
   bytes.reserve_exact(2 * leb128.max_size * runs.size + @records.size + lanes + @names.size)

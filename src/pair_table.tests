@@ -6,9 +6,7 @@ fn table_of(records: [List<Spacing>]) -> List<u8> {
     add_pairs(edit postings, u16(position), keys.map(key => u16(bins.bin_of(key))))
   }
 
-  var packed = List<u8>()
-  pack(postings, edit packed)
-  packed
+  pack(postings)
 }
 
 fn bins_of(spacings: [Spacing]) -> Wanted {
