@@ -133,3 +133,5 @@ pub fn key_spacings(pattern: [ReferencePeak]) -> List<Spacing> {
 
   spacings
 }
+
+pub spec fn total_percent(pattern: [ReferencePeak]) -> Int { pattern.sum(peak => peak.percent) }
