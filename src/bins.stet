@@ -15,7 +15,7 @@ pub fn bin_of(spacing: Spacing) -> Bin {
   dropped * bins_per_doubling + (spacing >> dropped)
 }
 
-proof fn bins_are_in_order(narrow: Spacing, wide: Spacing) {
+pub proof fn bins_are_in_order(narrow: Spacing, wide: Spacing) {
   require narrow <= wide
   claim bin_of(narrow) <= bin_of(wide) by bits
 }

@@ -3,8 +3,10 @@
 // A table has one entry for several codes, which counts as matched if any of them matches. So a
 // pattern never looks worse here than it does to fit.stet, which has the last word.
 import ./block { Candidate }
-import ./peaks { Peak, Strength, Tolerance, Window, max_spacing }
-import ./slots { Codes, code_of, lanes, percent_mask }
+import ./peaks { Peak, Spacing, Strength, Tolerance, Window, max_spacing }
+import ./rules { Stage }
+import ./slots { Codes, Slots, code_of, lanes, percent_mask }
+import ./substance { ReferencePeak }
 
 // A table that fits in eight vector registers. A code's high byte picks a lane and some of the
 // rows, and two bits of its low byte pick among those. Narrow spacings have the narrowest windows,
@@ -57,7 +59,12 @@ fn make_percent_roots() -> [u8; 2 * lanes] {
   roots
 }
 
-fn byte_above(number: F64) -> u8 { u8((number.to_int() else panic("it's a small number")) + 1) }
+fn byte_above(number: F64) -> u8 {
+  require 0.0 <= number < 255.0
+  claim result > 0
+
+  u8(number.to_int_clamped(0, 254) + 1)
+}
 
 // This outweighs the rounding of every float in a score.
 const margin = 1.000_001
@@ -75,6 +82,36 @@ inline fn Tables.units(self, high: u8, low: u8) -> u8 {
   mark = look_up(@marks, high, low, 1 << marks_bit, 2 << marks_bit)
   strength = look_up(@strengths, high, low, 1 << strengths_bit, 2 << strengths_bit)
   choose(mark, mark_of(low), 0, strength)
+}
+
+// The code weighs something.
+spec fn Tables.has(self, code: u16) -> Bool {
+  @units(u8(code / 256), u8(code % 256 / codes_per_mark * codes_per_mark)) != 0
+}
+
+// Marks a code that's the first of its mark, and so all the others.
+inline fn Tables.mark(edit self, code: u16, units: u8) {
+  proved require code % codes_per_mark == 0 and units > 0
+  claim every other: u16 {
+    if (old self).has(other) or other / codes_per_mark == code / codes_per_mark { @has(other) }
+  }
+
+  @marks[row_of(code, marks_bit)][lane_of(code)] |= mark_of(u8.wrap(code))
+  edit strength = @strengths[row_of(code, strengths_bit)][lane_of(code)]
+  strength = max(strength, units)
+  prove every other: u16 {
+    if (old self).has(other) or other / codes_per_mark == code / codes_per_mark { @has(other) }
+  } by {
+    looks_up_entries(old self, other)
+    looks_up_entries(self, other)
+  }
+}
+
+proof fn looks_up_entries(tables: Tables, any_code: u16) {
+  spec code = any_code / codes_per_mark * codes_per_mark
+  claim tables.has(any_code)
+    == ((tables.marks[row_of(code, marks_bit)][lane_of(code)] & mark_of(u8.wrap(code))) != 0
+      and tables.strengths[row_of(code, strengths_bit)][lane_of(code)] != 0)
 }
 
 // What the tables say of each mark, by its code's low byte and then its high byte.
@@ -112,29 +149,53 @@ type Mesh { tables: Tables, flat: Flat, unit: F64 }
   claim agrees(@flat, @tables)
 
 fn Mesh.of(spans: [Span]) -> Mesh {
+  claim every span in spans { result.tables.covers(span.window) }
+
   strongest = spans.max_by(span => span.strength)?.strength else 1
   unit = F64(strongest).sqrt() / units_in_strongest
   var tables = Tables {}
-  for span in spans {
-    units = byte_above(F64(span.strength).sqrt() / unit)
-    codes = codes_in(span.window)
-    for mark in Int(codes.first) / codes_per_mark..=Int(codes.last) / codes_per_mark {
-      code = u16(mark * codes_per_mark)
-      tables.marks[row_of(code, marks_bit)][lane_of(code)] |= mark_of(u8.wrap(code))
-      edit strength = tables.strengths[row_of(code, strengths_bit)][lane_of(code)]
-      strength = max(strength, units)
-    }
+  for at, span in spans {
+    invariant every done in spans[..at] { tables.covers(done.window) }
+
+    tables.mark_all(codes_in(span.window), byte_above(F64(span.strength).sqrt() / unit))
   }
 
   Mesh { flat: tables.flat(), tables, unit }
 }
 
+spec fn Tables.covers(self, window: Window) -> Bool {
+  every spacing: Spacing {
+    if window.has(spacing) { @has(code_of(spacing)) }
+  }
+}
+
+fn Tables.mark_all(edit self, codes: Codes, units: u8) {
+  proved require units > 0
+  claim every code: u16 {
+    if (old self).has(code) or codes.first <= code <= codes.last { @has(code) }
+  }
+
+  first = Int(codes.first) / codes_per_mark
+  for mark in first..Int(codes.last) / codes_per_mark + 1 {
+    invariant every code: u16 {
+      if (old self).has(code) or first <= code / codes_per_mark < mark { @has(code) }
+    }
+
+    @mark(u16(mark * codes_per_mark), units)
+  }
+}
+
 // A sample as it stands in one round of the search. `shared` has the spacings that only match
 // explained peaks, if there are any.
-pub type Sieve { unexplained: Mesh, shared: Mesh? }
+pub type Sieve { unexplained: Mesh, shared: Mesh?, pub readonly stage: ProofOnly<Stage> }
+  claim every spacing: Spacing {
+    if @stage.is_new(spacing) { @unexplained.tables.has(code_of(spacing)) }
+  }
 
 // Both lists run from the narrowest spacing to the widest.
 pub fn Sieve.new(measured: [Peak], unexplained: [Peak], tolerance: Tolerance) -> Sieve {
+  claim result.stage == Stage { measured, unexplained, tolerance }
+
   shared = measured.filter_map(peak => shared_span(peak, unexplained, tolerance))
   Sieve {
     unexplained: Mesh.of(unexplained.map(peak => Span {
@@ -142,6 +203,7 @@ pub fn Sieve.new(measured: [Peak], unexplained: [Peak], tolerance: Tolerance) ->
       strength: peak.strength,
     })),
     shared: if shared.is_empty() { none } else { Mesh.of(shared) },
+    stage: proof_only(Stage { measured, unexplained, tolerance }),
   }
 }
 
@@ -164,6 +226,13 @@ fn shared_span(peak: Peak, unexplained: [Peak], tolerance: Tolerance) -> Span? {
 
 // Returns the codes of all the spacings in the window.
 pub fn codes_in(window: Window) -> Codes {
+  claim every spacing: Spacing {
+    if window.has(spacing) { result.first <= code_of(spacing) <= result.last }
+  } by {
+    slots.codes_are_in_order(window.low.clamp(1, max_spacing), spacing)
+    slots.codes_are_in_order(spacing, window.high.clamp(1, max_spacing))
+  }
+
   // A window can reach past the ends of what a spacing may be.
   Codes {
     first: code_of(window.low.clamp(1, max_spacing)),
@@ -174,35 +243,116 @@ pub fn codes_in(window: Window) -> Codes {
 // `new_percent` is at least the total of a pattern's peaks that match unexplained ones. `overlap`
 // is at least the one that fit.stet works out, in `unit`s over `root_scale`. It's as if each of
 // those peaks were in the middle of a window, and had the measured peak to itself.
-pub type Weight { pub readonly new_percent: Int = 0, overlap: Int = 0 }
+pub type Weight { pub readonly new_percent: Size = 0, overlap: Int = 0 }
 
 pub fn Sieve.weigh(self, records: [u8], candidates: [Candidate]) -> List<Weight> {
+  claim result.size == candidates.size
+
+  // No pattern weighs less than its peaks that match unexplained ones.
+  claim every at, candidate in candidates {
+    every pattern: List<ReferencePeak> {
+      if candidate.is_for(records, pattern) {
+        result[at].new_percent >= @stage.new_percent(pattern)
+      }
+    }
+  } by {
+    sum_le(
+      pattern,
+      peak => if @stage.is_new(peak.spacing) { peak.percent } else { 0 },
+      peak => if @unexplained.tables.has(code_of(peak.spacing)) { peak.percent } else { 0 },
+    )
+  }
+
   @unexplained.weigh(records, candidates)
 }
 
+spec fn Tables.percent_of(self, pattern: [ReferencePeak]) -> Int {
+  pattern.sum(peak => if @has(code_of(peak.spacing)) { peak.percent } else { 0 })
+}
+
+spec fn Tables.percent_in(self, packed: Slots, from: Int, to: Int) -> Int {
+  range_list(from, to).sum(at => packed.marked_percent(at, code => @has(code)))
+}
+
 simd fn Mesh.weigh(self, records: [u8], candidates: [Candidate]) -> List<Weight> {
+  claim result.size == candidates.size
+  claim every at, candidate in candidates {
+    every pattern: List<ReferencePeak> {
+      if candidate.is_for(records, pattern) {
+        result[at].new_percent >= @tables.percent_of(pattern)
+      }
+    }
+  }
+
   tables = copy @tables  // These stay in registers.
   var weights = List.filled(candidates.size, Weight {})
   for position, candidate in candidates {
-    packed = candidate.slots(records)
-    var new_percent = 0, overlap = 0
-    for done in 0..packed.count by lanes {
-      high = row_at(packed.padded, done)
-      low = row_at(packed.padded, packed.count + done)
-      units = units_of(tables, @flat, high, low, min(packed.count - done, lanes))
-      var percents = row_at(packed.padded, 2 * packed.count + done)
-      for k in 0..lanes {
-        percents[k] = if units[k] != 0 { percents[k] & percent_mask } else { 0 }
+    invariant weights.size == candidates.size
+    invariant every at in 0..position {
+      every pattern: List<ReferencePeak> {
+        if candidates[at].is_for(records, pattern) {
+          weights[at].new_percent >= tables.percent_of(pattern)
+        }
       }
-
-      new_percent += sum_of(percents)
-      overlap += overlap_of(percents, units)
     }
 
-    weights[position] = Weight { new_percent, overlap }
+    weights[position] = weight_of(tables, @flat, candidate.slots(records))
   }
 
   weights
+}
+
+inline fn weight_of(tables: Tables, flat: Flat, packed: Slots) -> Weight {
+  proved require agrees(flat, tables) and packed.count <= u32.max_value()
+  claim every pattern: List<ReferencePeak> {
+    if packed.holds(pattern) { result.new_percent >= tables.percent_of(pattern) }
+  } by {
+    slots.weighs_every_peak(packed, pattern, pattern.size, code => tables.has(code))
+  }
+
+  var new_percent = 0, overlap = 0
+  for done in 0..packed.count by lanes {
+    invariant new_percent == tables.percent_in(packed, 0, min(done, packed.count))
+    invariant 0 <= new_percent <= 256 * done and overlap.abs() <= 0x1_0000 * done
+
+    high = row_at(packed.padded, done)
+    low = row_at(packed.padded, packed.count + done)
+    units = units_of(tables, flat, high, low, min(packed.count - done, lanes))
+    percents = marked_percents(row_at(packed.padded, 2 * packed.count + done), units)
+    prove every k in 0..lanes {
+      percents[k] == packed.marked_percent(done + k, code => tables.has(code))
+    }
+
+    proof adds_row(tables, packed, done, percents, lanes)
+    new_percent += sum_of(percents)
+    overlap += overlap_of(percents, units)
+  }
+
+  Weight { new_percent, overlap }
+}
+
+proof fn adds_row(tables: Tables, packed: Slots, done: Int, percents: Row, end: Int) {
+  require 0 <= done < packed.count, 0 <= end <= lanes
+  require every k in 0..lanes {
+    percents[k] == packed.marked_percent(done + k, code => tables.has(code))
+  }
+
+  claim tables.percent_in(packed, 0, min(done + end, packed.count))
+    == tables.percent_in(packed, 0, done) + percents[..end].sum()
+
+  if end > 0 { adds_row(tables, packed, done, percents, end - 1) }
+}
+
+inline fn marked_percents(take last_bytes: Row, units: Row) -> Row {
+  claim every k in 0..lanes {
+    result[k] == if units[k] != 0 { (old last_bytes)[k] % 128 } else { 0 }
+  }
+
+  for k in 0..lanes {
+    last_bytes[k] = if units[k] != 0 { last_bytes[k] & percent_mask } else { 0 }
+  }
+
+  last_bytes
 }
 
 type Row = [u8; lanes]
@@ -251,6 +401,7 @@ inline fn units_by_vector(tables: Tables, high: Row, low: Row, used: Used) -> Ro
 
 inline fn row_at(bytes: [u8], at: Size) -> [u8; lanes] {
   require at + lanes <= bytes.size
+  claim every k in 0..lanes { result[k] == bytes[at + k] }
 
   var row = [u8(0); lanes]
   for k in 0..lanes { row[k] = bytes[at + k] }
@@ -258,12 +409,16 @@ inline fn row_at(bytes: [u8], at: Size) -> [u8; lanes] {
 }
 
 inline fn sum_of(row: [u8; lanes]) -> Int {
+  claim result == row.sum() and 0 <= result <= 255 * lanes
+
   var total = 0
   for k in 0..lanes { total += row[k] }
   total
 }
 
 inline fn overlap_of(percents: [u8; lanes], units: [u8; lanes]) -> Int {
+  claim result.abs() <= 0x8000 * lanes
+
   (first_roots, last_roots) = (row_at(percent_roots, 0), row_at(percent_roots, lanes))
   var roots = [i8(0); lanes], total = i32(0)
   for k in 0..lanes {
@@ -286,6 +441,7 @@ pub fn Sieve.ceilings(
   weights: [Weight],
 ) -> List<F64> {
   require weights.size == candidates.size
+  claim result.size == candidates.size
 
   shared = if @shared is some(mesh) {
     mesh.weigh(records, candidates)

@@ -9,7 +9,7 @@
 // more slots follow, with the low and the high half of the spacing as their codes. Their percent is
 // 0, so they add nothing to a sum. The peaks may be in any order.
 import masks
-import ./bins { bin_of }
+import ./bins { bin_of, bins_are_in_order }
 import ./index_format { Damaged }
 import ./peaks { Spacing }
 import ./substance { Percent, ReferencePeak }
@@ -26,6 +26,14 @@ pub fn code_of(spacing: Spacing) -> u16 {
   if spacing < first_wide_spacing { return u16(spacing / 2) }
 
   u16(first_wide_code + bin_of(spacing) - bin_of(first_wide_spacing))
+}
+
+pub proof fn codes_are_in_order(narrow: Spacing, wide: Spacing) {
+  require narrow <= wide
+  claim code_of(narrow) <= code_of(wide)
+
+  if narrow >= first_wide_spacing { bins_are_in_order(narrow, wide) }
+  if wide >= first_wide_spacing { bins_are_in_order(first_wide_spacing, wide) }
 }
 
 pub spec fn slot_count(pattern: [ReferencePeak]) -> Int {
@@ -139,6 +147,36 @@ pub inline fn Slots.at(bytes: [u8], at: u32, count: u32) -> Slots {
 
 pub spec fn Slots.holds(self, pattern: [ReferencePeak]) -> Bool {
   is_packed(@padded[..slot_size * @count], pattern)
+}
+
+// A slot's percent if its code is marked, and otherwise 0.
+pub spec fn Slots.marked_percent(self, at: Int, is_marked: fn(u16) -> Bool) -> Int {
+  claim 0 <= result <= percent_mask
+
+  if 0 <= at < @count and is_marked(@code(at)) { @last_byte(at) % 128 } else { 0 }
+}
+
+// A sum over the slots leaves out no peak.
+pub proof fn weighs_every_peak(
+  packed: Slots,
+  pattern: [ReferencePeak],
+  end: Int,
+  is_marked: fn(u16) -> Bool,
+) {
+  require packed.holds(pattern), 0 <= end <= pattern.size
+  claim range_list(0, slot_count(pattern[..end])).sum(at => packed.marked_percent(at, is_marked))
+    >= pattern[..end].sum(peak => if is_marked(code_of(peak.spacing)) { peak.percent } else { 0 })
+
+  if end > 0 {
+    weighs_every_peak(packed, pattern, end - 1, is_marked)
+    prove has_peak(
+      packed.padded[..slot_size * packed.count],
+      packed.count,
+      slot_count(pattern[..end - 1]),
+      pattern[end - 1],
+    )
+    prove packed.code(slot_count(pattern[..end - 1])) == code_of(pattern[end - 1].spacing)
+  }
 }
 
 pub fn Slots.code(self, at: Size) -> u16 {
