@@ -7,14 +7,17 @@
 //   directory   for each part of each block, 4 bytes for its size and 4 for its CRC-32
 //   4 bytes     how many blocks there are
 //   4 bytes     the CRC-32 of the directory and that number
+import cores
 import crc
 import io
-import ./bins { BinSet }
+import ./bins { BinSet, bin_of }
 import ./block { Block }
 import ./index_format { Damaged, TooLarge, Unreadable, signature }
-import ./jobs
+import ./jobs { Share }
 import ./pair_table { Wanted }
-import ./shortlist { Id, Shortlist }
+import ./peaks { Spacing }
+import ./rules { Stage }
+import ./shortlist { Id, Shortlist, Sought, is_allowed, is_on }
 import ./sieve { Sieve }
 import ./substance { ReferencePeak }
 
@@ -93,17 +96,61 @@ fn Builder.end_block(edit self) {
 pub trait Source {
   size(self) -> Size
 
+  // All of the bytes, if they can't change. Another program might change a file's.
+  known(self) -> ProofOnly<List<u8>?>
+
   // Returns how many bytes it read, which only falls short at the end.
-  read_at(self, at: Int, edit into: [u8]) -> Int fails io.Error
+  read_at(self, at: Size, edit into: [u8]) -> Int fails io.Error
+    claim if succeeds { 0 <= result <= into.size }
+    claim if succeeds and @known() is some(contents) and result > 0 {
+      at + result <= contents.size and into[..result] == contents[at..at + result]
+    }
 }
 
-type Part { at: Int, size: Size, checksum: u32 }
+type Part { at: Size, size: u32, checksum: u32 }
+
 type Listing { pairs: Part, records: Part, names: Part }
+  claim @records.at == @pairs.at + @pairs.size and @names.at == @records.at + @records.size
 
 pub type Index<S: Source> { source: S, blocks: List<Listing> }
 
+pub spec fn Index.known(self) -> List<u8>? { @source.known() }
+
+spec fn Part.within(self, contents: [u8]) -> [u8] { contents.slice(@at, @at + @size) else [] }
+
+// The directory lists a block that was packed with this substance.
+pub spec fn Index.has(self, contents: [u8], sought: Sought) -> Bool {
+  @blocks.get(sought.id.block) is some(listing)
+    and block.holds(
+      listing.pairs.within(contents),
+      listing.records.within(contents),
+      sought.id.place,
+      sought.pattern,
+    )
+}
+
+// The list is of one of its blocks.
+pub spec fn Index.owns(self, list: Shortlist) -> Bool {
+  list.block < @blocks.size
+    and (list.kept is not none or list.records.size == @blocks[list.block].records.size)
+}
+
+// Reading the list's block again would give the bytes that it refers to.
+pub spec fn Index.is_current(self, contents: [u8], list: Shortlist) -> Bool {
+  list.block < @blocks.size
+    and (list.kept is not none or list.records == @blocks[list.block].records.within(contents))
+}
+
+// Every substance in the index that could be proposed at this stage is on one of the lists.
+pub spec fn Index.hides_none(self, contents: [u8], lists: [Shortlist], stage: Stage) -> Bool {
+  (every list in lists { @is_current(contents, list) }) and every sought: Sought {
+    if @has(contents, sought) and is_allowed(sought, stage) { is_on(lists, sought) }
+  }
+}
+
 pub fn open<S: Source>(take source: S) -> Index<S> {
   claim never panics
+  claim if succeeds { result.known() == (old source).known() }
 
   size = source.size()
   var start = [u8(0); 8]
@@ -131,15 +178,11 @@ fn read_directory(directory: [u8], end: Size) -> List<Listing> {
   var blocks = List<Listing>(), rest = directory, at: Size = header.size
   while rest.size >= listing_size {
     pairs = Part { at, size: rest.load_le32(0), checksum: rest.load_le32(4) }
-    records = Part { at: at + pairs.size, size: rest.load_le32(8), checksum: rest.load_le32(12) }
-    names = Part {
-      at: records.at + records.size,
-      size: rest.load_le32(16),
-      checksum: rest.load_le32(20),
-    }
+    records = Part { at: pairs.end(), size: rest.load_le32(8), checksum: rest.load_le32(12) }
+    names = Part { at: records.end(), size: rest.load_le32(16), checksum: rest.load_le32(20) }
 
     blocks.push(Listing { pairs, records, names })
-    at = Size.of(names.at + names.size) else fail Damaged {}
+    at = names.end()
     rest = rest[listing_size..]
   }
 
@@ -147,27 +190,143 @@ fn read_directory(directory: [u8], end: Size) -> List<Listing> {
   blocks
 }
 
-fn read_exact<S: Source>(source: S, at: Int, size: Size) -> List<u8> {
+fn Part.end(self) -> Size { Size.of(@at + @size) else fail Damaged {} }
+
+fn read_exact<S: Source>(source: S, at: Size, size: Size) -> List<u8> {
   var bytes = List.filled(size, u8(0))
   if source.read_at(at, edit bytes) != size { fail Damaged {} }
   bytes
 }
 
 // `bytes` are the file's from `at` on.
-fn Part.checked(self, bytes: [u8], at: Int) -> [u8] {
+fn Part.checked(self, bytes: [u8], at: Size) -> [u8] {
+  claim if succeeds {
+    at <= @at and @at - at + @size <= bytes.size and result == bytes[@at - at..@at - at + @size]
+  }
+
   part = bytes.slice(@at - at, @at - at + @size) else fail Damaged {}
   if crc.crc32(0, part) != @checksum { fail Damaged {} }
   part
 }
 
-// Checks every byte of the index, and returns the first round's shortlists, in any order.
+// Checks every byte of the index, and returns the first round's shortlists.
 pub fn Index.shortlists(self, measured: BinSet, sieve: Sieve) -> List<Shortlist> {
+  proved require is_first_round(measured, sieve.stage)
+  claim if succeeds {
+    every list in result { @owns(list) }
+  }
+
+  claim if succeeds and @known() is some(contents) { @hides_none(contents, result, sieve.stage) }
+
   wanted = Wanted.of(measured)
-  jobs.run(
-    @blocks.size,
-    @source.size(),
-    (number, edit buffer) => @shortlist(number, wanted, sieve, edit buffer),
-  )
+  shares = jobs.shares(@blocks.size, @source.size())
+  found = @shortlists_by_share(shares, wanted, sieve)
+  lists = jobs.joined(found)
+  proof owns_all(self, found, lists)
+  proof if @known() is some(contents) {
+    covers_every_block(self, contents, shares, found, lists, sieve.stage)
+  }
+
+  lists
+}
+
+fn Index.shortlists_by_share(
+  self,
+  shares: [Share],
+  wanted: Wanted,
+  sieve: Sieve,
+) -> List<List<Shortlist>> {
+  proved require is_first_round(wanted.bins, sieve.stage)
+  proved require every share in shares { share.from <= share.to <= @blocks.size }
+  claim if succeeds {
+    result.size == shares.size
+      and every at in 0..shares.size { @are_shortlists_of(shares[at], result[at], sieve.stage) }
+  }
+
+  cores.map(shares, share => @shortlists_in(share, wanted, sieve))
+}
+
+spec fn Index.are_shortlists_of(self, share: Share, lists: [Shortlist], stage: Stage) -> Bool {
+  lists.size == share.to - share.from and every k, list in lists {
+    @owns(list)
+      and if @known() is some(contents) { @is_shortlist_of(contents, share.from + k, list, stage) }
+  }
+}
+
+pub proof fn owns_all<S: Source>(library: Index<S>, parts: [List<Shortlist>], lists: [Shortlist]) {
+  require jobs.is_joined(lists, parts),
+    every part in parts {
+      every list in part { library.owns(list) }
+    }
+
+  claim every list in lists { library.owns(list) } by { unfold jobs.is_joined(lists, parts) }
+}
+
+proof fn covers_every_block<S: Source>(
+  library: Index<S>,
+  contents: [u8],
+  shares: [Share],
+  found: [List<Shortlist>],
+  lists: [Shortlist],
+  stage: Stage,
+) {
+  require jobs.is_joined(lists, found), found.size == shares.size
+  require every number in 0..library.blocks.size {
+    any share in shares { share.from <= number < share.to }
+  }
+
+  require every at, share in shares {
+    found[at].size == share.to - share.from and every k, list in found[at] {
+      library.is_shortlist_of(contents, share.from + k, list, stage)
+    }
+  }
+
+  claim library.hides_none(contents, lists, stage)
+
+  unfold jobs.is_joined(lists, found)
+  prove every list in lists { library.is_current(contents, list) }
+  prove every sought: Sought {
+    if library.has(contents, sought) and is_allowed(sought, stage) { is_on(lists, sought) }
+  } by {
+    if shares.find_where(share => share.from <= sought.id.block < share.to) is some(at) {
+      prove found[at][sought.id.block - shares[at].from].has(sought)
+    }
+  }
+}
+
+// Nothing is explained yet, and the bins have every spacing that matches.
+spec fn is_first_round(measured: BinSet, stage: Stage) -> Bool {
+  stage.unexplained == stage.measured and every spacing: Spacing {
+    if stage.is_measured(spacing) { measured.has(bin_of(spacing)) }
+  }
+}
+
+spec fn Index.is_shortlist_of(
+  self,
+  contents: [u8],
+  number: Int,
+  list: Shortlist,
+  stage: Stage,
+) -> Bool {
+  @is_current(contents, list) and every sought: Sought {
+    if sought.id.block == number and @has(contents, sought) and is_allowed(sought, stage) {
+      list.has(sought)
+    }
+  }
+}
+
+fn Index.shortlists_in(self, share: Share, wanted: Wanted, sieve: Sieve) -> List<Shortlist> {
+  proved require is_first_round(wanted.bins, sieve.stage) and share.from <= share.to <= @blocks.size
+  claim if succeeds { @are_shortlists_of(share, result, sieve.stage) }
+
+  var lists = List<Shortlist>(), buffer = List<u8>()
+  for number in share.from..share.to {
+    invariant @are_shortlists_of(Share { from: share.from, to: number }, lists, sieve.stage)
+
+    lists.push(@shortlist(number, wanted, sieve, edit buffer))
+  }
+
+  lists
 }
 
 // Calls `use` with the records that the list refers to.
@@ -184,7 +343,13 @@ pub inline fn Index.with_records<S: Source, R: Owned, E>(
   use(part.checked(buffer, part.at))
 }
 
-fn Index.fill(self, edit buffer: List<u8>, at: Int, size: Size) {
+fn Index.fill(self, edit buffer: List<u8>, at: Size, size: Size) {
+  proved require size <= 3 * u32.max_value()
+  claim if succeeds { buffer.size >= size }
+  claim if succeeds and @known() is some(contents) and size > 0 {
+    at + size <= contents.size and buffer[..size] == contents[at..at + size]
+  }
+
   // Blocks are much the same size, so with a little to spare it seldom has to grow again.
   if buffer.size < size { buffer = List.filled(size + size / 16, u8(0)) }
   if @source.read_at(at, edit buffer[..size]) != size { fail Damaged {} }
@@ -197,14 +362,43 @@ fn Index.shortlist(
   sieve: Sieve,
   edit buffer: List<u8>,
 ) -> Shortlist {
+  proved require is_first_round(wanted.bins, sieve.stage) and number < @blocks.size
+  claim if succeeds { @owns(result) }
+  claim if succeeds and @known() is some(contents) {
+    @is_shortlist_of(contents, number, result, sieve.stage)
+  }
+
   listing = @blocks[number]
   at = listing.pairs.at
-  @fill(edit buffer, at, listing.pairs.size + listing.records.size + listing.names.size)
+  @fill(edit buffer, at, Int(listing.pairs.size) + listing.records.size + listing.names.size)
 
   pairs = listing.pairs.checked(buffer, at)
   records = listing.records.checked(buffer, at)
   _ = listing.names.checked(buffer, at)
+  prove if @known() is some(contents) {
+    pairs == listing.pairs.within(contents) and records == listing.records.within(contents)
+  }
+
+  prove every sought: Sought {
+    if is_allowed(sought, sieve.stage) { block.has_wanted_pair(sought.pattern, wanted.bins) }
+  } by {
+    has_pair_of_bins(wanted.bins, sieve.stage, sought.pattern)
+  }
+
   Shortlist.first(number, records, block.candidates(pairs, records, wanted), sieve)
+}
+
+proof fn has_pair_of_bins(measured: BinSet, stage: Stage, pattern: [ReferencePeak]) {
+  require is_first_round(measured, stage), stage.has_key_pair(pattern)
+  claim block.has_wanted_pair(pattern, measured)
+
+  prove every place in 0..substance.key_total(pattern) {
+    if stage.is_measured(substance.key_spacing(pattern, place)) {
+      measured.has(block.key_bin(pattern, place))
+    }
+  } by {
+    substance.key_is_a_peak(pattern, place)
+  }
 }
 
 // Checks every byte of the index, for a run that won't search it.
@@ -214,7 +408,13 @@ pub fn Index.check(self) {
   }
 }
 
-pub fn Index.name(self, id: Id) -> Text { block.name_at(@read(@blocks[id.block].names), id.place) }
+pub spec fn Index.has_block(self, number: Int) -> Bool { number < @blocks.size }
+
+pub fn Index.name(self, id: Id) -> Text {
+  proved require @has_block(id.block)
+
+  block.name_at(@read(@blocks[id.block].names), id.place)
+}
 
 fn Index.read(self, part: Part) -> List<u8> {
   bytes = read_exact(@source, part.at, part.size)

@@ -11,15 +11,14 @@ fn read_all(file: [u8]) -> List<Substance> {
   measured = [Peak { spacing: max_spacing, strength: 1 }]
   sieve = Sieve.new(measured, measured, Tolerance { basis_points: 10_000 })
   var found = List<(Id, Substance)>()
-  var lists = library.shortlists(every_bin, sieve)
-  for edit list in lists {
+  lists = library.shortlists(every_bin, sieve)
+  for list in lists {
     var buffer = List<u8>()
     records = library.with_records(list, edit buffer, bytes => bytes.list())
-    list.retain(records, sieve, (id, packed, _) => {
+    list.each_with(records, [], (id, packed) => {
       var pattern = List<ReferencePeak>()
       packed.unpack(edit pattern)
       found.push((id, Substance { name: library.name(id), pattern }))
-      true
     })
   }
 

@@ -1,38 +1,55 @@
-// Shares out a search's jobs among the cores. Each core keeps one buffer for all of its jobs.
+// Shares out a search's jobs among the cores. The jobs of one share can use the same buffer.
 import cores
 
 // Starting the other cores takes about as long as searching this much of an index.
 const bytes_for_one_core = 4_000_000
 
-locked port Queue = Numbers { draw }
+// The jobs from `from` up to `to`.
+pub data Share { from: Size, to: Size }
 
-type Numbers { next: Size = 0, count: Size }
-
-fn Numbers.draw(edit self) -> Size? {
-  if @next >= @count { return none }
-
-  @next += 1
-  @next - 1
-}
-
-// Returns the results of the jobs from 0 to `count`, in any order. Together they're as much work as
-// searching `bytes` of an index.
-pub inline fn run<R: Copy + Owned, E: Copy>(
-  count: Size,
-  bytes: Int,
-  job: concurrent fn(Size, edit List<u8>) -> R fails E,
-) -> List<R> {
-  core_count = if bytes <= bytes_for_one_core { 1 } else { min(cores.count(), count) }
-  var results = List<R>()
-  with Queue = Numbers { count } {
-    shares = cores.map(List.filled(core_count, 0), _ => {
-      var buffer = List<u8>(), share = List<R>()
-      while Queue.draw() is some(number) { share.push(job(number, edit buffer)) }
-      share
-    })
-
-    for share in take shares { results.append(share) }
+// Shares out the jobs from 0 to `count`. Together they're as much work as searching `bytes` of an
+// index.
+pub fn shares(count: Size, bytes: Int) -> List<Share> {
+  claim every share in result { share.from <= share.to <= count }
+  claim every job in 0..count {
+    any share in result { share.from <= job < share.to }
   }
 
-  results
+  core_count = if bytes <= bytes_for_one_core { 1 } else { cores.count() }
+  var made = List<Share>(), from: Size = 0
+  while from < count {
+    invariant from <= count and every share in made { share.from <= share.to <= count }
+    invariant every job in 0..from {
+      any share in made { share.from <= job < share.to }
+    }
+
+    // The shares get smaller, so that the cores finish together even if one starts late.
+    to = if core_count <= 1 { count } else { from + (count - from) / core_count / 2 + 1 }
+    made.push(Share { from, to })
+    from = to
+  }
+
+  made
+}
+
+// The list has the items of each share's results, and no others.
+pub spec fn is_joined<T: Exact>(all: [T], parts: [List<T>]) -> Bool {
+  opaque
+
+  (every part in parts {
+    every item in part {
+      any other in all { identical(item, other) }
+    }
+  })
+    and every item in all {
+      any part in parts {
+        any other in part { identical(item, other) }
+      }
+    }
+}
+
+pub fn joined<T: Copy>(parts: [List<T>]) -> List<T> {
+  claim is_joined(result, parts)
+
+  parts.flatten()
 }

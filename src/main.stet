@@ -212,11 +212,18 @@ Stored is index.Source {
     }
   }
 
-  fn read_at(self, at: Int, edit into: [u8]) -> Int {
+  fn known(self) -> ProofOnly<List<u8>?> {
+    match self {
+      :on_disk(_, _) => proof_only(none)
+      :in_memory(bytes) => proof_only(some(bytes))
+    }
+  }
+
+  fn read_at(self, at: Size, edit into: [u8]) -> Int {
     match self {
       :on_disk(file, _) => file.read_at(at, edit into)
       :in_memory(bytes) => {
-        part = bytes[at..].first_items(into.size)
+        part = bytes[min(at, bytes.size)..].first_items(into.size)
         into[..part.size].copy_from(part)
         part.size
       }

@@ -46,3 +46,33 @@ pub proof fn has_new_peak(stage: Stage, pattern: [ReferencePeak]) {
   require stage.allows(pattern)
   claim any peak in pattern { stage.is_new(peak.spacing) }
 }
+
+pub proof fn is_new_or_missing(stage: Stage, pattern: [ReferencePeak]) {
+  require stage.unexplained == stage.measured
+  claim stage.new_percent(pattern) + stage.missing_percent(pattern)
+    == substance.total_percent(pattern)
+}
+
+pub proof fn order_is_ignored(stage: Stage, one: [ReferencePeak], other: [ReferencePeak]) {
+  claim if is_permutation(one, other) { stage.allows(one) == stage.allows(other) } by {
+    prove every place in 0..key_total(one) {
+      key_spacing(one, place) == key_spacing(other, place)
+    } by {
+      substance.keys_ignore_order(one, other, place)
+    }
+  }
+}
+
+// A substance that isn't allowed in some round never is again.
+pub proof fn was_allowed_before(earlier: Stage, later: Stage, pattern: [ReferencePeak]) {
+  require later.measured == earlier.measured, later.tolerance == earlier.tolerance
+  require every peak in later.unexplained { earlier.unexplained.has(peak) }
+  claim later.missing_percent(pattern) == earlier.missing_percent(pattern)
+  claim if later.allows(pattern) { earlier.allows(pattern) } by {
+    sum_le(
+      pattern,
+      peak => if later.is_new(peak.spacing) { peak.percent } else { 0 },
+      peak => if earlier.is_new(peak.spacing) { peak.percent } else { 0 },
+    )
+  }
+}

@@ -30,8 +30,9 @@ pub type InMemory { bytes: List<u8> }
 
 pub InMemory is index.Source {
   fn size(self) -> Size { @bytes.size }
+  fn known(self) -> ProofOnly<List<u8>?> { proof_only(some(@bytes)) }
 
-  fn read_at(self, at: Int, edit into: [u8]) -> Int {
+  fn read_at(self, at: Size, edit into: [u8]) -> Int {
     part = @bytes[at..].first_items(into.size)
     into[..part.size].copy_from(part)
     part.size

@@ -1,12 +1,13 @@
 // Proposes one substance after another, each time searching the peaks that are still unexplained.
+import cores
 import ./bins
 import ./findings { Findings }
 import ./fit { Sample }
 import ./index { Index, Source }
 import ./jobs
 import ./peaks { Peak, Tolerance, is_ascending }
-import ./rules { has_new_peak }
-import ./shortlist { Id, Shortlist }
+import ./rules { Stage, has_new_peak }
+import ./shortlist { Contender, Leader, Shortlist, Sought, is_allowed, is_on }
 import ./sieve { Sieve, codes_in }
 import ./slots { Codes }
 import ./substance { ReferencePeak, Substance }
@@ -20,12 +21,6 @@ pub data LookAlikes { names: List<Text> = [], unnamed: Size = 0 }
 // Each proposed substance has its look-alikes at the same position.
 pub data Outcome { found: Findings, look_alikes: List<LookAlikes> }
   where look_alikes.size == found.proposed.size
-
-// A substance that's good enough to propose.
-type Contender { id: Id, score: F64 }
-
-// The best is the least, and the first in the library wins a tie.
-fn Contender.rank(self) -> (F64, Id) { (-@score, @id) }
 
 spec fn all_were_allowed(found: Findings) -> Bool {
   every turn, chosen in found.proposed {
@@ -41,6 +36,14 @@ pub fn identify<S: Source>(library: Index<S>, measured: [Peak], tolerance: Toler
   // Each substance that it proposes meets README.md's two conditions, given the earlier ones.
   claim if succeeds { all_were_allowed(result.found) }
 
+  // It only stops when no substance in the index meets them.
+  claim if succeeds and library.known() is some(contents) {
+    every sought: Sought {
+      not (library.has(contents, sought)
+        and is_allowed(sought, result.found.stage_after(result.found.proposed)))
+    }
+  }
+
   var found = Findings.new(measured, tolerance), look_alikes = List<LookAlikes>()
   var unexplained = copy found.measured
   var sieve = Sieve.new(found.measured, unexplained, tolerance)
@@ -48,11 +51,15 @@ pub fn identify<S: Source>(library: Index<S>, measured: [Peak], tolerance: Toler
   loop {
     invariant unexplained == found.stage_after(found.proposed).unexplained
     invariant is_ascending(unexplained) and all_were_allowed(found)
+    invariant look_alikes.size == found.proposed.size and every list in lists { library.owns(list) }
+    invariant if library.known() is some(contents) {
+      library.hides_none(contents, lists, found.stage_after(found.proposed))
+    }
 
     sample = Sample.new(found.measured, unexplained, tolerance)
-    (id, pattern) = best_of(library, edit lists, sample, sieve)
+    Leader { contender, pattern } = best_of(library, edit lists, sample, sieve)
       else return Outcome { found, look_alikes }
-    chosen = Substance { name: library.name(id), pattern }
+    chosen = Substance { name: library.name(contender.id), pattern }
     new_peaks = unexplained.filter(peak => found.has_match(chosen, peak))
     unexplained = found.left_by(chosen, unexplained)
 
@@ -61,46 +68,105 @@ pub fn identify<S: Source>(library: Index<S>, measured: [Peak], tolerance: Toler
     // The widest come first, since they rule out the most look-alikes.
     new_codes = new_peaks.reversed().map(peak => codes_in(tolerance.window(peak.spacing)))
     var alike = sift_all(library, edit lists, Round { found, sample, new_peaks, new_codes }, sieve)
-    alike.retain(rival => rival.id != id)
+    alike.retain(rival => rival.id != contender.id)
     look_alikes.push(name_the_best(library, alike))
     proof has_new_peak(sample.stage, chosen.pattern)
     is_new = found.propose(chosen)
     prove is_new
+    prove sieve.stage == found.stage_after(found.proposed)
+    prove every sought: Sought {
+      if is_allowed(sought, sieve.stage) { is_allowed(sought, sample.stage) }
+    } by {
+      rules.was_allowed_before(sample.stage, sieve.stage, sought.pattern)
+    }
   }
 }
 
-// Returns the best contender's id and pattern. It only scores those that might beat the best so
-// far, and drops any of those that turns out not to be good enough.
+// Returns the best contender. It passes over the lists that can't beat the best so far.
 fn best_of<S: Source>(
   library: Index<S>,
   edit lists: [Shortlist],
   sample: Sample,
   sieve: Sieve,
-) -> (Id, List<ReferencePeak>)? {
-  claim if succeeds and result is some((_, pattern)) { sample.stage.allows(pattern) }
-
-  var best: Contender? = none, best_pattern = List<ReferencePeak>()
-  var pattern = List<ReferencePeak>(), buffer = List<u8>()
-  for at in lists.sorted_indexes((one, other) => one.ceiling > other.ceiling) {
-    if best is some(leader) and lists[at].ceiling < leader.score { break }
-
-    list = copy lists[at]
-    library.with_records(list, edit buffer, records => {
-      lists[at].retain(records, sieve, (id, packed, ceiling) => {
-        if best is some(leader) and ceiling < leader.score { return true }
-
-        packed.unpack(edit pattern)
-        contender = Contender { id, score: sample.score(pattern) else return false }
-        if best is some(leader) and leader.rank() < contender.rank() { return true }
-
-        best = contender
-        swap(edit best_pattern, edit pattern)
-        true
-      })
-    })
+) -> Leader? {
+  proved require every list in lists { library.owns(list) }
+  claim if succeeds {
+    every list in lists { library.owns(list) }
   }
 
-  ((try best).id, best_pattern)
+  claim if succeeds and result is some(best) {
+    sample.stage.allows(best.pattern) and library.has_block(best.contender.id.block)
+  }
+
+  claim if succeeds
+      and library.known() is some(contents)
+      and library.hides_none(contents, old lists, sample.stage) {
+    library.hides_none(contents, lists, sample.stage) and every sought: Sought {
+      if library.has(contents, sought) and is_allowed(sought, sample.stage) { result is not none }
+    }
+  }
+
+  var leader: Leader? = none, buffer = List<u8>()
+  order = lists.sorted_indexes((one, other) => one.ceiling > other.ceiling)
+  for done, at in order {
+    invariant lists.size == (old lists).size and every list in lists { library.owns(list) }
+    invariant if leader is some(best) {
+      sample.stage.allows(best.pattern) and library.has_block(best.contender.id.block)
+    }
+
+    invariant if library.known() is some(contents)
+        and (every list in old lists { library.is_current(contents, list) }) {
+      (every list in lists { library.is_current(contents, list) }) and every sought: Sought {
+        every k, list in old lists {
+          if list.has(sought) and is_allowed(sought, sample.stage) {
+            lists[k].has(sought) and (leader is not none or not order[..done].has(k))
+          }
+        }
+      }
+    }
+
+    if leader is some(best) and lists[at].ceiling < best.contender.score { break }
+    challenge(library, edit lists[at], edit leader, sample, sieve, edit buffer)
+  }
+
+  leader
+}
+
+fn challenge<S: Source>(
+  library: Index<S>,
+  edit list: Shortlist,
+  edit leader: Leader?,
+  sample: Sample,
+  sieve: Sieve,
+  edit buffer: List<u8>,
+) {
+  proved require library.owns(list)
+  proved require if leader is some(best) {
+    sample.stage.allows(best.pattern) and library.has_block(best.contender.id.block)
+  }
+
+  claim library.owns(list)
+  claim if leader is some(best) {
+    sample.stage.allows(best.pattern) and library.has_block(best.contender.id.block)
+  } else {
+    old leader is none
+  }
+
+  claim if succeeds
+      and library.known() is some(contents)
+      and library.is_current(contents, old list) {
+    library.is_current(contents, list) and every sought: Sought {
+      if (old list).has(sought) and is_allowed(sought, sample.stage) {
+        list.has(sought) and leader is not none
+      }
+    }
+  }
+
+  library.with_records(
+    copy list,
+    edit buffer,
+    records => list.challenge(edit leader, records, sample, sieve),
+  )
 }
 
 // A round whose choice explains `new_peaks`. The sample is as it was before that.
@@ -116,31 +182,172 @@ fn sift_all<S: Source>(
   round: Round,
   next_sieve: Sieve,
 ) -> List<Contender> {
-  before = lists.take()
-  bytes = bytes_per_substance * before.sum(list => list.size())
-  sifted = jobs.run(before.size, bytes, (at, edit buffer) => {
-    library.with_records(
-      before[at],
-      edit buffer,
-      records => round.sift(before[at], records, next_sieve),
-    )
-  })
-
-  var alike = List<Contender>()
-  for (list, rivals) in take sifted {
-    if list.size() > 0 { lists.push(list) }
-    alike.append(rivals)
+  proved require every list in lists { library.owns(list) }
+  claim if succeeds {
+    every list in lists { library.owns(list) }
   }
 
-  alike
+  claim if succeeds {
+    every rival in result { library.has_block(rival.id.block) }
+  }
+
+  claim if succeeds and library.known() is some(contents) {
+    were_sifted(library, contents, old lists, lists, next_sieve.stage)
+  }
+
+  before = lists.take()
+  bytes = bytes_per_substance * before.sum(list => list.size())
+  shares = jobs.shares(before.size, bytes)
+  sifted =
+    cores.map(shares, share => sift_some(library, before[share.from..share.to], round, next_sieve))
+  prove every at in 0..shares.size {
+    every list in sifted[at].0 { library.owns(list) }
+  }
+
+  prove every at in 0..shares.size {
+    every rival in sifted[at].1 { library.has_block(rival.id.block) }
+  }
+
+  prove if library.known() is some(contents) {
+    every at, share in shares {
+      were_sifted(library, contents, before[share.from..share.to], sifted[at].0, next_sieve.stage)
+    }
+  }
+
+  (passed, alike) = (sifted.map(share => share.0), sifted.map(share => share.1))
+  lists = jobs.joined(passed)
+  proof index.owns_all(library, passed, lists)
+  proof if library.known() is some(contents) {
+    sifts_every_list(library, contents, before, shares, passed, lists, next_sieve.stage)
+  }
+
+  rivals = jobs.joined(alike)
+  proof has_all_rivals(library, alike, rivals)
+  rivals
 }
 
-fn Round.sift(
-  self,
-  list: Shortlist,
-  records: [u8],
+proof fn has_all_rivals<S: Source>(
+  library: Index<S>,
+  parts: [List<Contender>],
+  rivals: [Contender],
+) {
+  require jobs.is_joined(rivals, parts)
+  require every part in parts {
+    every rival in part { library.has_block(rival.id.block) }
+  }
+
+  claim every rival in rivals { library.has_block(rival.id.block) } by {
+    unfold jobs.is_joined(rivals, parts)
+  }
+}
+
+proof fn sifts_every_list<S: Source>(
+  library: Index<S>,
+  contents: [u8],
+  before: [Shortlist],
+  shares: [jobs.Share],
+  passed: [List<Shortlist>],
+  lists: [Shortlist],
+  stage: Stage,
+) {
+  require jobs.is_joined(lists, passed), passed.size == shares.size
+  require every at in 0..before.size {
+    any share in shares { share.from <= at < share.to }
+  }
+
+  require every k, share in shares {
+    share.from <= share.to <= before.size
+      and were_sifted(library, contents, before[share.from..share.to], passed[k], stage)
+  }
+
+  claim were_sifted(library, contents, before, lists, stage)
+
+  if every list in before { library.is_current(contents, list) } {
+    unfold jobs.is_joined(lists, passed)
+    prove every k, part in passed {
+      every list in part { library.is_current(contents, list) }
+    } by {
+      prove every other in before[shares[k].from..shares[k].to] {
+        library.is_current(contents, other)
+      }
+    }
+
+    prove every at, list in before {
+      every sought: Sought {
+        if list.has(sought) and is_allowed(sought, stage) { is_on(lists, sought) }
+      }
+    } by {
+      if shares.find_where(share => share.from <= at < share.to) is some(k) {
+        prove identical(before[shares[k].from..shares[k].to][at - shares[k].from], list)
+        prove every other in before[shares[k].from..shares[k].to] {
+          library.is_current(contents, other)
+        }
+
+        prove is_on(passed[k], sought)
+      }
+    }
+  }
+}
+
+// If the lists were current, the next ones are, and have whatever they had that's still allowed.
+spec fn were_sifted<S: Source>(
+  library: Index<S>,
+  contents: [u8],
+  lists: [Shortlist],
+  next: [Shortlist],
+  stage: Stage,
+) -> Bool {
+  if every list in lists { library.is_current(contents, list) } {
+    (every list in next { library.is_current(contents, list) }) and every sought: Sought {
+      if is_on(lists, sought) and is_allowed(sought, stage) { is_on(next, sought) }
+    }
+  }
+}
+
+fn sift_some<S: Source>(
+  library: Index<S>,
+  lists: [Shortlist],
+  round: Round,
   next_sieve: Sieve,
-) -> (Shortlist, List<Contender>) {
+) -> (List<Shortlist>, List<Contender>) {
+  proved require every list in lists { library.owns(list) }
+  claim if succeeds {
+    every list in result.0 { library.owns(list) }
+  }
+
+  claim if succeeds {
+    every rival in result.1 { library.has_block(rival.id.block) }
+  }
+
+  claim if succeeds and library.known() is some(contents) {
+    were_sifted(library, contents, lists, result.0, next_sieve.stage)
+  }
+
+  var passed = List<Shortlist>(), alike = List<Contender>(), buffer = List<u8>()
+  for at, list in lists {
+    invariant every done in passed { library.owns(done) }
+    invariant every rival in alike { library.has_block(rival.id.block) }
+    invariant if library.known() is some(contents) {
+      were_sifted(library, contents, lists[..at], passed, next_sieve.stage)
+    }
+
+    sifted = library.with_records(list, edit buffer, records => {
+      alike.append(round.look_alikes(list, records))
+      list.sift(records, next_sieve)
+    })
+
+    if sifted.size() > 0 { passed.push(sifted) }
+  }
+
+  (passed, alike)
+}
+
+fn Round.look_alikes(self, list: Shortlist, records: [u8]) -> List<Contender> {
+  proved require records.size == list.records.size
+  claim if succeeds {
+    every rival in result { rival.id.block == list.block }
+  }
+
   var alike = List<Contender>(), rival = Substance { name: "", pattern: [] }
   list.each_with(records, @new_codes, (id, packed) => {
     packed.unpack(edit rival.pattern)
@@ -148,10 +355,12 @@ fn Round.sift(
     if @sample.score(rival.pattern) is some(score) { alike.push(Contender { id, score }) }
   })
 
-  (list.sift(records, next_sieve), alike)
+  alike
 }
 
 fn name_the_best<S: Source>(library: Index<S>, alike: [Contender]) -> LookAlikes {
+  proved require every rival in alike { library.has_block(rival.id.block) }
+
   ranked = alike.sorted_by(contender => contender.rank())
   names = ranked.first_items(look_alikes_named).map(contender => library.name(contender.id))
   LookAlikes { unnamed: ranked.size - names.size, names }

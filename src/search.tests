@@ -149,12 +149,9 @@ test "each round considers just what a scan of the whole library would" (
   for proposed in identify(indexed, measured, tolerance).found.proposed {
     sample = Sample.new(measured, model.unexplained, tolerance)
     var places = List<Int>()
-    for edit list in lists {
-      indexed.with_records(copy list, edit buffer, records => {
-        list.retain(records, sieve, (id, _, _) => {
-          places.push(id.block * block_size + id.place)
-          true
-        })
+    for list in lists {
+      indexed.with_records(list, edit buffer, records => {
+        list.each_with(records, [], (id, _) => places.push(id.block * block_size + id.place))
       })
     }
 

@@ -246,6 +246,7 @@ pub fn codes_in(window: Window) -> Codes {
 pub type Weight { pub readonly new_percent: Size = 0, overlap: Int = 0 }
 
 pub fn Sieve.weigh(self, records: [u8], candidates: [Candidate]) -> List<Weight> {
+  proved require every candidate in candidates { candidate.fits(records.size) }
   claim result.size == candidates.size
 
   // No pattern weighs less than its peaks that match unexplained ones.
@@ -275,6 +276,8 @@ spec fn Tables.percent_in(self, packed: Slots, from: Int, to: Int) -> Int {
 }
 
 simd fn Mesh.weigh(self, records: [u8], candidates: [Candidate]) -> List<Weight> {
+  proved require every candidate in candidates { candidate.fits(records.size) }
+  claim never panics
   claim result.size == candidates.size
   claim every at, candidate in candidates {
     every pattern: List<ReferencePeak> {
@@ -441,6 +444,7 @@ pub fn Sieve.ceilings(
   weights: [Weight],
 ) -> List<F64> {
   require weights.size == candidates.size
+  proved require every candidate in candidates { candidate.fits(records.size) }
   claim result.size == candidates.size
 
   shared = if @shared is some(mesh) {
