@@ -19,7 +19,7 @@ import leb128
 import masks
 import sorted/numbers
 import ./bins { Bin, BinSet, bin_count, bin_of }
-import ./index_format { Damaged }
+import ./index_format { Damaged, TooLarge }
 import ./peaks { Spacing }
 import ./pair_table { Found, Posting, Wanted }
 import ./slots { Slots, lanes, slot_size }
@@ -30,6 +30,7 @@ const record_header_size = 4
 
 // The bytes are its pairs, its records and then its names.
 pub data Block { count: u16, bytes: List<u8>, records_at: Size, names_at: Size }
+  where records_at <= names_at <= bytes.size
 
 // A block with these parts has the pattern at this place.
 pub spec fn holds(pairs: [u8], records: [u8], place: Int, pattern: [ReferencePeak]) -> Bool {
@@ -51,7 +52,7 @@ pub spec fn holds(pairs: [u8], records: [u8], place: Int, pattern: [ReferencePea
 // A substance whose record is at `at` in its builder.
 type Added {
   at: Size,
-  size: Size,
+  size: u32,
   key_bins: [u16; key_peak_count],
   key_count: Size,
   place: ProofOnly<Size>,
@@ -76,10 +77,13 @@ pub fn Builder.count(self) -> Size { @added.size }
 // The pattern's peaks may be in any order.
 pub simd fn Builder.add(edit self, name: Str, pattern: [ReferencePeak]) {
   require @count() < max_substances, pattern.size >= 2
-  claim @patterns() == (old self).patterns() + [pattern]
+  claim never panics
+  claim if succeeds { @patterns() == (old self).patterns() + [pattern] }
+  claim @count() == (old self).count() + Int(succeeds)
 
   at = @records.size
   put_record(edit @records, u16(@added.size), pattern)
+  size = u32.of(@records.size - at) else fail TooLarge {}
 
   keys = Keys.of(pattern)
   var key_bins = [u16(0); key_peak_count]
@@ -91,7 +95,7 @@ pub simd fn Builder.add(edit self, name: Str, pattern: [ReferencePeak]) {
 
   @added.push(Added {
     at,
-    size: @records.size - at,
+    size,
     key_bins,
     key_count: min(pattern.size, key_peak_count),
     place: proof_only(@added.size),
@@ -113,9 +117,9 @@ inline fn put_record(edit records: List<u8>, place: u16, pattern: [ReferencePeak
   prove records[(old records).size..][record_header_size..] == records[slots_at..]
 }
 
-pub fn Builder.finish(take self) -> Block {
+pub inline fn Builder.finish(take self) -> Block {
   require @count() > 0
-  claim result.records_at <= result.names_at <= result.bytes.size
+  claim result.count == (old self).count()
 
   // The block has every pattern that was added.
   claim every place, pattern in (old self).patterns() {
@@ -150,6 +154,7 @@ pub fn Builder.finish(take self) -> Block {
 
 fn by_size(added: [Added]) -> List<Added> {
   proved require added.size <= max_substances
+  claim never panics
   claim result.size == added.size
   claim every one in added {
     any other in result { identical(one, other) }
@@ -159,7 +164,7 @@ fn by_size(added: [Added]) -> List<Added> {
     any one in added { identical(one, other) }
   }
 
-  var order = List.filled_by(added.size, place => added[place].size * max_substances + place)
+  var order = List.filled_by(added.size, place => Int(added[place].size) * max_substances + place)
   spec unsorted = order
   numbers.sort_ints(edit order)
   prove every place, key in unsorted { key % max_substances == place and order.has(key) }
@@ -169,6 +174,7 @@ fn by_size(added: [Added]) -> List<Added> {
 
 fn postings_of(sorted: [Added]) -> List<Posting> {
   proved require sorted.size <= max_substances
+  claim never panics
   claim sorted.size <= result.size <= 6 * sorted.size
   claim every position, added in sorted { has_pairs(result, position, added.pattern) }
 
@@ -188,6 +194,8 @@ fn put_runs(edit bytes: List<u8>, runs: [[Added]], records: [u8]) {
   proved require every run in runs {
     run.size > 0 and every added in run { is_stored(records, added) }
   }
+
+  claim never panics
 
   claim bytes == old bytes + runs.flat_map(run => run_bytes(run))
 

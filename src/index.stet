@@ -51,7 +51,7 @@ pub fn seal(take packed: Block) -> Sealed {
 }
 
 // The caller writes the block's bytes.
-pub fn Writer.list(edit self, sealed: Sealed) {
+pub inline fn Writer.list(edit self, sealed: Sealed) {
   @directory.extend(sealed.listing)
   @count += sealed.count
   @size += sealed.bytes.size + listing_size
@@ -60,33 +60,51 @@ pub fn Writer.list(edit self, sealed: Sealed) {
 // Returns what follows the last block.
 pub fn Writer.ending(self) -> List<u8> {
   var bytes = copy @directory
-  bytes.put_le32(u32(@directory.size / listing_size))
+  bytes.put_le32(u32.of(@directory.size / listing_size) else fail TooLarge {})
   bytes.put_le32(crc.crc32(0, bytes))
   bytes
 }
 
+// With no more than this, a block's pair table has room for the most bridges that it could need.
+const max_block_size = 1024
+type BlockSize = Int where 1 <= it <= max_block_size
+
 // Builds a whole index in memory.
 pub type Builder {
-  block_size: Size,
+  block_size: BlockSize,
   bytes: List<u8> = header,
   writer: Writer = Writer.new(),
   unsealed: block.Builder = block.Builder.new(),
 }
+  claim @unsealed.count() <= @block_size
+  claim @writer.size == @bytes.size + @writer.directory.size + trailer_size
+  claim 0 <= listing_size * @writer.count <= max_block_size * @writer.directory.size
 
-pub fn Builder.new(block_size: Size = 1024) -> Builder { Builder { block_size } }
+pub fn Builder.new(block_size: BlockSize = max_block_size) -> Builder { Builder { block_size } }
 
 pub fn Builder.add(edit self, name: Str, pattern: [ReferencePeak]) {
-  @unsealed.add(name, pattern)
+  require pattern.size >= 2
+  claim never panics
+
   if @unsealed.count() == @block_size { @end_block() }
+  @unsealed.add(name, pattern)
 }
 
 pub fn Builder.finish(take self) -> List<u8> {
+  claim never panics
+
   if @unsealed.count() > 0 { @end_block() }
-  @bytes.extend(@writer.ending())
-  take @bytes
+  ending = @writer.ending()
+  var bytes = take @bytes
+  bytes.extend(ending)
+  bytes
 }
 
 fn Builder.end_block(edit self) {
+  require @unsealed.count() > 0
+  claim never panics
+  claim @unsealed.count() == 0 and @block_size == old @block_size
+
   sealed = seal(replace(edit @unsealed, block.Builder.new()).finish())
   @writer.list(sealed)
   @bytes.extend(sealed.bytes)
@@ -212,6 +230,7 @@ fn Part.checked(self, bytes: [u8], at: Size) -> [u8] {
 // Checks every byte of the index, and returns the first round's shortlists.
 pub fn Index.shortlists(self, measured: BinSet, sieve: Sieve) -> List<Shortlist> {
   proved require is_first_round(measured, sieve.stage)
+  claim never panics
   claim if succeeds {
     every list in result { @owns(list) }
   }
@@ -363,6 +382,7 @@ fn Index.shortlist(
   edit buffer: List<u8>,
 ) -> Shortlist {
   proved require is_first_round(wanted.bins, sieve.stage) and number < @blocks.size
+  claim never panics
   claim if succeeds { @owns(result) }
   claim if succeeds and @known() is some(contents) {
     @is_shortlist_of(contents, number, result, sieve.stage)
@@ -403,6 +423,8 @@ proof fn has_pair_of_bins(measured: BinSet, stage: Stage, pattern: [ReferencePea
 
 // Checks every byte of the index, for a run that won't search it.
 pub fn Index.check(self) {
+  claim never panics
+
   for listing in @blocks {
     for part in [listing.pairs, listing.records, listing.names] { _ = @read(part) }
   }
@@ -412,6 +434,7 @@ pub spec fn Index.has_block(self, number: Int) -> Bool { number < @blocks.size }
 
 pub fn Index.name(self, id: Id) -> Text {
   proved require @has_block(id.block)
+  claim never panics
 
   block.name_at(@read(@blocks[id.block].names), id.place)
 }

@@ -9,7 +9,7 @@ pub data Share { from: Size, to: Size }
 
 // Shares out the jobs from 0 to `count`. Together they're as much work as searching `bytes` of an
 // index.
-pub fn shares(count: Size, bytes: Int) -> List<Share> {
+pub fn shares(count: Size, bytes: i128) -> List<Share> {
   claim every share in result { share.from <= share.to <= count }
   claim every job in 0..count {
     any share in result { share.from <= job < share.to }

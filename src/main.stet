@@ -136,12 +136,16 @@ fn write_index(file: cli.File, take output: Output) -> (index.Writer, Output) {
   }
 
   if done.joined.writer.count == 0 { fail refusal(file, "there are no substances in it") }
-  done.output.add(done.joined.writer.ending())
+  ending = done.joined.writer.ending() catch e { fail refusal(file, "{e}") }
+  done.output.add(ending)
   (done.joined.writer, take done.output)
 }
 
 fn identify(index_file: cli.File, peaks_file: cli.File, tolerance: Tolerance) -> u8 {
   claim never uses files except [files.read]
+
+  // Neither file can crash it, whatever is in them.
+  claim never panics
 
   // It prints every peak that it read from the measurement, and every missing peak.
   claim if succeeds {
@@ -196,9 +200,10 @@ fn Stored.open(path: Path) -> Stored {
   file = io.open(path)
   stat = file.stat()
   if stat.kind is :file
+      and Size.of(stat.size) is some(size)
       and file.read_exact(0, index.header.size) is some(start)
       and not old_index.is_old(start) {
-    return :on_disk(file, stat.size)
+    return :on_disk(file, size)
   }
 
   :in_memory(file.read_all())

@@ -27,6 +27,8 @@ pub const byte_order_mark: [u8; 3] = [0xef, 0xbb, 0xbf]
 
 // Returns a measurement's peaks, in the order that they're written.
 pub fn parse_peaks(text: [u8]) -> List<Peak> {
+  claim never panics
+
   var measured = List<Peak>()
   for at, line in (text.strip_prefix(byte_order_mark) else text).lines() {
     if content(line) is some(written) { measured.push(parse_peak(written, at + 1)) }

@@ -61,6 +61,8 @@ pub fn open(file: [u8]) -> Index {
 // Returns an index in today's format, of just the substances that have two key peaks in the
 // `measured` bins.
 pub fn Index.excerpt(self, measured: BinSet) -> List<u8> {
+  claim never panics
+
   var builder = index.Builder.new(), pattern = List<ReferencePeak>()
   for id in @candidates(measured, measured).iter() {
     @read_pattern(id, edit pattern)
@@ -75,6 +77,11 @@ pub fn Index.excerpt(self, measured: BinSet) -> List<u8> {
 // which is in the `unexplained` bins.
 pub fn Index.candidates(self, measured: BinSet, unexplained: BinSet) -> BitSet {
   claim never panics
+  claim if succeeds {
+    every id: Size {
+      if result.has(id) { id < @count }
+    }
+  }
 
   old_pairs.search(@pairs, @count, measured, unexplained)
 }

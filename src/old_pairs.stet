@@ -18,6 +18,11 @@ import ./index_format { Damaged }
 // `unexplained`. Every id has to be below `id_count`.
 pub fn search(packed: [u8], id_count: Size, measured: BinSet, unexplained: BinSet) -> BitSet {
   claim never panics
+  claim if succeeds {
+    every id: Size {
+      if result.has(id) { id < id_count }
+    }
+  }
 
   var found = BitSet.new()
   each_bin_in(packed, measured, (row, cells) => {

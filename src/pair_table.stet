@@ -73,7 +73,7 @@ pub spec fn lists(packed: [u8], postings: [Posting]) -> Bool {
   }
 }
 
-pub fn pack(take postings: List<Posting>) -> List<u8> {
+pub inline fn pack(take postings: List<Posting>) -> List<u8> {
   require postings.size > 0
   claim lists(result, old postings)
 
@@ -86,6 +86,7 @@ pub fn pack(take postings: List<Posting>) -> List<u8> {
 fn Table.of(postings: [Posting]) -> Table {
   require postings.size > 0
   proved require is_in_order(postings.map(posting => posting.row))
+  claim never panics
   claim every posting in postings { result.has(posting) }
   claim result.steps.size <= 4 * postings.size
 
@@ -136,6 +137,8 @@ inline fn add_steps(edit steps: List<Step>, from: Int, posting: Posting) {
 }
 
 fn Table.packed(self) -> List<u8> {
+  require @steps.size <= u16.max_value()
+  claim never panics
   claim is_packed(result, self)
 
   postings_at = header_size + row_size * (@starts.size + 1)
@@ -178,7 +181,9 @@ inline fn Posting.bin(self, axis: Axis) -> u16 {
 
 // A stable counting sort.
 inline fn sort_into(edit sorted: [Posting], postings: [Posting], axis: Axis) {
+  require postings.size <= u16.max_value()
   proved require sorted.size == postings.size
+  claim never panics
   claim every posting in postings { sorted.has(posting) }
   claim is_in_order(sorted.map(item => item.bin(axis)))
 

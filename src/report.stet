@@ -72,6 +72,7 @@ spec fn label_of(found: Findings, turn: Int) -> [u8] {
 }
 
 pub fn text(outcome: Outcome) -> Text {
+  claim never panics
   claim shows(result.bytes, outcome.found)
 
   found = outcome.found

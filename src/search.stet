@@ -29,6 +29,7 @@ spec fn all_were_allowed(found: Findings) -> Bool {
 }
 
 pub fn identify<S: Source>(library: Index<S>, measured: [Peak], tolerance: Tolerance) -> Outcome {
+  claim never panics
   claim if succeeds {
     is_permutation(result.found.measured, measured) and result.found.tolerance == tolerance
   }
@@ -90,6 +91,7 @@ fn best_of<S: Source>(
   sieve: Sieve,
 ) -> Leader? {
   proved require every list in lists { library.owns(list) }
+  claim never panics
   claim if succeeds {
     every list in lists { library.owns(list) }
   }
@@ -145,6 +147,8 @@ fn challenge<S: Source>(
     sample.stage.allows(best.pattern) and library.has_block(best.contender.id.block)
   }
 
+  claim never panics
+
   claim library.owns(list)
   claim if leader is some(best) {
     sample.stage.allows(best.pattern) and library.has_block(best.contender.id.block)
@@ -183,6 +187,7 @@ fn sift_all<S: Source>(
   next_sieve: Sieve,
 ) -> List<Contender> {
   proved require every list in lists { library.owns(list) }
+  claim never panics
   claim if succeeds {
     every list in lists { library.owns(list) }
   }
@@ -196,7 +201,7 @@ fn sift_all<S: Source>(
   }
 
   before = lists.take()
-  bytes = bytes_per_substance * before.sum(list => list.size())
+  bytes = before.sum(list => i128(bytes_per_substance * list.size()))
   shares = jobs.shares(before.size, bytes)
   sifted =
     cores.map(shares, share => sift_some(library, before[share.from..share.to], round, next_sieve))
@@ -311,6 +316,7 @@ fn sift_some<S: Source>(
   next_sieve: Sieve,
 ) -> (List<Shortlist>, List<Contender>) {
   proved require every list in lists { library.owns(list) }
+  claim never panics
   claim if succeeds {
     every list in result.0 { library.owns(list) }
   }
@@ -344,6 +350,7 @@ fn sift_some<S: Source>(
 
 fn Round.look_alikes(self, list: Shortlist, records: [u8]) -> List<Contender> {
   proved require records.size == list.records.size
+  claim never panics
   claim if succeeds {
     every rival in result { rival.id.block == list.block }
   }

@@ -86,6 +86,7 @@ pub fn Shortlist.first(
   proved require candidates.size <= max_substances and records.size <= u32.max_value()
   proved require every candidate in candidates { candidate.fits(records.size) }
   proved require sieve.stage.unexplained == sieve.stage.measured
+  claim never panics
   claim result.comes_from(number, records, false)
   claim every sought: Sought {
     every candidate in old candidates {
@@ -123,6 +124,7 @@ pub spec fn is_allowed(sought: Sought, stage: Stage) -> Bool {
 // Returns the next round's list.
 pub fn Shortlist.sift(self, records: [u8], sieve: Sieve) -> Shortlist {
   proved require records.size == @records.size
+  claim never panics
   claim result.comes_from(@block, @records, @kept is not none)
   claim every sought: Sought {
     if records == @records and @has(sought) and is_allowed(sought, sieve.stage) {
@@ -135,6 +137,7 @@ pub fn Shortlist.sift(self, records: [u8], sieve: Sieve) -> Shortlist {
 
 fn Shortlist.good_enough(self, records: [u8], weights: [Weight], sieve: Sieve) -> Shortlist {
   proved require records.size == @records.size and weights.size == @candidates.size
+  claim never panics
   claim result.comes_from(@block, @records, @kept is not none)
   claim every sought: Sought {
     every at, candidate in @candidates {
@@ -199,6 +202,7 @@ const block_sizes_per_kept = 8
 
 fn Shortlist.keep_if_small(edit self, records: [u8]) {
   proved require records.size == @records.size
+  claim never panics
   claim @comes_from(old @block, old @records, old @kept is not none)
   claim every sought: Sought {
     if records == old @records and (old self).has(sought) { @has(sought) }
@@ -263,6 +267,7 @@ pub fn Shortlist.challenge(
 ) {
   proved require records.size == @records.size
   proved require if leader is some(best) { sample.stage.allows(best.pattern) }
+  claim never panics
   claim @block == old @block and @records == old @records and (@kept is none) == (old @kept is none)
   claim if leader is some(best) { sample.stage.allows(best.pattern) } else { old leader is none }
   claim is_old_or_from(leader, old leader, @block)

@@ -149,6 +149,7 @@ type Mesh { tables: Tables, flat: Flat, unit: F64 }
   claim agrees(@flat, @tables)
 
 fn Mesh.of(spans: [Span]) -> Mesh {
+  claim never panics
   claim every span in spans { result.tables.covers(span.window) }
 
   strongest = spans.max_by(span => span.strength)?.strength else 1
@@ -194,6 +195,7 @@ pub type Sieve { unexplained: Mesh, shared: Mesh?, pub readonly stage: ProofOnly
 
 // Both lists run from the narrowest spacing to the widest.
 pub fn Sieve.new(measured: [Peak], unexplained: [Peak], tolerance: Tolerance) -> Sieve {
+  claim never panics
   claim result.stage == Stage { measured, unexplained, tolerance }
 
   shared = measured.filter_map(peak => shared_span(peak, unexplained, tolerance))
@@ -445,6 +447,7 @@ pub fn Sieve.ceilings(
 ) -> List<F64> {
   require weights.size == candidates.size
   proved require every candidate in candidates { candidate.fits(records.size) }
+  claim never panics
   claim result.size == candidates.size
 
   shared = if @shared is some(mesh) {

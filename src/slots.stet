@@ -238,6 +238,8 @@ pub fn Slots.unpack(self, edit pattern: List<ReferencePeak>) {
 pub data Codes { first: u16, last: u16 }
 
 pub inline fn Slots.has_any(self, codes: Codes) -> Bool {
+  claim never panics
+
   (first_high, first_low) = (u8(codes.first >> 8), u8.wrap(codes.first))
   (last_high, last_low) = (u8(codes.last >> 8), u8.wrap(codes.last))
   for done in 0..@count by lanes {
