@@ -29,6 +29,12 @@ pub const byte_order_mark: [u8; 3] = [0xef, 0xbb, 0xbf]
 pub fn parse_peaks(text: [u8]) -> List<Peak> {
   claim never panics
 
+  // No line is skipped unless it's blank or a comment.
+  claim if succeeds {
+    result.size == (text.strip_prefix(byte_order_mark) else text).lines()
+      .count(line => content(line) is not none)
+  }
+
   var measured = List<Peak>()
   for at, line in (text.strip_prefix(byte_order_mark) else text).lines() {
     if content(line) is some(written) { measured.push(parse_peak(written, at + 1)) }

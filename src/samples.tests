@@ -26,7 +26,7 @@ pub fn index_of(library: [Substance]) -> List<u8> {
   builder.finish()
 }
 
-pub type InMemory { bytes: List<u8> }
+pub data InMemory { bytes: List<u8> }
 
 pub InMemory is index.Source {
   fn size(self) -> Size { @bytes.size }

@@ -6,7 +6,7 @@ import ./old_index
 import ./old_writer
 import ./peaks { BasisPoints, Spacing, max_spacing }
 import ./plain
-import ./samples { block_size, card, index_of, opened, peaks_of }
+import ./samples { InMemory, block_size, card, index_of, opened, peaks_of }
 
 // The tolerance is 0.5%.
 fn outcome_of(library: [Substance], measured: [(Spacing, Int)]) -> Outcome {
@@ -278,4 +278,31 @@ test "nonsense with the right checksums is refused or searched, and never crashe
   _ = identify(library, peaks_of(listed), Tolerance { basis_points: 10 }) catch Damaged(_) {
     return
   }
+}
+
+// An index whose byte at `changed_at` is different whenever a read starts there.
+type Changing { file: InMemory, changed_at: Int }
+
+Changing is Source {
+  fn size(self) -> Size { @file.size() }
+  fn known(self) -> ProofOnly<List<u8>?> { proof_only(none) }
+
+  fn read_at(self, at: Size, edit into: [u8]) -> Int {
+    count = @file.read_at(at, edit into)
+    if at == @changed_at { into[0] ^= 1 }
+    count
+  }
+}
+
+// The proof that the search misses nothing stops at a file that changes, so this has to be noticed.
+test "a block that changes before it's read again is refused" {
+  listed: List<(Spacing, Int)> = [(1000, 100), (2000, 70), (3000, 40)]
+  file = index_of(List.filled(block_size, card("x", listed)))
+
+  // The directory has one block's listing, and the first read of that block starts at its pairs.
+  listing = file[file.size - 32..]
+  records_at = index.header.size + listing.load_le32(0)
+  changed_at = each(records_at, records_at + listing.load_le32(8))
+  library = index.open(Changing { file: InMemory { bytes: file }, changed_at })
+  expect identify(library, peaks_of(listed), Tolerance { basis_points: 50 }) fails Damaged {}
 }

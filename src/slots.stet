@@ -239,16 +239,23 @@ pub data Codes { first: u16, last: u16 }
 
 pub inline fn Slots.has_any(self, codes: Codes) -> Bool {
   claim never panics
+  claim result == any at in 0..@count { codes.first <= @code(at) <= codes.last }
 
   (first_high, first_low) = (u8(codes.first >> 8), u8.wrap(codes.first))
   (last_high, last_low) = (u8(codes.last >> 8), u8.wrap(codes.last))
   for done in 0..@count by lanes {
+    invariant every at in 0..min(done, @count) { not (codes.first <= @code(at) <= codes.last) }
+
     high = @padded[done..done + lanes]
     low = @padded[@count + done..@count + done + lanes]
     inside = masks.bitmask_x64(k => {
       ((high[k] > first_high) | ((high[k] == first_high) & (low[k] >= first_low)))
         & ((high[k] < last_high) | ((high[k] == last_high) & (low[k] <= last_low)))
     })
+
+    prove every k in 0..min(@count - done, lanes) {
+      has_bit(inside, k) == (codes.first <= @code(done + k) <= codes.last)
+    }
 
     if masks.first_set_bit(inside) < min(@count - done, lanes) { return true }
   }

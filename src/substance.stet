@@ -24,6 +24,9 @@ const max_float_strength = 1 << 40
 
 // Replaces what's in `pattern` with the listed peaks, in the same order.
 pub simd fn scale(listed: [Peak], edit pattern: List<ReferencePeak>) {
+  claim pattern.size == listed.size
+  claim every at, peak in listed { pattern[at].spacing == peak.spacing }
+
   var strongest: Strength = 1
   for at, peak in listed {
     invariant every earlier in 0..at { listed[earlier].strength <= strongest }
