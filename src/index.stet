@@ -7,6 +7,8 @@
 //   directory   for each part of each block, 4 bytes for its size and 4 for its CRC-32
 //   4 bytes     how many blocks there are
 //   4 bytes     the CRC-32 of the directory and that number
+part proofs/index
+
 import cores
 import crc
 import io
@@ -265,72 +267,10 @@ fn Index.shortlists_by_share(
   cores.map(shares, share => @shortlists_in(share, wanted, sieve))
 }
 
-spec fn Index.are_shortlists_of(self, share: Share, lists: [Shortlist], stage: Stage) -> Bool {
-  lists.size == share.to - share.from and every k, list in lists {
-    @owns(list)
-      and if @known() is some(contents) { @is_shortlist_of(contents, share.from + k, list, stage) }
-  }
-}
-
-pub proof fn owns_all<S: Source>(library: Index<S>, parts: [List<Shortlist>], lists: [Shortlist]) {
-  require jobs.is_joined(lists, parts),
-    every part in parts {
-      every list in part { library.owns(list) }
-    }
-
-  claim every list in lists { library.owns(list) } by { unfold jobs.is_joined(lists, parts) }
-}
-
-proof fn covers_every_block<S: Source>(
-  library: Index<S>,
-  contents: [u8],
-  shares: [Share],
-  found: [List<Shortlist>],
-  lists: [Shortlist],
-  stage: Stage,
-) {
-  require jobs.is_joined(lists, found), found.size == shares.size
-  require every number in 0..library.blocks.size {
-    any share in shares { share.from <= number < share.to }
-  }
-
-  require every at, share in shares {
-    found[at].size == share.to - share.from and every k, list in found[at] {
-      library.is_shortlist_of(contents, share.from + k, list, stage)
-    }
-  }
-
-  claim library.hides_none(contents, lists, stage)
-
-  unfold jobs.is_joined(lists, found)
-  prove every list in lists { library.is_current(contents, list) }
-  prove every sought: Sought {
-    if library.has(contents, sought) and is_allowed(sought, stage) { is_on(lists, sought) }
-  } by {
-    if shares.find_where(share => share.from <= sought.id.block < share.to) is some(at) {
-      prove found[at][sought.id.block - shares[at].from].has(sought)
-    }
-  }
-}
-
 // Nothing is explained yet, and the bins have every spacing that matches.
 spec fn is_first_round(measured: BinSet, stage: Stage) -> Bool {
   stage.unexplained == stage.measured and every spacing: Spacing {
     if stage.is_measured(spacing) { measured.has(bin_of(spacing)) }
-  }
-}
-
-spec fn Index.is_shortlist_of(
-  self,
-  contents: [u8],
-  number: Int,
-  list: Shortlist,
-  stage: Stage,
-) -> Bool {
-  @is_current(contents, list) and every sought: Sought {
-    if sought.id.block == number and @has(contents, sought) and is_allowed(sought, stage) {
-      list.has(sought)
-    }
   }
 }
 
@@ -406,19 +346,6 @@ fn Index.shortlist(
   }
 
   Shortlist.first(number, records, block.candidates(pairs, records, wanted), sieve)
-}
-
-proof fn has_pair_of_bins(measured: BinSet, stage: Stage, pattern: [ReferencePeak]) {
-  require is_first_round(measured, stage), stage.has_key_pair(pattern)
-  claim block.has_wanted_pair(pattern, measured)
-
-  prove every place in 0..substance.key_total(pattern) {
-    if stage.is_measured(substance.key_spacing(pattern, place)) {
-      measured.has(block.key_bin(pattern, place))
-    }
-  } by {
-    substance.key_is_a_peak(pattern, place)
-  }
 }
 
 // Checks every byte of the index, for a run that won't search it.

@@ -2,6 +2,8 @@
 //
 // A table has one entry for several codes, which counts as matched if any of them matches. So a
 // pattern never looks worse here than it does to fit.stet, which has the last word.
+part proofs/sieve
+
 import ./block { Candidate }
 import ./peaks { Peak, Spacing, Strength, Tolerance, Window, max_spacing }
 import ./rules { Stage }
@@ -105,13 +107,6 @@ inline fn Tables.mark(edit self, code: u16, units: u8) {
     looks_up_entries(old self, other)
     looks_up_entries(self, other)
   }
-}
-
-proof fn looks_up_entries(tables: Tables, any_code: u16) {
-  spec code = any_code / codes_per_mark * codes_per_mark
-  claim tables.has(any_code)
-    == ((tables.marks[row_of(code, marks_bit)][lane_of(code)] & mark_of(u8.wrap(code))) != 0
-      and tables.strengths[row_of(code, strengths_bit)][lane_of(code)] != 0)
 }
 
 // What the tables say of each mark, by its code's low byte and then its high byte.
@@ -273,10 +268,6 @@ spec fn Tables.percent_of(self, pattern: [ReferencePeak]) -> Int {
   pattern.sum(peak => if @has(code_of(peak.spacing)) { peak.percent } else { 0 })
 }
 
-spec fn Tables.percent_in(self, packed: Slots, from: Int, to: Int) -> Int {
-  range_list(from, to).sum(at => packed.marked_percent(at, code => @has(code)))
-}
-
 simd fn Mesh.weigh(self, records: [u8], candidates: [Candidate]) -> List<Weight> {
   proved require every candidate in candidates { candidate.fits(records.size) }
   claim never panics
@@ -334,18 +325,6 @@ inline fn weight_of(tables: Tables, flat: Flat, packed: Slots) -> Weight {
   }
 
   Weight { new_percent, overlap }
-}
-
-proof fn adds_row(tables: Tables, packed: Slots, done: Int, percents: Row, end: Int) {
-  require 0 <= done < packed.count, 0 <= end <= lanes
-  require every k in 0..lanes {
-    percents[k] == packed.marked_percent(done + k, code => tables.has(code))
-  }
-
-  claim tables.percent_in(packed, 0, min(done + end, packed.count))
-    == tables.percent_in(packed, 0, done) + percents[..end].sum()
-
-  if end > 0 { adds_row(tables, packed, done, percents, end - 1) }
 }
 
 inline fn marked_percents(take last_bytes: Row, units: Row) -> Row {
