@@ -88,8 +88,6 @@ pub simd fn Builder.add(edit self, name: Str, pattern: [ReferencePeak]) {
   keys = Keys.of(pattern)
   var key_bins = [u16(0); key_peak_count]
   for k in 0..key_peak_count {
-    invariant every done in 0..min(k, pattern.size) { key_bins[done] == key_bin(pattern, done) }
-
     if keys.spacing(k) is some(spacing) { key_bins[k] = u16(bin_of(spacing)) }
   }
 
@@ -112,9 +110,7 @@ inline fn put_record(edit records: List<u8>, place: u16, pattern: [ReferencePeak
 
   records.put_le16(place)
   records.put_le16(u16(min(pattern.sum(peak => peak.percent), 0xffff)))
-  spec slots_at = records.size
   _ = slots.pack(pattern, edit records)
-  prove records[(old records).size..][record_header_size..] == records[slots_at..]
 }
 
 pub inline fn Builder.finish(take self) -> Block {
@@ -140,7 +136,6 @@ pub inline fn Builder.finish(take self) -> Block {
 
   runs = sorted.chunks_by(added => added.size)
   bytes.reserve_exact(2 * leb128.max_size * runs.size + @records.size + lanes + @names.size)
-  proof runs_are_even(sorted)
   put_runs(edit bytes, runs, @records)
   bytes.grow_by(lanes, 0)
   names_at = bytes.size
@@ -168,7 +163,6 @@ fn by_size(added: [Added]) -> List<Added> {
   spec unsorted = order
   numbers.sort_ints(edit order)
   prove every place, key in unsorted { key % max_substances == place and order.has(key) }
-  prove every key in order { unsorted.has(key) }
   order.map(key => added[key % max_substances])
 }
 
@@ -181,7 +175,6 @@ fn postings_of(sorted: [Added]) -> List<Posting> {
   var postings = List<Posting>()
   postings.reserve_exact(sorted.size * key_peak_count * (key_peak_count - 1) / 2)
   for position, added in sorted {
-    invariant position <= postings.size <= 6 * position
     invariant every done in 0..position { has_pairs(postings, done, sorted[done].pattern) }
 
     pair_table.add_pairs(edit postings, u16(position), added.key_bins[..added.key_count])
@@ -291,7 +284,6 @@ inline fn pick(records: [u8], has_pair: Found) -> List<Candidate> {
   spec var passed = 0
   while not input.is_at_end() {
     invariant passed >= 0 and found.size <= first <= max_substances
-    invariant every listed in found { listed.fits(records.size) }
     invariant input.rest.size <= records.size - lanes
       and input.rest == records[records.size - lanes - input.rest.size..records.size - lanes]
     invariant every runs: List<List<Added>> {
@@ -416,9 +408,6 @@ inline fn pick_in_run(
   for done in 0..length by 64 {
     invariant (old found).is_prefix_of(found) and found.size <= (old found).size + min(done, length)
     invariant every listed in found[(old found).size..] { listed.fits(records.size) }
-    invariant every k in 0..min(done, length) {
-      if has_pair[first + k] { has_record(found, records, run_at + k * size, count) }
-    }
 
     var mask = masks.bitmask_x64(k => has_pair[first + done + k])
     spec var from = 0
@@ -429,7 +418,6 @@ inline fn pick_in_run(
       }
 
       invariant (old found).is_prefix_of(found) and found.size <= (old found).size + done + from
-      invariant every listed in found[(old found).size..] { listed.fits(records.size) }
       invariant every k in 0..done + from {
         if has_pair[first + k] { has_record(found, records, run_at + k * size, count) }
       }

@@ -243,7 +243,6 @@ pub fn Index.shortlists(self, measured: BinSet, sieve: Sieve) -> List<Shortlist>
   shares = jobs.shares(@blocks.size, @source.size())
   found = @shortlists_by_share(shares, wanted, sieve)
   lists = jobs.joined(found)
-  proof owns_all(self, found, lists)
   proof if @known() is some(contents) {
     covers_every_block(self, contents, shares, found, lists, sieve.stage)
   }
@@ -279,11 +278,7 @@ fn Index.shortlists_in(self, share: Share, wanted: Wanted, sieve: Sieve) -> List
   claim if succeeds { @are_shortlists_of(share, result, sieve.stage) }
 
   var lists = List<Shortlist>(), buffer = List<u8>()
-  for number in share.from..share.to {
-    invariant @are_shortlists_of(Share { from: share.from, to: number }, lists, sieve.stage)
-
-    lists.push(@shortlist(number, wanted, sieve, edit buffer))
-  }
+  for number in share.from..share.to { lists.push(@shortlist(number, wanted, sieve, edit buffer)) }
 
   lists
 }

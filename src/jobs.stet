@@ -18,11 +18,6 @@ pub fn shares(count: Size, bytes: i128) -> List<Share> {
   core_count = if bytes <= bytes_for_one_core { 1 } else { cores.count() }
   var made = List<Share>(), from: Size = 0
   while from < count {
-    invariant from <= count and every share in made { share.from <= share.to <= count }
-    invariant every job in 0..from {
-      any share in made { share.from <= job < share.to }
-    }
-
     // The shares get smaller, so that the cores finish together even if one starts late.
     to = if core_count <= 1 { count } else { from + (count - from) / core_count / 2 + 1 }
     made.push(Share { from, to })

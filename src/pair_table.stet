@@ -99,17 +99,9 @@ fn Table.of(postings: [Posting]) -> Table {
     invariant starts.size == if at == 0 { 0 } else { postings[at - 1].row - first_row + 1 }
     invariant every done in postings[..at] { is_listed(first_row, starts, steps, done) }
 
-    spec (starts_before, steps_before) = (starts, steps)
     starts.grow_to(Int(posting.row - first_row) + 1, steps.size)
     add_steps(edit steps, cell, posting)
     cell = posting.cell
-    prove every done in postings[..at] { is_listed(first_row, starts, steps, done) } by {
-      stays_listed(first_row, starts_before, steps_before, starts, steps, done)
-    }
-
-    prove is_listed(first_row, starts, steps, posting) by {
-      prove steps[steps.size - 1].cell == posting.cell
-    }
   }
 
   Table { first_row, starts, steps }
@@ -125,8 +117,6 @@ inline fn add_steps(edit steps: List<Step>, from: Int, posting: Posting) {
   var cell = from
   while (posting.cell - cell).abs() > max_gap {
     invariant (old steps).is_prefix_of(steps) and are_close(from, steps[(old steps).size..])
-    invariant 0 <= cell < bin_count
-      and cell == if steps.size == (old steps).size { from } else { steps[steps.size - 1].cell }
     invariant (posting.cell - cell).abs() + max_gap * (steps.size - (old steps).size) < bin_count
 
     cell += max_gap * (posting.cell - cell).sign()
@@ -247,10 +237,6 @@ pub fn Wanted.of(bins: BinSet) -> Wanted {
 
   var stretches = List<(Bin, Size)>()
   for bin in 0..bin_count {
-    invariant every done in 0..bin {
-      if bins.has(done) { is_among(stretches, done) }
-    }
-
     invariant every stretch in stretches { stretch.0 <= stretch.1 }
 
     if not bins.has(bin) { continue }
@@ -341,8 +327,6 @@ pub fn search(packed: [u8], wanted: Wanted) -> Found {
         found[Int(posting.position)]
       }
     }
-  } by {
-    finds_posting(table, posting, wanted, found)
   }
 
   found
@@ -365,10 +349,6 @@ inline fn search_stretch(postings: [u8], cell_before: u16, wanted: BinSet, edit 
 
   var cell = Bin.of(cell_before) else fail Damaged {}
   for at in 0..(postings.size - 1) / posting_size {
-    invariant every position, was_found in old found {
-      if was_found { found[position] }
-    }
-
     invariant every table: Table {
       every from: Size {
         every to: Size {
@@ -381,8 +361,6 @@ inline fn search_stretch(postings: [u8], cell_before: u16, wanted: BinSet, edit 
     }
 
     posting = postings.load_le32(posting_size * at)
-    prove posting % 0x100_0000 == le24_at(postings, posting_size * at)
-    prove (posting & 0xfff) + 0x1000 * ((posting >> 12) & 0xfff) == posting % 0x100_0000 by bits
     prove every table: Table {
       every from: Size {
         every to: Size {

@@ -113,11 +113,6 @@ fn best_of<S: Source>(
   var leader: Leader? = none, buffer = List<u8>()
   order = lists.sorted_indexes((one, other) => one.ceiling > other.ceiling)
   for done, at in order {
-    invariant lists.size == (old lists).size and every list in lists { library.owns(list) }
-    invariant if leader is some(best) {
-      sample.stage.allows(best.pattern) and library.has_block(best.contender.id.block)
-    }
-
     invariant if library.known() is some(contents)
         and (every list in old lists { library.is_current(contents, list) }) {
       (every list in lists { library.is_current(contents, list) }) and every sought: Sought {
@@ -211,25 +206,13 @@ fn sift_all<S: Source>(
     every list in sifted[at].0 { library.owns(list) }
   }
 
-  prove every at in 0..shares.size {
-    every rival in sifted[at].1 { library.has_block(rival.id.block) }
-  }
-
-  prove if library.known() is some(contents) {
-    every at, share in shares {
-      were_sifted(library, contents, before[share.from..share.to], sifted[at].0, next_sieve.stage)
-    }
-  }
-
   (passed, alike) = (sifted.map(share => share.0), sifted.map(share => share.1))
   lists = jobs.joined(passed)
-  proof index.owns_all(library, passed, lists)
   proof if library.known() is some(contents) {
     sifts_every_list(library, contents, before, shares, passed, lists, next_sieve.stage)
   }
 
   rivals = jobs.joined(alike)
-  proof has_all_rivals(library, alike, rivals)
   rivals
 }
 
@@ -255,8 +238,6 @@ fn sift_some<S: Source>(
 
   var passed = List<Shortlist>(), alike = List<Contender>(), buffer = List<u8>()
   for at, list in lists {
-    invariant every done in passed { library.owns(done) }
-    invariant every rival in alike { library.has_block(rival.id.block) }
     invariant if library.known() is some(contents) {
       were_sifted(library, contents, lists[..at], passed, next_sieve.stage)
     }

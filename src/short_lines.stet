@@ -133,10 +133,6 @@ pub simd fn Batch.next(edit self, text: [u8]) -> Bool {
   }
 
   for first in 0..@count by lines_per_row {
-    invariant every done in 0..first {
-      was_read(heads[done], tails[done], bit_counts[done], @spacings[done], @strengths[done])
-    }
-
     var spacings = [u64(0); lines_per_row], strengths = [u64(0); lines_per_row]
     for k in 0..lines_per_row {
       invariant every done in 0..k {
@@ -161,17 +157,8 @@ pub simd fn Batch.next(edit self, text: [u8]) -> Bool {
       )
     }
 
-    spec earlier = self
     for k in 0..lines_per_row { @spacings[first + k] = u32.wrap(spacings[k]) }
     for k in 0..lines_per_row { @strengths[first + k] = Int.wrap(strengths[k]) }
-    prove every done in 0..first {
-      @spacings[done] == earlier.spacings[done] and @strengths[done] == earlier.strengths[done]
-    }
-
-    prove every done in first..first + lines_per_row {
-      @spacings[done] == u32.wrap(spacings[done - first])
-        and @strengths[done] == Int.wrap(strengths[done - first])
-    }
   }
 
   prove every at in 0..@count {
@@ -181,8 +168,6 @@ pub simd fn Batch.next(edit self, text: [u8]) -> Bool {
     }
   } by {
     prove was_read(heads[at], tails[at], bit_counts[at], @spacings[at], @strengths[at])
-    unfold was_read(heads[at], tails[at], bit_counts[at], @spacings[at], @strengths[at])
-    finds_gap(heads[at], bit_counts[at])
     size = without_return(@line(text, at)).size
     reads_peak(text[@starts[at]..], size, heads[at], tails[at], bit_counts[at])
   }
@@ -203,8 +188,6 @@ inline fn find_ends(text: [u8], edit starts: [Int; capacity]) -> Int {
       and starts[0] == (old starts)[0]
       and starts[0] <= starts[count] <= at
     invariant if count > 0 { starts[0] < text.size }
-    invariant at == starts[0] or at <= text.size
-    invariant every line in 0..count { is_line(text, starts[line], starts[line + 1]) }
     invariant every passed in starts[count]..at { text[passed] != '\n' }
 
     block = text[at..at + 64]
@@ -216,7 +199,6 @@ inline fn find_ends(text: [u8], edit starts: [Int; capacity]) -> Int {
 
     // Eight at a time is usually all of them, whereas their number can't be predicted.
     for done in 0..found by 8 {
-      invariant mask == without_first(ends, done)
       invariant every line in 0..=count { starts[line] == before[line] }
       invariant every line in count + 1..=count + done {
         starts[line] == at + past_first(ends, line - count)

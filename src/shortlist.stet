@@ -180,15 +180,6 @@ inline fn outweighing(weights: [Weight], missing_percents: [u16]) -> List<u16> {
   // This takes no branch, since nobody can predict which will pass.
   var passed = List.filled(weights.size, u16(0)), count = 0
   for at, weight in weights {
-    invariant passed.size == weights.size
-      and 0 <= count <= at
-      and every done in passed { done < weights.size }
-    invariant every done in 0..at {
-      if weights[done].new_percent > missing_percents[done] {
-        any k in 0..count { passed[k] == done }
-      }
-    }
-
     passed[count] = u16(at)
     count += Int(weight.new_percent > missing_percents[at])
   }
@@ -215,7 +206,6 @@ fn Shortlist.keep_if_small(edit self, records: [u8]) {
   kept.reserve_exact(size + lanes)
   spec before = @candidates
   for done in 0..@candidates.size {
-    invariant @candidates.size == before.size and @candidates[done..] == before[done..]
     invariant kept.size == slot_size * before[..done].sum(candidate => Int(candidate.count))
     invariant every at in 0..done { is_moved(before[at], records, @candidates[at], kept) }
 
@@ -226,7 +216,6 @@ fn Shortlist.keep_if_small(edit self, records: [u8]) {
   }
 
   kept.grow_by(lanes, 0)
-  prove every at, candidate in @candidates { is_moved(before[at], records, candidate, kept) }
   @records = proof_only(kept)
   @kept = Frozen.of(kept)
 }
@@ -288,12 +277,6 @@ pub fn Shortlist.challenge(
   for at, ceiling in sieve.ceilings(records, @candidates, sieve.weigh(records, @candidates)) {
     invariant is_old_or_from(leader, old leader, @block)
     invariant candidates.size == missing_percents.size <= at
-    invariant every candidate in candidates { candidate.fits(records.size) }
-    invariant if leader is some(best) {
-      sample.stage.allows(best.pattern)
-    } else {
-      old leader is none
-    }
 
     invariant every sought: Sought {
       every done in 0..at {

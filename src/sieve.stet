@@ -253,12 +253,6 @@ pub fn Sieve.weigh(self, records: [u8], candidates: [Candidate]) -> List<Weight>
         result[at].new_percent >= @stage.new_percent(pattern)
       }
     }
-  } by {
-    sum_le(
-      pattern,
-      peak => if @stage.is_new(peak.spacing) { peak.percent } else { 0 },
-      peak => if @unexplained.tables.has(code_of(peak.spacing)) { peak.percent } else { 0 },
-    )
   }
 
   @unexplained.weigh(records, candidates)
@@ -283,15 +277,6 @@ simd fn Mesh.weigh(self, records: [u8], candidates: [Candidate]) -> List<Weight>
   tables = copy @tables  // These stay in registers.
   var weights = List.filled(candidates.size, Weight {})
   for position, candidate in candidates {
-    invariant weights.size == candidates.size
-    invariant every at in 0..position {
-      every pattern: List<ReferencePeak> {
-        if candidates[at].is_for(records, pattern) {
-          weights[at].new_percent >= tables.percent_of(pattern)
-        }
-      }
-    }
-
     weights[position] = weight_of(tables, @flat, candidate.slots(records))
   }
 
@@ -315,9 +300,6 @@ inline fn weight_of(tables: Tables, flat: Flat, packed: Slots) -> Weight {
     low = row_at(packed.padded, packed.count + done)
     units = units_of(tables, flat, high, low, min(packed.count - done, lanes))
     percents = marked_percents(row_at(packed.padded, 2 * packed.count + done), units)
-    prove every k in 0..lanes {
-      percents[k] == packed.marked_percent(done + k, code => tables.has(code))
-    }
 
     proof adds_row(tables, packed, done, percents, lanes)
     new_percent += sum_of(percents)

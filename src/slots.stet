@@ -33,7 +33,6 @@ pub proof fn codes_are_in_order(narrow: Spacing, wide: Spacing) {
   claim code_of(narrow) <= code_of(wide)
 
   if narrow >= first_wide_spacing { bins_are_in_order(narrow, wide) }
-  if wide >= first_wide_spacing { bins_are_in_order(first_wide_spacing, wide) }
 }
 
 pub spec fn slot_count(pattern: [ReferencePeak]) -> Int {
@@ -80,7 +79,6 @@ pub inline fn pack(pattern: [ReferencePeak], edit out: List<u8>) -> Size {
       edit packed[count..2 * count],
       edit packed[2 * count..],
     )
-    prove every at in 0..pattern.size { slot_count(pattern[..at]) == at }
     return count
   }
 
@@ -244,18 +242,12 @@ pub inline fn Slots.has_any(self, codes: Codes) -> Bool {
   (first_high, first_low) = (u8(codes.first >> 8), u8.wrap(codes.first))
   (last_high, last_low) = (u8(codes.last >> 8), u8.wrap(codes.last))
   for done in 0..@count by lanes {
-    invariant every at in 0..min(done, @count) { not (codes.first <= @code(at) <= codes.last) }
-
     high = @padded[done..done + lanes]
     low = @padded[@count + done..@count + done + lanes]
     inside = masks.bitmask_x64(k => {
       ((high[k] > first_high) | ((high[k] == first_high) & (low[k] >= first_low)))
         & ((high[k] < last_high) | ((high[k] == last_high) & (low[k] <= last_low)))
     })
-
-    prove every k in 0..min(@count - done, lanes) {
-      has_bit(inside, k) == (codes.first <= @code(done + k) <= codes.last)
-    }
 
     if masks.first_set_bit(inside) < min(@count - done, lanes) { return true }
   }

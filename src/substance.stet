@@ -97,9 +97,6 @@ pub proof fn keys_ignore_order(one: [ReferencePeak], other: [ReferencePeak], pla
   claim key_rank(one, place) == key_rank(other, place)
 
   key_is_a_peak(one, place)
-  key_is_a_peak(other, place)
-  rank = max(key_rank(one, place), key_rank(other, place))
-  prove one.count(peak => rank_of(peak) >= rank) == other.count(peak => rank_of(peak) >= rank)
 }
 
 // A pattern's strongest peaks. Each has its percent above its spacing, so the wider wins a tie.

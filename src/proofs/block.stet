@@ -71,8 +71,6 @@ proof fn holds_all(pairs: [u8], records: [u8], sorted: [Added], postings: [Posti
 
   claim every added in sorted { holds(pairs, records, added.place, added.pattern) } by {
     runs_are_even(sorted)
-    prove are_records(records, runs)
-    unfold holds(pairs, records, added.place, added.pattern)
   }
 }
 
@@ -116,15 +114,6 @@ spec fn are_picked(all: [Added], has_pair: Found, records: [u8], found: [Candida
   }
 }
 
-proof fn picks_record(added: Added, records: [u8], at: Int, count: Int, found: [Candidate]) {
-  require has_record(found, records, at, count),
-    added.size == record_header_size + slot_size * count
-  require at + added.size + lanes <= records.size, records[at..at + added.size] == added.record
-  claim is_picked(added, records, found)
-
-  prove records[at + record_header_size..at + added.size] == added.record[record_header_size..]
-}
-
 proof fn picks_run(
   earlier: [Added],
   run: [Added],
@@ -151,6 +140,5 @@ proof fn picks_run(
     if has_pair[earlier.size + k] { is_picked(added, records, found) }
   } by {
     body_has(run, size, k)
-    picks_record(added, records, run_at + k * size, count, found)
   }
 }

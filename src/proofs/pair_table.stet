@@ -32,10 +32,6 @@ proof fn places_differ(keys: [u16], earlier: Int, at: Int) {
   require 0 <= earlier < at < keys.size
   claim place_of(keys, earlier) != place_of(keys, at)
 
-  prove count_in(keys[..earlier], keys[earlier]) < count_in(keys[..at], keys[earlier])
-  prove count_in(keys[..at], keys[earlier]) <= count_in(keys, keys[earlier])
-  prove count_in(keys[..at], keys[at]) < count_in(keys, keys[at])
-
   if keys[earlier] < keys[at] { bins_are_apart(keys, keys[earlier], keys[at]) }
   if keys[at] < keys[earlier] { bins_are_apart(keys, keys[at], keys[earlier]) }
 }
@@ -52,10 +48,7 @@ proof fn place_is_free(keys: [u16], at: Int) {
       <= place_of(keys, at)
       < count_below(keys, key) + count_in(keys[..at], key))
   } by {
-    prove count_in(keys[..at], key) <= count_in(keys, key)
-    prove count_in(keys[..at], keys[at]) < count_in(keys, keys[at])
     if key < keys[at] { bins_are_apart(keys, key, keys[at]) }
-    if keys[at] < key { bins_are_apart(keys, keys[at], key) }
   }
 }
 
@@ -68,10 +61,7 @@ proof fn fills_below(keys: [u16], sorted: [u16], key: Int) {
       < count_below(keys, sorted[place]) + count_in(keys, sorted[place])
   }
 
-  if key > 0 {
-    fills_below(keys, sorted, key - 1)
-    counts_add_up(keys, key - 1)
-  }
+  if key > 0 { fills_below(keys, sorted, key - 1) }
 }
 
 spec fn is_filled(keys: [u16], sorted: [u16]) -> Bool {
@@ -87,12 +77,6 @@ proof fn fills_in_order(keys: [u16], sorted: [u16]) {
   claim is_in_order(sorted)
 
   fills_below(keys, sorted, bin_count)
-  prove count_below(keys, bin_count) == keys.size
-  prove every later in 0..sorted.size {
-    every earlier in 0..later { sorted[earlier] <= sorted[later] }
-  } by {
-    if sorted[later] < sorted[earlier] { bins_are_apart(keys, sorted[later], sorted[earlier]) }
-  }
 }
 
 // ## A table before it's packed
@@ -128,20 +112,6 @@ spec fn is_listed(first_row: Int, starts: [Size], steps: [Step], posting: Postin
       and step.cell == posting.cell
       and step.position == posting.position
   }
-}
-
-proof fn stays_listed(
-  first_row: Int,
-  starts: [Size],
-  steps: [Step],
-  more_starts: [Size],
-  more_steps: [Step],
-  posting: Posting,
-) {
-  require is_listed(first_row, starts, steps, posting)
-  require starts.is_prefix_of(more_starts), steps.is_prefix_of(more_steps)
-  require every row in starts.size..more_starts.size { more_starts[row] == steps.size }
-  claim is_listed(first_row, more_starts, more_steps, posting)
 }
 
 // ## Its bytes
@@ -206,25 +176,10 @@ proof fn cuts_stretch(packed: [u8], table: Table, from: Int, to: Int) {
   spec bytes =
     packed[table.postings_at() + posting_size * from..table.postings_at() + posting_size * to + 1]
   claim is_stretch(bytes, table.cell_before(from), table, from, to)
-
-  prove every at in 0..to - from {
-    le24_at(bytes, posting_size * at) == table.code_of(from + at)
-  } by {
-    prove has_step(packed, table, from + at)
-  }
 }
 
 spec fn are_found(table: Table, from: Int, to: Int, wanted: BinSet, found: Found) -> Bool {
   every at, step in table.steps {
     if from <= at < to and wanted.has(step.cell) { found[Int(step.position)] }
   }
-}
-
-proof fn finds_posting(table: Table, posting: Posting, wanted: Wanted, found: Found) {
-  require table.has(posting), wanted.bins.has(posting.row), wanted.bins.has(posting.cell)
-  require every stretch in wanted.stretches {
-    are_found(table, start_of(table, stretch.0), start_of(table, stretch.1), wanted.bins, found)
-  }
-
-  claim found[Int(posting.position)]
 }

@@ -118,7 +118,6 @@ proof fn same_number(word: u64, text: [u8], mark: Int) {
   claim is_number(text, mark) == is_word_number(word, first, first + mark)
   claim units_of(text, mark) == word_units(word, first, first + mark) by {
     whole_digits(text, mark)
-    prove every at in -8..14 { digit_at(text, at) == word_digit(word, first, first + at) }
   }
 }
 
@@ -144,8 +143,6 @@ proof fn reads_number(word: u64, text: [u8]) {
 
   prove every mark in 1..=text.size {
     if is_number(text, mark) { is_word_number(word, first, first + mark) }
-  } by {
-    same_number(word, text, mark)
   }
 }
 
