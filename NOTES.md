@@ -18,6 +18,8 @@
 6. A mistyped line or a damaged index is refused with the reason. It's never skipped, and never
    crashes the command.
 7. Building an index never destroys my library or my measurements, or leaves half an index.
+8. A substance is proposed only if it meets README.md's two conditions, and it's the best fit of
+   those that do. The search goes on until none does.
 
 ## Other rules
 - Spacings and strengths are rounded to four decimals as they're read, and must then be above zero.

@@ -70,26 +70,48 @@ An index from the program's first version still works. It's read into memory who
 ten times as long to search, so it's worth making again.
 
 ## What's proved
+The matches:
 - A measured peak is explained exactly when a proposed substance has a peak within the tolerance,
   and it's credited to the first that does. The search neither loses nor adds a measured peak.
-- Each proposed substance explains a peak that the earlier ones didn't.
-- A substance's missing peaks are exactly those with no measured peak within the tolerance.
-- The bins worked out for a peak cover every spacing within its tolerance, across any boundary.
-  Looking those bins up in the index is only tested.
-- No file, however damaged, can crash the code that decodes an index's directory, pair tables,
-  patterns and names. Fetching its bytes and weighing its patterns are only tested.
+- Each proposed substance meets the two conditions above, and explains a peak that the earlier ones
+  didn't. src/rules.stet states those conditions. That it's the best fit, and has the right name, is
+  only tested.
+- The search only stops when no substance in the index's blocks meets the conditions. This is proved
+  for an index that's in memory, as one from a pipe is. One on disk goes through the same code, but
+  that a block is the same when it's read again is checked at run time, by its checksum.
+
+The index:
+- No substance that meets the conditions is lost between being added to a block and reaching a
+  round's shortlist. That covers the bins and their boundaries, the pair table, the records and the
+  sieve. The proof stops at a block's bytes: putting blocks in a file and finding them again is only
+  tested, and so is finding substances in an old index.
+- A pattern reads back with the spacings and percents that were packed.
 - Looking up a pattern's peaks gives the same result with AVX-512 as without it.
+
+The report:
+- What's printed ends with a section for each proposed substance, and then one row for each measured
+  peak, which says whether it's explained, and by which. A section ends with one row for each of the
+  substance's peaks that has no measured peak within the tolerance. The counts and remarks, and how
+  a strength is written, are only tested.
+
+Bad input:
+- No index or measurement, however damaged, can crash `identify`, from fetching the bytes to printing
+  the report. That includes old indexes. It doesn't cover running out of memory, or `index`.
+- The quick reader of a library's lines skips no line. It only accepts two short numbers with one
+  separator, gives the values that their digits spell, and agrees with the ordinary reader.
+- Each line of a measurement that isn't blank or a comment gives one peak, or the file is refused.
 - `identify` changes no file. `index` only saves, and only after its check that the file may be
   replaced. The check itself, which allows only an index or an empty file, is tested.
 
 ## What's only tested
-- The index finds the same candidates as a scan of the whole library, and peaks at the very edge of
-  the tolerance match across many bin boundaries.
-- The shortlists and the bounds on scores change no answer, with or without AVX-512. The search is
-  compared with a plain one that scores every substance in every round, for old indexes too.
+- The bounds on scores change no answer, and the right look-alikes are named. The search is compared
+  with a plain one that scores every substance in every round, with or without AVX-512, and for old
+  indexes too. A bound is also compared with the score itself, in the first round and in later ones.
 - The ranking, on examples and on noisy mixtures from the library of 100,000. It's a heuristic, and
   names a wrong substance in a few such mixtures out of a hundred.
-- The quick way of reading a library agrees with a plain one.
-- Reading the text files, reading back what was packed, and the report's text.
+- The rest of reading the text files: names, long numbers, which mistake is reported, cutting a
+  library into pieces, and turning strengths into percents.
+- Every substance of a library reads back from the file, with its name, and a sound index is never
+  refused.
 - An index that's cut short or has a flipped bit is refused. All of it is checked on every run.
 - A crash, a power cut or a second run leaves the old index or the new one.

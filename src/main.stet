@@ -176,6 +176,10 @@ fn search_index(
     any read_measurement(_) returned measured { is_permutation(result.found.measured, measured) }
   }
 
+  claim if succeeds {
+    result.found.tolerance == tolerance and search.all_were_allowed(result.found)
+  }
+
   stored = Stored.open(index_file.path())
   if stored is :in_memory(bytes) and old_index.is_old(bytes) {
     opened = old_index.open(bytes)

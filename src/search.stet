@@ -24,7 +24,7 @@ pub data LookAlikes { names: List<Text> = [], unnamed: Size = 0 }
 pub data Outcome { found: Findings, look_alikes: List<LookAlikes> }
   where look_alikes.size == found.proposed.size
 
-spec fn all_were_allowed(found: Findings) -> Bool {
+pub spec fn all_were_allowed(found: Findings) -> Bool {
   every turn, chosen in found.proposed {
     found.stage_after(found.proposed[..turn]).allows(chosen.pattern)
   }
