@@ -83,8 +83,8 @@ The matches:
 The index:
 - No substance that meets the conditions is lost between being added to a block and reaching a
   round's shortlist. That covers the bins and their boundaries, the pair table, the records and the
-  sieve. The proof stops at a block's bytes: putting blocks in a file and finding them again is only
-  tested, and so is finding substances in an old index.
+  sieve, if the block's bytes are the same each time they're read. The proof stops at those bytes:
+  putting blocks in a file and finding them again is only tested, and so is searching an old index.
 - A pattern reads back with the spacings and percents that were packed.
 - Looking up a pattern's peaks gives the same result with AVX-512 as without it.
 
