@@ -242,9 +242,13 @@ pub fn Index.shortlists(self, measured: BinSet, sieve: Sieve) -> List<Shortlist>
   wanted = Wanted.of(measured)
   shares = jobs.shares(@blocks.size, @source.size())
   found = @shortlists_by_share(shares, wanted, sieve)
+  spec by_share = found
   lists = jobs.joined(found)
+
+  // These steps aren't needed, but they spare the prover a long search.
+  proof owns_all(self, by_share, lists)
   proof if @known() is some(contents) {
-    covers_every_block(self, contents, shares, found, lists, sieve.stage)
+    covers_every_block(self, contents, shares, by_share, lists, sieve.stage)
   }
 
   lists

@@ -43,8 +43,15 @@ pub spec fn is_joined<T: Exact>(all: [T], parts: [List<T>]) -> Bool {
     }
 }
 
-pub fn joined<T: Copy>(parts: [List<T>]) -> List<T> {
-  claim is_joined(result, parts)
+pub fn joined<T: Copy>(take parts: List<List<T>>) -> List<T> {
+  claim is_joined(result, old parts)
 
-  parts.flatten()
+  var all = List<T>()
+  for done, part in take parts {
+    invariant identical(all, (old parts)[..done].flat_map(earlier => earlier))
+
+    all.append(part)
+  }
+
+  all
 }

@@ -200,20 +200,57 @@ fn sift_all<S: Source>(
   before = lists.take()
   bytes = before.sum(list => i128(bytes_per_substance * list.size()))
   shares = jobs.shares(before.size, bytes)
-  sifted =
-    cores.map(shares, share => sift_some(library, before[share.from..share.to], round, next_sieve))
-  prove every at in 0..shares.size {
-    every list in sifted[at].0 { library.owns(list) }
-  }
-
-  (passed, alike) = (sifted.map(share => share.0), sifted.map(share => share.1))
+  (passed, alike) = apart(sift_by_share(library, before, shares, round, next_sieve))
+  spec (passed_by_share, alike_by_share) = (passed, alike)
   lists = jobs.joined(passed)
-  proof if library.known() is some(contents) {
-    sifts_every_list(library, contents, before, shares, passed, lists, next_sieve.stage)
+  rivals = jobs.joined(alike)
+
+  // These steps spare the prover a long search.
+  proof {
+    index.owns_all(library, passed_by_share, lists)
+    has_all_rivals(library, alike_by_share, rivals)
+    if library.known() is some(contents) {
+      sifts_every_list(library, contents, before, shares, passed_by_share, lists, next_sieve.stage)
+    }
   }
 
-  rivals = jobs.joined(alike)
   rivals
+}
+
+// The next round's lists from one share of this round's, and the look-alikes that were on them.
+type Sifted = (List<Shortlist>, List<Contender>)
+
+// It moves the lists, since they can be long.
+fn apart(take sifted: List<Sifted>) -> (List<List<Shortlist>>, List<List<Contender>>) {
+  claim identical(result.0, (old sifted).map(share => share.0))
+  claim identical(result.1, (old sifted).map(share => share.1))
+
+  var passed = List<List<Shortlist>>(), alike = List<List<Contender>>()
+  for (lists, rivals) in take sifted {
+    passed.push(lists)
+    alike.push(rivals)
+  }
+
+  (passed, alike)
+}
+
+fn sift_by_share<S: Source>(
+  library: Index<S>,
+  lists: [Shortlist],
+  shares: [jobs.Share],
+  round: Round,
+  next_sieve: Sieve,
+) -> List<Sifted> {
+  proved require every list in lists { library.owns(list) }
+  proved require every share in shares { share.from <= share.to <= lists.size }
+  claim never panics
+  claim if succeeds {
+    result.size == shares.size and every at in 0..shares.size {
+      is_sifted(library, lists[shares[at].from..shares[at].to], result[at], next_sieve.stage)
+    }
+  }
+
+  cores.map(shares, share => sift_some(library, lists[share.from..share.to], round, next_sieve))
 }
 
 fn sift_some<S: Source>(
@@ -221,20 +258,10 @@ fn sift_some<S: Source>(
   lists: [Shortlist],
   round: Round,
   next_sieve: Sieve,
-) -> (List<Shortlist>, List<Contender>) {
+) -> Sifted {
   proved require every list in lists { library.owns(list) }
   claim never panics
-  claim if succeeds {
-    every list in result.0 { library.owns(list) }
-  }
-
-  claim if succeeds {
-    every rival in result.1 { library.has_block(rival.id.block) }
-  }
-
-  claim if succeeds and library.known() is some(contents) {
-    were_sifted(library, contents, lists, result.0, next_sieve.stage)
-  }
+  claim if succeeds { is_sifted(library, lists, result, next_sieve.stage) }
 
   var passed = List<Shortlist>(), alike = List<Contender>(), buffer = List<u8>()
   for at, list in lists {

@@ -35,6 +35,15 @@ proof fn has_pair_of_bins(measured: BinSet, stage: Stage, pattern: [ReferencePea
   }
 }
 
+pub proof fn owns_all<S: Source>(library: Index<S>, parts: [List<Shortlist>], lists: [Shortlist]) {
+  require jobs.is_joined(lists, parts),
+    every part in parts {
+      every list in part { library.owns(list) }
+    }
+
+  claim every list in lists { library.owns(list) } by { unfold jobs.is_joined(lists, parts) }
+}
+
 proof fn covers_every_block<S: Source>(
   library: Index<S>,
   contents: [u8],
@@ -56,6 +65,8 @@ proof fn covers_every_block<S: Source>(
 
   claim library.hides_none(contents, lists, stage)
 
+  unfold jobs.is_joined(lists, found)
+  prove every list in lists { library.is_current(contents, list) }
   prove every sought: Sought {
     if library.has(contents, sought) and is_allowed(sought, stage) { is_on(lists, sought) }
   } by {

@@ -16,6 +16,36 @@ spec fn were_sifted<S: Source>(
   }
 }
 
+spec fn is_sifted<S: Source>(
+  library: Index<S>,
+  lists: [Shortlist],
+  sifted: Sifted,
+  stage: Stage,
+) -> Bool {
+  opaque
+
+  (every list in sifted.0 { library.owns(list) })
+    and (every rival in sifted.1 { library.has_block(rival.id.block) })
+    and if library.known() is some(contents) {
+      were_sifted(library, contents, lists, sifted.0, stage)
+    }
+}
+
+proof fn has_all_rivals<S: Source>(
+  library: Index<S>,
+  parts: [List<Contender>],
+  rivals: [Contender],
+) {
+  require jobs.is_joined(rivals, parts)
+  require every part in parts {
+    every rival in part { library.has_block(rival.id.block) }
+  }
+
+  claim every rival in rivals { library.has_block(rival.id.block) } by {
+    unfold jobs.is_joined(rivals, parts)
+  }
+}
+
 proof fn sifts_every_list<S: Source>(
   library: Index<S>,
   contents: [u8],
@@ -38,12 +68,26 @@ proof fn sifts_every_list<S: Source>(
   claim were_sifted(library, contents, before, lists, stage)
 
   if every list in before { library.is_current(contents, list) } {
+    unfold jobs.is_joined(lists, passed)
+    prove every k, part in passed {
+      every list in part { library.is_current(contents, list) }
+    } by {
+      prove every other in before[shares[k].from..shares[k].to] {
+        library.is_current(contents, other)
+      }
+    }
+
     prove every at, list in before {
       every sought: Sought {
         if list.has(sought) and is_allowed(sought, stage) { is_on(lists, sought) }
       }
     } by {
       if shares.find_where(share => share.from <= at < share.to) is some(k) {
+        prove identical(before[shares[k].from..shares[k].to][at - shares[k].from], list)
+        prove every other in before[shares[k].from..shares[k].to] {
+          library.is_current(contents, other)
+        }
+
         prove is_on(passed[k], sought)
       }
     }
