@@ -97,6 +97,17 @@ test "a faint peak beside an explained one doesn't hide the best second substanc
   expect names_found(library, measured) == ["main", "right"]
 }
 
+test "a faint peak at the spacing of a strong one doesn't turn silver into gold" {
+  library = [
+    card("gold", [(2_3550, 100), (2_0390, 52), (1_4420, 32), (1_2300, 36), (1_1770, 12)]),
+    card("silver", [(2_3590, 100), (2_0440, 40), (1_4450, 25), (1_2310, 26), (1_1800, 12)]),
+  ]
+  measured: List<(Spacing, Int)> = [(2_3570, 100), (2_3570, 10), (2_0415, 45), (1_4435, 30)]
+  expect names_found(library, measured[..1] + measured[2..]) == ["silver"]
+  expect names_found(library, measured.reversed()) == ["silver"]
+  expect names_found(library, measured) == ["silver"]
+}
+
 test "an empty sample or an empty library finds nothing" {
   expect names_found([card("x", [(1000, 1), (2000, 1)])], []) == []
   expect names_found([], [(1000, 1), (2000, 1)]) == []
