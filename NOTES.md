@@ -35,6 +35,7 @@
 - Names are UTF-8, and may repeat. Of substances that fit equally well, the first in the library is
   proposed.
 - Several reference peaks may match one measured peak, and the other way around. A peak that's
-  written twice is listed twice.
+  written twice is listed twice. Of measured peaks with the very same spacing, only the strongest
+  counts toward the best fit.
 - There's no limit on how many substances are proposed. For each, the report names at most three
   look-alikes, and counts the rest.

@@ -75,7 +75,15 @@ fn Targets.closest(self, reference: Spacing) -> Size? {
 fn Targets.has_match(self, reference: Spacing) -> Bool { @closest(reference) is not none }
 
 // A sample as it stands in one round of the search.
-pub type Sample { measured: Targets, unexplained: Targets, pub readonly stage: ProofOnly<Stage> }
+pub type Sample {
+  measured: Targets,
+  unexplained: Targets,
+
+  // The strongest unexplained peak at each spacing. Only these add to a score, so that it doesn't
+  // depend on the order of a measurement's lines, or on one being repeated.
+  scored: Targets,
+  pub readonly stage: ProofOnly<Stage>,
+}
   claim @measured.stands_for(@stage.measured, @stage.tolerance)
   claim @unexplained.stands_for(@stage.unexplained, @stage.tolerance)
   claim every peak in @stage.unexplained { @stage.measured.has(peak) }
@@ -85,10 +93,14 @@ pub fn Sample.new(measured: [Peak], unexplained: [Peak], tolerance: Tolerance) -
   proved require every peak in unexplained { measured.has(peak) }
   claim result.stage == Stage { measured, unexplained, tolerance }
 
+  strongest = unexplained
+    .chunks_by(peak => peak.spacing)
+    .filter_map(same => same.max_by(peak => peak.strength))
   Sample {
     stage: proof_only(Stage { measured, unexplained, tolerance }),
     measured: Targets.of(measured, tolerance),
     unexplained: Targets.of(unexplained, tolerance),
+    scored: Targets.of(strongest, tolerance),
   }
 }
 
@@ -131,21 +143,19 @@ fn Sample.has_key_pair(self, pattern: [ReferencePeak]) -> Bool {
 // roots of their strengths, so that the strongest peak doesn't drown out the rest. Reference peaks
 // that are closest to the same measured one are added up first, as the instrument would see them.
 fn Sample.overlap(self, pattern: [ReferencePeak]) -> F64 {
-  require @unexplained.sorted.size > 0
-
-  var total = 0.0, merged = 0.0, merged_at = 0
-  targets = @unexplained.sorted
+  var total = 0.0, merged = 0.0, merged_at: Size? = none, strength = 0.0
   for peak in pattern {
-    at = @unexplained.closest(peak.spacing) else continue
-    if at != merged_at {
-      total += (merged * targets[merged_at].strength).sqrt()
-      (merged, merged_at) = (0.0, at)
+    at = @scored.closest(peak.spacing) else continue
+    target = @scored.sorted[at]
+    if merged_at != at {
+      total += (merged * strength).sqrt()
+      (merged, merged_at, strength) = (0.0, at, target.strength)
     }
 
-    merged += F64(peak.percent) * targets[at].closeness(peak.spacing)
+    merged += F64(peak.percent) * target.closeness(peak.spacing)
   }
 
-  total + (merged * targets[merged_at].strength).sqrt()
+  total + (merged * strength).sqrt()
 }
 
 // Falls from 1 at the middle of the window to nearly 0 at its ends.

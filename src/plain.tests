@@ -64,12 +64,12 @@ fn Round.score(self, pattern: [ReferencePeak]) -> F64? {
   overlap.powi(2) / weighed * (F64(new_percent) / weighed)
 }
 
-// A tie goes to the first peak that isn't narrower than the reference, or else to the last.
+// A tie goes to the wider spacing, and then to the stronger peak.
 fn Round.closest(self, reference: ReferencePeak) -> Int {
   matching =
     List.filled_by(@unexplained.size, at => at).filter(at => @is_near(@unexplained[at], reference))
   matching.min_by(at => {
     offset = @unexplained[at].spacing - reference.spacing
-    (offset.abs(), offset < 0, if offset < 0 { -at } else { at })
+    (offset.abs(), offset < 0, -@unexplained[at].strength)
   }) else panic("it matches an unexplained peak")
 }
