@@ -41,6 +41,15 @@ test "the report shows each match, what it's missing, and every measured peak" {
     """
 }
 
+fn is_warned_of(found: Findings) -> Bool { text_without_look_alikes(found).contains("Take care") }
+
+test "a match on two peaks is still warned of if each is written twice, or is split" {
+  (first, second) = each((2_8210, 1_9940), (2_8280, 1_9990))
+  var found = sample([(2_8210, 100), (1_9940, 55), (first, 50), (second, 27)])
+  expect found.propose(card("Halite", [(2_8210, 100), (1_9940, 55), (1_6280, 15)]))
+  expect is_warned_of(found)
+}
+
 test "the peaks are listed even if nothing matches" {
   expect text_without_look_alikes(sample([(2_0000, 10)])) == """
     1 peak measured: 0 explained, 1 unexplained. The tolerance is 1%.
