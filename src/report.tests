@@ -1,3 +1,4 @@
+import random
 import ./samples { card, sample }
 
 fn text_without_look_alikes(found: Findings) -> Text {
@@ -41,13 +42,43 @@ test "the report shows each match, what it's missing, and every measured peak" {
     """
 }
 
-fn is_warned_of(found: Findings) -> Bool { text_without_look_alikes(found).contains("Take care") }
-
 test "a match on two peaks is still warned of if each is written twice, or is split" {
   (first, second) = each((2_8210, 1_9940), (2_8280, 1_9990))
   var found = sample([(2_8210, 100), (1_9940, 55), (first, 50), (second, 27)])
   expect found.propose(card("Halite", [(2_8210, 100), (1_9940, 55), (1_6280, 15)]))
-  expect is_warned_of(found)
+  expect text_without_look_alikes(found).contains("Take care")
+}
+
+// They're so close together that they repeat, and that one often matches several.
+fn crowded_peaks(edit rng: random.Rng, most: Int) -> List<(Spacing, Int)> {
+  List.filled_by(1 + rng.below(most), _ => (1000 + 5 * rng.below(12), 1))
+}
+
+// Tries every way to pick `count` matches that share neither a measured spacing nor a reference
+// one.
+fn has_separate(matches: [(Spacing, Spacing)], count: Int) -> Bool {
+  count == 0 or matches.any(one => {
+    has_separate(matches.filter(other => other.0 != one.0 and other.1 != one.1), count - 1)
+  })
+}
+
+test "a match is warned of unless three separate new peaks support it" (seed: u32) {
+  var rng = random.new(seed)
+  var found = sample(crowded_peaks(edit rng, 8))
+  _ = found.propose(card("earlier", crowded_peaks(edit rng, 1)))
+  unexplained = found.measured.filter(peak => found.explainer(peak) is none)
+  candidate = card("later", crowded_peaks(edit rng, 8))
+  if not found.propose(candidate) { return }
+
+  matches = unexplained.flat_map(peak => {
+    candidate.pattern
+      .filter(reference => (peak.spacing - reference.spacing).abs() * 100 <= peak.spacing)
+      .map(reference => (peak.spacing, reference.spacing))
+  })
+
+  report = text_without_look_alikes(found)
+  section = report.split_text(". later\n").list()[1]
+  expect section.contains("Take care") != has_separate(matches, 3)
 }
 
 test "the peaks are listed even if nothing matches" {
