@@ -37,5 +37,7 @@
 - Several reference peaks may match one measured peak, and the other way around. A peak that's
   written twice is listed twice. Of measured peaks with the very same spacing, only the strongest
   counts toward the best fit.
+- For the warning about one or two peaks, each measured spacing and each reference spacing counts
+  only once. So a peak that's written twice, or split in two, is still one peak.
 - There's no limit on how many substances are proposed. For each, the report names at most three
   look-alikes, and counts the rest.

@@ -2,7 +2,7 @@
 // the names it's all ASCII, which any old terminal can show.
 import printf
 import ./findings { Findings }
-import ./peaks { Number, Peak, Spacing, Strength, is_within }
+import ./peaks { Number, Peak, Spacing, Strength, Tolerance, is_within }
 import ./search { LookAlikes, Outcome }
 import ./substance { ReferencePeak, Substance }
 
@@ -87,7 +87,7 @@ pub fn text(outcome: Outcome) -> Text {
   if found.proposed.is_empty() { out.add("\nNo substance in the library matches.\n") }
 
   sections = List.filled_by(found.proposed.size, turn => {
-    section_for(outcome, turn, explainers.count(explainer => explainer == turn))
+    section_for(outcome, turn, explained_by(turn, found.measured, explainers))
   })
 
   spec summary = out.bytes
@@ -97,12 +97,24 @@ pub fn text(outcome: Outcome) -> Text {
   out
 }
 
-fn section_for(outcome: Outcome, turn: Size, new_peaks: Int) -> Text {
+fn explained_by(turn: Size, measured: [Peak], explainers: [Size?]) -> List<Peak> {
+  require explainers.size == measured.size
+
+  var explained = List<Peak>()
+  for at, peak in measured {
+    if explainers[at] == turn { explained.push(peak) }
+  }
+
+  explained
+}
+
+fn section_for(outcome: Outcome, turn: Size, new_peaks: [Peak]) -> Text {
   require turn < outcome.found.proposed.size
   claim is_section(result.bytes, outcome.found, turn)
 
   var out = "\n{label(outcome.found, turn)}\n"
-  add_support(edit out, turn, new_peaks)
+  separate = separate_matches(new_peaks, outcome.found.proposed[turn], outcome.found.tolerance)
+  add_support(edit out, turn, new_peaks.size, separate)
   add_look_alikes(edit out, outcome.look_alikes[turn])
   add_missing(edit out, outcome.found, outcome.found.proposed[turn])
   out
@@ -129,13 +141,31 @@ fn add_measured(edit out: Text, found: Findings, explainers: [Size?]) {
   }
 }
 
-fn add_support(edit out: Text, turn: Size, new_peaks: Int) {
+// Returns the most matches that share neither a measured spacing nor a reference one. Both lists
+// run from the narrowest spacing up, so each peak can take the first reference peak that's left.
+fn separate_matches(listed: [Peak], proposed: Substance, tolerance: Tolerance) -> Size {
+  var count = 0, last_taken = 0
+  for same in listed.chunks_by(peak => peak.spacing) {
+    window = tolerance.window(same[0].spacing)
+    taken = proposed.pattern.first_where(
+      peak => peak.spacing > last_taken and window.has(peak.spacing)
+    ) else continue
+    (count, last_taken) = (count + 1, taken.spacing)
+  }
+
+  count
+}
+
+fn add_support(edit out: Text, turn: Size, new_peaks: Int, separate: Int) {
   claim out.starts_with(old out)
 
   out.add(
     "   Explains {count_peaks(new_peaks)}{if turn > 0 { " that no earlier substance did" } else { "" }}.\n"
   )
-  if new_peaks < convincing_peaks { out.add("   Take care: so few peaks can match by chance.\n") }
+  if separate >= convincing_peaks { return }
+
+  why = if separate < new_peaks { "they only count as {separate}, and " } else { "" }
+  out.add("   Take care: {why}so few peaks can match by chance.\n")
 }
 
 fn add_look_alikes(edit out: Text, alike: LookAlikes) {

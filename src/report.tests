@@ -20,6 +20,7 @@ test "the report shows each match, what it's missing, and every measured peak" {
 
     1. Main
        Explains 3 peaks.
+       Take care: they only count as 2, and so few peaks can match by chance.
        Missing 3 of its 5 reference peaks, 8% of its pattern's strength:
          spacing     strength
           9.0000           1%  beyond the measured peaks
