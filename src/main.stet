@@ -60,10 +60,8 @@ fn run(command: Command) -> u8 {
 fn make_index(library_file: cli.File, index_file: cli.File) -> u8 {
   // The only thing that it changes is a file that it found it may replace, and that's atomic.
   claim before file_changes.save_by_writer(path, _, _) { may_replace(path) returned true }
-  claim before io.save(path, _, _) { may_replace(path) returned true }
   claim never uses files except [
     files.read,
-    io.save,
     file_changes.save_by_writer,
     file_changes.Writer.add,
   ]
