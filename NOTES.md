@@ -25,6 +25,8 @@
 - Spacings and strengths are rounded to four decimals as they're read, and must then be above zero.
 - A spacing may be up to 429,496 Å, and a substance's name or packed pattern up to about 4 GiB, since
   the format has 32 bits for each.
+- An index is only saved as an ordinary file, so never to a pipe, a device or standard output. Naming
+  /dev/null checks the library and keeps nothing.
 - If both the index and the measurement are bad, it's the index that's refused.
 - A tolerance is from 0% to 100%, with at most two decimals. It needs its % sign, so that a number
   of ångströms isn't misread.

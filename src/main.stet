@@ -60,37 +60,37 @@ fn run(command: Command) -> u8 {
 fn make_index(library_file: cli.File, index_file: cli.File) -> u8 {
   // The only thing that it changes is a file that it found it may replace, and that's atomic.
   claim before file_changes.save_by_writer(path, _, _) { may_replace(path) returned true }
-  claim never uses files except [
-    files.read,
-    file_changes.save_by_writer,
-    file_changes.Writer.add,
-  ]
+  claim never uses files except [files.read, file_changes.save_by_writer, file_changes.Writer.add]
 
-  path = index_file.path()
-  if not may_replace(path) {
-    fail refusal(index_file, "this isn't an index, so it won't be replaced")
-  }
-
-  var written = index.Writer.new(), has_begun = false
-  file_changes.save_by_writer(path, (edit file) => {
-    has_begun = true
-    (writer, :on_disk(returned)) = write_index(library_file, :on_disk(file.take()))
-      else panic("it returns the output that it was given")
-    (written, file) = (writer, returned)
-  }) catch e {
-    if has_begun { fail e }
-
-    // Some places, such as /dev/null, can only be saved whole.
-    (writer, :in_memory(bytes)) = write_index(library_file, :in_memory([]))
-      else panic("it returns the output that it was given")
-    io.save(path, bytes)
-    written = writer
+  // This is the way to check a library without keeping its index.
+  written = if "{index_file}" == "/dev/null" {
+    write_index(library_file, Output { file: none }).0
+  } else {
+    save_index(library_file, index_file)
   }
 
   Console.print(
     "Indexed {written.count.with_noun("substance", "substances")} in {written.size.with_commas()} bytes."
   )
   0
+}
+
+fn save_index(library_file: cli.File, index_file: cli.File) -> index.Writer {
+  path = index_file.path()
+  if not may_replace(path) {
+    fail refusal(index_file, "this isn't an index, so it won't be replaced")
+  }
+
+  var written = index.Writer.new()
+  file_changes.save_by_writer(path, (edit file) => {
+    (writer, Output { file: some(returned) }) = write_index(library_file, Output {
+      file: file.take(),
+    }) else panic("it returns the output that it was given")
+
+    (written, file) = (writer, returned)
+  })
+
+  written
 }
 
 // Only an index or an empty file may be replaced, so a slip in the arguments can't cost anyone
@@ -101,13 +101,11 @@ fn may_replace(path: Path) -> Bool {
   file.read_exact(0, index_format.signature.size) is some(start) and start == index_format.signature
 }
 
-type Output = on_disk(file_changes.Writer) | in_memory(List<u8>)
+// With no file, the index is thrown away.
+type Output { file: file_changes.Writer? }
 
 fn Output.add(edit self, bytes: [u8]) {
-  match edit self {
-    :on_disk(file) => file.add(bytes)
-    :in_memory(list) => list.extend(bytes)
-  }
+  if edit @file is some(file) { file.add(bytes) }
 }
 
 type Input { reader: io.Reader, cutter: packing.Cutter }
