@@ -12,3 +12,13 @@ expect_error() {
 # The summary goes to standard output, so the index can't.
 expect_error "$PROGRAM" index "$examples/minerals.txt" /dev/stdout > printed.idx
 [ ! -s printed.idx ]
+
+# A measurement takes the index's name while the library is being read. The library is more than a
+# pipe holds, so the command has begun to read it by then, and it can't have finished.
+slow_library() {
+  for _ in $(seq 1000); do cat "$examples/minerals.txt"; done
+  cp "$examples/sand.txt" taken
+}
+
+slow_library | expect_error "$PROGRAM" index /dev/stdin taken
+cmp "$examples/sand.txt" taken
