@@ -76,6 +76,11 @@ fn make_index(library_file: cli.File, index_file: cli.File) -> u8 {
 }
 
 fn save_index(library_file: cli.File, index_file: cli.File) -> index.Writer {
+  // Packing takes time, so the check has to follow it.
+  claim after write_index(_, _) returned _ {
+    if succeeds { may_replace(index_file.path()) returned true }
+  }
+
   path = index_file.path()
   if not may_replace(path) {
     fail refusal(index_file, "this isn't an index, so it won't be replaced")
