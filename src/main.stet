@@ -82,9 +82,7 @@ fn save_index(library_file: cli.File, index_file: cli.File) -> index.Writer {
   }
 
   path = index_file.path()
-  if not may_replace(path) {
-    fail refusal(index_file, "this isn't an index, so it won't be replaced")
-  }
+  if not may_replace(path) { fail wont_replace(index_file) }
 
   var written = index.Writer.new()
   file_changes.save_by_writer(path, (edit file) => {
@@ -93,9 +91,14 @@ fn save_index(library_file: cli.File, index_file: cli.File) -> index.Writer {
     }) else panic("it returns the output that it was given")
 
     (written, file) = (writer, returned)
+    if not may_replace(path) { fail wont_replace(index_file) }
   })
 
   written
+}
+
+fn wont_replace(file: cli.File) -> Refusal {
+  refusal(file, "this isn't an index, so it won't be replaced")
 }
 
 // Only an index or an empty file may be replaced, so a slip in the arguments can't cost anyone
