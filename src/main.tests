@@ -126,6 +126,19 @@ test "a bad measurement or index is refused" with scenarios {
   })
 }
 
+test "lines that end in a carriage return alone don't vanish into a comment" with scenarios {
+  with_tool(() => {
+    reason =
+      "line 1: a line ends in a carriage return alone: save it with Windows or Unix line ends"
+    write_file("joined", "# From an old Mac\r[Mine]\r5.5 100\r4.4 50\r# Salts\n{salts}")
+    expect run_command("index joined idx") == refused("joined: {reason}")
+
+    _ = run_command("index salts idx")
+    write_file("peaks", "# d I\r2.82 100\n1.99 55\n")
+    expect run_command("identify idx peaks") == refused("peaks: {reason}")
+  })
+}
+
 test "a search sees the old index or the new one while it's rebuilt" with scenarios {
   with_tool(() => {
     _ = run_command("index other idx")
