@@ -36,6 +36,37 @@ test "a name that isn't UTF-8 is refused" {
   expect read_all(['[', 0xe9, ']']) fails Mistake { line_number: 1, problem: :bad_name }
 }
 
+// Returns a comment or a blank line, and then the line.
+fn with_any_ends(edit rng: random.Rng, line: Str, ends: [Str]) -> Text {
+  above = ["", "# a comment", "#"][rng.below(3)]
+  "{above}{ends[rng.below(ends.size)]}{line}{ends[rng.below(ends.size)]}"
+}
+
+test "however a file's lines end, every peak is read or the file is refused" (seed: u32) {
+  var rng = random.new(seed), text = ""
+  is_library = each(true, false)
+  has_returns = each(true, false)
+  ends = ["\n", "\r\n", "\r\r\n", "\n\r", if has_returns { "\r" } else { "\n" }]
+  count = 1 + rng.below(3)
+  for _ in 0..count {
+    if is_library { text.add(with_any_ends(edit rng, "[a]", ends)) }
+    for _ in 0..3 { text.add(with_any_ends(edit rng, "2.821 100", ends)) }
+  }
+
+  sizes: List<Int> = {
+    if is_library {
+      read_all(text).map(card => card.pattern.size)
+    } else {
+      [notation.parse_peaks(text).size]
+    }
+  } catch Mistake(_) {
+    expect has_returns
+    return
+  }
+
+  expect sizes == if is_library { List.filled(count, 3) } else { [3 * count] }
+}
+
 test "a piece may end before any substance's name" {
   text = "[a]\n1 1\n2 2\n \t[b]\n# [c]\n1 1"
   expect last_heading(text, each(0, 11)) == 12
