@@ -23,6 +23,7 @@
 
 ## Other rules
 - Spacings and strengths are rounded to four decimals as they're read, and must then be above zero.
+- Lines end as on Windows or Unix. A file is refused if a carriage return alone separates two of them.
 - A spacing may be up to 429,496 Å, and a substance's name or packed pattern up to about 4 GiB, since
   the format has 32 bits for each.
 - An index is only saved as an ordinary file, so never to a pipe, a device or standard output. Naming

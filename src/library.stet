@@ -20,7 +20,9 @@ pub fn read<E>(piece: [u8], add: fn(Str, [Peak]) fails E | Mistake) -> Int {
       }
 
       line_number = lines_before + at + 1
-      written = notation.content(piece[batch.starts[at]..batch.starts[at + 1] - 1]) else continue
+      line = piece[batch.starts[at]..batch.starts[at + 1] - 1]
+      notation.check_is_one_line(line, line_number)
+      written = notation.content(line) else continue
       if not is_heading(written) {
         if heading is none { fail Mistake { line_number, problem: :no_name } }
         listed.push(notation.parse_peak(written, line_number))

@@ -83,6 +83,7 @@ fn Reader.new() -> Reader { Reader {} }
 // Returns the substance above this line, if the line starts another.
 fn Reader.read_line(edit self, line: [u8]) -> Substance? {
   @line_number += 1
+  notation.check_is_one_line(line, @line_number)
   written = try notation.content(line)
   if written.starts_with("[") {
     finished = @finish()

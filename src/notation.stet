@@ -13,6 +13,7 @@ pub table Problem | message: Str {
   bad_name        | "expected a name in brackets, saved as UTF-8, as in [Quartz]"
   no_name         | "expected a substance's name before its peaks, as in [Quartz]"
   no_pair         | "a substance needs at least two peaks, since it's looked up by pairs"
+  lone_return     | "a line ends in a carriage return alone: save it with Windows or Unix line ends"
 }
 
 pub data Mistake { line_number: Int, problem: Problem }
@@ -37,10 +38,16 @@ pub fn parse_peaks(text: [u8]) -> List<Peak> {
 
   var measured = List<Peak>()
   for at, line in (text.strip_prefix(byte_order_mark) else text).lines() {
+    check_is_one_line(line, at + 1)
     if content(line) is some(written) { measured.push(parse_peak(written, at + 1)) }
   }
 
   measured
+}
+
+// Old Macs end a line with just a carriage return, so a comment would swallow the lines after it.
+pub fn check_is_one_line(line: [u8], line_number: Int) {
+  if line.trim().has('\r') { fail Mistake { line_number, problem: :lone_return } }
 }
 
 // Returns the line without the space around it, or none if it's blank or a comment.
