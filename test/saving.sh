@@ -13,6 +13,10 @@ expect_error() {
 expect_error "$PROGRAM" index "$examples/minerals.txt" /dev/stdout > printed.idx
 [ ! -s printed.idx ]
 
+# Output that's lost is an error like any other.
+expect_error "$PROGRAM" index "$examples/minerals.txt" minerals.idx > /dev/full
+expect_error "$PROGRAM" identify minerals.idx "$examples/sand.txt" > /dev/full
+
 # A measurement takes the index's name while the library is being read. The library is more than a
 # pipe holds, so the command has begun to read it by then, and it can't have finished.
 slow_library() {
