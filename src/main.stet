@@ -69,9 +69,8 @@ fn make_index(library_file: cli.File, index_file: cli.File) -> u8 {
     save_index(library_file, index_file)
   }
 
-  Console.print(
-    "Indexed {written.count.with_noun("substance", "substances")} in {written.size.with_commas()} bytes."
-  )
+  count = written.count.with_noun("substance", "substances")
+  io.with_stdout(add => add("Indexed {count} in {written.size.with_commas()} bytes.\n"))
   0
 }
 
