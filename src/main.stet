@@ -150,10 +150,14 @@ fn identify(index_file: cli.File, peaks_file: cli.File, tolerance: Tolerance) ->
   // Neither file can crash it, whatever is in them.
   claim never panics
 
-  // It prints every peak that it read from the measurement, and every missing peak.
+  // It prints every peak that it read from the measurement, and every missing peak. They're judged
+  // by the tolerance that was asked for, and the exit code says whether anything matched.
   claim if succeeds {
     any search_index returned outcome {
-      io.printed() is some(printed) and report.shows(printed, outcome.found)
+      io.printed() is some(printed)
+        and report.shows(printed, outcome.found)
+        and outcome.found.tolerance == tolerance
+        and result == if outcome.found.proposed.is_empty() { 1 } else { 0 }
     }
   }
 
@@ -244,6 +248,13 @@ Stored is index.Source {
 }
 
 fn read_measurement(file: cli.File) -> List<Peak> {
+  // These are the peaks of the whole file.
+  claim if succeeds {
+    any io.read returned contents {
+      any notation.parse_peaks(parsed) returned listed { parsed == contents and result == listed }
+    }
+  }
+
   text = io.read(file.path())
   measured = notation.parse_peaks(text) catch e { fail refusal(file, "{e}") }
   if measured.is_empty() { fail refusal(file, "there are no peaks in it") }
