@@ -5,6 +5,18 @@
   percentage of the measured spacing here, because a diffractometer is less exact at wide spacings.
 - **Should a reference peak that lies outside the scan count as missing?** It does here, because a
   list of peaks doesn't say how far the scan went. The report marks those beyond the measured peaks.
+  So a short list can match nothing: aragonite and fluorapatite aren't found from their three
+  strongest peaks, nor rutile and corundum from a scan that stops at 2.25 Å (40° with copper). The
+  alternative is to leave out the reference peaks beyond the scan, or fainter than those listed.
+- **Should a very faint reference peak count as 1%?** It does here, because the index keeps whole
+  percents. A calculated pattern can have hundreds of them: with 200 lines of 0.01% added to its
+  entry, quartz isn't found from its own 13 peaks. The alternatives are to drop such lines, which
+  would hide them from the report, or to keep finer strengths in a new format.
+- **Should a whole scan, given in place of its peaks, be refused?** It's searched here, because
+  SPEC.md sets no limit on peaks. Nearly everything matches it, so the report names false substances
+  with no warning. Against 300,000 substances, 4,000 points take 4 s, or 48 s at a tolerance of 0.02%.
+- **Should `3.345 2,400` be refused?** A comma is always a decimal mark here, so that strength is 2.4
+  and not 2400, which can change the answer. The alternative is to refuse a file that has both marks.
 - **Should the report be in French?** It's in English, like SPEC.md. The input may have accents and
   decimal commas.
 
@@ -17,7 +29,8 @@
 5. I'm shown every peak that a proposed substance should have, and that I didn't measure.
 6. A mistyped line or a damaged index is refused with the reason. It's never skipped, and never
    crashes the command.
-7. Building an index never destroys my library or my measurements, or leaves half an index.
+7. Building an index never destroys my library or my measurements, or leaves half an index under
+   the index's name.
 8. A substance is proposed only if it meets README.md's two conditions, and it's the best fit of
    those that do. The search goes on until none does.
 
@@ -28,6 +41,8 @@
   the format has 32 bits for each.
 - An index is only saved as an ordinary file, so never to a pipe, a device or standard output. Naming
   /dev/null checks the library and keeps nothing.
+- A build that's interrupted, as by Ctrl-C, leaves a hidden file beside the index. The next build of
+  that index removes it.
 - If both the index and the measurement are bad, it's the index that's refused.
 - A tolerance is from 0% to 100%, with at most two decimals. It needs its % sign, so that a number
   of ångströms isn't misread.

@@ -74,8 +74,8 @@ The matches:
 - A measured peak is explained exactly when a proposed substance has a peak within the tolerance,
   and it's credited to the first that does. The search neither loses nor adds a measured peak.
 - Each proposed substance meets the two conditions above, and explains a peak that the earlier ones
-  didn't. src/rules.stet states those conditions. That it's the best fit, and has the right name, is
-  only tested.
+  didn't. src/rules.stet states those conditions, with strengths as the index keeps them: in whole
+  percents, and at least 1%. That it's the best fit, and has the right name, is only tested.
 - The search only stops when no substance in the index's blocks meets the conditions. This is proved
   for an index that's in memory, as one from a pipe is. One on disk goes through the same code, but
   that a block is the same when it's read again is checked at run time, by its checksum.
@@ -93,15 +93,18 @@ The report:
   peak, which says whether it's explained, and by which. A section ends with one row for each of the
   substance's peaks that has no measured peak within the tolerance. The counts and remarks, and how
   a strength is written, are only tested.
+- The report uses the tolerance that was asked for, and exits with 1 just when it proposes nothing.
 
 Bad input:
 - No index or measurement, however damaged, can crash `identify`, from fetching the bytes to printing
   the report. That includes old indexes. It doesn't cover running out of memory, or `index`.
 - The quick reader of a library's lines skips no line. It only accepts two short numbers with one
   separator, gives the values that their digits spell, and agrees with the ordinary reader.
-- Each line of a measurement that isn't blank or a comment gives one peak, or the file is refused.
-- `identify` changes no file. `index` only saves, and only after its check that the file may be
-  replaced. The check itself, which allows only an index or an empty file, is tested.
+- Each line of a measurement that isn't blank or a comment gives one peak to the search, or the file
+  is refused. Which lines count as comments, and refusing old Mac line ends, are only tested.
+- `identify` changes no file. `index` only saves a file whole, and checks that it may be replaced
+  both before and after packing. The check itself, which allows only an index or an empty file, is
+  tested. It can't see a file that's saved there in the last moment, while the index is synced.
 
 ## What's only tested
 - The bounds on scores change no answer, and the right look-alikes are named. The search is compared
@@ -109,6 +112,7 @@ Bad input:
   indexes too. A bound is also compared with the score itself, in the first round and in later ones.
 - The ranking, on examples and on noisy mixtures from the library of 100,000. It's a heuristic, and
   names a wrong substance in a few such mixtures out of a hundred.
+- The order of a measurement's lines, or repeating one, doesn't change what's proposed.
 - The rest of reading the text files: names, long numbers, which mistake is reported, cutting a
   library into pieces, and turning strengths into percents.
 - Every substance of a library reads back from the file, with its name, and a sound index is never
