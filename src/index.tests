@@ -1,29 +1,8 @@
-import ./peaks { Peak, Tolerance, Window, max_spacing }
-import ./samples { card, index_of, opened }
-import ./substance { ReferencePeak, Substance }
+import ./peaks { Peak, Tolerance }
+import ./samples { card, index_of, opened, read_all }
+import ./substance { Substance }
 
 fn small_index() -> List<u8> { index_of([card("é", [(300, 2), (100, 1)])]) }
-
-// Reads every part of the file.
-fn read_all(file: [u8]) -> List<Substance> {
-  library = opened(file)
-  every_bin = bins.touched_by([Window { low: 1, high: max_spacing }])
-  measured = [Peak { spacing: max_spacing, strength: 1 }]
-  sieve = Sieve.new(measured, measured, Tolerance { basis_points: 10_000 })
-  var found = List<(Id, Substance)>()
-  lists = library.shortlists(every_bin, sieve)
-  for list in lists {
-    var buffer = List<u8>()
-    records = library.with_records(list, edit buffer, bytes => bytes.list())
-    list.each_with(records, [], (id, packed) => {
-      var pattern = List<ReferencePeak>()
-      packed.unpack(edit pattern)
-      found.push((id, Substance { name: library.name(id), pattern }))
-    })
-  }
-
-  found.sorted_by(((id, _)) => id).map(((_, listed)) => listed)
-}
 
 test "the format, worked by hand" {
   pairs: List<u8> = [0x2c, 1, 1, 0, 0, 0, 0x2c, 1, 1, 0, 100, 0, 0x37, 0x07, 0, 0]

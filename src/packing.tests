@@ -1,5 +1,6 @@
-import ./peaks { Tolerance }
-import ./samples { opened, peaks_of }
+import random
+import ./peaks { Number, Peak, Tolerance }
+import ./samples { opened, peaks_of, read_all }
 import ./search
 
 // The text comes `step` bytes at a time.
@@ -49,4 +50,77 @@ test "a piece may have more substances than a block can" {
   text = "[x]\n7 1\n8 1\n".repeat(block.max_substances - 1) + cards
   outcome = outcome_of(index_of([text.bytes.list()]))
   expect outcome.found.proposed.map(proposed => proposed.name) == ["a", "b", "c"]
+}
+
+fn text_of(library: [List<Peak>]) -> Text {
+  var text = ""
+  for id, listed in library {
+    text.add("[{id}]\n")
+    for peak in listed {
+      text.add("{Number.units(peak.spacing)} {Number.units(peak.strength)}\n")
+    }
+  }
+
+  text
+}
+
+// Most are at, beside or under 0.5% of the strongest, and ties are common.
+fn any_faint_peaks(edit rng: random.Rng) -> List<Peak> {
+  strongest = 1 + rng.below(1 << rng.below(48))
+  edge = strongest / 200
+  strengths = [strongest, rng.below(strongest), edge + 1, edge, edge, edge - 1, edge / 2, 1]
+  var listed = List.filled_by(1 + rng.below(1 + rng.below(40)), _ => Peak {
+    spacing: 1_0000 + 999 * rng.below(20),
+    strength: max(strengths[rng.below(strengths.size)], 1),
+  })
+
+  listed.insert(rng.below(listed.size + 1), Peak { spacing: 2_0000, strength: strongest })
+  listed
+}
+
+// The spacings and percents that README.md says an index keeps.
+fn plain_pattern(listed: [Peak]) -> List<(Int, Int)> {
+  ranked = listed.sorted_by(peak => (peak.strength, peak.spacing)).reversed()
+  strongest = ranked[0].strength
+  kept = ranked[..2] + ranked[2..].filter(peak => 1000 * peak.strength >= 5 * strongest)
+  kept.map(peak => (Int(peak.spacing), max((200 * peak.strength / strongest + 1) / 2, 1))).sorted()
+}
+
+test "an index has each peak of at least 0.5%, and a fainter one only for a pair" (seed: u32) {
+  var rng = random.new(seed)
+  listed = List.filled_by(20, _ => any_faint_peaks(edit rng))
+  indexed = read_all(index_of(pieces_of(text_of(listed), rng.below(2000), 50)))
+  expect indexed.size == listed.size
+  for id, stored in indexed {
+    expect stored.pattern.map(peak => (Int(peak.spacing), Int(peak.percent))).sorted()
+      == plain_pattern(listed[id])
+  }
+}
+
+fn any_peaks(edit rng: random.Rng, count: Size, weakest: Int, strongest: Int) -> List<Peak> {
+  List.filled_by(count, _ => Peak {
+    spacing: 1_0000 + rng.below(4_0000),
+    strength: weakest + rng.below(strongest - weakest + 1),
+  })
+}
+
+// This needs no model, so it can't share a mistake with one.
+test "peaks that no scan would show change no answer, however many are listed" (seed: u32) {
+  var rng = random.new(seed)
+  visible = List.filled_by(8, _ => any_peaks(edit rng, 2 + rng.below(12), 10_0000, 100_0000))
+  calculated = visible.map(listed => {
+    var all = listed + any_peaks(edit rng, rng.below(400), 1, 400)
+    rng.shuffle(edit all)
+    all
+  })
+
+  measured = visible[..1 + rng.below(3)].flatten()
+  [before, after] = [visible, calculated].map(listed => {
+    file = index_of([text_of(listed).into_bytes()])
+    search.identify(opened(file), measured, Tolerance { basis_points: 50 })
+  }) else panic("there are two libraries")
+
+  expect after.found.proposed.map(found => found.name)
+    == before.found.proposed.map(found => found.name)
+  expect after.look_alikes == before.look_alikes
 }

@@ -1,8 +1,11 @@
 // Short ways for tests to write peaks, each as a spacing in ten-thousandths and a strength.
+import ./bins
 import ./findings { Findings }
 import ./index
-import ./peaks { Peak, Spacing, Tolerance }
-import ./substance { Substance }
+import ./peaks { Peak, Spacing, Tolerance, Window, max_spacing }
+import ./shortlist { Id }
+import ./sieve { Sieve }
+import ./substance { ReferencePeak, Substance }
 
 pub fn peaks_of(listed: [(Spacing, Int)]) -> List<Peak> {
   listed.map(((spacing, strength)) => Peak { spacing, strength: strength * 10_000 })
@@ -40,3 +43,24 @@ pub InMemory is index.Source {
 }
 
 pub fn opened(file: [u8]) -> index.Index<InMemory> { index.open(InMemory { bytes: file }) }
+
+// Reads every part of the file.
+pub fn read_all(file: [u8]) -> List<Substance> {
+  library = opened(file)
+  every_bin = bins.touched_by([Window { low: 1, high: max_spacing }])
+  measured = [Peak { spacing: max_spacing, strength: 1 }]
+  sieve = Sieve.new(measured, measured, Tolerance { basis_points: 10_000 })
+  var found = List<(Id, Substance)>()
+  lists = library.shortlists(every_bin, sieve)
+  for list in lists {
+    var buffer = List<u8>()
+    records = library.with_records(list, edit buffer, bytes => bytes.list())
+    list.each_with(records, [], (id, packed) => {
+      var pattern = List<ReferencePeak>()
+      packed.unpack(edit pattern)
+      found.push((id, Substance { name: library.name(id), pattern }))
+    })
+  }
+
+  found.sorted_by(((id, _)) => id).map(((_, listed)) => listed)
+}
