@@ -8,10 +8,6 @@
   So a short list can match nothing: aragonite and fluorapatite aren't found from their three
   strongest peaks, nor rutile and corundum from a scan that stops at 2.25 Å (40° with copper). The
   alternative is to leave out the reference peaks beyond the scan, or fainter than those listed.
-- **Should a very faint reference peak count as 1%?** It does here, because the index keeps whole
-  percents. A calculated pattern can have hundreds of them: with 200 lines of 0.01% added to its
-  entry, quartz isn't found from its own 13 peaks. The alternatives are to drop such lines, which
-  would hide them from the report, or to keep finer strengths in a new format.
 - **Should a whole scan, given in place of its peaks, be refused?** It's searched here, because
   SPEC.md sets no limit on peaks. Nearly everything matches it, so the report names false substances
   with no warning. Against 300,000 substances, 4,000 points take 4 s, or 48 s at a tolerance of 0.02%.
@@ -33,9 +29,12 @@
    the index's name.
 8. A substance is proposed only if it meets README.md's two conditions, and it's the best fit of
    those that do. The search goes on until none does.
+9. Every reference peak of at least 0.5% of its substance's strongest is in the index, and a fainter
+   one only to make up a pair. One that's left out is no part of the pattern, in any of these rules.
 
 ## Other rules
 - Spacings and strengths are rounded to four decimals as they're read, and must then be above zero.
+  That comes before a peak is judged very faint, so its line is refused if its strength rounds to 0.
 - Lines end as on Windows or Unix. A file is refused if a carriage return alone separates two of them.
 - A spacing may be up to 429,496 Å, and a substance's name or packed pattern up to about 4 GiB, since
   the format has 32 bits for each.
@@ -46,8 +45,8 @@
 - If both the index and the measurement are bad, it's the index that's refused.
 - A tolerance is from 0% to 100%, with at most two decimals. It needs its % sign, so that a number
   of ångströms isn't misread.
-- A reference strength is kept as a whole percent of its substance's strongest peak, and at least
-  1%. Where those tie for the four strongest, the wider spacing wins.
+- The index keeps a strength as a whole percent of its substance's strongest peak, and at least 1%.
+  Where those tie for the four strongest, the wider spacing wins.
 - A library is refused if it's empty, or if a substance has fewer than two peaks. A measurement is
   refused if it has no peaks.
 - Names are UTF-8, and may repeat. Of substances that fit equally well, the first in the library is

@@ -35,6 +35,12 @@ that starts with `#` is a comment. A library is the same, with a name above each
     2.821 100
     1.994 55
 
+A calculated library lists peaks that no classroom scan shows, so `index` leaves out each one that's
+under 0.5% of its substance's strongest. Exactly 0.5% stays, as 1%. If only one peak would be left,
+the next strongest stays too, as 1%, and on a tie that's the widest. A peak that's left out explains
+nothing, and is neither missing nor counted in the report. An index from an earlier version keeps
+such peaks, as 1% each, and gives the answers that it always did. Making it again drops them.
+
 The values in examples/ are approximate, so supply a real library for real work.
 
 ## How it decides
@@ -81,6 +87,8 @@ The matches:
   that a block is the same when it's read again is checked at run time, by its checksum.
 
 The index:
+- The step that leaves out very faint peaks keeps every peak of at least 0.5%, and a fainter one only
+  to make up a pair. That every substance goes through it once on its way to a block is only tested.
 - No substance that meets the conditions is lost between being added to a block and reaching a
   round's shortlist. That covers the bins and their boundaries, the pair table, the records and the
   sieve, if the block's bytes are the same each time they're read. The proof stops at those bytes:

@@ -10,7 +10,7 @@ import ./short_lines { Batch }
 
 // Calls `add` with each substance's name and peaks, and returns how many lines there were. A piece
 // of a library has to start where the library or a substance does, and its lines count from there.
-pub fn read<E>(piece: [u8], add: fn(Str, [Peak]) fails E | Mistake) -> Int {
+pub fn read<E>(piece: [u8], add: fn(Str, edit List<Peak>) fails E | Mistake) -> Int {
   var batch = Batch.new(), lines_before = 0, heading: Heading? = none, listed = List<Peak>()
   while batch.next(piece) {
     for at in 0..batch.count {
@@ -29,7 +29,7 @@ pub fn read<E>(piece: [u8], add: fn(Str, [Peak]) fails E | Mistake) -> Int {
         continue
       }
 
-      if heading is some(above) { add(above.name_for(listed), listed) }
+      if heading is some(above) { add(above.name_for(listed), edit listed) }
       name = parse_name(written) else fail Mistake { line_number, problem: :bad_name }
       heading = Heading { name, line_number }
       listed.clear()
@@ -38,7 +38,7 @@ pub fn read<E>(piece: [u8], add: fn(Str, [Peak]) fails E | Mistake) -> Int {
     lines_before += batch.count
   }
 
-  if heading is some(last) { add(last.name_for(listed), listed) }
+  if heading is some(last) { add(last.name_for(listed), edit listed) }
   lines_before
 }
 

@@ -4,7 +4,7 @@ import ./substance { Substance }
 
 fn read_all(text: [u8]) -> List<Substance> {
   var substances = List<Substance>()
-  lines = read(text, (name, listed) => substances.push(Substance.of(name, listed)))
+  lines = read(text, (name, edit listed) => substances.push(Substance.of(name, listed)))
   expect lines == text.lines().size
   substances
 }

@@ -43,7 +43,8 @@ pub type Packed = blocks(List<Sealed>, lines: Int) | mistake(Mistake)
 
 pub fn pack(piece: [u8]) -> Packed {
   var blocks = List<Sealed>(), builder = block.Builder.new(), pattern = List<ReferencePeak>()
-  lines = library.read(piece, (name, listed) => {
+  lines = library.read(piece, (name, edit listed) => {
+    substance.leave_out_faint(edit listed)
     substance.scale(listed, edit pattern)
     builder.add(name, pattern)
     if builder.count() == block.max_substances {

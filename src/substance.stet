@@ -19,6 +19,61 @@ pub fn Substance.of(name: Str, listed: [Peak]) -> Substance {
   Substance { name, pattern: pattern.sorted_by(peak => peak.spacing) }
 }
 
+// It's under 0.5% of the strongest.
+spec fn is_faint(peak: Peak, listed: [Peak]) -> Bool {
+  any other in listed { 1000 * peak.strength < 5 * other.strength }
+}
+
+spec fn outranks(one: Peak, other: Peak) -> Bool {
+  one.strength > other.strength or (one.strength == other.strength and one.spacing >= other.spacing)
+}
+
+// No classroom scan shows a very faint peak, and at 1% each they would outweigh those that it does.
+pub simd fn leave_out_faint(edit listed: List<Peak>) {
+  require listed.size >= 2
+
+  // Just the faint ones go, unless that would leave no pair. Then the two strongest stay.
+  spec visible = (old listed).filter(peak => not is_faint(peak, old listed))
+  claim if visible.size >= 2 { listed == visible } else { listed.size == 2 }
+  claim if visible.size < 2 {
+    any left_out: List<Peak> {
+      is_permutation(listed + left_out, old listed) and every peak in left_out {
+        is_faint(peak, old listed) and listed.all(kept => outranks(kept, peak))
+      }
+    }
+  }
+
+  var strongest: Strength = 1, weakest: Strength = Int.max_value()
+  for at, peak in listed {
+    invariant every earlier in listed[..at] { weakest <= earlier.strength <= strongest }
+    invariant strongest == 1 or any earlier in listed[..at] { earlier.strength == strongest }
+
+    strongest = max(strongest, peak.strength)
+    weakest = min(weakest, peak.strength)
+  }
+
+  least = strongest.ceil_div(200)
+  prove every peak in listed { is_faint(peak, listed) == (peak.strength < least) }
+  prove visible == listed.filter(peak => peak.strength >= least)
+  prove visible.size == listed.count(peak => peak.strength >= least)
+  if weakest >= least { return }  // This is the usual case, and only saves time.
+
+  if listed.count(peak => peak.strength >= least) >= 2 {
+    listed.retain(peak => peak.strength >= least)
+  } else {
+    listed.sort_by(peak => (-peak.strength, -peak.spacing))
+    spec ranked = listed
+    listed.truncate(2)
+    spec rest = ranked[2..]
+    prove listed + rest == ranked
+    prove is_permutation(listed + rest, old listed)
+    prove ranked.count(peak => peak.strength >= least) < 2
+    prove every peak in rest { listed.all(kept => outranks(kept, peak)) }
+    prove every peak in rest { peak.strength < least }
+    prove every peak in rest { is_faint(peak, old listed) }
+  }
+}
+
 // Up to this, a float is far too exact to put a percent on the wrong side of a whole number.
 const max_float_strength = 1 << 40
 
@@ -47,7 +102,7 @@ pub simd fn scale(listed: [Peak], edit pattern: List<ReferencePeak>) {
   // It's a little over a half, so that a tie rounds up. Nothing else comes that close to one.
   (factor, half) = (100.0 / F64(strongest), 0.5 + 0.25 / F64(strongest))
   for peak in listed {
-    // A faint peak still counts.
+    // A faint peak that makes up a pair still counts.
     percent = (F64(peak.strength) * factor + half).to_int_clamped(1, 100)
     pattern.push(ReferencePeak { spacing: peak.spacing, percent })
   }
