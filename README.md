@@ -36,10 +36,11 @@ that starts with `#` is a comment. A library is the same, with a name above each
     1.994 55
 
 A calculated library lists peaks that no classroom scan shows, so `index` leaves out each one that's
-under 0.5% of its substance's strongest. Exactly 0.5% stays, as 1%. If only one peak would be left,
-the next strongest stays too, as 1%, and on a tie that's the widest. A peak that's left out explains
-nothing, and is neither missing nor counted in the report. An index from an earlier version keeps
-such peaks, as 1% each, and gives the answers that it always did. Making it again drops them.
+under 0.5% of its substance's strongest, and says how many there were. Exactly 0.5% stays, as 1%. If
+only one peak would be left, the next strongest stays too, as 1%, and on a tie that's the widest. A
+peak that's left out explains nothing, and is neither missing nor counted in the report. An index
+from an earlier version keeps such peaks, as 1% each, and gives the answers that it always did.
+Making it again drops them.
 
 The values in examples/ are approximate, so supply a real library for real work.
 
@@ -122,7 +123,7 @@ Bad input:
   names a wrong substance in a few such mixtures out of a hundred.
 - The order of a measurement's lines, or repeating one, doesn't change what's proposed.
 - The rest of reading the text files: names, long numbers, which mistake is reported, cutting a
-  library into pieces, and turning strengths into percents.
+  library into pieces, turning strengths into percents, and counting the peaks that are left out.
 - Every substance of a library reads back from the file, with its name, and a sound index is never
   refused.
 - An index that's cut short or has a flipped bit is refused. All of it is checked on every run.

@@ -69,12 +69,20 @@ fn make_index(library_file: cli.File, index_file: cli.File) -> u8 {
     save_index(library_file, index_file)
   }
 
-  count = written.count.with_noun("substance", "substances")
-  io.with_stdout(add => add("Indexed {count} in {written.size.with_commas()} bytes.\n"))
+  io.with_stdout(add => add(summary(written)))
   0
 }
 
-fn save_index(library_file: cli.File, index_file: cli.File) -> index.Writer {
+fn summary(written: packing.Joined) -> Text {
+  count = written.writer.count.with_noun("substance", "substances")
+  indexed = "Indexed {count} in {written.writer.size.with_commas()} bytes.\n"
+  if written.left_out == 0 { return indexed }
+
+  left_out = written.left_out.with_noun("very faint peak", "very faint peaks")
+  "{indexed}Left out {left_out}.\n"
+}
+
+fn save_index(library_file: cli.File, index_file: cli.File) -> packing.Joined {
   // Packing takes time, so the check has to follow it.
   claim after write_index(_, _) returned _ {
     if succeeds { may_replace(index_file.path()) returned true }
@@ -83,13 +91,13 @@ fn save_index(library_file: cli.File, index_file: cli.File) -> index.Writer {
   path = index_file.path()
   if not may_replace(path) { fail wont_replace(index_file) }
 
-  var written = index.Writer.new()
+  var written = packing.Joined.new()
   file_changes.save_by_writer(path, (edit file) => {
-    (writer, Output { file: some(returned) }) = write_index(library_file, Output {
+    (joined, Output { file: some(returned) }) = write_index(library_file, Output {
       file: file.take(),
     }) else panic("it returns the output that it was given")
 
-    (written, file) = (writer, returned)
+    (written, file) = (joined, returned)
     if not may_replace(path) { fail wont_replace(index_file) }
   })
 
@@ -119,7 +127,7 @@ type Input { reader: io.Reader, cutter: packing.Cutter }
 type Progress { joined: packing.Joined, output: Output }
 
 // The cores take turns to read a piece and to write one, and pack them side by side.
-fn write_index(file: cli.File, take output: Output) -> (index.Writer, Output) {
+fn write_index(file: cli.File, take output: Output) -> (packing.Joined, Output) {
   output.add(index.header)
   var (done, _) = cores.fold_stream(
     Input { reader: io.reader(file.path()), cutter: packing.Cutter.new() },
@@ -141,7 +149,7 @@ fn write_index(file: cli.File, take output: Output) -> (index.Writer, Output) {
   if done.joined.writer.count == 0 { fail refusal(file, "there are no substances in it") }
   ending = done.joined.writer.ending() catch e { fail refusal(file, "{e}") }
   done.output.add(ending)
-  (done.joined.writer, take done.output)
+  (take done.joined, take done.output)
 }
 
 fn identify(index_file: cli.File, peaks_file: cli.File, tolerance: Tolerance) -> u8 {

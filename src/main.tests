@@ -213,6 +213,26 @@ fn with_calculated_index(scene: fn()) {
   })
 }
 
+test "the summary counts the very faint peaks that were left out" with scenarios {
+  with_tool(() => {
+    write_file("calculated", calculated)
+    expect run_command("index calculated idx") == CommandResult {
+      stdout: "Indexed 3 substances in 1,934 bytes.\nLeft out 5 very faint peaks.\n",
+    }
+
+    // The first faint peak stays, to make up a pair.
+    for (faint, second_line) in [
+      (1, ""),
+      (2, "Left out 1 very faint peak.\n"),
+      (1201, "Left out 1,200 very faint peaks.\n"),
+    ] {
+      write_file("tail", "[Other]\n2.821 100\n" + "1.994 0.4\n".repeat(faint))
+      expect run_command("index tail idx")
+        == CommandResult { stdout: "Indexed 1 substance in 138 bytes.\n{second_line}" }
+    }
+  })
+}
+
 test "very faint reference peaks don't hide a second substance" with scenarios {
   with_calculated_index(() => {
     write_file(

@@ -39,12 +39,15 @@ fn Cutter.cut<E>(edit self, more: fn() -> List<u8>? fails E) -> List<u8> {
 }
 
 // A mistake's line is counted from the start of its piece.
-pub type Packed = blocks(List<Sealed>, lines: Int) | mistake(Mistake)
+pub type Packed = blocks(List<Sealed>, lines: Int, left_out: Int) | mistake(Mistake)
 
 pub fn pack(piece: [u8]) -> Packed {
   var blocks = List<Sealed>(), builder = block.Builder.new(), pattern = List<ReferencePeak>()
+  var left_out = 0
   lines = library.read(piece, (name, edit listed) => {
+    written = listed.size
     substance.leave_out_faint(edit listed)
+    left_out += written - listed.size
     substance.scale(listed, edit pattern)
     builder.add(name, pattern)
     if builder.count() == block.max_substances {
@@ -55,11 +58,15 @@ pub fn pack(piece: [u8]) -> Packed {
   }
 
   if builder.count() > 0 { blocks.push(index.seal(builder.finish())) }
-  :blocks(blocks, lines)
+  :blocks(blocks, lines, left_out)
 }
 
-// The pieces that have been joined so far.
-pub type Joined { pub readonly writer: index.Writer = index.Writer.new(), lines: Int = 0 }
+// The pieces that have been joined so far. `left_out` is how many very faint peaks they lost.
+pub type Joined {
+  pub readonly writer: index.Writer = index.Writer.new(),
+  pub readonly left_out: Int = 0,
+  lines: Int = 0,
+}
 
 pub fn Joined.new() -> Joined { Joined {} }
 
@@ -67,8 +74,9 @@ pub fn Joined.new() -> Joined { Joined {} }
 pub fn Joined.add<E>(edit self, piece: Packed, write: fn([u8]) fails E | Mistake) {
   match piece {
     :mistake(mistake) => fail Mistake { ..mistake, line_number: @lines + mistake.line_number }
-    :blocks(blocks, lines) => {
+    :blocks(blocks, lines, left_out) => {
       @lines += lines
+      @left_out += left_out
       for sealed in blocks {
         @writer.list(sealed)
         write(sealed.bytes)

@@ -97,6 +97,16 @@ test "an index has each peak of at least 0.5%, and a fainter one only for a pair
   }
 }
 
+test "every peak that's left out is counted, wherever the library is cut" (seed: u32) {
+  var rng = random.new(seed), joined = Joined.new()
+  listed = List.filled_by(20, _ => any_faint_peaks(edit rng))
+  for piece in pieces_of(text_of(listed), rng.below(2000), 50) {
+    joined.add(pack(piece), _ => {})
+  }
+
+  expect joined.left_out == listed.sum(one => one.size - plain_pattern(one).size)
+}
+
 fn any_peaks(edit rng: random.Rng, count: Size, weakest: Int, strongest: Int) -> List<Peak> {
   List.filled_by(count, _ => Peak {
     spacing: 1_0000 + rng.below(4_0000),
