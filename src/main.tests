@@ -4,6 +4,8 @@ import server/scenarios {
   CommandResult, check_all_or_nothing, check_concurrent, read_file, read_file_bytes, run_command,
   write_file,
 }
+import ./old_writer
+import ./samples { card, index_of }
 
 const salts = "[Halite]\n2.821 100\n1.994 55\n1.628 15\n3.258 13\n[Sylvite]\n3.146 100\n2.224 59\n"
 const other_library = "[Other]\n2.821 100\n1.994 80\n"
@@ -297,5 +299,19 @@ test "a very faint peak's line is still checked for mistakes" with scenarios {
     write_file("typo", "[a]\n1 100\n2 50\n0 0.01\n")
     expect run_command("index typo idx")
       == refused("typo: line 4: a spacing must be a number from 0.0001 to 429496 angstroms")
+  })
+}
+
+test "an existing index keeps its very faint peaks until it's made again" with scenarios {
+  with_tool(() => {
+    library = [card("a", [(3_0000, 1000), (2_0000, 500), (1_0000, 1)])]
+    write_file("library", "[a]\n3 1000\n2 500\n1 1\n")
+    write_file("peaks", "3 100\n2 50\n1 7\n")
+    for existing in [old_writer.packed(library), index_of(library)] {
+      write_file("idx", existing)
+      expect run_command("identify idx peaks").stdout.contains("3 explained, 0 unexplained")
+      _ = run_command("index library idx")
+      expect run_command("identify idx peaks").stdout.contains("2 explained, 1 unexplained")
+    }
   })
 }
