@@ -315,3 +315,67 @@ test "an existing index keeps its very faint peaks until it's made again" with s
     }
   })
 }
+
+// Its spacings run up from 10.00 by hundredths.
+fn even_peaks(count: Size) -> Text {
+  List.filled_by(count, at => "{10 + at / 100}.{(at % 100).zero_pad(2)} 7\n").join("")
+}
+
+test "500 peaks are searched, and comments and blank lines don't count" with scenarios {
+  with_calculated_index(() => {
+    write_file("many", "# Five hundred peaks\n\n{even_peaks(500)}")
+    var expected = """
+      500 peaks measured: 0 explained, 500 unexplained. The tolerance is 0.5%.
+
+      No substance in the library matches.
+
+      Measured peaks
+           spacing     strength
+
+      """
+    for at in reverse 0..500 {
+      expected.add("     {10 + at / 100}.{(at % 100).zero_pad(2)}00            7  unexplained\n")
+    }
+
+    expect run_command("identify idx many") == CommandResult { exit_code: 1, stdout: expected }
+  })
+}
+
+test "more than 500 peaks are refused as a whole scan, even if some are repeats" with scenarios {
+  with_calculated_index(() => {
+    write_file("old", codec.from_base64(old_salts_index) else panic("it's base64"))
+    write_file("scan", "# One more, and it repeats the first\n\n{even_peaks(500)}10.00 7\n")
+    for name in ["idx", "old"] {
+      expect run_command("identify {name} scan") == refused(
+        "scan: 501 peaks is over the limit of 500, and looks like a whole scan: list just its peaks"
+      )
+    }
+  })
+}
+
+test "a bad index or a mistyped line is reported before a whole scan is" with scenarios {
+  with_calculated_index(() => {
+    write_file("typo", "{even_peaks(600)}1.99\n")
+    expect run_command("identify idx typo")
+      == refused("typo: line 601: expected a spacing and a strength, as in 3.343 100")
+
+    write_file("scan", even_peaks(600))
+    for index_bytes in [read_file_bytes("idx"), codec.from_base64(old_salts_index)] {
+      var bytes = copy (index_bytes else panic("it's an index"))
+      bytes[30] ^= 1
+      write_file("damaged", bytes)
+      expect run_command("identify damaged scan")
+        == refused("damaged: the index is damaged: make it again with `powder index`")
+    }
+  })
+}
+
+test "a library's substance may have more than 500 peaks" with scenarios {
+  with_tool(() => {
+    write_file("long", "[Long]\n{even_peaks(500)}" + "2 1\n".repeat(100))
+    write_file("peaks", even_peaks(500))
+    expect run_command("index long idx").exit_code == 0
+    expect run_command("identify idx peaks -t 0%").stdout
+      .contains("Missing 100 of its 600 reference peaks")
+  })
+}
