@@ -169,6 +169,9 @@ fn identify(index_file: cli.File, peaks_file: cli.File, tolerance: Tolerance) ->
     }
   }
 
+  // A report is never about a whole scan, which nearly everything would match.
+  claim every search_index returned outcome { outcome.found.measured.size <= 500 }
+
   outcome = search_index(index_file, peaks_file, tolerance) catch e {
     match e {
       io.Error(error) => fail error
@@ -262,6 +265,9 @@ fn read_measurement(file: cli.File) -> List<Peak> {
       any notation.parse_peaks(parsed) returned listed { parsed == contents and result == listed }
     }
   }
+
+  // A list with no mistakes is only refused if it's empty or too long.
+  claim every notation.parse_peaks(_) returned listed { succeeds == (1 <= listed.size <= 500) }
 
   text = io.read(file.path())
   measured = notation.parse_peaks(text) catch e { fail refusal(file, "{e}") }
