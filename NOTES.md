@@ -8,9 +8,6 @@
   So a short list can match nothing: aragonite and fluorapatite aren't found from their three
   strongest peaks, nor rutile and corundum from a scan that stops at 2.25 Å (40° with copper). The
   alternative is to leave out the reference peaks beyond the scan, or fainter than those listed.
-- **Should a whole scan, given in place of its peaks, be refused?** It's searched here, because
-  SPEC.md sets no limit on peaks. Nearly everything matches it, so the report names false substances
-  with no warning. Against 300,000 substances, 4,000 points take 4 s, or 48 s at a tolerance of 0.02%.
 - **Should `3.345 2,400` be refused?** A comma is always a decimal mark here, so that strength is 2.4
   and not 2400, which can change the answer. The alternative is to refuse a file that has both marks.
 - **Should the report be in French?** It's in English, like SPEC.md. The input may have accents and
@@ -31,6 +28,7 @@
    those that do. The search goes on until none does.
 9. Every reference peak of at least 0.5% of its substance's strongest is in the index, and a fainter
    one only to make up a pair. One that's left out is no part of the pattern, in any of these rules.
+10. A measurement is searched whole or refused with the reason. It's never cut short.
 
 ## Other rules
 - Spacings and strengths are rounded to four decimals as they're read, and must then be above zero.
@@ -42,7 +40,8 @@
   /dev/null checks the library and keeps nothing.
 - A build that's interrupted, as by Ctrl-C, leaves a hidden file beside the index. The next build of
   that index removes it.
-- If both the index and the measurement are bad, it's the index that's refused.
+- If both the index and the measurement are bad, it's the index that's refused. A mistyped line is
+  reported before there being too many peaks, wherever it is in the file.
 - A tolerance is from 0% to 100%, with at most two decimals. It needs its % sign, so that a number
   of ångströms isn't misread.
 - The index keeps a strength as a whole percent of its substance's strongest peak, and at least 1%.

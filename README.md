@@ -35,6 +35,10 @@ that starts with `#` is a comment. A library is the same, with a name above each
     2.821 100
     1.994 55
 
+A measurement may have up to 500 peaks, counting any that are repeated. A longer one is refused,
+since it looks like a whole scan, which nearly everything would match. A library's substances have no
+such limit.
+
 A calculated library lists peaks that no classroom scan shows, so `index` leaves out each one that's
 under 0.5% of its substance's strongest, and says how many there were. Exactly 0.5% stays, as 1%. If
 only one peak would be left, the next strongest stays too, as 1%, and on a tie that's the widest. A
@@ -111,6 +115,8 @@ Bad input:
   separator, gives the values that their digits spell, and agrees with the ordinary reader.
 - Each line of a measurement that isn't blank or a comment gives one peak to the search, or the file
   is refused. Which lines count as comments, and refusing old Mac line ends, are only tested.
+- A report is never about more than 500 peaks. A measurement whose lines can all be read is accepted
+  just when it has from 1 to 500, and then all of them are searched.
 - `identify` changes no file. `index` only saves a file whole, and checks that it may be replaced
   both before and after packing. The check itself, which allows only an index or an empty file, is
   tested. It can't see a file that's saved there in the last moment, while the index is synced.

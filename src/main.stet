@@ -31,6 +31,9 @@ Identify is cli.Cli { tolerance as "-t --tolerance PERCENT" }
 const exit_no_match = 1
 const exit_refused = 2
 
+// A longer list is probably a whole scan. Its points would match nearly every substance.
+const max_measured_peaks = 500
+
 // What's wrong with one of the files that the command was given.
 data Refusal { file: Text, reason: Text }
 
@@ -169,9 +172,6 @@ fn identify(index_file: cli.File, peaks_file: cli.File, tolerance: Tolerance) ->
     }
   }
 
-  // A report is never about a whole scan, which nearly everything would match.
-  claim every search_index returned outcome { outcome.found.measured.size <= 500 }
-
   outcome = search_index(index_file, peaks_file, tolerance) catch e {
     match e {
       io.Error(error) => fail error
@@ -197,6 +197,9 @@ fn search_index(
   claim if succeeds {
     result.found.tolerance == tolerance and search.all_were_allowed(result.found)
   }
+
+  // No report is about a whole scan.
+  claim if succeeds { result.found.measured.size <= 500 }
 
   stored = Stored.open(index_file.path())
   if stored is :in_memory(bytes) and old_index.is_old(bytes) {
@@ -272,5 +275,10 @@ fn read_measurement(file: cli.File) -> List<Peak> {
   text = io.read(file.path())
   measured = notation.parse_peaks(text) catch e { fail refusal(file, "{e}") }
   if measured.is_empty() { fail refusal(file, "there are no peaks in it") }
+  if measured.size > max_measured_peaks {
+    excess = "{measured.size.with_commas()} peaks is over the limit of {max_measured_peaks}"
+    fail refusal(file, "{excess}, and looks like a whole scan: list just its peaks")
+  }
+
   measured
 }

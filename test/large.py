@@ -63,8 +63,15 @@ for amounts in [[1], [1, 0.5], [1, 0.6, 0.3]]:
         peaks = [peak for id, amount in zip(ids, amounts) for peak in measure(library[id], amount)]
         assert identify(peaks) == set(ids), ids
 
-# A whole scan, given by mistake in place of its peaks, makes every substance a candidate.
-identify([(1 + step / 500, 1) for step in range(4000)])
+# The longest list that's allowed covers every spacing, so it makes every substance a candidate.
+identify([(1.1 * 8.2 ** (step / 499), 1) for step in range(500)])
+
+# A whole scan, given by mistake in place of its peaks, is refused.
+with open("scan.txt", "w") as file:
+    file.write(peak_lines((1 + step / 500, 1) for step in range(4000)))
+command = [os.environ["PROGRAM"], "identify", "library.idx", "scan.txt"]
+run = subprocess.run(command, capture_output=True, text=True)
+assert (run.returncode, run.stdout) == (2, "") and "whole scan" in run.stderr
 
 # An index this large is searched on every core, and at 2% its blocks are read again in later rounds.
 with open("peaks.txt", "w") as file:
