@@ -379,3 +379,15 @@ test "a library's substance may have more than 500 peaks" with scenarios {
       .contains("Missing 100 of its 600 reference peaks")
   })
 }
+
+test "a peak's line with both a point and a comma is refused" with scenarios {
+  with_calculated_index(() => {
+    reason = "it has both a point and a comma: use one decimal mark, and no thousands mark"
+    write_file("marks", "4.262 520\n3.345 2,400\n1.819 330\n")
+    expect run_command("identify idx marks") == refused("marks: line 2: {reason}")
+
+    write_file("mixed", "[Halite, NaCl]\n1,994 550\n2,821 1.000\n1,628 150\n")
+    expect run_command("index mixed mixed.idx") == refused("mixed: line 3: {reason}")
+    expect read_file("mixed.idx") is none
+  })
+}

@@ -12,6 +12,11 @@ test "comments, blank lines and the marks that Windows leaves are passed over" {
   expect parse_peaks("") == []
 }
 
+test "a comma alone is a decimal mark, and each line may have its own" {
+  expect parse_peaks("# 2.4, twice\n3,345 2,400\n3.345 2.400\n")
+    == List.filled(2, Peak { spacing: 3_3450, strength: 2_4000 })
+}
+
 test "numbers are rounded to four places" {
   expect parse_peaks("3.34304 99.99995\n3.34295 100") == [quartz_peak, quartz_peak]
 }
@@ -35,6 +40,8 @@ test "a mistake is refused with its line" {
     ("3.343;", Problem.bad_strength),
     ("3.343 0", Problem.bad_strength),
     ("3.343 1e300", Problem.bad_strength),
+    ("3.343 2,400.5", Problem.bad_strength),
+    ("3.343 0,0", Problem.bad_strength),
   )
 
   expect parse_peaks("# d I\n4.257 22\n{line}\n") fails Mistake { line_number: 3, problem }
