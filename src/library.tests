@@ -1,5 +1,6 @@
 import random
 import ./notation { Problem }
+import ./peaks { Number }
 import ./substance { Substance }
 
 fn read_all(text: [u8]) -> List<Substance> {
@@ -65,6 +66,50 @@ test "however a file's lines end, every peak is read or the file is refused" (se
   }
 
   expect sizes == if is_library { List.filled(count, 3) } else { [3 * count] }
+}
+
+// Writes 2400.5 as 2,400.5 or 2400.5, or with the marks the other way around.
+fn as_written(units: Int, is_french: Bool, has_thousands: Bool) -> Text {
+  plain = Number.units(units).text().without_trailing_zeros()
+  english = if has_thousands { plain.with_commas() } else { plain }
+  if is_french {
+    english.replace(",", "_").replace(".", ",").replace("_", ".")
+  } else {
+    english
+  }
+}
+
+// The spacing has decimals, so the line shows which mark its writer uses for them.
+test "in either country's style, a peak is read as it was meant or is refused" (seed: u32) {
+  var rng = random.new(seed)
+  is_library = each(true, false)
+  for _ in 0..50 {
+    meant = Peak {
+      spacing: 1_0000 * rng.below(20) + 10 * (1 + rng.below(999)),
+      strength: 1_0000 * (1 + rng.below(1 << rng.below(22))) + 5000 * rng.below(2),
+    }
+
+    (is_french, has_thousands) = (rng.below(2) == 0, rng.below(2) == 0)
+    line = as_written(meant.spacing, is_french, has_thousands)
+      + [" ", "\t", ";", " ; "][rng.below(4)]
+      + as_written(meant.strength, is_french, has_thousands)
+    text = "# a.b,c\n{line}" + ["\n", "\r\n"][rng.below(2)] + "1.5 2.5\n1,5 2,5\n"
+
+    var found = List<Peak>()
+    {
+      if is_library {
+        _ = read("[a.b,c]\n{text}", (_, edit listed) => found.extend(listed))
+      } else {
+        found = notation.parse_peaks(text)
+      }
+    } catch Mistake(mistake) {
+      expect has_thousands and meant.strength >= 1000_0000
+      expect mistake.line_number == 2 + Int(is_library)
+      continue
+    }
+
+    expect found.size == 3 and found[0] == meant
+  }
 }
 
 test "a piece may end before any substance's name" {
