@@ -8,8 +8,6 @@
   So a short list can match nothing: aragonite and fluorapatite aren't found from their three
   strongest peaks, nor rutile and corundum from a scan that stops at 2.25 Å (40° with copper). The
   alternative is to leave out the reference peaks beyond the scan, or fainter than those listed.
-- **Should `3.345 2,400` be refused?** A comma is always a decimal mark here, so that strength is 2.4
-  and not 2400, which can change the answer. The alternative is to refuse a file that has both marks.
 - **Should the report be in French?** It's in English, like SPEC.md. The input may have accents and
   decimal commas.
 
@@ -33,6 +31,8 @@
 ## Other rules
 - Spacings and strengths are rounded to four decimals as they're read, and must then be above zero.
   That comes before a peak is judged very faint, so its line is refused if its strength rounds to 0.
+- A peak's line with both a point and a comma is refused for that reason only if each of its numbers
+  is valid alone. Otherwise the reason is the bad number, as in `3.343 2,400.5`.
 - Lines end as on Windows or Unix. A file is refused if a carriage return alone separates two of them.
 - A spacing may be up to 429,496 Å, and a substance's name or packed pattern up to about 4 GiB, since
   the format has 32 bits for each.

@@ -35,6 +35,10 @@ that starts with `#` is a comment. A library is the same, with a name above each
     2.821 100
     1.994 55
 
+Write no thousands marks. A peak's line that has both a point and a comma, such as `3.345 2,400`, is
+refused. A comma alone is always a decimal mark, so `3,345 2,400` has a strength of 2.4. Different
+lines may use different marks, and names and comments may have both.
+
 A measurement may have up to 500 peaks, counting any that are repeated. A longer one is refused,
 since it looks like a whole scan, which nearly everything would match. A library's substances have no
 such limit.
@@ -113,6 +117,7 @@ Bad input:
   the report. That includes old indexes. It doesn't cover running out of memory, or `index`.
 - The quick reader of a library's lines skips no line. It only accepts two short numbers with one
   separator, gives the values that their digits spell, and agrees with the ordinary reader.
+- Neither reader takes a peak from a line that has both a point and a comma.
 - Each line of a measurement that isn't blank or a comment gives one peak to the search, or the file
   is refused. Which lines count as comments, and refusing old Mac line ends, are only tested.
 - A report is never about more than 500 peaks. A measurement whose lines can all be read is accepted

@@ -163,12 +163,12 @@ const good_lines = [
   "2.821 100", "11,9945;5,5", "1 2", "3.343\t1e2", " 1.5  20 ", "", "# [x]", "[a]", " [b c]",
 ]
 
-const bad_lines = ["0 1", "1.5 0", "1.5", "1 2 3", "[", "999999 1", "1 2\r3 4"]
+const bad_lines = ["0 1", "1.5 0", "1.5", "1 2 3", "[", "999999 1", "1 2\r3 4", "1.5 2,400"]
 
 test "a library is read, or refused, as the plain reader would" (seed: u32, size: u8) {
   var rng = random.new(seed), text = ""
   for _ in 0..size / 8 {
-    line = if rng.below(40) == 0 { bad_lines[rng.below(7)] } else { good_lines[rng.below(9)] }
+    line = if rng.below(40) == 0 { bad_lines[rng.below(8)] } else { good_lines[rng.below(9)] }
     text.add(line + ["\n", "\r\n", "\n7.25 9\n"][rng.below(3)])
   }
 

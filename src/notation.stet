@@ -10,6 +10,7 @@ pub table Problem | message: Str {
   not_a_peak      | "expected a spacing and a strength, as in 3.343 100"
   bad_spacing     | "a spacing must be a number from 0.0001 to 429496 angstroms"
   bad_strength    | "a strength must be a number from 0.0001 to 900 trillion"
+  mixed_marks     | "it has both a point and a comma: use one decimal mark, and no thousands mark"
   bad_name        | "expected a name in brackets, saved as UTF-8, as in [Quartz]"
   no_name         | "expected a substance's name before its peaks, as in [Quartz]"
   no_pair         | "a substance needs at least two peaks, since it's looked up by pairs"
@@ -57,15 +58,19 @@ pub fn content(line: [u8]) -> [u8]? {
 }
 
 pub fn parse_peak(line: [u8], line_number: Int) -> Peak {
+  claim if succeeds { not (line.has('.') and line.has(',')) }
+
   (first, some(rest)) = line.cut_in(separators)
     else fail Mistake { line_number, problem: :not_a_peak }
   second = rest[rest.skip(0, separators)..]
   if second.find_in(separators) is not none { fail Mistake { line_number, problem: :not_a_peak } }
 
-  Peak {
-    spacing: parse_spacing(first) else fail Mistake { line_number, problem: :bad_spacing },
-    strength: parse_strength(second) else fail Mistake { line_number, problem: :bad_strength },
-  }
+  spacing = parse_spacing(first) else fail Mistake { line_number, problem: :bad_spacing }
+  strength = parse_strength(second) else fail Mistake { line_number, problem: :bad_strength }
+
+  // One of them is probably a thousands mark, as in 3.345 2,400.
+  if line.has('.') and line.has(',') { fail Mistake { line_number, problem: :mixed_marks } }
+  Peak { spacing, strength }
 }
 
 fn parse_spacing(word: [u8]) -> Spacing? { Spacing.of(try parse_number(word)) }

@@ -42,6 +42,8 @@ test "a mistake is refused with its line" {
     ("3.343 1e300", Problem.bad_strength),
     ("3.343 2,400.5", Problem.bad_strength),
     ("3.343 0,0", Problem.bad_strength),
+    ("3.345 2,400", Problem.mixed_marks),
+    ("3,345 ; 2.4e3", Problem.mixed_marks),
   )
 
   expect parse_peaks("# d I\n4.257 22\n{line}\n") fails Mistake { line_number: 3, problem }
@@ -95,6 +97,12 @@ fn expect_same_lines(text: [u8]) -> Int {
 test "the usual lines are short" {
   line = each("3.343 100\n", "3,3430;100,0\r\n", "3.34304\t12345678\n")
   expect expect_same_lines(line.repeat(600)) == 600
+}
+
+test "the marks in the lines around it don't keep a line from being short" {
+  expect expect_same_lines(
+    "# a.b,c.d,\n" + "1.5 2\n1 2,5\n1,5 2\n1 2.5\n".repeat(100) + "# a.b,c\n"
+  ) == 400
 }
 
 test "lines are found however many or long they are" (count: u16) {

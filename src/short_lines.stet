@@ -1,6 +1,7 @@
 // Reads many lines side by side, if they're of the usual kind: two short numbers with one
 // separator. A short number is up to eight digits, or up to seven with a decimal mark between two
-// of them. Whatever this reads, notation.stet would read the same way.
+// of them. If both have a mark, it's the same one. Whatever this reads, notation.stet would read
+// the same way.
 //
 // A word here is eight bytes of text in a u64, with the first at the bottom. So that a loop over
 // lines can be vectorized, nothing that's done to a word takes a branch.
@@ -48,9 +49,15 @@ pub spec fn spells(text: [u8], units: Int) -> Bool {
     and any mark in 1..=text.size { is_number(text, mark) and units == units_of(text, mark) }
 }
 
-// Two short numbers with one separator, and nothing else.
+pub spec fn mixes_marks(text: [u8]) -> Bool {
+  opaque
+
+  text.has('.') and text.has(',')
+}
+
+// Two short numbers with one separator and one kind of mark, and nothing else.
 pub spec fn spells_peak(text: [u8], spacing: Int, strength: Int) -> Bool {
-  any gap in 0..text.size {
+  not mixes_marks(text) and any gap in 0..text.size {
     text[gap] is ' ' | '\t' | ';'
       and spells(text[..gap], spacing)
       and spells(text[gap + 1..], strength)
@@ -241,8 +248,11 @@ inline fn bytes_above(word: u64, limit: u64) -> u64 {
 // Takes a line's first and last words, and returns its numbers. One is 0 unless the line is short.
 inline fn peak_of(head: u64, tail: u64, bit_count: u64) -> (u64, u64) {
   (spacing_bits, is_short) = gap_of(head, bit_count)
-  spacing = number_of(head <<% ((64 - spacing_bits) & 63), spacing_bits)
-  (if is_short { spacing } else { 0 }, number_of(tail, bit_count -% spacing_bits -% 8))
+  (front, strength_bits) = (head <<% ((64 - spacing_bits) & 63), bit_count -% spacing_bits -% 8)
+  (one, other) = (digits_of(front, spacing_bits), digits_of(tail, strength_bits))
+  is_mixed = (one.has_point & other.has_comma) | (one.has_comma & other.has_point)
+  spacing = number_of(front, spacing_bits)
+  (if is_short & (not is_mixed) { spacing } else { 0 }, number_of(tail, strength_bits))
 }
 
 // Returns how many bits come before a line's separator, and whether a word can hold each side.
@@ -282,7 +292,7 @@ inline fn number_of(word: u64, bit_count: u64) -> u64 {
 }
 
 // A number's digits without its mark. The top `place_bits` of them came after it.
-type Digits { digits: u64, place_bits: u64, is_number: Bool }
+type Digits { digits: u64, place_bits: u64, is_number: Bool, has_point: Bool, has_comma: Bool }
 
 inline fn digits_of(word: u64, bit_count: u64) -> Digits {
   first_bit = (64 -% bit_count) & 63
@@ -300,6 +310,9 @@ inline fn digits_of(word: u64, bit_count: u64) -> Digits {
     digits: if mark == 0 { digits } else { ((digits & whole) <<% 8) | (digits & fraction) },
     place_bits: u64(fraction.count_ones()),
     is_number: (mark == 0) | is_mark,
+    // The two marks only differ in their second bit.
+    has_point: (word & (mark <<% 1)) != 0,
+    has_comma: (~word & (mark <<% 1)) != 0,
   }
 }
 

@@ -146,6 +146,33 @@ proof fn reads_number(word: u64, text: [u8]) {
   }
 }
 
+proof fn marks_are_found(word: u64, first: Int) {
+  require 0 <= first < 8
+
+  spec found = digits_of(word, u64(64 - 8 * first))
+  claim every at in 0..8 {
+    if found.is_number and at >= first {
+      (found.has_point or byte_of(word, at) != '.')
+        and (found.has_comma or byte_of(word, at) != ',')
+    }
+  } by bits
+
+  claim not (found.is_number and found.has_point and found.has_comma) by bits
+}
+
+proof fn finds_marks(word: u64, text: [u8]) {
+  require ends_word(text, word)
+
+  spec found = digits_of(word, u64(8 * text.size))
+  claim if found.is_number {
+    (found.has_point or not text.has('.'))
+      and (found.has_comma or not text.has(','))
+      and not (found.has_point and found.has_comma)
+  }
+
+  marks_are_found(word, 8 - text.size)
+}
+
 proof fn shifts_up(word: u64, size: Int) {
   require 1 <= size <= 8
   claim every at in 0..8 {
@@ -192,6 +219,10 @@ proof fn reads_peak(rest: [u8], size: Int, head: u64, tail: u64, bit_count: u64)
     shifts_up(head, gap)
     reads_number(head <<% (64 - 8 * gap), rest[..size][..gap])
     reads_number(tail, rest[..size][gap + 1..])
+    finds_marks(head <<% (64 - 8 * gap), rest[..size][..gap])
+    finds_marks(tail, rest[..size][gap + 1..])
+    prove rest[..size] == rest[..size][..gap] + [rest[gap]] + rest[..size][gap + 1..]
+    prove not mixes_marks(rest[..size])
   }
 }
 
