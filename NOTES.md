@@ -1,15 +1,7 @@
 # Notes
 
 ## Open questions
-- **Is the tolerance a share of the spacing, or a fixed distance?** SPEC.md doesn't say. It's a
-  percentage of the measured spacing here, because a diffractometer is less exact at wide spacings.
-- **Should a reference peak that lies outside the scan count as missing?** It does here, because a
-  list of peaks doesn't say how far the scan went. The report marks those beyond the measured peaks.
-  So a short list can match nothing: aragonite and fluorapatite aren't found from their three
-  strongest peaks, nor rutile and corundum from a scan that stops at 2.25 Å (40° with copper). The
-  alternative is to leave out the reference peaks beyond the scan, or fainter than those listed.
-- **Should the report be in French?** It's in English, like SPEC.md. The input may have accents and
-  decimal commas.
+None.
 
 ## Rules that must always hold
 1. A peak within the tolerance matches, even across a bin boundary, and one outside it never does.
@@ -55,5 +47,6 @@
   counts toward the best fit.
 - For the warning about one or two peaks, each measured spacing and each reference spacing counts
   only once. So a peak that's written twice, or split in two, is still one peak.
+- The report is in English, though the input may have accents and decimal commas.
 - There's no limit on how many substances are proposed. For each, the report names at most three
   look-alikes, and counts the rest.

@@ -39,9 +39,12 @@ Write no thousands marks. A peak's line that has both a point and a comma, such 
 refused. A comma alone is always a decimal mark, so `3,345 2,400` has a strength of 2.4. Different
 lines may use different marks, and names and comments may have both.
 
+List every peak that you see, since three may be too few. A list doesn't say what was looked for, so
+any reference peak that isn't in it counts as missing, even one beyond the end of your scan.
+
 A measurement may have up to 500 peaks, counting any that are repeated. A longer one is refused,
-since it looks like a whole scan, which nearly everything would match. A library's substances have no
-such limit.
+since it looks like a whole scan, which nearly everything would match. A library's substances have
+no such limit.
 
 A calculated library lists peaks that no classroom scan shows, so `index` leaves out each one that's
 under 0.5% of its substance's strongest, and says how many there were. Exactly 0.5% stays, as 1%. If
