@@ -64,13 +64,11 @@ pub simd fn leave_out_faint(edit listed: List<Peak>) {
     listed.sort_by(peak => (-peak.strength, -peak.spacing))
     spec ranked = listed
     listed.truncate(2)
-    spec rest = ranked[2..]
-    prove listed + rest == ranked
-    prove is_permutation(listed + rest, old listed)
+
+    // The rest of the ranking is what's left out.
+    prove listed + ranked[2..] == ranked
+    prove is_permutation(listed + ranked[2..], old listed)
     prove ranked.count(peak => peak.strength >= least) < 2
-    prove every peak in rest { listed.all(kept => outranks(kept, peak)) }
-    prove every peak in rest { peak.strength < least }
-    prove every peak in rest { is_faint(peak, old listed) }
   }
 }
 

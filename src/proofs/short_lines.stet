@@ -221,7 +221,6 @@ proof fn reads_peak(rest: [u8], size: Int, head: u64, tail: u64, bit_count: u64)
     reads_number(tail, rest[..size][gap + 1..])
     finds_marks(head <<% (64 - 8 * gap), rest[..size][..gap])
     finds_marks(tail, rest[..size][gap + 1..])
-    prove rest[..size] == rest[..size][..gap] + [rest[gap]] + rest[..size][gap + 1..]
     prove not mixes_marks(rest[..size])
   }
 }
