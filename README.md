@@ -123,8 +123,9 @@ Bad input:
 - Neither reader takes a peak from a line that has both a point and a comma.
 - Each line of a measurement that isn't blank or a comment gives one peak to the search, or the file
   is refused. Which lines count as comments, and refusing old Mac line ends, are only tested.
-- A report is never about more than 500 peaks. A measurement whose lines can all be read is accepted
-  just when it has from 1 to 500, and then all of them are searched.
+- A report is never about more than 500 peaks. The reader accepts a measurement with no mistyped line
+  just when it has from 1 to 500, and the search gets all of them. That a bad index is reported first
+  is only tested.
 - `identify` changes no file. `index` only saves a file whole, and checks that it may be replaced
   both before and after packing. The check itself, which allows only an index or an empty file, is
   tested. It can't see a file that's saved there in the last moment, while the index is synced.
