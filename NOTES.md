@@ -9,7 +9,8 @@ None.
 3. Every peak that I measured is listed once, as explained or unexplained. It's only called
    explained if a proposed substance has a peak there.
 4. Another substance is proposed only if it explains a peak that the earlier ones didn't.
-5. I'm shown every peak that a proposed substance should have, and that I didn't measure.
+5. Every reference peak of a proposed substance is either measured, shown as missing, or shown as
+   outside the scan.
 6. A mistyped line or a damaged index is refused with the reason. It's never skipped, and never
    crashes the command.
 7. Building an index never destroys my library or my measurements, or leaves half an index under
@@ -19,6 +20,10 @@ None.
 9. Every reference peak of at least 0.5% of its substance's strongest is in the index, and a fainter
    one only to make up a pair. One that's left out is no part of the pattern, in any of these rules.
 10. A measurement is searched whole or refused with the reason. It's never cut short.
+11. A peak outside the scan never counts against a substance, and the index never hides a substance
+    because of one. It can still be one of the four strongest, two of which have to match.
+12. Without `--wavelength`, `--zero` and `--range`, a list is of spacings and its scan has no ends.
+    Those options change no answer, and cost no time to speak of, unless they're given.
 
 ## Other rules
 - Spacings and strengths are rounded to four decimals as they're read, and must then be above zero.
@@ -38,6 +43,16 @@ None.
   of ångströms isn't misread.
 - The index keeps a strength as a whole percent of its substance's strongest peak, and at least 1%.
   Where those tie for the four strongest, the wider spacing wins.
+- An angle may be 0 or negative, in a line or a range, if the zero brings it to 1 degree or more. So
+  `--zero -5 --range -2-40` is from -2 to 40 degrees.
+- `Cu`, `Co` and `Mo` are only taken with those capitals. Zeros at the end of a wavelength or a zero
+  don't count as decimals. Even `--zero 0` needs `--wavelength`.
+- A range's ends are rounded before they're compared, and each may have its own decimal mark.
+- A line's first number is checked against the range before anything else is asked of its value. The
+  reason then says `range`, and also whether it's an angle or a spacing.
+- Angles that round to the same spacing are listed from the lowest, but count as one spacing for the
+  best fit and the warning. Each line counts toward a suggested zero, even one that's repeated.
+- A suggested zero is shown even if it's past the 5 degrees that `--zero` takes.
 - A library is refused if it's empty, or if a substance has fewer than two peaks. A measurement is
   refused if it has no peaks.
 - Names are UTF-8, and may repeat. Of substances that fit equally well, the first in the library is
