@@ -12,6 +12,9 @@ pub type Spacing = Int where 1 <= it <= max_spacing
 // In ten-thousandths of whatever unit the peak's list uses, such as counts or percent.
 pub type Strength = Int where it >= 1
 
+// 2θ in ten-thousandths of a degree, as an instrument reads it. Its zero may be 5 degrees off.
+pub type Angle = Int where -5_0000 <= it <= 185_0000
+
 // A peak as someone wrote it down.
 pub data Peak { spacing: Spacing, strength: Strength }
 
