@@ -1,20 +1,23 @@
-// Reads peaks as people write them: a spacing and a strength on each line.
+// Reads peaks as people write them: a spacing or an angle, and a strength, on each line.
 //
 //   # A comment
 //   3.343 100
 //   4,257;22
-import ./peaks { Number, Peak, Spacing, Strength }
+import ./peaks { Angle, Number, Peak, Spacing, Strength }
+import ./scans { Scan }
 import ./short_lines
 
-pub table Problem | message: Str {
-  not_a_peak      | "expected a spacing and a strength, as in 3.343 100"
-  bad_spacing     | "a spacing must be a number from 0.0001 to 429496 angstroms"
-  bad_strength    | "a strength must be a number from 0.0001 to 900 trillion"
-  mixed_marks     | "it has both a point and a comma: use one decimal mark, and no thousands mark"
-  bad_name        | "expected a name in brackets, saved as UTF-8, as in [Quartz]"
-  no_name         | "expected a substance's name before its peaks, as in [Quartz]"
-  no_pair         | "a substance needs at least two peaks, since it's looked up by pairs"
-  lone_return     | "a line ends in a carriage return alone: save it with Windows or Unix line ends"
+pub table Problem   | message: Str {
+  not_a_peak        | "expected a spacing and a strength, as in 3.343 100"
+  not_an_angle_peak | "expected an angle and a strength, as in 26.65 100"
+  bad_angle         | "an angle must be a number from 1 to 179 degrees, once the zero is taken off"
+  bad_spacing       | "a spacing must be a number from 0.0001 to 429496 angstroms"
+  bad_strength      | "a strength must be a number from 0.0001 to 900 trillion"
+  mixed_marks       | "it has both a point and a comma: use one decimal mark, and no thousands mark"
+  bad_name          | "expected a name in brackets, saved as UTF-8, as in [Quartz]"
+  no_name           | "expected a substance's name before its peaks, as in [Quartz]"
+  no_pair           | "a substance needs at least two peaks, since it's looked up by pairs"
+  lone_return       | "a line ends in a carriage return alone: save it with Windows or Unix line ends"
 }
 
 pub data Mistake { line_number: Int, problem: Problem }
@@ -28,8 +31,11 @@ const separators = ascii_set(" \t;")
 pub const byte_order_mark: [u8; 3] = [0xef, 0xbb, 0xbf]
 
 // Returns a measurement's peaks, in the order that they're written.
-pub fn parse_peaks(text: [u8]) -> List<Peak> {
+pub fn parse_peaks(text: [u8], scan: Scan = Scan {}) -> List<Peak> {
   claim never panics
+  claim if succeeds {
+    every peak in result { scan.admits(peak) }
+  }
 
   // No line is skipped unless it's blank or a comment.
   claim if succeeds {
@@ -40,7 +46,7 @@ pub fn parse_peaks(text: [u8]) -> List<Peak> {
   var measured = List<Peak>()
   for at, line in (text.strip_prefix(byte_order_mark) else text).lines() {
     check_is_one_line(line, at + 1)
-    if content(line) is some(written) { measured.push(parse_peak(written, at + 1)) }
+    if content(line) is some(written) { measured.push(parse_peak(written, at + 1, scan)) }
   }
 
   measured
@@ -57,23 +63,38 @@ pub fn content(line: [u8]) -> [u8]? {
   if trimmed.is_empty() or trimmed[0] == '#' { none } else { trimmed }
 }
 
-pub fn parse_peak(line: [u8], line_number: Int) -> Peak {
+pub fn parse_peak(line: [u8], line_number: Int, scan: Scan = Scan {}) -> Peak {
   claim if succeeds { not (line.has('.') and line.has(',')) }
+  claim if succeeds { scan.admits(result) }
 
+  problems = problems_in(scan)
   (first, some(rest)) = line.cut_in(separators)
-    else fail Mistake { line_number, problem: :not_a_peak }
+    else fail Mistake { line_number, problem: problems.shape }
   second = rest[rest.skip(0, separators)..]
-  if second.find_in(separators) is not none { fail Mistake { line_number, problem: :not_a_peak } }
+  if second.find_in(separators) is not none {
+    fail Mistake { line_number, problem: problems.shape }
+  }
 
-  spacing = parse_spacing(first) else fail Mistake { line_number, problem: :bad_spacing }
+  position = parse_number(first) else fail Mistake { line_number, problem: problems.position }
+  spacing = scan.spacing_at(position) else fail Mistake { line_number, problem: problems.position }
   strength = parse_strength(second) else fail Mistake { line_number, problem: :bad_strength }
 
   // One of them is probably a thousands mark, as in 3.345 2,400.
   if line.has('.') and line.has(',') { fail Mistake { line_number, problem: :mixed_marks } }
-  Peak { spacing, strength }
+  Peak { spacing, strength, angle: if scan.instrument is none { none } else { Angle.of(position) } }
 }
 
-fn parse_spacing(word: [u8]) -> Spacing? { Spacing.of(try parse_number(word)) }
+// A reason speaks of angles or of spacings, whichever the lines start with.
+type Problems { shape: Problem, position: Problem }
+
+fn problems_in(scan: Scan) -> Problems {
+  if scan.instrument is none {
+    return Problems { shape: :not_a_peak, position: :bad_spacing }
+  }
+
+  Problems { shape: :not_an_angle_peak, position: :bad_angle }
+}
+
 fn parse_strength(word: [u8]) -> Strength? { Strength.of(try parse_number(word)) }
 
 // Returns ten-thousandths. It rounds to those, since instruments and spreadsheets print more digits

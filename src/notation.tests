@@ -1,4 +1,5 @@
 import random
+import ./samples { copper }
 
 const quartz_peak = Peak { spacing: 3_3430, strength: 100_0000 }
 
@@ -47,6 +48,36 @@ test "a mistake is refused with its line" {
   )
 
   expect parse_peaks("# d I\n4.257 22\n{line}\n") fails Mistake { line_number: 3, problem }
+}
+
+test "an angle is rounded, and then converted without the zero" {
+  line = each("26.85 100", "26,85004;100", "26.84995 100")
+  expect parse_peaks(line, Scan { instrument: copper(2000) })
+    == [Peak { spacing: 3_3422, strength: 100_0000, angle: 26_8500 }]
+}
+
+test "an angle may be 0 or negative if the instrument reads low" {
+  peaks = parse_peaks("0 1\n-4 1\n", Scan { instrument: copper(-5_0000) })
+  expect peaks.map(peak => (peak.angle, peak.spacing)) == [(0, 17_6596), (-4_0000, 88_2710)]
+}
+
+test "a mistake in a list of angles speaks of angles" {
+  (line, problem) = each(
+    ("26.65", Problem.not_an_angle_peak),
+    ("26.65 12 500", Problem.not_an_angle_peak),
+    ("2theta I", Problem.bad_angle),
+    ("1.1999 100", Problem.bad_angle),
+    ("179.2001 100", Problem.bad_angle),
+    ("-26.65 100", Problem.bad_angle),
+    ("9e14 100", Problem.bad_angle),
+    ("26.65 0", Problem.bad_strength),
+    ("26.65 2,400", Problem.mixed_marks),
+  )
+
+  expect parse_peaks("1.2 1\n179.2 1\n{line}\n", Scan { instrument: copper(2000) }) fails Mistake {
+    line_number: 3,
+    problem,
+  }
 }
 
 // Digits are the likeliest, and the rest are those that might be taken for a part of a number.

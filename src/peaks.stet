@@ -15,8 +15,8 @@ pub type Strength = Int where it >= 1
 // 2θ in ten-thousandths of a degree, as an instrument reads it. Its zero may be 5 degrees off.
 pub type Angle = Int where -5_0000 <= it <= 185_0000
 
-// A peak as someone wrote it down.
-pub data Peak { spacing: Spacing, strength: Strength }
+// A peak as someone wrote it down. If that was as an angle, its spacing was worked out from it.
+pub data Peak { spacing: Spacing, strength: Strength, angle: Angle? = none }
 
 // In hundredths of a percent.
 pub type BasisPoints = Int where 0 <= it <= 10_000

@@ -1,4 +1,5 @@
 // Short ways for tests to write peaks, each as a spacing in ten-thousandths and a strength.
+import ./angles { Instrument, Offset, Wavelength, Zero }
 import ./bins
 import ./findings { Findings }
 import ./index
@@ -18,6 +19,10 @@ pub fn card(name: Str, listed: [(Spacing, Int)]) -> Substance {
 // The tolerance is 1%.
 pub fn sample(listed: [(Spacing, Int)]) -> Findings {
   Findings.new(peaks_of(listed), Tolerance { basis_points: 100 })
+}
+
+pub fn copper(offset: Offset = 0) -> Instrument {
+  Instrument { wavelength: Wavelength { millionths: 1_540_600 }, zero: Zero { offset } }
 }
 
 // Its blocks are tiny, so that even a small library has several.
