@@ -4,12 +4,14 @@ must not panic
 
 import ./peaks { Peak, Spacing, Tolerance, is_ascending, is_within }
 import ./rules { Stage }
+import ./scans { Scan }
 import ./substance { ReferencePeak, Substance }
 
-// The measured peaks run from the narrowest spacing to the widest.
+// The measured peaks run from the narrowest spacing to the widest, and so from the highest angle.
 pub type Findings {
   pub readonly measured: List<Peak>,
   pub readonly tolerance: Tolerance,
+  pub readonly scan: Scan,
   pub readonly proposed: List<Substance> = [],
 }
   claim is_ascending(@measured)
@@ -47,11 +49,13 @@ pub spec fn Findings.stage_after(self, earlier: [Substance]) -> Stage {
   }
 }
 
-pub fn Findings.new(measured: [Peak], tolerance: Tolerance) -> Findings {
+pub fn Findings.new(measured: [Peak], tolerance: Tolerance, scan: Scan = Scan {}) -> Findings {
   claim is_permutation(result.measured, measured)
-  claim result.tolerance == tolerance and result.proposed.is_empty()
+  claim result.tolerance == tolerance and result.scan == scan and result.proposed.is_empty()
 
-  Findings { measured: measured.sorted_by(peak => peak.spacing), tolerance }
+  // Close angles can round to the same spacing.
+  sorted = measured.sorted_by(peak => (peak.spacing, -(peak.angle else 0)))
+  Findings { measured: sorted, tolerance, scan }
 }
 
 // Returns false, and adds nothing, if the substance explains nothing new.
@@ -61,7 +65,7 @@ pub fn Findings.propose(edit self, candidate: Substance) -> Bool {
   }
 
   claim @proposed == if result { old @proposed + [candidate] } else { old @proposed }
-  claim @measured == old @measured and @tolerance == old @tolerance
+  claim @measured == old @measured and @tolerance == old @tolerance and @scan == old @scan
 
   if not @measured.any(peak => @has_match(candidate, peak) and @explainer(peak) is none) {
     return false

@@ -4,6 +4,7 @@ import cores
 import file_changes
 import io
 import system
+import ./angles { Instrument, Wavelength, Zero }
 import ./bins
 import ./index
 import ./index_format
@@ -12,6 +13,7 @@ import ./old_index
 import ./packing
 import ./peaks { Peak, Tolerance }
 import ./report
+import ./scans { Scan }
 import ./search
 
 // Identifies crystalline powders from their X-ray diffraction peaks.
@@ -23,10 +25,21 @@ type Command =
 
 data Identify {
   tolerance: Tolerance = Tolerance { basis_points: 50 },  // how far apart matching spacings may be
-}
+  wavelength: Wavelength?,  // read 2-theta angles, measured with Cu, Co, Mo or this many angstroms
+  zero: Zero?,  // how many degrees too high the instrument reads
+} where zero is none or wavelength is not none, "--zero needs --wavelength"
 
 Options is cli.Cli { command as "COMMAND" }
-Identify is cli.Cli { tolerance as "-t --tolerance PERCENT" }
+
+Identify is cli.Cli {
+  tolerance as "-t --tolerance PERCENT", wavelength as "--wavelength W", zero as "--zero Z"
+}
+
+fn Identify.scan(self) -> Scan {
+  Scan {
+    instrument: @wavelength.map(wavelength => Instrument { wavelength, zero: @zero else Zero {} }),
+  }
+}
 
 const exit_no_match = 1
 const exit_refused = 2
@@ -56,7 +69,7 @@ fn run(command: Command) -> u8 {
   match command {
     :index(library_file, index_file) => make_index(library_file, index_file)
     :identify(index_file, peaks_file, options) =>
-      identify(index_file, peaks_file, options.tolerance)
+      identify(index_file, peaks_file, options.tolerance, options.scan())
   }
 }
 
@@ -155,24 +168,25 @@ fn write_index(file: cli.File, take output: Output) -> (packing.Joined, Output) 
   (take done.joined, take done.output)
 }
 
-fn identify(index_file: cli.File, peaks_file: cli.File, tolerance: Tolerance) -> u8 {
+fn identify(index_file: cli.File, peaks_file: cli.File, tolerance: Tolerance, scan: Scan) -> u8 {
   claim never uses files except [files.read]
 
   // Neither file can crash it, whatever is in them.
   claim never panics
 
   // It prints every peak that it read from the measurement, and every missing peak. They're judged
-  // by the tolerance that was asked for, and the exit code says whether anything matched.
+  // by the tolerance and the scan that were given, and the exit code says whether anything matched.
   claim if succeeds {
     any search_index returned outcome {
       io.printed() is some(printed)
         and report.shows(printed, outcome.found)
         and outcome.found.tolerance == tolerance
+        and outcome.found.scan == scan
         and result == if outcome.found.proposed.is_empty() { 1 } else { 0 }
     }
   }
 
-  outcome = search_index(index_file, peaks_file, tolerance) catch e {
+  outcome = search_index(index_file, peaks_file, tolerance, scan) catch e {
     match e {
       io.Error(error) => fail error
       Refusal(refused) => fail refused
@@ -189,13 +203,18 @@ fn search_index(
   index_file: cli.File,
   peaks_file: cli.File,
   tolerance: Tolerance,
+  scan: Scan,
 ) -> search.Outcome {
   claim if succeeds {
-    any read_measurement(_) returned measured { is_permutation(result.found.measured, measured) }
+    any read_measurement(_, read_as) returned measured {
+      read_as == scan and is_permutation(result.found.measured, measured)
+    }
   }
 
   claim if succeeds {
-    result.found.tolerance == tolerance and search.all_were_allowed(result.found)
+    result.found.tolerance == tolerance
+      and result.found.scan == scan
+      and search.all_were_allowed(result.found)
   }
 
   // No report is about a whole scan.
@@ -204,18 +223,18 @@ fn search_index(
   stored = Stored.open(index_file.path())
   if stored is :in_memory(bytes) and old_index.is_old(bytes) {
     opened = old_index.open(bytes)
-    measured = read_measurement(peaks_file)
+    measured = read_measurement(peaks_file, scan)
     excerpt = Stored.in_memory(opened.excerpt(bins.around(measured, tolerance)))
-    return search.identify(index.open(excerpt), measured, tolerance)
+    return search.identify(index.open(excerpt), measured, tolerance, scan)
   }
 
   opened = index.open(stored)
-  measured = read_measurement(peaks_file) catch e {
+  measured = read_measurement(peaks_file, scan) catch e {
     opened.check()
     fail e
   }
 
-  search.identify(opened, measured, tolerance)
+  search.identify(opened, measured, tolerance, scan)
 }
 
 // An index is only read whole if it's an old one, or comes through a pipe.
@@ -261,19 +280,21 @@ Stored is index.Source {
   }
 }
 
-fn read_measurement(file: cli.File) -> List<Peak> {
+fn read_measurement(file: cli.File, scan: Scan) -> List<Peak> {
   // These are the peaks of the whole file.
   claim if succeeds {
     any io.read returned contents {
-      any notation.parse_peaks(parsed) returned listed { parsed == contents and result == listed }
+      any notation.parse_peaks(parsed, read_as) returned listed {
+        parsed == contents and read_as == scan and result == listed
+      }
     }
   }
 
   // A list with no mistakes is only refused if it's empty or too long.
-  claim every notation.parse_peaks(_) returned listed { succeeds == (1 <= listed.size <= 500) }
+  claim every notation.parse_peaks(_, _) returned listed { succeeds == (1 <= listed.size <= 500) }
 
   text = io.read(file.path())
-  measured = notation.parse_peaks(text) catch e { fail refusal(file, "{e}") }
+  measured = notation.parse_peaks(text, scan) catch e { fail refusal(file, "{e}") }
   if measured.is_empty() { fail refusal(file, "there are no peaks in it") }
   if measured.size > max_measured_peaks {
     excess = "{measured.size.with_commas()} peaks is over the limit of {max_measured_peaks}"

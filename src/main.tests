@@ -4,8 +4,10 @@ import server/scenarios {
   CommandResult, check_all_or_nothing, check_concurrent, read_file, read_file_bytes, run_command,
   write_file,
 }
+import ./library
 import ./old_writer
 import ./samples { card, index_of }
+import ./substance { Substance }
 
 const salts = "[Halite]\n2.821 100\n1.994 55\n1.628 15\n3.258 13\n[Sylvite]\n3.146 100\n2.224 59\n"
 const other_library = "[Other]\n2.821 100\n1.994 80\n"
@@ -389,5 +391,115 @@ test "a peak's line with both a point and a comma is refused" with scenarios {
     write_file("mixed", "[Halite, NaCl]\n1,994 550\n2,821 1.000\n1,628 150\n")
     expect run_command("index mixed mixed.idx") == refused("mixed: line 3: {reason}")
     expect read_file("mixed.idx") is none
+  })
+}
+
+const minerals = """
+  # Approximate values. The last peak of halite is made up.
+  [Quartz, SiO2]
+  4.257 22
+  3.342 100
+  2.457 8
+  2.282 8
+  2.237 4
+  2.127 6
+  1.818 14
+  1.542 9
+
+  [Halite, NaCl]
+  3.258 13
+  2.821 100
+  1.994 55
+  1.628 15
+  0.705 2
+
+  [Corundum, Al2O3]
+  3.479 75
+  2.552 90
+  2.379 40
+  2.085 100
+  1.740 45
+  1.601 80
+  1.404 30
+  1.374 50
+
+  [Fluorite, CaF2]
+  3.153 94
+  1.931 100
+  1.647 35
+  1.366 12
+
+  """
+
+// The scene runs with an index of the minerals in today's format, and with one in the first.
+fn with_either_index(scene: fn()) {
+  with_tool(() => {
+    write_file("library.txt", minerals)
+    expect run_command("index library.txt library.idx")
+      == CommandResult { stdout: "Indexed 4 substances in 1,667 bytes.\n" }
+    scene()
+
+    var substances = List<Substance>()
+    _ = library.read(minerals, (name, edit listed) => substances.push(Substance.of(name, listed)))
+    write_file("library.idx", old_writer.packed(substances))
+    scene()
+  })
+}
+
+test "with a wavelength, peaks are read and shown as angles" with scenarios {
+  with_either_index(() => {
+    write_file(
+      "salt.txt",
+      "# Two theta, and counts. The sample sat too high.\n31.91 2000\n27,57 240\n45.68 1150\n38.2 35\n",
+    )
+    expect run_command("identify library.idx salt.txt --wavelength Cu -t 1%") == CommandResult {
+      stdout: """
+        4 peaks measured: 3 explained, 1 unexplained. The tolerance is 1%.
+        The wavelength is 1.5406 angstroms, and the zero is 0 degrees.
+
+        1. Halite, NaCl
+           Explains 3 peaks.
+           Missing 2 of its 5 reference peaks, 10% of its pattern's strength:
+               angle      spacing     strength
+             56.4789       1.6280          15%  beyond the measured peaks
+                   -       0.7050           2%  beyond the measured peaks
+
+        Measured peaks
+               angle      spacing     strength
+             27.5700       3.2328          240  explained by 1. Halite, NaCl
+             31.9100       2.8023         2000  explained by 1. Halite, NaCl
+             38.2000       2.3541           35  unexplained
+             45.6800       1.9845         1150  explained by 1. Halite, NaCl
+
+        """,
+    }
+  })
+}
+
+test "the zero corrects the angles, and one that's too low or too high is refused" with scenarios {
+  with_either_index(() => {
+    write_file("peaks", "21.36 1100\n27.15 5000\n")
+    command = "identify library.idx peaks --wavelength Cu"
+    expect run_command(command).exit_code == 1
+    expect run_command("{command} --zero 0,5").stdout.contains("\n1. Quartz, SiO2\n")
+
+    write_file("peaks", "21.36 1100\n1.4 5000\n")
+    expect run_command("{command} --zero 0,5") == refused(
+      "peaks: line 2: an angle must be a number from 1 to 179 degrees, once the zero is taken off"
+    )
+  })
+}
+
+test "a bad option is refused by name, before any file is read" with scenarios {
+  with_tool(() => {
+    for (options, reason) in [
+      ("--wavelength Fe", "--wavelength must be Cu, Co, Mo, or from 0.1 to 10 angstroms"),
+      ("--wavelength Cu --zero 5.1", "--zero must be from -5 to 5 degrees"),
+      ("--zero 0.1", "--zero needs --wavelength"),
+      ("--zero 0", "--zero needs --wavelength"),
+    ] {
+      ran = run_command("identify absent absent {options}")
+      expect ran.exit_code == 2 and ran.stdout == "" and ran.stderr.contains(reason)
+    }
   })
 }

@@ -1,8 +1,10 @@
 // Writes the report. Peaks run from the widest spacing down, as they do along a scan. Apart from
 // the names it's all ASCII, which any old terminal can show.
 import printf
+import ./angles { Instrument }
 import ./findings { Findings }
-import ./peaks { Number, Peak, Spacing, Strength, Tolerance, is_within }
+import ./peaks { Angle, Number, Peak, Spacing, Strength, Tolerance, is_within }
+import ./scans { Scan }
 import ./search { LookAlikes, Outcome }
 import ./substance { ReferencePeak, Substance }
 
@@ -38,12 +40,19 @@ spec fn missing_rows(found: Findings, missing: [ReferencePeak]) -> [u8] {
 
 spec fn missing_row(found: Findings, peak: ReferencePeak) -> [u8] {
   note = if is_beyond_measured(found, peak.spacing) { beyond_note } else { "" }
-  row_of(spacing_text(peak.spacing).bytes, "{peak.percent}%".bytes, note.bytes)
+  angle = angle_text(found.scan.angle_of(peak.spacing))
+  row_of(
+    found.scan,
+    angle.bytes,
+    spacing_text(peak.spacing).bytes,
+    "{peak.percent}%".bytes,
+    note.bytes,
+  )
 }
 
 spec fn measured_table(found: Findings) -> [u8] {
   "\nMeasured peaks\n".bytes
-    + row_of("spacing".bytes, "strength".bytes, [])
+    + row_of(found.scan, "angle".bytes, "spacing".bytes, "strength".bytes, [])
     + found.measured.reversed().flat_map(peak => measured_row(found, peak))
 }
 
@@ -53,11 +62,19 @@ spec fn measured_row(found: Findings, peak: Peak) -> [u8] {
     none => "unexplained".bytes
   }
 
-  row_of(spacing_text(peak.spacing).bytes, strength_text(peak.strength).bytes, verdict)
+  row_of(
+    found.scan,
+    angle_text(peak.angle).bytes,
+    spacing_text(peak.spacing).bytes,
+    strength_text(peak.strength).bytes,
+    verdict,
+  )
 }
 
-spec fn row_of(spacing: [u8], strength: [u8], note: [u8]) -> [u8] {
-  columns = spacing.pad_start(column_width, ' ') + [' '] + strength.pad_start(column_width, ' ')
+spec fn row_of(scan: Scan, angle: [u8], spacing: [u8], strength: [u8], note: [u8]) -> [u8] {
+  start = if scan.instrument is none { [] } else { angle.pad_start(column_width, ' ') + [' '] }
+  columns =
+    start + spacing.pad_start(column_width, ' ') + [' '] + strength.pad_start(column_width, ' ')
   columns + (if note.size == 0 { [] } else { "  ".bytes + note }) + ['\n']
 }
 
@@ -84,6 +101,7 @@ pub fn text(outcome: Outcome) -> Text {
   var out =
     "{count_peaks(found.measured.size)} measured: {found.measured.size - unexplained} explained, "
   out.add("{unexplained} unexplained. The tolerance is {found.tolerance}.\n")
+  add_scan(edit out, found.scan)
   if found.proposed.is_empty() { out.add("\nNo substance in the library matches.\n") }
 
   sections = List.filled_by(found.proposed.size, turn => {
@@ -95,6 +113,12 @@ pub fn text(outcome: Outcome) -> Text {
   add_measured(edit out, found, explainers)
   prove out.bytes == summary + (sections.flat_map(section => section.bytes) + measured_table(found))
   out
+}
+
+fn add_scan(edit out: Text, scan: Scan) {
+  if scan.instrument is some(Instrument { wavelength, zero }) {
+    out.add("The wavelength is {wavelength} angstroms, and the zero is {zero} degrees.\n")
+  }
 }
 
 fn explained_by(turn: Size, measured: [Peak], explainers: [Size?]) -> List<Peak> {
@@ -125,7 +149,7 @@ fn add_measured(edit out: Text, found: Findings, explainers: [Size?]) {
   claim out.bytes == old out.bytes + measured_table(found)
 
   out.add("\nMeasured peaks\n")
-  add_row(edit out, "spacing", "strength", "")
+  add_row(edit out, found.scan, "angle", "spacing", "strength", "")
   spec heading = out.bytes
   for at, peak in reverse found.measured {
     invariant out.bytes
@@ -137,7 +161,14 @@ fn add_measured(edit out: Text, found: Findings, explainers: [Size?]) {
       "unexplained"
     }
 
-    add_row(edit out, spacing_text(peak.spacing), strength_text(peak.strength), verdict)
+    add_row(
+      edit out,
+      found.scan,
+      angle_text(peak.angle),
+      spacing_text(peak.spacing),
+      strength_text(peak.strength),
+      verdict,
+    )
   }
 }
 
@@ -196,13 +227,14 @@ fn add_missing(edit out: Text, found: Findings, proposed: Substance) {
   out.add(
     "   Missing {missing.size} of its {proposed.pattern.size} reference peaks, {share}% of its pattern's strength:\n"
   )
-  add_row(edit out, "spacing", "strength", "")
+  add_row(edit out, found.scan, "angle", "spacing", "strength", "")
   spec heading = out.bytes
   for at, peak in reverse missing {
     invariant out.bytes == heading + missing_rows(found, missing[at..])
 
     note = if is_beyond_measured(found, peak.spacing) { beyond_note } else { "" }
-    add_row(edit out, spacing_text(peak.spacing), "{peak.percent}%", note)
+    angle = angle_text(found.scan.angle_of(peak.spacing))
+    add_row(edit out, found.scan, angle, spacing_text(peak.spacing), "{peak.percent}%", note)
   }
 }
 
@@ -212,9 +244,12 @@ fn is_beyond_measured(found: Findings, spacing: Spacing) -> Bool {
     or found.measured.all(peak => peak.spacing > spacing)
 }
 
-fn add_row(edit out: Text, spacing: Str, strength: Str, note: Str) {
-  claim out.bytes == old out.bytes + row_of(spacing.bytes, strength.bytes, note.bytes)
+// The angle is only shown if there's an instrument.
+fn add_row(edit out: Text, scan: Scan, angle: Str, spacing: Str, strength: Str, note: Str) {
+  claim out.bytes
+    == old out.bytes + row_of(scan, angle.bytes, spacing.bytes, strength.bytes, note.bytes)
 
+  if scan.instrument is not none { out.add("{angle.pad_start(column_width)} ") }
   out.add("{spacing.pad_start(column_width)} {strength.pad_start(column_width)}")
   if not note.is_empty() { out.add("  {note}") }
   out.add("\n")
@@ -233,6 +268,12 @@ fn spacing_text(spacing: Spacing) -> Text {
   claim result.bytes == fixed_point_text(spacing, 4)
 
   Number.units(spacing).text()
+}
+
+fn angle_text(angle: Angle?) -> Text {
+  claim result.bytes == if angle is some(units) { fixed_point_text(units, 4) } else { "-".bytes }
+
+  Number.units(angle else return "-").text()
 }
 
 fn strength_text(strength: Strength) -> Text {

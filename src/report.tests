@@ -1,5 +1,6 @@
 import random
-import ./samples { card, sample }
+import ./notation
+import ./samples { card, copper, sample }
 
 fn text_without_look_alikes(found: Findings) -> Text {
   text(Outcome { found, look_alikes: List.filled(found.proposed.size, LookAlikes {}) })
@@ -123,4 +124,21 @@ test "three look-alikes are named, and the rest are counted" {
     .contains("{named}   All")
   expect text(Outcome { found, look_alikes: [LookAlikes { names: ["a", "b", "c"], unnamed: 2 }] })
     .contains("{named}   Could also be 2 others.\n   All")
+}
+
+// The tolerance is 1%.
+fn scanned(lines: Str, scan: Scan) -> Findings {
+  Findings.new(notation.parse_peaks(lines, scan), Tolerance { basis_points: 100 }, scan)
+}
+
+test "angles run from the lowest, even where they round to one spacing" {
+  found = scanned("150.002 1\n150.001 2\n-0.5 3\n150.003 4\n", Scan { instrument: copper(-2_0000) })
+  expect text_without_look_alikes(found).ends_with("""
+           angle      spacing     strength
+         -0.5000      58.8483            3  unexplained
+        150.0010       0.7939            2  unexplained
+        150.0020       0.7939            1  unexplained
+        150.0030       0.7939            4  unexplained
+
+    """)
 }

@@ -12,6 +12,9 @@ pub fn Scan.spacing_at(self, position: Int) -> Spacing? {
   instrument.spacing_at(try Angle.of(position))
 }
 
+// Returns none if there's no instrument, or none of its angles reaches the spacing.
+pub fn Scan.angle_of(self, spacing: Spacing) -> Angle? { (try @instrument).angle_of(spacing) }
+
 // The peak has an angle just if there's an instrument, and its spacing is then that angle's.
 pub spec fn Scan.admits(self, peak: Peak) -> Bool {
   match @instrument {

@@ -9,6 +9,7 @@ import ./index { Index, Source }
 import ./jobs
 import ./peaks { Peak, Tolerance, is_ascending }
 import ./rules { Stage, has_new_peak }
+import ./scans { Scan }
 import ./shortlist { Contender, Leader, Shortlist, Sought, is_allowed, is_on }
 import ./sieve { Sieve, codes_in }
 import ./slots { Codes }
@@ -30,10 +31,17 @@ pub spec fn all_were_allowed(found: Findings) -> Bool {
   }
 }
 
-pub fn identify<S: Source>(library: Index<S>, measured: [Peak], tolerance: Tolerance) -> Outcome {
+pub fn identify<S: Source>(
+  library: Index<S>,
+  measured: [Peak],
+  tolerance: Tolerance,
+  scan: Scan = Scan {},
+) -> Outcome {
   claim never panics
   claim if succeeds {
-    is_permutation(result.found.measured, measured) and result.found.tolerance == tolerance
+    is_permutation(result.found.measured, measured)
+      and result.found.tolerance == tolerance
+      and result.found.scan == scan
   }
 
   // Each substance that it proposes meets README.md's two conditions, given the earlier ones.
@@ -47,7 +55,7 @@ pub fn identify<S: Source>(library: Index<S>, measured: [Peak], tolerance: Toler
     }
   }
 
-  var found = Findings.new(measured, tolerance), look_alikes = List<LookAlikes>()
+  var found = Findings.new(measured, tolerance, scan), look_alikes = List<LookAlikes>()
   var unexplained = copy found.measured
   var sieve = Sieve.new(found.measured, unexplained, tolerance)
   var lists = library.shortlists(bins.around(measured, tolerance), sieve)
