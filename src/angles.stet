@@ -74,3 +74,33 @@ pub fn Instrument.angle_of(self, spacing: Spacing) -> Angle? {
   degrees = 2.0 * (F64(@wavelength.millionths) / F64(twice_spacing)).asin().to_degrees()
   Angle.of((try (degrees * units_per_degree).round().to_int(0, 180_0000)) + @zero.offset)
 }
+
+// Returns the zero that would put the measured angles on the reference ones, in ten-thousandths of
+// a degree. Both are as this instrument shows them. It's none if either list is empty.
+pub fn Instrument.suggested_zero(self, measured: [Angle], references: [Angle]) -> Int? {
+  claim never panics
+  claim (result is none) == (measured.is_empty() or references.is_empty())
+
+  var shifts = List<Shift>()
+  for angle in measured { shifts.push(angle - try nearest(references, angle)) }
+  @zero.offset + try lower_median(shifts)
+}
+
+// One angle less another.
+type Shift = Int where -190_0000 <= it <= 190_0000
+
+fn nearest(references: [Angle], angle: Angle) -> Angle? {
+  claim (result is none) == references.is_empty()
+  claim if result is some(found) {
+    references.has(found) and every other in references {
+      (angle - found).abs() < (angle - other).abs()
+        or ((angle - found).abs() == (angle - other).abs() and found <= other)
+    }
+  }
+
+  references.min_by(reference => ((angle - reference).abs(), reference))
+}
+
+fn lower_median(shifts: [Shift]) -> Shift? {
+  if shifts.is_empty() { none } else { shifts.sorted()[(shifts.size - 1) / 2] }
+}

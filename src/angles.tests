@@ -72,3 +72,26 @@ test "a spacing comes back from its angle" (zero: Zero) {
     expect instrument.spacing_at(instrument.angle_of(spacing) else panic("it's wide")) == spacing
   }
 }
+
+test "the suggested zero adds the median shift, or the lower of the middle two" {
+  instrument = Instrument { wavelength: copper, zero: Zero { offset: 1000 } }
+  references: List<Angle> = [40_0000, 30_0000, 20_0000]
+  expect instrument.suggested_zero([20_0300], references) == 1300
+  expect instrument.suggested_zero([20_0300, 29_9000, 40_9000], references) == 1300
+  expect instrument.suggested_zero([20_0300, 29_9000, 40_9000, 40_0100], references) == 1100
+  expect instrument.suggested_zero([20_0300, 29_9000, 20_0300], references) == 1300
+  expect instrument.suggested_zero([20_0300], []) is none
+}
+
+test "of two reference angles that are equally near, the lower is nearest" {
+  references: List<Angle> = each([20_0000, 20_2000], [20_2000, 20_0000])
+  expect Instrument { wavelength: copper }.suggested_zero([20_1000], references) == 1000
+}
+
+test "exact peaks suggest the true zero, whichever was given" (given: Instrument, truth: Zero) {
+  // They're too far apart for any zero to bring one nearer to another's reference angle.
+  exact: List<Int> = [10_0000, 35_0000, 60_0000]
+  measured: List<Angle> = exact.map(angle => angle + truth.offset)
+  references: List<Angle> = exact.map(angle => angle + given.zero.offset)
+  expect given.suggested_zero(measured, references) == truth.offset
+}

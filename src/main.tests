@@ -459,6 +459,7 @@ test "with a wavelength, peaks are read and shown as angles" with scenarios {
 
         1. Halite, NaCl
            Explains 3 peaks.
+           Its peaks suggest a zero of 0.2177 degrees.
            Missing 2 of its 5 reference peaks, 10% of its pattern's strength:
                angle      spacing     strength
              56.4789       1.6280          15%  beyond the measured peaks

@@ -3,7 +3,7 @@
 import printf
 import ./angles { Instrument }
 import ./findings { Findings }
-import ./peaks { Angle, Number, Peak, Spacing, Strength, Tolerance, is_within }
+import ./peaks { Angle, Number, Peak, Spacing, Tolerance, is_within }
 import ./scans { Scan }
 import ./search { LookAlikes, Outcome }
 import ./substance { ReferencePeak, Substance }
@@ -66,7 +66,7 @@ spec fn measured_row(found: Findings, peak: Peak) -> [u8] {
     found.scan,
     angle_text(peak.angle).bytes,
     spacing_text(peak.spacing).bytes,
-    strength_text(peak.strength).bytes,
+    number_text(peak.strength).bytes,
     verdict,
   )
 }
@@ -138,7 +138,9 @@ fn section_for(outcome: Outcome, turn: Size, new_peaks: [Peak]) -> Text {
 
   var out = "\n{label(outcome.found, turn)}\n"
   separate = separate_matches(new_peaks, outcome.found.proposed[turn], outcome.found.tolerance)
-  add_support(edit out, turn, new_peaks.size, separate)
+  add_support(edit out, turn, new_peaks.size)
+  add_zero(edit out, outcome.found.scan, new_peaks, outcome.found.proposed[turn])
+  add_warning(edit out, new_peaks.size, separate)
   add_look_alikes(edit out, outcome.look_alikes[turn])
   add_missing(edit out, outcome.found, outcome.found.proposed[turn])
   out
@@ -166,7 +168,7 @@ fn add_measured(edit out: Text, found: Findings, explainers: [Size?]) {
       found.scan,
       angle_text(peak.angle),
       spacing_text(peak.spacing),
-      strength_text(peak.strength),
+      number_text(peak.strength),
       verdict,
     )
   }
@@ -187,12 +189,28 @@ fn separate_matches(listed: [Peak], proposed: Substance, tolerance: Tolerance) -
   count
 }
 
-fn add_support(edit out: Text, turn: Size, new_peaks: Int, separate: Int) {
+fn add_support(edit out: Text, turn: Size, new_peaks: Int) {
   claim out.starts_with(old out)
 
   out.add(
     "   Explains {count_peaks(new_peaks)}{if turn > 0 { " that no earlier substance did" } else { "" }}.\n"
   )
+}
+
+fn add_zero(edit out: Text, scan: Scan, new_peaks: [Peak], proposed: Substance) {
+  claim out.starts_with(old out)
+
+  instrument = scan.instrument else return
+  zero = instrument.suggested_zero(
+    new_peaks.filter_map(peak => peak.angle),
+    proposed.pattern.filter_map(peak => instrument.angle_of(peak.spacing)),
+  ) else return
+  out.add("   Its peaks suggest a zero of {number_text(zero)} degrees.\n")
+}
+
+fn add_warning(edit out: Text, new_peaks: Int, separate: Int) {
+  claim out.starts_with(old out)
+
   if separate >= convincing_peaks { return }
 
   why = if separate < new_peaks { "they only count as {separate}, and " } else { "" }
@@ -276,6 +294,4 @@ fn angle_text(angle: Angle?) -> Text {
   Number.units(angle else return "-").text()
 }
 
-fn strength_text(strength: Strength) -> Text {
-  Number.units(strength).text().without_trailing_zeros()
-}
+fn number_text(units: Int) -> Text { Number.units(units).text().without_trailing_zeros() }

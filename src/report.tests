@@ -142,3 +142,20 @@ test "angles run from the lowest, even where they round to one spacing" {
 
     """)
 }
+
+test "only newly explained peaks suggest a zero, and that comes before any warning" {
+  var found = scanned("30.1 1\n40.1 1\n60.3 1\n", Scan { instrument: copper(500) })
+  expect found.propose(card("first", [(2_9762, 1), (2_2522, 1)]))
+  expect found.propose(card("second", [(2_9762, 1), (2_2522, 1), (1_5406, 1)]))
+  expect text_without_look_alikes(found).contains("""
+       Explains 1 peak that no earlier substance did.
+       Its peaks suggest a zero of 0.3 degrees.
+       Take care
+    """)
+}
+
+test "a substance with no reference angle suggests no zero" {
+  var found = scanned("170 1\n", Scan { instrument: copper() })
+  expect found.propose(card("x", [(7703, 1), (7700, 1)]))
+  expect text_without_look_alikes(found).contains("   Explains 1 peak.\n   Take care")
+}
