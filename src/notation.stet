@@ -12,6 +12,8 @@ pub table Problem   | message: Str {
   not_an_angle_peak | "expected an angle and a strength, as in 26.65 100"
   bad_angle         | "an angle must be a number from 1 to 179 degrees, once the zero is taken off"
   bad_spacing       | "a spacing must be a number from 0.0001 to 429496 angstroms"
+  angle_outside     | "its angle is outside the scan's range"
+  spacing_outside   | "its spacing is outside the scan's range"
   bad_strength      | "a strength must be a number from 0.0001 to 900 trillion"
   mixed_marks       | "it has both a point and a comma: use one decimal mark, and no thousands mark"
   bad_name          | "expected a name in brackets, saved as UTF-8, as in [Quartz]"
@@ -76,6 +78,7 @@ pub fn parse_peak(line: [u8], line_number: Int, scan: Scan = Scan {}) -> Peak {
   }
 
   position = parse_number(first) else fail Mistake { line_number, problem: problems.position }
+  if not scan.covers(position) { fail Mistake { line_number, problem: problems.outside } }
   spacing = scan.spacing_at(position) else fail Mistake { line_number, problem: problems.position }
   strength = parse_strength(second) else fail Mistake { line_number, problem: :bad_strength }
 
@@ -85,14 +88,36 @@ pub fn parse_peak(line: [u8], line_number: Int, scan: Scan = Scan {}) -> Peak {
 }
 
 // A reason speaks of angles or of spacings, whichever the lines start with.
-type Problems { shape: Problem, position: Problem }
+type Problems { shape: Problem, position: Problem, outside: Problem }
 
 fn problems_in(scan: Scan) -> Problems {
   if scan.instrument is none {
-    return Problems { shape: :not_a_peak, position: :bad_spacing }
+    return Problems { shape: :not_a_peak, position: :bad_spacing, outside: :spacing_outside }
   }
 
-  Problems { shape: :not_an_angle_peak, position: :bad_angle }
+  Problems { shape: :not_an_angle_peak, position: :bad_angle, outside: :angle_outside }
+}
+
+// Two positions with a dash between them, as in 10-70,5.
+pub data Ends { from: Int, to: Int }
+
+pub Ends is Shown {
+  fn text(self) -> Text { "{Number.units(@from)}-{Number.units(@to)}" }
+}
+
+pub Ends is FromText {
+  misfit = "must be two numbers with a dash between them, as in 10-70"
+
+  // A dash may also be a number's sign, or its exponent's.
+  fn read(text: Str) -> Ends? {
+    for at, byte in text.bytes {
+      if byte == '-' and parse_number(text.bytes[..at]) is some(from) {
+        return Ends { from, to: try parse_number(text.bytes[at + 1..]) }
+      }
+    }
+
+    none
+  }
 }
 
 fn parse_strength(word: [u8]) -> Strength? { Strength.of(try parse_number(word)) }

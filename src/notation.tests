@@ -1,5 +1,6 @@
 import random
-import ./samples { copper }
+import ./angles { Instrument }
+import ./samples { copper, scan_over }
 
 const quartz_peak = Peak { spacing: 3_3430, strength: 100_0000 }
 
@@ -78,6 +79,30 @@ test "a mistake in a list of angles speaks of angles" {
     line_number: 3,
     problem,
   }
+}
+
+test "a line has to be in the range, as it's written and rounded" {
+  (instrument, problem) =
+    each<(Instrument?, Problem)>((none, :spacing_outside), (copper(2000), :angle_outside))
+  scan = scan_over(10_0000, 40_0000, instrument)
+  line = each("9.9999 1", "40.00005 1", "40.1 1", "0 1", "200 1")
+  expect parse_peaks("9.99995 1\n40.00004 1\n{line}\n", scan) fails Mistake {
+    line_number: 3,
+    problem,
+  }
+}
+
+test "a range's ends are read as a line's first number is" {
+  for (text, from, to) in [
+    ("10-41", 10_0000, 41_0000),
+    ("2.23704-4,24995", 2_2370, 4_2500),
+    ("-3--0,5", -3_0000, -5000),
+    ("5e-1-4e1", 5000, 40_0000),
+  ] {
+    expect Ends.read(text) == Ends { from, to }
+  }
+
+  expect Ends.read(each("", "10", "-10", "10-", "10-20-30", "10 - 20", "a-b", "1-inf")) is none
 }
 
 // Digits are the likeliest, and the rest are those that might be taken for a part of a number.

@@ -4,6 +4,7 @@ import ./bins
 import ./findings { Findings }
 import ./index
 import ./peaks { Peak, Spacing, Tolerance, Window, max_spacing }
+import ./scans { Scan }
 import ./shortlist { Id }
 import ./sieve { Sieve }
 import ./substance { ReferencePeak, Substance }
@@ -23,6 +24,10 @@ pub fn sample(listed: [(Spacing, Int)]) -> Findings {
 
 pub fn copper(offset: Offset = 0) -> Instrument {
   Instrument { wavelength: Wavelength { millionths: 1_540_600 }, zero: Zero { offset } }
+}
+
+pub fn scan_over(from: Int, to: Int, instrument: Instrument? = none) -> Scan {
+  Scan { instrument }.limited_to(from, to) else panic("the ends are in order")
 }
 
 // Its blocks are tiny, so that even a small library has several.
