@@ -46,6 +46,7 @@ pub spec fn Findings.stage_after(self, earlier: [Substance]) -> Stage {
     measured: @measured,
     unexplained: @measured.filter(peak => none_explains(earlier, @tolerance, peak)),
     tolerance: @tolerance,
+    scanned: @scan.spacings(),
   }
 }
 

@@ -1,9 +1,12 @@
 // Checks a candidate's full pattern against a sample, some of which may be explained already.
 //
 // Each of the candidate's peaks is new if it matches an unexplained peak, shared if it only matches
-// explained ones, and missing if it matches none. A shared peak counts neither for it nor against.
+// explained ones, and missing if it matches none though the scan covered it. A peak that's shared,
+// or outside the scan, counts neither for it nor against.
 import ./bins { BinSet, bin_of }
-import ./peaks { Peak, Spacing, Tolerance, Window, is_ascending, is_within, nearer_matches_too }
+import ./peaks {
+  Peak, Spacing, Tolerance, Window, all_spacings, is_ascending, is_within, nearer_matches_too,
+}
 import ./rules { Stage, matches_any }
 import ./substance { ReferencePeak }
 
@@ -82,25 +85,33 @@ pub type Sample {
   // The strongest unexplained peak at each spacing. Only these add to a score, so that it doesn't
   // depend on the order of a measurement's lines, or on one being repeated.
   scored: Targets,
+  scanned: Window,
   pub readonly stage: ProofOnly<Stage>,
 }
   claim @measured.stands_for(@stage.measured, @stage.tolerance)
   claim @unexplained.stands_for(@stage.unexplained, @stage.tolerance)
+  claim @scanned == @stage.scanned
   claim every peak in @stage.unexplained { @stage.measured.has(peak) }
 
-pub fn Sample.new(measured: [Peak], unexplained: [Peak], tolerance: Tolerance) -> Sample {
+pub fn Sample.new(
+  measured: [Peak],
+  unexplained: [Peak],
+  tolerance: Tolerance,
+  scanned: Window = all_spacings,
+) -> Sample {
   proved require is_ascending(measured) and is_ascending(unexplained)
   proved require every peak in unexplained { measured.has(peak) }
-  claim result.stage == Stage { measured, unexplained, tolerance }
+  claim result.stage == Stage { measured, unexplained, tolerance, scanned }
 
   strongest = unexplained
     .chunks_by(peak => peak.spacing)
     .filter_map(same => same.max_by(peak => peak.strength))
   Sample {
-    stage: proof_only(Stage { measured, unexplained, tolerance }),
+    stage: proof_only(Stage { measured, unexplained, tolerance, scanned }),
     measured: Targets.of(measured, tolerance),
     unexplained: Targets.of(unexplained, tolerance),
     scored: Targets.of(strongest, tolerance),
+    scanned,
   }
 }
 
@@ -117,7 +128,7 @@ pub fn Sample.score(self, pattern: [ReferencePeak]) -> F64? {
 
     if @unexplained.has_match(peak.spacing) {
       new_percent += peak.percent
-    } else if not @measured.has_match(peak.spacing) {
+    } else if @scanned.has(peak.spacing) and not @measured.has_match(peak.spacing) {
       missing_percent += peak.percent
     }
   }

@@ -56,6 +56,8 @@ pub spec fn is_ascending(listed: [Peak]) -> Bool {
 // The reference spacings from `low` to `high`, inclusive.
 pub data Window { low: Size, high: Size }
 
+pub const all_spacings = Window { low: 1, high: max_spacing }
+
 pub fn Window.has(self, reference: Spacing) -> Bool { @low <= reference <= @high }
 
 // Returns the reference spacings that match a measured one.

@@ -1,17 +1,23 @@
 // The search as README.md describes it, with no index and no shortcuts: every round scores every
 // substance. The real search is compared with this, so the two mustn't share code.
-import ./peaks { Peak, Tolerance }
+import ./peaks { Peak, Tolerance, Window }
 import ./substance { ReferencePeak, Substance }
 
 // The look-alikes run from the best to the worst.
 pub data Proposal { chosen: Substance, look_alikes: List<Text> }
 
 // The peaks run from the narrowest spacing to the widest.
-type Round { measured: List<Peak>, unexplained: List<Peak>, basis_points: Int }
+type Round { measured: List<Peak>, unexplained: List<Peak>, basis_points: Int, ends: Window? }
 
-pub fn proposals(library: [Substance], listed: [Peak], tolerance: Tolerance) -> List<Proposal> {
+// `ends` has the spacings at the scan's ends, if they're known.
+pub fn proposals(
+  library: [Substance],
+  listed: [Peak],
+  tolerance: Tolerance,
+  ends: Window?,
+) -> List<Proposal> {
   measured = listed.sorted_by(peak => peak.spacing)
-  var round = Round { measured, unexplained: measured, basis_points: tolerance.basis_points }
+  var round = Round { measured, unexplained: measured, basis_points: tolerance.basis_points, ends }
   var proposed = List<Proposal>()
   loop {
     ranked = library
@@ -34,8 +40,13 @@ fn Round.explains(self, candidate: Substance, peak: Peak) -> Bool {
   candidate.pattern.any(reference => @is_near(peak, reference))
 }
 
+fn Round.is_past_ends(self, reference: ReferencePeak) -> Bool {
+  @ends is some(ends) and (reference.spacing < ends.low or reference.spacing > ends.high)
+}
+
 fn Round.score(self, pattern: [ReferencePeak]) -> F64? {
-  missing = pattern.filter(reference => not @measured.any(peak => @is_near(peak, reference)))
+  unmatched = pattern.filter(reference => not @measured.any(peak => @is_near(peak, reference)))
+  missing = unmatched.filter(reference => not @is_past_ends(reference))
   fresh = pattern.filter(reference => @unexplained.any(peak => @is_near(peak, reference)))
   new_percent = fresh.sum(peak => peak.percent)
   missing_percent = missing.sum(peak => peak.percent)
@@ -43,7 +54,7 @@ fn Round.score(self, pattern: [ReferencePeak]) -> F64? {
 
   ranked = pattern.sorted_by(peak => peak.percent).reversed()
   keys = ranked.first_items(4)
-  if keys.count(key => not missing.has(key)) < 2 or not keys.any(key => fresh.has(key)) {
+  if keys.count(key => not unmatched.has(key)) < 2 or not keys.any(key => fresh.has(key)) {
     return none
   }
 

@@ -1,6 +1,6 @@
 // What's known of the scan that a list of peaks came from.
 import ./angles { Instrument }
-import ./peaks { Angle, Peak, Spacing, Window }
+import ./peaks { Angle, Peak, Spacing, Window, all_spacings }
 
 // A *position* is a line's first number, in ten-thousandths. With an instrument it's one of its
 // angles, and otherwise it's a spacing.
@@ -29,6 +29,9 @@ pub fn Scan.limited_to(self, from: Int, to: Int) -> Scan? {
   spacings = Window { low: min(first, last), high: max(first, last) }
   Scan { instrument: @instrument, range: Range { from, to, spacings } }
 }
+
+// A reference peak can only be missing if it's among these.
+pub fn Scan.spacings(self) -> Window { @range?.spacings else all_spacings }
 
 pub fn Scan.covers(self, position: Int) -> Bool {
   range = @range else return true

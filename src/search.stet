@@ -57,7 +57,7 @@ pub fn identify<S: Source>(
 
   var found = Findings.new(measured, tolerance, scan), look_alikes = List<LookAlikes>()
   var unexplained = copy found.measured
-  var sieve = Sieve.new(found.measured, unexplained, tolerance)
+  var sieve = Sieve.new(found.measured, unexplained, tolerance, scan.spacings())
   var lists = library.shortlists(bins.around(measured, tolerance), sieve)
   loop {
     invariant unexplained == found.stage_after(found.proposed).unexplained
@@ -67,14 +67,14 @@ pub fn identify<S: Source>(
       library.hides_none(contents, lists, found.stage_after(found.proposed))
     }
 
-    sample = Sample.new(found.measured, unexplained, tolerance)
+    sample = Sample.new(found.measured, unexplained, tolerance, scan.spacings())
     Leader { contender, pattern } = best_of(library, edit lists, sample, sieve)
       else return Outcome { found, look_alikes }
     chosen = Substance { name: library.name(contender.id), pattern }
     new_peaks = unexplained.filter(peak => found.has_match(chosen, peak))
     unexplained = found.left_by(chosen, unexplained)
 
-    sieve = Sieve.new(found.measured, unexplained, tolerance)
+    sieve = Sieve.new(found.measured, unexplained, tolerance, scan.spacings())
 
     // The widest come first, since they rule out the most look-alikes.
     new_codes = new_peaks.reversed().map(peak => codes_in(tolerance.window(peak.spacing)))

@@ -6,7 +6,7 @@ import ./old_index
 import ./old_writer
 import ./peaks { BasisPoints, Spacing, max_spacing }
 import ./plain
-import ./samples { InMemory, block_size, card, index_of, opened, peaks_of }
+import ./samples { InMemory, block_size, card, index_of, opened, peaks_of, scan_over }
 
 // The tolerance is 0.5%.
 fn outcome_of(library: [Substance], measured: [(Spacing, Int)]) -> Outcome {
@@ -108,6 +108,45 @@ test "a faint peak at the spacing of a strong one doesn't turn silver into gold"
   expect names_found(library, measured) == ["silver"]
 }
 
+fn outcome_between(
+  library: [Substance],
+  measured: [(Spacing, Int)],
+  from: Int,
+  to: Int,
+) -> Outcome {
+  tolerance = Tolerance { basis_points: 50 }
+  identify(opened(index_of(library)), peaks_of(measured), tolerance, scan_over(from, to))
+}
+
+test "a peak at a scan's end is missing, and one just past it doesn't count" {
+  for (spacing, is_found) in [(1_9999, true), (2_0000, false), (5_0000, false), (5_0001, true)] {
+    library = [card("x", [(spacing, 100), (3_0000, 30), (4_0000, 30)])]
+    outcome = outcome_between(library, [(3_0000, 1), (4_0000, 1)], 2_0000, 5_0000)
+    expect outcome.found.proposed.size == Int(is_found)
+  }
+}
+
+test "a peak past a scan's end counts if it matches a measured one" {
+  library = [card("x", [(1_9950, 100), (3_0000, 30), (4_0000, 90)])]
+  expect outcome_between(library, [(2_0000, 1), (3_0000, 1)], 2_0000, 5_0000).found.proposed
+    == library
+}
+
+test "a scan has to reach two of the whole pattern's four strongest peaks" {
+  library = [card("x", [(1_0000, 100), (1_1000, 90), (1_2000, 80), (3_0000, 70), (4_0000, 60)])]
+  expect outcome_between(library, [(3_0000, 70), (4_0000, 60)], 2_0000, 5_0000).found.proposed == []
+}
+
+test "peaks outside the scan lose neither the best fit nor a place among the look-alikes" {
+  measured: List<(Spacing, Int)> = [(3_0000, 100), (4_0000, 50)]
+  library = List.filled(block_size, card("near", [(3_0020, 100), (4_0020, 50)]))
+    + [card("exact", measured + [(1_0000, 100), (9_0000, 100)])]
+    + [card("twin", measured + [(1_5000, 100), (1_6000, 100)])]
+  outcome = outcome_between(library, measured, 2_0000, 5_0000)
+  expect outcome.found.proposed.map(proposed => proposed.name) == ["exact"]
+  expect outcome.look_alikes[0].names == ["twin", "near", "near"]
+}
+
 test "an empty sample or an empty library finds nothing" {
   expect names_found([card("x", [(1000, 1), (2000, 1)])], []) == []
   expect names_found([], [(1000, 1), (2000, 1)]) == []
@@ -184,13 +223,18 @@ test "each round considers just what a scan of the whole library would" (
   expect not library.any(candidate => model.may_propose(candidate))
 }
 
-fn expect_plain_outcome(library: [Substance], measured: [Peak], tolerance: Tolerance) {
-  outcome = identify(opened(index_of(library)), measured, tolerance)
+fn expect_plain_outcome(
+  library: [Substance],
+  measured: [Peak],
+  tolerance: Tolerance,
+  scan: Scan = Scan {},
+) {
+  outcome = identify(opened(index_of(library)), measured, tolerance, scan)
   old_file = old_writer.packed(library)
   excerpt = old_index.open(old_file).excerpt(bins.around(measured, tolerance))
-  expect identify(opened(excerpt), measured, tolerance) == outcome
+  expect identify(opened(excerpt), measured, tolerance, scan) == outcome
 
-  expected = plain.proposals(library, measured, tolerance)
+  expected = plain.proposals(library, measured, tolerance, scan.range?.spacings)
   expect outcome.found.proposed == expected.map(proposal => proposal.chosen)
   expect outcome.look_alikes == expected.map(proposal => LookAlikes {
     names: proposal.look_alikes.first_items(3),
@@ -198,17 +242,38 @@ fn expect_plain_outcome(library: [Substance], measured: [Peak], tolerance: Toler
   })
 }
 
+// The same again, for a scan that only ran between two spacings.
+fn expect_plain_outcome_between(
+  library: [Substance],
+  measured: [Peak],
+  tolerance: Tolerance,
+  ends: (Spacing, Spacing),
+) {
+  if ends.0 == ends.1 { return }
+
+  scan = scan_over(min(ends.0, ends.1), max(ends.0, ends.1))
+  expect_plain_outcome(library, measured.filter(peak => scan.covers(peak.spacing)), tolerance, scan)
+}
+
 test "near misses and ties come out as in the plain search" (
   cards: List<(Drawn, Drawn, List<Drawn>)>,
   drawn: List<Drawn>,
   basis_points: DrawnTolerance,
+  ends: (Drawn, Drawn),
 ) {
   library = List.filled_by(cards.size, id => {
     (first, second, more) = cards[id]
     Substance.of("{id}", (more.first_items(9) + [first, second]).map(one => one.peak()))
   })
 
-  expect_plain_outcome(library, drawn.map(one => one.peak()), Tolerance { basis_points })
+  (measured, tolerance) = (drawn.map(one => one.peak()), Tolerance { basis_points })
+  expect_plain_outcome(library, measured, tolerance)
+  expect_plain_outcome_between(
+    library,
+    measured,
+    tolerance,
+    (ends.0.peak().spacing, ends.1.peak().spacing),
+  )
 }
 
 // Each is the narrowest spacing of a made-up library. Its widest is eleven times that.
@@ -240,6 +305,9 @@ test "noisy mixtures come out as in the plain search, at any scale" (seed: u32) 
   library = List.filled_by(80, id => Substance.of("{id}", patterns[id % patterns.size]))
   tolerance = Tolerance { basis_points: tolerances[rng.below(tolerances.size)] }
   expect_plain_outcome(library, measured, tolerance)
+
+  ends = any_peaks(edit rng, 2, scale, 1)
+  expect_plain_outcome_between(library, measured, tolerance, (ends[0].spacing, ends[1].spacing))
 }
 
 // The sieve can't tell a peak that's just outside a window from one that's just inside it.
@@ -259,6 +327,10 @@ test "mixtures with faint peaks at the edges of windows come out as in the plain
   }
 
   expect_plain_outcome(library, peaks_of(measured), Tolerance { basis_points: 50 })
+
+  // Nor can it tell which side of a scan's end a peak is on.
+  ends: (Spacing, Spacing) = (places[0] - 1 + rng.below(3), places[1] - 1 + rng.below(3))
+  expect_plain_outcome_between(library, peaks_of(measured), Tolerance { basis_points: 50 }, ends)
 }
 
 // This needs no model, so it can't share a mistake with one.

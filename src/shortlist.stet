@@ -99,8 +99,9 @@ pub fn Shortlist.first(
   }
 
   weights = sieve.weigh(records, candidates)
+  outside = sieve.weigh_neutral(records, candidates)
   missing_percents = List.filled_by(candidates.size, at => {
-    u16(max(candidates[at].total_percent - weights[at].new_percent, 0))
+    u16(max(candidates[at].total_percent - weights[at].new_percent - outside[at].new_percent, 0))
   })
 
   all = Shortlist { block: number, candidates, missing_percents, records: proof_only(records) }
@@ -111,7 +112,7 @@ pub fn Shortlist.first(
       }
     }
   } by {
-    rules.is_new_or_missing(sieve.stage, sought.pattern)
+    rules.is_new_missing_or_outside(sieve.stage, sought.pattern)
   }
 
   all.good_enough(records, weights, sieve)

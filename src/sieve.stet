@@ -5,7 +5,7 @@
 part proofs/sieve
 
 import ./block { Candidate }
-import ./peaks { Peak, Spacing, Strength, Tolerance, Window, max_spacing }
+import ./peaks { Peak, Spacing, Strength, Tolerance, Window, all_spacings, max_spacing }
 import ./rules { Stage }
 import ./slots { Codes, Slots, code_of, lanes, percent_mask }
 import ./substance { ReferencePeak }
@@ -181,26 +181,36 @@ fn Tables.mark_all(edit self, codes: Codes, units: u8) {
   }
 }
 
-// A sample as it stands in one round of the search. `shared` has the spacings that only match
-// explained peaks, if there are any.
-pub type Sieve { unexplained: Mesh, shared: Mesh?, pub readonly stage: ProofOnly<Stage> }
+// A sample as it stands in one round of the search. `neutral` has the spacings that only match
+// explained peaks or are past the scan's ends, if there are any.
+pub type Sieve { unexplained: Mesh, neutral: Mesh?, pub readonly stage: ProofOnly<Stage> }
   claim every spacing: Spacing {
     if @stage.is_new(spacing) { @unexplained.tables.has(code_of(spacing)) }
   }
 
+  claim every spacing: Spacing {
+    if @stage.is_outside(spacing) { @neutral is some(mesh) and mesh.tables.has(code_of(spacing)) }
+  }
+
 // Both lists run from the narrowest spacing to the widest.
-pub fn Sieve.new(measured: [Peak], unexplained: [Peak], tolerance: Tolerance) -> Sieve {
+pub fn Sieve.new(
+  measured: [Peak],
+  unexplained: [Peak],
+  tolerance: Tolerance,
+  scanned: Window = all_spacings,
+) -> Sieve {
   claim never panics
-  claim result.stage == Stage { measured, unexplained, tolerance }
+  claim result.stage == Stage { measured, unexplained, tolerance, scanned }
 
   shared = measured.filter_map(peak => shared_span(peak, unexplained, tolerance))
+  neutral = shared + outside_spans(scanned)
   Sieve {
     unexplained: Mesh.of(unexplained.map(peak => Span {
       window: tolerance.window(peak.spacing),
       strength: peak.strength,
     })),
-    shared: if shared.is_empty() { none } else { Mesh.of(shared) },
-    stage: proof_only(Stage { measured, unexplained, tolerance }),
+    neutral: if neutral.is_empty() { none } else { Mesh.of(neutral) },
+    stage: proof_only(Stage { measured, unexplained, tolerance, scanned }),
   }
 }
 
@@ -219,6 +229,24 @@ fn shared_span(peak: Peak, unexplained: [Peak], tolerance: Tolerance) -> Span? {
   }
 
   if window.low > window.high { none } else { Span { window, strength: peak.strength } }
+}
+
+// They match no peak, so their strength is never used.
+fn outside_spans(scanned: Window) -> List<Span> {
+  claim every spacing: Spacing {
+    scanned.has(spacing) or any span in result { span.window.has(spacing) }
+  }
+
+  var spans = List<Span>()
+  if scanned.low > 1 {
+    spans.push(Span { window: Window { low: 1, high: scanned.low - 1 }, strength: 1 })
+  }
+
+  if scanned.high < max_spacing {
+    spans.push(Span { window: Window { low: scanned.high + 1, high: max_spacing }, strength: 1 })
+  }
+
+  spans
 }
 
 // Returns the codes of all the spacings in the window.
@@ -256,6 +284,24 @@ pub fn Sieve.weigh(self, records: [u8], candidates: [Candidate]) -> List<Weight>
   }
 
   @unexplained.weigh(records, candidates)
+}
+
+// Weighs the peaks that may count neither for a candidate nor against it.
+pub fn Sieve.weigh_neutral(self, records: [u8], candidates: [Candidate]) -> List<Weight> {
+  proved require every candidate in candidates { candidate.fits(records.size) }
+  claim result.size == candidates.size
+
+  // No peak that's outside the scan is left out.
+  claim every at, candidate in candidates {
+    every pattern: List<ReferencePeak> {
+      if candidate.is_for(records, pattern) {
+        result[at].new_percent >= @stage.outside_percent(pattern)
+      }
+    }
+  }
+
+  mesh = @neutral else return List.filled(candidates.size, Weight {})
+  mesh.weigh(records, candidates)
 }
 
 spec fn Tables.percent_of(self, pattern: [ReferencePeak]) -> Int {
@@ -398,8 +444,8 @@ inline fn overlap_of(percents: [u8; lanes], units: [u8; lanes]) -> Int {
 
 // Returns a score that each candidate can't reach, given what it weighs.
 //
-// A score is divided by the total of the peaks that aren't shared, so this needs the least that
-// that can be. A peak that weighs as new may really be shared, so it can't be counted on.
+// A score is divided by the total of the peaks that aren't neutral, so this needs the least that
+// that can be. A peak that weighs as new may really be neutral, so it can't be counted on.
 pub fn Sieve.ceilings(
   self,
   records: [u8],
@@ -411,16 +457,11 @@ pub fn Sieve.ceilings(
   claim never panics
   claim result.size == candidates.size
 
-  shared = if @shared is some(mesh) {
-    mesh.weigh(records, candidates)
-  } else {
-    List.filled(candidates.size, Weight {})
-  }
-
+  neutral = @weigh_neutral(records, candidates)
   scale = @unexplained.unit / root_scale * margin
   List.filled_by(candidates.size, at => {
-    unshared_percent = max(candidates[at].total_percent - shared[at].new_percent, 1)
-    new_percent = min(weights[at].new_percent, unshared_percent)
-    (F64(weights[at].overlap) * scale / F64(unshared_percent)).powi(2) * F64(new_percent)
+    counted_percent = max(candidates[at].total_percent - neutral[at].new_percent, 1)
+    new_percent = min(weights[at].new_percent, counted_percent)
+    (F64(weights[at].overlap) * scale / F64(counted_percent)).powi(2) * F64(new_percent)
   })
 }

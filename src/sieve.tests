@@ -39,6 +39,7 @@ test "a pattern never looks worse to the sieve than it is" (
   more: List<(u8, u32)>,
   basis_points: DrawnTolerance,
   anywhere: u16,
+  ends: (u8, u8),
 ) {
   // The second is just below the first wide spacing.
   from = each(1, 122_750, 1 + 2 * Int(anywhere), max_spacing - 255)
@@ -50,6 +51,9 @@ test "a pattern never looks worse to the sieve than it is" (
   is_later = each(false, true)
   explained = measured.filter(peak => is_later and peak.strength % 2 == 0)
   expect_no_worse(candidate, measured, explained, tolerance)
+
+  scanned = Window { low: from + min(ends.0, ends.1), high: from + max(ends.0, ends.1) }
+  expect_no_worse(candidate, measured, explained, tolerance, scanned)
 }
 
 test "a shared peak that weighs as new doesn't lower the ceiling" {
@@ -63,16 +67,17 @@ fn expect_no_worse(
   measured: [Peak],
   explained: [Peak],
   tolerance: Tolerance,
+  scanned: Window = all_spacings,
 ) {
   unexplained = measured.filter(peak => not explained.has(peak))
   not_new = Findings.new(unexplained, tolerance).missing_from(substance)
   new_percent = substance.pattern.sum(peak => peak.percent) - not_new.sum(peak => peak.percent)
 
   (records, candidate) = packed(substance)
-  sieve = Sieve.new(measured, unexplained, tolerance)
+  sieve = Sieve.new(measured, unexplained, tolerance, scanned)
   weights = sieve.weigh(records, [candidate])
   expect weights[0].new_percent >= new_percent
-  if Sample.new(measured, unexplained, tolerance).score(substance.pattern) is some(score) {
+  if Sample.new(measured, unexplained, tolerance, scanned).score(substance.pattern) is some(score) {
     expect sieve.ceilings(records, [candidate], weights)[0] > score
   }
 }
