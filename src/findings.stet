@@ -120,13 +120,36 @@ pub fn Findings.explainer(self, peak: Peak) -> Size? {
   @proposed.find_where(earlier => @has_match(earlier, peak))
 }
 
-// Returns the substance's peaks that weren't measured.
+// Returns the substance's peaks that weren't measured, though the scan covered them.
 pub fn Findings.missing_from(self, candidate: Substance) -> List<ReferencePeak> {
-  claim result == candidate.pattern.filter(reference => {
-    every peak in @measured { not is_within(@tolerance, peak.spacing, reference.spacing) }
-  })
+  claim result == candidate.pattern.filter(reference => @is_missing(reference))
 
-  candidate.pattern.filter(reference => not @was_measured(reference.spacing))
+  candidate.pattern.filter(reference => {
+    @scan.spacings().has(reference.spacing) and not @was_measured(reference.spacing)
+  })
+}
+
+// Returns the rest of its peaks that weren't measured.
+pub fn Findings.outside_from(self, candidate: Substance) -> List<ReferencePeak> {
+  claim result == candidate.pattern.filter(reference => @is_outside(reference))
+
+  candidate.pattern.filter(reference => {
+    not @scan.spacings().has(reference.spacing) and not @was_measured(reference.spacing)
+  })
+}
+
+pub spec fn Findings.is_missing(self, reference: ReferencePeak) -> Bool {
+  @matches_nothing(reference) and not @is_outside(reference)
+}
+
+pub spec fn Findings.is_outside(self, reference: ReferencePeak) -> Bool {
+  @matches_nothing(reference)
+    and @scan.range is some(range)
+    and not (range.spacings.low <= reference.spacing <= range.spacings.high)
+}
+
+spec fn Findings.matches_nothing(self, reference: ReferencePeak) -> Bool {
+  every peak in @measured { not is_within(@tolerance, peak.spacing, reference.spacing) }
 }
 
 fn Findings.was_measured(self, reference: Spacing) -> Bool {

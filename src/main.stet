@@ -8,7 +8,7 @@ import ./angles { Instrument, Wavelength, Zero }
 import ./bins
 import ./index
 import ./index_format
-import ./notation
+import ./notation { Ends }
 import ./old_index
 import ./packing
 import ./peaks { Peak, Tolerance }
@@ -27,18 +27,42 @@ data Identify {
   tolerance: Tolerance = Tolerance { basis_points: 50 },  // how far apart matching spacings may be
   wavelength: Wavelength?,  // read 2-theta angles, measured with Cu, Co, Mo or this many angstroms
   zero: Zero?,  // how many degrees too high the instrument reads
+  range: Ends?,  // where the scan began and ended, as angles or else as spacings
 } where zero is none or wavelength is not none, "--zero needs --wavelength"
 
 Options is cli.Cli { command as "COMMAND" }
 
 Identify is cli.Cli {
-  tolerance as "-t --tolerance PERCENT", wavelength as "--wavelength W", zero as "--zero Z"
+  tolerance as "-t --tolerance PERCENT",
+  wavelength as "--wavelength W",
+  zero as "--zero Z",
+  range as "--range A-B"
 }
 
 fn Identify.scan(self) -> Scan {
-  Scan {
+  // The scan is the one that the options describe.
+  claim if succeeds {
+    result.instrument?.wavelength == @wavelength
+      and (if result.instrument is some(instrument) {
+        instrument.zero.offset == (@zero?.offset else 0)
+      })
+      and result.range?.from == @range?.from
+      and result.range?.to == @range?.to
+  }
+
+  scan = Scan {
     instrument: @wavelength.map(wavelength => Instrument { wavelength, zero: @zero else Zero {} }),
   }
+
+  ends = @range else return scan
+  scan.limited_to(ends.from, ends.to) else fail cli.invalid(
+    "powder",
+    if @wavelength is none {
+      "--range must rise from one spacing to another, each from 0.0001 to 429496 angstroms"
+    } else {
+      "--range must rise from one angle to another, each from 1 to 179 degrees once the zero is taken off"
+    },
+  )
 }
 
 const exit_no_match = 1
@@ -58,6 +82,7 @@ fn main() -> u8 {
     message = match e {
       Refusal(refused) => "{refused.file}: {refused.reason}"
       io.Error(error) => error.unquoted()
+      cli.Error(error) => return cli.report(error)
     }
 
     io.report(exit_refused, "powder: {system.unquoted_line(message)}")

@@ -23,22 +23,32 @@ pub spec fn shows(report: [u8], found: Findings) -> Bool {
   }
 }
 
-// It starts with the substance's name, and ends with a row for each of its missing peaks.
+// It starts with the substance's name. It ends with a row for each of its missing peaks, and then a
+// table of any that are outside the scan.
 spec fn is_section(section: [u8], found: Findings, turn: Int) -> Bool {
   0 <= turn < found.proposed.size
     and section.starts_with("\n".bytes + label_of(found, turn) + "\n".bytes)
-    and section.ends_with(missing_rows(found, found.proposed[turn].pattern.filter(reference => {
-      every peak in found.measured {
-        not is_within(found.tolerance, peak.spacing, reference.spacing)
-      }
-    })))
+    and section.ends_with(
+      missing_rows(found, found.proposed[turn]) + outside_table(found, found.proposed[turn])
+    )
 }
 
-spec fn missing_rows(found: Findings, missing: [ReferencePeak]) -> [u8] {
-  missing.reversed().flat_map(peak => missing_row(found, peak))
+spec fn missing_rows(found: Findings, proposed: Substance) -> [u8] {
+  reference_rows(found, proposed.pattern.filter(reference => found.is_missing(reference)))
 }
 
-spec fn missing_row(found: Findings, peak: ReferencePeak) -> [u8] {
+spec fn outside_table(found: Findings, proposed: Substance) -> [u8] {
+  outside = proposed.pattern.filter(reference => found.is_outside(reference))
+  if outside.is_empty() { return [] }
+
+  outside_title(found, proposed).bytes + heading_of(found.scan) + reference_rows(found, outside)
+}
+
+spec fn reference_rows(found: Findings, listed: [ReferencePeak]) -> [u8] {
+  listed.reversed().flat_map(peak => reference_row(found, peak))
+}
+
+spec fn reference_row(found: Findings, peak: ReferencePeak) -> [u8] {
   note = if is_beyond_measured(found, peak.spacing) { beyond_note } else { "" }
   angle = angle_text(found.scan.angle_of(peak.spacing))
   row_of(
@@ -50,9 +60,13 @@ spec fn missing_row(found: Findings, peak: ReferencePeak) -> [u8] {
   )
 }
 
+spec fn heading_of(scan: Scan) -> [u8] {
+  row_of(scan, "angle".bytes, "spacing".bytes, "strength".bytes, [])
+}
+
 spec fn measured_table(found: Findings) -> [u8] {
   "\nMeasured peaks\n".bytes
-    + row_of(found.scan, "angle".bytes, "spacing".bytes, "strength".bytes, [])
+    + heading_of(found.scan)
     + found.measured.reversed().flat_map(peak => measured_row(found, peak))
 }
 
@@ -119,6 +133,11 @@ fn add_scan(edit out: Text, scan: Scan) {
   if scan.instrument is some(Instrument { wavelength, zero }) {
     out.add("The wavelength is {wavelength} angstroms, and the zero is {zero} degrees.\n")
   }
+
+  if scan.range is some(range) {
+    unit = if scan.instrument is none { "angstroms" } else { "degrees" }
+    out.add("The scan ran from {number_text(range.from)} to {number_text(range.to)} {unit}.\n")
+  }
 }
 
 fn explained_by(turn: Size, measured: [Peak], explainers: [Size?]) -> List<Peak> {
@@ -143,6 +162,7 @@ fn section_for(outcome: Outcome, turn: Size, new_peaks: [Peak]) -> Text {
   add_warning(edit out, new_peaks.size, separate)
   add_look_alikes(edit out, outcome.look_alikes[turn])
   add_missing(edit out, outcome.found, outcome.found.proposed[turn])
+  add_outside(edit out, outcome.found, outcome.found.proposed[turn])
   out
 }
 
@@ -231,24 +251,55 @@ fn add_look_alikes(edit out: Text, alike: LookAlikes) {
 
 fn add_missing(edit out: Text, found: Findings, proposed: Substance) {
   claim out.starts_with(old out)
-  claim out.bytes.ends_with(missing_rows(found, found.missing_from(proposed)))
+  claim out.bytes.ends_with(missing_rows(found, proposed))
 
-  missing = found.missing_from(proposed)
+  (missing, outside) = (found.missing_from(proposed), found.outside_from(proposed))
+  count = proposed.pattern.size - outside.size
+  (which, whose) = if found.scan.range is none {
+    ("reference peaks", "its pattern's")
+  } else {
+    ("reference peaks in the scan", "their")
+  }
+
   if missing.is_empty() {
-    out.add("   All {proposed.pattern.size} of its reference peaks were measured.\n")
+    out.add("   All {count} of its {which} were measured.\n")
     return
   }
 
-  // It's rounded up, so that it never says that 0% is missing.
-  share =
-    (100 * missing.sum(peak => peak.percent)).ceil_div(proposed.pattern.sum(peak => peak.percent))
-  out.add(
-    "   Missing {missing.size} of its {proposed.pattern.size} reference peaks, {share}% of its pattern's strength:\n"
-  )
+  share = share_of(percent_of(missing), percent_of(proposed.pattern) - percent_of(outside))
+  out.add("   Missing {missing.size} of its {count} {which}, {share}% of {whose} strength:\n")
+  add_references(edit out, found, missing)
+}
+
+fn add_outside(edit out: Text, found: Findings, proposed: Substance) {
+  claim out.bytes == old out.bytes + outside_table(found, proposed)
+
+  outside = found.outside_from(proposed)
+  if outside.is_empty() { return }
+
+  out.add(outside_title(found, proposed))
+  add_references(edit out, found, outside)
+}
+
+fn outside_title(found: Findings, proposed: Substance) -> Text {
+  outside = found.outside_from(proposed)
+  count = outside.size.with_noun("reference peak", "reference peaks")
+  share = share_of(percent_of(outside), percent_of(proposed.pattern))
+  "   Outside the scan: {count}, {share}% of its pattern's strength:\n"
+}
+
+fn percent_of(listed: [ReferencePeak]) -> Int { listed.sum(peak => peak.percent) }
+
+// It's rounded up, so that some peaks are never called 0%.
+fn share_of(part: Int, whole: Int) -> Int { (100 * part).ceil_div(whole) }
+
+fn add_references(edit out: Text, found: Findings, listed: [ReferencePeak]) {
+  claim out.bytes == old out.bytes + heading_of(found.scan) + reference_rows(found, listed)
+
   add_row(edit out, found.scan, "angle", "spacing", "strength", "")
   spec heading = out.bytes
-  for at, peak in reverse missing {
-    invariant out.bytes == heading + missing_rows(found, missing[at..])
+  for at, peak in reverse listed {
+    invariant out.bytes == heading + reference_rows(found, listed[at..])
 
     note = if is_beyond_measured(found, peak.spacing) { beyond_note } else { "" }
     angle = angle_text(found.scan.angle_of(peak.spacing))
@@ -256,10 +307,11 @@ fn add_missing(edit out: Text, found: Findings, proposed: Substance) {
   }
 }
 
-// The scan may not have reached such a peak, so its absence says less.
+// With no range, the scan may not have reached such a peak, so its absence says less.
 fn is_beyond_measured(found: Findings, spacing: Spacing) -> Bool {
-  found.measured.all(peak => peak.spacing < spacing)
-    or found.measured.all(peak => peak.spacing > spacing)
+  found.scan.range is none
+    and (found.measured.all(peak => peak.spacing < spacing)
+      or found.measured.all(peak => peak.spacing > spacing))
 }
 
 // The angle is only shown if there's an instrument.

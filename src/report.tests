@@ -1,6 +1,6 @@
 import random
 import ./notation
-import ./samples { card, copper, sample }
+import ./samples { card, copper, peaks_of, sample, scan_over }
 
 fn text_without_look_alikes(found: Findings) -> Text {
   text(Outcome { found, look_alikes: List.filled(found.proposed.size, LookAlikes {}) })
@@ -158,4 +158,30 @@ test "a substance with no reference angle suggests no zero" {
   var found = scanned("170 1\n", Scan { instrument: copper() })
   expect found.propose(card("x", [(7703, 1), (7700, 1)]))
   expect text_without_look_alikes(found).contains("   Explains 1 peak.\n   Take care")
+}
+
+test "each reference peak is measured, shown as missing or shown as outside the scan" (seed: u32) {
+  var rng = random.new(seed)
+  (from, to) = (1000 + 5 * rng.below(6), 1030 + 5 * rng.below(6))
+  measured = crowded_peaks(edit rng, 3).filter(((spacing, _)) => from <= spacing <= to)
+  var found = Findings.new(peaks_of(measured), Tolerance { basis_points: 50 }, scan_over(from, to))
+  candidate = card("x", crowded_peaks(edit rng, 12))
+  if not found.propose(candidate) { return }
+
+  var missing = List<Int>(), outside = List<Int>(), is_past_title = false
+  for line in text_without_look_alikes(found).cut_text("Measured peaks").0.lines() {
+    is_past_title = is_past_title or line.starts_with("   Outside the scan: ")
+    if not line.ends_with(" 100%") { continue }
+
+    edit shown = if is_past_title { outside } else { missing }
+    shown.push(Number.read(line.trim().cut(' ').0)?.units else panic("it's a spacing"))
+  }
+
+  unmatched = candidate.pattern.reversed()
+    .map(peak => Int(peak.spacing))
+    .filter(
+      reference => measured.all(((spacing, _)) => (spacing - reference).abs() * 200 > spacing)
+    )
+  expect missing == unmatched.filter(spacing => from <= spacing <= to)
+  expect outside == unmatched.filter(spacing => spacing < from or spacing > to)
 }
