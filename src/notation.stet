@@ -133,6 +133,7 @@ fn parse_number(word: [u8]) -> Int? { short_lines.number(word) else parse_any_nu
 // A line that short_lines.stet accepts is a peak here too, and has the same numbers.
 pub proof fn reads_short_line(line: [u8], peak: Peak, line_number: Int) {
   require short_lines.spells_peak(short_lines.without_return(line), peak.spacing, peak.strength)
+  require peak.angle is none
   claim content(line) is some(written)
     and written[0].is_digit()
     and parse_peak(written, line_number) == peak
