@@ -1,5 +1,5 @@
 #!/bin/sh
-# Runs the example in README.md through the built program.
+# Runs the examples in README.md through the built program.
 set -eu
 examples=$(dirname "$0")/../examples
 
@@ -8,6 +8,18 @@ examples=$(dirname "$0")/../examples
 printf '1. Quartz, SiO2\n2. Zircon, ZrSiO4\n' > expected
 grep '^[0-9]*\. ' report | diff expected -
 grep -q '^ *2.9540 *45  unexplained$' report
+
+# The same sand as angles: nothing matches until a wide tolerance has found the zero.
+from_angles() {
+  "$PROGRAM" identify minerals.idx "$examples/sand_angles.txt" --wavelength Cu --range 10-45 "$@"
+}
+
+from_angles | grep -q '^No substance in the library matches.$'
+from_angles --tolerance 2% > report
+grep -q 'Its peaks suggest a zero of 0.1881 degrees.$' report
+from_angles --zero 0.19 > report
+grep '^[0-9]*\. ' report | diff expected -
+grep -q '^ *30.4400 *2.9522 *45  unexplained$' report
 
 # Gold and silver are too alike to tell apart, and the report has to say so.
 printf '2.355 100\n2.039 50\n1.442 30\n' > metal.txt

@@ -1,5 +1,6 @@
 #!/usr/bin/env python3
 """Runs the built program on a made-up library of 100,000 substances, and on noisy mixtures."""
+import math
 import os
 import random
 import re
@@ -7,6 +8,8 @@ import subprocess
 
 SUBSTANCES = 100_000
 MIXTURES = 25  # of each kind
+COPPER = 1.5406
+ZERO = 0.2
 
 rng = random.Random(1)
 
@@ -46,6 +49,25 @@ def identify(peaks):
     return {int(id) for id in proposed}
 
 
+def angle_of(spacing):
+    return 2 * math.degrees(math.asin(COPPER / (2 * spacing))) + ZERO
+
+
+def identify_scan(peaks, end):
+    """Like `identify`, for the peaks up to an angle, once it has checked their spacings."""
+    seen = sorted((round(angle_of(d), 4), s) for d, s in peaks if angle_of(d) <= end)
+    with open("angles.txt", "w") as file:
+        file.write(peak_lines(seen))
+    options = ["--wavelength", "Cu", "--zero", str(ZERO), "--range", f"5-{end}"]
+    report = powder("identify", "library.idx", "angles.txt", *options)
+    matches, listing = report.split("Measured peaks\n")
+    assert [row.split()[:2] for row in listing.splitlines()[1:]] == [
+        [f"{angle:.4f}", f"{COPPER / (2 * math.sin(math.radians(angle - ZERO) / 2)):.4f}"]
+        for angle, _ in seen
+    ]
+    return {int(id) for id in re.findall(r"^\d+\. S(\d+)$", matches, re.MULTILINE)}
+
+
 library = [make_pattern() for _ in range(SUBSTANCES)]
 with open("library.txt", "w") as file:
     for id, pattern in enumerate(library):
@@ -65,6 +87,18 @@ for amounts in [[1], [1, 0.5], [1, 0.6, 0.3]]:
 
 # The longest list that's allowed covers every spacing, so it makes every substance a candidate.
 identify([(1.1 * 8.2 ** (step / 499), 1) for step in range(500)])
+
+identify_scan([(2.3 * 4 ** (step / 499), 1) for step in range(500)], 40)
+
+# A scan that stops at 40 degrees finds a substance however much of it lies beyond, so long as it
+# reaches two of its four strongest peaks. Fewer than five peaks could as well be another's.
+found = 0
+for id, pattern in enumerate(library[:200]):
+    keys = sorted(pattern, key=lambda peak: peak[::-1])[-4:]
+    if sum(angle_of(d) < 40 for d, _ in keys) >= 2 and sum(angle_of(d) < 40 for d, _ in pattern) >= 5:
+        assert identify_scan(pattern, 40) == {id}
+        found += 1
+assert found > 100
 
 # A whole scan, given by mistake in place of its peaks, is refused.
 with open("scan.txt", "w") as file:
