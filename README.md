@@ -26,6 +26,51 @@ Here's a part of it:
 
 The exit code is 0 on success, 1 if no substance matched, and 2 for any error.
 
+## From a diffractometer
+Give the wavelength, and each line starts with an angle, 2θ in degrees. Give the scan's range too, so
+that peaks it never reached don't count as missing:
+
+    tmp/powder identify tmp/minerals.idx examples/sand_angles.txt --wavelength Cu --range 10-45
+
+| Option | What it takes |
+|-|-|
+| `--wavelength W` | `Cu` (1.5406), `Co` (1.789), `Mo` (0.7093), or 0.1 to 10 ångströms with at most six decimals |
+| `--zero Z` | How much too high the instrument reads: -5 to 5 degrees, with at most four decimals. It's 0 by default, and needs `--wavelength` |
+| `--range A-B` | The scan's ends, with A below B: angles as the instrument gives them, or spacings if there's no wavelength. Both are inside |
+
+Each may have decimal commas. An angle's spacing is W / (2 sin((angle − zero) / 2)), to four decimals,
+and matching goes by that. A line is refused if angle − zero isn't from 1 to 179, or if it's outside
+the range.
+
+That run matches nothing, because this instrument's zero has drifted. To find the zero, run it again
+with a wide tolerance, by adding `--tolerance 2%`:
+
+    1. Quartz, SiO2
+       Explains 7 peaks.
+       Its peaks suggest a zero of 0.1881 degrees.
+
+That's the current zero, plus the median of how far its newly explained peaks lie above its nearest
+reference angles. A wide tolerance also matches by chance, so take the zero from the main substance,
+or from a powder that you know. Then go back to the usual tolerance, with `--zero 0.19`:
+
+    2. Zircon, ZrSiO4
+       Explains 4 peaks that no earlier substance did.
+       Its peaks suggest a zero of 0.1833 degrees.
+       Missing 2 of its 6 reference peaks in the scan, 8% of their strength:
+           angle      spacing     strength
+         33.9873       2.6500           8%
+         38.6974       2.3360          10%
+       Outside the scan: 5 reference peaks, 29% of its pattern's strength:
+           angle      spacing     strength
+         47.8120       1.9080          14%
+         ...
+
+A measured peak shows its angle as you wrote it. A reference peak shows where this instrument would
+put it, with the zero added, or `-` if no angle reaches it at this wavelength.
+
+**A scan has to reach two of a substance's four strongest peaks,** or that substance can't be found.
+They're the strongest of its whole pattern, whatever the range.
+
 ## The files
 A measurement has a line for each peak, in any order: its spacing in ångströms, and its strength on
 any scale. Put spaces, a tab or a semicolon between them. `3,343` is the same as `3.343`, and a line
@@ -39,8 +84,8 @@ Write no thousands marks. A peak's line that has both a point and a comma, such 
 refused. A comma alone is always a decimal mark, so `3,345 2,400` has a strength of 2.4. Different
 lines may use different marks, and names and comments may have both.
 
-List every peak that you see, since three may be too few. A list doesn't say what was looked for, so
-any reference peak that isn't in it counts as missing, even one beyond the end of your scan.
+List every peak that you see, since three may be too few. Without `--range`, any reference peak that
+isn't in your list counts as missing, even one beyond the end of your scan.
 
 A measurement may have up to 500 peaks, counting any that are repeated. A longer one is refused,
 since it looks like a whole scan, which nearly everything would match. A library's substances have
@@ -61,6 +106,10 @@ measured spacing unless you choose another. A substance can be proposed if both 
 
 - Two of its four strongest peaks match, and at least one of those matches an unexplained peak.
 - Its peaks that match unexplained ones are stronger, in total, than its missing peaks.
+
+A reference peak that matches a measured one is measured, wherever it lies. Any other is missing,
+unless there's a range and its spacing is past those of the ends. Then it's outside the scan, and
+counts neither for nor against in the second condition, the best fit or the look-alikes.
 
 Of those, it proposes the one whose spacings and strengths best fit the unexplained peaks, and goes
 on until none is left. In a large library, a stray peak often matches something by chance. So the
@@ -97,22 +146,26 @@ The matches:
 - The search only stops when no substance in the index's blocks meets the conditions. This is proved
   for an index that's in memory, as one from a pipe is. One on disk goes through the same code, but
   that a block is the same when it's read again is checked at run time, by its checksum.
+- The second condition weighs a pattern as if it had no peaks outside the scan. For the same peaks,
+  a substance that meets the conditions without a range meets them with any.
 
 The index:
 - The step that leaves out very faint peaks keeps every peak of at least 0.5%, and a fainter one only
   to make up a pair. That every substance goes through it once on its way to a block is only tested.
 - No substance that meets the conditions is lost between being added to a block and reaching a
   round's shortlist. That covers the bins and their boundaries, the pair table, the records and the
-  sieve, if the block's bytes are the same each time they're read. The proof stops at those bytes:
-  putting blocks in a file and finding them again is only tested, and so is searching an old index.
+  sieve, with or without a range, if the block's bytes are the same each time they're read. The proof
+  stops at those bytes: putting blocks in a file and finding them again is only tested, and so is
+  searching an old index.
 - A pattern reads back with the spacings and percents that were packed.
 - Looking up a pattern's peaks gives the same result with AVX-512 as without it.
 
 The report:
 - What's printed ends with a section for each proposed substance, and then one row for each measured
   peak, which says whether it's explained, and by which. A section ends with one row for each of the
-  substance's peaks that has no measured peak within the tolerance. The counts and remarks, and how
-  a strength is written, are only tested.
+  substance's peaks that has no measured peak within the tolerance: first the missing ones, and then
+  any that are outside the scan, in their own table. The counts, titles and remarks, and how a
+  strength is written, are only tested.
 - The report uses the tolerance that was asked for, and exits with 1 just when it proposes nothing.
 
 Bad input:
@@ -123,6 +176,8 @@ Bad input:
 - Neither reader takes a peak from a line that has both a point and a comma.
 - Each line of a measurement that isn't blank or a comment gives one peak to the search, or the file
   is refused. Which lines count as comments, and refusing old Mac line ends, are only tested.
+- Each peak that's read is in any range that was given. With a wavelength, its angle less the zero is
+  from 1 to 179. A range is accepted just when its ends rise and each converts to a spacing.
 - A report is never about more than 500 peaks. The reader accepts a measurement with no mistyped line
   just when it has from 1 to 500, and the search gets all of them. That a bad index is reported first
   is only tested.
@@ -132,8 +187,12 @@ Bad input:
 
 ## What's only tested
 - The bounds on scores change no answer, and the right look-alikes are named. The search is compared
-  with a plain one that scores every substance in every round, with or without AVX-512, and for old
-  indexes too. A bound is also compared with the score itself, in the first round and in later ones.
+  with a plain one that scores every substance in every round, with or without AVX-512 or a range,
+  and for old indexes too. A bound is also compared with the score itself, in the first round and in
+  later ones.
+- The trigonometry between angles and spacings, the order of angles that share a spacing, and the
+  suggested zero. So are reading the options, and refusing a bad one before any file is read.
+- That a peak outside the scan changes neither the best fit nor the look-alikes.
 - The ranking, on examples and on noisy mixtures from the library of 100,000. It's a heuristic, and
   names a wrong substance in a few such mixtures out of a hundred.
 - The order of a measurement's lines, or repeating one, doesn't change what's proposed.
