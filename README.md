@@ -177,7 +177,7 @@ Bad input:
 - Each line of a measurement that isn't blank or a comment gives one peak to the search, or the file
   is refused. Which lines count as comments, and refusing old Mac line ends, are only tested.
 - Each peak that's read is in any range that was given. With a wavelength, its angle less the zero is
-  from 1 to 179. A range is accepted just when its ends rise and each converts to a spacing.
+  from 1 to 179. The check of a range passes just when its ends rise and each has a spacing.
 - A report is never about more than 500 peaks. The reader accepts a measurement with no mistyped line
   just when it has from 1 to 500, and the search gets all of them. That a bad index is reported first
   is only tested.
