@@ -1,7 +1,10 @@
 # Notes
 
 ## Open questions
-None.
+- What should become of a known substance that doesn't meet README.md's two conditions at its turn?
+  The ticket doesn't say, so rules 4 and 8 stand: it isn't proposed, and the next turn goes on. A line
+  on standard error says so, and the report and the exit code are as if it hadn't been named. Should
+  that line be in the report, or should such a substance get a section all the same?
 
 ## Rules that must always hold
 1. A peak within the tolerance matches, even across a bin boundary, and one outside it never does.
@@ -15,8 +18,9 @@ None.
    crashes the command.
 7. Building an index never destroys my library or my measurements, or leaves half an index under
    the index's name.
-8. A substance is proposed only if it meets README.md's two conditions, and it's the best fit of
-   those that do. The search goes on until none does.
+8. A substance is proposed only if it meets README.md's two conditions, even if it's known. It's the
+   best fit of those that do, or in a known name's turn, of those that also answer to the name. The
+   search goes on until none does.
 9. Every reference peak of at least 0.5% of its substance's strongest is in the index, and a fainter
    one only to make up a pair. One that's left out is no part of the pattern, in any of these rules.
 10. A measurement is searched whole or refused with the reason. It's never cut short.
@@ -24,6 +28,8 @@ None.
     because of one. It can still be one of the four strongest, two of which have to match.
 12. Without `--wavelength`, `--zero` and `--range`, a list is of spacings and its scan has no ends.
     Those options change no answer, and cost no time to speak of, unless they're given.
+13. A known substance comes before any that the search chooses by itself, in the order given.
+14. `--known` changes no answer, and costs no time to speak of, unless it's given.
 
 ## Other rules
 - Spacings and strengths are rounded to four decimals as they're read, and must then be above zero.
@@ -39,6 +45,10 @@ None.
   that index removes it.
 - If both the index and the measurement are bad, it's the index that's refused. A mistyped line is
   reported before there being too many peaks, wherever it is in the file.
+- Each `--known` is one turn, even if its name is repeated. Another substance that answers to the same
+  name may still be chosen by the search, and then isn't marked as named.
+- Spaces count in a known name, so `[Quartz , SiO2]` doesn't answer to `Quartz`. Of several names that
+  aren't in the library, the first is reported.
 - A tolerance is from 0% to 100%, with at most two decimals. It needs its % sign, so that a number
   of ångströms isn't misread.
 - The index keeps a strength as a whole percent of its substance's strongest peak, and at least 1%.
