@@ -449,3 +449,19 @@ pub fn name_at(names: [u8], place: u16) -> Text {
 
   name.utf8() else fail Damaged {}
 }
+
+// Returns the places of the substances that answer to the name.
+pub fn places_answering(names: [u8], name: [u8]) -> List<u16> {
+  claim never panics
+
+  var input = cursor.new(names), places = List<u16>()
+  for place in 0..max_substances {
+    if input.is_at_end() { break }
+
+    whole = input.length_prefixed() catch cursor.Error(_) { fail Damaged {} }
+    if substance.answers_to(whole, name) { places.push(u16(place)) }
+  }
+
+  if not input.is_at_end() { fail Damaged {} }
+  places
+}

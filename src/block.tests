@@ -68,3 +68,10 @@ test "a name that's cut short, missing or not UTF-8 is refused" {
   expect name_at([1, 'a'], 1) fails Damaged {}
   expect name_at([1, 0xff], 0) fails Damaged {}
 }
+
+test "a name is found at every place of a full block, and no block has more" {
+  names: List<u8> = List.filled(max_substances, "\u{1}x").join("").into_bytes()
+  expect places_answering(names, "x") == List.filled_by(max_substances, place => u16(place))
+  expect places_answering(concat([names, [1, 'x']]), "x") fails Damaged {}
+  expect places_answering([2, 'x'], "x") fails Damaged {}
+}

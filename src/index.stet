@@ -365,6 +365,20 @@ pub fn Index.name(self, id: Id) -> Text {
   block.name_at(@read(@blocks[id.block].names), id.place)
 }
 
+// Returns every substance that answers to the name, whatever its peaks.
+pub fn Index.answering(self, name: [u8]) -> Set<Id> {
+  claim never panics
+
+  var ids = Set<Id>(), buffer = List<u8>()
+  for number, listing in @blocks {
+    @fill(edit buffer, listing.names.at, listing.names.size)
+    names = listing.names.checked(buffer, listing.names.at)
+    for place in block.places_answering(names, name) { ids.add(Id { block: number, place }) }
+  }
+
+  ids
+}
+
 fn Index.read(self, part: Part) -> List<u8> {
   bytes = read_exact(@source, part.at, part.size)
   _ = part.checked(bytes, part.at)

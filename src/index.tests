@@ -64,3 +64,17 @@ test "damage is noticed in any of several blocks" {
     expect check(flipped, by_searching) fails Damaged {}
   }
 }
+
+test "a name is looked up in every block" {
+  library = opened(index_of(List.filled_by(20, at => card("{at % 8}, no. {at}", [(3, 2), (1, 1)]))))
+  expect library.answering("3").keys().map(id => library.name(id))
+    == ["3, no. 3", "3, no. 11", "3, no. 19"]
+  expect library.answering("3, no. 11").keys() == [Id { block: 1, place: 4 }]
+  expect library.answering("8").is_empty()
+}
+
+test "damaged names aren't searched" {
+  var file = small_index()
+  file[file.find_bytes("é") else panic("it's the name")] ^= 1
+  expect opened(file).answering("é") fails Damaged {}
+}

@@ -19,6 +19,13 @@ pub fn Substance.of(name: Str, listed: [Peak]) -> Substance {
   Substance { name, pattern: pattern.sorted_by(peak => peak.spacing) }
 }
 
+// Whether a substance that the library calls `whole` answers to a name that someone gave.
+pub fn answers_to(whole: [u8], name: [u8]) -> Bool {
+  claim result == (whole == name or (whole.starts_with(name + [',']) and not name.has(',')))
+
+  whole.starts_with(name) and (whole == name or whole.cut(',').0 == name)
+}
+
 // It's under 0.5% of the strongest.
 spec fn is_faint(peak: Peak, listed: [Peak]) -> Bool {
   any other in listed { 1000 * peak.strength < 5 * other.strength }

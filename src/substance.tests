@@ -33,3 +33,14 @@ test "the key peaks are the first four of a full sort" (pattern: List<ReferenceP
   ranked = pattern.sorted_by(peak => (-peak.percent, -peak.spacing))
   expect key_spacings(pattern) == ranked.first_items(4).map(peak => peak.spacing)
 }
+
+test "a substance answers to its whole name and the part before its first comma, exactly" {
+  whole = "Célestine, SrSO4, heated"
+  expect answers_to(whole, whole) and answers_to(whole, "Célestine")
+  for name in ["", "Célest", "célestine", "Celestine", "Célestine,", "Célestine, SrSO4", "SrSO4"] {
+    expect not answers_to(whole, name)
+  }
+
+  expect answers_to("Ice", "Ice") and not answers_to("Ice", "Ice, H2O")
+  expect not answers_to("Ice , H2O", "Ice")
+}
