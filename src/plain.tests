@@ -3,8 +3,8 @@
 import ./peaks { Peak, Tolerance, Window }
 import ./substance { ReferencePeak, Substance }
 
-// The look-alikes run from the best to the worst.
-pub data Proposal { chosen: Substance, look_alikes: List<Text> }
+// The look-alikes run from the best to the worst. `known_at` is which known name's turn it was.
+pub data Proposal { chosen: Substance, look_alikes: List<Text>, known_at: Int? }
 
 // The peaks run from the narrowest spacing to the widest.
 type Round { measured: List<Peak>, unexplained: List<Peak>, basis_points: Int, ends: Window? }
@@ -15,21 +15,34 @@ pub fn proposals(
   listed: [Peak],
   tolerance: Tolerance,
   ends: Window?,
+  known: [Text],
 ) -> List<Proposal> {
   measured = listed.sorted_by(peak => peak.spacing)
   var round = Round { measured, unexplained: measured, basis_points: tolerance.basis_points, ends }
-  var proposed = List<Proposal>()
+  var proposed = List<Proposal>(), turn = -1
   loop {
+    turn += 1
+    known_at: Int? = if turn < known.size { turn } else { none }
     ranked = library
       .filter_map(candidate => round.score(candidate.pattern).map(score => (score, candidate)))
       .sorted_by(((score, _)) => -score)
       .map(((_, candidate)) => candidate)
-    chosen = ranked.first() else return proposed
+    if ranked.is_empty() { return proposed }
+
+    at = ranked.find_where(candidate => {
+      known_at is none or names_of(candidate).has(known[turn])
+    }) else continue
+
+    (chosen, rivals) = (ranked[at], ranked[..at] + ranked[at + 1..])
     new_peaks = round.unexplained.filter(peak => round.explains(chosen, peak))
-    alike = ranked[1..].filter(rival => new_peaks.all(peak => round.explains(rival, peak)))
-    proposed.push(Proposal { chosen, look_alikes: alike.map(rival => rival.name) })
+    alike = rivals.filter(rival => new_peaks.all(peak => round.explains(rival, peak)))
+    proposed.push(Proposal { chosen, look_alikes: alike.map(rival => rival.name), known_at })
     round.unexplained = round.unexplained.filter(peak => not round.explains(chosen, peak))
   }
+}
+
+fn names_of(candidate: Substance) -> List<Text> {
+  [candidate.name, candidate.name.split(',').list()[0]]
 }
 
 fn Round.is_near(self, peak: Peak, reference: ReferencePeak) -> Bool {

@@ -10,7 +10,7 @@ import ./jobs
 import ./peaks { Peak, Tolerance, is_ascending }
 import ./rules { Stage, has_new_peak }
 import ./scans { Scan }
-import ./shortlist { Contender, Leader, Shortlist, Sought, is_allowed, is_on }
+import ./shortlist { Contender, Id, Leader, Shortlist, Sought, is_allowed, is_on }
 import ./sieve { Sieve, codes_in }
 import ./slots { Codes }
 import ./substance { ReferencePeak, Substance }
@@ -21,9 +21,13 @@ const look_alikes_named = 3
 // have almost the same pattern. Only the best few are named, best first.
 pub data LookAlikes { names: List<Text> = [], unnamed: Size = 0 }
 
-// Each proposed substance has its look-alikes at the same position.
-pub data Outcome { found: Findings, look_alikes: List<LookAlikes> }
+// Each proposed substance has its look-alikes at the same position. `known_matched` says, for each
+// known name, whether its turn proposed a substance.
+pub data Outcome { found: Findings, look_alikes: List<LookAlikes>, known_matched: List<Bool> = [] }
   where look_alikes.size == found.proposed.size
+
+// How many of the proposed substances were known. They're the first ones.
+pub fn Outcome.known_count(self) -> Size { @known_matched.count(is_matched => is_matched) }
 
 pub spec fn all_were_allowed(found: Findings) -> Bool {
   every turn, chosen in found.proposed {
@@ -31,11 +35,13 @@ pub spec fn all_were_allowed(found: Findings) -> Bool {
   }
 }
 
+// `known` has, for each known name in turn, the substances that answer to it.
 pub fn identify<S: Source>(
   library: Index<S>,
   measured: [Peak],
   tolerance: Tolerance,
   scan: Scan = Scan {},
+  known: [Set<Id>] = [],
 ) -> Outcome {
   claim never panics
   claim if succeeds {
@@ -56,7 +62,7 @@ pub fn identify<S: Source>(
   }
 
   var found = Findings.new(measured, tolerance, scan), look_alikes = List<LookAlikes>()
-  var unexplained = copy found.measured
+  var unexplained = copy found.measured, known_matched = List<Bool>()
   var sieve = Sieve.new(found.measured, unexplained, tolerance, scan.spacings())
   var lists = library.shortlists(bins.around(measured, tolerance), sieve)
   loop {
@@ -68,8 +74,15 @@ pub fn identify<S: Source>(
     }
 
     sample = Sample.new(found.measured, unexplained, tolerance, scan.spacings())
-    Leader { contender, pattern } = best_of(library, edit lists, sample, sieve)
-      else return Outcome { found, look_alikes }
+    Leader { contender, pattern } = if known.get(known_matched.size) is some(ids) {
+      best = best_among(library, ids, lists, sample, sieve)
+      known_matched.push(best is not none)
+      best else continue
+    } else {
+      best_of(library, edit lists, sample, sieve)
+        else return Outcome { found, look_alikes, known_matched }
+    }
+
     chosen = Substance { name: library.name(contender.id), pattern }
     new_peaks = unexplained.filter(peak => found.has_match(chosen, peak))
     unexplained = found.left_by(chosen, unexplained)
@@ -91,6 +104,26 @@ pub fn identify<S: Source>(
       rules.was_allowed_before(sample.stage, sieve.stage, sought.pattern)
     }
   }
+}
+
+// Returns the best contender that has one of the ids. The lists keep the others, as look-alikes and
+// for later rounds.
+fn best_among<S: Source>(
+  library: Index<S>,
+  ids: Set<Id>,
+  lists: [Shortlist],
+  sample: Sample,
+  sieve: Sieve,
+) -> Leader? {
+  proved require every list in lists { library.owns(list) }
+
+  var narrowed = List<Shortlist>()
+  for list in lists {
+    part = list.only(ids)
+    if part.size() > 0 { narrowed.push(part) }
+  }
+
+  best_of(library, edit narrowed, sample, sieve)
 }
 
 // Returns the best contender. It passes over the lists that can't beat the best so far.

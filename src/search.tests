@@ -9,12 +9,23 @@ import ./plain
 import ./samples { InMemory, block_size, card, index_of, opened, peaks_of, scan_over }
 
 // The tolerance is 0.5%.
-fn outcome_of(library: [Substance], measured: [(Spacing, Int)]) -> Outcome {
-  identify(opened(index_of(library)), peaks_of(measured), Tolerance { basis_points: 50 })
+fn outcome_of(library: [Substance], measured: [(Spacing, Int)], known: [Text] = []) -> Outcome {
+  search_file(index_of(library), peaks_of(measured), Tolerance { basis_points: 50 }, Scan {}, known)
 }
 
-fn names_found(library: [Substance], measured: [(Spacing, Int)]) -> List<Text> {
-  outcome_of(library, measured).found.proposed.map(proposed => proposed.name)
+fn search_file(
+  file: [u8],
+  measured: [Peak],
+  tolerance: Tolerance,
+  scan: Scan,
+  known: [Text],
+) -> Outcome {
+  library = opened(file)
+  identify(library, measured, tolerance, scan, known.map(name => library.answering(name)))
+}
+
+fn names_found(library: [Substance], measured: [(Spacing, Int)], known: [Text] = []) -> List<Text> {
+  outcome_of(library, measured, known).found.proposed.map(proposed => proposed.name)
 }
 
 test "a peak within the tolerance matches, whichever side of a boundary it's on" {
@@ -147,6 +158,71 @@ test "peaks outside the scan lose neither the best fit nor a place among the loo
   expect outcome.look_alikes[0].names == ["twin", "near", "near"]
 }
 
+test "known substances go first, in the order given, and the search goes on" {
+  library = [
+    card("main", [(1000, 100), (2000, 70), (3000, 40)]),
+    card("minor", [(4000, 100), (5000, 60)]),
+    card("trace", [(6000, 100), (7000, 50)]),
+  ]
+  measured: List<(Spacing, Int)> = [
+    (1000, 100),
+    (2000, 70),
+    (3000, 40),
+    (4000, 20),
+    (5000, 12),
+    (6000, 4),
+    (7000, 2),
+  ]
+  expect names_found(library, measured, ["trace"]) == ["trace", "main", "minor"]
+  expect names_found(library, measured, ["trace", "minor"]) == ["trace", "minor", "main"]
+  expect names_found(library, measured, ["minor", "trace"]) == ["minor", "trace", "main"]
+}
+
+test "a name's turn goes to its best fit, or the first of a tie, and any may be a look-alike" {
+  measured: List<(Spacing, Int)> = [(3_0000, 100), (4_0000, 50)]
+  near: List<(Spacing, Int)> = [(3_0020, 100), (4_0020, 50)]
+  library = List.filled(block_size - 1, card("x, far", [(3_0100, 100), (4_0100, 50)]))
+    + [card("x, first", near), card("x, second", near), card("exact", measured)]
+  outcome = outcome_of(library, measured, ["x"])
+  expect outcome.found.proposed.map(proposed => proposed.name) == ["x, first"]
+  expect outcome.look_alikes
+    == [LookAlikes { names: ["exact", "x, second", "x, far"], unnamed: block_size - 2 }]
+}
+
+test "a known substance that doesn't meet the conditions loses its turn, and no other's" {
+  library = [
+    card("main", [(1000, 100), (2000, 70)]),
+    card("minor", [(4000, 100), (5000, 60)]),
+    card("minor's twin", [(4001, 100), (5001, 60)]),
+    card("absent", [(8000, 100), (9000, 60)]),
+    card("one key", [(1000, 100), (9000, 10)]),
+    card("mostly missing", [(1000, 50), (2000, 50), (9000, 100)]),
+  ]
+  measured: List<(Spacing, Int)> = [(1000, 100), (2000, 70), (4000, 20), (5000, 12)]
+  known: List<Text> = ["absent", "one key", "mostly missing", "minor", "minor's twin", "minor"]
+  outcome = outcome_of(library, measured, known)
+  expect outcome.found.proposed.map(proposed => proposed.name) == ["minor", "main"]
+  expect outcome.known_matched == [false, false, false, true, false, false]
+}
+
+test "a name that's given twice has two turns" {
+  library = [
+    card("main", [(1000, 100), (2000, 70)]),
+    card("x, faint", [(6000, 100), (7000, 50)]),
+    card("x, strong", [(4000, 100), (5000, 60)]),
+  ]
+  measured: List<(Spacing, Int)> = [
+    (1000, 100),
+    (2000, 70),
+    (4000, 20),
+    (5000, 12),
+    (6000, 4),
+    (7000, 2),
+  ]
+  expect names_found(library, measured, ["x"]) == ["x, strong", "main", "x, faint"]
+  expect names_found(library, measured, ["x", "x"]) == ["x, strong", "x, faint", "main"]
+}
+
 test "an empty sample or an empty library finds nothing" {
   expect names_found([card("x", [(1000, 1), (2000, 1)])], []) == []
   expect names_found([], [(1000, 1), (2000, 1)]) == []
@@ -228,13 +304,16 @@ fn expect_plain_outcome(
   measured: [Peak],
   tolerance: Tolerance,
   scan: Scan = Scan {},
+  known: [Text] = [],
 ) {
-  outcome = identify(opened(index_of(library)), measured, tolerance, scan)
+  outcome = search_file(index_of(library), measured, tolerance, scan, known)
   old_file = old_writer.packed(library)
   excerpt = old_index.open(old_file).excerpt(bins.around(measured, tolerance))
-  expect identify(opened(excerpt), measured, tolerance, scan) == outcome
+  expect search_file(excerpt, measured, tolerance, scan, known) == outcome
 
-  expected = plain.proposals(library, measured, tolerance, scan.range?.spacings)
+  expected = plain.proposals(library, measured, tolerance, scan.range?.spacings, known)
+  expect outcome.known_matched
+    == List.filled_by(known.size, at => expected.any(proposal => proposal.known_at == at))
   expect outcome.found.proposed == expected.map(proposal => proposal.chosen)
   expect outcome.look_alikes == expected.map(proposal => LookAlikes {
     names: proposal.look_alikes.first_items(3),
@@ -331,6 +410,35 @@ test "mixtures with faint peaks at the edges of windows come out as in the plain
   // Nor can it tell which side of a scan's end a peak is on.
   ends: (Spacing, Spacing) = (places[0] - 1 + rng.below(3), places[1] - 1 + rng.below(3))
   expect_plain_outcome_between(library, peaks_of(measured), Tolerance { basis_points: 50 }, ends)
+}
+
+test "known substances come out as in the plain search" (seed: u32) {
+  var rng = random.new(seed)
+
+  // There are so few spacings and families that ties, look-alikes and lost turns are all common.
+  places = List.filled_by(12, _ => 1_0000 + rng.below(3_0000))
+  patterns = List.filled_by(30, _ => List.filled_by(2 + rng.below(4), _ => Peak {
+    spacing: places[rng.below(places.size)] - 40 + rng.below(81),
+    strength: 1 + rng.below(100),
+  }))
+
+  library = List.filled_by(40, id => Substance.of("{rng.below(6)}, {id}", patterns[id % 30]))
+  measured = places[rng.below(6)..].map(spacing => Peak { spacing, strength: 1 + rng.below(1000) })
+  known = List.filled_by(1 + rng.below(5), _ => {
+    if rng.below(3) == 0 { copy library[rng.below(library.size)].name } else { "{rng.below(6)}" }
+  })
+
+  tolerance = Tolerance { basis_points: tolerances[rng.below(tolerances.size)] }
+  expect_plain_outcome(library, measured, tolerance, known: known)
+
+  scan = scan_over(1_5000, 3_5000)
+  expect_plain_outcome(
+    library,
+    measured.filter(peak => scan.covers(peak.spacing)),
+    tolerance,
+    scan,
+    known,
+  )
 }
 
 // This needs no model, so it can't share a mistake with one.

@@ -122,6 +122,19 @@ pub spec fn is_allowed(sought: Sought, stage: Stage) -> Bool {
   stage.allows(sought.pattern) and sought.missing_percent == stage.missing_percent(sought.pattern)
 }
 
+// Returns the list of just its substances that have one of the ids.
+pub fn Shortlist.only(self, ids: Set<Id>) -> Shortlist {
+  var candidates = List<Candidate>(), missing_percents = List<u16>()
+  for at, candidate in @candidates {
+    if ids.has(Id { block: @block, place: candidate.place }) {
+      candidates.push(candidate)
+      missing_percents.push(@missing_percents[at])
+    }
+  }
+
+  Shortlist { ..self, candidates, missing_percents }
+}
+
 // Returns the next round's list.
 pub fn Shortlist.sift(self, records: [u8], sieve: Sieve) -> Shortlist {
   proved require records.size == @records.size
