@@ -59,12 +59,19 @@ pub fn open(file: [u8]) -> Index {
 }
 
 // Returns an index in today's format, of just the substances that have two key peaks in the
-// `measured` bins.
-pub fn Index.excerpt(self, measured: BinSet) -> List<u8> {
+// `measured` bins, or that answer to one of the `known` names.
+pub fn Index.excerpt(self, measured: BinSet, known: [List<u8>] = []) -> List<u8> {
   claim never panics
 
+  var ids = @candidates(measured, measured)
+  for name in known {
+    for id in 0..@count {
+      if substance.answers_to(@record(id).name, name) { ids.add(id) }
+    }
+  }
+
   var builder = index.Builder.new(), pattern = List<ReferencePeak>()
-  for id in @candidates(measured, measured).iter() {
+  for id in ids.iter() {
     @read_pattern(id, edit pattern)
     if pattern.size < 2 { fail Damaged {} }
     builder.add(@name(id), pattern)

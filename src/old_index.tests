@@ -1,5 +1,6 @@
 import ./old_writer { packed }
 import ./peaks { Peak, Window, max_spacing }
+import ./samples { card }
 import ./substance { Substance }
 
 fn small_index() -> List<u8> {
@@ -31,6 +32,18 @@ test "the format, worked by hand" {
 test "every substance is read back" (entries: List<(Text, Peak, Peak, List<Peak>)>) {
   library = entries.map(((name, first, second, more)) => Substance.of(name, more + [first, second]))
   expect read_all(packed(library)) == library
+}
+
+test "an excerpt has the known substances even if nothing matches them, in the library's order" {
+  library = [
+    card("known, first", [(100, 1), (200, 1)]),
+    card("measured", [(5000, 1), (5001, 1)]),
+    card("other", [(100, 1), (200, 1)]),
+    card("known, last", [(100, 1), (200, 1)]),
+  ]
+  measured = bins.touched_by([Window { low: 5000, high: 5001 }])
+  expect samples.read_all(open(packed(library)).excerpt(measured, [copy "known".bytes]))
+    == [library[0], library[1], library[3]]
 }
 
 test "a file that's cut short, or has any bit flipped, is refused" {

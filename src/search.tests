@@ -308,7 +308,8 @@ fn expect_plain_outcome(
 ) {
   outcome = search_file(index_of(library), measured, tolerance, scan, known)
   old_file = old_writer.packed(library)
-  excerpt = old_index.open(old_file).excerpt(bins.around(measured, tolerance))
+  names = known.map(name => copy name.bytes)
+  excerpt = old_index.open(old_file).excerpt(bins.around(measured, tolerance), names)
   expect search_file(excerpt, measured, tolerance, scan, known) == outcome
 
   expected = plain.proposals(library, measured, tolerance, scan.range?.spacings, known)
