@@ -15,6 +15,7 @@ import ./peaks { Peak, Tolerance }
 import ./report
 import ./scans { Scan }
 import ./search
+import ./shortlist { Id }
 
 // Identifies crystalline powders from their X-ray diffraction peaks.
 data Options { command: Command }
@@ -28,6 +29,7 @@ data Identify {
   wavelength: Wavelength?,  // read 2-theta angles, measured with Cu, Co, Mo or this many angstroms
   zero: Zero?,  // how many degrees too high the instrument reads
   range: Ends?,  // where the scan began and ended, as angles or else as spacings
+  known: List<Text>,  // a substance that's in the sample, to try before any other
 } where zero is none or wavelength is not none, "--zero needs --wavelength"
 
 Options is cli.Cli { command as "COMMAND" }
@@ -36,7 +38,8 @@ Identify is cli.Cli {
   tolerance as "-t --tolerance PERCENT",
   wavelength as "--wavelength W",
   zero as "--zero Z",
-  range as "--range A-B"
+  range as "--range A-B",
+  known as "--known NAME"
 }
 
 fn Identify.scan(self) -> Scan {
@@ -94,7 +97,7 @@ fn run(command: Command) -> u8 {
   match command {
     :index(library_file, index_file) => make_index(library_file, index_file)
     :identify(index_file, peaks_file, options) =>
-      identify(index_file, peaks_file, options.tolerance, options.scan())
+      identify(index_file, peaks_file, options.tolerance, options.scan(), options.known)
   }
 }
 
@@ -193,7 +196,13 @@ fn write_index(file: cli.File, take output: Output) -> (packing.Joined, Output) 
   (take done.joined, take done.output)
 }
 
-fn identify(index_file: cli.File, peaks_file: cli.File, tolerance: Tolerance, scan: Scan) -> u8 {
+fn identify(
+  index_file: cli.File,
+  peaks_file: cli.File,
+  tolerance: Tolerance,
+  scan: Scan,
+  names: [Text],
+) -> u8 {
   claim never uses files except [files.read]
 
   // Neither file can crash it, whatever is in them.
@@ -211,7 +220,7 @@ fn identify(index_file: cli.File, peaks_file: cli.File, tolerance: Tolerance, sc
     }
   }
 
-  outcome = search_index(index_file, peaks_file, tolerance, scan) catch e {
+  outcome = search_index(index_file, peaks_file, tolerance, scan, names) catch e {
     match e {
       io.Error(error) => fail error
       Refusal(refused) => fail refused
@@ -223,12 +232,14 @@ fn identify(index_file: cli.File, peaks_file: cli.File, tolerance: Tolerance, sc
   if outcome.found.proposed.is_empty() { exit_no_match } else { 0 }
 }
 
-// If both files are bad, it's the index that's refused.
+// A bad index is refused before a bad measurement, and that before a name that isn't in the
+// library.
 fn search_index(
   index_file: cli.File,
   peaks_file: cli.File,
   tolerance: Tolerance,
   scan: Scan,
+  names: [Text],
 ) -> search.Outcome {
   claim if succeeds {
     any read_measurement(_, read_as) returned measured {
@@ -249,17 +260,38 @@ fn search_index(
   if stored is :in_memory(bytes) and old_index.is_old(bytes) {
     opened = old_index.open(bytes)
     measured = read_measurement(peaks_file, scan)
-    excerpt = Stored.in_memory(opened.excerpt(bins.around(measured, tolerance)))
-    return search.identify(index.open(excerpt), measured, tolerance, scan)
+    typed = names.map(name => system.raw_name_bytes(name))
+    excerpt = index.open(Stored.in_memory(opened.excerpt(bins.around(measured, tolerance), typed)))
+    return search.identify(excerpt, measured, tolerance, scan, look_up(names, excerpt, index_file))
   }
 
   opened = index.open(stored)
-  measured = read_measurement(peaks_file, scan) catch e {
+  (measured, known) = (
+    read_measurement(peaks_file, scan),
+    look_up(names, opened, index_file),
+  ) catch e {
     opened.check()
     fail e
   }
 
-  search.identify(opened, measured, tolerance, scan)
+  search.identify(opened, measured, tolerance, scan, known)
+}
+
+// Returns the substances that answer to each name.
+fn look_up(names: [Text], library: index.Index<Stored>, file: cli.File) -> List<Set<Id>> {
+  var known = List<Set<Id>>()
+  for name in names {
+    ids = library.answering(system.raw_name_bytes(name))
+    if ids.is_empty() {
+      hint =
+        "give a whole name, or the part before its first comma, with the same capitals and accents"
+      fail refusal(file, "no substance in it is called \"{name}\": {hint}")
+    }
+
+    known.push(ids)
+  }
+
+  known
 }
 
 // An index is only read whole if it's an old one, or comes through a pipe.

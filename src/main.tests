@@ -431,16 +431,19 @@ const minerals = """
 
   """
 
-// The scene runs with an index of the minerals in today's format, and with one in the first.
 fn with_either_index(scene: fn()) {
+  with_either_index_of(minerals, "Indexed 4 substances in 1,667 bytes.\n", scene)
+}
+
+// The scene runs with an index of the library in today's format, and with one in the first.
+fn with_either_index_of(text: Str, summary: Str, scene: fn()) {
   with_tool(() => {
-    write_file("library.txt", minerals)
-    expect run_command("index library.txt library.idx")
-      == CommandResult { stdout: "Indexed 4 substances in 1,667 bytes.\n" }
+    write_file("library.txt", text)
+    expect run_command("index library.txt library.idx") == CommandResult { stdout: summary }
     scene()
 
     var substances = List<Substance>()
-    _ = library.read(minerals, (name, edit listed) => substances.push(Substance.of(name, listed)))
+    _ = library.read(text, (name, edit listed) => substances.push(Substance.of(name, listed)))
     write_file("library.idx", old_writer.packed(substances))
     scene()
   })
@@ -661,5 +664,310 @@ test "a scan may start below 0 if the instrument reads low" with scenarios {
     write_file("peaks", "-1 5\n15.86 1100\n21.65 5000\n")
     expect run_command("identify library.idx peaks --wavelength Cu --zero -5 --range -2-25").stdout
       .contains("The scan ran from -2 to 25 degrees.\n\n1. Quartz, SiO2\n")
+  })
+}
+
+const standards = """
+  # Approximate values.
+  [Quartz, SiO2]
+  4.257 22
+  3.342 100
+  2.457 8
+  1.818 14
+  1.542 9
+  1.375 7
+
+  [Quartz, SiO2, heated]
+  4.270 22
+  3.352 100
+  2.465 8
+  1.823 14
+  1.547 9
+  1.379 7
+
+  [Corundum, Al2O3]
+  3.479 75
+  2.552 90
+  2.379 40
+  2.085 100
+  1.740 45
+  1.601 80
+  1.374 50
+
+  [Calcite, CaCO3]
+  3.860 12
+  3.035 100
+  2.495 14
+  2.285 18
+  2.095 18
+  1.913 17
+
+  [Gold, Au]
+  2.355 100
+  2.039 52
+  1.442 32
+  1.230 36
+
+  [Silver, Ag]
+  2.359 100
+  2.044 40
+  1.445 25
+  1.231 26
+
+  """
+
+const spiked_sand = """
+  4.256 440
+  3.479 150
+  3.341 2000
+  2.552 180
+  2.457 160
+  2.085 200
+  1.818 280
+  1.740 90
+  1.601 160
+  1.542 180
+  1.3745 240
+  2.9 30
+
+  """
+
+fn with_standards(scene: fn()) {
+  with_either_index_of(standards, "Indexed 6 substances in 2,019 bytes.\n", () => {
+    write_file("sand.txt", spiked_sand)
+    scene()
+  })
+}
+
+test "a standard that isn't named waits its turn" with scenarios {
+  with_standards(() => {
+    expect run_command("identify library.idx sand.txt") == CommandResult {
+      stdout: """
+        12 peaks measured: 11 explained, 1 unexplained. The tolerance is 0.5%.
+
+        1. Quartz, SiO2
+           Explains 6 peaks.
+           Could also be: Quartz, SiO2, heated
+           All 6 of its reference peaks were measured.
+
+        2. Corundum, Al2O3
+           Explains 5 peaks that no earlier substance did.
+           Missing 1 of its 7 reference peaks, 9% of its pattern's strength:
+             spacing     strength
+              2.3790          40%
+
+        Measured peaks
+             spacing     strength
+              4.2560          440  explained by 1. Quartz, SiO2
+              3.4790          150  explained by 2. Corundum, Al2O3
+              3.3410         2000  explained by 1. Quartz, SiO2
+              2.9000           30  unexplained
+              2.5520          180  explained by 2. Corundum, Al2O3
+              2.4570          160  explained by 1. Quartz, SiO2
+              2.0850          200  explained by 2. Corundum, Al2O3
+              1.8180          280  explained by 1. Quartz, SiO2
+              1.7400           90  explained by 2. Corundum, Al2O3
+              1.6010          160  explained by 2. Corundum, Al2O3
+              1.5420          180  explained by 1. Quartz, SiO2
+              1.3745          240  explained by 1. Quartz, SiO2
+
+        """,
+    }
+  })
+}
+
+test "a known substance comes first, and takes the peaks that it shares" with scenarios {
+  with_standards(() => {
+    expect run_command("identify library.idx sand.txt --known Corundum") == CommandResult {
+      stdout: """
+        12 peaks measured: 11 explained, 1 unexplained. The tolerance is 0.5%.
+
+        1. Corundum, Al2O3
+           Named with --known.
+           Explains 6 peaks.
+           Missing 1 of its 7 reference peaks, 9% of its pattern's strength:
+             spacing     strength
+              2.3790          40%
+
+        2. Quartz, SiO2
+           Explains 5 peaks that no earlier substance did.
+           Could also be: Quartz, SiO2, heated
+           All 6 of its reference peaks were measured.
+
+        Measured peaks
+             spacing     strength
+              4.2560          440  explained by 2. Quartz, SiO2
+              3.4790          150  explained by 1. Corundum, Al2O3
+              3.3410         2000  explained by 2. Quartz, SiO2
+              2.9000           30  unexplained
+              2.5520          180  explained by 1. Corundum, Al2O3
+              2.4570          160  explained by 2. Quartz, SiO2
+              2.0850          200  explained by 1. Corundum, Al2O3
+              1.8180          280  explained by 2. Quartz, SiO2
+              1.7400           90  explained by 1. Corundum, Al2O3
+              1.6010          160  explained by 1. Corundum, Al2O3
+              1.5420          180  explained by 2. Quartz, SiO2
+              1.3745          240  explained by 1. Corundum, Al2O3
+
+        """,
+    }
+  })
+}
+
+test "a known substance is proposed though a look-alike fits better" with scenarios {
+  with_standards(() => {
+    write_file("metal.txt", "2.355 1000\n2.039 520\n1.442 320\n1.230 360\n")
+    expect run_command("identify library.idx metal.txt --known 'Silver, Ag'") == CommandResult {
+      stdout: """
+        4 peaks measured: 4 explained, 0 unexplained. The tolerance is 0.5%.
+
+        1. Silver, Ag
+           Named with --known.
+           Explains 4 peaks.
+           Could also be: Gold, Au
+           All 4 of its reference peaks were measured.
+
+        Measured peaks
+             spacing     strength
+              2.3550         1000  explained by 1. Silver, Ag
+              2.0390          520  explained by 1. Silver, Ag
+              1.4420          320  explained by 1. Silver, Ag
+              1.2300          360  explained by 1. Silver, Ag
+
+        """,
+    }
+  })
+}
+
+test "of the substances that answer to a name, the best fit is proposed" with scenarios {
+  with_standards(() => {
+    write_file("hot.txt", "4.269 230\n3.351 1000\n2.465 80\n1.823 150\n1.547 85\n1.379 70\n")
+    expect run_command("identify library.idx hot.txt --known Quartz") == CommandResult {
+      stdout: """
+        6 peaks measured: 6 explained, 0 unexplained. The tolerance is 0.5%.
+
+        1. Quartz, SiO2, heated
+           Named with --known.
+           Explains 6 peaks.
+           Could also be: Quartz, SiO2
+           All 6 of its reference peaks were measured.
+
+        Measured peaks
+             spacing     strength
+              4.2690          230  explained by 1. Quartz, SiO2, heated
+              3.3510         1000  explained by 1. Quartz, SiO2, heated
+              2.4650           80  explained by 1. Quartz, SiO2, heated
+              1.8230          150  explained by 1. Quartz, SiO2, heated
+              1.5470           85  explained by 1. Quartz, SiO2, heated
+              1.3790           70  explained by 1. Quartz, SiO2, heated
+
+        """,
+    }
+  })
+}
+
+test "known substances go in the order given, with every other option" with scenarios {
+  with_standards(() => {
+    write_file(
+      "mix.txt",
+      "21.04 440\n23.22 110\n25.79 150\n26.86 2000\n29.60 1000\n35.33 180\n"
+        + "36.17 140\n36.74 160\n37.99 80\n39.61 180\n43.35 180\n43.57 200\n",
+    )
+    options = "--wavelength Cu --range 15-45 -t 1%"
+    expect run_command("identify library.idx mix.txt {options} --known Corundum --known Calcite")
+      == CommandResult {
+        stdout: """
+          12 peaks measured: 12 explained, 0 unexplained. The tolerance is 1%.
+          The wavelength is 1.5406 angstroms, and the zero is 0 degrees.
+          The scan ran from 15 to 45 degrees.
+
+          1. Corundum, Al2O3
+             Named with --known.
+             Explains 5 peaks.
+             Its peaks suggest a zero of 0.2052 degrees.
+             All 4 of its reference peaks in the scan were measured.
+             Outside the scan: 3 reference peaks, 37% of its pattern's strength:
+                 angle      spacing     strength
+               52.5527       1.7400          45%
+               57.5193       1.6010          80%
+               68.1982       1.3740          50%
+
+          2. Calcite, CaCO3
+             Named with --known.
+             Explains 4 peaks that no earlier substance did.
+             Its peaks suggest a zero of 0.1976 degrees.
+             All 5 of its reference peaks in the scan were measured.
+             Outside the scan: 1 reference peak, 10% of its pattern's strength:
+                 angle      spacing     strength
+               47.4899       1.9130          17%
+
+          3. Quartz, SiO2
+             Explains 3 peaks that no earlier substance did.
+             Its peaks suggest a zero of 0.1979 degrees.
+             All 3 of its reference peaks in the scan were measured.
+             Outside the scan: 3 reference peaks, 19% of its pattern's strength:
+                 angle      spacing     strength
+               50.1377       1.8180          14%
+               59.9399       1.5420           9%
+               68.1418       1.3750           7%
+
+          Measured peaks
+                 angle      spacing     strength
+               21.0400       4.2190          440  explained by 3. Quartz, SiO2
+               23.2200       3.8276          110  explained by 2. Calcite, CaCO3
+               25.7900       3.4517          150  explained by 1. Corundum, Al2O3
+               26.8600       3.3166         2000  explained by 3. Quartz, SiO2
+               29.6000       3.0155         1000  explained by 2. Calcite, CaCO3
+               35.3300       2.5385          180  explained by 1. Corundum, Al2O3
+               36.1700       2.4814          140  explained by 2. Calcite, CaCO3
+               36.7400       2.4442          160  explained by 3. Quartz, SiO2
+               37.9900       2.3666           80  explained by 1. Corundum, Al2O3
+               39.6100       2.2735          180  explained by 2. Calcite, CaCO3
+               43.3500       2.0856          180  explained by 1. Corundum, Al2O3
+               43.5700       2.0756          200  explained by 1. Corundum, Al2O3
+
+          """,
+      }
+  })
+}
+
+test "a name that isn't in the library is refused" with scenarios {
+  with_standards(() => {
+    hint =
+      "give a whole name, or the part before its first comma, with the same capitals and accents"
+    for name in ["Quart", "quartz", "Quärtz", "SiO2", "Quartz,", "Gold, A", ""] {
+      expect run_command(
+        "identify library.idx sand.txt --known Corundum --known '{name}' --known x"
+      ) == refused("library.idx: no substance in it is called \"{name}\": {hint}")
+    }
+  })
+}
+
+test "a bad index or measurement is reported before a name that isn't in the library"
+    with scenarios {
+  with_standards(() => {
+    write_file("typo.txt", "3.341 2000\n2.55Z 180\n")
+    expect run_command("identify library.idx typo.txt --known Mullite")
+      == refused("typo.txt: line 2: a spacing must be a number from 0.0001 to 429496 angstroms")
+
+    // This isn't among the names, which are all that looking one up reads.
+    var bytes = read_file_bytes("library.idx") else panic("it was just made")
+    bytes[60] ^= 1
+    write_file("damaged", bytes)
+    expect run_command("identify damaged sand.txt --known Mullite")
+      == refused("damaged: the index is damaged: make it again with `powder index`")
+  })
+}
+
+test "only a name's own turn is marked, and its accents count" with scenarios {
+  text = "[Célestine, a]\n3 100\n2 50\n[Célestine, b]\n5 100\n4 50\n"
+  with_tool(() => {
+    write_file("library.txt", text)
+    write_file("peaks", "3 10\n2 5\n5 100\n4 50\n")
+    _ = run_command("index library.txt idx")
+    printed = run_command("identify idx peaks --known Célestine").stdout
+    expect printed.contains("\n1. Célestine, b\n   Named with --known.\n   Explains")
+    expect printed.contains("\n2. Célestine, a\n   Explains")
+    expect run_command("identify idx peaks --known Celestine").exit_code == 2
   })
 }

@@ -156,6 +156,7 @@ fn section_for(outcome: Outcome, turn: Size, new_peaks: [Peak]) -> Text {
   claim is_section(result.bytes, outcome.found, turn)
 
   var out = "\n{label(outcome.found, turn)}\n"
+  if turn < outcome.known_count() { out.add("   Named with --known.\n") }
   separate = separate_matches(new_peaks, outcome.found.proposed[turn], outcome.found.tolerance)
   add_support(edit out, turn, new_peaks.size)
   add_zero(edit out, outcome.found.scan, new_peaks, outcome.found.proposed[turn])
