@@ -229,7 +229,21 @@ fn identify(
   }
 
   io.with_stdout(add => add(report.text(outcome)))
+  warn_of_lost_turns(names, outcome.known_matched)
   if outcome.found.proposed.is_empty() { exit_no_match } else { 0 }
+}
+
+// The report only has what's proposed, so it would leave someone wondering where a name went.
+fn warn_of_lost_turns(names: [Text], matched: [Bool]) {
+  require matched.size == names.size
+
+  for at, name in names {
+    if matched[at] { continue }
+
+    warning =
+      "--known \"{name}\" was passed over: it doesn't fit the peaks that were left at its turn"
+    Log.line("powder: {system.unquoted_line(warning)}")
+  }
 }
 
 // A bad index is refused before a bad measurement, and that before a name that isn't in the

@@ -971,3 +971,26 @@ test "only a name's own turn is marked, and its accents count" with scenarios {
     expect run_command("identify idx peaks --known Celestine").exit_code == 2
   })
 }
+
+fn passed_over(name: Str) -> Text {
+  "powder: --known \"{name}\" was passed over: it doesn't fit the peaks that were left at its turn\n"
+}
+
+test "a known substance that doesn't fit is warned of, and changes nothing else" with scenarios {
+  with_standards(() => {
+    write_file("metal.txt", "2.355 1000\n2.039 520\n1.442 320\n1.230 360\n")
+    write_file("stray.txt", "9 1\n8 1\n")
+    for (before, name, after, exit_code) in [
+      ("sand.txt", "Gold", "--known Corundum", 0),  // None of its peaks is there.
+      ("metal.txt --known Silver", "Gold", "", 0),  // It would explain nothing new.
+      ("stray.txt", "Corundum", "", 1),
+    ] {
+      without = run_command("identify library.idx {before} {after}")
+      expect run_command("identify library.idx {before} --known {name} {after}") == CommandResult {
+        exit_code: u8(exit_code),
+        stdout: without.stdout,
+        stderr: passed_over(name),
+      }
+    }
+  })
+}
