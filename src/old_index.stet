@@ -65,7 +65,15 @@ pub fn Index.excerpt(self, measured: BinSet, known: [List<u8>] = []) -> List<u8>
 
   var ids = @candidates(measured, measured)
   for name in known {
+    invariant every listed: Size {
+      if ids.has(listed) { listed < @count }
+    }
+
     for id in 0..@count {
+      invariant every listed: Size {
+        if ids.has(listed) { listed < @count }
+      }
+
       if substance.answers_to(@record(id).name, name) { ids.add(id) }
     }
   }

@@ -35,6 +35,44 @@ pub spec fn all_were_allowed(found: Findings) -> Bool {
   }
 }
 
+// How many substances were proposed before the turn of the known name at this position.
+pub spec fn proposed_before(known_matched: [Bool], at: Int) -> Int {
+  require 0 <= at <= known_matched.size
+
+  known_matched[..at].count(is_matched => is_matched)
+}
+
+// No substance of the index with one of these ids meets the conditions.
+spec fn none_is_allowed<S: Source>(
+  library: Index<S>,
+  contents: [u8],
+  ids: Set<Id>,
+  stage: Stage,
+) -> Bool {
+  every sought: Sought {
+    not (ids.has(sought.id) and library.has(contents, sought) and is_allowed(sought, stage))
+  }
+}
+
+spec fn lost_turns_fairly<S: Source>(
+  library: Index<S>,
+  contents: [u8],
+  known: [Set<Id>],
+  known_matched: [Bool],
+  found: Findings,
+) -> Bool {
+  known_matched.size <= known.size and every at, is_matched in known_matched {
+    is_matched
+      or (proposed_before(known_matched, at) <= found.proposed.size
+        and none_is_allowed(
+          library,
+          contents,
+          known[at],
+          found.stage_after(found.proposed[..proposed_before(known_matched, at)]),
+        ))
+  }
+}
+
 // `known` has, for each known name in turn, the substances that answer to it.
 pub fn identify<S: Source>(
   library: Index<S>,
@@ -61,6 +99,16 @@ pub fn identify<S: Source>(
     }
   }
 
+  // Every known name has its turn before the search chooses anything by itself. It only loses that
+  // if no substance that answers to it meets the conditions then.
+  claim if succeeds {
+    result.known_matched.size == known.size and result.known_count() <= result.found.proposed.size
+  }
+
+  claim if succeeds and library.known() is some(contents) {
+    lost_turns_fairly(library, contents, known, result.known_matched, result.found)
+  }
+
   var found = Findings.new(measured, tolerance, scan), look_alikes = List<LookAlikes>()
   var unexplained = copy found.measured, known_matched = List<Bool>()
   var sieve = Sieve.new(found.measured, unexplained, tolerance, scan.spacings())
@@ -71,6 +119,14 @@ pub fn identify<S: Source>(
     invariant look_alikes.size == found.proposed.size and every list in lists { library.owns(list) }
     invariant if library.known() is some(contents) {
       library.hides_none(contents, lists, found.stage_after(found.proposed))
+    }
+
+    invariant known_matched.size <= known.size
+    invariant known_matched.count(is_matched => is_matched) <= found.proposed.size
+    invariant known_matched.size == known.size
+      or known_matched.count(is_matched => is_matched) == found.proposed.size
+    invariant if library.known() is some(contents) {
+      lost_turns_fairly(library, contents, known, known_matched, found)
     }
 
     sample = Sample.new(found.measured, unexplained, tolerance, scan.spacings())
@@ -116,9 +172,28 @@ fn best_among<S: Source>(
   sieve: Sieve,
 ) -> Leader? {
   proved require every list in lists { library.owns(list) }
+  claim never panics
+  claim if succeeds and result is some(best) {
+    sample.stage.allows(best.pattern) and library.has_block(best.contender.id.block)
+  }
+
+  claim if succeeds
+      and result is none
+      and library.known() is some(contents)
+      and library.hides_none(contents, lists, sample.stage) {
+    none_is_allowed(library, contents, ids, sample.stage)
+  }
 
   var narrowed = List<Shortlist>()
-  for list in lists {
+  for at, list in lists {
+    invariant every kept in narrowed { library.owns(kept) }
+    invariant if library.known() is some(contents)
+        and (every one in lists { library.is_current(contents, one) }) {
+      (every kept in narrowed { library.is_current(contents, kept) }) and every sought: Sought {
+        if ids.has(sought.id) and is_on(lists[..at], sought) { is_on(narrowed, sought) }
+      }
+    }
+
     part = list.only(ids)
     if part.size() > 0 { narrowed.push(part) }
   }
@@ -145,9 +220,11 @@ fn best_of<S: Source>(
 
   claim if succeeds
       and library.known() is some(contents)
-      and library.hides_none(contents, old lists, sample.stage) {
-    library.hides_none(contents, lists, sample.stage) and every sought: Sought {
-      if library.has(contents, sought) and is_allowed(sought, sample.stage) { result is not none }
+      and (every list in old lists { library.is_current(contents, list) }) {
+    (every list in lists { library.is_current(contents, list) }) and every sought: Sought {
+      if is_on(old lists, sought) and is_allowed(sought, sample.stage) {
+        is_on(lists, sought) and result is not none
+      }
     }
   }
 

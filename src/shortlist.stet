@@ -124,8 +124,24 @@ pub spec fn is_allowed(sought: Sought, stage: Stage) -> Bool {
 
 // Returns the list of just its substances that have one of the ids.
 pub fn Shortlist.only(self, ids: Set<Id>) -> Shortlist {
+  claim never panics
+  claim result.block == @block and result.records == @records
+  claim (result.kept is none) == (@kept is none)
+  claim every sought: Sought { result.has(sought) == (@has(sought) and ids.has(sought.id)) }
+
   var candidates = List<Candidate>(), missing_percents = List<u16>()
   for at, candidate in @candidates {
+    invariant candidates.size == missing_percents.size <= at
+    invariant every kept in candidates { kept.fits(@records.size) }
+    invariant every sought: Sought {
+      if sought.id.block == @block {
+        (any k, kept in candidates { is_entry(kept, missing_percents[k], @records, sought) })
+          == (ids.has(sought.id) and any done in 0..at {
+            is_entry(@candidates[done], @missing_percents[done], @records, sought)
+          })
+      }
+    }
+
     if ids.has(Id { block: @block, place: candidate.place }) {
       candidates.push(candidate)
       missing_percents.push(@missing_percents[at])
