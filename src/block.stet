@@ -438,10 +438,16 @@ inline fn pick_in_run(
 
 pub fn name_at(names: [u8], place: u16) -> Text {
   claim never panics
+  claim if succeeds { name_in(names, place) == some(result.bytes) }
 
   var input = cursor.new(names)
   name = {
-    for _ in 0..Int(place) { _ = input.length_prefixed() }
+    for done in 0..Int(place) {
+      invariant input.rest == names_after(names, done)
+
+      _ = input.length_prefixed()
+    }
+
     input.length_prefixed()
   } catch cursor.Error(_) {
     fail Damaged {}
@@ -453,15 +459,28 @@ pub fn name_at(names: [u8], place: u16) -> Text {
 // Returns the places of the substances that answer to the name.
 pub fn places_answering(names: [u8], name: [u8]) -> List<u16> {
   claim never panics
-
-  var input = cursor.new(names), places = List<u16>()
-  for place in 0..max_substances {
-    if input.is_at_end() { break }
-
-    whole = input.length_prefixed() catch cursor.Error(_) { fail Damaged {} }
-    if substance.answers_to(whole, name) { places.push(u16(place)) }
+  claim if succeeds {
+    every place: u16 { result.has(place) == answers_at(names, place, name) }
   }
 
-  if not input.is_at_end() { fail Damaged {} }
+  var input = cursor.new(names), places = List<u16>(), count = 0
+  while not input.is_at_end() {
+    invariant 0 <= count <= max_substances and input.rest == names_after(names, count)
+    invariant every place: u16 {
+      places.has(place) == (place < count and answers_at(names, place, name))
+    }
+
+    if count == max_substances { fail Damaged {} }
+    whole = input.length_prefixed() catch cursor.Error(_) { fail Damaged {} }
+    if substance.answers_to(whole, name) { places.push(u16(count)) }
+    count += 1
+  }
+
+  prove every place: u16 {
+    if place >= count { name_in(names, place) is none }
+  } by {
+    no_names_follow(names, count, place)
+  }
+
   places
 }

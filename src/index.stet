@@ -149,6 +149,17 @@ pub spec fn Index.has(self, contents: [u8], sought: Sought) -> Bool {
     )
 }
 
+pub spec fn Index.name_of(self, contents: [u8], id: Id) -> [u8]? {
+  block.name_in((try @blocks.get(id.block)).names.within(contents), id.place)
+}
+
+// The ids are those of all its substances that answer to the name, and no others.
+pub spec fn Index.are_answering(self, contents: [u8], ids: Set<Id>, name: [u8]) -> Bool {
+  every id: Id {
+    ids.has(id) == (@name_of(contents, id) is some(whole) and substance.is_name_for(whole, name))
+  }
+}
+
 // The list is of one of its blocks.
 pub spec fn Index.owns(self, list: Shortlist) -> Bool {
   list.block < @blocks.size
@@ -361,6 +372,7 @@ pub spec fn Index.has_block(self, number: Int) -> Bool { number < @blocks.size }
 pub fn Index.name(self, id: Id) -> Text {
   proved require @has_block(id.block)
   claim never panics
+  claim if succeeds and @known() is some(contents) { @name_of(contents, id) == some(result.bytes) }
 
   block.name_at(@read(@blocks[id.block].names), id.place)
 }
@@ -368,12 +380,29 @@ pub fn Index.name(self, id: Id) -> Text {
 // Returns every substance that answers to the name, whatever its peaks.
 pub fn Index.answering(self, name: [u8]) -> Set<Id> {
   claim never panics
+  claim if succeeds and @known() is some(contents) { @are_answering(contents, result, name) }
 
   var ids = Set<Id>(), buffer = List<u8>()
   for number, listing in @blocks {
+    invariant if @known() is some(contents) {
+      every id: Id {
+        ids.has(id)
+          == (id.block < number
+            and block.answers_at(@blocks[id.block].names.within(contents), id.place, name))
+      }
+    }
+
     @fill(edit buffer, listing.names.at, listing.names.size)
     names = listing.names.checked(buffer, listing.names.at)
-    for place in block.places_answering(names, name) { ids.add(Id { block: number, place }) }
+    places = block.places_answering(names, name)
+    spec before = ids
+    for done, place in places {
+      invariant every id: Id {
+        ids.has(id) == (before.has(id) or (id.block == number and places[..done].has(id.place)))
+      }
+
+      ids.add(Id { block: number, place })
+    }
   }
 
   ids

@@ -19,9 +19,14 @@ pub fn Substance.of(name: Str, listed: [Peak]) -> Substance {
   Substance { name, pattern: pattern.sorted_by(peak => peak.spacing) }
 }
 
+// The name is all of `whole`, or the part before its first comma.
+pub spec fn is_name_for(whole: [u8], name: [u8]) -> Bool {
+  whole == name or (whole.starts_with(name + [',']) and not name.has(','))
+}
+
 // Whether a substance that the library calls `whole` answers to a name that someone gave.
 pub fn answers_to(whole: [u8], name: [u8]) -> Bool {
-  claim result == (whole == name or (whole.starts_with(name + [',']) and not name.has(',')))
+  claim result == is_name_for(whole, name)
 
   whole.starts_with(name) and (whole == name or whole.cut(',').0 == name)
 }

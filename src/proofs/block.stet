@@ -142,3 +142,40 @@ proof fn picks_run(
     body_has(run, size, k)
   }
 }
+
+// ## Names
+
+// Where the first name starts and ends, if all of it is there.
+spec fn first_name(names: [u8]) -> (Int, Int)? {
+  claim if result is some((start, end)) { 0 < start <= end <= names.size }
+
+  start = leb128.end(names, 0)
+  end = start + Int(leb128.first(names))
+  if start > 0 and end <= names.size { some((start, end)) } else { none }
+}
+
+// What follows the first `count` names. It's empty if there aren't so many.
+spec fn names_after(names: [u8], count: Int) -> [u8] {
+  if count <= 0 { return names }
+
+  rest = names_after(names, count - 1)
+  (_, end) = first_name(rest) else return []
+  rest[end..]
+}
+
+pub spec fn name_in(names: [u8], place: Int) -> [u8]? {
+  rest = names_after(names, place)
+  (start, end) = try first_name(rest)
+  some(rest[start..end])
+}
+
+pub spec fn answers_at(names: [u8], place: Int, name: [u8]) -> Bool {
+  name_in(names, place) is some(whole) and substance.is_name_for(whole, name)
+}
+
+proof fn no_names_follow(names: [u8], count: Int, later: Int) {
+  require 0 <= count <= later, names_after(names, count).size == 0
+  claim names_after(names, later).size == 0
+
+  if later > count { no_names_follow(names, count, later - 1) }
+}
