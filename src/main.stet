@@ -293,6 +293,16 @@ fn search_index(
 
 // Returns the substances that answer to each name.
 fn look_up(names: [Text], library: index.Index<Stored>, file: cli.File) -> List<Set<Id>> {
+  claim if succeeds {
+    result.size == names.size and every ids in result { not ids.is_empty() }
+  }
+
+  claim if succeeds and library.known() is some(contents) {
+    every at, name in names {
+      library.are_answering(contents, result[at], system.raw_name_bytes(name))
+    }
+  }
+
   var known = List<Set<Id>>()
   for name in names {
     ids = library.answering(system.raw_name_bytes(name))

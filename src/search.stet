@@ -10,7 +10,7 @@ import ./jobs
 import ./peaks { Peak, Tolerance, is_ascending }
 import ./rules { Stage, has_new_peak }
 import ./scans { Scan }
-import ./shortlist { Contender, Id, Leader, Shortlist, Sought, is_allowed, is_on }
+import ./shortlist { Contender, Id, Leader, Shortlist, Sought, is_allowed, is_none_or_among, is_on }
 import ./sieve { Sieve, codes_in }
 import ./slots { Codes }
 import ./substance { ReferencePeak, Substance }
@@ -35,11 +35,26 @@ pub spec fn all_were_allowed(found: Findings) -> Bool {
   }
 }
 
-// How many substances were proposed before the turn of the known name at this position.
-pub spec fn proposed_before(known_matched: [Bool], at: Int) -> Int {
-  require 0 <= at <= known_matched.size
-
-  known_matched[..at].count(is_matched => is_matched)
+// The first substances were proposed for the known names, in order. A name only lost its turn if
+// nothing that answers to it met the conditions then.
+spec fn took_turns<S: Source>(
+  library: Index<S>,
+  contents: [u8],
+  known: [Set<Id>],
+  known_matched: [Bool],
+  found: Findings,
+) -> Bool {
+  known_matched.size <= known.size and every at, is_matched in known_matched {
+    turn = known_matched[..at].count(earlier => earlier)
+    if is_matched {
+      turn < found.proposed.size and any id: Id {
+        known[at].has(id) and library.name_of(contents, id) == some(found.proposed[turn].name.bytes)
+      }
+    } else {
+      turn <= found.proposed.size
+        and none_is_allowed(library, contents, known[at], found.stage_after(found.proposed[..turn]))
+    }
+  }
 }
 
 // No substance of the index with one of these ids meets the conditions.
@@ -51,25 +66,6 @@ spec fn none_is_allowed<S: Source>(
 ) -> Bool {
   every sought: Sought {
     not (ids.has(sought.id) and library.has(contents, sought) and is_allowed(sought, stage))
-  }
-}
-
-spec fn lost_turns_fairly<S: Source>(
-  library: Index<S>,
-  contents: [u8],
-  known: [Set<Id>],
-  known_matched: [Bool],
-  found: Findings,
-) -> Bool {
-  known_matched.size <= known.size and every at, is_matched in known_matched {
-    is_matched
-      or (proposed_before(known_matched, at) <= found.proposed.size
-        and none_is_allowed(
-          library,
-          contents,
-          known[at],
-          found.stage_after(found.proposed[..proposed_before(known_matched, at)]),
-        ))
   }
 }
 
@@ -99,14 +95,13 @@ pub fn identify<S: Source>(
     }
   }
 
-  // Every known name has its turn before the search chooses anything by itself. It only loses that
-  // if no substance that answers to it meets the conditions then.
+  // Every known name has its turn before the search chooses anything by itself.
   claim if succeeds {
     result.known_matched.size == known.size and result.known_count() <= result.found.proposed.size
   }
 
   claim if succeeds and library.known() is some(contents) {
-    lost_turns_fairly(library, contents, known, result.known_matched, result.found)
+    took_turns(library, contents, known, result.known_matched, result.found)
   }
 
   var found = Findings.new(measured, tolerance, scan), look_alikes = List<LookAlikes>()
@@ -126,7 +121,7 @@ pub fn identify<S: Source>(
     invariant known_matched.size == known.size
       or known_matched.count(is_matched => is_matched) == found.proposed.size
     invariant if library.known() is some(contents) {
-      lost_turns_fairly(library, contents, known, known_matched, found)
+      took_turns(library, contents, known, known_matched, found)
     }
 
     sample = Sample.new(found.measured, unexplained, tolerance, scan.spacings())
@@ -177,6 +172,7 @@ fn best_among<S: Source>(
     sample.stage.allows(best.pattern) and library.has_block(best.contender.id.block)
   }
 
+  claim if succeeds { is_none_or_among(result, ids) }
   claim if succeeds
       and result is none
       and library.known() is some(contents)
@@ -186,7 +182,7 @@ fn best_among<S: Source>(
 
   var narrowed = List<Shortlist>()
   for at, list in lists {
-    invariant every kept in narrowed { library.owns(kept) }
+    invariant every kept in narrowed { library.owns(kept) and kept.is_among(ids) }
     invariant if library.known() is some(contents)
         and (every one in lists { library.is_current(contents, one) }) {
       (every kept in narrowed { library.is_current(contents, kept) }) and every sought: Sought {
@@ -228,6 +224,12 @@ fn best_of<S: Source>(
     }
   }
 
+  claim every ids: Set<Id> {
+    if succeeds and (every list in old lists { list.is_among(ids) }) {
+      is_none_or_among(result, ids)
+    }
+  }
+
   var leader: Leader? = none, buffer = List<u8>()
   order = lists.sorted_indexes((one, other) => one.ceiling > other.ceiling)
   for done, at in order {
@@ -239,6 +241,12 @@ fn best_of<S: Source>(
             lists[k].has(sought) and (leader is not none or not order[..done].has(k))
           }
         }
+      }
+    }
+
+    invariant every ids: Set<Id> {
+      if every list in old lists { list.is_among(ids) } {
+        (every list in lists { list.is_among(ids) }) and is_none_or_among(leader, ids)
       }
     }
 
@@ -265,6 +273,12 @@ fn challenge<S: Source>(
   claim never panics
 
   claim library.owns(list)
+  claim every ids: Set<Id> {
+    if (old list).is_among(ids) and is_none_or_among(old leader, ids) {
+      list.is_among(ids) and is_none_or_among(leader, ids)
+    }
+  }
+
   claim if leader is some(best) {
     sample.stage.allows(best.pattern) and library.has_block(best.contender.id.block)
   } else {

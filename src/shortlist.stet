@@ -74,6 +74,15 @@ pub spec fn is_on(lists: [Shortlist], sought: Sought) -> Bool {
   any list in lists { list.has(sought) }
 }
 
+// Each of its substances has one of the ids.
+pub spec fn Shortlist.is_among(self, ids: Set<Id>) -> Bool {
+  every candidate in @candidates { ids.has(Id { block: @block, place: candidate.place }) }
+}
+
+pub spec fn is_none_or_among(leader: Leader?, ids: Set<Id>) -> Bool {
+  if leader is some(best) { ids.has(best.contender.id) }
+}
+
 pub fn Shortlist.size(self) -> Size { @candidates.size }
 
 // Makes the first round's list, with a sieve in which nothing is explained.
@@ -126,13 +135,16 @@ pub spec fn is_allowed(sought: Sought, stage: Stage) -> Bool {
 pub fn Shortlist.only(self, ids: Set<Id>) -> Shortlist {
   claim never panics
   claim result.block == @block and result.records == @records
-  claim (result.kept is none) == (@kept is none)
+  claim (result.kept is none) == (@kept is none) and result.is_among(ids)
   claim every sought: Sought { result.has(sought) == (@has(sought) and ids.has(sought.id)) }
 
   var candidates = List<Candidate>(), missing_percents = List<u16>()
   for at, candidate in @candidates {
     invariant candidates.size == missing_percents.size <= at
-    invariant every kept in candidates { kept.fits(@records.size) }
+    invariant every kept in candidates {
+      kept.fits(@records.size) and ids.has(Id { block: @block, place: kept.place })
+    }
+
     invariant every sought: Sought {
       if sought.id.block == @block {
         (any k, kept in candidates { is_entry(kept, missing_percents[k], @records, sought) })
@@ -290,6 +302,12 @@ pub fn Shortlist.challenge(
   claim @block == old @block and @records == old @records and (@kept is none) == (old @kept is none)
   claim if leader is some(best) { sample.stage.allows(best.pattern) } else { old leader is none }
   claim is_old_or_from(leader, old leader, @block)
+  claim every ids: Set<Id> {
+    if (old self).is_among(ids) and is_none_or_among(old leader, ids) {
+      @is_among(ids) and is_none_or_among(leader, ids)
+    }
+  }
+
   claim every sought: Sought {
     if succeeds
         and records == @records
@@ -307,6 +325,10 @@ pub fn Shortlist.challenge(
   for at, ceiling in sieve.ceilings(records, @candidates, sieve.weigh(records, @candidates)) {
     invariant is_old_or_from(leader, old leader, @block)
     invariant candidates.size == missing_percents.size <= at
+    invariant every kept in candidates { @candidates.has(kept) }
+    invariant every ids: Set<Id> {
+      if @is_among(ids) and is_none_or_among(old leader, ids) { is_none_or_among(leader, ids) }
+    }
 
     invariant every sought: Sought {
       every done in 0..at {
@@ -346,7 +368,7 @@ fn contend(
 ) -> Bool {
   proved require if leader is some(best) { sample.stage.allows(best.pattern) }
   claim if leader is some(best) { sample.stage.allows(best.pattern) } else { old leader is none }
-  claim is_old_or_from(leader, old leader, id.block)
+  claim leader?.contender.id == id or leader?.contender.id == (old leader)?.contender.id
   claim every listed: List<ReferencePeak> {
     if packed.holds(listed) and sample.stage.allows(listed) {
       succeeds and result and leader is not none
