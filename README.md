@@ -51,7 +51,7 @@ with a wide tolerance, by adding `--tolerance 2%`:
 
 That's the current zero, plus the median of how far its newly explained peaks lie above its nearest
 reference angles. A wide tolerance also matches by chance, so take the zero from the main substance,
-or from a powder that you know. Then go back to the usual tolerance, with `--zero 0.19`:
+or from a known standard, as below. Then go back to the usual tolerance, with `--zero 0.19`:
 
     2. Zircon, ZrSiO4
        Explains 4 peaks that no earlier substance did.
@@ -70,6 +70,31 @@ put it, with the zero added, or `-` if no angle reaches it at this wavelength.
 
 **A scan has to reach two of a substance's four strongest peaks,** or that substance can't be found.
 They're the strongest of its whole pattern, whatever the range.
+
+## Starting from what you know
+If you know that a substance is in the sample, name it with `--known NAME`, and it has its turn before
+the search chooses anything. That's the way to find the zero from a standard, since at a wide
+tolerance chance matches could take its peaks first. This sand has a little corundum mixed in:
+
+    tmp/powder identify tmp/minerals.idx examples/spiked_sand.txt --wavelength Cu --range 10-45 \
+      --tolerance 1% --known Corundum
+
+    1. Corundum, Al2O3
+       Named with --known.
+       Explains 4 peaks.
+       Its peaks suggest a zero of 0.1952 degrees.
+
+Then go back to the usual tolerance, with `--zero 0.1952`. Widen it no more than you need to, since a
+known substance takes every peak within it, even another's.
+
+- A substance answers to its whole name, and to the part before its first comma, with the library's
+  capitals and accents. So `--known 'Corundum, Al2O3'` works too. A name that nothing answers to is
+  refused, after any mistake in the index or the measurement.
+- Repeat the option for more substances, which go in the order given. If several answer to one name,
+  its turn goes to the best fit, and on a tie to the first in the library.
+- Its look-alikes come from the whole library, even those that fit better.
+- It still has to meet the two conditions under "How it decides". If it doesn't, it isn't proposed,
+  a line on standard error says that it was passed over, and the search goes on.
 
 ## The files
 A measurement has a line for each peak, in any order: its spacing in ångströms, and its strength on
@@ -112,9 +137,9 @@ unless there's a range and its spacing is past those of the ends. Then it's outs
 counts neither for nor against in the second condition, the best fit or the look-alikes.
 
 Of those, it proposes the one whose spacings and strengths best fit the unexplained peaks, and goes
-on until none is left. In a large library, a stray peak often matches something by chance. So the
-report warns of a match that rests on one or two peaks, and names other substances that would
-explain the same ones.
+on until none is left. In a known name's turn, it only chooses among those that answer to the name.
+In a large library, a stray peak often matches something by chance. So the report warns of a match
+that rests on one or two peaks, and names other substances that would explain the same ones.
 
 ## Size and speed
 These are for a made-up library of 300,000 substances, with 35 peaks each on average, on a shared
@@ -131,7 +156,7 @@ machine with four cores and AVX-512.
 A search reads the index a block at a time, and checks every block's checksums, which is about a third
 of its time. Each block's pair table gives its candidates, and a quick, generous look at their packed
 patterns leaves a shortlist. Later rounds only sift that list, and a substance is only scored exactly
-if it might win or be a look-alike.
+if it might win or be a look-alike. Each `--known` reads the names again, which adds 1 or 2 ms.
 
 An index from the program's first version still works. It's read into memory whole and takes about
 ten times as long to search, so it's worth making again.
@@ -148,6 +173,13 @@ The matches:
   that a block is the same when it's read again is checked at run time, by its checksum.
 - The second condition weighs a pattern as if it had no peaks outside the scan. For the same peaks,
   a substance that meets the conditions without a range meets them with any.
+
+Known substances, for an index that's in memory:
+- Looking up a name finds every substance in the index's blocks that answers to it, and no other. A
+  name that finds none is refused.
+- Given what each name found, the search's first substances are the known ones, in the order given,
+  and each has the name of one that was found. A name is only passed over if none of those meets the
+  two conditions at its turn. Handing the names from the command line to the search is only tested.
 
 The index:
 - The step that leaves out very faint peaks keeps every peak of at least 0.5%, and a fainter one only
@@ -190,6 +222,9 @@ Bad input:
   with a plain one that scores every substance in every round, with or without AVX-512 or a range,
   and for old indexes too. A bound is also compared with the score itself, in the first round and in
   later ones.
+- That a known name's turn goes to its best fit, with the right look-alikes. This is compared with the
+  plain search too. So is finding a name in an old index. Examples test the `Named with --known.` line,
+  the warning of a name that's passed over, and which mistake is reported first.
 - The trigonometry between angles and spacings, the order of angles that share a spacing, and the
   suggested zero. So are reading the options, and refusing a bad one before any file is read.
 - That a peak outside the scan changes neither the best fit nor the look-alikes.

@@ -21,6 +21,23 @@ from_angles --zero 0.19 > report
 grep '^[0-9]*\. ' report | diff expected -
 grep -q '^ *30.4400 *2.9522 *45  unexplained$' report
 
+# With corundum mixed in, the zero comes from that.
+spiked() {
+  "$PROGRAM" identify minerals.idx "$examples/spiked_sand.txt" --wavelength Cu --range 10-45 "$@"
+}
+
+spiked --tolerance 1% --known Corundum > report
+cat > expected <<END
+1. Corundum, Al2O3
+   Named with --known.
+   Explains 4 peaks.
+   Its peaks suggest a zero of 0.1952 degrees.
+END
+grep -A 3 '^1\. ' report | diff expected -
+spiked --zero 0.1952 --known 'Corundum, Al2O3' > report
+printf '1. Corundum, Al2O3\n2. Quartz, SiO2\n3. Zircon, ZrSiO4\n' > expected
+grep '^[0-9]*\. ' report | diff expected -
+
 # Gold and silver are too alike to tell apart, and the report has to say so.
 printf '2.355 100\n2.039 50\n1.442 30\n' > metal.txt
 "$PROGRAM" identify minerals.idx metal.txt > report

@@ -90,6 +90,20 @@ identify([(1.1 * 8.2 ** (step / 499), 1) for step in range(500)])
 
 identify_scan([(2.3 * 4 ** (step / 499), 1) for step in range(500)], 40)
 
+# A faint standard comes first at a wide tolerance, wherever it is in the library. So do several
+# among the longest list of peaks.
+for known, listed in [
+    ([0], library[500] + [(d, s / 10) for d, s in library[0]]),
+    ([SUBSTANCES - 1], library[500] + [(d, s / 10) for d, s in library[-1]]),
+    ([SUBSTANCES - 1, 0, 1024], [(1.1 * 8.2 ** (step / 499), 1) for step in range(500)]),
+]:
+    with open("peaks.txt", "w") as file:
+        file.write(peak_lines(listed))
+    options = [f"--known=S{id}" for id in known]
+    report = powder("identify", "library.idx", "peaks.txt", "--tolerance", "2%", *options)
+    named = re.findall(r"^(\d+)\. S(\d+)\n   Named with --known\.$", report, re.MULTILINE)
+    assert named == [(str(turn + 1), str(id)) for turn, id in enumerate(known)]
+
 # A scan that stops at 40 degrees finds a substance however much of it lies beyond, so long as it
 # reaches two of its four strongest peaks. Fewer than five peaks could as well be another's.
 found = 0
