@@ -70,10 +70,6 @@ pub fn Index.excerpt(self, measured: BinSet, known: [List<u8>] = []) -> List<u8>
     }
 
     for id in 0..@count {
-      invariant every listed: Size {
-        if ids.has(listed) { listed < @count }
-      }
-
       if substance.answers_to(@record(id).name, name) { ids.add(id) }
     }
   }

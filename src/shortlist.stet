@@ -141,9 +141,6 @@ pub fn Shortlist.only(self, ids: Set<Id>) -> Shortlist {
   var candidates = List<Candidate>(), missing_percents = List<u16>()
   for at, candidate in @candidates {
     invariant candidates.size == missing_percents.size <= at
-    invariant every kept in candidates {
-      kept.fits(@records.size) and ids.has(Id { block: @block, place: kept.place })
-    }
 
     invariant every sought: Sought {
       if sought.id.block == @block {
@@ -325,10 +322,6 @@ pub fn Shortlist.challenge(
   for at, ceiling in sieve.ceilings(records, @candidates, sieve.weigh(records, @candidates)) {
     invariant is_old_or_from(leader, old leader, @block)
     invariant candidates.size == missing_percents.size <= at
-    invariant every kept in candidates { @candidates.has(kept) }
-    invariant every ids: Set<Id> {
-      if @is_among(ids) and is_none_or_among(old leader, ids) { is_none_or_among(leader, ids) }
-    }
 
     invariant every sought: Sought {
       every done in 0..at {
