@@ -162,60 +162,67 @@ An index from the program's first version still works. It's read into memory who
 ten times as long to search, so it's worth making again.
 
 ## What's proved
+Three gaps apply throughout:
+- Reading the options, and passing them to the search, are only tested.
+- A rule marked * is proved for an index that's held in memory, as one from a pipe is. An ordinary
+  index file goes through the same code, with a checksum on every read, but that's only tested. So is
+  searching an index from the first version.
+- Most rules are about a run that gives an answer. That a good file is never refused is only tested.
+
 The matches:
 - A measured peak is explained exactly when a proposed substance has a peak within the tolerance,
   and it's credited to the first that does. The search neither loses nor adds a measured peak.
 - Each proposed substance meets the two conditions above, and explains a peak that the earlier ones
   didn't. src/rules.stet states those conditions, with strengths as the index keeps them: in whole
-  percents, and at least 1%. That it's the best fit, and has the right name, is only tested.
-- The search only stops when no substance in the index's blocks meets the conditions. This is proved
-  for an index that's in memory, as one from a pipe is. One on disk goes through the same code, but
-  that a block is the same when it's read again is checked at run time, by its checksum.
-- The second condition weighs a pattern as if it had no peaks outside the scan. For the same peaks,
-  a substance that meets the conditions without a range meets them with any.
+  percents, and at least 1%. That it's the best fit, and has the name and peaks that the library gave
+  it, is only tested.
+- The search only stops when no substance in the index meets the conditions.*
+- A peak outside the scan counts for nothing in the second condition. With the same peaks left to
+  explain, a substance that meets the conditions without a range meets them with any.
 
-Known substances, for an index that's in memory:
-- Looking up a name finds every substance in the index's blocks that answers to it, and no other. A
-  name that finds none is refused.
-- Given what each name found, the search's first substances are the known ones, in the order given,
-  and each has the name of one that was found. A name is only passed over if none of those meets the
-  two conditions at its turn. Handing the names from the command line to the search is only tested.
+Known substances:
+- Looking up a name finds every substance in the index that answers to it, and no other. A name that
+  finds none is refused.*
+- Known substances are proposed first, in the order given, and each has a name that its lookup found.
+  A name is only passed over if nothing that it found meets the two conditions at its turn.*
 
-The index:
+The index, which is made of blocks of substances:
 - The step that leaves out very faint peaks keeps every peak of at least 0.5%, and a fainter one only
-  to make up a pair. That every substance goes through it once on its way to a block is only tested.
-- No substance that meets the conditions is lost between being added to a block and reaching a
-  round's shortlist. That covers the bins and their boundaries, the pair table, the records and the
-  sieve, with or without a range, if the block's bytes are the same each time they're read. The proof
-  stops at those bytes: putting blocks in a file and finding them again is only tested, and so is
-  searching an old index.
+  to make up a pair. That every substance goes through that step is only tested.
+- Once a substance is in a block, the search never overlooks it while it meets the conditions, even
+  across a bin boundary or with a range.* Putting every substance of the library in a block, and
+  every block in the file, is only tested.
 - A pattern reads back with the spacings and percents that were packed.
 - Looking up a pattern's peaks gives the same result with AVX-512 as without it.
 
 The report:
-- What's printed ends with a section for each proposed substance, and then one row for each measured
-  peak, which says whether it's explained, and by which. A section ends with one row for each of the
-  substance's peaks that has no measured peak within the tolerance: first the missing ones, and then
-  any that are outside the scan, in their own table. The counts, titles and remarks, and how a
-  strength is written, are only tested.
-- The report uses the tolerance that was asked for, and exits with 1 just when it proposes nothing.
+- It has a section for each proposed substance, and ends with one row for each measured peak, which
+  says whether it's explained, and by which.
+- A section ends with a row for each of the substance's peaks that wasn't measured: first the missing
+  ones, and then any that are outside the scan, in their own table. That no other peak is shown as
+  missing is only tested. So are the counts, titles and remarks, and how a strength is written.
+- All of it goes by the search's tolerance, and a report's exit code is 1 just when it proposes nothing.
 
 Bad input:
-- No index or measurement, however damaged, can crash `identify`, from fetching the bytes to printing
-  the report. That includes old indexes. It doesn't cover running out of memory, or `index`.
-- The quick reader of a library's lines skips no line. It only accepts two short numbers with one
-  separator, gives the values that their digits spell, and agrees with the ordinary reader.
-- Neither reader takes a peak from a line that has both a point and a comma.
-- Each line of a measurement that isn't blank or a comment gives one peak to the search, or the file
-  is refused. Which lines count as comments, and refusing old Mac line ends, are only tested.
+- No index or measurement, however damaged, can crash `identify`, even if the index is an old one.
+  That doesn't cover running out of memory, or `index`.
+- The search gets as many peaks as the measurement has lines, apart from blank ones and comments, or
+  the file is refused. That each peak has the numbers on its line is only tested. So are which lines
+  count as comments, and refusing old Mac line ends.
+- A measurement of no peaks, or of more than 500, is refused, and no other is refused for its length.
+  That a bad index is reported first is only tested.
 - Each peak that's read is in any range that was given. With a wavelength, its angle less the zero is
-  from 1 to 179. The check of a range passes just when its ends rise and each has a spacing.
-- A report is never about more than 500 peaks. The reader accepts a measurement with no mistyped line
-  just when it has from 1 to 500, and the search gets all of them. That a bad index is reported first
-  is only tested.
-- `identify` changes no file. `index` only saves a file whole, and checks that it may be replaced
-  both before and after packing. The check itself, which allows only an index or an empty file, is
-  tested. It can't see a file that's saved there in the last moment, while the index is synced.
+  from 1 to 179. A range is accepted just when its ends rise and each converts to a spacing.
+- No peak is taken from a line that has both a point and a comma, in a measurement or a library.
+- A library's usual lines, of two short numbers, are read by a quicker method. It gives the numbers
+  that are written, just as the ordinary one would. That no line of a library is lost is only tested.
+
+Your files:
+- `identify` changes no file.
+- `index` only saves a file whole, and only after checking that it may be replaced. The check itself,
+  which allows only an index or an empty file, is only tested. So is checking again after packing, in
+  time to save a file that has appeared meanwhile. One that's saved there in the last moment, while
+  the index is synced to disk, is still replaced.
 
 ## What's only tested
 - The bounds on scores change no answer, and the right look-alikes are named. The search is compared
@@ -228,7 +235,7 @@ Bad input:
 - The trigonometry between angles and spacings, the order of angles that share a spacing, and the
   suggested zero. So are reading the options, and refusing a bad one before any file is read.
 - That a peak outside the scan changes neither the best fit nor the look-alikes.
-- The ranking, on examples and on noisy mixtures from the library of 100,000. It's a heuristic, and
+- The ranking, on examples and on noisy mixtures from a made-up library of 100,000. It's a heuristic, and
   names a wrong substance in a few such mixtures out of a hundred.
 - The order of a measurement's lines, or repeating one, doesn't change what's proposed.
 - The rest of reading the text files: names, long numbers, which mistake is reported, cutting a
