@@ -60,3 +60,80 @@ quartz in the example sand, with no warning.
 - The zero from corundum mixed with each pair of the other example minerals, from 10 to 70 degrees, at
   1% and 2%: always within 0.05 degrees.
 - Not tried: a processor without AVX-512, a power cut, and running out of memory.
+
+## 2027-01-09, second review, at 18b9774
+
+I looked where the first review didn't, and found two small bugs. Neither is a crash or loses data.
+
+### Bugs
+**1. Of two substances with the very same peaks, the later one can win.** Their lines are only in
+another order, and some share a spacing, as a calculated library's can.
+
+    printf '[Salt, first]\n3.865 100\n1.927 56\n1.504 20\n1.504 30\n1.504 9\n' > lib.txt
+    printf '[Salt, second]\n3.865 100\n1.927 56\n1.504 9\n1.504 30\n1.504 20\n' >> lib.txt
+    printf '3.864 100\n1.929 56\n1.501 59\n' > peaks.txt
+    powder index lib.txt s.idx
+    powder identify s.idx peaks.txt --known Salt
+
+- Right: `1. Salt, first`. They fit equally well, and TICKET.md, README.md and NOTES.md all give a tie
+  to the first in the library.
+- Seen: `1. Salt, second`, with `Could also be: Salt, first`, with or without `--known`. The later one
+  won in 12 of 400 random libraries of this shape.
+
+**2. Two good libraries that are joined are refused, for a reason that's false,** if the second was
+saved with a byte order mark, as Notepad can do.
+
+    printf '\xef\xbb\xbf# Our own\r\n[Urea]\r\n4.0 100\r\n3.6 25\r\n' > own.txt
+    cat examples/minerals.txt own.txt > both.txt
+    powder index both.txt both.idx
+
+- Right: an index of 17 substances, as when they're joined the other way round, or else a refusal with
+  the real reason (NOTES.md, rule 6), which is the invisible mark.
+- Seen: exit code 2, and `line 190: expected a spacing and a strength, as in 3.343 100`. That line
+  shows as `# Our own`, so there's nothing to see or mend. A first line of `[Urea]` gets that reason too.
+
+### For the owner to decide
+The program does as README.md says in the first four. Scans are run with `--wavelength Cu`, on the
+example library unless another is named.
+
+1. **A whole scan of up to 500 points still names most of the library.** From 10 to 45 degrees in steps
+   of 0.1 is 351 points. With `--range 10-45`, such a scan of the example sand names 13 of the 16
+   minerals, and exits with 0. Eight of the wrong ones have no `Take care`, and gypsum has `All 10 of its
+   reference peaks in the scan were measured.` A flat line of 20 counts names the same 13. Should evenly
+   spaced points be refused too?
+2. **The right substance can suggest a wrong zero, if its pattern is crowded.** Take `Substance 80` of
+   bench/make_load.py's library. List its 12 peaks of at least 5% from 10 to 70 degrees, each 0.2 too
+   high, and give `--range 10-70 --tolerance 1% --known 'Substance 80'`. It suggests 0.023, with no
+   warning. Pure samples were over 0.05 out for 1 of 100 such substances at a zero of 0.2, and for 45 at
+   0.5. With hundreds of peaks each, as if calculated, it was 29 of 50 at 0.2. All 16 example minerals
+   were right. Should README.md say that only a substance with few peaks gives the zero?
+3. **A known standard that isn't in the sample can be reported, with a wrong zero.** This is calcite
+   and anatase, 0.2 too high, as if the corundum had been forgotten: `23.22 120`, `25.48 1000`,
+   `29.61 1000`, `31.62 30`, `36.17 140`, `37.15 100`, `38.00 200`, `38.78 100`, `39.60 180` and
+   `43.35 180`. With `--range 10-45 --tolerance 1% --known Corundum`, corundum suggests -0.0132 with no
+   `Take care`, and anatase is lost. Calcite suggests 0.2015. Of 120 samples without corundum, 7 got it at
+   1%, and 39 at 2%. Should the report warn when its substances' zeros disagree?
+4. **A short scan of a pure mineral says that nothing matches.** Calcite's three peaks up to 35 degrees
+   are `23.02 120`, `29.41 1000` and `31.42 30`. With `--range 10-35` the answer is `No substance in the
+   library matches.`, since only one is among its four strongest. Should that line suggest a longer scan?
+5. **The program won't start on a processor without SSE4.2, such as a Core 2 Duo.** It says so, and
+   exits with 101. I saw that by faking the processor's features in a debugger. It's the toolchain's
+   limit, but SPEC.md speaks of an old classroom computer, and README.md doesn't give it. Are the lab's
+   computers new enough?
+
+### What I tried
+- Without AVX-512, and without AVX2 as well, in scratch copies with the processor check fixed. The
+  indexes of 300,000 substances were identical, and so were 400 reports. The unchanged program also made
+  the same index under valgrind.
+- Too little memory: it stops with a message and exit code 102, where README.md has 2 for any error.
+  It leaves no hidden file. README.md's figures for memory held.
+- Read errors on an index, and failed writes, syncs and renames during a build, a limit on file size or
+  open files, and closed standard streams. Each gave the right result, or exit code 2 with a whole index
+  left in place.
+- Index names that are 254 bytes long, aren't UTF-8, start with a dash, or are a dangling link or a pipe.
+- Names with brackets, Wolof and Arabic letters, and lines as spreadsheets and editors write them.
+- Exact mixtures of one to three example minerals, in every order of strength: right in each, leaving
+  aside those with both gold and silver.
+- 30,000 substances of 200 to 1,200 peaks each, against up to 500 peaks: under 1 s.
+- Not tried: a real old processor, a real power cut, files that I may not read or write, and indexes of
+  the first version.
