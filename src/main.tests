@@ -994,3 +994,41 @@ test "a known substance that doesn't fit is warned of, and changes nothing else"
     }
   })
 }
+
+const example_minerals: [u8] = embed "../examples/minerals.txt"
+
+// Each was saved with a byte order mark.
+const own_libraries =
+  "\u{feff}# Our own\r\n[Silicon, Si]\r\n3.1355 100\r\n1.9201 55\r\n1.6375 30\r\n"
+    + "\u{feff}[Salt, first]\n3.865 100\n1.927 56\n1.504 20\n1.504 30\n1.504 9\n"
+    + "[Salt, second]\n3.865 100\n1.927 56\n1.504 9\n1.504 30\n1.504 20\n"
+
+fn with_joined_index(scene: fn()) {
+  joined = concat([example_minerals, own_libraries]).into_text() else panic("both are UTF-8")
+  with_either_index_of(joined, "Indexed 19 substances in 3,790 bytes.\n", scene)
+}
+
+test "files may be joined though each starts with a byte order mark" with scenarios {
+  with_joined_index(() => {
+    write_file(
+      "parts.txt",
+      "\u{feff}3,136\t900\r\n\u{feff}# The rest\r\n1,920\t480\r\n\u{feff}1,637\t260\r\n",
+    )
+    expect run_command("identify library.idx parts.txt") == CommandResult {
+      stdout: """
+        3 peaks measured: 3 explained, 0 unexplained. The tolerance is 0.5%.
+
+        1. Silicon, Si
+           Explains 3 peaks.
+           All 3 of its reference peaks were measured.
+
+        Measured peaks
+             spacing     strength
+              3.1360          900  explained by 1. Silicon, Si
+              1.9200          480  explained by 1. Silicon, Si
+              1.6370          260  explained by 1. Silicon, Si
+
+        """,
+    }
+  })
+}
