@@ -38,9 +38,11 @@ test "a mistake is refused with its line" {
     ("0 100", Problem.bad_spacing),
     ("-3.343 100", Problem.bad_spacing),
     ("nan 100", Problem.bad_spacing),
+    (" \u{feff}3.343 100", Problem.bad_spacing),
     ("429497 100", Problem.bad_spacing),
     ("3.343;", Problem.bad_strength),
     ("3.343 0", Problem.bad_strength),
+    ("3.343 100\u{feff}", Problem.bad_strength),
     ("3.343 1e300", Problem.bad_strength),
     ("3.343 2,400.5", Problem.bad_strength),
     ("3.343 0,0", Problem.bad_strength),

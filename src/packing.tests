@@ -2,6 +2,7 @@ import random
 import ./peaks { Number, Peak, Tolerance }
 import ./samples { opened, peaks_of, read_all }
 import ./search
+import ./substance { Substance }
 
 // The text comes `step` bytes at a time.
 fn pieces_of(text: [u8], piece_size: Size, step: Size) -> List<List<u8>> {
@@ -133,4 +134,52 @@ test "peaks that no scan would show change no answer, however many are listed" (
   expect after.found.proposed.map(found => found.name)
     == before.found.proposed.map(found => found.name)
   expect after.look_alikes == before.look_alikes
+}
+
+const peak_lines = ["2.821 100\n", " 1,994;55\r\n", "\r3 1e2\n", "\n", "\r\n", "# [x]\r\n"]
+const heading_lines = ["[a]\n", " [b\u{feff}]\r\n"]
+const bad_lines = ["0 1\n", "[\n", "# a\r1 2\n", " \u{feff}# a\n", "1 \u{feff}2\n", "1 2\u{feff}\n"]
+
+// Returns a file's text, and the same with some byte order marks at the starts of its lines.
+fn with_and_without_marks(edit rng: random.Rng, is_library: Bool) -> (Text, Text) {
+  var lines = List<Text>()
+  for _ in 0..rng.below(6) {
+    if is_library { lines.push(heading_lines[rng.below(heading_lines.size)]) }
+    for _ in 0..8 { lines.push(peak_lines[rng.below(peak_lines.size)]) }
+  }
+
+  if rng.below(3) == 0 {
+    lines.insert(rng.below(lines.size + 1), bad_lines[rng.below(bad_lines.size)])
+  }
+
+  lines.push(["", "4 4"][rng.below(2)])
+  (lines.join(""), lines.map(line => "\u{feff}".repeat(rng.below(3)) + line).join(""))
+}
+
+type Reading = library(List<Substance>) | measurement(List<Peak>) | refused(Mistake)
+
+fn reading_of(text: [u8], is_library: Bool, piece_size: Size) -> Reading {
+  {
+    if not is_library { return :measurement(notation.parse_peaks(text)) }
+    Reading.library(read_all(index_of(pieces_of(text, piece_size, 20))))
+  } catch Mistake(mistake) {
+    :refused(mistake)
+  }
+}
+
+// This needs no model, so it can't share a mistake with one.
+test "byte order marks at the starts of lines change neither what's read nor why it's refused" (
+  seed: u32,
+) {
+  var rng = random.new(seed)
+  is_library = each(true, false)
+  (plain, marked) = with_and_without_marks(edit rng, is_library)
+  piece_size = rng.below(200)
+  expect reading_of(marked, is_library, piece_size) == reading_of(plain, is_library, piece_size)
+}
+
+// Otherwise it would all be in memory at once, and be packed on one core.
+test "a library is cut into pieces even if every name has a mark before it" {
+  entry = "\u{feff}".repeat(each(0, 1, 2)) + "[a]\n1 1\n2 1\n"
+  expect pieces_of(entry.repeat(50), 100, 100).all(piece => piece.size <= 200)
 }
