@@ -37,6 +37,8 @@
 - A peak's line with both a point and a comma is refused for that reason only if each of its numbers
   is valid alone. Otherwise the reason is the bad number, as in `3.343 2,400.5`.
 - Lines end as on Windows or Unix. A file is refused if a carriage return alone separates two of them.
+- A line may start with several UTF-8 byte order marks. One that follows anything else, even a space,
+  is an ordinary character: a mistake in a peak's line, and kept in a name.
 - A spacing may be up to 429,496 Å, and a substance's name or packed pattern up to about 4 GiB, since
   the format has 32 bits for each.
 - An index is only saved as an ordinary file, so never to a pipe, a device or standard output. Naming

@@ -105,6 +105,8 @@ that starts with `#` is a comment. A library is the same, with a name above each
     2.821 100
     1.994 55
 
+Byte order marks at the very start of a line are ignored, so files from Notepad may be joined.
+
 Write no thousands marks. A peak's line that has both a point and a comma, such as `3.345 2,400`, is
 refused. A comma alone is always a decimal mark, so `3,345 2,400` has a strength of 2.4. Different
 lines may use different marks, and names and comments may have both.
@@ -238,8 +240,9 @@ Your files:
 - The ranking, on examples and on noisy mixtures from a made-up library of 100,000. It's a heuristic, and
   names a wrong substance in a few such mixtures out of a hundred.
 - The order of a measurement's lines, or repeating one, doesn't change what's proposed.
-- The rest of reading the text files: names, long numbers, which mistake is reported, cutting a
-  library into pieces, turning strengths into percents, and counting the peaks that are left out.
+- The rest of reading the text files: names, long numbers, byte order marks, which mistake is
+  reported, cutting a library into pieces, turning strengths into percents, and counting the peaks
+  that are left out.
 - Every substance of a library reads back from the file, with its name, and a sound index is never
   refused.
 - An index that's cut short or has a flipped bit is refused. All of it is checked on every run.

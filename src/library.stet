@@ -70,7 +70,7 @@ pub fn last_heading(text: [u8], from: Size) -> Size? {
   var end = text.size
   loop {
     start = from + (try text[from..end].find_last('\n')) + 1
-    if is_heading(text[start..end].trim_start()) { return start }
+    if notation.content(text[start..end]) is some(written) and is_heading(written) { return start }
     end = start - 1
   }
 }

@@ -30,7 +30,7 @@ Mistake is Shown {
 
 // A comma isn't one of these, since it's the decimal mark in French.
 const separators = ascii_set(" \t;")
-pub const byte_order_mark: [u8; 3] = [0xef, 0xbb, 0xbf]
+const byte_order_mark: [u8; 3] = [0xef, 0xbb, 0xbf]
 
 // Returns a measurement's peaks, in the order that they're written.
 pub fn parse_peaks(text: [u8], scan: Scan = Scan {}) -> List<Peak> {
@@ -41,12 +41,11 @@ pub fn parse_peaks(text: [u8], scan: Scan = Scan {}) -> List<Peak> {
 
   // No line is skipped unless it's blank or a comment.
   claim if succeeds {
-    result.size == (text.strip_prefix(byte_order_mark) else text).lines()
-      .count(line => content(line) is not none)
+    result.size == text.lines().count(line => content(line) is not none)
   }
 
   var measured = List<Peak>()
-  for at, line in (text.strip_prefix(byte_order_mark) else text).lines() {
+  for at, line in text.lines() {
     check_is_one_line(line, at + 1)
     if content(line) is some(written) { measured.push(parse_peak(written, at + 1, scan)) }
   }
@@ -56,13 +55,23 @@ pub fn parse_peaks(text: [u8], scan: Scan = Scan {}) -> List<Peak> {
 
 // Old Macs end a line with just a carriage return, so a comment would swallow the lines after it.
 pub fn check_is_one_line(line: [u8], line_number: Int) {
-  if line.trim().has('\r') { fail Mistake { line_number, problem: :lone_return } }
+  if trim(line).has('\r') { fail Mistake { line_number, problem: :lone_return } }
 }
 
-// Returns the line without the space around it, or none if it's blank or a comment.
+// Returns the line trimmed, or none if it's blank or a comment.
 pub fn content(line: [u8]) -> [u8]? {
-  trimmed = line.trim()
+  trimmed = trim(line)
   if trimmed.is_empty() or trimmed[0] == '#' { none } else { trimmed }
+}
+
+// Takes off any byte order marks at a line's very start, and then the space around it. Files that
+// were joined may each have brought a mark, even the empty ones.
+fn trim(line: [u8]) -> [u8] {
+  claim if not line.starts_with(byte_order_mark) { result == line.trim() }
+
+  var rest = line
+  while rest.strip_prefix(byte_order_mark) is some(after) { rest = after }
+  rest.trim()
 }
 
 pub fn parse_peak(line: [u8], line_number: Int, scan: Scan = Scan {}) -> Peak {

@@ -6,22 +6,12 @@ import ./notation { Mistake }
 import ./substance { ReferencePeak }
 
 // Cuts a library's text into pieces that each start with a substance.
-pub type Cutter { piece_size: Size, text: List<u8> = [], is_first: Bool = true }
+pub type Cutter { piece_size: Size, text: List<u8> = [] }
 
 pub fn Cutter.new(piece_size: Size = 512 * 1024) -> Cutter { Cutter { piece_size } }
 
 // `more` returns the library's next bytes, or none at its end.
 pub fn Cutter.next<E>(edit self, more: fn() -> List<u8>? fails E) -> List<u8>? {
-  var piece = @cut(more)
-  if @is_first and piece.starts_with(notation.byte_order_mark) {
-    piece.remove_range(0, notation.byte_order_mark.size)
-  }
-
-  @is_first = false
-  if piece.is_empty() { none } else { piece }
-}
-
-fn Cutter.cut<E>(edit self, more: fn() -> List<u8>? fails E) -> List<u8> {
   var searched: Size = 0
   @text.reserve_exact(@piece_size + @piece_size / 8)  // The last read usually goes past the size.
   while more() is some(bytes) {
@@ -35,7 +25,7 @@ fn Cutter.cut<E>(edit self, more: fn() -> List<u8>? fails E) -> List<u8> {
     searched = @text.size
   }
 
-  @text.take()
+  if @text.is_empty() { none } else { @text.take() }
 }
 
 // A mistake's line is counted from the start of its piece.

@@ -34,9 +34,10 @@ fn outcome_of(file: [u8]) -> search.Outcome {
   search.identify(opened(file), measured, Tolerance { basis_points: 0 })
 }
 
-test "wherever a library is cut, nothing is lost but its byte-order mark" (size: u8, step: u8) {
-  pieces = pieces_of("\u{feff}{cards}", size % 40, 1 + step % 20)
-  expect pieces.flatten() == cards.bytes
+test "wherever a library is cut, nothing is lost" (size: u8, step: u8) {
+  text = "\u{feff}{cards}"
+  pieces = pieces_of(text, size % 40, 1 + step % 20)
+  expect pieces.flatten() == text.bytes
   outcome = outcome_of(index_of(pieces))
   expect outcome.found.proposed.map(proposed => proposed.name) == ["a", "b", "c"]
   expect outcome.look_alikes[0].names == ["d"]
