@@ -6,7 +6,7 @@ import server/scenarios {
 }
 import ./library
 import ./old_writer
-import ./samples { card, index_of }
+import ./samples { as_utf16, card, index_of }
 import ./substance { Substance }
 
 const salts = "[Halite]\n2.821 100\n1.994 55\n1.628 15\n3.258 13\n[Sylvite]\n3.146 100\n2.224 59\n"
@@ -1030,5 +1030,29 @@ test "files may be joined though each starts with a byte order mark" with scenar
 
         """,
     }
+  })
+}
+
+test "a UTF-16 file is refused for being that, once the index is known to be good" with scenarios {
+  with_tool(() => {
+    reason = "line 1: the file is in UTF-16: save it as UTF-8"
+    is_big_endian = each(false, true)
+    end = each("\r\n", "\n")
+    lines = "3,345\t2400{end}4,262\t520{end}"
+    write_file("peaks", as_utf16(lines, is_big_endian))
+    write_file("library", as_utf16("[Quartz]{end}{lines}", is_big_endian))
+    _ = run_command("index salts idx")
+    expect run_command("identify idx peaks") == refused("peaks: {reason}")
+
+    var bytes = read_file_bytes("idx") else panic("it was just made")
+    expect run_command("index library idx") == refused("library: {reason}")
+    expect read_file_bytes("idx") == bytes
+    expect run_command("index library other")
+      == refused("other: this isn't an index, so it won't be replaced")
+
+    bytes[30] ^= 1
+    write_file("idx", bytes)
+    expect run_command("identify idx peaks")
+      == refused("idx: the index is damaged: make it again with `powder index`")
   })
 }

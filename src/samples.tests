@@ -30,6 +30,16 @@ pub fn scan_over(from: Int, to: Int, instrument: Instrument? = none) -> Scan {
   Scan { instrument }.limited_to(from, to) else panic("the ends are in order")
 }
 
+// The text as Windows would save it, with a byte order mark. No character may be past U+FFFF.
+pub fn as_utf16(text: Str, is_big_endian: Bool) -> List<u8> {
+  var bytes = List<u8>()
+  for char in "\u{feff}{text}".chars {
+    if is_big_endian { bytes.put_be16(u16(Int(char))) } else { bytes.put_le16(u16(Int(char))) }
+  }
+
+  bytes
+}
+
 // Its blocks are tiny, so that even a small library has several.
 pub const block_size = 7
 
