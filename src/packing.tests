@@ -1,6 +1,6 @@
 import random
 import ./peaks { Number, Peak, Tolerance }
-import ./samples { opened, peaks_of, read_all }
+import ./samples { as_utf16, opened, peaks_of, read_all }
 import ./search
 import ./substance { Substance }
 
@@ -183,4 +183,19 @@ test "byte order marks at the starts of lines change neither what's read nor why
 test "a library is cut into pieces even if every name has a mark before it" {
   entry = "\u{feff}".repeat(each(0, 1, 2)) + "[a]\n1 1\n2 1\n"
   expect pieces_of(entry.repeat(50), 100, 100).all(piece => piece.size <= 200)
+}
+
+test "a file is refused as UTF-16 just when it starts as one does, whatever follows" (
+  seed: u32,
+  stray: List<u8>,
+) {
+  var rng = random.new(seed)
+  is_library = each(true, false)
+  (text, _) = with_and_without_marks(edit rng, is_library)
+  utf16 = as_utf16(text, each(true, false))
+  for file in [utf16, utf16[..2] + stray, utf16[..1] + stray, stray, concat([text, stray])] {
+    is_called_utf16 = reading_of(file, is_library, rng.below(200)) is :refused(mistake)
+      and "{mistake}".contains("UTF-16")
+    expect is_called_utf16 == (file.be16(0) == 0xfeff or file.le16(0) == 0xfeff)
+  }
 }
