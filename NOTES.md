@@ -5,6 +5,9 @@
   The ticket doesn't say, so rules 4 and 8 stand: it isn't proposed, and the next turn goes on. A line
   on standard error says so, and the report and the exit code are as if it hadn't been named. Should
   that line be in the report, or should such a substance get a section all the same?
+- Should UTF-16 be recognized anywhere but at a file's start? The ticket only names that, and keeps
+  every other answer. So a UTF-16 file with no mark, or one that's joined onto the end of a UTF-8 file,
+  is refused for its line ends or its numbers, which isn't the true reason that rule 6 asks for.
 
 ## Rules that must always hold
 1. A peak within the tolerance matches, even across a bin boundary, and one outside it never does.

@@ -105,7 +105,9 @@ that starts with `#` is a comment. A library is the same, with a name above each
     2.821 100
     1.994 55
 
-Byte order marks at the very start of a line are ignored, so files from Notepad may be joined.
+Save both as UTF-8. A file that starts with a UTF-16 byte order mark, as a spreadsheet's "Unicode
+Text" does, is refused. UTF-8's marks are ignored at the very start of any line, so files from Notepad
+may be joined.
 
 Write no thousands marks. A peak's line that has both a point and a comma, such as `3.345 2,400`, is
 refused. A comma alone is always a decimal mark, so `3,345 2,400` has a strength of 2.4. Different
@@ -210,7 +212,7 @@ Bad input:
   That doesn't cover running out of memory, or `index`.
 - The search gets as many peaks as the measurement has lines, apart from blank ones and comments, or
   the file is refused. That each peak has the numbers on its line is only tested. So are which lines
-  count as comments, and refusing old Mac line ends.
+  count as comments, and refusing UTF-16 or old Mac line ends.
 - A measurement of no peaks, or of more than 500, is refused, and no other is refused for its length.
   That a bad index is reported first is only tested.
 - Each peak that's read is in any range that was given. With a wavelength, its angle less the zero is

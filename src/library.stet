@@ -11,6 +11,7 @@ import ./short_lines { Batch }
 // Calls `add` with each substance's name and peaks, and returns how many lines there were. A piece
 // of a library has to start where the library or a substance does, and its lines count from there.
 pub fn read<E>(piece: [u8], add: fn(Str, edit List<Peak>) fails E | Mistake) -> Int {
+  notation.check_is_not_utf16(piece)
   var batch = Batch.new(), lines_before = 0, heading: Heading? = none, listed = List<Peak>()
   while batch.next(piece) {
     for at in 0..batch.count {

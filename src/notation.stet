@@ -20,6 +20,7 @@ pub table Problem   | message: Str {
   no_name           | "expected a substance's name before its peaks, as in [Quartz]"
   no_pair           | "a substance needs at least two peaks, since it's looked up by pairs"
   lone_return       | "a line ends in a carriage return alone: save it with Windows or Unix line ends"
+  utf16             | "the file is in UTF-16: save it as UTF-8"
 }
 
 pub data Mistake { line_number: Int, problem: Problem }
@@ -44,6 +45,7 @@ pub fn parse_peaks(text: [u8], scan: Scan = Scan {}) -> List<Peak> {
     result.size == text.lines().count(line => content(line) is not none)
   }
 
+  check_is_not_utf16(text)
   var measured = List<Peak>()
   for at, line in text.lines() {
     check_is_one_line(line, at + 1)
@@ -51,6 +53,13 @@ pub fn parse_peaks(text: [u8], scan: Scan = Scan {}) -> List<Peak> {
   }
 
   measured
+}
+
+// Windows saves "Unicode" text that way. Its lines would be refused for mistakes they don't have.
+pub fn check_is_not_utf16(text: [u8]) {
+  if text.starts_with([0xff, 0xfe]) or text.starts_with([0xfe, 0xff]) {
+    fail Mistake { line_number: 1, problem: :utf16 }
+  }
 }
 
 // Old Macs end a line with just a carriage return, so a comment would swallow the lines after it.
