@@ -1,3 +1,4 @@
+import random
 import ./findings { Findings }
 import ./samples { card, peaks_of, sample }
 
@@ -58,4 +59,19 @@ test "a peak that's split in two scores no better than a whole one" {
   found = sample([(1000, 100), (2000, 100)])
   expect score_of(found, [(1000, 50), (1000, 50), (2000, 100)])
     == score_of(found, [(1000, 100), (2000, 100)])
+}
+
+// The last bit of a score decides a tie, so these have to be exactly equal.
+test "a score is the same however a spacing's strength is split or ordered" (seed: u32) {
+  var rng = random.new(seed)
+  found = sample([(1000, 1 + rng.below(1000)), (2000, 1 + rng.below(1000))])
+  var whole: List<(Spacing, Int)> = [(2000, 100)], split = copy whole
+  for spacing in [990 + rng.below(10), 1000 + rng.below(10)] {
+    parts = List.filled_by(1 + rng.below(5), _ => 1 + rng.below(20))
+    whole.push((spacing, parts.sum()))
+    for part in parts { split.push((spacing, part)) }
+  }
+
+  rng.shuffle(edit split)
+  expect score_of(found, split) is some(score) and score_of(found, whole) == score
 }

@@ -137,6 +137,35 @@ test "peaks that no scan would show change no answer, however many are listed" (
   expect after.look_alikes == before.look_alikes
 }
 
+// This needs no model, so it can't share a mistake with one.
+test "the order of a substance's lines changes no answer, and the first of twins wins" (seed: u32) {
+  var rng = random.new(seed)
+
+  // There are so few spacings that most are listed several times, and some peaks are very faint.
+  places = List.filled_by(6, _ => 1_0000 + rng.below(3_0000))
+  originals = List.filled_by(10, _ => List.filled_by(2 + rng.below(20), _ => Peak {
+    spacing: places[rng.below(places.size)] + 7 * rng.below(2),
+    strength: 1 + rng.below(1 + rng.below(1000)),
+  }))
+
+  library = originals + originals + originals
+  var shuffled = copy library
+  for edit listed in shuffled { rng.shuffle(edit listed) }
+
+  measured =
+    places.map(place => Peak { spacing: place - 40 + rng.below(81), strength: 1 + rng.below(1000) })
+
+  [before, after] = [library, shuffled].map(listed => {
+    file = index_of([text_of(listed).into_bytes()])
+    search.identify(opened(file), measured, Tolerance { basis_points: 50 })
+  }) else panic("there are two libraries")
+
+  names = after.found.proposed.map(found => found.name)
+  expect names.all(name => name.to_int() is some(id) and id < originals.size)
+  expect names == before.found.proposed.map(found => found.name)
+  expect after.look_alikes == before.look_alikes
+}
+
 const peak_lines = ["2.821 100\n", " 1,994;55\r\n", "\r3 1e2\n", "\n", "\r\n", "# [x]\r\n"]
 const heading_lines = ["[a]\n", " [b\u{feff}]\r\n"]
 const bad_lines = ["0 1\n", "[\n", "# a\r1 2\n", " \u{feff}# a\n", "1 \u{feff}2\n", "1 2\u{feff}\n"]
