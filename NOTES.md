@@ -33,6 +33,8 @@
     Those options change no answer, and cost no time to speak of, unless they're given.
 13. A known substance comes before any that the search chooses by itself, in the order given.
 14. `--known` changes no answer, and costs no time to speak of, unless it's given.
+15. The order of a substance's lines in the library never changes what's proposed, even from an
+    index that's already made.
 
 ## Other rules
 - Spacings and strengths are rounded to four decimals as they're read, and must then be above zero.
@@ -75,6 +77,8 @@
 - Several reference peaks may match one measured peak, and the other way around. A peak that's
   written twice is listed twice. Of measured peaks with the very same spacing, only the strongest
   counts toward the best fit.
+- A substance's peaks at one spacing count toward the best fit by the total of their percents. Each
+  still has its own row if it's missing or outside the scan.
 - For the warning about one or two peaks, each measured spacing and each reference spacing counts
   only once. So a peak that's written twice, or split in two, is still one peak.
 - The report is in English, though the input may have accents and decimal commas.

@@ -241,7 +241,8 @@ Your files:
 - That a peak outside the scan changes neither the best fit nor the look-alikes.
 - The ranking, on examples and on noisy mixtures from a made-up library of 100,000. It's a heuristic, and
   names a wrong substance in a few such mixtures out of a hundred.
-- The order of a measurement's lines, or repeating one, doesn't change what's proposed.
+- The order of a measurement's lines, or repeating one, doesn't change what's proposed. Nor does the
+  order of a substance's lines in the library, so of two with the very same peaks, the first wins.
 - The rest of reading the text files: names, long numbers, byte order marks, which mistake is
   reported, cutting a library into pieces, turning strengths into percents, and counting the peaks
   that are left out.
