@@ -185,3 +185,34 @@ test "each reference peak is measured, shown as missing or shown as outside the 
   expect missing == unmatched.filter(spacing => from <= spacing <= to)
   expect outside == unmatched.filter(spacing => spacing < from or spacing > to)
 }
+
+// This goes by the report alone, as its reader does.
+test "a report warns once, at the top, just if two zeros in it are over 0.1 apart" (seed: u32) {
+  var rng = random.new(seed)
+  instrument = copper(rng.below(4001) - 2000)
+
+  // Each substance has one peak. No angle reaches 0.7703, so that one suggests no zero.
+  var spacings: List<Spacing> = [3_0000, 2_5000, 2_0000, 1_5000, 1_2000, 7703]
+  rng.shuffle(edit spacings)
+  spacings.truncate(1 + rng.below(spacings.size))
+  lowest = -rng.below(1000)
+  lines = spacings.map(spacing => {
+    shift = lowest + [0, 1, 500, 1000, 1001][rng.below(5)]
+    "{Number.units((instrument.angle_of(spacing) else 170_0000) + shift)} 1\n"
+  })
+
+  var found = scanned(lines.join(""), Scan { instrument })
+  for spacing in spacings { expect found.propose(card("x", [(spacing, 1)])) }
+
+  report = text_without_look_alikes(found)
+  zeros = report.lines().filter_map(line => {
+    Number.read((try line.strip_prefix("   Its peaks suggest a zero of ")).cut(' ').0)?.units
+  })
+
+  expect zeros.size == spacings.count(spacing => spacing != 7703)
+  disagree = zeros.any(one => zeros.any(other => one - other > 1000))
+  warning =
+    "Take care: the suggested zeros differ by more than 0.1 degrees, so at least one is wrong."
+  expect report.count(warning) == Int(disagree)
+  expect report.cut_text("\n\n").0.ends_with("\n{warning}") == disagree
+}
