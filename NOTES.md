@@ -35,6 +35,7 @@
 14. `--known` changes no answer, and costs no time to speak of, unless it's given.
 15. The order of a substance's lines in the library never changes what's proposed, even from an
     index that's already made.
+16. The report alone tells me if the zeros that it suggests differ by more than 0.1 degrees.
 
 ## Other rules
 - Spacings and strengths are rounded to four decimals as they're read, and must then be above zero.
@@ -69,7 +70,8 @@
   reason then says `range`, and also whether it's an angle or a spacing.
 - Angles that round to the same spacing are listed from the lowest, but count as one spacing for the
   best fit and the warning. Each line counts toward a suggested zero, even one that's repeated.
-- A suggested zero is shown even if it's past the 5 degrees that `--zero` takes.
+- A suggested zero is shown even if it's past the 5 degrees that `--zero` takes. Every zero that's
+  shown counts toward the warning that they differ, even one from a single peak.
 - A library is refused if it's empty, or if a substance has fewer than two peaks. A measurement is
   refused if it has no peaks.
 - Names are UTF-8, and may repeat. Of substances that fit equally well, the first in the library is

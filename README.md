@@ -50,8 +50,14 @@ with a wide tolerance, by adding `--tolerance 2%`:
        Its peaks suggest a zero of 0.1881 degrees.
 
 That's the current zero, plus the median of how far its newly explained peaks lie above its nearest
-reference angles. A wide tolerance also matches by chance, so take the zero from the main substance,
-or from a known standard, as below. Then go back to the usual tolerance, with `--zero 0.19`:
+reference angles. A wide tolerance also matches by chance, so if a report's highest and lowest zeros
+differ by more than 0.1 degrees, it says so at the top:
+
+    Take care: the suggested zeros differ by more than 0.1 degrees, so at least one is wrong.
+
+That can't catch every wrong zero. **Trust one only from a substance that's surely in the sample and
+has few, well-separated peaks.** With a large library, name it with `--known`, as below, since the
+first match may be chance. Then go back to the usual tolerance, here with `--zero 0.19`:
 
     2. Zircon, ZrSiO4
        Explains 4 peaks that no earlier substance did.
@@ -205,6 +211,8 @@ The report:
 - A section ends with a row for each of the substance's peaks that wasn't measured: first the missing
   ones, and then any that are outside the scan, in their own table. That no other peak is shown as
   missing is only tested. So are the counts, titles and remarks, and how a strength is written.
+- A list of suggested zeros is found to disagree just when two of them are over 0.1 degrees apart.
+  That the report compares the zeros that it shows, and then prints its warning, is only tested.
 - All of it goes by the search's tolerance, and a report's exit code is 1 just when it proposes nothing.
 
 Bad input:

@@ -75,9 +75,12 @@ pub fn Instrument.angle_of(self, spacing: Spacing) -> Angle? {
   Angle.of((try (degrees * units_per_degree).round().to_int(0, 180_0000)) + @zero.offset)
 }
 
-// Returns the zero that would put the measured angles on the reference ones, in ten-thousandths of
-// a degree. Both are as this instrument shows them. It's none if either list is empty.
-pub fn Instrument.suggested_zero(self, measured: [Angle], references: [Angle]) -> Int? {
+// In ten-thousandths of a degree. It's an Offset plus a Shift, so --zero may not take it.
+pub type SuggestedZero = Int where -195_0000 <= it <= 195_0000
+
+// Returns the zero that would put the measured angles on the reference ones. Both are as this
+// instrument shows them. It's none if either list is empty.
+pub fn Instrument.suggested_zero(self, measured: [Angle], references: [Angle]) -> SuggestedZero? {
   claim never panics
   claim (result is none) == (measured.is_empty() or references.is_empty())
 

@@ -1,7 +1,7 @@
 // Writes the report. Peaks run from the widest spacing down, as they do along a scan. Apart from
 // the names it's all ASCII, which any old terminal can show.
 import printf
-import ./angles { Instrument }
+import ./angles { Instrument, SuggestedZero }
 import ./findings { Findings }
 import ./peaks { Angle, Number, Peak, Spacing, Tolerance, is_within }
 import ./scans { Scan }
@@ -13,6 +13,9 @@ const beyond_note = "beyond the measured peaks"
 
 // In a large library, one or two stray peaks will nearly always match something.
 const convincing_peaks = 3
+
+// In ten-thousandths of a degree.
+const max_zero_spread = 1000
 
 // The report ends with a section for each proposed substance, and then the measured peaks.
 pub spec fn shows(report: [u8], found: Findings) -> Bool {
@@ -112,14 +115,29 @@ pub fn text(outcome: Outcome) -> Text {
   explainers = found.measured.map(peak => found.explainer(peak))
   unexplained = explainers.count(explainer => explainer is none)
 
+  // For each substance, the peaks that it's the first to explain, and any zero that they suggest.
+  new_peaks =
+    List.filled_by(found.proposed.size, turn => explained_by(turn, found.measured, explainers))
+  zeros = List.filled_by(
+    found.proposed.size,
+    turn => zero_from(found.scan, new_peaks[turn], found.proposed[turn]),
+  )
+
   var out =
     "{count_peaks(found.measured.size)} measured: {found.measured.size - unexplained} explained, "
   out.add("{unexplained} unexplained. The tolerance is {found.tolerance}.\n")
   add_scan(edit out, found.scan)
+  if disagree(zeros.filter_map(zero => zero)) {
+    limit = "{number_text(max_zero_spread)} degrees"
+    out.add(
+      "Take care: the suggested zeros differ by more than {limit}, so at least one is wrong.\n"
+    )
+  }
+
   if found.proposed.is_empty() { out.add("\nNo substance in the library matches.\n") }
 
   sections = List.filled_by(found.proposed.size, turn => {
-    section_for(outcome, turn, explained_by(turn, found.measured, explainers))
+    section_for(outcome, turn, new_peaks[turn], zeros[turn])
   })
 
   spec summary = out.bytes
@@ -151,7 +169,25 @@ fn explained_by(turn: Size, measured: [Peak], explainers: [Size?]) -> List<Peak>
   explained
 }
 
-fn section_for(outcome: Outcome, turn: Size, new_peaks: [Peak]) -> Text {
+fn zero_from(scan: Scan, new_peaks: [Peak], proposed: Substance) -> SuggestedZero? {
+  instrument = try scan.instrument
+  instrument.suggested_zero(
+    new_peaks.filter_map(peak => peak.angle),
+    proposed.pattern.filter_map(peak => instrument.angle_of(peak.spacing)),
+  )
+}
+
+fn disagree(zeros: [SuggestedZero]) -> Bool {
+  claim result == any one in zeros {
+    any other in zeros { one - other > 1000 }
+  }
+
+  zeros.max() is some(highest)
+    and zeros.min() is some(lowest)
+    and highest - lowest > max_zero_spread
+}
+
+fn section_for(outcome: Outcome, turn: Size, new_peaks: [Peak], zero: SuggestedZero?) -> Text {
   require turn < outcome.found.proposed.size
   claim is_section(result.bytes, outcome.found, turn)
 
@@ -159,7 +195,7 @@ fn section_for(outcome: Outcome, turn: Size, new_peaks: [Peak]) -> Text {
   if turn < outcome.known_count() { out.add("   Named with --known.\n") }
   separate = separate_matches(new_peaks, outcome.found.proposed[turn], outcome.found.tolerance)
   add_support(edit out, turn, new_peaks.size)
-  add_zero(edit out, outcome.found.scan, new_peaks, outcome.found.proposed[turn])
+  add_zero(edit out, zero)
   add_warning(edit out, new_peaks.size, separate)
   add_look_alikes(edit out, outcome.look_alikes[turn])
   add_missing(edit out, outcome.found, outcome.found.proposed[turn])
@@ -218,14 +254,10 @@ fn add_support(edit out: Text, turn: Size, new_peaks: Int) {
   )
 }
 
-fn add_zero(edit out: Text, scan: Scan, new_peaks: [Peak], proposed: Substance) {
+fn add_zero(edit out: Text, suggested: SuggestedZero?) {
   claim out.starts_with(old out)
 
-  instrument = scan.instrument else return
-  zero = instrument.suggested_zero(
-    new_peaks.filter_map(peak => peak.angle),
-    proposed.pattern.filter_map(peak => instrument.angle_of(peak.spacing)),
-  ) else return
+  zero = suggested else return
   out.add("   Its peaks suggest a zero of {number_text(zero)} degrees.\n")
 }
 
