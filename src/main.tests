@@ -1200,3 +1200,158 @@ test "zeros that differ by exactly 0.1 degrees get no warning" with scenarios {
       }
   })
 }
+
+test "the report says that a standard was too weak to be found" with scenarios {
+  with_joined_index(() => {
+    write_file(
+      "weak.txt",
+      "20.19 310\n21.04 520\n26.84 2400\n27.17 700\n30.44 45\n"
+        + "35.81 300\n36.72 190\n39.65 180\n42.65 140\n43.56 200\n43.97 150\n",
+    )
+    expect run_command(
+      "identify library.idx weak.txt --wavelength Cu --range 10-45 --tolerance 1% --known Corundum"
+    )
+      == CommandResult {
+        stdout: """
+          11 peaks measured: 10 explained, 1 unexplained. The tolerance is 1%.
+          The wavelength is 1.5406 angstroms, and the zero is 0 degrees.
+          The scan ran from 10 to 45 degrees.
+          Take care: --known "Corundum" was passed over. It doesn't fit the peaks that were left, or the scan is too short.
+
+          1. Quartz, SiO2
+             Explains 5 peaks.
+             Its peaks suggest a zero of 0.1881 degrees.
+             Missing 1 of its 6 reference peaks in the scan, 3% of their strength:
+                 angle      spacing     strength
+               40.2836       2.2370           4%
+             Outside the scan: 7 reference peaks, 26% of its pattern's strength:
+                 angle      spacing     strength
+               45.8141       1.9790           4%
+               50.1377       1.8180          14%
+               54.8653       1.6720           4%
+               59.9399       1.5420           9%
+               67.7497       1.3820           6%
+               68.1418       1.3750           7%
+               68.3113       1.3720           8%
+
+          2. Zircon, ZrSiO4
+             Explains 5 peaks that no earlier substance did.
+             Its peaks suggest a zero of 0.1833 degrees.
+             Missing 2 of its 6 reference peaks in the scan, 8% of their strength:
+                 angle      spacing     strength
+               33.7973       2.6500           8%
+               38.5074       2.3360          10%
+             Outside the scan: 5 reference peaks, 29% of its pattern's strength:
+                 angle      spacing     strength
+               47.6220       1.9080          14%
+               52.1976       1.7510          12%
+               53.4799       1.7120          40%
+               55.6232       1.6510          14%
+               67.8054       1.3810          10%
+
+          Measured peaks
+                 angle      spacing     strength
+               20.1900       4.3947          310  explained by 2. Zircon, ZrSiO4
+               21.0400       4.2190          520  explained by 1. Quartz, SiO2
+               26.8400       3.3190         2400  explained by 1. Quartz, SiO2
+               27.1700       3.2794          700  explained by 2. Zircon, ZrSiO4
+               30.4400       2.9342           45  unexplained
+               35.8100       2.5055          300  explained by 2. Zircon, ZrSiO4
+               36.7200       2.4455          190  explained by 1. Quartz, SiO2
+               39.6500       2.2713          180  explained by 1. Quartz, SiO2
+               42.6500       2.1182          140  explained by 1. Quartz, SiO2
+               43.5600       2.0760          200  explained by 2. Zircon, ZrSiO4
+               43.9700       2.0576          150  explained by 2. Zircon, ZrSiO4
+
+          """,
+        stderr: passed_over("Corundum"),
+      }
+  })
+}
+
+test "the report has each name that was passed over, even if nothing matches" with scenarios {
+  with_joined_index(() => {
+    write_file("short.txt", "28.64 900\n")
+    expect run_command(
+      "identify library.idx short.txt --wavelength Cu --range 10-45 --tolerance 1% --known Silicon --known 'Halite, NaCl'"
+    )
+      == CommandResult {
+        exit_code: 1,
+        stdout: """
+          1 peak measured: 0 explained, 1 unexplained. The tolerance is 1%.
+          The wavelength is 1.5406 angstroms, and the zero is 0 degrees.
+          The scan ran from 10 to 45 degrees.
+          Take care: --known "Silicon" was passed over. It doesn't fit the peaks that were left, or the scan is too short.
+          Take care: --known "Halite, NaCl" was passed over. It doesn't fit the peaks that were left, or the scan is too short.
+
+          No substance in the library matches.
+
+          Measured peaks
+                 angle      spacing     strength
+               28.6400       3.1144          900  unexplained
+
+          """,
+        stderr: passed_over("Silicon") + passed_over("Halite, NaCl"),
+      }
+  })
+}
+
+test "zeros just over 0.1 degrees apart are warned of, after a name that was passed over"
+    with scenarios {
+  with_joined_index(() => {
+    write_file(
+      "differ.txt",
+      "66.3582 200\n50.1668 230\n40.4994 590\n28.3160 1000\n64.0513 120\n62.5163 120\n"
+        + "54.1643 180\n49.5391 160\n40.9256 80\n35.6822 280\n33.2232 400\n24.2086 120\n",
+    )
+    expect run_command(
+      "identify library.idx differ.txt --wavelength Cu --range 10-70 --known Gypsum"
+    )
+      == CommandResult {
+        stdout: """
+          12 peaks measured: 12 explained, 0 unexplained. The tolerance is 0.5%.
+          The wavelength is 1.5406 angstroms, and the zero is 0 degrees.
+          The scan ran from 10 to 70 degrees.
+          Take care: --known "Gypsum" was passed over. It doesn't fit the peaks that were left, or the scan is too short.
+          Take care: the suggested zeros differ by more than 0.1 degrees, so at least one is wrong.
+
+          1. Sylvite, KCl
+             Explains 4 peaks.
+             Its peaks suggest a zero of -0.03 degrees.
+             Missing 1 of its 5 reference peaks in the scan, 4% of their strength:
+                 angle      spacing     strength
+               58.6419       1.5730           8%
+             Outside the scan: 1 reference peak, 6% of its pattern's strength:
+                 angle      spacing     strength
+               73.7286       1.2840          13%
+
+          2. Hematite, Fe2O3
+             Explains 8 peaks that no earlier substance did.
+             Its peaks suggest a zero of 0.0701 degrees.
+             Missing 1 of its 9 reference peaks in the scan, 3% of their strength:
+                 angle      spacing     strength
+               57.5980       1.5990          10%
+             Outside the scan: 1 reference peak, 3% of its pattern's strength:
+                 angle      spacing     strength
+               71.9056       1.3120          10%
+
+          Measured peaks
+                 angle      spacing     strength
+               24.2086       3.6735          120  explained by 2. Hematite, Fe2O3
+               28.3160       3.1493         1000  explained by 1. Sylvite, KCl
+               33.2232       2.6945          400  explained by 2. Hematite, Fe2O3
+               35.6822       2.5142          280  explained by 2. Hematite, Fe2O3
+               40.4994       2.2256          590  explained by 1. Sylvite, KCl
+               40.9256       2.2034           80  explained by 2. Hematite, Fe2O3
+               49.5391       1.8386          160  explained by 2. Hematite, Fe2O3
+               50.1668       1.8170          230  explained by 1. Sylvite, KCl
+               54.1643       1.6920          180  explained by 2. Hematite, Fe2O3
+               62.5163       1.4845          120  explained by 2. Hematite, Fe2O3
+               64.0513       1.4526          120  explained by 2. Hematite, Fe2O3
+               66.3582       1.4076          200  explained by 1. Sylvite, KCl
+
+          """,
+        stderr: passed_over("Gypsum"),
+      }
+  })
+}
