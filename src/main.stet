@@ -220,6 +220,14 @@ fn identify(
     }
   }
 
+  // What it prints tells of every known name that was passed over.
+  claim if succeeds {
+    any search_index returned outcome {
+      io.printed() is some(printed)
+        and report.tells_of_lost_turns(printed, names, outcome.known_matched)
+    }
+  }
+
   outcome = search_index(index_file, peaks_file, tolerance, scan, names) catch e {
     match e {
       io.Error(error) => fail error

@@ -26,6 +26,23 @@ pub spec fn shows(report: [u8], found: Findings) -> Bool {
   }
 }
 
+// It has a line for each known name whose turn proposed nothing, in the order given.
+pub spec fn tells_of_lost_turns(report: [u8], names: [Text], matched: [Bool]) -> Bool {
+  matched.size == names.size and report.contains(lost_turn_lines(names, matched))
+}
+
+spec fn lost_turn_lines(names: [Text], matched: [Bool]) -> [u8] {
+  require matched.size == names.size
+
+  range_list(0, names.size).flat_map(at => if matched[at] { [] } else { lost_turn_line(names[at]) })
+}
+
+spec fn lost_turn_line(name: Text) -> [u8] {
+  "Take care: --known \"".bytes
+    + printf.replace_control_chars(name).bytes
+    + "\" was passed over. It doesn't fit the peaks that were left, or the scan is too short.\n".bytes
+}
+
 // It starts with the substance's name. It ends with a row for each of its missing peaks, and then a
 // table of any that are outside the scan.
 spec fn is_section(section: [u8], found: Findings, turn: Int) -> Bool {
