@@ -1,10 +1,6 @@
 # Notes
 
 ## Open questions
-- What should become of a known substance that doesn't meet README.md's two conditions at its turn?
-  The ticket doesn't say, so rules 4 and 8 stand: it isn't proposed, and the next turn goes on. A line
-  on standard error says so, and the report and the exit code are as if it hadn't been named. Should
-  that line be in the report, or should such a substance get a section all the same?
 - Should UTF-16 be recognized anywhere but at a file's start? The ticket only names that, and keeps
   every other answer. So a UTF-16 file with no mark, or one that's joined onto the end of a UTF-8 file,
   is refused for its line ends or its numbers, which isn't the true reason that rule 6 asks for.
@@ -35,7 +31,8 @@
 14. `--known` changes no answer, and costs no time to speak of, unless it's given.
 15. The order of a substance's lines in the library never changes what's proposed, even from an
     index that's already made.
-16. The report alone tells me if the zeros that it suggests differ by more than 0.1 degrees.
+16. The report alone tells me of every known name that was passed over, and if the zeros that it
+    suggests differ by more than 0.1 degrees.
 
 ## Other rules
 - Spacings and strengths are rounded to four decimals as they're read, and must then be above zero.
@@ -83,6 +80,7 @@
   still has its own row if it's missing or outside the scan.
 - For the warning about one or two peaks, each measured spacing and each reference spacing counts
   only once. So a peak that's written twice, or split in two, is still one peak.
-- The report is in English, though the input may have accents and decimal commas.
+- The report is in English, though the input may have accents and decimal commas. A control character
+  in a name shows as U+FFFD, even in a name that was passed over, so that it can't break its line.
 - There's no limit on how many substances are proposed. For each, the report names at most three
   look-alikes, and counts the rest.

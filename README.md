@@ -99,8 +99,11 @@ known substance takes every peak within it, even another's.
 - Repeat the option for more substances, which go in the order given. If several answer to one name,
   its turn goes to the best fit, and on a tie to the first in the library.
 - Its look-alikes come from the whole library, even those that fit better.
-- It still has to meet the two conditions under "How it decides". If it doesn't, it isn't proposed,
-  a line on standard error says that it was passed over, and the search goes on.
+- It still has to meet the two conditions under "How it decides". If it doesn't, it gets no section,
+  and the search goes on. Standard error says so, and so does a line at the top of the report for each
+  such turn, before any warning about zeros. The exit code is as if it hadn't been named.
+
+      Take care: --known "Silicon" was passed over. It doesn't fit the peaks that were left, or the scan is too short.
 
 ## The files
 A measurement has a line for each peak, in any order: its spacing in ångströms, and its strength on
@@ -211,6 +214,8 @@ The report:
 - A section ends with a row for each of the substance's peaks that wasn't measured: first the missing
   ones, and then any that are outside the scan, in their own table. That no other peak is shown as
   missing is only tested. So are the counts, titles and remarks, and how a strength is written.
+- It has a line for each known name that was passed over, in the order given. That they're at its top,
+  and that no other name has one, is only tested.
 - A list of suggested zeros is found to disagree just when two of them are over 0.1 degrees apart.
   That the report compares the zeros that it shows, and then prints its warning, is only tested.
 - All of it goes by the search's tolerance, and a report's exit code is 1 just when it proposes nothing.
@@ -243,7 +248,7 @@ Your files:
   later ones.
 - That a known name's turn goes to its best fit, with the right look-alikes. This is compared with the
   plain search too. So is finding a name in an old index. Examples test the `Named with --known.` line,
-  the warning of a name that's passed over, and which mistake is reported first.
+  the warning on standard error, and which mistake is reported first.
 - The trigonometry between angles and spacings, the order of angles that share a spacing, and the
   suggested zero. So are reading the options, and refusing a bad one before any file is read.
 - That a peak outside the scan changes neither the best fit nor the look-alikes.

@@ -236,12 +236,12 @@ fn identify(
     }
   }
 
-  io.with_stdout(add => add(report.text(outcome)))
+  io.with_stdout(add => add(report.text(outcome, names)))
   warn_of_lost_turns(names, outcome.known_matched)
   if outcome.found.proposed.is_empty() { exit_no_match } else { 0 }
 }
 
-// The report only has what's proposed, so it would leave someone wondering where a name went.
+// The report says so too, but it may be going to a file.
 fn warn_of_lost_turns(names: [Text], matched: [Bool]) {
   require matched.size == names.size
 

@@ -976,6 +976,11 @@ fn passed_over(name: Str) -> Text {
   "powder: --known \"{name}\" was passed over: it doesn't fit the peaks that were left at its turn\n"
 }
 
+fn passed_over_in_report(name: Str) -> Text {
+  reason = "It doesn't fit the peaks that were left, or the scan is too short."
+  "Take care: --known \"{name}\" was passed over. {reason}\n"
+}
+
 test "a known substance that doesn't fit is warned of, and changes nothing else" with scenarios {
   with_standards(() => {
     write_file("metal.txt", "2.355 1000\n2.039 520\n1.442 320\n1.230 360\n")
@@ -985,13 +990,21 @@ test "a known substance that doesn't fit is warned of, and changes nothing else"
       ("metal.txt --known Silver", "Gold", "", 0),  // It would explain nothing new.
       ("stray.txt", "Corundum", "", 1),
     ] {
-      without = run_command("identify library.idx {before} {after}")
+      without = run_command("identify library.idx {before} {after}").stdout
+      (opening, some(rest)) = without.cut('\n') else panic("a report has several lines")
       expect run_command("identify library.idx {before} --known {name} {after}") == CommandResult {
         exit_code: u8(exit_code),
-        stdout: without.stdout,
+        stdout: "{opening}\n{passed_over_in_report(name)}{rest}",
         stderr: passed_over(name),
       }
     }
+  })
+}
+
+test "a name that's repeated has a line for each turn that it loses" with scenarios {
+  with_standards(() => {
+    printed = run_command("identify library.idx sand.txt" + " --known Corundum".repeat(3)).stdout
+    expect printed.contains("0.5%.\n{passed_over_in_report("Corundum").repeat(2)}\n1. Corundum")
   })
 }
 

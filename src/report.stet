@@ -40,7 +40,8 @@ spec fn lost_turn_lines(names: [Text], matched: [Bool]) -> [u8] {
 spec fn lost_turn_line(name: Text) -> [u8] {
   "Take care: --known \"".bytes
     + printf.replace_control_chars(name).bytes
-    + "\" was passed over. It doesn't fit the peaks that were left, or the scan is too short.\n".bytes
+    + "\" was passed over. ".bytes
+    + "It doesn't fit the peaks that were left, or the scan is too short.\n".bytes
 }
 
 // It starts with the substance's name. It ends with a row for each of its missing peaks, and then a
@@ -122,9 +123,12 @@ spec fn label_of(found: Findings, turn: Int) -> [u8] {
     + printf.replace_control_chars(found.proposed[turn].name).bytes
 }
 
-pub fn text(outcome: Outcome) -> Text {
+// `names` are the known names, as they were given.
+pub fn text(outcome: Outcome, names: [Text] = []) -> Text {
+  require names.size == outcome.known_matched.size
   claim never panics
   claim shows(result.bytes, outcome.found)
+  claim tells_of_lost_turns(result.bytes, names, outcome.known_matched)
 
   found = outcome.found
 
@@ -144,6 +148,7 @@ pub fn text(outcome: Outcome) -> Text {
     "{count_peaks(found.measured.size)} measured: {found.measured.size - unexplained} explained, "
   out.add("{unexplained} unexplained. The tolerance is {found.tolerance}.\n")
   add_scan(edit out, found.scan)
+  add_lost_turns(edit out, names, outcome.known_matched)
   if disagree(zeros.filter_map(zero => zero)) {
     limit = "{number_text(max_zero_spread)} degrees"
     out.add(
@@ -172,6 +177,20 @@ fn add_scan(edit out: Text, scan: Scan) {
   if scan.range is some(range) {
     unit = if scan.instrument is none { "angstroms" } else { "degrees" }
     out.add("The scan ran from {number_text(range.from)} to {number_text(range.to)} {unit}.\n")
+  }
+}
+
+fn add_lost_turns(edit out: Text, names: [Text], matched: [Bool]) {
+  require matched.size == names.size
+  claim out.bytes == old out.bytes + lost_turn_lines(names, matched)
+
+  for at, name in names {
+    invariant out.bytes == old out.bytes + lost_turn_lines(names[..at], matched[..at])
+
+    if matched[at] { continue }
+
+    out.add("Take care: --known \"{printf.replace_control_chars(name)}\" was passed over. ")
+    out.add("It doesn't fit the peaks that were left, or the scan is too short.\n")
   }
 }
 

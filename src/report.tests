@@ -116,6 +116,11 @@ test "a name can't send commands to the terminal" {
   expect report.contains("1. a\u{fffd}[2J\u{fffd}b\n") and report.contains("be: c\u{fffd}\n")
 }
 
+test "nor can a name that was passed over, which keeps its accents" {
+  outcome = Outcome { found: sample([(100, 1)]), look_alikes: [], known_matched: [false] }
+  expect text(outcome, ["é\u{1b}[2J\nb"]).contains("--known \"é\u{fffd}[2J\u{fffd}b\" was passed")
+}
+
 test "three look-alikes are named, and the rest are counted" {
   var found = sample([(100, 1)])
   expect found.propose(card("x", [(100, 1)]))
