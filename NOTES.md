@@ -1,6 +1,9 @@
 # Notes
 
 ## Open questions
+- Should a tie go to the first substance when the two have different peaks? Two that each explain one
+  new peak at the same spacing, with nothing missing, fit equally well on paper. Scores are floats, so
+  their last bit decides. Changing that would change answers that the ticket keeps.
 - Should UTF-16 be recognized anywhere but at a file's start? The ticket only names that, and keeps
   every other answer. So a UTF-16 file with no mark, or one that's joined onto the end of a UTF-8 file,
   is refused for its line ends or its numbers, which isn't the true reason that rule 6 asks for.
@@ -71,13 +74,11 @@
   shown counts toward the warning that they differ, even one from a single peak.
 - A library is refused if it's empty, or if a substance has fewer than two peaks. A measurement is
   refused if it has no peaks.
-- Names are UTF-8, and may repeat. Of substances that fit equally well, the first in the library is
-  proposed.
+- Names are UTF-8, and may repeat. Of substances that score exactly the same, as they do if they have
+  the very same peaks, the first in the library is proposed.
 - Several reference peaks may match one measured peak, and the other way around. A peak that's
   written twice is listed twice. Of measured peaks with the very same spacing, only the strongest
   counts toward the best fit.
-- A substance's peaks at one spacing count toward the best fit by the total of their percents. Each
-  still has its own row if it's missing or outside the scan.
 - For the warning about one or two peaks, each measured spacing and each reference spacing counts
   only once. So a peak that's written twice, or split in two, is still one peak.
 - The report is in English, though the input may have accents and decimal commas. A control character

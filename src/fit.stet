@@ -155,14 +155,9 @@ fn Sample.has_key_pair(self, pattern: [ReferencePeak]) -> Bool {
 // that are closest to the same measured one are added up first, as the instrument would see them.
 fn Sample.overlap(self, pattern: [ReferencePeak]) -> F64 {
   var total = 0.0, merged = 0.0, merged_at: Size? = none, strength = 0.0
-  var unweighed_percent = 0
-  for position, peak in pattern {
-    // Peaks at one spacing are in the library's order, which would show in how floats are rounded.
-    // So they're weighed as one, at the last of them.
-    unweighed_percent += peak.percent
-    if pattern.get(position + 1)?.spacing == peak.spacing { continue }
 
-    percent = replace(edit unweighed_percent, 0)
+  // Peaks at one spacing come in the library's order, which mustn't decide how a sum is rounded.
+  for peak in pattern.sorted_by(peak => (peak.spacing, peak.percent)) {
     at = @scored.closest(peak.spacing) else continue
     target = @scored.sorted[at]
     if merged_at != at {
@@ -170,7 +165,7 @@ fn Sample.overlap(self, pattern: [ReferencePeak]) -> F64 {
       (merged, merged_at, strength) = (0.0, at, target.strength)
     }
 
-    merged += F64(percent) * target.closeness(peak.spacing)
+    merged += F64(peak.percent) * target.closeness(peak.spacing)
   }
 
   total + (merged * strength).sqrt()

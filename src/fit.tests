@@ -62,16 +62,15 @@ test "a peak that's split in two scores no better than a whole one" {
 }
 
 // The last bit of a score decides a tie, so these have to be exactly equal.
-test "a score is the same however a spacing's strength is split or ordered" (seed: u32) {
+test "a score is the same whatever order a substance's lines are in" (seed: u32) {
   var rng = random.new(seed)
   found = sample([(1000, 1 + rng.below(1000)), (2000, 1 + rng.below(1000))])
-  var whole: List<(Spacing, Int)> = [(2000, 100)], split = copy whole
+  var listed: List<(Spacing, Int)> = [(2000, 100)]
   for spacing in [990 + rng.below(10), 1000 + rng.below(10)] {
-    parts = List.filled_by(1 + rng.below(5), _ => 1 + rng.below(20))
-    whole.push((spacing, parts.sum()))
-    for part in parts { split.push((spacing, part)) }
+    for _ in 0..=rng.below(5) { listed.push((spacing, 1 + rng.below(20))) }
   }
 
-  rng.shuffle(edit split)
-  expect score_of(found, split) is some(score) and score_of(found, whole) == score
+  var shuffled = copy listed
+  rng.shuffle(edit shuffled)
+  expect score_of(found, listed) is some(score) and score_of(found, shuffled) == score
 }

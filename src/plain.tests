@@ -77,10 +77,10 @@ fn Round.score(self, pattern: [ReferencePeak]) -> F64? {
     reach = peak.spacing * @basis_points / 10_000
     var merged = 0.0
 
-    // The order of a substance's lines mustn't count, so it only has a total at each spacing.
-    for same in group.chunks_by(reference => reference.spacing) {
-      offset = F64(same[0].spacing - peak.spacing) / F64(reach + 1)
-      merged += F64(same.sum(reference => reference.percent)) * (1.0 - offset.powi(2))
+    // The order of a substance's lines mustn't count.
+    for reference in group.sorted_by(one => one.percent).sorted_by(one => one.spacing) {
+      offset = F64(reference.spacing - peak.spacing) / F64(reach + 1)
+      merged += F64(reference.percent) * (1.0 - offset.powi(2))
     }
 
     overlap += (merged * F64(peak.strength)).sqrt()
