@@ -130,6 +130,18 @@ os.environ["STET_CORES"] = "1"
 assert powder(*search) == report
 del os.environ["STET_CORES"]
 
+# It's the same library if each substance came in its own file from Notepad, but not in UTF-16.
+text = "".join(f"\ufeff[S{id}]\n{peak_lines(pattern)}" for id, pattern in enumerate(library))
+with open("joined.txt", "w", encoding="utf-8", newline="\r\n") as file:
+    file.write(text)
+powder("index", "joined.txt", "joined.idx")
+assert powder("identify", "joined.idx", *search[2:]) == report
+with open("joined.txt", "w", encoding="utf-16", newline="\r\n") as file:
+    file.write(text)
+command = [os.environ["PROGRAM"], "index", "joined.txt", "joined.idx"]
+run = subprocess.run(command, capture_output=True, text=True)
+assert (run.returncode, run.stdout) == (2, "") and "UTF-16" in run.stderr
+
 with open("library.idx", "rb") as file:
     index = file.read()
 for at in rng.sample(range(8, len(index)), 10):
