@@ -1,40 +1,29 @@
 # Notes
 
-## Open questions
-- Should a tie go to the first substance when the two have different peaks? Two that each explain one
-  new peak at the same spacing, with nothing missing, fit equally well on paper. Scores are floats, so
-  their last bit decides. Changing that would change answers that the ticket keeps.
-- Should UTF-16 be recognized anywhere but at a file's start? The ticket only names that, and keeps
-  every other answer. So a UTF-16 file with no mark, or one that's joined onto the end of a UTF-8 file,
-  is refused for its line ends or its numbers, which isn't the true reason that rule 6 asks for.
-
 ## Rules that must always hold
 1. A peak within the tolerance matches, even across a bin boundary, and one outside it never does.
-2. The index never hides a substance that I'd have found by reading the whole library.
+2. The index never hides a substance that I'd have found by reading the whole library, with or without
+   a range.
 3. Every peak that I measured is listed once, as explained or unexplained. It's only called
    explained if a proposed substance has a peak there.
-4. Another substance is proposed only if it explains a peak that the earlier ones didn't.
+4. A substance is proposed only if it meets README.md's two conditions, even if it's known, so it
+   always explains a peak that the earlier ones didn't. It's the best fit of those that meet them, and
+   the search goes on until none does.
 5. Every reference peak of a proposed substance is either measured, shown as missing, or shown as
-   outside the scan.
-6. A mistyped line or a damaged index is refused with the reason. It's never skipped, and never
-   crashes the command.
+   outside the scan. One that's outside never counts against a substance, though it can still be one of
+   the four strongest, two of which have to match.
+6. A mistyped line or a damaged index is refused with the reason, and never crashes the command.
+   Nothing is skipped or cut short, so a measurement is either searched whole or refused.
 7. Building an index never destroys my library or my measurements, or leaves half an index under
-   the index's name.
-8. A substance is proposed only if it meets README.md's two conditions, even if it's known. It's the
-   best fit of those that do, or in a known name's turn, of those that also answer to the name. The
-   search goes on until none does.
-9. Every reference peak of at least 0.5% of its substance's strongest is in the index, and a fainter
+   the index's name. The one limit is a file that's saved under the index's name in the build's last
+   moment, which is replaced.
+8. Every reference peak of at least 0.5% of its substance's strongest is in the index, and a fainter
    one only to make up a pair. One that's left out is no part of the pattern, in any of these rules.
-10. A measurement is searched whole or refused with the reason. It's never cut short.
-11. A peak outside the scan never counts against a substance, and the index never hides a substance
-    because of one. It can still be one of the four strongest, two of which have to match.
-12. Without `--wavelength`, `--zero` and `--range`, a list is of spacings and its scan has no ends.
-    Those options change no answer, and cost no time to speak of, unless they're given.
-13. A known substance comes before any that the search chooses by itself, in the order given.
-14. `--known` changes no answer, and costs no time to speak of, unless it's given.
-15. The order of a substance's lines in the library never changes what's proposed, even from an
+9. Known names have their turns in the order given, before the search chooses anything by itself. In a
+   name's turn, rule 4 only chooses among the substances that answer to it.
+10. The order of a substance's lines in the library never changes what's proposed, even from an
     index that's already made.
-16. The report alone tells me of every known name that was passed over, and if the zeros that it
+11. The report alone tells me of every known name that was passed over, and if the zeros that it
     suggests differ by more than 0.1 degrees.
 
 ## Other rules
@@ -43,8 +32,8 @@
 - A peak's line with both a point and a comma is refused for that reason only if each of its numbers
   is valid alone. Otherwise the reason is the bad number, as in `3.343 2,400.5`.
 - Lines end as on Windows or Unix. A file is refused if a carriage return alone separates two of them.
-- A line may start with several UTF-8 byte order marks. One that follows anything else, even a space,
-  is an ordinary character: a mistake in a peak's line, and kept in a name.
+- A UTF-8 byte order mark that follows anything but other marks on its line, even a space, is an
+  ordinary character: a mistake in a peak's line, and kept in a name.
 - A spacing may be up to 429,496 Å, and a substance's name or packed pattern up to about 4 GiB, since
   the format has 32 bits for each.
 - An index is only saved as an ordinary file, so never to a pipe, a device or standard output. Naming
@@ -59,8 +48,7 @@
   aren't in the library, the first is reported.
 - A tolerance is from 0% to 100%, with at most two decimals. It needs its % sign, so that a number
   of ångströms isn't misread.
-- The index keeps a strength as a whole percent of its substance's strongest peak, and at least 1%.
-  Where those tie for the four strongest, the wider spacing wins.
+- A substance's four strongest peaks go by their whole percents. Where those tie, the wider spacing wins.
 - An angle may be 0 or negative, in a line or a range, if the zero brings it to 1 degree or more. So
   `--zero -5 --range -2-40` is from -2 to 40 degrees.
 - `Cu`, `Co` and `Mo` are only taken with those capitals. Zeros at the end of a wavelength or a zero
@@ -74,8 +62,7 @@
   shown counts toward the warning that they differ, even one from a single peak.
 - A library is refused if it's empty, or if a substance has fewer than two peaks. A measurement is
   refused if it has no peaks.
-- Names are UTF-8, and may repeat. Of substances that score exactly the same, as they do if they have
-  the very same peaks, the first in the library is proposed.
+- Two substances in a library may have the same name.
 - Several reference peaks may match one measured peak, and the other way around. A peak that's
   written twice is listed twice. Of measured peaks with the very same spacing, only the strongest
   counts toward the best fit.

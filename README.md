@@ -24,7 +24,7 @@ Here's a part of it:
           3.3040          700  explained by 2. Zircon, ZrSiO4
           2.9540           45  unexplained
 
-The exit code is 0 on success, 1 if no substance matched, and 2 for any error.
+The exit code is 0 on success, 1 if no substance matched, and 2 for an error.
 
 ## From a diffractometer
 Give the wavelength, and each line starts with an angle, 2θ in degrees. Give the scan's range too, so
@@ -97,7 +97,7 @@ known substance takes every peak within it, even another's.
   capitals and accents. So `--known 'Corundum, Al2O3'` works too. A name that nothing answers to is
   refused, after any mistake in the index or the measurement.
 - Repeat the option for more substances, which go in the order given. If several answer to one name,
-  its turn goes to the best fit, and on a tie to the first in the library.
+  its turn goes to the best fit. A tie is settled as it is anywhere else, which "Limits" describes.
 - Its look-alikes come from the whole library, even those that fit better.
 - It still has to meet the two conditions under "How it decides". If it doesn't, it gets no section,
   and the search goes on. Standard error says so, and so does a line at the top of the report for each
@@ -122,8 +122,8 @@ Write no thousands marks. A peak's line that has both a point and a comma, such 
 refused. A comma alone is always a decimal mark, so `3,345 2,400` has a strength of 2.4. Different
 lines may use different marks, and names and comments may have both.
 
-List every peak that you see, since three may be too few. Without `--range`, any reference peak that
-isn't in your list counts as missing, even one beyond the end of your scan.
+List every peak that you see, since three may be too few. Without `--range`, the scan has no ends, so
+any reference peak that isn't in your list counts as missing, even one that your scan never reached.
 
 A measurement may have up to 500 peaks, counting any that are repeated. A longer one is refused,
 since it looks like a whole scan, which nearly everything would match. A library's substances have
@@ -153,6 +153,20 @@ Of those, it proposes the one whose spacings and strengths best fit the unexplai
 on until none is left. In a known name's turn, it only chooses among those that answer to the name.
 In a large library, a stray peak often matches something by chance. So the report warns of a match
 that rests on one or two peaks, and names other substances that would explain the same ones.
+
+## Limits
+- The processor needs SSE4.2, which a Core 2 Duo doesn't have. Without it, the program says so and
+  exits with 101.
+- If memory runs out, the program stops with a message and exits with 102, not 2.
+- A whole scan of up to 500 points isn't refused. It's searched as if every point were a peak, and the
+  report names many wrong substances. List just the scan's peaks.
+- A tie goes to the first substance in the library when the computed scores are exactly equal, as they
+  are for the very same peaks. Between different patterns that only tie on paper, rounding decides.
+  That goes for `--known` too.
+- UTF-16 is only recognized by a byte order mark at the file's start. If the mark is absent, or the
+  text was joined onto the end of another file, the refusal may give another reason.
+- `index` only replaces an index or an empty file, but a file that's saved under the index's name in
+  the build's last moment is replaced whatever it is.
 
 ## Size and speed
 These are for a made-up library of 300,000 substances, with 35 peaks each on average, on a shared
