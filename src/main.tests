@@ -1,19 +1,54 @@
 // These tests run the real main on a simulated machine.
-import codec
 import server/scenarios {
   CommandResult, check_all_or_nothing, check_concurrent, read_file, read_file_bytes, run_command,
   write_file,
 }
 import ./library
 import ./old_writer
+import ./sample_libraries {
+  Library, calculated, joined, minerals, old_salts_index, other_library, salts, standards,
+}
 import ./samples { as_utf16, card, index_of }
 import ./substance { Substance }
 
-const salts = "[Halite]\n2.821 100\n1.994 55\n1.628 15\n3.258 13\n[Sylvite]\n3.146 100\n2.224 59\n"
-const other_library = "[Other]\n2.821 100\n1.994 80\n"
-
 fn with_tool(scene: fn()) {
   scenarios.run(main, autostart: false, files: [("salts", salts), ("other", other_library)], scene)
+}
+
+// The scene starts with the library in library.txt, and its index in library.idx.
+fn with_index(listed: Library, scene: fn()) {
+  with_tool(() => {
+    write_file("library.txt", listed.text)
+    expect run_command("index library.txt library.idx") == CommandResult { stdout: listed.summary }
+    scene()
+  })
+}
+
+// The same, and then the scene runs again with an index in the first version's format.
+fn with_each_version(listed: Library, scene: fn()) {
+  with_index(listed, () => {
+    scene()
+
+    var substances = List<Substance>()
+    _ = library.read(listed.text, (name, edit peaks) => substances.push(Substance.of(name, peaks)))
+    write_file("library.idx", old_writer.packed(substances))
+    scene()
+  })
+}
+
+// In an index of either version, this is past the header and in no substance's name. So neither
+// opening one of today's nor looking up a name would notice a change here.
+const damaged_byte = 30
+
+// Copies an index to a file called "damaged", with one bit flipped.
+fn write_damaged_copy(index_name: Str) {
+  var bytes = read_file_bytes(index_name) else panic("there's no {index_name}")
+  bytes[damaged_byte] ^= 1
+  write_file("damaged", bytes)
+}
+
+fn refused_as_damaged() -> CommandResult {
+  refused("damaged: the index is damaged: make it again with `powder index`")
 }
 
 fn refused(message: Str) -> CommandResult {
@@ -152,74 +187,30 @@ test "a search sees the old index or the new one while it's rebuilt" with scenar
   })
 }
 
-// The program's first version made this from `salts`.
-const old_salts_index = "iVBPV0RFUgECAAAAIgAAAAZIYWxpdGWYfw/MHDfOQGSSIg0HU3lsdml0ZeCtATuESGQA"
-  + "AAAAEwAAACIAAAC3DgT8DQEAgQEH/A0BADsBADME2w4BARIL/A0BADsBAIEBAQCWa3A7"
-
 test "an old index gives the same report, is still checked, and may be replaced" with scenarios {
   with_tool(() => {
-    var bytes = codec.from_base64(old_salts_index) else panic("it's base64")
-    write_file("old", bytes)
+    write_file("old", old_salts_index)
     write_file("peaks", "1.995 600\n3.15 210\n2.82 1100\n5 12\n2.22 130\n")
     _ = run_command("index salts idx")
     expect run_command("identify old peaks") == run_command("identify idx peaks")
 
-    bytes[30] ^= 1
-    write_file("old", bytes)
-    expect run_command("identify old peaks")
-      == refused("old: the index is damaged: make it again with `powder index`")
-    expect run_command("index salts old").exit_code == 0
+    write_damaged_copy("old")
+    expect run_command("identify damaged peaks") == refused_as_damaged()
+    expect run_command("index salts damaged").exit_code == 0
   })
 }
 
 test "if both files are bad, the index is refused" with scenarios {
   with_tool(() => {
     _ = run_command("index salts idx")
-    var bytes = read_file_bytes("idx") else panic("it was just made")
-    bytes[30] ^= 1
-    write_file("idx", bytes)
-    expect run_command("identify idx absent")
-      == refused("idx: the index is damaged: make it again with `powder index`")
-  })
-}
-
-// Five of its peaks are left out. Quartz's 2.237 is exactly 0.5%, and Flake needs a faint one.
-const calculated = """
-  # Made-up values, as a calculated library might give them.
-  [Quartz, SiO2]
-  4.257 220
-  3.342 1000
-  2.821 4
-  2.457 80
-  2.237 5
-  1.994 4.9
-  1.818 140
-  1.628 0.1
-
-  [Halite, NaCl]
-  2.821 100
-  1.994 55
-  1.628 15
-
-  [Flake, no. 3]
-  6.150 100
-  1.538 0.3
-  2.050 0.3
-  3.075 0.1
-
-  """
-
-fn with_calculated_index(scene: fn()) {
-  with_tool(() => {
-    write_file("calculated", calculated)
-    expect run_command("index calculated idx").exit_code == 0
-    scene()
+    write_damaged_copy("idx")
+    expect run_command("identify damaged absent") == refused_as_damaged()
   })
 }
 
 test "the summary counts the very faint peaks that were left out" with scenarios {
   with_tool(() => {
-    write_file("calculated", calculated)
+    write_file("calculated", calculated.text)
     expect run_command("index calculated idx") == CommandResult {
       stdout: "Indexed 3 substances in 1,934 bytes.\nLeft out 5 very faint peaks.\n",
     }
@@ -238,13 +229,13 @@ test "the summary counts the very faint peaks that were left out" with scenarios
 }
 
 test "very faint reference peaks don't hide a second substance" with scenarios {
-  with_calculated_index(() => {
+  with_index(calculated, () => {
     write_file(
       "salty",
       "# Sand, sample no. 2\n4.257 22\n3.342 100\n2,821 30,5\n2.457 8\n1,994 16\n1.818 14\n1.628 5.5\n",
     )
 
-    expect run_command("identify idx salty") == CommandResult {
+    expect run_command("identify library.idx salty") == CommandResult {
       stdout: """
         7 peaks measured: 7 explained, 0 unexplained. The tolerance is 0.5%.
 
@@ -274,9 +265,9 @@ test "very faint reference peaks don't hide a second substance" with scenarios {
 }
 
 test "one very faint peak stays to make up a pair, and the rest explain nothing" with scenarios {
-  with_calculated_index(() => {
+  with_index(calculated, () => {
     write_file("flake", "6.150 900\n2.050 3\n1.538 3\n")
-    expect run_command("identify idx flake") == CommandResult {
+    expect run_command("identify library.idx flake") == CommandResult {
       stdout: """
         3 peaks measured: 2 explained, 1 unexplained. The tolerance is 0.5%.
 
@@ -324,7 +315,7 @@ fn even_peaks(count: Size) -> Text {
 }
 
 test "500 peaks are searched, and comments and blank lines don't count" with scenarios {
-  with_calculated_index(() => {
+  with_index(calculated, () => {
     write_file("many", "# Five hundred peaks\n\n{even_peaks(500)}")
     var expected = """
       500 peaks measured: 0 explained, 500 unexplained. The tolerance is 0.5%.
@@ -339,15 +330,16 @@ test "500 peaks are searched, and comments and blank lines don't count" with sce
       expected.add("     {10 + at / 100}.{(at % 100).zero_pad(2)}00            7  unexplained\n")
     }
 
-    expect run_command("identify idx many") == CommandResult { exit_code: 1, stdout: expected }
+    expect run_command("identify library.idx many")
+      == CommandResult { exit_code: 1, stdout: expected }
   })
 }
 
 test "more than 500 peaks are refused as a whole scan, even if some are repeats" with scenarios {
-  with_calculated_index(() => {
-    write_file("old", codec.from_base64(old_salts_index) else panic("it's base64"))
+  with_index(calculated, () => {
+    write_file("old", old_salts_index)
     write_file("scan", "# One more, and it repeats the first\n\n{even_peaks(500)}10.00 7\n")
-    for name in ["idx", "old"] {
+    for name in ["library.idx", "old"] {
       expect run_command("identify {name} scan") == refused(
         "scan: 501 peaks is over the limit of 500, and looks like a whole scan: list just its peaks"
       )
@@ -356,18 +348,16 @@ test "more than 500 peaks are refused as a whole scan, even if some are repeats"
 }
 
 test "a bad index or a mistyped line is reported before a whole scan is" with scenarios {
-  with_calculated_index(() => {
+  with_index(calculated, () => {
     write_file("typo", "{even_peaks(600)}1.99\n")
-    expect run_command("identify idx typo")
+    expect run_command("identify library.idx typo")
       == refused("typo: line 601: expected a spacing and a strength, as in 3.343 100")
 
     write_file("scan", even_peaks(600))
-    for index_bytes in [read_file_bytes("idx"), codec.from_base64(old_salts_index)] {
-      var bytes = copy (index_bytes else panic("it's an index"))
-      bytes[30] ^= 1
-      write_file("damaged", bytes)
-      expect run_command("identify damaged scan")
-        == refused("damaged: the index is damaged: make it again with `powder index`")
+    write_file("old", old_salts_index)
+    for name in ["library.idx", "old"] {
+      write_damaged_copy(name)
+      expect run_command("identify damaged scan") == refused_as_damaged()
     }
   })
 }
@@ -383,10 +373,10 @@ test "a library's substance may have more than 500 peaks" with scenarios {
 }
 
 test "a peak's line with both a point and a comma is refused" with scenarios {
-  with_calculated_index(() => {
+  with_index(calculated, () => {
     reason = "it has both a point and a comma: use one decimal mark, and no thousands mark"
     write_file("marks", "4.262 520\n3.345 2,400\n1.819 330\n")
-    expect run_command("identify idx marks") == refused("marks: line 2: {reason}")
+    expect run_command("identify library.idx marks") == refused("marks: line 2: {reason}")
 
     write_file("mixed", "[Halite, NaCl]\n1,994 550\n2,821 1.000\n1,628 150\n")
     expect run_command("index mixed mixed.idx") == refused("mixed: line 3: {reason}")
@@ -394,63 +384,8 @@ test "a peak's line with both a point and a comma is refused" with scenarios {
   })
 }
 
-const minerals = """
-  # Approximate values. The last peak of halite is made up.
-  [Quartz, SiO2]
-  4.257 22
-  3.342 100
-  2.457 8
-  2.282 8
-  2.237 4
-  2.127 6
-  1.818 14
-  1.542 9
-
-  [Halite, NaCl]
-  3.258 13
-  2.821 100
-  1.994 55
-  1.628 15
-  0.705 2
-
-  [Corundum, Al2O3]
-  3.479 75
-  2.552 90
-  2.379 40
-  2.085 100
-  1.740 45
-  1.601 80
-  1.404 30
-  1.374 50
-
-  [Fluorite, CaF2]
-  3.153 94
-  1.931 100
-  1.647 35
-  1.366 12
-
-  """
-
-fn with_either_index(scene: fn()) {
-  with_either_index_of(minerals, "Indexed 4 substances in 1,667 bytes.\n", scene)
-}
-
-// The scene runs with an index of the library in today's format, and with one in the first.
-fn with_either_index_of(text: Str, summary: Str, scene: fn()) {
-  with_tool(() => {
-    write_file("library.txt", text)
-    expect run_command("index library.txt library.idx") == CommandResult { stdout: summary }
-    scene()
-
-    var substances = List<Substance>()
-    _ = library.read(text, (name, edit listed) => substances.push(Substance.of(name, listed)))
-    write_file("library.idx", old_writer.packed(substances))
-    scene()
-  })
-}
-
 test "with a wavelength, peaks are read and shown as angles" with scenarios {
-  with_either_index(() => {
+  with_each_version(minerals, () => {
     write_file(
       "salt.txt",
       "# Two theta, and counts. The sample sat too high.\n31.91 2000\n27,57 240\n45.68 1150\n38.2 35\n",
@@ -481,7 +416,7 @@ test "with a wavelength, peaks are read and shown as angles" with scenarios {
 }
 
 test "the zero corrects the angles, and one that's too low or too high is refused" with scenarios {
-  with_either_index(() => {
+  with_each_version(minerals, () => {
     write_file("peaks", "21.36 1100\n27.15 5000\n")
     command = "identify library.idx peaks --wavelength Cu"
     expect run_command(command).exit_code == 1
@@ -515,7 +450,7 @@ test "a bad option is refused by name, before any file is read" with scenarios {
 }
 
 test "peaks that a short scan never reached don't hide a mixture" with scenarios {
-  with_either_index(() => {
+  with_each_version(minerals, () => {
     write_file(
       "short.txt",
       "20.86 1100\n25.59 310\n26.65 5000\n35.15 350\n36.55 420\n37.78 160\n39.47 380\n",
@@ -567,7 +502,7 @@ test "peaks that a short scan never reached don't hide a mixture" with scenarios
 }
 
 test "all three options may have decimal commas" with scenarios {
-  with_either_index(() => {
+  with_each_version(minerals, () => {
     write_file("cobalt.txt", "31,57;130\n36,68;1000\n53,00;560\n66,37;140\n")
     expect run_command(
       "identify library.idx cobalt.txt --range 20-70,5 --zero -0,3 --wavelength 1,78897"
@@ -599,7 +534,7 @@ test "all three options may have decimal commas" with scenarios {
 }
 
 test "a range of spacings has both its ends, and any peak that matches" with scenarios {
-  with_either_index(() => {
+  with_each_version(minerals, () => {
     write_file("spacings.txt", "3.345 100\n2.457 9\n4.25 20\n2.282 7\n")
     expect run_command("identify library.idx spacings.txt --range 2.237-4.25") == CommandResult {
       stdout: """
@@ -630,7 +565,7 @@ test "a range of spacings has both its ends, and any peak that matches" with sce
 }
 
 test "one peak in a scan isn't enough" with scenarios {
-  with_either_index(() => {
+  with_each_version(minerals, () => {
     write_file("one.txt", "28.28 940\n")
     expect run_command("identify library.idx one.txt --wavelength 1.5406 --range 10-40")
       == CommandResult {
@@ -652,7 +587,7 @@ test "one peak in a scan isn't enough" with scenarios {
 }
 
 test "a line outside the range is refused, going by its angle as written" with scenarios {
-  with_either_index(() => {
+  with_each_version(minerals, () => {
     write_file("past.txt", "# The range is of angles as written\n20.86 1100\n40.1 90\n26.65 5000\n")
     expect run_command("identify library.idx past.txt --wavelength Cu --zero 0.2 --range 10-40")
       == refused("past.txt: line 3: its angle is outside the scan's range")
@@ -660,61 +595,12 @@ test "a line outside the range is refused, going by its angle as written" with s
 }
 
 test "a scan may start below 0 if the instrument reads low" with scenarios {
-  with_either_index(() => {
+  with_each_version(minerals, () => {
     write_file("peaks", "-1 5\n15.86 1100\n21.65 5000\n")
     expect run_command("identify library.idx peaks --wavelength Cu --zero -5 --range -2-25").stdout
       .contains("The scan ran from -2 to 25 degrees.\n\n1. Quartz, SiO2\n")
   })
 }
-
-const standards = """
-  # Approximate values.
-  [Quartz, SiO2]
-  4.257 22
-  3.342 100
-  2.457 8
-  1.818 14
-  1.542 9
-  1.375 7
-
-  [Quartz, SiO2, heated]
-  4.270 22
-  3.352 100
-  2.465 8
-  1.823 14
-  1.547 9
-  1.379 7
-
-  [Corundum, Al2O3]
-  3.479 75
-  2.552 90
-  2.379 40
-  2.085 100
-  1.740 45
-  1.601 80
-  1.374 50
-
-  [Calcite, CaCO3]
-  3.860 12
-  3.035 100
-  2.495 14
-  2.285 18
-  2.095 18
-  1.913 17
-
-  [Gold, Au]
-  2.355 100
-  2.039 52
-  1.442 32
-  1.230 36
-
-  [Silver, Ag]
-  2.359 100
-  2.044 40
-  1.445 25
-  1.231 26
-
-  """
 
 const spiked_sand = """
   4.256 440
@@ -732,15 +618,9 @@ const spiked_sand = """
 
   """
 
-fn with_standards(scene: fn()) {
-  with_either_index_of(standards, "Indexed 6 substances in 2,019 bytes.\n", () => {
-    write_file("sand.txt", spiked_sand)
-    scene()
-  })
-}
-
 test "a standard that isn't named waits its turn" with scenarios {
-  with_standards(() => {
+  with_each_version(standards, () => {
+    write_file("sand.txt", spiked_sand)
     expect run_command("identify library.idx sand.txt") == CommandResult {
       stdout: """
         12 peaks measured: 11 explained, 1 unexplained. The tolerance is 0.5%.
@@ -777,7 +657,8 @@ test "a standard that isn't named waits its turn" with scenarios {
 }
 
 test "a known substance comes first, and takes the peaks that it shares" with scenarios {
-  with_standards(() => {
+  with_each_version(standards, () => {
+    write_file("sand.txt", spiked_sand)
     expect run_command("identify library.idx sand.txt --known Corundum") == CommandResult {
       stdout: """
         12 peaks measured: 11 explained, 1 unexplained. The tolerance is 0.5%.
@@ -815,7 +696,7 @@ test "a known substance comes first, and takes the peaks that it shares" with sc
 }
 
 test "a known substance is proposed though a look-alike fits better" with scenarios {
-  with_standards(() => {
+  with_each_version(standards, () => {
     write_file("metal.txt", "2.355 1000\n2.039 520\n1.442 320\n1.230 360\n")
     expect run_command("identify library.idx metal.txt --known 'Silver, Ag'") == CommandResult {
       stdout: """
@@ -840,7 +721,7 @@ test "a known substance is proposed though a look-alike fits better" with scenar
 }
 
 test "of the substances that answer to a name, the best fit is proposed" with scenarios {
-  with_standards(() => {
+  with_each_version(standards, () => {
     write_file("hot.txt", "4.269 230\n3.351 1000\n2.465 80\n1.823 150\n1.547 85\n1.379 70\n")
     expect run_command("identify library.idx hot.txt --known Quartz") == CommandResult {
       stdout: """
@@ -867,7 +748,7 @@ test "of the substances that answer to a name, the best fit is proposed" with sc
 }
 
 test "known substances go in the order given, with every other option" with scenarios {
-  with_standards(() => {
+  with_each_version(standards, () => {
     write_file(
       "mix.txt",
       "21.04 440\n23.22 110\n25.79 150\n26.86 2000\n29.60 1000\n35.33 180\n"
@@ -932,7 +813,8 @@ test "known substances go in the order given, with every other option" with scen
 }
 
 test "a name that isn't in the library is refused" with scenarios {
-  with_standards(() => {
+  with_each_version(standards, () => {
+    write_file("sand.txt", spiked_sand)
     hint =
       "give a whole name, or the part before its first comma, with the same capitals and accents"
     for name in ["Quart", "quartz", "Quärtz", "SiO2", "Quartz,", "Gold, A", ""] {
@@ -945,17 +827,14 @@ test "a name that isn't in the library is refused" with scenarios {
 
 test "a bad index or measurement is reported before a name that isn't in the library"
     with scenarios {
-  with_standards(() => {
+  with_each_version(standards, () => {
+    write_file("sand.txt", spiked_sand)
     write_file("typo.txt", "3.341 2000\n2.55Z 180\n")
     expect run_command("identify library.idx typo.txt --known Mullite")
       == refused("typo.txt: line 2: a spacing must be a number from 0.0001 to 429496 angstroms")
 
-    // This isn't among the names, which are all that looking one up reads.
-    var bytes = read_file_bytes("library.idx") else panic("it was just made")
-    bytes[60] ^= 1
-    write_file("damaged", bytes)
-    expect run_command("identify damaged sand.txt --known Mullite")
-      == refused("damaged: the index is damaged: make it again with `powder index`")
+    write_damaged_copy("library.idx")
+    expect run_command("identify damaged sand.txt --known Mullite") == refused_as_damaged()
   })
 }
 
@@ -982,7 +861,8 @@ fn passed_over_in_report(name: Str) -> Text {
 }
 
 test "a known substance that doesn't fit is warned of, and changes nothing else" with scenarios {
-  with_standards(() => {
+  with_each_version(standards, () => {
+    write_file("sand.txt", spiked_sand)
     write_file("metal.txt", "2.355 1000\n2.039 520\n1.442 320\n1.230 360\n")
     write_file("stray.txt", "9 1\n8 1\n")
     for (before, name, after, exit_code) in [
@@ -1002,27 +882,15 @@ test "a known substance that doesn't fit is warned of, and changes nothing else"
 }
 
 test "a name that's repeated has a line for each turn that it loses" with scenarios {
-  with_standards(() => {
+  with_each_version(standards, () => {
+    write_file("sand.txt", spiked_sand)
     printed = run_command("identify library.idx sand.txt" + " --known Corundum".repeat(3)).stdout
     expect printed.contains("0.5%.\n{passed_over_in_report("Corundum").repeat(2)}\n1. Corundum")
   })
 }
 
-const example_minerals: [u8] = embed "../examples/minerals.txt"
-
-// Each was saved with a byte order mark.
-const own_libraries =
-  "\u{feff}# Our own\r\n[Silicon, Si]\r\n3.1355 100\r\n1.9201 55\r\n1.6375 30\r\n"
-    + "\u{feff}[Salt, first]\n3.865 100\n1.927 56\n1.504 20\n1.504 30\n1.504 9\n"
-    + "[Salt, second]\n3.865 100\n1.927 56\n1.504 9\n1.504 30\n1.504 20\n"
-
-fn with_joined_index(scene: fn()) {
-  joined = concat([example_minerals, own_libraries]).into_text() else panic("both are UTF-8")
-  with_either_index_of(joined, "Indexed 19 substances in 3,790 bytes.\n", scene)
-}
-
 test "files may be joined though each starts with a byte order mark" with scenarios {
-  with_joined_index(() => {
+  with_each_version(joined, () => {
     write_file(
       "parts.txt",
       "\u{feff}3,136\t900\r\n\u{feff}# The rest\r\n1,920\t480\r\n\u{feff}1,637\t260\r\n",
@@ -1057,21 +925,19 @@ test "a UTF-16 file is refused for being that, once the index is known to be goo
     _ = run_command("index salts idx")
     expect run_command("identify idx peaks") == refused("peaks: {reason}")
 
-    var bytes = read_file_bytes("idx") else panic("it was just made")
+    before = read_file_bytes("idx") else panic("it was just made")
     expect run_command("index library idx") == refused("library: {reason}")
-    expect read_file_bytes("idx") == bytes
+    expect read_file_bytes("idx") == before
     expect run_command("index library other")
       == refused("other: this isn't an index, so it won't be replaced")
 
-    bytes[30] ^= 1
-    write_file("idx", bytes)
-    expect run_command("identify idx peaks")
-      == refused("idx: the index is damaged: make it again with `powder index`")
+    write_damaged_copy("idx")
+    expect run_command("identify damaged peaks") == refused_as_damaged()
   })
 }
 
 test "of two substances whose lines only differ in order, the first is proposed" with scenarios {
-  with_joined_index(() => {
+  with_each_version(joined, () => {
     write_file("salt.txt", "3.864 100\n1.929 56\n1.501 59\n")
     expect run_command("identify library.idx salt.txt") == CommandResult {
       stdout: """
@@ -1097,7 +963,7 @@ test "of two substances whose lines only differ in order, the first is proposed"
 }
 
 test "a standard that was forgotten is warned of, since the zeros disagree" with scenarios {
-  with_joined_index(() => {
+  with_each_version(joined, () => {
     write_file(
       "forgotten.txt",
       "23.22 120\n25.48 1000\n29.61 1000\n31.62 30\n36.17 140\n"
@@ -1161,7 +1027,7 @@ test "a standard that was forgotten is warned of, since the zeros disagree" with
 }
 
 test "zeros that differ by exactly 0.1 degrees get no warning" with scenarios {
-  with_joined_index(() => {
+  with_each_version(joined, () => {
     write_file(
       "agree.txt",
       "66.3582 200\n50.1668 230\n40.4994 590\n28.3160 1000\n64.0512 120\n62.5162 120\n"
@@ -1215,7 +1081,7 @@ test "zeros that differ by exactly 0.1 degrees get no warning" with scenarios {
 }
 
 test "the report says that a standard was too weak to be found" with scenarios {
-  with_joined_index(() => {
+  with_each_version(joined, () => {
     write_file(
       "weak.txt",
       "20.19 310\n21.04 520\n26.84 2400\n27.17 700\n30.44 45\n"
@@ -1283,7 +1149,7 @@ test "the report says that a standard was too weak to be found" with scenarios {
 }
 
 test "the report has each name that was passed over, even if nothing matches" with scenarios {
-  with_joined_index(() => {
+  with_each_version(joined, () => {
     write_file("short.txt", "28.64 900\n")
     expect run_command(
       "identify library.idx short.txt --wavelength Cu --range 10-45 --tolerance 1% --known Silicon --known 'Halite, NaCl'"
@@ -1311,7 +1177,7 @@ test "the report has each name that was passed over, even if nothing matches" wi
 
 test "zeros just over 0.1 degrees apart are warned of, after a name that was passed over"
     with scenarios {
-  with_joined_index(() => {
+  with_each_version(joined, () => {
     write_file(
       "differ.txt",
       "66.3582 200\n50.1668 230\n40.4994 590\n28.3160 1000\n64.0513 120\n62.5163 120\n"
