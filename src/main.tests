@@ -8,15 +8,14 @@ import ./old_writer
 import ./sample_libraries {
   Library, calculated, joined, minerals, old_salts_index, other_library, salts, standards,
 }
-import ./samples { as_utf16, card, index_of }
 import ./substance { Substance }
 
-fn with_tool(scene: fn()) {
+pub fn with_tool(scene: fn()) {
   scenarios.run(main, autostart: false, files: [("salts", salts), ("other", other_library)], scene)
 }
 
 // The scene starts with the library in library.txt, and its index in library.idx.
-fn with_index(listed: Library, scene: fn()) {
+pub fn with_index(listed: Library, scene: fn()) {
   with_tool(() => {
     write_file("library.txt", listed.text)
     expect run_command("index library.txt library.idx") == CommandResult { stdout: listed.summary }
@@ -25,7 +24,7 @@ fn with_index(listed: Library, scene: fn()) {
 }
 
 // The same, and then the scene runs again with an index in the first version's format.
-fn with_each_version(listed: Library, scene: fn()) {
+pub fn with_each_version(listed: Library, scene: fn()) {
   with_index(listed, () => {
     scene()
 
@@ -41,347 +40,18 @@ fn with_each_version(listed: Library, scene: fn()) {
 const damaged_byte = 30
 
 // Copies an index to a file called "damaged", with one bit flipped.
-fn write_damaged_copy(index_name: Str) {
+pub fn write_damaged_copy(index_name: Str) {
   var bytes = read_file_bytes(index_name) else panic("there's no {index_name}")
   bytes[damaged_byte] ^= 1
   write_file("damaged", bytes)
 }
 
-fn refused_as_damaged() -> CommandResult {
+pub fn refused_as_damaged() -> CommandResult {
   refused("damaged: the index is damaged: make it again with `powder index`")
 }
 
-fn refused(message: Str) -> CommandResult {
+pub fn refused(message: Str) -> CommandResult {
   CommandResult { exit_code: 2, stderr: "powder: {message}\n" }
-}
-
-test "a library is indexed, and may be indexed again" with scenarios {
-  with_tool(() => {
-    write_file("idx", "")
-    expect run_command("index other idx")
-      == CommandResult { stdout: "Indexed 1 substance in 138 bytes.\n" }
-    expect run_command("index salts idx")
-      == CommandResult { stdout: "Indexed 2 substances in 975 bytes.\n" }
-  })
-}
-
-test "a bad library is refused, and the old index stays" with scenarios {
-  with_tool(() => {
-    _ = run_command("index salts idx")
-    before = read_file_bytes("idx")
-    write_file("typo", "[a]\n1 1\n2 x\n")
-    write_file("empty", "# nothing\n")
-    expect run_command("index typo idx")
-      == refused("typo: line 3: a strength must be a number from 0.0001 to 900 trillion")
-    expect run_command("index empty idx") == refused("empty: there are no substances in it")
-    expect run_command("index absent idx") == refused("absent: no such file or folder")
-    expect read_file_bytes("idx") == before
-  })
-}
-
-test "a file that isn't an index is never replaced" with scenarios {
-  with_tool(() => {
-    write_file("short", "2 1")
-    for name in ["salts", "other", "short"] {
-      before = read_file(name)
-      expect run_command("index salts {name}")
-        == refused("{name}: this isn't an index, so it won't be replaced")
-      expect read_file(name) == before
-    }
-  })
-}
-
-test "whatever fails, the index is the old one or the new one" with scenarios {
-  with_tool(() => {
-    _ = run_command("index other idx")
-    check_all_or_nothing("index salts idx")
-  })
-}
-
-test "two commands at once act as if one ran after the other" with scenarios {
-  with_tool(() => check_concurrent("index salts idx", "index other idx"))
-}
-
-test "a mixture is identified, whatever order its peaks are in" with scenarios {
-  with_tool(() => {
-    _ = run_command("index salts idx")
-    write_file("peaks", "# d;I\n1,995;600\n3,15;210,5\n2,82;1100\n5;12\n2,22;130\n3,26;90\n")
-    expect run_command("identify idx peaks") == CommandResult {
-      stdout: """
-        6 peaks measured: 5 explained, 1 unexplained. The tolerance is 0.5%.
-
-        1. Halite
-           Explains 3 peaks.
-           Missing 1 of its 4 reference peaks, 9% of its pattern's strength:
-             spacing     strength
-              1.6280          15%  beyond the measured peaks
-
-        2. Sylvite
-           Explains 2 peaks that no earlier substance did.
-           Take care: so few peaks can match by chance.
-           All 2 of its reference peaks were measured.
-
-        Measured peaks
-             spacing     strength
-              5.0000           12  unexplained
-              3.2600           90  explained by 1. Halite
-              3.1500        210.5  explained by 2. Sylvite
-              2.8200         1100  explained by 1. Halite
-              2.2200          130  explained by 2. Sylvite
-              1.9950          600  explained by 1. Halite
-
-        """,
-    }
-  })
-}
-
-test "the tolerance decides what matches, and no match exits with 1" with scenarios {
-  with_tool(() => {
-    _ = run_command("index salts idx")
-    write_file("peaks", "3.17 100\n2.24 60\n")
-    expect run_command("identify idx peaks").exit_code == 1
-    expect run_command("identify idx peaks --tolerance 0.75%").exit_code == 1
-    expect run_command("identify idx peaks -t 0.76%").stdout.contains("\n1. Sylvite\n")
-    unitless = run_command("identify idx peaks -t 0.02")
-    expect unitless.exit_code == 2 and unitless.stderr.contains("with its % sign")
-  })
-}
-
-test "a bad measurement or index is refused" with scenarios {
-  with_tool(() => {
-    _ = run_command("index salts idx")
-    write_file("cut", (read_file_bytes("idx") else panic("it was just made"))[..50])
-    write_file("peaks", "2.82 100\n")
-    write_file("typo", "2.82 100\n1.99\n")
-    write_file("empty", "")
-    expect run_command("identify idx typo")
-      == refused("typo: line 2: expected a spacing and a strength, as in 3.343 100")
-    expect run_command("identify idx empty") == refused("empty: there are no peaks in it")
-    expect run_command("identify idx absent") == refused("absent: no such file or folder")
-    expect run_command("identify salts peaks")
-      == refused("salts: this isn't an index: make one with `powder index`")
-    expect run_command("identify cut peaks")
-      == refused("cut: the index is damaged: make it again with `powder index`")
-  })
-}
-
-test "lines that end in a carriage return alone don't vanish into a comment" with scenarios {
-  with_tool(() => {
-    reason =
-      "line 1: a line ends in a carriage return alone: save it with Windows or Unix line ends"
-    write_file("joined", "# From an old Mac\r[Mine]\r5.5 100\r4.4 50\r# Salts\n{salts}")
-    expect run_command("index joined idx") == refused("joined: {reason}")
-
-    _ = run_command("index salts idx")
-    write_file("peaks", "# d I\r2.82 100\n1.99 55\n")
-    expect run_command("identify idx peaks") == refused("peaks: {reason}")
-  })
-}
-
-test "a search sees the old index or the new one while it's rebuilt" with scenarios {
-  with_tool(() => {
-    _ = run_command("index other idx")
-    write_file("peaks", "2.82 100\n1.99 55\n")
-    check_concurrent("index salts idx", "identify idx peaks")
-    check_concurrent("identify idx peaks", "index other idx")
-  })
-}
-
-test "an old index gives the same report, is still checked, and may be replaced" with scenarios {
-  with_tool(() => {
-    write_file("old", old_salts_index)
-    write_file("peaks", "1.995 600\n3.15 210\n2.82 1100\n5 12\n2.22 130\n")
-    _ = run_command("index salts idx")
-    expect run_command("identify old peaks") == run_command("identify idx peaks")
-
-    write_damaged_copy("old")
-    expect run_command("identify damaged peaks") == refused_as_damaged()
-    expect run_command("index salts damaged").exit_code == 0
-  })
-}
-
-test "if both files are bad, the index is refused" with scenarios {
-  with_tool(() => {
-    _ = run_command("index salts idx")
-    write_damaged_copy("idx")
-    expect run_command("identify damaged absent") == refused_as_damaged()
-  })
-}
-
-test "the summary counts the very faint peaks that were left out" with scenarios {
-  with_tool(() => {
-    write_file("calculated", calculated.text)
-    expect run_command("index calculated idx") == CommandResult {
-      stdout: "Indexed 3 substances in 1,934 bytes.\nLeft out 5 very faint peaks.\n",
-    }
-
-    // The first faint peak stays, to make up a pair.
-    for (faint, second_line) in [
-      (1, ""),
-      (2, "Left out 1 very faint peak.\n"),
-      (1201, "Left out 1,200 very faint peaks.\n"),
-    ] {
-      write_file("tail", "[Other]\n2.821 100\n" + "1.994 0.4\n".repeat(faint))
-      expect run_command("index tail idx")
-        == CommandResult { stdout: "Indexed 1 substance in 138 bytes.\n{second_line}" }
-    }
-  })
-}
-
-test "very faint reference peaks don't hide a second substance" with scenarios {
-  with_index(calculated, () => {
-    write_file(
-      "salty",
-      "# Sand, sample no. 2\n4.257 22\n3.342 100\n2,821 30,5\n2.457 8\n1,994 16\n1.818 14\n1.628 5.5\n",
-    )
-
-    expect run_command("identify library.idx salty") == CommandResult {
-      stdout: """
-        7 peaks measured: 7 explained, 0 unexplained. The tolerance is 0.5%.
-
-        1. Quartz, SiO2
-           Explains 4 peaks.
-           Missing 1 of its 5 reference peaks, 1% of its pattern's strength:
-             spacing     strength
-              2.2370           1%
-
-        2. Halite, NaCl
-           Explains 3 peaks that no earlier substance did.
-           All 3 of its reference peaks were measured.
-
-        Measured peaks
-             spacing     strength
-              4.2570           22  explained by 1. Quartz, SiO2
-              3.3420          100  explained by 1. Quartz, SiO2
-              2.8210         30.5  explained by 2. Halite, NaCl
-              2.4570            8  explained by 1. Quartz, SiO2
-              1.9940           16  explained by 2. Halite, NaCl
-              1.8180           14  explained by 1. Quartz, SiO2
-              1.6280          5.5  explained by 2. Halite, NaCl
-
-        """,
-    }
-  })
-}
-
-test "one very faint peak stays to make up a pair, and the rest explain nothing" with scenarios {
-  with_index(calculated, () => {
-    write_file("flake", "6.150 900\n2.050 3\n1.538 3\n")
-    expect run_command("identify library.idx flake") == CommandResult {
-      stdout: """
-        3 peaks measured: 2 explained, 1 unexplained. The tolerance is 0.5%.
-
-        1. Flake, no. 3
-           Explains 2 peaks.
-           Take care: so few peaks can match by chance.
-           All 2 of its reference peaks were measured.
-
-        Measured peaks
-             spacing     strength
-              6.1500          900  explained by 1. Flake, no. 3
-              2.0500            3  explained by 1. Flake, no. 3
-              1.5380            3  unexplained
-
-        """,
-    }
-  })
-}
-
-test "a very faint peak's line is still checked for mistakes" with scenarios {
-  with_tool(() => {
-    write_file("typo", "[a]\n1 100\n2 50\n0 0.01\n")
-    expect run_command("index typo idx")
-      == refused("typo: line 4: a spacing must be a number from 0.0001 to 429496 angstroms")
-  })
-}
-
-test "an existing index keeps its very faint peaks until it's made again" with scenarios {
-  with_tool(() => {
-    library = [card("a", [(3_0000, 1000), (2_0000, 500), (1_0000, 1)])]
-    write_file("library", "[a]\n3 1000\n2 500\n1 1\n")
-    write_file("peaks", "3 100\n2 50\n1 7\n")
-    for existing in [old_writer.packed(library), index_of(library)] {
-      write_file("idx", existing)
-      expect run_command("identify idx peaks").stdout.contains("3 explained, 0 unexplained")
-      _ = run_command("index library idx")
-      expect run_command("identify idx peaks").stdout.contains("2 explained, 1 unexplained")
-    }
-  })
-}
-
-// Its spacings run up from 10.00 by hundredths.
-fn even_peaks(count: Size) -> Text {
-  List.filled_by(count, at => "{10 + at / 100}.{(at % 100).zero_pad(2)} 7\n").join("")
-}
-
-test "500 peaks are searched, and comments and blank lines don't count" with scenarios {
-  with_index(calculated, () => {
-    write_file("many", "# Five hundred peaks\n\n{even_peaks(500)}")
-    var expected = """
-      500 peaks measured: 0 explained, 500 unexplained. The tolerance is 0.5%.
-
-      No substance in the library matches.
-
-      Measured peaks
-           spacing     strength
-
-      """
-    for at in reverse 0..500 {
-      expected.add("     {10 + at / 100}.{(at % 100).zero_pad(2)}00            7  unexplained\n")
-    }
-
-    expect run_command("identify library.idx many")
-      == CommandResult { exit_code: 1, stdout: expected }
-  })
-}
-
-test "more than 500 peaks are refused as a whole scan, even if some are repeats" with scenarios {
-  with_index(calculated, () => {
-    write_file("old", old_salts_index)
-    write_file("scan", "# One more, and it repeats the first\n\n{even_peaks(500)}10.00 7\n")
-    for name in ["library.idx", "old"] {
-      expect run_command("identify {name} scan") == refused(
-        "scan: 501 peaks is over the limit of 500, and looks like a whole scan: list just its peaks"
-      )
-    }
-  })
-}
-
-test "a bad index or a mistyped line is reported before a whole scan is" with scenarios {
-  with_index(calculated, () => {
-    write_file("typo", "{even_peaks(600)}1.99\n")
-    expect run_command("identify library.idx typo")
-      == refused("typo: line 601: expected a spacing and a strength, as in 3.343 100")
-
-    write_file("scan", even_peaks(600))
-    write_file("old", old_salts_index)
-    for name in ["library.idx", "old"] {
-      write_damaged_copy(name)
-      expect run_command("identify damaged scan") == refused_as_damaged()
-    }
-  })
-}
-
-test "a library's substance may have more than 500 peaks" with scenarios {
-  with_tool(() => {
-    write_file("long", "[Long]\n{even_peaks(500)}" + "2 1\n".repeat(100))
-    write_file("peaks", even_peaks(500))
-    expect run_command("index long idx").exit_code == 0
-    expect run_command("identify idx peaks -t 0%").stdout
-      .contains("Missing 100 of its 600 reference peaks")
-  })
-}
-
-test "a peak's line with both a point and a comma is refused" with scenarios {
-  with_index(calculated, () => {
-    reason = "it has both a point and a comma: use one decimal mark, and no thousands mark"
-    write_file("marks", "4.262 520\n3.345 2,400\n1.819 330\n")
-    expect run_command("identify library.idx marks") == refused("marks: line 2: {reason}")
-
-    write_file("mixed", "[Halite, NaCl]\n1,994 550\n2,821 1.000\n1,628 150\n")
-    expect run_command("index mixed mixed.idx") == refused("mixed: line 3: {reason}")
-    expect read_file("mixed.idx") is none
-  })
 }
 
 test "with a wavelength, peaks are read and shown as angles" with scenarios {
@@ -426,26 +96,6 @@ test "the zero corrects the angles, and one that's too low or too high is refuse
     expect run_command("{command} --zero 0,5") == refused(
       "peaks: line 2: an angle must be a number from 1 to 179 degrees, once the zero is taken off"
     )
-  })
-}
-
-test "a bad option is refused by name, before any file is read" with scenarios {
-  with_tool(() => {
-    for (options, reason) in [
-      ("--wavelength Fe", "--wavelength must be Cu, Co, Mo, or from 0.1 to 10 angstroms"),
-      ("--wavelength Cu --zero 5.1", "--zero must be from -5 to 5 degrees"),
-      ("--zero 0.1", "--zero needs --wavelength"),
-      ("--zero 0", "--zero needs --wavelength"),
-      ("--range 10", "--range must be two numbers"),
-      ("--range 4-2", "--range must rise from one spacing"),
-      ("--range 2-2.00004", "--range must rise from one spacing"),
-      ("--range 0-2", "--range must rise from one spacing"),
-      ("--wavelength Cu --range 40-10", "--range must rise from one angle"),
-      ("--wavelength Cu --range 1-40 --zero 0.1", "--range must rise from one angle"),
-    ] {
-      ran = run_command("identify absent absent {options}")
-      expect ran.exit_code == 2 and ran.stdout == "" and ran.stderr.contains(reason)
-    }
   })
 }
 
@@ -886,79 +536,6 @@ test "a name that's repeated has a line for each turn that it loses" with scenar
     write_file("sand.txt", spiked_sand)
     printed = run_command("identify library.idx sand.txt" + " --known Corundum".repeat(3)).stdout
     expect printed.contains("0.5%.\n{passed_over_in_report("Corundum").repeat(2)}\n1. Corundum")
-  })
-}
-
-test "files may be joined though each starts with a byte order mark" with scenarios {
-  with_each_version(joined, () => {
-    write_file(
-      "parts.txt",
-      "\u{feff}3,136\t900\r\n\u{feff}# The rest\r\n1,920\t480\r\n\u{feff}1,637\t260\r\n",
-    )
-    expect run_command("identify library.idx parts.txt") == CommandResult {
-      stdout: """
-        3 peaks measured: 3 explained, 0 unexplained. The tolerance is 0.5%.
-
-        1. Silicon, Si
-           Explains 3 peaks.
-           All 3 of its reference peaks were measured.
-
-        Measured peaks
-             spacing     strength
-              3.1360          900  explained by 1. Silicon, Si
-              1.9200          480  explained by 1. Silicon, Si
-              1.6370          260  explained by 1. Silicon, Si
-
-        """,
-    }
-  })
-}
-
-test "a UTF-16 file is refused for being that, once the index is known to be good" with scenarios {
-  with_tool(() => {
-    reason = "line 1: the file is in UTF-16: save it as UTF-8"
-    is_big_endian = each(false, true)
-    end = each("\r\n", "\n")
-    lines = "3,345\t2400{end}4,262\t520{end}"
-    write_file("peaks", as_utf16(lines, is_big_endian))
-    write_file("library", as_utf16("[Quartz]{end}{lines}", is_big_endian))
-    _ = run_command("index salts idx")
-    expect run_command("identify idx peaks") == refused("peaks: {reason}")
-
-    before = read_file_bytes("idx") else panic("it was just made")
-    expect run_command("index library idx") == refused("library: {reason}")
-    expect read_file_bytes("idx") == before
-    expect run_command("index library other")
-      == refused("other: this isn't an index, so it won't be replaced")
-
-    write_damaged_copy("idx")
-    expect run_command("identify damaged peaks") == refused_as_damaged()
-  })
-}
-
-test "of two substances whose lines only differ in order, the first is proposed" with scenarios {
-  with_each_version(joined, () => {
-    write_file("salt.txt", "3.864 100\n1.929 56\n1.501 59\n")
-    expect run_command("identify library.idx salt.txt") == CommandResult {
-      stdout: """
-        3 peaks measured: 3 explained, 0 unexplained. The tolerance is 0.5%.
-
-        1. Salt, first
-           Explains 3 peaks.
-           Could also be: Salt, second
-           All 5 of its reference peaks were measured.
-
-        Measured peaks
-             spacing     strength
-              3.8640          100  explained by 1. Salt, first
-              1.9290           56  explained by 1. Salt, first
-              1.5010           59  explained by 1. Salt, first
-
-        """,
-    }
-
-    expect run_command("identify library.idx salt.txt --known Salt").stdout
-      .contains("\n1. Salt, first\n   Named with --known.\n")
   })
 }
 
