@@ -9,7 +9,7 @@ fn block_of(library: [Substance]) -> Block {
 }
 
 // Reads every part of the block.
-fn read_all(packed: Block) -> List<Substance> {
+fn substances_in_block(packed: Block) -> List<Substance> {
   Block { bytes, records_at, names_at, .. } = packed
   every_bin = Wanted.of(bins.touched_by([Window { low: 1, high: max_spacing }]))
   records = bytes[records_at..names_at]
@@ -38,7 +38,7 @@ test "the format, worked by hand" {
 test "every substance is read back" (entries: List<(Text, Peak, Peak, List<Peak>)>) {
   library = entries.map(((name, first, second, more)) => Substance.of(name, more + [first, second]))
   if library.is_empty() { return }
-  expect read_all(block_of(library)) == library
+  expect substances_in_block(block_of(library)) == library
 }
 
 test "a full block may have all its pairs in one row, and all its records in one run" {
@@ -60,7 +60,7 @@ test "records that make no sense are refused" {
 
   var packed = small_block()
   packed.bytes[packed.records_at + at] = u8(byte)
-  expect read_all(packed) fails Damaged {}
+  expect substances_in_block(packed) fails Damaged {}
 }
 
 test "a name that's cut short, missing or not UTF-8 is refused" {

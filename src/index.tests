@@ -1,5 +1,5 @@
 import ./peaks { Peak, Tolerance }
-import ./samples { card, index_of, opened, read_all }
+import ./samples { card, index_of, opened, substances_in_index }
 import ./substance { Substance }
 
 fn small_index() -> List<u8> { index_of([card("é", [(300, 2), (100, 1)])]) }
@@ -21,7 +21,7 @@ test "the format, worked by hand" {
 
 test "every substance is read back" (entries: List<(Text, Peak, Peak, List<Peak>)>) {
   library = entries.map(((name, first, second, more)) => Substance.of(name, more + [first, second]))
-  expect read_all(index_of(library)) == library
+  expect substances_in_index(index_of(library)) == library
 }
 
 // Nothing is measured, so the search has no use for any part of the file.

@@ -3,7 +3,7 @@ import ./notation { Problem }
 import ./peaks { Number }
 import ./substance { Substance }
 
-fn read_all(text: [u8]) -> List<Substance> {
+fn substances_in_text(text: [u8]) -> List<Substance> {
   var substances = List<Substance>()
   lines = read(text, (name, edit listed) => substances.push(Substance.of(name, listed)))
   expect lines == text.lines().size
@@ -11,14 +11,15 @@ fn read_all(text: [u8]) -> List<Substance> {
 }
 
 test "each name takes the peaks below it" {
-  [salt, other] = read_all("# cards\n[ Sel gemme é ]\n2,821 100\n\n1.994 55\n[K4[Fe] #2]\n1 1\n2 4")
-    else panic("expected two substances")
+  [salt, other] = substances_in_text(
+    "# cards\n[ Sel gemme é ]\n2,821 100\n\n1.994 55\n[K4[Fe] #2]\n1 1\n2 4"
+  ) else panic("expected two substances")
   expect salt.name == "Sel gemme é" and other.name == "K4[Fe] #2"
   expect salt.pattern.map(peak => (peak.spacing, peak.percent)) == [(1_9940, 55), (2_8210, 100)]
   expect other.pattern.map(peak => (peak.spacing, peak.percent)) == [(1_0000, 25), (2_0000, 100)]
 }
 
-test "a library may be only comments" { expect read_all("# nothing yet\n") == [] }
+test "a library may be only comments" { expect substances_in_text("# nothing yet\n") == [] }
 
 test "a mistake is refused with its line" {
   (text, line_number, problem) = each(
@@ -30,11 +31,11 @@ test "a mistake is refused with its line" {
     ("[a]\n1 1\n2", 3, Problem.not_a_peak),
   )
 
-  expect read_all(text) fails Mistake { line_number, problem }
+  expect substances_in_text(text) fails Mistake { line_number, problem }
 }
 
 test "a name that isn't UTF-8 is refused" {
-  expect read_all(['[', 0xe9, ']']) fails Mistake { line_number: 1, problem: :bad_name }
+  expect substances_in_text(['[', 0xe9, ']']) fails Mistake { line_number: 1, problem: :bad_name }
 }
 
 // Returns a comment or a blank line, and then the line.
@@ -56,7 +57,7 @@ test "however a file's lines end, every peak is read or the file is refused" (se
 
   sizes: List<Int> = {
     if is_library {
-      read_all(text).map(card => card.pattern.size)
+      substances_in_text(text).map(card => card.pattern.size)
     } else {
       [notation.parse_peaks(text).size]
     }
@@ -152,7 +153,7 @@ fn Reader.finish(edit self) -> Substance? {
   Substance.of(entry.name, entry.listed)
 }
 
-fn plain_read_all(text: [u8]) -> List<Substance> {
+fn plain_substances_in(text: [u8]) -> List<Substance> {
   var reader = Reader.new()
   var substances = text.lines().filter_map(line => reader.read_line(line))
   if reader.finish() is some(last) { substances.push(last) }
@@ -173,8 +174,8 @@ test "a library is read, or refused, as the plain reader would" (seed: u32, size
   }
 
   library = each("[first]\n", "") + text + each("", "4 4")
-  expected = plain_read_all(library) catch mistake {
-    expect read_all(library) fails Mistake {
+  expected = plain_substances_in(library) catch mistake {
+    expect substances_in_text(library) fails Mistake {
       line_number: mistake.line_number,
       problem: mistake.problem,
     }
@@ -182,5 +183,5 @@ test "a library is read, or refused, as the plain reader would" (seed: u32, size
     return
   }
 
-  expect read_all(library) == expected
+  expect substances_in_text(library) == expected
 }

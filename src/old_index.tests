@@ -9,7 +9,7 @@ fn small_index() -> List<u8> {
 }
 
 // Reads every part of the file.
-fn read_all(file: [u8]) -> List<Substance> {
+fn substances_in_old_index(file: [u8]) -> List<Substance> {
   opened = open(file)
   every_bin = bins.touched_by([Window { low: 1, high: max_spacing }])
   opened.candidates(every_bin, every_bin).list().map(id => {
@@ -31,7 +31,7 @@ test "the format, worked by hand" {
 
 test "every substance is read back" (entries: List<(Text, Peak, Peak, List<Peak>)>) {
   library = entries.map(((name, first, second, more)) => Substance.of(name, more + [first, second]))
-  expect read_all(packed(library)) == library
+  expect substances_in_old_index(packed(library)) == library
 }
 
 test "an excerpt has the known substances even if nothing matches them, in the library's order" {
@@ -42,7 +42,7 @@ test "an excerpt has the known substances even if nothing matches them, in the l
     card("known, last", [(100, 1), (200, 1)]),
   ]
   measured = bins.touched_by([Window { low: 5000, high: 5001 }])
-  expect samples.read_all(open(packed(library)).excerpt(measured, [copy "known".bytes]))
+  expect samples.substances_in_index(open(packed(library)).excerpt(measured, [copy "known".bytes]))
     == [library[0], library[1], library[3]]
 }
 
@@ -75,5 +75,5 @@ test "nonsense is refused even if its checksum is right" {
   var file = small_index()
   file[at] = u8(byte)
   file.store_le32(file.size - 4, crc.crc32(0, file[..file.size - 4]))
-  expect read_all(file) fails Damaged {}
+  expect substances_in_old_index(file) fails Damaged {}
 }

@@ -1,6 +1,6 @@
 import random
 import ./peaks { Number, Peak, Tolerance }
-import ./samples { as_utf16, opened, peaks_of, read_all }
+import ./samples { as_utf16, opened, peaks_of, substances_in_index }
 import ./search
 import ./substance { Substance }
 
@@ -18,7 +18,7 @@ fn pieces_of(text: [u8], piece_size: Size, step: Size) -> List<List<u8>> {
   }
 }
 
-fn index_of(pieces: [List<u8>]) -> List<u8> {
+fn index_of_pieces(pieces: [List<u8>]) -> List<u8> {
   var file = copy index.header, joined = Joined.new()
   for piece in pieces { joined.add(pack(piece), bytes => file.extend(bytes)) }
   file.extend(joined.writer.ending())
@@ -28,7 +28,7 @@ fn index_of(pieces: [List<u8>]) -> List<u8> {
 
 const cards = "# [x]\n[a]\n1 1\n2 1\n\n [b]\r\n3 1\r\n4 1\r\n[c]\n5 1\n6 1\n[d]\n1 1\n2 1"
 
-fn outcome_of(file: [u8]) -> search.Outcome {
+fn search_for_cards(file: [u8]) -> search.Outcome {
   measured =
     peaks_of([(1_0000, 3), (2_0000, 3), (3_0000, 2), (4_0000, 2), (5_0000, 1), (6_0000, 1)])
   search.identify(opened(file), measured, Tolerance { basis_points: 0 })
@@ -38,19 +38,19 @@ test "wherever a library is cut, nothing is lost" (size: u8, step: u8) {
   text = "\u{feff}{cards}"
   pieces = pieces_of(text, size % 40, 1 + step % 20)
   expect pieces.flatten() == text.bytes
-  outcome = outcome_of(index_of(pieces))
+  outcome = search_for_cards(index_of_pieces(pieces))
   expect outcome.found.proposed.map(proposed => proposed.name) == ["a", "b", "c"]
   expect outcome.look_alikes[0].names == ["d"]
 }
 
 test "the first mistake is refused with its line in the whole library" (size: u8, step: u8) {
   pieces = pieces_of("{cards}\n[e]\n1 1\n[f]\nx\n", size % 40, 1 + step % 20)
-  expect index_of(pieces) fails Mistake { line_number: 15, problem: :no_pair }
+  expect index_of_pieces(pieces) fails Mistake { line_number: 15, problem: :no_pair }
 }
 
 test "a piece may have more substances than a block can" {
   text = "[x]\n7 1\n8 1\n".repeat(block.max_substances - 1) + cards
-  outcome = outcome_of(index_of([text.bytes.list()]))
+  outcome = search_for_cards(index_of_pieces([text.bytes.list()]))
   expect outcome.found.proposed.map(proposed => proposed.name) == ["a", "b", "c"]
 }
 
@@ -91,7 +91,7 @@ fn plain_pattern(listed: [Peak]) -> List<(Int, Int)> {
 test "an index has each peak of at least 0.5%, and a fainter one only for a pair" (seed: u32) {
   var rng = random.new(seed)
   listed = List.filled_by(20, _ => any_faint_peaks(edit rng))
-  indexed = read_all(index_of(pieces_of(text_of(listed), rng.below(2000), 50)))
+  indexed = substances_in_index(index_of_pieces(pieces_of(text_of(listed), rng.below(2000), 50)))
   expect indexed.size == listed.size
   for id, stored in indexed {
     expect stored.pattern.map(peak => (Int(peak.spacing), Int(peak.percent))).sorted()
@@ -109,7 +109,12 @@ test "every peak that's left out is counted, wherever the library is cut" (seed:
   expect joined.left_out == listed.sum(one => one.size - plain_pattern(one).size)
 }
 
-fn any_peaks(edit rng: random.Rng, count: Size, weakest: Int, strongest: Int) -> List<Peak> {
+fn any_peaks_between(
+  edit rng: random.Rng,
+  count: Size,
+  weakest: Int,
+  strongest: Int,
+) -> List<Peak> {
   List.filled_by(count, _ => Peak {
     spacing: 1_0000 + rng.below(4_0000),
     strength: weakest + rng.below(strongest - weakest + 1),
@@ -119,16 +124,17 @@ fn any_peaks(edit rng: random.Rng, count: Size, weakest: Int, strongest: Int) ->
 // This needs no model, so it can't share a mistake with one.
 test "peaks that no scan would show change no answer, however many are listed" (seed: u32) {
   var rng = random.new(seed)
-  visible = List.filled_by(8, _ => any_peaks(edit rng, 2 + rng.below(12), 10_0000, 100_0000))
+  visible =
+    List.filled_by(8, _ => any_peaks_between(edit rng, 2 + rng.below(12), 10_0000, 100_0000))
   calculated = visible.map(listed => {
-    var all = listed + any_peaks(edit rng, rng.below(400), 1, 400)
+    var all = listed + any_peaks_between(edit rng, rng.below(400), 1, 400)
     rng.shuffle(edit all)
     all
   })
 
   measured = visible[..1 + rng.below(3)].flatten()
   [before, after] = [visible, calculated].map(listed => {
-    file = index_of([text_of(listed).into_bytes()])
+    file = index_of_pieces([text_of(listed).into_bytes()])
     search.identify(opened(file), measured, Tolerance { basis_points: 50 })
   }) else panic("there are two libraries")
 
@@ -156,7 +162,7 @@ test "the order of a substance's lines changes no answer, and the first of twins
     places.map(place => Peak { spacing: place - 40 + rng.below(81), strength: 1 + rng.below(1000) })
 
   [before, after] = [library, shuffled].map(listed => {
-    file = index_of([text_of(listed).into_bytes()])
+    file = index_of_pieces([text_of(listed).into_bytes()])
     search.identify(opened(file), measured, Tolerance { basis_points: 50 })
   }) else panic("there are two libraries")
 
@@ -191,7 +197,7 @@ type Reading = library(List<Substance>) | measurement(List<Peak>) | refused(Mist
 fn reading_of(text: [u8], is_library: Bool, piece_size: Size) -> Reading {
   {
     if not is_library { return :measurement(notation.parse_peaks(text)) }
-    Reading.library(read_all(index_of(pieces_of(text, piece_size, 20))))
+    Reading.library(substances_in_index(index_of_pieces(pieces_of(text, piece_size, 20))))
   } catch Mistake(mistake) {
     :refused(mistake)
   }

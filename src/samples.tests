@@ -65,7 +65,7 @@ pub InMemory is index.Source {
 pub fn opened(file: [u8]) -> index.Index<InMemory> { index.open(InMemory { bytes: file }) }
 
 // Reads every part of the file.
-pub fn read_all(file: [u8]) -> List<Substance> {
+pub fn substances_in_index(file: [u8]) -> List<Substance> {
   library = opened(file)
   every_bin = bins.touched_by([Window { low: 1, high: max_spacing }])
   measured = [Peak { spacing: max_spacing, strength: 1 }]

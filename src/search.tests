@@ -360,7 +360,7 @@ test "near misses and ties come out as in the plain search" (
 const scales = [1, 100, 1_1000, 5_0000, max_spacing / 11]
 const tolerances: List<BasisPoints> = [0, 5, 50, 50, 100, 100, 700, 10_000]
 
-fn any_peaks(edit rng: random.Rng, count: Size, scale: Int, unit: Int) -> List<Peak> {
+fn any_peaks_at_scale(edit rng: random.Rng, count: Size, scale: Int, unit: Int) -> List<Peak> {
   List.filled_by(count, _ => Peak {
     spacing: scale + rng.below(1 + rng.below(10 * scale)),
     strength: unit * (1 + rng.below(1 + rng.below(1 + rng.below(100)))),
@@ -371,8 +371,8 @@ test "noisy mixtures come out as in the plain search, at any scale" (seed: u32) 
   var rng = random.new(seed)
   scale = scales[rng.below(scales.size)]
   unit = 1 << rng.below(54)
-  patterns = List.filled_by(60, _ => any_peaks(edit rng, 2 + rng.below(20), scale, unit))
-  var measured = any_peaks(edit rng, rng.below(20), scale, 1)
+  patterns = List.filled_by(60, _ => any_peaks_at_scale(edit rng, 2 + rng.below(20), scale, unit))
+  var measured = any_peaks_at_scale(edit rng, rng.below(20), scale, 1)
   for _ in 0..=rng.below(3) {
     for peak in patterns[rng.below(patterns.size)] {
       if rng.below(8) == 0 { continue }
@@ -386,7 +386,7 @@ test "noisy mixtures come out as in the plain search, at any scale" (seed: u32) 
   tolerance = Tolerance { basis_points: tolerances[rng.below(tolerances.size)] }
   expect_plain_outcome(library, measured, tolerance)
 
-  ends = any_peaks(edit rng, 2, scale, 1)
+  ends = any_peaks_at_scale(edit rng, 2, scale, 1)
   expect_plain_outcome_between(library, measured, tolerance, (ends[0].spacing, ends[1].spacing))
 }
 
