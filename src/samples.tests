@@ -3,7 +3,7 @@ import ./angles { Instrument, Offset, Wavelength, Zero }
 import ./bins
 import ./findings { Findings }
 import ./index
-import ./peaks { Peak, Spacing, Tolerance, Window, max_spacing }
+import ./peaks { Number, Peak, Spacing, Tolerance, Window, max_spacing }
 import ./scans { Scan }
 import ./shortlist { Id }
 import ./sieve { Sieve }
@@ -28,6 +28,19 @@ pub fn copper(offset: Offset = 0) -> Instrument {
 
 pub fn scan_over(from: Int, to: Int, instrument: Instrument? = none) -> Scan {
   Scan { instrument }.limited_to(from, to) else panic("the ends are in order")
+}
+
+// Writes a library whose substances are named by their positions.
+pub fn text_of(library: [List<Peak>]) -> Text {
+  var text = ""
+  for id, listed in library {
+    text.add("[{id}]\n")
+    for peak in listed {
+      text.add("{Number.units(peak.spacing)} {Number.units(peak.strength)}\n")
+    }
+  }
+
+  text
 }
 
 // The text as Windows would save it, with a byte order mark. No character may be past U+FFFF.

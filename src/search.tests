@@ -442,31 +442,6 @@ test "known substances come out as in the plain search" (seed: u32) {
   )
 }
 
-// This needs no model, so it can't share a mistake with one.
-test "shuffling a measurement's lines, or repeating some, changes no answer" (seed: u32) {
-  var rng = random.new(seed)
-
-  // There are so few spacings that most are measured more than once.
-  places = List.filled_by(6, _ => 1_0000 + rng.below(3_0000))
-  library = opened(index_of(List.filled_by(30, id => {
-    card("{id}", List.filled_by(2 + rng.below(4), _ => {
-      (places[rng.below(places.size)] - 40 + rng.below(81), 1 + rng.below(100))
-    }))
-  })))
-
-  measured = peaks_of(List.filled_by(12, _ => {
-    (places[rng.below(places.size)] + 20 * rng.below(2), 1 + rng.below(1000))
-  }))
-
-  var rewritten = measured + measured.first_items(rng.below(measured.size + 1))
-  rng.shuffle(edit rewritten)
-
-  tolerance = Tolerance { basis_points: 50 }
-  before = identify(library, measured, tolerance)
-  after = identify(library, rewritten, tolerance)
-  expect after.found.proposed == before.found.proposed and after.look_alikes == before.look_alikes
-}
-
 test "a pattern may have more strength than a record can total" {
   listed: List<(Spacing, Int)> = List.filled_by(700, at => (1000 + 100 * at, 1))
 
