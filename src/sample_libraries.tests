@@ -138,6 +138,74 @@ pub const standards = Library {
     """,
 }
 
+// Two substances answer to "Titania", six spinels look alike, and Edge has a very faint peak.
+pub const crowded = Library {
+  summary: "Indexed 10 substances in 1,682 bytes.\nLeft out 1 very faint peak.\n",
+  text: """
+    # Approximate or made-up values.
+    [Halite, NaCl]
+    3.258 13
+    2.821 100
+    1.994 55
+    1.628 15
+
+    [Titania, anatase]
+    3.520 100
+    2.378 20
+    1.892 35
+    1.700 20
+
+    [Titania, rutile]
+    3.247 100
+    2.487 50
+    2.188 25
+    1.687 60
+
+    [Edge]
+    3.2800 100
+    1.9900 60
+    1.2000 30
+    1.1000 0.2
+
+    [Spinel F]
+    2.977 30
+    2.542 100
+    1.621 30
+    1.490 40
+
+    [Spinel E]
+    2.975 30
+    2.540 100
+    1.620 30
+    1.489 40
+
+    [Spinel D]
+    2.973 30
+    2.538 100
+    1.619 30
+    1.488 40
+
+    [Spinel C]
+    2.971 30
+    2.536 100
+    1.618 30
+    1.487 40
+
+    [Spinel B]
+    2.969 30
+    2.534 100
+    1.617 30
+    1.486 40
+
+    [Spinel A]
+    2.967 30
+    2.532 100
+    1.616 30
+    1.485 40
+
+    """,
+}
+
 const example_minerals: [u8] = embed "../examples/minerals.txt"
 
 // Each was saved with a byte order mark.

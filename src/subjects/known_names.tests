@@ -3,7 +3,7 @@ import server/scenarios { CommandResult, run_command, write_file }
 import ../main {
   passed_over, refused, refused_as_damaged, with_each_version, with_tool, write_damaged_copy,
 }
-import ../sample_libraries { joined, standards }
+import ../sample_libraries { crowded, joined, standards }
 
 const spiked_sand = """
   4.256 440
@@ -379,6 +379,50 @@ test "the report has each name that was passed over, even if nothing matches" wi
 
           """,
         stderr: passed_over("Silicon") + passed_over("Halite, NaCl"),
+      }
+  })
+}
+
+test "a repeated name proposes each substance that fits, and then is passed over" with scenarios {
+  with_each_version(crowded, () => {
+    write_file(
+      "titania.txt",
+      "11.58 300\n17.17 60\n21.63 105\n24.10 60\n12.56 1000\n16.42 500\n18.68 250\n24.29 600\n",
+    )
+    expect run_command(
+      "identify library.idx titania.txt --wavelength Mo --known=Titania --known Titania --known Titania"
+    )
+      == CommandResult {
+        stdout: """
+          8 peaks measured: 8 explained, 0 unexplained. The tolerance is 0.5%.
+          The wavelength is 0.7093 angstroms, and the zero is 0 degrees.
+          Take care: --known "Titania" was passed over. It doesn't fit the peaks that were left, or the scan is too short.
+
+          1. Titania, rutile
+             Named with --known.
+             Explains 4 peaks.
+             Its peaks suggest a zero of 0.0189 degrees.
+             All 4 of its reference peaks were measured.
+
+          2. Titania, anatase
+             Named with --known.
+             Explains 4 peaks that no earlier substance did.
+             Its peaks suggest a zero of 0.0161 degrees.
+             All 4 of its reference peaks were measured.
+
+          Measured peaks
+                 angle      spacing     strength
+               11.5800       3.5155          300  explained by 2. Titania, anatase
+               12.5600       3.2421         1000  explained by 1. Titania, rutile
+               16.4200       2.4835          500  explained by 1. Titania, rutile
+               17.1700       2.3758           60  explained by 2. Titania, anatase
+               18.6800       2.1852          250  explained by 1. Titania, rutile
+               21.6300       1.8901          105  explained by 2. Titania, anatase
+               24.1000       1.6988           60  explained by 2. Titania, anatase
+               24.2900       1.6857          600  explained by 1. Titania, rutile
+
+          """,
+        stderr: passed_over("Titania"),
       }
   })
 }

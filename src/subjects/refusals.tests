@@ -1,7 +1,7 @@
 // Bad options, indexes and measurements, and which is reported first.
 import server/scenarios { read_file, read_file_bytes, run_command, write_file }
 import ../main { refused, refused_as_damaged, with_index, with_tool, write_damaged_copy }
-import ../sample_libraries { calculated }
+import ../sample_libraries { calculated, crowded }
 
 test "a bad option is refused by name, before any file is read" with scenarios {
   with_tool(() => {
@@ -58,5 +58,13 @@ test "a peak's line with both a point and a comma is refused" with scenarios {
     write_file("mixed", "[Halite, NaCl]\n1,994 550\n2,821 1.000\n1,628 150\n")
     expect run_command("index mixed mixed.idx") == refused("mixed: line 3: {reason}")
     expect read_file("mixed.idx") is none
+  })
+}
+
+test "a library in place of its index is refused before a mistyped line is" with scenarios {
+  with_index(crowded, () => {
+    write_file("typo.txt", "2.821 100\n1.99\n")
+    expect run_command("identify library.txt typo.txt")
+      == refused("library.txt: this isn't an index: make one with `powder index`")
   })
 }

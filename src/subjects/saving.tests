@@ -3,7 +3,8 @@ import server/scenarios {
   CommandResult, check_all_or_nothing, check_concurrent, read_file, read_file_bytes, run_command,
   write_file,
 }
-import ../main { refused, with_tool }
+import ../main { refused, with_index, with_tool }
+import ../sample_libraries { crowded }
 
 test "a library is indexed, and may be indexed again" with scenarios {
   with_tool(() => {
@@ -58,5 +59,24 @@ test "a search sees the old index or the new one while it's rebuilt" with scenar
     write_file("peaks", "2.82 100\n1.99 55\n")
     check_concurrent("index salts idx", "identify idx peaks")
     check_concurrent("identify idx peaks", "index other idx")
+  })
+}
+
+test "naming /dev/null checks the library, and prints the same summary" with scenarios {
+  with_index(crowded, () => {
+    expect run_command("index library.txt /dev/null") == CommandResult { stdout: crowded.summary }
+
+    write_file("empty", "# nothing\n")
+    expect run_command("index empty /dev/null") == refused("empty: there are no substances in it")
+  })
+}
+
+test "a measurement that's named in place of the index is kept" with scenarios {
+  with_index(crowded, () => {
+    measurement = "2.821 100\n1.994 55\n"
+    write_file("mine.txt", measurement)
+    expect run_command("index library.txt mine.txt")
+      == refused("mine.txt: this isn't an index, so it won't be replaced")
+    expect read_file("mine.txt") == measurement
   })
 }
