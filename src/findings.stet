@@ -17,8 +17,8 @@ pub type Findings {
   claim is_ascending(@measured)
 
   // Each substance explains a peak that the earlier ones didn't.
-  claim every turn in 0..@proposed.size {
-    any peak in @measured { is_first_to_explain(@proposed, turn, @tolerance, peak) }
+  claim every position in 0..@proposed.size {
+    any peak in @measured { is_first_to_explain(@proposed, position, @tolerance, peak) }
   }
 
 pub spec fn explains(candidate: Substance, tolerance: Tolerance, peak: Peak) -> Bool {
@@ -31,13 +31,13 @@ pub spec fn none_explains(proposed: [Substance], tolerance: Tolerance, peak: Pea
 
 spec fn is_first_to_explain(
   proposed: [Substance],
-  turn: Int,
+  position: Int,
   tolerance: Tolerance,
   peak: Peak,
 ) -> Bool {
-  0 <= turn < proposed.size
-    and explains(proposed[turn], tolerance, peak)
-    and none_explains(proposed[..turn], tolerance, peak)
+  0 <= position < proposed.size
+    and explains(proposed[position], tolerance, peak)
+    and none_explains(proposed[..position], tolerance, peak)
 }
 
 // The sample as it stands once these substances have been proposed.
@@ -113,7 +113,7 @@ pub fn Findings.has_match(self, candidate: Substance, peak: Peak) -> Bool {
 // Returns the position of the first proposed substance that explains the peak.
 pub fn Findings.explainer(self, peak: Peak) -> Size? {
   claim match result {
-    some(turn) => is_first_to_explain(@proposed, turn, @tolerance, peak)
+    some(position) => is_first_to_explain(@proposed, position, @tolerance, peak)
     none => none_explains(@proposed, @tolerance, peak)
   }
 

@@ -117,12 +117,12 @@ pub trait Source {
   size(self) -> Size
 
   // All of the bytes, if they can't change. Another program might change a file's.
-  known(self) -> ProofOnly<List<u8>?>
+  contents(self) -> ProofOnly<List<u8>?>
 
   // Returns how many bytes it read, which only falls short at the end.
   read_at(self, at: Size, edit into: [u8]) -> Int fails io.Error
     claim if succeeds { 0 <= result <= into.size }
-    claim if succeeds and @known() is some(contents) and result > 0 {
+    claim if succeeds and @contents() is some(contents) and result > 0 {
       at + result <= contents.size and into[..result] == contents[at..at + result]
     }
 }
@@ -134,7 +134,7 @@ type Listing { pairs: Part, records: Part, names: Part }
 
 pub type Index<S: Source> { source: S, blocks: List<Listing> }
 
-pub spec fn Index.known(self) -> List<u8>? { @source.known() }
+pub spec fn Index.contents(self) -> List<u8>? { @source.contents() }
 
 spec fn Part.within(self, contents: [u8]) -> [u8] { contents.slice(@at, @at + @size) else [] }
 
@@ -181,7 +181,7 @@ pub spec fn Index.hides_none(self, contents: [u8], lists: [Shortlist], stage: St
 
 pub fn open<S: Source>(take source: S) -> Index<S> {
   claim never panics
-  claim if succeeds { result.known() == (old source).known() }
+  claim if succeeds { result.contents() == (old source).contents() }
 
   size = source.size()
   var start = [u8(0); 8]
@@ -248,7 +248,7 @@ pub fn Index.shortlists(self, measured: BinSet, sieve: Sieve) -> List<Shortlist>
     every list in result { @owns(list) }
   }
 
-  claim if succeeds and @known() is some(contents) { @hides_none(contents, result, sieve.stage) }
+  claim if succeeds and @contents() is some(contents) { @hides_none(contents, result, sieve.stage) }
 
   wanted = Wanted.of(measured)
   shares = jobs.shares(@blocks.size, @source.size())
@@ -258,7 +258,7 @@ pub fn Index.shortlists(self, measured: BinSet, sieve: Sieve) -> List<Shortlist>
 
   // These steps aren't needed, but they spare the prover a long search.
   proof owns_all(self, by_share, lists)
-  proof if @known() is some(contents) {
+  proof if @contents() is some(contents) {
     covers_every_block(self, contents, shares, by_share, lists, sieve.stage)
   }
 
@@ -315,7 +315,7 @@ pub inline fn Index.with_records<S: Source, R: Owned, E>(
 fn Index.fill(self, edit buffer: List<u8>, at: Size, size: Size) {
   proved require size <= 3 * u32.max_value()
   claim if succeeds { buffer.size >= size }
-  claim if succeeds and @known() is some(contents) and size > 0 {
+  claim if succeeds and @contents() is some(contents) and size > 0 {
     at + size <= contents.size and buffer[..size] == contents[at..at + size]
   }
 
@@ -334,7 +334,7 @@ fn Index.shortlist(
   proved require is_first_round(wanted.bins, sieve.stage) and number < @blocks.size
   claim never panics
   claim if succeeds { @owns(result) }
-  claim if succeeds and @known() is some(contents) {
+  claim if succeeds and @contents() is some(contents) {
     @is_shortlist_of(contents, number, result, sieve.stage)
   }
 
@@ -345,7 +345,7 @@ fn Index.shortlist(
   pairs = listing.pairs.checked(buffer, at)
   records = listing.records.checked(buffer, at)
   _ = listing.names.checked(buffer, at)
-  prove if @known() is some(contents) {
+  prove if @contents() is some(contents) {
     pairs == listing.pairs.within(contents) and records == listing.records.within(contents)
   }
 
@@ -372,7 +372,9 @@ pub spec fn Index.has_block(self, number: Int) -> Bool { number < @blocks.size }
 pub fn Index.name(self, id: Id) -> Text {
   proved require @has_block(id.block)
   claim never panics
-  claim if succeeds and @known() is some(contents) { @name_of(contents, id) == some(result.bytes) }
+  claim if succeeds and @contents() is some(contents) {
+    @name_of(contents, id) == some(result.bytes)
+  }
 
   block.name_at(@read(@blocks[id.block].names), id.place)
 }
@@ -380,11 +382,11 @@ pub fn Index.name(self, id: Id) -> Text {
 // Returns every substance that answers to the name, whatever its peaks.
 pub fn Index.answering(self, name: [u8]) -> Set<Id> {
   claim never panics
-  claim if succeeds and @known() is some(contents) { @are_answering(contents, result, name) }
+  claim if succeeds and @contents() is some(contents) { @are_answering(contents, result, name) }
 
   var ids = Set<Id>(), buffer = List<u8>()
   for number, listing in @blocks {
-    invariant if @known() is some(contents) {
+    invariant if @contents() is some(contents) {
       every id: Id {
         ids.has(id)
           == (id.block < number

@@ -305,7 +305,7 @@ fn look_up(names: [Text], library: index.Index<Stored>, file: cli.File) -> List<
     result.size == names.size and every ids in result { not ids.is_empty() }
   }
 
-  claim if succeeds and library.known() is some(contents) {
+  claim if succeeds and library.contents() is some(contents) {
     every at, name in names {
       library.are_answering(contents, result[at], system.raw_name_bytes(name))
     }
@@ -350,7 +350,7 @@ Stored is index.Source {
     }
   }
 
-  fn known(self) -> ProofOnly<List<u8>?> {
+  fn contents(self) -> ProofOnly<List<u8>?> {
     match self {
       :on_disk(_, _) => proof_only(none)
       :in_memory(bytes) => proof_only(some(bytes))

@@ -21,7 +21,7 @@ const max_zero_spread = 1000
 pub spec fn shows(report: [u8], found: Findings) -> Bool {
   any sections: List<Text> {
     sections.size == found.proposed.size
-      and (every turn, section in sections { is_section(section.bytes, found, turn) })
+      and (every position, section in sections { is_section(section.bytes, found, position) })
       and report.ends_with(sections.flat_map(section => section.bytes) + measured_table(found))
   }
 }
@@ -46,11 +46,11 @@ spec fn lost_turn_line(name: Text) -> [u8] {
 
 // It starts with the substance's name. It ends with a row for each of its missing peaks, and then a
 // table of any that are outside the scan.
-spec fn is_section(section: [u8], found: Findings, turn: Int) -> Bool {
-  0 <= turn < found.proposed.size
-    and section.starts_with("\n".bytes + label_of(found, turn) + "\n".bytes)
+spec fn is_section(section: [u8], found: Findings, position: Int) -> Bool {
+  0 <= position < found.proposed.size
+    and section.starts_with("\n".bytes + label_of(found, position) + "\n".bytes)
     and section.ends_with(
-      missing_rows(found, found.proposed[turn]) + outside_table(found, found.proposed[turn])
+      missing_rows(found, found.proposed[position]) + outside_table(found, found.proposed[position])
     )
 }
 
@@ -93,7 +93,7 @@ spec fn measured_table(found: Findings) -> [u8] {
 
 spec fn measured_row(found: Findings, peak: Peak) -> [u8] {
   verdict = match found.explainer(peak) {
-    some(turn) => "explained by ".bytes + label_of(found, turn)
+    some(position) => "explained by ".bytes + label_of(found, position)
     none => "unexplained".bytes
   }
 
@@ -114,13 +114,13 @@ spec fn row_of(scan: Scan, angle: [u8], spacing: [u8], strength: [u8], note: [u8
 }
 
 // A name can't break its line, and so pass for a row.
-spec fn label_of(found: Findings, turn: Int) -> [u8] {
-  require 0 <= turn < found.proposed.size
+spec fn label_of(found: Findings, position: Int) -> [u8] {
+  require 0 <= position < found.proposed.size
   claim not result.has('\n')
 
-  signed_decimal(turn + 1)
+  signed_decimal(position + 1)
     + ". ".bytes
-    + printf.replace_control_chars(found.proposed[turn].name).bytes
+    + printf.replace_control_chars(found.proposed[position].name).bytes
 }
 
 // `names` are the known names, as they were given.
@@ -137,11 +137,13 @@ pub fn text(outcome: Outcome, names: [Text] = []) -> Text {
   unexplained = explainers.count(explainer => explainer is none)
 
   // For each substance, the peaks that it's the first to explain, and any zero that they suggest.
-  new_peaks =
-    List.filled_by(found.proposed.size, turn => explained_by(turn, found.measured, explainers))
+  new_peaks = List.filled_by(
+    found.proposed.size,
+    position => explained_by(position, found.measured, explainers),
+  )
   zeros = List.filled_by(
     found.proposed.size,
-    turn => zero_from(found.scan, new_peaks[turn], found.proposed[turn]),
+    position => zero_from(found.scan, new_peaks[position], found.proposed[position]),
   )
 
   var out =
@@ -158,8 +160,8 @@ pub fn text(outcome: Outcome, names: [Text] = []) -> Text {
 
   if found.proposed.is_empty() { out.add("\nNo substance in the library matches.\n") }
 
-  sections = List.filled_by(found.proposed.size, turn => {
-    section_for(outcome, turn, new_peaks[turn], zeros[turn])
+  sections = List.filled_by(found.proposed.size, position => {
+    section_for(outcome, position, new_peaks[position], zeros[position])
   })
 
   spec summary = out.bytes
@@ -194,12 +196,12 @@ fn add_lost_turns(edit out: Text, names: [Text], matched: [Bool]) {
   }
 }
 
-fn explained_by(turn: Size, measured: [Peak], explainers: [Size?]) -> List<Peak> {
+fn explained_by(position: Size, measured: [Peak], explainers: [Size?]) -> List<Peak> {
   require explainers.size == measured.size
 
   var explained = List<Peak>()
   for at, peak in measured {
-    if explainers[at] == turn { explained.push(peak) }
+    if explainers[at] == position { explained.push(peak) }
   }
 
   explained
@@ -223,19 +225,19 @@ fn disagree(zeros: [SuggestedZero]) -> Bool {
     and highest - lowest > max_zero_spread
 }
 
-fn section_for(outcome: Outcome, turn: Size, new_peaks: [Peak], zero: SuggestedZero?) -> Text {
-  require turn < outcome.found.proposed.size
-  claim is_section(result.bytes, outcome.found, turn)
+fn section_for(outcome: Outcome, position: Size, new_peaks: [Peak], zero: SuggestedZero?) -> Text {
+  require position < outcome.found.proposed.size
+  claim is_section(result.bytes, outcome.found, position)
 
-  var out = "\n{label(outcome.found, turn)}\n"
-  if turn < outcome.known_count() { out.add("   Named with --known.\n") }
-  separate = separate_matches(new_peaks, outcome.found.proposed[turn], outcome.found.tolerance)
-  add_support(edit out, turn, new_peaks.size)
+  var out = "\n{label(outcome.found, position)}\n"
+  if position < outcome.known_count() { out.add("   Named with --known.\n") }
+  separate = separate_matches(new_peaks, outcome.found.proposed[position], outcome.found.tolerance)
+  add_support(edit out, position, new_peaks.size)
   add_zero(edit out, zero)
   add_warning(edit out, new_peaks.size, separate)
-  add_look_alikes(edit out, outcome.look_alikes[turn])
-  add_missing(edit out, outcome.found, outcome.found.proposed[turn])
-  add_outside(edit out, outcome.found, outcome.found.proposed[turn])
+  add_look_alikes(edit out, outcome.look_alikes[position])
+  add_missing(edit out, outcome.found, outcome.found.proposed[position])
+  add_outside(edit out, outcome.found, outcome.found.proposed[position])
   out
 }
 
@@ -250,8 +252,8 @@ fn add_measured(edit out: Text, found: Findings, explainers: [Size?]) {
     invariant out.bytes
       == heading + found.measured[at..].reversed().flat_map(done => measured_row(found, done))
 
-    verdict = if explainers[at] is some(turn) {
-      "explained by {label(found, turn)}"
+    verdict = if explainers[at] is some(position) {
+      "explained by {label(found, position)}"
     } else {
       "unexplained"
     }
@@ -282,11 +284,11 @@ fn separate_matches(listed: [Peak], proposed: Substance, tolerance: Tolerance) -
   count
 }
 
-fn add_support(edit out: Text, turn: Size, new_peaks: Int) {
+fn add_support(edit out: Text, position: Size, new_peaks: Int) {
   claim out.starts_with(old out)
 
   out.add(
-    "   Explains {count_peaks(new_peaks)}{if turn > 0 { " that no earlier substance did" } else { "" }}.\n"
+    "   Explains {count_peaks(new_peaks)}{if position > 0 { " that no earlier substance did" } else { "" }}.\n"
   )
 }
 
@@ -394,11 +396,11 @@ fn add_row(edit out: Text, scan: Scan, angle: Str, spacing: Str, strength: Str, 
   out.add("\n")
 }
 
-fn label(found: Findings, turn: Size) -> Text {
-  require turn < found.proposed.size
-  claim result.bytes == label_of(found, turn)
+fn label(found: Findings, position: Size) -> Text {
+  require position < found.proposed.size
+  claim result.bytes == label_of(found, position)
 
-  "{turn + 1}. {printf.replace_control_chars(found.proposed[turn].name)}"
+  "{position + 1}. {printf.replace_control_chars(found.proposed[position].name)}"
 }
 
 fn count_peaks(count: Int) -> Text { count.with_noun("peak", "peaks") }

@@ -66,7 +66,7 @@ pub data InMemory { bytes: List<u8> }
 
 pub InMemory is index.Source {
   fn size(self) -> Size { @bytes.size }
-  fn known(self) -> ProofOnly<List<u8>?> { proof_only(some(@bytes)) }
+  fn contents(self) -> ProofOnly<List<u8>?> { proof_only(some(@bytes)) }
 
   fn read_at(self, at: Size, edit into: [u8]) -> Int {
     part = @bytes[at..].first_items(into.size)

@@ -30,8 +30,8 @@ pub data Outcome { found: Findings, look_alikes: List<LookAlikes>, known_matched
 pub fn Outcome.known_count(self) -> Size { @known_matched.count(is_matched => is_matched) }
 
 pub spec fn all_were_allowed(found: Findings) -> Bool {
-  every turn, chosen in found.proposed {
-    found.stage_after(found.proposed[..turn]).allows(chosen.pattern)
+  every position, chosen in found.proposed {
+    found.stage_after(found.proposed[..position]).allows(chosen.pattern)
   }
 }
 
@@ -45,14 +45,20 @@ spec fn took_turns<S: Source>(
   found: Findings,
 ) -> Bool {
   known_matched.size <= known.size and every at, is_matched in known_matched {
-    turn = known_matched[..at].count(earlier => earlier)
+    position = known_matched[..at].count(earlier => earlier)
     if is_matched {
-      turn < found.proposed.size and any id: Id {
-        known[at].has(id) and library.name_of(contents, id) == some(found.proposed[turn].name.bytes)
+      position < found.proposed.size and any id: Id {
+        known[at].has(id)
+          and library.name_of(contents, id) == some(found.proposed[position].name.bytes)
       }
     } else {
-      turn <= found.proposed.size
-        and none_is_allowed(library, contents, known[at], found.stage_after(found.proposed[..turn]))
+      position <= found.proposed.size
+        and none_is_allowed(
+          library,
+          contents,
+          known[at],
+          found.stage_after(found.proposed[..position]),
+        )
     }
   }
 }
@@ -88,7 +94,7 @@ pub fn identify<S: Source>(
   claim if succeeds { all_were_allowed(result.found) }
 
   // It only stops when no substance in the index meets them.
-  claim if succeeds and library.known() is some(contents) {
+  claim if succeeds and library.contents() is some(contents) {
     every sought: Sought {
       not (library.has(contents, sought)
         and is_allowed(sought, result.found.stage_after(result.found.proposed)))
@@ -100,7 +106,7 @@ pub fn identify<S: Source>(
     result.known_matched.size == known.size and result.known_count() <= result.found.proposed.size
   }
 
-  claim if succeeds and library.known() is some(contents) {
+  claim if succeeds and library.contents() is some(contents) {
     took_turns(library, contents, known, result.known_matched, result.found)
   }
 
@@ -112,7 +118,7 @@ pub fn identify<S: Source>(
     invariant unexplained == found.stage_after(found.proposed).unexplained
     invariant is_ascending(unexplained) and all_were_allowed(found)
     invariant look_alikes.size == found.proposed.size and every list in lists { library.owns(list) }
-    invariant if library.known() is some(contents) {
+    invariant if library.contents() is some(contents) {
       library.hides_none(contents, lists, found.stage_after(found.proposed))
     }
 
@@ -120,7 +126,7 @@ pub fn identify<S: Source>(
     invariant known_matched.count(is_matched => is_matched) <= found.proposed.size
     invariant known_matched.size == known.size
       or known_matched.count(is_matched => is_matched) == found.proposed.size
-    invariant if library.known() is some(contents) {
+    invariant if library.contents() is some(contents) {
       took_turns(library, contents, known, known_matched, found)
     }
 
@@ -175,7 +181,7 @@ fn best_among<S: Source>(
   claim if succeeds { is_none_or_among(result, ids) }
   claim if succeeds
       and result is none
-      and library.known() is some(contents)
+      and library.contents() is some(contents)
       and library.hides_none(contents, lists, sample.stage) {
     none_is_allowed(library, contents, ids, sample.stage)
   }
@@ -183,7 +189,7 @@ fn best_among<S: Source>(
   var narrowed = List<Shortlist>()
   for at, list in lists {
     invariant every kept in narrowed { library.owns(kept) and kept.is_among(ids) }
-    invariant if library.known() is some(contents)
+    invariant if library.contents() is some(contents)
         and (every one in lists { library.is_current(contents, one) }) {
       (every kept in narrowed { library.is_current(contents, kept) }) and every sought: Sought {
         if ids.has(sought.id) and is_on(lists[..at], sought) { is_on(narrowed, sought) }
@@ -215,7 +221,7 @@ fn best_of<S: Source>(
   }
 
   claim if succeeds
-      and library.known() is some(contents)
+      and library.contents() is some(contents)
       and (every list in old lists { library.is_current(contents, list) }) {
     (every list in lists { library.is_current(contents, list) }) and every sought: Sought {
       if is_on(old lists, sought) and is_allowed(sought, sample.stage) {
@@ -233,7 +239,7 @@ fn best_of<S: Source>(
   var leader: Leader? = none, buffer = List<u8>()
   order = lists.sorted_indexes((one, other) => one.ceiling > other.ceiling)
   for done, at in order {
-    invariant if library.known() is some(contents)
+    invariant if library.contents() is some(contents)
         and (every list in old lists { library.is_current(contents, list) }) {
       (every list in lists { library.is_current(contents, list) }) and every sought: Sought {
         every k, list in old lists {
@@ -286,7 +292,7 @@ fn challenge<S: Source>(
   }
 
   claim if succeeds
-      and library.known() is some(contents)
+      and library.contents() is some(contents)
       and library.is_current(contents, old list) {
     library.is_current(contents, list) and every sought: Sought {
       if (old list).has(sought) and is_allowed(sought, sample.stage) {
@@ -325,7 +331,7 @@ fn sift_all<S: Source>(
     every rival in result { library.has_block(rival.id.block) }
   }
 
-  claim if succeeds and library.known() is some(contents) {
+  claim if succeeds and library.contents() is some(contents) {
     were_sifted(library, contents, old lists, lists, next_sieve.stage)
   }
 
@@ -341,7 +347,7 @@ fn sift_all<S: Source>(
   proof {
     index.owns_all(library, passed_by_share, lists)
     has_all_rivals(library, alike_by_share, rivals)
-    if library.known() is some(contents) {
+    if library.contents() is some(contents) {
       sifts_every_list(library, contents, before, shares, passed_by_share, lists, next_sieve.stage)
     }
   }
@@ -397,7 +403,7 @@ fn sift_some<S: Source>(
 
   var passed = List<Shortlist>(), alike = List<Contender>(), buffer = List<u8>()
   for at, list in lists {
-    invariant if library.known() is some(contents) {
+    invariant if library.contents() is some(contents) {
       were_sifted(library, contents, lists[..at], passed, next_sieve.stage)
     }
 

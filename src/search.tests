@@ -477,7 +477,7 @@ type Changing { file: InMemory, changed_at: Int }
 
 Changing is Source {
   fn size(self) -> Size { @file.size() }
-  fn known(self) -> ProofOnly<List<u8>?> { proof_only(none) }
+  fn contents(self) -> ProofOnly<List<u8>?> { proof_only(none) }
 
   fn read_at(self, at: Size, edit into: [u8]) -> Int {
     count = @file.read_at(at, edit into)

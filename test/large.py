@@ -102,7 +102,7 @@ for known, listed in [
     options = [f"--known=S{id}" for id in known]
     report = powder("identify", "library.idx", "peaks.txt", "--tolerance", "2%", *options)
     named = re.findall(r"^(\d+)\. S(\d+)\n   Named with --known\.$", report, re.MULTILINE)
-    assert named == [(str(turn + 1), str(id)) for turn, id in enumerate(known)]
+    assert named == [(str(position + 1), str(id)) for position, id in enumerate(known)]
 
 # A scan that stops at 40 degrees finds a substance however much of it lies beyond, so long as it
 # reaches two of its four strongest peaks. Fewer than five peaks could as well be another's.

@@ -18,7 +18,9 @@ spec fn Index.is_shortlist_of(
 spec fn Index.are_shortlists_of(self, share: Share, lists: [Shortlist], stage: Stage) -> Bool {
   lists.size == share.to - share.from and every k, list in lists {
     @owns(list)
-      and if @known() is some(contents) { @is_shortlist_of(contents, share.from + k, list, stage) }
+      and if @contents() is some(contents) {
+        @is_shortlist_of(contents, share.from + k, list, stage)
+      }
   }
 }
 

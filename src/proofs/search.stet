@@ -26,7 +26,7 @@ spec fn is_sifted<S: Source>(
 
   (every list in sifted.0 { library.owns(list) })
     and (every rival in sifted.1 { library.has_block(rival.id.block) })
-    and if library.known() is some(contents) {
+    and if library.contents() is some(contents) {
       were_sifted(library, contents, lists, sifted.0, stage)
     }
 }
