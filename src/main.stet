@@ -8,6 +8,7 @@ import ./angles { Instrument, Wavelength, Zero }
 import ./bins
 import ./index
 import ./index_format
+import ./known_names { KnownName, Turn }
 import ./notation { Ends }
 import ./old_index
 import ./packing
@@ -15,7 +16,6 @@ import ./peaks { Peak, Tolerance }
 import ./report
 import ./scans { Scan }
 import ./search
-import ./shortlist { Id }
 
 // Identifies crystalline powders from their X-ray diffraction peaks.
 data Options { command: Command }
@@ -224,7 +224,8 @@ fn identify(
   claim if succeeds {
     any search_index returned outcome {
       io.printed() is some(printed)
-        and report.tells_of_lost_turns(printed, names, outcome.known_matched)
+        and outcome.turns.map(turn => turn.name) == names
+        and report.tells_of_passed_over(printed, outcome.turns)
     }
   }
 
@@ -236,20 +237,18 @@ fn identify(
     }
   }
 
-  io.with_stdout(add => add(report.text(outcome, names)))
-  warn_of_lost_turns(names, outcome.known_matched)
+  io.with_stdout(add => add(report.text(outcome)))
+  warn_of_passed_over(outcome.turns)
   if outcome.found.proposed.is_empty() { exit_no_match } else { 0 }
 }
 
 // The report says so too, but it may be going to a file.
-fn warn_of_lost_turns(names: [Text], matched: [Bool]) {
-  require matched.size == names.size
+fn warn_of_passed_over(turns: [Turn]) {
+  for turn in turns {
+    if not turn.is_passed_over { continue }
 
-  for at, name in names {
-    if matched[at] { continue }
-
-    warning =
-      "--known \"{name}\" was passed over: it doesn't fit the peaks that were left at its turn"
+    reason = "it doesn't fit the peaks that were left at its turn"
+    warning = "--known \"{turn.name}\" was passed over: {reason}"
     Log.line("powder: {system.unquoted_line(warning)}")
   }
 }
@@ -299,19 +298,19 @@ fn search_index(
   search.identify(opened, measured, tolerance, scan, known)
 }
 
-// Returns the substances that answer to each name.
-fn look_up(names: [Text], library: index.Index<Stored>, file: cli.File) -> List<Set<Id>> {
+// Finds the substances that answer to each name.
+fn look_up(names: [Text], library: index.Index<Stored>, file: cli.File) -> List<KnownName> {
   claim if succeeds {
-    result.size == names.size and every ids in result { not ids.is_empty() }
+    result.map(given => given.name) == names and every given in result { not given.ids.is_empty() }
   }
 
   claim if succeeds and library.contents() is some(contents) {
-    every at, name in names {
-      library.are_answering(contents, result[at], system.raw_name_bytes(name))
+    every given in result {
+      library.are_answering(contents, given.ids, system.raw_name_bytes(given.name))
     }
   }
 
-  var known = List<Set<Id>>()
+  var known = List<KnownName>()
   for name in names {
     ids = library.answering(system.raw_name_bytes(name))
     if ids.is_empty() {
@@ -320,7 +319,7 @@ fn look_up(names: [Text], library: index.Index<Stored>, file: cli.File) -> List<
       fail refusal(file, "no substance in it is called \"{name}\": {hint}")
     }
 
-    known.push(ids)
+    known.push(KnownName { name, ids })
   }
 
   known

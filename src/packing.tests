@@ -38,7 +38,7 @@ test "wherever a library is cut, nothing is lost" (size: u8, step: u8) {
   expect pieces.flatten() == text.bytes
   outcome = search_for_cards(index_of_pieces(pieces))
   expect outcome.found.proposed.map(proposed => proposed.name) == ["a", "b", "c"]
-  expect outcome.look_alikes[0].names == ["d"]
+  expect outcome.choices[0].look_alikes.names == ["d"]
 }
 
 test "the first mistake is refused with its line in the whole library" (size: u8, step: u8) {

@@ -3,6 +3,7 @@
 import printf
 import ./angles { Instrument, SuggestedZero }
 import ./findings { Findings }
+import ./known_names { Turn }
 import ./peaks { Angle, Number, Peak, Spacing, Tolerance, is_within }
 import ./scans { Scan }
 import ./search { LookAlikes, Outcome }
@@ -26,18 +27,16 @@ pub spec fn shows(report: [u8], found: Findings) -> Bool {
   }
 }
 
-// It has a line for each known name whose turn proposed nothing, in the order given.
-pub spec fn tells_of_lost_turns(report: [u8], names: [Text], matched: [Bool]) -> Bool {
-  matched.size == names.size and report.contains(lost_turn_lines(names, matched))
+// It has a line for each known name that was passed over, in the order given.
+pub spec fn tells_of_passed_over(report: [u8], turns: [Turn]) -> Bool {
+  report.contains(passed_over_lines(turns))
 }
 
-spec fn lost_turn_lines(names: [Text], matched: [Bool]) -> [u8] {
-  require matched.size == names.size
-
-  range_list(0, names.size).flat_map(at => if matched[at] { [] } else { lost_turn_line(names[at]) })
+spec fn passed_over_lines(turns: [Turn]) -> [u8] {
+  turns.flat_map(turn => if turn.is_passed_over { passed_over_line(turn.name) } else { [] })
 }
 
-spec fn lost_turn_line(name: Text) -> [u8] {
+spec fn passed_over_line(name: Text) -> [u8] {
   "Take care: --known \"".bytes
     + printf.replace_control_chars(name).bytes
     + "\" was passed over. ".bytes
@@ -123,12 +122,10 @@ spec fn label_of(found: Findings, position: Int) -> [u8] {
     + printf.replace_control_chars(found.proposed[position].name).bytes
 }
 
-// `names` are the known names, as they were given.
-pub fn text(outcome: Outcome, names: [Text] = []) -> Text {
-  require names.size == outcome.known_matched.size
+pub fn text(outcome: Outcome) -> Text {
   claim never panics
   claim shows(result.bytes, outcome.found)
-  claim tells_of_lost_turns(result.bytes, names, outcome.known_matched)
+  claim tells_of_passed_over(result.bytes, outcome.turns)
 
   found = outcome.found
 
@@ -150,7 +147,7 @@ pub fn text(outcome: Outcome, names: [Text] = []) -> Text {
     "{count_peaks(found.measured.size)} measured: {found.measured.size - unexplained} explained, "
   out.add("{unexplained} unexplained. The tolerance is {found.tolerance}.\n")
   add_scan(edit out, found.scan)
-  add_lost_turns(edit out, names, outcome.known_matched)
+  add_passed_over(edit out, outcome.turns)
   if disagree(zeros.filter_map(zero => zero)) {
     limit = "{number_text(max_zero_spread)} degrees"
     out.add(
@@ -182,16 +179,15 @@ fn add_scan(edit out: Text, scan: Scan) {
   }
 }
 
-fn add_lost_turns(edit out: Text, names: [Text], matched: [Bool]) {
-  require matched.size == names.size
-  claim out.bytes == old out.bytes + lost_turn_lines(names, matched)
+fn add_passed_over(edit out: Text, turns: [Turn]) {
+  claim out.bytes == old out.bytes + passed_over_lines(turns)
 
-  for at, name in names {
-    invariant out.bytes == old out.bytes + lost_turn_lines(names[..at], matched[..at])
+  for at, turn in turns {
+    invariant out.bytes == old out.bytes + passed_over_lines(turns[..at])
 
-    if matched[at] { continue }
+    if not turn.is_passed_over { continue }
 
-    out.add("Take care: --known \"{printf.replace_control_chars(name)}\" was passed over. ")
+    out.add("Take care: --known \"{printf.replace_control_chars(turn.name)}\" was passed over. ")
     out.add("It doesn't fit the peaks that were left, or the scan is too short.\n")
   }
 }
@@ -230,12 +226,12 @@ fn section_for(outcome: Outcome, position: Size, new_peaks: [Peak], zero: Sugges
   claim is_section(result.bytes, outcome.found, position)
 
   var out = "\n{label(outcome.found, position)}\n"
-  if position < outcome.known_count() { out.add("   Named with --known.\n") }
+  if outcome.choices[position].is_named { out.add("   Named with --known.\n") }
   separate = separate_matches(new_peaks, outcome.found.proposed[position], outcome.found.tolerance)
   add_support(edit out, position, new_peaks.size)
   add_zero(edit out, zero)
   add_warning(edit out, new_peaks.size, separate)
-  add_look_alikes(edit out, outcome.look_alikes[position])
+  add_look_alikes(edit out, outcome.choices[position].look_alikes)
   add_missing(edit out, outcome.found, outcome.found.proposed[position])
   add_outside(edit out, outcome.found, outcome.found.proposed[position])
   out

@@ -1,10 +1,15 @@
 import random
 import ./notation
 import ./samples { card, copper, peaks_of, sample, scan_over }
+import ./search { Choice }
 
-fn text_without_look_alikes(found: Findings) -> Text {
-  text(Outcome { found, look_alikes: List.filled(found.proposed.size, LookAlikes {}) })
+// The report if each proposed substance has these look-alikes.
+fn text_with(found: Findings, look_alikes: LookAlikes) -> Text {
+  choices = List.filled(found.proposed.size, Choice { is_named: false, look_alikes })
+  text(Outcome { found, choices, turns: [] })
 }
+
+fn text_without_look_alikes(found: Findings) -> Text { text_with(found, LookAlikes {}) }
 
 test "the report shows each match, what it's missing, and every measured peak" {
   var found = sample([(1_5000, 7), (3_0000, 900), (2_0000, 450), (2_5000, 30), (2_0000, 5)])
@@ -112,22 +117,22 @@ test "every measured peak has a row of its own" (spacings: List<Spacing>, known:
 test "a name can't send commands to the terminal" {
   var found = sample([(100, 1)])
   expect found.propose(card("a\u{1b}[2J\nb", [(100, 1)]))
-  report = text(Outcome { found, look_alikes: [LookAlikes { names: ["c\u{1b}"] }] })
+  report = text_with(found, LookAlikes { names: ["c\u{1b}"] })
   expect report.contains("1. a\u{fffd}[2J\u{fffd}b\n") and report.contains("be: c\u{fffd}\n")
 }
 
 test "nor can a name that was passed over, which keeps its accents" {
-  outcome = Outcome { found: sample([(100, 1)]), look_alikes: [], known_matched: [false] }
-  expect text(outcome, ["é\u{1b}[2J\nb"]).contains("--known \"é\u{fffd}[2J\u{fffd}b\" was passed")
+  turn = Turn { name: "é\u{1b}[2J\nb", is_passed_over: true }
+  outcome = Outcome { found: sample([(100, 1)]), choices: [], turns: [turn] }
+  expect text(outcome).contains("--known \"é\u{fffd}[2J\u{fffd}b\" was passed")
 }
 
 test "three look-alikes are named, and the rest are counted" {
   var found = sample([(100, 1)])
   expect found.propose(card("x", [(100, 1)]))
   named = "   Could also be: a\n   Could also be: b\n   Could also be: c\n"
-  expect text(Outcome { found, look_alikes: [LookAlikes { names: ["a", "b", "c"] }] })
-    .contains("{named}   All")
-  expect text(Outcome { found, look_alikes: [LookAlikes { names: ["a", "b", "c"], unnamed: 2 }] })
+  expect text_with(found, LookAlikes { names: ["a", "b", "c"] }).contains("{named}   All")
+  expect text_with(found, LookAlikes { names: ["a", "b", "c"], unnamed: 2 })
     .contains("{named}   Could also be 2 others.\n   All")
 }
 

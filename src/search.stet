@@ -7,6 +7,7 @@ import ./findings { Findings }
 import ./fit { Sample }
 import ./index { Index, Source }
 import ./jobs
+import ./known_names { KnownName, Turn, proposed_in }
 import ./peaks { Peak, Tolerance, is_ascending }
 import ./rules { Stage, has_new_peak }
 import ./scans { Scan }
@@ -21,13 +22,12 @@ const look_alikes_named = 3
 // have almost the same pattern. Only the best few are named, best first.
 pub data LookAlikes { names: List<Text> = [], unnamed: Size = 0 }
 
-// Each proposed substance has its look-alikes at the same position. `known_matched` says, for each
-// known name, whether its turn proposed a substance.
-pub data Outcome { found: Findings, look_alikes: List<LookAlikes>, known_matched: List<Bool> = [] }
-  where look_alikes.size == found.proposed.size
+// How a proposed substance was chosen: in a known name's turn or not, and over which others.
+pub data Choice { is_named: Bool, look_alikes: LookAlikes }
 
-// How many of the proposed substances were known. They're the first ones.
-pub fn Outcome.known_count(self) -> Size { @known_matched.count(is_matched => is_matched) }
+// Each proposed substance has its choice at the same position.
+pub data Outcome { found: Findings, choices: List<Choice>, turns: List<Turn> }
+  where choices.size == found.proposed.size
 
 pub spec fn all_were_allowed(found: Findings) -> Bool {
   every position, chosen in found.proposed {
@@ -35,30 +35,24 @@ pub spec fn all_were_allowed(found: Findings) -> Bool {
   }
 }
 
-// The first substances were proposed for the known names, in order. A name only lost its turn if
+// The first substances were proposed for the known names, in order. A name was only passed over if
 // nothing that answers to it met the conditions then.
 spec fn took_turns<S: Source>(
   library: Index<S>,
   contents: [u8],
-  known: [Set<Id>],
-  known_matched: [Bool],
+  known: [KnownName],
+  turns: [Turn],
   found: Findings,
 ) -> Bool {
-  known_matched.size <= known.size and every at, is_matched in known_matched {
-    position = known_matched[..at].count(earlier => earlier)
-    if is_matched {
-      position < found.proposed.size and any id: Id {
-        known[at].has(id)
-          and library.name_of(contents, id) == some(found.proposed[position].name.bytes)
-      }
-    } else {
+  turns.size <= known.size and every at, turn in turns {
+    (ids, position) = (known[at].ids, proposed_in(turns[..at]))
+    if turn.is_passed_over {
       position <= found.proposed.size
-        and none_is_allowed(
-          library,
-          contents,
-          known[at],
-          found.stage_after(found.proposed[..position]),
-        )
+        and none_is_allowed(library, contents, ids, found.stage_after(found.proposed[..position]))
+    } else {
+      position < found.proposed.size and any id: Id {
+        ids.has(id) and library.name_of(contents, id) == some(found.proposed[position].name.bytes)
+      }
     }
   }
 }
@@ -75,13 +69,12 @@ spec fn none_is_allowed<S: Source>(
   }
 }
 
-// `known` has, for each known name in turn, the substances that answer to it.
 pub fn identify<S: Source>(
   library: Index<S>,
   measured: [Peak],
   tolerance: Tolerance,
   scan: Scan = Scan {},
-  known: [Set<Id>] = [],
+  known: [KnownName] = [],
 ) -> Outcome {
   claim never panics
   claim if succeeds {
@@ -103,41 +96,41 @@ pub fn identify<S: Source>(
 
   // Every known name has its turn before the search chooses anything by itself.
   claim if succeeds {
-    result.known_matched.size == known.size and result.known_count() <= result.found.proposed.size
+    result.turns.map(turn => turn.name) == known.map(given => given.name)
+      and proposed_in(result.turns) <= result.found.proposed.size
   }
 
   claim if succeeds and library.contents() is some(contents) {
-    took_turns(library, contents, known, result.known_matched, result.found)
+    took_turns(library, contents, known, result.turns, result.found)
   }
 
-  var found = Findings.new(measured, tolerance, scan), look_alikes = List<LookAlikes>()
-  var unexplained = copy found.measured, known_matched = List<Bool>()
+  var found = Findings.new(measured, tolerance, scan), choices = List<Choice>()
+  var unexplained = copy found.measured, turns = List<Turn>()
   var sieve = Sieve.new(found.measured, unexplained, tolerance, scan.spacings())
   var lists = library.shortlists(bins.around(measured, tolerance), sieve)
   loop {
     invariant unexplained == found.stage_after(found.proposed).unexplained
     invariant is_ascending(unexplained) and all_were_allowed(found)
-    invariant look_alikes.size == found.proposed.size and every list in lists { library.owns(list) }
+    invariant choices.size == found.proposed.size and every list in lists { library.owns(list) }
     invariant if library.contents() is some(contents) {
       library.hides_none(contents, lists, found.stage_after(found.proposed))
     }
 
-    invariant known_matched.size <= known.size
-    invariant known_matched.count(is_matched => is_matched) <= found.proposed.size
-    invariant known_matched.size == known.size
-      or known_matched.count(is_matched => is_matched) == found.proposed.size
+    invariant turns.size <= known.size
+    invariant proposed_in(turns) <= found.proposed.size
+    invariant turns.size == known.size or proposed_in(turns) == found.proposed.size
     invariant if library.contents() is some(contents) {
-      took_turns(library, contents, known, known_matched, found)
+      took_turns(library, contents, known, turns, found)
     }
 
     sample = Sample.new(found.measured, unexplained, tolerance, scan.spacings())
-    Leader { contender, pattern } = if known.get(known_matched.size) is some(ids) {
-      best = best_among(library, ids, lists, sample, sieve)
-      known_matched.push(best is not none)
+    is_named = turns.size < known.size
+    Leader { contender, pattern } = if known.get(turns.size) is some(given) {
+      best = best_among(library, given.ids, lists, sample, sieve)
+      turns.push(Turn { name: given.name, is_passed_over: best is none })
       best else continue
     } else {
-      best_of(library, edit lists, sample, sieve)
-        else return Outcome { found, look_alikes, known_matched }
+      best_of(library, edit lists, sample, sieve) else return Outcome { found, choices, turns }
     }
 
     chosen = Substance { name: library.name(contender.id), pattern }
@@ -150,7 +143,7 @@ pub fn identify<S: Source>(
     new_codes = new_peaks.reversed().map(peak => codes_in(tolerance.window(peak.spacing)))
     var alike = sift_all(library, edit lists, Round { found, sample, new_peaks, new_codes }, sieve)
     alike.retain(rival => rival.id != contender.id)
-    look_alikes.push(name_the_best(library, alike))
+    choices.push(Choice { is_named, look_alikes: name_the_best(library, alike) })
     proof has_new_peak(sample.stage, chosen.pattern)
     is_new = found.propose(chosen)
     prove is_new

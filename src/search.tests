@@ -21,8 +21,11 @@ fn search_file(
   known: [Text],
 ) -> Outcome {
   library = opened(file)
-  identify(library, measured, tolerance, scan, known.map(name => library.answering(name)))
+  looked_up = known.map(name => KnownName { name, ids: library.answering(name) })
+  identify(library, measured, tolerance, scan, looked_up)
 }
+
+fn Outcome.look_alikes(self) -> List<LookAlikes> { @choices.map(choice => choice.look_alikes) }
 
 fn names_found(library: [Substance], measured: [(Spacing, Int)], known: [Text] = []) -> List<Text> {
   outcome_of(library, measured, known).found.proposed.map(proposed => proposed.name)
@@ -88,7 +91,7 @@ test "substances that would explain the same peaks are named, best first" {
   ]
   outcome = outcome_of(library, [(1000, 100), (2000, 70), (3000, 40), (4000, 5), (5000, 5)])
   expect outcome.found.proposed.map(proposed => proposed.name) == ["exact", "minor"]
-  expect outcome.look_alikes.map(alike => alike.names) == [["near", "far"], ["minor's twin"]]
+  expect outcome.look_alikes().map(alike => alike.names) == [["near", "far"], ["minor's twin"]]
 }
 
 test "a faint peak beside an explained one doesn't hide the best second substance" {
@@ -155,7 +158,7 @@ test "peaks outside the scan lose neither the best fit nor a place among the loo
     + [card("twin", measured + [(1_5000, 100), (1_6000, 100)])]
   outcome = outcome_between(library, measured, 2_0000, 5_0000)
   expect outcome.found.proposed.map(proposed => proposed.name) == ["exact"]
-  expect outcome.look_alikes[0].names == ["twin", "near", "near"]
+  expect outcome.look_alikes()[0].names == ["twin", "near", "near"]
 }
 
 test "known substances go first, in the order given, and the search goes on" {
@@ -185,11 +188,11 @@ test "a name's turn goes to its best fit, or the first of a tie, and any may be 
     + [card("x, first", near), card("x, second", near), card("exact", measured)]
   outcome = outcome_of(library, measured, ["x"])
   expect outcome.found.proposed.map(proposed => proposed.name) == ["x, first"]
-  expect outcome.look_alikes
+  expect outcome.look_alikes()
     == [LookAlikes { names: ["exact", "x, second", "x, far"], unnamed: block_size - 2 }]
 }
 
-test "a known substance that doesn't meet the conditions loses its turn, and no other's" {
+test "a known substance that doesn't meet the conditions is passed over, and no other is" {
   library = [
     card("main", [(1000, 100), (2000, 70)]),
     card("minor", [(4000, 100), (5000, 60)]),
@@ -202,7 +205,7 @@ test "a known substance that doesn't meet the conditions loses its turn, and no 
   known: List<Text> = ["absent", "one key", "mostly missing", "minor", "minor's twin", "minor"]
   outcome = outcome_of(library, measured, known)
   expect outcome.found.proposed.map(proposed => proposed.name) == ["minor", "main"]
-  expect outcome.known_matched == [false, false, false, true, false, false]
+  expect outcome.turns.map(turn => turn.is_passed_over) == [true, true, true, false, true, true]
 }
 
 test "a name that's given twice has two turns" {
@@ -313,12 +316,18 @@ fn expect_plain_outcome(
   expect search_file(excerpt, measured, tolerance, scan, known) == outcome
 
   expected = plain.proposals(library, measured, tolerance, scan.range?.spacings, known)
-  expect outcome.known_matched
-    == List.filled_by(known.size, at => expected.any(proposal => proposal.known_at == at))
+  expect outcome.turns == List.filled_by(known.size, at => Turn {
+    name: known[at],
+    is_passed_over: not expected.any(proposal => proposal.known_at == at),
+  })
+
   expect outcome.found.proposed == expected.map(proposal => proposal.chosen)
-  expect outcome.look_alikes == expected.map(proposal => LookAlikes {
-    names: proposal.look_alikes.first_items(3),
-    unnamed: max(proposal.look_alikes.size - 3, 0),
+  expect outcome.choices == expected.map(proposal => Choice {
+    is_named: proposal.known_at is not none,
+    look_alikes: LookAlikes {
+      names: proposal.look_alikes.first_items(3),
+      unnamed: max(proposal.look_alikes.size - 3, 0),
+    },
   })
 }
 
@@ -416,7 +425,7 @@ test "mixtures with faint peaks at the edges of windows come out as in the plain
 test "known substances come out as in the plain search" (seed: u32) {
   var rng = random.new(seed)
 
-  // There are so few spacings and families that ties, look-alikes and lost turns are all common.
+  // There are so few spacings and families that ties, look-alikes and passing over are common.
   places = List.filled_by(12, _ => 1_0000 + rng.below(3_0000))
   patterns = List.filled_by(30, _ => List.filled_by(2 + rng.below(4), _ => Peak {
     spacing: places[rng.below(places.size)] - 40 + rng.below(81),

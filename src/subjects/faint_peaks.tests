@@ -169,5 +169,5 @@ test "peaks that no scan would show change no answer, however many are listed" (
 
   expect after.found.proposed.map(found => found.name)
     == before.found.proposed.map(found => found.name)
-  expect after.look_alikes == before.look_alikes
+  expect after.choices == before.choices
 }

@@ -280,7 +280,7 @@ test "a known substance that doesn't fit is warned of, and changes nothing else"
   })
 }
 
-test "a name that's repeated has a line for each turn that it loses" with scenarios {
+test "a name that's repeated has a line each time that it's passed over" with scenarios {
   with_each_version(standards, () => {
     write_file("sand.txt", spiked_sand)
     printed = run_command("identify library.idx sand.txt" + " --known Corundum".repeat(3)).stdout

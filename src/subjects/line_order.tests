@@ -60,7 +60,7 @@ test "the order of a substance's lines changes no answer, and the first of twins
   names = after.found.proposed.map(found => found.name)
   expect names.all(name => name.to_int() is some(id) and id < originals.size)
   expect names == before.found.proposed.map(found => found.name)
-  expect after.look_alikes == before.look_alikes
+  expect after.choices == before.choices
 }
 
 // This needs no model, so it can't share a mistake with one.
@@ -85,5 +85,5 @@ test "shuffling a measurement's lines, or repeating some, changes no answer" (se
   tolerance = Tolerance { basis_points: 50 }
   before = search.identify(library, measured, tolerance)
   after = search.identify(library, rewritten, tolerance)
-  expect after.found.proposed == before.found.proposed and after.look_alikes == before.look_alikes
+  expect after.found.proposed == before.found.proposed and after.choices == before.choices
 }
