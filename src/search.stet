@@ -35,6 +35,12 @@ pub spec fn all_were_allowed(found: Findings) -> Bool {
   }
 }
 
+// The choices that the turns made come first, and just those are marked as named.
+spec fn are_named_for(choices: [Choice], turns: [Turn]) -> Bool {
+  proposed_in(turns) <= choices.size
+    and every position, choice in choices { choice.is_named == (position < proposed_in(turns)) }
+}
+
 // The first substances were proposed for the known names, in order. A name was only passed over if
 // nothing that answers to it met the conditions then.
 spec fn took_turns<S: Source>(
@@ -97,63 +103,133 @@ pub fn identify<S: Source>(
   // Every known name has its turn before the search chooses anything by itself.
   claim if succeeds {
     result.turns.map(turn => turn.name) == known.map(given => given.name)
-      and proposed_in(result.turns) <= result.found.proposed.size
+      and are_named_for(result.choices, result.turns)
   }
 
   claim if succeeds and library.contents() is some(contents) {
     took_turns(library, contents, known, result.turns, result.found)
   }
 
-  var found = Findings.new(measured, tolerance, scan), choices = List<Choice>()
-  var unexplained = copy found.measured, turns = List<Turn>()
-  var sieve = Sieve.new(found.measured, unexplained, tolerance, scan.spacings())
-  var lists = library.shortlists(bins.around(measured, tolerance), sieve)
-  loop {
-    invariant unexplained == found.stage_after(found.proposed).unexplained
-    invariant is_ascending(unexplained) and all_were_allowed(found)
-    invariant choices.size == found.proposed.size and every list in lists { library.owns(list) }
+  var search = Search.start(library, measured, tolerance, scan)
+  turns = search.take_turns(library, known)
+  while best_of(library, edit search.lists, search.sample, search.sieve) is some(best) {
+    invariant search.is_sound(library) and is_about(search.found, measured, tolerance, scan)
+    invariant are_named_for(search.choices, turns)
     invariant if library.contents() is some(contents) {
-      library.hides_none(contents, lists, found.stage_after(found.proposed))
+      took_turns(library, contents, known, turns, search.found)
     }
 
-    invariant turns.size <= known.size
-    invariant proposed_in(turns) <= found.proposed.size
-    invariant turns.size == known.size or proposed_in(turns) == found.proposed.size
-    invariant if library.contents() is some(contents) {
-      took_turns(library, contents, known, turns, found)
-    }
-
-    sample = Sample.new(found.measured, unexplained, tolerance, scan.spacings())
-    is_named = turns.size < known.size
-    Leader { contender, pattern } = if known.get(turns.size) is some(given) {
-      best = best_among(library, given.ids, lists, sample, sieve)
-      turns.push(Turn { name: given.name, is_passed_over: best is none })
-      best else continue
-    } else {
-      best_of(library, edit lists, sample, sieve) else return Outcome { found, choices, turns }
-    }
-
-    chosen = Substance { name: library.name(contender.id), pattern }
-    new_peaks = unexplained.filter(peak => found.has_match(chosen, peak))
-    unexplained = found.left_by(chosen, unexplained)
-
-    sieve = Sieve.new(found.measured, unexplained, tolerance, scan.spacings())
-
-    // The widest come first, since they rule out the most look-alikes.
-    new_codes = new_peaks.reversed().map(peak => codes_in(tolerance.window(peak.spacing)))
-    var alike = sift_all(library, edit lists, Round { found, sample, new_peaks, new_codes }, sieve)
-    alike.retain(rival => rival.id != contender.id)
-    choices.push(Choice { is_named, look_alikes: name_the_best(library, alike) })
-    proof has_new_peak(sample.stage, chosen.pattern)
-    is_new = found.propose(chosen)
-    prove is_new
-    prove sieve.stage == found.stage_after(found.proposed)
-    prove every sought: Sought {
-      if is_allowed(sought, sieve.stage) { is_allowed(sought, sample.stage) }
-    } by {
-      rules.was_allowed_before(sample.stage, sieve.stage, sought.pattern)
-    }
+    search.propose(library, best, is_named: false)
   }
+
+  Outcome { found: take search.found, choices: take search.choices, turns }
+}
+
+// A search between two rounds. The sample, the sieve and the lists are those for the next one.
+type Search {
+  found: Findings,
+  choices: List<Choice>,
+  unexplained: List<Peak>,
+  sample: Sample,
+  sieve: Sieve,
+  lists: List<Shortlist>,
+}
+
+fn Search.start<S: Source>(
+  library: Index<S>,
+  measured: [Peak],
+  tolerance: Tolerance,
+  scan: Scan,
+) -> Search {
+  claim never panics
+  claim if succeeds {
+    result.is_sound(library)
+      and is_about(result.found, measured, tolerance, scan)
+      and result.found.proposed.is_empty()
+  }
+
+  found = Findings.new(measured, tolerance, scan)
+  unexplained = copy found.measured
+  sample = Sample.new(found.measured, unexplained, tolerance, scan.spacings())
+  sieve = Sieve.new(found.measured, unexplained, tolerance, scan.spacings())
+  lists = library.shortlists(bins.around(measured, tolerance), sieve)
+  Search { found, choices: [], unexplained, sample, sieve, lists }
+}
+
+// Gives each known name its turn, which proposes the best of the substances that answer to it.
+fn Search.take_turns<S: Source>(edit self, library: Index<S>, known: [KnownName]) -> List<Turn> {
+  proved require @is_sound(library) and @found.proposed.is_empty()
+  claim never panics
+  claim if succeeds {
+    @is_sound(library)
+      and continues(@found, old @found)
+      and result.map(turn => turn.name) == known.map(given => given.name)
+      and @found.proposed.size == proposed_in(result)
+      and every choice in @choices { choice.is_named }
+  }
+
+  claim if succeeds and library.contents() is some(contents) {
+    took_turns(library, contents, known, result, @found)
+  }
+
+  var turns = List<Turn>()
+  for at, given in known {
+    invariant @is_sound(library) and continues(@found, old @found)
+    invariant turns.size == at and every done, turn in turns { turn.name == known[done].name }
+    invariant @found.proposed.size == proposed_in(turns)
+    invariant every choice in @choices { choice.is_named }
+    invariant if library.contents() is some(contents) {
+      took_turns(library, contents, known, turns, @found)
+    }
+
+    best = best_among(library, given.ids, @lists, @sample, @sieve)
+    turns.push(Turn { name: given.name, is_passed_over: best is none })
+    if best is some(leader) { @propose(library, leader, is_named: true) }
+  }
+
+  turns
+}
+
+// Adds the leader to the findings, with its look-alikes, and gets ready for the next round.
+fn Search.propose<S: Source>(edit self, library: Index<S>, leader: Leader, is_named: Bool) {
+  proved require @is_sound(library)
+  proved require @sample.stage.allows(leader.pattern)
+    and library.has_block(leader.contender.id.block)
+  claim never panics
+  claim if succeeds {
+    @is_sound(library)
+      and continues(@found, old @found)
+      and @found.proposed.size == (old @found).proposed.size + 1
+      and (old @choices).is_prefix_of(@choices)
+      and @choices[(old @choices).size].is_named == is_named
+  }
+
+  claim if succeeds and library.contents() is some(contents) {
+    library.name_of(contents, leader.contender.id)
+      == some(@found.proposed[(old @found).proposed.size].name.bytes)
+  }
+
+  (tolerance, scanned) = (@found.tolerance, @found.scan.spacings())
+  chosen = Substance { name: library.name(leader.contender.id), pattern: leader.pattern }
+  round = Round.new(@found, @sample, @unexplained.filter(peak => @found.has_match(chosen, peak)))
+  @unexplained = @found.left_by(chosen, @unexplained)
+  @sieve = Sieve.new(@found.measured, @unexplained, tolerance, scanned)
+
+  var alike = sift_all(library, edit @lists, round, @sieve)
+  alike.retain(rival => rival.id != leader.contender.id)
+  @choices.push(Choice { is_named, look_alikes: name_the_best(library, alike) })
+
+  proof has_new_peak(@sample.stage, chosen.pattern)
+  is_new = @found.propose(chosen)
+  prove is_new
+  prove @sieve.stage == @found.stage_after(@found.proposed)
+  prove every sought: Sought {
+    if is_allowed(sought, @sieve.stage) { is_allowed(sought, @sample.stage) }
+  } by {
+    rules.was_allowed_before(@sample.stage, @sieve.stage, sought.pattern)
+  }
+
+  @sample = Sample.new(@found.measured, @unexplained, tolerance, scanned)
 }
 
 // Returns the best contender that has one of the ids. The lists keep the others, as look-alikes and
@@ -302,7 +378,18 @@ fn challenge<S: Source>(
 }
 
 // A round whose choice explains `new_peaks`. The sample is as it was before that.
-type Round { found: read Findings, sample: read Sample, new_peaks: [Peak], new_codes: [Codes] }
+type Round {
+  found: read Findings,
+  sample: read Sample,
+  new_peaks: List<Peak>,
+  new_codes: List<Codes>,
+}
+
+fn Round.new(found: Findings, sample: Sample, take new_peaks: List<Peak>) -> Round {
+  // The widest come first, since they rule out the most look-alikes.
+  new_codes = new_peaks.reversed().map(peak => codes_in(found.tolerance.window(peak.spacing)))
+  Round { found, sample, new_peaks, new_codes }
+}
 
 // Sifting one substance takes about as long as searching this much of an index.
 const bytes_per_substance = 150

@@ -1,5 +1,32 @@
-// Why sharing the sifting out among the cores loses nothing.
+// What stays true from one round to the next, and why sharing the sifting out among the cores loses
+// nothing.
 part of search
+
+// Its parts agree on what's unexplained, all that it proposed was allowed, and its lists have all
+// that still is.
+spec fn Search.is_sound<S: Source>(self, library: Index<S>) -> Bool {
+  stage = @found.stage_after(@found.proposed)
+  @unexplained == stage.unexplained
+    and is_ascending(@unexplained)
+    and @sample.stage == stage
+    and @sieve.stage == stage
+    and @choices.size == @found.proposed.size
+    and all_were_allowed(@found)
+    and (every list in @lists { library.owns(list) })
+    and if library.contents() is some(contents) { library.hides_none(contents, @lists, stage) }
+}
+
+spec fn is_about(found: Findings, measured: [Peak], tolerance: Tolerance, scan: Scan) -> Bool {
+  is_permutation(found.measured, measured) and found.tolerance == tolerance and found.scan == scan
+}
+
+// They only differ by substances that were proposed since.
+spec fn continues(found: Findings, earlier: Findings) -> Bool {
+  found.measured == earlier.measured
+    and found.tolerance == earlier.tolerance
+    and found.scan == earlier.scan
+    and earlier.proposed.is_prefix_of(found.proposed)
+}
 
 // If the lists were current, the next ones are, and have whatever they had that's still allowed.
 spec fn were_sifted<S: Source>(
