@@ -95,22 +95,28 @@ fn main() -> u8 {
 // Returns the exit code.
 fn run(command: Command) -> u8 {
   match command {
-    :index(library_file, index_file) => make_index(library_file, index_file)
+    :index(library_file, index_file) => make_index(library_file, Destination.of(index_file))
     :identify(index_file, peaks_file, options) =>
       identify(index_file, peaks_file, options.tolerance, options.scan(), options.known)
   }
 }
 
-fn make_index(library_file: cli.File, index_file: cli.File) -> u8 {
+// Where an index is to go.
+type Destination = nowhere | file(cli.File)
+
+// Naming /dev/null is the way to check a library without keeping its index.
+fn Destination.of(file: cli.File) -> Destination {
+  if "{file}" == "/dev/null" { :nowhere } else { :file(file) }
+}
+
+fn make_index(library_file: cli.File, destination: Destination) -> u8 {
   // The only thing that it changes is a file that it found it may replace, and that's atomic.
   claim before file_changes.save_by_writer(path, _, _) { may_replace(path) returned true }
   claim never uses files except [files.read, file_changes.save_by_writer, file_changes.Writer.add]
 
-  // This is the way to check a library without keeping its index.
-  written = if "{index_file}" == "/dev/null" {
-    write_index(library_file, Output { file: none }).0
-  } else {
-    save_index(library_file, index_file)
+  written = match destination {
+    :nowhere => write_index(library_file, Discard {}).0
+    :file(index_file) => save_index(library_file, index_file)
   }
 
   io.with_stdout(add => add(summary(written)))
@@ -137,11 +143,7 @@ fn save_index(library_file: cli.File, index_file: cli.File) -> packing.Joined {
 
   var written = packing.Joined.new()
   file_changes.save_by_writer(path, (edit file) => {
-    (joined, Output { file: some(returned) }) = write_index(library_file, Output {
-      file: file.take(),
-    }) else panic("it returns the output that it was given")
-
-    (written, file) = (joined, returned)
+    (written, file) = write_index(library_file, file.take())
     if not may_replace(path) { fail wont_replace(index_file) }
   })
 
@@ -160,19 +162,25 @@ fn may_replace(path: Path) -> Bool {
   file.read_exact(0, index_format.signature.size) is some(start) and start == index_format.signature
 }
 
-// With no file, the index is thrown away.
-type Output { file: file_changes.Writer? }
+// Takes an index's bytes as they're made.
+trait Output { write(edit self, bytes: [u8]) fails io.Error }
 
-fn Output.add(edit self, bytes: [u8]) {
-  if edit @file is some(file) { file.add(bytes) }
+file_changes.Writer is Output {
+  fn write(edit self, bytes: [u8]) { @add(bytes) }
+}
+
+type Discard {}
+
+Discard is Output {
+  fn write(edit self, _bytes: [u8]) {}
 }
 
 type Input { reader: io.Reader, cutter: packing.Cutter }
-type Progress { joined: packing.Joined, output: Output }
+type Progress<O: Output> { joined: packing.Joined, output: O }
 
 // The cores take turns to read a piece and to write one, and pack them side by side.
-fn write_index(file: cli.File, take output: Output) -> (packing.Joined, Output) {
-  output.add(index.header)
+fn write_index<O: Output + Owned>(file: cli.File, take output: O) -> (packing.Joined, O) {
+  output.write(index.header)
   var (done, _) = cores.fold_stream(
     Input { reader: io.reader(file.path()), cutter: packing.Cutter.new() },
     (edit input) => input.cutter.next(() => input.reader.next()),
@@ -181,7 +189,7 @@ fn write_index(file: cli.File, take output: Output) -> (packing.Joined, Output) 
     piece => packing.pack(piece),
     (edit progress, take packed) => progress.joined.add(
       packed,
-      bytes => progress.output.add(bytes),
+      bytes => progress.output.write(bytes),
     ),
   ) catch e {
     match e {
@@ -192,7 +200,7 @@ fn write_index(file: cli.File, take output: Output) -> (packing.Joined, Output) 
 
   if done.joined.writer.count == 0 { fail refusal(file, "there are no substances in it") }
   ending = done.joined.writer.ending() catch e { fail refusal(file, "{e}") }
-  done.output.add(ending)
+  done.output.write(ending)
   (take done.joined, take done.output)
 }
 
