@@ -285,25 +285,19 @@ fn search_index(
   // No report is about a whole scan.
   claim if succeeds { result.found.measured.size <= 500 }
 
-  stored = Stored.open(index_file.path())
-  if stored is :in_memory(bytes) and old_index.is_old(bytes) {
-    opened = old_index.open(bytes)
-    measured = read_measurement(peaks_file, scan)
-    typed = names.map(name => system.raw_name_bytes(name))
-    excerpt = index.open(Stored.in_memory(opened.excerpt(bins.around(measured, tolerance), typed)))
-    return search.identify(excerpt, measured, tolerance, scan, look_up(names, excerpt, index_file))
-  }
-
-  opened = index.open(stored)
-  (measured, known) = (
-    read_measurement(peaks_file, scan),
-    look_up(names, opened, index_file),
-  ) catch e {
+  opened = IndexFile.open(index_file.path())
+  measured = read_measurement(peaks_file, scan) catch e {
     opened.check()
     fail e
   }
 
-  search.identify(opened, measured, tolerance, scan, known)
+  library = opened.into_index(measured, tolerance, names)
+  known = look_up(names, library, index_file) catch e {
+    library.check()
+    fail e
+  }
+
+  search.identify(library, measured, tolerance, scan, known)
 }
 
 // Finds the substances that answer to each name.
@@ -333,21 +327,53 @@ fn look_up(names: [Text], library: index.Index<Stored>, file: cli.File) -> List<
   known
 }
 
-// An index is only read whole if it's an old one, or comes through a pipe.
-type Stored = on_disk(file: io.File, size: Size) | in_memory(List<u8>)
+// An index of either version.
+type IndexFile = current(index.Index<Stored>) | first_version(old_index.Index)
 
-fn Stored.open(path: Path) -> Stored {
+// An index is only read whole if it's of the first version, or comes through a pipe.
+fn IndexFile.open(path: Path) -> IndexFile {
   file = io.open(path)
   stat = file.stat()
   if stat.kind is :file
       and Size.of(stat.size) is some(size)
       and file.read_exact(0, index.header.size) is some(start)
       and not old_index.is_old(start) {
-    return :on_disk(file, size)
+    return :current(index.open(Stored.on_disk(file, size)))
   }
 
-  :in_memory(file.read_all())
+  bytes = file.read_all()
+  if old_index.is_old(bytes) { return :first_version(old_index.open(bytes)) }
+
+  :current(index.open(Stored.in_memory(bytes)))
 }
+
+// Checks every byte of the index, for a run that won't search it.
+fn IndexFile.check(self) {
+  match self {
+    :current(library) => library.check()
+    :first_version(_) => {}  // Its one checksum was checked as it was opened.
+  }
+}
+
+// Returns an index in today's format, with every substance that could match the peaks or that
+// answers to one of the names.
+fn IndexFile.into_index(
+  take self,
+  measured: [Peak],
+  tolerance: Tolerance,
+  names: [Text],
+) -> index.Index<Stored> {
+  match take self {
+    :current(library) => library
+    :first_version(library) => {
+      typed = names.map(name => system.raw_name_bytes(name))
+      index.open(Stored.in_memory(library.excerpt(bins.around(measured, tolerance), typed)))
+    }
+  }
+}
+
+// Where the bytes of an index in today's format are.
+type Stored = on_disk(file: io.File, size: Size) | in_memory(List<u8>)
 
 Stored is index.Source {
   fn size(self) -> Size {

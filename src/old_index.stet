@@ -28,15 +28,20 @@ const records_size_at = 12
 const header_size = 16
 const checksum_size = 4
 
-// The parts of a file whose checksum is right. They're still checked as they're read.
-pub type Index { pub readonly count: Size, records: [u8], offsets: [u8], pairs: [u8] }
-  where offsets.size == 4 * (count + 1)
+// A file whose checksum is right. Its parts are still checked as they're read.
+pub type Index { pub readonly count: Size, file: List<u8>, offsets_at: Size, pairs_at: Size }
+  claim header_size <= @offsets_at and @pairs_at == @offsets_at + 4 * (@count + 1)
+  claim @pairs_at <= @file.size - checksum_size
+
+fn Index.records(self) -> [u8] { @file[header_size..@offsets_at] }
+fn Index.offsets(self) -> [u8] { @file[@offsets_at..@pairs_at] }
+fn Index.pairs(self) -> [u8] { @file[@pairs_at..@file.size - checksum_size] }
 
 pub fn is_old(file: [u8]) -> Bool {
   file.starts_with(signature) and file.get(signature.size) == version
 }
 
-pub fn open(file: [u8]) -> Index {
+pub fn open(take file: List<u8>) -> Index {
   claim never panics
 
   if not file.starts_with(signature) { fail Unreadable.not_an_index }
@@ -50,12 +55,7 @@ pub fn open(file: [u8]) -> Index {
   pairs_at = offsets_at + 4 * (count + 1)
   if pairs_at > end { fail Damaged {} }
 
-  Index {
-    count,
-    records: file[header_size..offsets_at],
-    offsets: file[offsets_at..pairs_at],
-    pairs: file[pairs_at..end],
-  }
+  Index { count, file, offsets_at, pairs_at }
 }
 
 // Returns an index in today's format, of just the substances that have two key peaks in the
@@ -94,7 +94,7 @@ pub fn Index.candidates(self, measured: BinSet, unexplained: BinSet) -> BitSet {
     }
   }
 
-  old_pairs.search(@pairs, @count, measured, unexplained)
+  old_pairs.search(@pairs(), @count, measured, unexplained)
 }
 
 fn Index.name(self, id: Size) -> Str {
@@ -124,7 +124,8 @@ type Record { name: [u8], packed_pattern: [u8] }
 fn Index.record(self, id: Size) -> Record {
   require id < @count
 
-  bytes = @records.slice(@offsets.load_le32(4 * id), @offsets.load_le32(4 * id + 4))
+  offsets = @offsets()
+  bytes = @records().slice(offsets.load_le32(4 * id), offsets.load_le32(4 * id + 4))
     else fail Damaged {}
   var input = cursor.new(bytes)
   name = input.length_prefixed() catch cursor.Error(_) { fail Damaged {} }
