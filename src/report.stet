@@ -1,12 +1,13 @@
-// Writes the report. Peaks run from the widest spacing down, as they do along a scan. Apart from
+// Lays out the report. Peaks run from the widest spacing down, as they do along a scan. Apart from
 // the names it's all ASCII, which any old terminal can show.
 part proofs/report
 
 import printf
 import ./angles { Instrument, SuggestedZero }
+import ./assessment { Assessment, Evidence, Verdict, is_beyond_measured, max_zero_spread }
 import ./findings { Findings }
 import ./known_names { Turn }
-import ./peaks { Angle, Number, Peak, Spacing, Tolerance, is_within }
+import ./peaks { Angle, Number, Peak, Spacing, Tolerance }
 import ./scans { Scan }
 import ./search { LookAlikes, Outcome }
 import ./substance { ReferencePeak, Substance }
@@ -14,56 +15,30 @@ import ./substance { ReferencePeak, Substance }
 const column_width = 12
 const beyond_note = "beyond the measured peaks"
 
-// In a large library, one or two stray peaks will nearly always match something.
-const convincing_peaks = 3
-
-// In ten-thousandths of a degree.
-const max_zero_spread = 1000
-
 pub fn text(outcome: Outcome) -> Text {
   claim never panics
   claim shows(result.bytes, outcome.found)
   claim tells_of_passed_over(result.bytes, outcome.turns)
 
-  found = outcome.found
-
-  // For each measured peak, the position of the first substance that explains it.
-  explainers = found.measured.map(peak => found.explainer(peak))
-  unexplained = explainers.count(explainer => explainer is none)
-
-  // For each substance, the peaks that it's the first to explain, and any zero that they suggest.
-  new_peaks = List.filled_by(
-    found.proposed.size,
-    position => explained_by(position, found.measured, explainers),
-  )
-  zeros = List.filled_by(
-    found.proposed.size,
-    position => zero_from(found.scan, new_peaks[position], found.proposed[position]),
-  )
-
-  var out =
-    "{count_peaks(found.measured.size)} measured: {found.measured.size - unexplained} explained, "
-  out.add("{unexplained} unexplained. The tolerance is {found.tolerance}.\n")
+  (found, assessed) = (outcome.found, Assessment.of(outcome))
+  var out = opening(assessed, found.tolerance)
   add_scan(edit out, found.scan)
   add_passed_over(edit out, outcome.turns)
-  if disagree(zeros.filter_map(zero => zero)) {
-    limit = "{number_text(max_zero_spread)} degrees"
-    out.add(
-      "Take care: the suggested zeros differ by more than {limit}, so at least one is wrong.\n"
-    )
-  }
-
+  if assessed.has_disagreeing_zeros() { out.add(zeros_warning()) }
   if found.proposed.is_empty() { out.add("\nNo substance in the library matches.\n") }
 
-  sections = List.filled_by(found.proposed.size, position => {
-    section_for(outcome, position, new_peaks[position], zeros[position])
-  })
-
+  sections = assessed.evidence.map(evidence => section_for(found, evidence))
   spec summary = out.bytes
   for section in sections { out.add(section) }
-  add_measured(edit out, found, explainers)
+  add_measured(edit out, found, assessed.verdicts)
   prove out.bytes == summary + (sections.flat_map(section => section.bytes) + measured_table(found))
   out
+}
+
+fn opening(assessed: Assessment, tolerance: Tolerance) -> Text {
+  (measured, unexplained) = (assessed.verdicts.size, assessed.unexplained_count())
+  counts = "{measured - unexplained} explained, {unexplained} unexplained"
+  "{count_peaks(measured)} measured: {counts}. The tolerance is {tolerance}.\n"
 }
 
 fn add_scan(edit out: Text, scan: Scan) {
@@ -90,63 +65,39 @@ fn add_passed_over(edit out: Text, turns: [Turn]) {
   }
 }
 
-fn explained_by(position: Size, measured: [Peak], explainers: [Size?]) -> List<Peak> {
-  require explainers.size == measured.size
-
-  var explained = List<Peak>()
-  for at, peak in measured {
-    if explainers[at] == position { explained.push(peak) }
-  }
-
-  explained
+fn zeros_warning() -> Text {
+  limit = "{number_text(max_zero_spread)} degrees"
+  "Take care: the suggested zeros differ by more than {limit}, so at least one is wrong.\n"
 }
 
-fn zero_from(scan: Scan, new_peaks: [Peak], proposed: Substance) -> SuggestedZero? {
-  instrument = try scan.instrument
-  instrument.suggested_zero(
-    new_peaks.filter_map(peak => peak.angle),
-    proposed.pattern.filter_map(peak => instrument.angle_of(peak.spacing)),
-  )
-}
+fn section_for(found: Findings, evidence: Evidence) -> Text {
+  proved require evidence.is_from(found)
+  claim is_section(result.bytes, found, evidence.position)
 
-fn disagree(zeros: [SuggestedZero]) -> Bool {
-  claim result == any one in zeros {
-    any other in zeros { one - other > 1000 }
-  }
-
-  zeros.max() is some(highest)
-    and zeros.min() is some(lowest)
-    and highest - lowest > max_zero_spread
-}
-
-fn section_for(outcome: Outcome, position: Size, new_peaks: [Peak], zero: SuggestedZero?) -> Text {
-  require position < outcome.found.proposed.size
-  claim is_section(result.bytes, outcome.found, position)
-
-  var out = "\n{label(outcome.found, position)}\n"
-  if outcome.choices[position].is_named { out.add("   Named with --known.\n") }
-  separate = separate_matches(new_peaks, outcome.found.proposed[position], outcome.found.tolerance)
-  add_support(edit out, position, new_peaks.size)
-  add_zero(edit out, zero)
-  add_warning(edit out, new_peaks.size, separate)
-  add_look_alikes(edit out, outcome.choices[position].look_alikes)
-  add_missing(edit out, outcome.found, outcome.found.proposed[position])
-  add_outside(edit out, outcome.found, outcome.found.proposed[position])
+  var out = "\n{label(found, evidence.position)}\n"
+  if evidence.choice.is_named { out.add("   Named with --known.\n") }
+  add_support(edit out, evidence)
+  add_zero(edit out, evidence.zero)
+  add_chance_warning(edit out, evidence)
+  add_look_alikes(edit out, evidence.choice.look_alikes)
+  add_missing(edit out, found, evidence)
+  add_outside(edit out, found, evidence)
   out
 }
 
-fn add_measured(edit out: Text, found: Findings, explainers: [Size?]) {
-  proved require explainers == found.measured.map(peak => found.explainer(peak))
+fn add_measured(edit out: Text, found: Findings, verdicts: [Verdict]) {
+  proved require assessment.are_verdicts_on(found, verdicts)
   claim out.bytes == old out.bytes + measured_table(found)
 
   out.add("\nMeasured peaks\n")
   add_row(edit out, found.scan, "angle", "spacing", "strength", "")
   spec heading = out.bytes
-  for at, peak in reverse found.measured {
+  for at, verdict in reverse verdicts {
     invariant out.bytes
       == heading + found.measured[at..].reversed().flat_map(done => measured_row(found, done))
 
-    verdict = if explainers[at] is some(position) {
+    Verdict { peak, explainer } = verdict
+    note = if explainer is some(position) {
       "explained by {label(found, position)}"
     } else {
       "unexplained"
@@ -158,32 +109,16 @@ fn add_measured(edit out: Text, found: Findings, explainers: [Size?]) {
       angle_text(peak.angle),
       spacing_text(peak.spacing),
       number_text(peak.strength),
-      verdict,
+      note,
     )
   }
 }
 
-// Returns the most matches that share neither a measured spacing nor a reference one. Both lists
-// run from the narrowest spacing up, so each peak can take the first reference peak that's left.
-fn separate_matches(listed: [Peak], proposed: Substance, tolerance: Tolerance) -> Size {
-  var count = 0, last_taken = 0
-  for same in listed.chunks_by(peak => peak.spacing) {
-    window = tolerance.window(same[0].spacing)
-    taken = proposed.pattern.first_where(
-      peak => peak.spacing > last_taken and window.has(peak.spacing)
-    ) else continue
-    (count, last_taken) = (count + 1, taken.spacing)
-  }
-
-  count
-}
-
-fn add_support(edit out: Text, position: Size, new_peaks: Int) {
+fn add_support(edit out: Text, evidence: Evidence) {
   claim out.starts_with(old out)
 
-  out.add(
-    "   Explains {count_peaks(new_peaks)}{if position > 0 { " that no earlier substance did" } else { "" }}.\n"
-  )
+  which = if evidence.position > 0 { " that no earlier substance did" } else { "" }
+  out.add("   Explains {count_peaks(evidence.new_count)}{which}.\n")
 }
 
 fn add_zero(edit out: Text, suggested: SuggestedZero?) {
@@ -193,12 +128,13 @@ fn add_zero(edit out: Text, suggested: SuggestedZero?) {
   out.add("   Its peaks suggest a zero of {number_text(zero)} degrees.\n")
 }
 
-fn add_warning(edit out: Text, new_peaks: Int, separate: Int) {
+fn add_chance_warning(edit out: Text, evidence: Evidence) {
   claim out.starts_with(old out)
 
-  if separate >= convincing_peaks { return }
+  if not evidence.may_be_chance() { return }
 
-  why = if separate < new_peaks { "they only count as {separate}, and " } else { "" }
+  separate = evidence.separate_count
+  why = if separate < evidence.new_count { "they only count as {separate}, and " } else { "" }
   out.add("   Take care: {why}so few peaks can match by chance.\n")
 }
 
@@ -214,11 +150,12 @@ fn add_look_alikes(edit out: Text, alike: LookAlikes) {
   }
 }
 
-fn add_missing(edit out: Text, found: Findings, proposed: Substance) {
+fn add_missing(edit out: Text, found: Findings, evidence: Evidence) {
+  proved require evidence.is_from(found)
   claim out.starts_with(old out)
-  claim out.bytes.ends_with(missing_rows(found, proposed))
+  claim out.bytes.ends_with(missing_rows(found, evidence.proposed))
 
-  (missing, outside) = (found.missing_from(proposed), found.outside_from(proposed))
+  Evidence { proposed, missing, outside, .. } = evidence
   count = proposed.pattern.size - outside.size
   (which, whose) = if found.scan.range is none {
     ("reference peaks", "its pattern's")
@@ -236,18 +173,17 @@ fn add_missing(edit out: Text, found: Findings, proposed: Substance) {
   add_references(edit out, found, missing)
 }
 
-fn add_outside(edit out: Text, found: Findings, proposed: Substance) {
-  claim out.bytes == old out.bytes + outside_table(found, proposed)
+fn add_outside(edit out: Text, found: Findings, evidence: Evidence) {
+  proved require evidence.is_from(found)
+  claim out.bytes == old out.bytes + outside_table(found, evidence.proposed)
 
-  outside = found.outside_from(proposed)
-  if outside.is_empty() { return }
+  if evidence.outside.is_empty() { return }
 
-  out.add(outside_title(found, proposed))
-  add_references(edit out, found, outside)
+  out.add(outside_title(evidence.outside, evidence.proposed))
+  add_references(edit out, found, evidence.outside)
 }
 
-fn outside_title(found: Findings, proposed: Substance) -> Text {
-  outside = found.outside_from(proposed)
+fn outside_title(outside: [ReferencePeak], proposed: Substance) -> Text {
   count = outside.size.with_noun("reference peak", "reference peaks")
   share = share_of(percent_of(outside), percent_of(proposed.pattern))
   "   Outside the scan: {count}, {share}% of its pattern's strength:\n"
@@ -270,13 +206,6 @@ fn add_references(edit out: Text, found: Findings, listed: [ReferencePeak]) {
     angle = angle_text(found.scan.angle_of(peak.spacing))
     add_row(edit out, found.scan, angle, spacing_text(peak.spacing), "{peak.percent}%", note)
   }
-}
-
-// With no range, the scan may not have reached such a peak, so its absence says less.
-fn is_beyond_measured(found: Findings, spacing: Spacing) -> Bool {
-  found.scan.range is none
-    and (found.measured.all(peak => peak.spacing < spacing)
-      or found.measured.all(peak => peak.spacing > spacing))
 }
 
 // The angle is only shown if there's an instrument.

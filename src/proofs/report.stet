@@ -44,7 +44,7 @@ spec fn outside_table(found: Findings, proposed: Substance) -> [u8] {
   outside = proposed.pattern.filter(reference => found.is_outside(reference))
   if outside.is_empty() { return [] }
 
-  outside_title(found, proposed).bytes + heading_of(found.scan) + reference_rows(found, outside)
+  outside_title(outside, proposed).bytes + heading_of(found.scan) + reference_rows(found, outside)
 }
 
 spec fn reference_rows(found: Findings, listed: [ReferencePeak]) -> [u8] {
