@@ -63,7 +63,7 @@ pub fn open(take file: List<u8>) -> Index {
 pub fn Index.excerpt(self, measured: BinSet, known: [List<u8>] = []) -> List<u8> {
   claim never panics
 
-  var ids = @candidates(measured, measured)
+  var ids = @candidates(measured)
   for name in known {
     invariant every listed: Size {
       if ids.has(listed) { listed < @count }
@@ -84,9 +84,8 @@ pub fn Index.excerpt(self, measured: BinSet, known: [List<u8>] = []) -> List<u8>
   builder.finish()
 }
 
-// Returns the ids of the substances that have two key peaks in the `measured` bins, at least one of
-// which is in the `unexplained` bins.
-pub fn Index.candidates(self, measured: BinSet, unexplained: BinSet) -> BitSet {
+// Returns the ids of the substances that have two key peaks in the `measured` bins.
+pub fn Index.candidates(self, measured: BinSet) -> BitSet {
   claim never panics
   claim if succeeds {
     every id: Size {
@@ -94,7 +93,7 @@ pub fn Index.candidates(self, measured: BinSet, unexplained: BinSet) -> BitSet {
     }
   }
 
-  old_pairs.search(@pairs(), @count, measured, unexplained)
+  old_pairs.search(@pairs(), @count, measured)
 }
 
 fn Index.name(self, id: Size) -> Str {

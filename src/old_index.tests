@@ -12,7 +12,7 @@ fn small_index() -> List<u8> {
 fn substances_in_old_index(file: [u8]) -> List<Substance> {
   opened = open(file)
   every_bin = bins.touched_by([Window { low: 1, high: max_spacing }])
-  opened.candidates(every_bin, every_bin).list().map(id => {
+  opened.candidates(every_bin).list().map(id => {
     var pattern = List<ReferencePeak>()
     opened.read_pattern(id, edit pattern)
     Substance { name: opened.name(id), pattern }

@@ -14,9 +14,9 @@ import cursor
 import ./bins { Bin, BinSet }
 import ./index_format { Damaged }
 
-// Returns the ids that have a pair with both of its bins in `measured`, and at least one of them in
-// `unexplained`. Every id has to be below `id_count`.
-pub fn search(packed: [u8], id_count: Size, measured: BinSet, unexplained: BinSet) -> BitSet {
+// Returns the ids that have a pair with both of its bins in `measured`. Every id has to be below
+// `id_count`.
+pub fn search(packed: [u8], id_count: Size, measured: BinSet) -> BitSet {
   claim never panics
   claim if succeeds {
     every id: Size {
@@ -25,10 +25,8 @@ pub fn search(packed: [u8], id_count: Size, measured: BinSet, unexplained: BinSe
   }
 
   var found = BitSet.new()
-  each_bin_in(packed, measured, (row, cells) => {
-    each_bin_in(cells, measured, (cell, ids) => {
-      if unexplained.has(row) or unexplained.has(cell) { add_ids(edit found, ids, id_count) }
-    })
+  each_bin_in(packed, measured, cells => {
+    each_bin_in(cells, measured, ids => add_ids(edit found, ids, id_count))
   }) catch cursor.Error(_) {
     fail Damaged {}
   }
@@ -36,17 +34,13 @@ pub fn search(packed: [u8], id_count: Size, measured: BinSet, unexplained: BinSe
   found
 }
 
-// Calls `visit` with each of the wanted bins that's there, and its contents.
-inline fn each_bin_in(
-  packed: [u8],
-  wanted: BinSet,
-  visit: fn(Bin, [u8]) fails Damaged | cursor.Error,
-) {
+// Calls `visit` with the contents of each of the wanted bins that's there.
+inline fn each_bin_in(packed: [u8], wanted: BinSet, visit: fn([u8]) fails Damaged | cursor.Error) {
   var input = cursor.new(packed), bin: Bin = 0
   while not input.is_at_end() {
     bin = Bin.of(bin + input.varint_size()) else fail Damaged {}
     contents = input.length_prefixed()
-    if wanted.has(bin) { visit(bin, contents) }
+    if wanted.has(bin) { visit(contents) }
   }
 }
 

@@ -27,20 +27,15 @@ fn spacings_of(slots: [Slot]) -> List<Spacing> { slots.map(slot => 1 + slot * sl
 
 test "a search finds just what a scan of every substance does" (
   library: List<[Slot; 4]>,
-  explained: List<Slot>,
-  unexplained: List<Slot>,
+  measured: List<Slot>,
 ) {
-  measured = explained + unexplained
   var expected = List<Size>()
   for id, keys in library {
-    if keys.count(key => measured.has(key)) >= 2 and keys.any(key => unexplained.has(key)) {
-      expected.push(id)
-    }
+    if keys.count(key => measured.has(key)) >= 2 { expected.push(id) }
   }
 
   packed = table_of(library.map(keys => spacings_of(keys)))
-  found =
-    search(packed, library.size, bins_of(spacings_of(measured)), bins_of(spacings_of(unexplained)))
+  found = search(packed, library.size, bins_of(spacings_of(measured)))
   expect found.list() == expected
 }
 
@@ -48,14 +43,14 @@ test "long gaps between ids, and long cells, are read back" {
   library: List<List<Spacing>> =
     List.filled_by(20_000, id => if id % 19_999 == 0 { [7, 8] } else { [7, 9] })
   packed = table_of(library)
-  expect search(packed, 20_000, bins_of([7, 8]), bins_of([8])).list() == [0, 19_999]
-  expect search(packed, 20_000, bins_of([7, 9]), bins_of([7])).count() == 19_998
+  expect search(packed, 20_000, bins_of([7, 8])).list() == [0, 19_999]
+  expect search(packed, 20_000, bins_of([7, 9])).count() == 19_998
 }
 
 test "a table that makes no sense is refused" {
   wanted = bins_of([5])
-  expect search([5, 3, 5, 1, 2], 3, wanted, wanted).list() == [2]
-  expect search([5, 3, 5, 1, 3], 3, wanted, wanted) fails Damaged {}  // There's no id 3.
-  expect search([5, 4, 5, 1, 2], 3, wanted, wanted) fails Damaged {}  // The row is cut short.
-  expect search([0xff, 0x7f, 0], 3, wanted, wanted) fails Damaged {}  // There's no such bin.
+  expect search([5, 3, 5, 1, 2], 3, wanted).list() == [2]
+  expect search([5, 3, 5, 1, 3], 3, wanted) fails Damaged {}  // There's no id 3.
+  expect search([5, 4, 5, 1, 2], 3, wanted) fails Damaged {}  // The row is cut short.
+  expect search([0xff, 0x7f, 0], 3, wanted) fails Damaged {}  // There's no such bin.
 }
