@@ -1,5 +1,5 @@
 import ./peaks { Peak, Window, max_spacing }
-import ./samples { card }
+import ./samples { card, substance_of }
 import ./substance { Substance }
 
 fn block_of(library: [Substance]) -> Block {
@@ -36,7 +36,7 @@ test "the format, worked by hand" {
 }
 
 test "every substance is read back" (entries: List<(Text, Peak, Peak, List<Peak>)>) {
-  library = entries.map(((name, first, second, more)) => Substance.of(name, more + [first, second]))
+  library = entries.map(((name, first, second, more)) => substance_of(name, more + [first, second]))
   if library.is_empty() { return }
   expect substances_in_block(block_of(library)) == library
 }

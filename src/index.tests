@@ -1,6 +1,5 @@
 import ./peaks { Peak, Tolerance }
-import ./samples { card, index_of, opened, substances_in_index }
-import ./substance { Substance }
+import ./samples { card, index_of, opened, substance_of, substances_in_index }
 
 fn small_index() -> List<u8> { index_of([card("é", [(300, 2), (100, 1)])]) }
 
@@ -20,7 +19,7 @@ test "the format, worked by hand" {
 }
 
 test "every substance is read back" (entries: List<(Text, Peak, Peak, List<Peak>)>) {
-  library = entries.map(((name, first, second, more)) => Substance.of(name, more + [first, second]))
+  library = entries.map(((name, first, second, more)) => substance_of(name, more + [first, second]))
   expect substances_in_index(index_of(library)) == library
 }
 

@@ -1,11 +1,12 @@
 import random
 import ./notation { Problem }
 import ./peaks { Number }
+import ./samples { substance_of }
 import ./substance { Substance }
 
 fn substances_in_text(text: [u8]) -> List<Substance> {
   var substances = List<Substance>()
-  lines = read(text, (name, edit listed) => substances.push(Substance.of(name, listed)))
+  lines = read(text, (name, edit listed) => substances.push(substance_of(name, listed)))
   expect lines == text.lines().size
   substances
 }
@@ -150,7 +151,7 @@ fn Reader.finish(edit self) -> Substance? {
     fail Mistake { line_number: entry.line_number, problem: :no_pair }
   }
 
-  Substance.of(entry.name, entry.listed)
+  substance_of(entry.name, entry.listed)
 }
 
 fn plain_substances_in(text: [u8]) -> List<Substance> {

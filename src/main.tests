@@ -4,6 +4,7 @@ import server/scenarios { CommandResult, read_file_bytes, run_command, write_fil
 import ./library
 import ./old_writer
 import ./sample_libraries { Library, other_library, salts }
+import ./samples { substance_of }
 import ./substance { Substance }
 
 // The scene starts with two small libraries, in files called "salts" and "other".
@@ -26,7 +27,7 @@ pub fn with_each_version(listed: Library, scene: fn()) {
     scene()
 
     var substances = List<Substance>()
-    _ = library.read(listed.text, (name, edit peaks) => substances.push(Substance.of(name, peaks)))
+    _ = library.read(listed.text, (name, edit peaks) => substances.push(substance_of(name, peaks)))
     write_file("library.idx", old_writer.packed(substances))
     scene()
   })

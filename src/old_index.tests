@@ -1,11 +1,11 @@
 import ./old_writer { packed }
 import ./peaks { Peak, Window, max_spacing }
-import ./samples { card }
+import ./samples { card, substance_of }
 import ./substance { Substance }
 
 fn small_index() -> List<u8> {
   listed = [Peak { spacing: 300, strength: 2 }, Peak { spacing: 5, strength: 1 }]
-  packed([Substance.of("é", listed)])
+  packed([substance_of("é", listed)])
 }
 
 // Reads every part of the file.
@@ -30,7 +30,7 @@ test "the format, worked by hand" {
 }
 
 test "every substance is read back" (entries: List<(Text, Peak, Peak, List<Peak>)>) {
-  library = entries.map(((name, first, second, more)) => Substance.of(name, more + [first, second]))
+  library = entries.map(((name, first, second, more)) => substance_of(name, more + [first, second]))
   expect substances_in_old_index(packed(library)) == library
 }
 

@@ -13,8 +13,15 @@ pub fn peaks_of(listed: [(Spacing, Int)]) -> List<Peak> {
   listed.map(((spacing, strength)) => Peak { spacing, strength: strength * 10_000 })
 }
 
+// Unlike `powder index`, this keeps very faint peaks, as an earlier version's index does.
+pub fn substance_of(name: Str, listed: [Peak]) -> Substance {
+  var pattern = List<ReferencePeak>()
+  substance.scale(listed, edit pattern)
+  Substance { name, pattern: pattern.sorted_by(peak => peak.spacing) }
+}
+
 pub fn card(name: Str, listed: [(Spacing, Int)]) -> Substance {
-  Substance.of(name, peaks_of(listed))
+  substance_of(name, peaks_of(listed))
 }
 
 // The tolerance is 1%.

@@ -6,7 +6,7 @@ import ./old_index
 import ./old_writer
 import ./peaks { BasisPoints, Spacing, max_spacing }
 import ./plain
-import ./samples { InMemory, block_size, card, index_of, opened, peaks_of, scan_over }
+import ./samples { InMemory, block_size, card, index_of, opened, peaks_of, scan_over, substance_of }
 
 // The tolerance is 0.5%.
 fn outcome_of(library: [Substance], measured: [(Spacing, Int)], known: [Text] = []) -> Outcome {
@@ -264,7 +264,7 @@ test "each round considers just what a scan of the whole library would" (
   basis_points: DrawnTolerance,
 ) {
   library = cards.map(((first, second, more)) => {
-    Substance.of("x", (more.first_items(5) + [first, second]).map(one => one.peak()))
+    substance_of("x", (more.first_items(5) + [first, second]).map(one => one.peak()))
   })
 
   measured = drawn.map(one => one.peak()).sorted_by(peak => peak.spacing)
@@ -352,7 +352,7 @@ test "near misses and ties come out as in the plain search" (
 ) {
   library = List.filled_by(cards.size, id => {
     (first, second, more) = cards[id]
-    Substance.of("{id}", (more.first_items(9) + [first, second]).map(one => one.peak()))
+    substance_of("{id}", (more.first_items(9) + [first, second]).map(one => one.peak()))
   })
 
   (measured, tolerance) = (drawn.map(one => one.peak()), Tolerance { basis_points })
@@ -391,7 +391,7 @@ test "noisy mixtures come out as in the plain search, at any scale" (seed: u32) 
   }
 
   // Some patterns come twice.
-  library = List.filled_by(80, id => Substance.of("{id}", patterns[id % patterns.size]))
+  library = List.filled_by(80, id => substance_of("{id}", patterns[id % patterns.size]))
   tolerance = Tolerance { basis_points: tolerances[rng.below(tolerances.size)] }
   expect_plain_outcome(library, measured, tolerance)
 
@@ -432,7 +432,7 @@ test "known substances come out as in the plain search" (seed: u32) {
     strength: 1 + rng.below(100),
   }))
 
-  library = List.filled_by(40, id => Substance.of("{rng.below(6)}, {id}", patterns[id % 30]))
+  library = List.filled_by(40, id => substance_of("{rng.below(6)}, {id}", patterns[id % 30]))
   measured = places[rng.below(6)..].map(spacing => Peak { spacing, strength: 1 + rng.below(1000) })
   known = List.filled_by(1 + rng.below(5), _ => {
     if rng.below(3) == 0 { copy library[rng.below(library.size)].name } else { "{rng.below(6)}" }

@@ -1,7 +1,7 @@
 import ./findings { Findings }
 import ./fit { Sample }
 import ./peaks { Spacing }
-import ./samples { card, peaks_of }
+import ./samples { card, peaks_of, substance_of }
 import ./slots
 import ./substance { Substance }
 
@@ -44,7 +44,7 @@ test "a pattern never looks worse to the sieve than it is" (
   // The second is just below the first wide spacing.
   from = each(1, 122_750, 1 + 2 * Int(anywhere), max_spacing - 255)
   tolerance = Tolerance { basis_points }
-  candidate = Substance.of("x", peaks_above(from, more + [first]))
+  candidate = substance_of("x", peaks_above(from, more + [first]))
   measured = peaks_above(from, drawn).sorted_by(peak => peak.spacing)
 
   // Nothing is explained in the first round, and any of the peaks may be in a later one.

@@ -13,12 +13,6 @@ pub data Substance { name: Text, pattern: List<ReferencePeak> }
 // them are weakened by the way that the grains lie.
 pub const key_peak_count = 4
 
-pub fn Substance.of(name: Str, listed: [Peak]) -> Substance {
-  var pattern = List<ReferencePeak>()
-  scale(listed, edit pattern)
-  Substance { name, pattern: pattern.sorted_by(peak => peak.spacing) }
-}
-
 // The name is all of `whole`, or the part before its first comma.
 pub spec fn is_name_for(whole: [u8], name: [u8]) -> Bool {
   whole == name or (whole.starts_with(name + [',']) and not name.has(','))

@@ -1,5 +1,7 @@
+import ./samples { substance_of }
+
 fn substance(listed: [(Spacing, Int)]) -> Substance {
-  Substance.of("x", listed.map(((spacing, strength)) => Peak { spacing, strength }))
+  substance_of("x", listed.map(((spacing, strength)) => Peak { spacing, strength }))
 }
 
 test "a pattern is sorted, and scaled to its strongest peak" {
