@@ -4,9 +4,7 @@
 // explained ones, and missing if it matches none though the scan covered it. A peak that's shared,
 // or outside the scan, counts neither for it nor against.
 import ./bins { BinSet, bin_of }
-import ./peaks {
-  Peak, Spacing, Tolerance, Window, all_spacings, is_ascending, is_within, nearer_matches_too,
-}
+import ./peaks { Peak, Spacing, Tolerance, Window, is_ascending, is_within, nearer_matches_too }
 import ./rules { Stage, matches_any }
 import ./substance { ReferencePeak }
 
@@ -97,7 +95,7 @@ pub fn Sample.new(
   measured: [Peak],
   unexplained: [Peak],
   tolerance: Tolerance,
-  scanned: Window = all_spacings,
+  scanned: Window,
 ) -> Sample {
   proved require is_ascending(measured) and is_ascending(unexplained)
   proved require every peak in unexplained { measured.has(peak) }

@@ -1,10 +1,12 @@
 import random
 import ./findings { Findings }
+import ./peaks { all_spacings }
 import ./samples { card, peaks_of, sample }
 
 fn score_of(found: Findings, listed: [(Spacing, Int)]) -> F64? {
   unexplained = found.measured.filter(peak => found.explainer(peak) is none)
-  Sample.new(found.measured, unexplained, found.tolerance).score(card("x", listed).pattern)
+  Sample.new(found.measured, unexplained, found.tolerance, all_spacings)
+    .score(card("x", listed).pattern)
 }
 
 fn is_better(found: Findings, better: [(Spacing, Int)], worse: [(Spacing, Int)]) -> Bool {

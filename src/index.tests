@@ -1,4 +1,4 @@
-import ./peaks { Peak, Tolerance }
+import ./peaks { Peak, Tolerance, all_spacings }
 import ./samples { card, index_of, opened, substance_of, substances_in_index }
 
 fn small_index() -> List<u8> { index_of([card("é", [(300, 2), (100, 1)])]) }
@@ -27,7 +27,8 @@ test "every substance is read back" (entries: List<(Text, Peak, Peak, List<Peak>
 fn check(file: [u8], by_searching: Bool) {
   if not by_searching { return opened(file).check() }
 
-  _ = opened(file).shortlists(bins.touched_by([]), Sieve.new([], [], Tolerance { basis_points: 0 }))
+  _ = opened(file)
+    .shortlists(bins.touched_by([]), Sieve.new([], [], Tolerance { basis_points: 0 }, all_spacings))
 }
 
 test "a file that's cut short, is too long, or has any bit flipped, is refused" {

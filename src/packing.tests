@@ -1,5 +1,6 @@
 import ./peaks { Tolerance }
 import ./samples { opened, peaks_of }
+import ./scans { Scan }
 import ./search
 
 // The text comes `step` bytes at a time.
@@ -29,7 +30,7 @@ const cards = "# [x]\n[a]\n1 1\n2 1\n\n [b]\r\n3 1\r\n4 1\r\n[c]\n5 1\n6 1\n[d]\
 fn search_for_cards(file: [u8]) -> search.Outcome {
   measured =
     peaks_of([(1_0000, 3), (2_0000, 3), (3_0000, 2), (4_0000, 2), (5_0000, 1), (6_0000, 1)])
-  search.identify(opened(file), measured, Tolerance { basis_points: 0 })
+  search.identify(opened(file), measured, Tolerance { basis_points: 0 }, Scan {}, known: [])
 }
 
 test "wherever a library is cut, nothing is lost" (size: u8, step: u8) {

@@ -3,7 +3,7 @@ import ./angles { Instrument, Offset, Wavelength, Zero }
 import ./bins
 import ./findings { Findings }
 import ./index
-import ./peaks { Number, Peak, Spacing, Tolerance, Window, max_spacing }
+import ./peaks { Number, Peak, Spacing, Tolerance, Window, all_spacings, max_spacing }
 import ./scans { Scan }
 import ./shortlist { Id }
 import ./sieve { Sieve }
@@ -89,7 +89,7 @@ pub fn substances_in_index(file: [u8]) -> List<Substance> {
   library = opened(file)
   every_bin = bins.touched_by([Window { low: 1, high: max_spacing }])
   measured = [Peak { spacing: max_spacing, strength: 1 }]
-  sieve = Sieve.new(measured, measured, Tolerance { basis_points: 10_000 })
+  sieve = Sieve.new(measured, measured, Tolerance { basis_points: 10_000 }, all_spacings)
   var found = List<(Id, Substance)>()
   lists = library.shortlists(every_bin, sieve)
   for list in lists {

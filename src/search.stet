@@ -79,8 +79,8 @@ pub fn identify<S: Source>(
   library: Index<S>,
   measured: [Peak],
   tolerance: Tolerance,
-  scan: Scan = Scan {},
-  known: [KnownName] = [],
+  scan: Scan,
+  known: [KnownName],
 ) -> Outcome {
   claim never panics
   claim if succeeds {

@@ -4,7 +4,7 @@ import ./block
 import ./index_format { Damaged }
 import ./old_index
 import ./old_writer
-import ./peaks { BasisPoints, Spacing, max_spacing }
+import ./peaks { BasisPoints, Spacing, all_spacings, max_spacing }
 import ./plain
 import ./samples { InMemory, block_size, card, index_of, opened, peaks_of, scan_over, substance_of }
 
@@ -129,7 +129,7 @@ fn outcome_between(
   to: Int,
 ) -> Outcome {
   tolerance = Tolerance { basis_points: 50 }
-  identify(opened(index_of(library)), peaks_of(measured), tolerance, scan_over(from, to))
+  identify(opened(index_of(library)), peaks_of(measured), tolerance, scan_over(from, to), known: [])
 }
 
 test "a peak at a scan's end is missing, and one just past it doesn't count" {
@@ -273,10 +273,10 @@ test "each round considers just what a scan of the whole library would" (
 
   var model = Model { measured, unexplained: measured, basis_points }
   var so_far = Findings.new(measured, tolerance), buffer = List<u8>()
-  sieve = Sieve.new(measured, measured, tolerance)
+  sieve = Sieve.new(measured, measured, tolerance, all_spacings)
   var lists = indexed.shortlists(bins.around(measured, tolerance), sieve)
-  for proposed in identify(indexed, measured, tolerance).found.proposed {
-    sample = Sample.new(measured, model.unexplained, tolerance)
+  for proposed in identify(indexed, measured, tolerance, Scan {}, known: []).found.proposed {
+    sample = Sample.new(measured, model.unexplained, tolerance, all_spacings)
     var places = List<Int>()
     for list in lists {
       indexed.with_records(list, edit buffer, records => {
@@ -293,7 +293,7 @@ test "each round considers just what a scan of the whole library would" (
       not proposed.pattern.any(reference => model.is_near(peak, reference))
     })
 
-    next_sieve = Sieve.new(measured, model.unexplained, tolerance)
+    next_sieve = Sieve.new(measured, model.unexplained, tolerance, all_spacings)
     lists = lists.map(list => {
       indexed.with_records(list, edit buffer, records => list.sift(records, next_sieve))
     })
@@ -457,8 +457,13 @@ test "a pattern may have more strength than a record can total" {
   // Just over half of its peaks have to be there.
   for count in [350, 351] {
     measured = peaks_of(listed[700 - count..])
-    outcome =
-      identify(opened(index_of([card("x", listed)])), measured, Tolerance { basis_points: 0 })
+    outcome = identify(
+      opened(index_of([card("x", listed)])),
+      measured,
+      Tolerance { basis_points: 0 },
+      Scan {},
+      known: [],
+    )
     expect outcome.found.proposed.size == count - 350
   }
 }
@@ -476,7 +481,13 @@ test "nonsense with the right checksums is refused or searched, and never crashe
   var writer = index.Writer.new()
   writer.list(sealed)
   library = opened(concat([index.header, sealed.bytes, writer.ending()]))
-  _ = identify(library, peaks_of(listed), Tolerance { basis_points: 10 }) catch Damaged(_) {
+  _ = identify(
+    library,
+    peaks_of(listed),
+    Tolerance { basis_points: 10 },
+    Scan {},
+    known: [],
+  ) catch Damaged(_) {
     return
   }
 }
@@ -505,5 +516,11 @@ test "a block that changes before it's read again is refused" {
   records_at = index.header.size + listing.load_le32(0)
   changed_at = each(records_at, records_at + listing.load_le32(8))
   library = index.open(Changing { file: InMemory { bytes: file }, changed_at })
-  expect identify(library, peaks_of(listed), Tolerance { basis_points: 50 }) fails Damaged {}
+  expect identify(
+    library,
+    peaks_of(listed),
+    Tolerance { basis_points: 50 },
+    Scan {},
+    known: [],
+  ) fails Damaged {}
 }

@@ -5,7 +5,7 @@
 part proofs/sieve
 
 import ./block { Candidate }
-import ./peaks { Peak, Spacing, Strength, Tolerance, Window, all_spacings, max_spacing }
+import ./peaks { Peak, Spacing, Strength, Tolerance, Window, max_spacing }
 import ./rules { Stage }
 import ./slots { Codes, Slots, code_of, lanes, percent_mask }
 import ./substance { ReferencePeak }
@@ -197,7 +197,7 @@ pub fn Sieve.new(
   measured: [Peak],
   unexplained: [Peak],
   tolerance: Tolerance,
-  scanned: Window = all_spacings,
+  scanned: Window,
 ) -> Sieve {
   claim never panics
   claim result.stage == Stage { measured, unexplained, tolerance, scanned }

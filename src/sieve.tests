@@ -1,6 +1,6 @@
 import ./findings { Findings }
 import ./fit { Sample }
-import ./peaks { Spacing }
+import ./peaks { Spacing, all_spacings }
 import ./samples { card, peaks_of, substance_of }
 import ./slots
 import ./substance { Substance }
@@ -16,7 +16,7 @@ fn packed(substance: Substance) -> (List<u8>, Candidate) {
 
 fn weigh(unexplained: [Peak], tolerance: Tolerance, substance: Substance) -> Weight {
   (records, candidate) = packed(substance)
-  Sieve.new(unexplained, unexplained, tolerance).weigh(records, [candidate])[0]
+  Sieve.new(unexplained, unexplained, tolerance, all_spacings).weigh(records, [candidate])[0]
 }
 
 test "only peaks that match unexplained ones weigh" {
@@ -89,6 +89,6 @@ fn peaks_above(from: Spacing, drawn: [(u8, u32)]) -> List<Peak> {
 test "both ways of looking up slots agree" (spacings: List<u16>, high: Row, low: Row, used: Used) {
   measured =
     spacings.sorted().map(half => Peak { spacing: 1 + 2 * Int(half), strength: 1 + Int(half) })
-  mesh = Sieve.new(measured, measured, Tolerance { basis_points: 300 }).unexplained
+  mesh = Sieve.new(measured, measured, Tolerance { basis_points: 300 }, all_spacings).unexplained
   expect units_by_slots(mesh.flat, high, low, used) == units_by_vector(mesh.tables, high, low, used)
 }

@@ -6,6 +6,7 @@ import ../packing { Joined, index_of_pieces, pack, pieces_of }
 import ../peaks { Peak, Tolerance }
 import ../sample_libraries { calculated }
 import ../samples { opened, substances_in_index, text_of }
+import ../scans { Scan }
 import ../search
 
 test "the summary counts the very faint peaks that were left out" with scenarios {
@@ -164,7 +165,7 @@ test "peaks that no scan would show change no answer, however many are listed" (
   measured = visible[..1 + rng.below(3)].flatten()
   [before, after] = [visible, with_faint].map(listed => {
     file = index_of_pieces([text_of(listed).into_bytes()])
-    search.identify(opened(file), measured, Tolerance { basis_points: 50 })
+    search.identify(opened(file), measured, Tolerance { basis_points: 50 }, Scan {}, known: [])
   }) else panic("there are two libraries")
 
   expect after.found.proposed.map(found => found.name)

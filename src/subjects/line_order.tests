@@ -6,6 +6,7 @@ import ../packing { index_of_pieces }
 import ../peaks { Peak, Tolerance }
 import ../sample_libraries { joined }
 import ../samples { card, index_of, opened, peaks_of, text_of }
+import ../scans { Scan }
 import ../search
 
 test "of two substances whose lines only differ in order, the first is proposed" with scenarios {
@@ -54,7 +55,7 @@ test "the order of a substance's lines changes no answer, and the first of twins
 
   [before, after] = [library, shuffled].map(listed => {
     file = index_of_pieces([text_of(listed).into_bytes()])
-    search.identify(opened(file), measured, Tolerance { basis_points: 50 })
+    search.identify(opened(file), measured, Tolerance { basis_points: 50 }, Scan {}, known: [])
   }) else panic("there are two libraries")
 
   names = after.found.proposed.map(found => found.name)
@@ -83,7 +84,7 @@ test "shuffling a measurement's lines, or repeating some, changes no answer" (se
   rng.shuffle(edit rewritten)
 
   tolerance = Tolerance { basis_points: 50 }
-  before = search.identify(library, measured, tolerance)
-  after = search.identify(library, rewritten, tolerance)
+  before = search.identify(library, measured, tolerance, Scan {}, known: [])
+  after = search.identify(library, rewritten, tolerance, Scan {}, known: [])
   expect after.found.proposed == before.found.proposed and after.choices == before.choices
 }
