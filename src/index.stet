@@ -40,8 +40,11 @@ pub fn Writer.new() -> Writer { Writer {} }
 
 // A block as it's written, and its line in the directory.
 pub type Sealed { pub readonly bytes: List<u8>, count: u16, listing: List<u8> }
+  claim @listing.size == listing_size
 
 pub fn seal(take packed: Block) -> Sealed {
+  claim if succeeds { result.count == (old packed).count }
+
   Block { count, bytes, records_at, names_at } = take packed
   var listing = List<u8>()
   for part in [bytes[..records_at], bytes[records_at..names_at], bytes[names_at..]] {
@@ -67,47 +70,67 @@ pub fn Writer.ending(self) -> List<u8> {
   bytes
 }
 
-// With no more than this, a block's pair table has room for the most bridges that it could need.
-const max_block_size = 1024
-type BlockSize = Int where 1 <= it <= max_block_size
+type BlockSize = Int where 1 <= it <= block.max_substances
+
+// Puts substances into blocks, and seals each block as it fills.
+pub type Filler { block_size: BlockSize, unsealed: block.Builder = block.Builder.new() }
+  claim @unsealed.count() < @block_size
+
+pub fn Filler.new(block_size: BlockSize) -> Filler { Filler { block_size } }
+
+// Returns the substance's block, if that's now full.
+pub inline fn Filler.add(edit self, name: Str, pattern: [ReferencePeak]) -> Sealed? {
+  require pattern.size >= 2
+
+  @unsealed.add(name, pattern)
+  if @unsealed.count() < @block_size { none } else { seal_and_restart(edit @unsealed) }
+}
+
+// Returns a block of the substances that aren't in one yet, if there are any.
+pub inline fn Filler.flush(edit self) -> Sealed? {
+  if @unsealed.count() == 0 { none } else { seal_and_restart(edit @unsealed) }
+}
+
+inline fn seal_and_restart(edit unsealed: block.Builder) -> Sealed {
+  seal(replace(edit unsealed, block.Builder.new()).finish())
+}
+
+// `identify` is proved never to panic, and it builds an index from an old one. That proof allows
+// for three bridges at every posting, so it needs smaller blocks than a saved index has. Those are
+// safe too, for the reason that pair_table.stet gives at `max_records`.
+const builder_block_size = 1024
+type BuilderBlockSize = Int where 1 <= it <= builder_block_size
 
 // Builds a whole index in memory.
-pub type Builder {
-  block_size: BlockSize,
-  bytes: List<u8> = header,
-  writer: Writer = Writer.new(),
-  unsealed: block.Builder = block.Builder.new(),
-}
-  claim @unsealed.count() <= @block_size
+pub type Builder { filler: Filler, bytes: List<u8> = header, writer: Writer = Writer.new() }
+  claim @filler.block_size <= builder_block_size
   claim @writer.size == @bytes.size + @writer.directory.size + trailer_size
-  claim 0 <= listing_size * @writer.count <= max_block_size * @writer.directory.size
+  claim 0 <= listing_size * @writer.count <= builder_block_size * @writer.directory.size
 
-pub fn Builder.new(block_size: BlockSize = max_block_size) -> Builder { Builder { block_size } }
+pub fn Builder.new(block_size: BuilderBlockSize = builder_block_size) -> Builder {
+  Builder { filler: Filler.new(block_size) }
+}
 
 pub fn Builder.add(edit self, name: Str, pattern: [ReferencePeak]) {
   require pattern.size >= 2
   claim never panics
 
-  if @unsealed.count() == @block_size { @end_block() }
-  @unsealed.add(name, pattern)
+  if @filler.add(name, pattern) is some(sealed) { @append(sealed) }
 }
 
 pub fn Builder.finish(take self) -> List<u8> {
   claim never panics
 
-  if @unsealed.count() > 0 { @end_block() }
+  if @filler.flush() is some(sealed) { @append(sealed) }
   ending = @writer.ending()
   var bytes = take @bytes
   bytes.extend(ending)
   bytes
 }
 
-fn Builder.end_block(edit self) {
-  require @unsealed.count() > 0
-  claim never panics
-  claim @unsealed.count() == 0 and @block_size == old @block_size
+fn Builder.append(edit self, sealed: Sealed) {
+  proved require sealed.count <= builder_block_size
 
-  sealed = seal(replace(edit @unsealed, block.Builder.new()).finish())
   @writer.list(sealed)
   @bytes.extend(sealed.bytes)
 }

@@ -32,22 +32,19 @@ pub fn Cutter.next<E>(edit self, more: fn() -> List<u8>? fails E) -> List<u8>? {
 pub type Packed = blocks(List<Sealed>, lines: Int, left_out: Int) | mistake(Mistake)
 
 pub fn pack(piece: [u8]) -> Packed {
-  var blocks = List<Sealed>(), builder = block.Builder.new(), pattern = List<ReferencePeak>()
-  var left_out = 0
+  var blocks = List<Sealed>(), filler = index.Filler.new(block.max_substances)
+  var pattern = List<ReferencePeak>(), left_out = 0
   lines = library.read(piece, (name, edit listed) => {
     written = listed.size
     substance.leave_out_faint(edit listed)
     left_out += written - listed.size
     substance.scale(listed, edit pattern)
-    builder.add(name, pattern)
-    if builder.count() == block.max_substances {
-      blocks.push(index.seal(replace(edit builder, block.Builder.new()).finish()))
-    }
+    if filler.add(name, pattern) is some(sealed) { blocks.push(sealed) }
   }) catch Mistake(mistake) {
     return :mistake(mistake)
   }
 
-  if builder.count() > 0 { blocks.push(index.seal(builder.finish())) }
+  if filler.flush() is some(sealed) { blocks.push(sealed) }
   :blocks(blocks, lines, left_out)
 }
 

@@ -18,6 +18,9 @@ part proofs/pair_table
 import ./bins { Bin, BinSet, bin_count }
 import ./index_format { Damaged }
 
+// Even this many fit, since a table has room for 65,535 postings and bridges. A record has at most
+// 6 postings. Each of the 6,400 rows needs at most 3 bridges to reach its first cell, and 3 more as
+// its cells rise. That's 62,970 in all.
 pub const max_records = 0xfff
 const max_gap = 0x7ff
 const header_size = 4
