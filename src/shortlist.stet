@@ -107,10 +107,12 @@ pub fn Shortlist.first(
     }
   }
 
-  weights = sieve.weigh(records, candidates)
-  outside = sieve.weigh_neutral(records, candidates)
+  // In the first round, a peak that's neither new nor neutral is missing.
+  new_weights = sieve.weigh_new(records, candidates)
+  neutral_weights = sieve.weigh_neutral(records, candidates)
   missing_percents = List.filled_by(candidates.size, at => {
-    u16(max(candidates[at].total_percent - weights[at].new_percent - outside[at].new_percent, 0))
+    not_missing = new_weights[at].percent + neutral_weights[at].percent
+    u16(max(candidates[at].total_percent - not_missing, 0))
   })
 
   all = Shortlist { block: number, candidates, missing_percents, records: proof_only(records) }
@@ -124,7 +126,7 @@ pub fn Shortlist.first(
     rules.is_new_missing_or_outside(sieve.stage, sought.pattern)
   }
 
-  all.good_enough(records, weights, sieve)
+  all.good_enough(records, new_weights, sieve)
 }
 
 pub spec fn is_allowed(sought: Sought, stage: Stage) -> Bool {
@@ -171,11 +173,11 @@ pub fn Shortlist.sift(self, records: [u8], sieve: Sieve) -> Shortlist {
     }
   }
 
-  @good_enough(records, sieve.weigh(records, @candidates), sieve)
+  @good_enough(records, sieve.weigh_new(records, @candidates), sieve)
 }
 
-fn Shortlist.good_enough(self, records: [u8], weights: [Weight], sieve: Sieve) -> Shortlist {
-  proved require records.size == @records.size and weights.size == @candidates.size
+fn Shortlist.good_enough(self, records: [u8], new_weights: [Weight], sieve: Sieve) -> Shortlist {
+  proved require records.size == @records.size and new_weights.size == @candidates.size
   claim never panics
   claim result.comes_from(@block, @records, @kept is not none)
   claim every sought: Sought {
@@ -183,13 +185,13 @@ fn Shortlist.good_enough(self, records: [u8], weights: [Weight], sieve: Sieve) -
       if records == @records
           and sought.id.block == @block
           and is_entry(candidate, @missing_percents[at], records, sought)
-          and weights[at].new_percent > sought.missing_percent {
+          and new_weights[at].percent > sought.missing_percent {
         result.has(sought)
       }
     }
   }
 
-  passed = outweighing(weights, @missing_percents)
+  passed = outweighing(new_weights, @missing_percents)
   var list = Shortlist {
     block: @block,
     candidates: passed.map(at => @candidates[Int(at)]),
@@ -199,7 +201,7 @@ fn Shortlist.good_enough(self, records: [u8], weights: [Weight], sieve: Sieve) -
   }
 
   var highest = 0.0
-  for ceiling in sieve.ceilings(records, list.candidates, passed.map(at => weights[Int(at)])) {
+  for ceiling in sieve.ceilings(records, list.candidates, passed.map(at => new_weights[Int(at)])) {
     if ceiling > highest { highest = ceiling }
   }
 
@@ -209,18 +211,18 @@ fn Shortlist.good_enough(self, records: [u8], weights: [Weight], sieve: Sieve) -
 }
 
 // Returns the positions whose new peaks outweigh their missing ones.
-inline fn outweighing(weights: [Weight], missing_percents: [u16]) -> List<u16> {
-  proved require weights.size == missing_percents.size <= max_substances
-  claim result.size <= weights.size and every at in result { at < weights.size }
-  claim every at, weight in weights {
-    if weight.new_percent > missing_percents[at] { result.has(u16(at)) }
+inline fn outweighing(new_weights: [Weight], missing_percents: [u16]) -> List<u16> {
+  proved require new_weights.size == missing_percents.size <= max_substances
+  claim result.size <= new_weights.size and every at in result { at < new_weights.size }
+  claim every at, weight in new_weights {
+    if weight.percent > missing_percents[at] { result.has(u16(at)) }
   }
 
   // This takes no branch, since nobody can predict which will pass.
-  var passed = List.filled(weights.size, u16(0)), count = 0
-  for at, weight in weights {
+  var passed = List.filled(new_weights.size, u16(0)), count = 0
+  for at, weight in new_weights {
     passed[count] = u16(at)
-    count += Int(weight.new_percent > missing_percents[at])
+    count += Int(weight.percent > missing_percents[at])
   }
 
   passed.truncate(count)
@@ -319,7 +321,7 @@ pub fn Shortlist.challenge(
   var pattern = List<ReferencePeak>()
   candidates.reserve_exact(@candidates.size)
   missing_percents.reserve_exact(@candidates.size)
-  for at, ceiling in sieve.ceilings(records, @candidates, sieve.weigh(records, @candidates)) {
+  for at, ceiling in sieve.ceilings(records, @candidates, sieve.weigh_new(records, @candidates)) {
     invariant is_old_or_from(leader, old leader, @block)
     invariant candidates.size == missing_percents.size <= at
 

@@ -265,21 +265,21 @@ pub fn codes_in(window: Window) -> Codes {
   }
 }
 
-// `new_percent` is at least the total of a pattern's peaks that match unexplained ones. `overlap`
-// is at least the one that fit.stet works out, in `unit`s over `root_scale`. It's as if each of
-// those peaks were in the middle of a window, and had the measured peak to itself.
-pub type Weight { pub readonly new_percent: Size = 0, overlap: Int = 0 }
+// What some of a pattern's peaks weigh: its new ones from `weigh_new`, or its neutral ones from
+// `weigh_neutral`. `percent` is at least their total. For new peaks, `overlap` is at least the one
+// that fit.stet works out, in `unit`s over `root_scale`. It's as if each of those peaks were in the
+// middle of a window, and had the measured peak to itself.
+pub type Weight { pub readonly percent: Size = 0, overlap: Int = 0 }
 
-pub fn Sieve.weigh(self, records: [u8], candidates: [Candidate]) -> List<Weight> {
+// Weighs the peaks that may match unexplained ones.
+pub fn Sieve.weigh_new(self, records: [u8], candidates: [Candidate]) -> List<Weight> {
   proved require every candidate in candidates { candidate.fits(records.size) }
   claim result.size == candidates.size
 
   // No pattern weighs less than its peaks that match unexplained ones.
   claim every at, candidate in candidates {
     every pattern: List<ReferencePeak> {
-      if candidate.is_for(records, pattern) {
-        result[at].new_percent >= @stage.new_percent(pattern)
-      }
+      if candidate.is_for(records, pattern) { result[at].percent >= @stage.new_percent(pattern) }
     }
   }
 
@@ -295,7 +295,7 @@ pub fn Sieve.weigh_neutral(self, records: [u8], candidates: [Candidate]) -> List
   claim every at, candidate in candidates {
     every pattern: List<ReferencePeak> {
       if candidate.is_for(records, pattern) {
-        result[at].new_percent >= @stage.outside_percent(pattern)
+        result[at].percent >= @stage.outside_percent(pattern)
       }
     }
   }
@@ -314,9 +314,7 @@ simd fn Mesh.weigh(self, records: [u8], candidates: [Candidate]) -> List<Weight>
   claim result.size == candidates.size
   claim every at, candidate in candidates {
     every pattern: List<ReferencePeak> {
-      if candidate.is_for(records, pattern) {
-        result[at].new_percent >= @tables.percent_of(pattern)
-      }
+      if candidate.is_for(records, pattern) { result[at].percent >= @tables.percent_of(pattern) }
     }
   }
 
@@ -332,15 +330,15 @@ simd fn Mesh.weigh(self, records: [u8], candidates: [Candidate]) -> List<Weight>
 inline fn weight_of(tables: Tables, flat: Flat, packed: Slots) -> Weight {
   proved require agrees(flat, tables) and packed.count <= u32.max_value()
   claim every pattern: List<ReferencePeak> {
-    if packed.holds(pattern) { result.new_percent >= tables.percent_of(pattern) }
+    if packed.holds(pattern) { result.percent >= tables.percent_of(pattern) }
   } by {
     slots.weighs_every_peak(packed, pattern, pattern.size, code => tables.has(code))
   }
 
-  var new_percent = 0, overlap = 0
+  var percent = 0, overlap = 0
   for done in 0..packed.count by lanes {
-    invariant new_percent == tables.percent_in(packed, 0, min(done, packed.count))
-    invariant 0 <= new_percent <= 256 * done and overlap.abs() <= 0x1_0000 * done
+    invariant percent == tables.percent_in(packed, 0, min(done, packed.count))
+    invariant 0 <= percent <= 256 * done and overlap.abs() <= 0x1_0000 * done
 
     high = row_at(packed.padded, done)
     low = row_at(packed.padded, packed.count + done)
@@ -348,11 +346,11 @@ inline fn weight_of(tables: Tables, flat: Flat, packed: Slots) -> Weight {
     percents = marked_percents(row_at(packed.padded, 2 * packed.count + done), units)
 
     proof adds_row(tables, packed, done, percents, lanes)
-    new_percent += sum_of(percents)
+    percent += sum_of(percents)
     overlap += overlap_of(percents, units)
   }
 
-  Weight { new_percent, overlap }
+  Weight { percent, overlap }
 }
 
 inline fn marked_percents(take last_bytes: Row, units: Row) -> Row {
@@ -442,7 +440,7 @@ inline fn overlap_of(percents: [u8; lanes], units: [u8; lanes]) -> Int {
   total
 }
 
-// Returns a score that each candidate can't reach, given what it weighs.
+// Returns a score that each candidate can't reach, given what its new peaks weigh.
 //
 // A score is divided by the total of the peaks that aren't neutral, so this needs the least that
 // that can be. A peak that weighs as new may really be neutral, so it can't be counted on.
@@ -450,18 +448,18 @@ pub fn Sieve.ceilings(
   self,
   records: [u8],
   candidates: [Candidate],
-  weights: [Weight],
+  new_weights: [Weight],
 ) -> List<F64> {
-  require weights.size == candidates.size
+  require new_weights.size == candidates.size
   proved require every candidate in candidates { candidate.fits(records.size) }
   claim never panics
   claim result.size == candidates.size
 
-  neutral = @weigh_neutral(records, candidates)
+  neutral_weights = @weigh_neutral(records, candidates)
   scale = @unexplained.unit / root_scale * margin
   List.filled_by(candidates.size, at => {
-    counted_percent = max(candidates[at].total_percent - neutral[at].new_percent, 1)
-    new_percent = min(weights[at].new_percent, counted_percent)
-    (F64(weights[at].overlap) * scale / F64(counted_percent)).powi(2) * F64(new_percent)
+    counted_percent = max(candidates[at].total_percent - neutral_weights[at].percent, 1)
+    new_percent = min(new_weights[at].percent, counted_percent)
+    (F64(new_weights[at].overlap) * scale / F64(counted_percent)).powi(2) * F64(new_percent)
   })
 }

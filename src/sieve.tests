@@ -16,19 +16,19 @@ fn packed(substance: Substance) -> (List<u8>, Candidate) {
 
 fn weigh(unexplained: [Peak], tolerance: Tolerance, substance: Substance) -> Weight {
   (records, candidate) = packed(substance)
-  Sieve.new(unexplained, unexplained, tolerance, all_spacings).weigh(records, [candidate])[0]
+  Sieve.new(unexplained, unexplained, tolerance, all_spacings).weigh_new(records, [candidate])[0]
 }
 
 test "only peaks that match unexplained ones weigh" {
   (unexplained, tolerance) = (peaks_of([(1000, 1)]), Tolerance { basis_points: 100 })
-  expect weigh(unexplained, tolerance, card("x", [(1010, 30), (2000, 100)])).new_percent == 30
-  expect weigh(unexplained, tolerance, card("x", [(1030, 30), (2000, 100)])).new_percent == 0
+  expect weigh(unexplained, tolerance, card("x", [(1010, 30), (2000, 100)])).percent == 30
+  expect weigh(unexplained, tolerance, card("x", [(1030, 30), (2000, 100)])).percent == 0
 }
 
 test "a pattern may fill several vectors" (count: u8) {
   listed: List<(Spacing, Int)> = List.filled_by(Int(count) + 1, at => (1 + 499 * at, 1))
   weight = weigh(peaks_of(listed), Tolerance { basis_points: 0 }, card("x", listed))
-  expect weight.new_percent == 100 * listed.size
+  expect weight.percent == 100 * listed.size
 }
 
 type DrawnTolerance = Int where 0 <= it <= 30
@@ -75,8 +75,8 @@ fn expect_no_worse(
 
   (records, candidate) = packed(substance)
   sieve = Sieve.new(measured, unexplained, tolerance, scanned)
-  weights = sieve.weigh(records, [candidate])
-  expect weights[0].new_percent >= new_percent
+  weights = sieve.weigh_new(records, [candidate])
+  expect weights[0].percent >= new_percent
   if Sample.new(measured, unexplained, tolerance, scanned).score(substance.pattern) is some(score) {
     expect sieve.ceilings(records, [candidate], weights)[0] > score
   }
