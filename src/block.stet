@@ -147,6 +147,7 @@ pub inline fn Builder.finish(take self) -> Block {
   Block { count: u16(@count()), bytes, records_at, names_at }
 }
 
+// Puts the smallest records first, and keeps those of one size in the library's order.
 fn by_size(added: [Added]) -> List<Added> {
   proved require added.size <= max_substances
   claim never panics
@@ -159,12 +160,16 @@ fn by_size(added: [Added]) -> List<Added> {
     any one in added { identical(one, other) }
   }
 
-  var order = List.filled_by(added.size, place => Int(added[place].size) * max_substances + place)
+  var order = List.filled_by(added.size, place => sort_key(added[place].size, place))
   spec unsorted = order
   numbers.sort_ints(edit order)
-  prove every place, key in unsorted { key % max_substances == place and order.has(key) }
-  order.map(key => added[key % max_substances])
+  prove every place, key in unsorted { place_in(key) == place and order.has(key) }
+  order.map(key => added[place_in(key)])
 }
+
+// Plain integers are the quickest to sort, so a key packs a record's size above its place.
+inline fn sort_key(size: u32, place: Size) -> Int { Int(size) * max_substances + place }
+inline fn place_in(key: Int) -> Int { key % max_substances }
 
 fn postings_of(sorted: [Added]) -> List<Posting> {
   proved require sorted.size <= max_substances

@@ -253,8 +253,11 @@ pub fn Wanted.of(bins: BinSet) -> Wanted {
   Wanted { bins, stretches }
 }
 
-// It has room to read a vector that starts at any record.
-pub type Found = [Bool; max_records + 65]
+// There's a flag for each record, and one that the bridges set. Then there's room to read a vector
+// of flags that starts at any of those.
+const flags_per_vector = 64
+const found_size = max_records + 1 + flags_per_vector
+pub type Found = [Bool; found_size]
 
 // Says whether each record has a pair with both of its bins wanted.
 pub fn search(packed: [u8], wanted: Wanted) -> Found {
@@ -275,7 +278,7 @@ pub fn search(packed: [u8], wanted: Wanted) -> Found {
   postings_at = header_size + row_size * (row_count + 1)
   if packed.size < postings_at { fail Damaged {} }
 
-  var found: Found = [false; max_records + 65]
+  var found: Found = [false; found_size]
   for done, (from_bin, to_bin) in wanted.stretches {
     invariant every table: Table {
       if is_packed(packed, table) {
