@@ -91,7 +91,7 @@ pub inline fn Filler.flush(edit self) -> Sealed? {
   if @unsealed.count() == 0 { none } else { seal_and_restart(edit @unsealed) }
 }
 
-inline fn seal_and_restart(edit unsealed: block.Builder) -> Sealed {
+fn seal_and_restart(edit unsealed: block.Builder) -> Sealed {
   seal(replace(edit unsealed, block.Builder.new()).finish())
 }
 

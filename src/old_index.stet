@@ -34,7 +34,6 @@ pub type Index { pub readonly count: Size, file: List<u8>, offsets_at: Size, pai
   claim @pairs_at <= @file.size - checksum_size
 
 fn Index.records(self) -> [u8] { @file[header_size..@offsets_at] }
-fn Index.offsets(self) -> [u8] { @file[@offsets_at..@pairs_at] }
 fn Index.pairs(self) -> [u8] { @file[@pairs_at..@file.size - checksum_size] }
 
 pub fn is_old(file: [u8]) -> Bool {
@@ -123,9 +122,8 @@ type Record { name: [u8], packed_pattern: [u8] }
 fn Index.record(self, id: Size) -> Record {
   require id < @count
 
-  offsets = @offsets()
-  bytes = @records().slice(offsets.load_le32(4 * id), offsets.load_le32(4 * id + 4))
-    else fail Damaged {}
+  at = @offsets_at + 4 * id
+  bytes = @records().slice(@file.load_le32(at), @file.load_le32(at + 4)) else fail Damaged {}
   var input = cursor.new(bytes)
   name = input.length_prefixed() catch cursor.Error(_) { fail Damaged {} }
   Record { name, packed_pattern: input.rest }
