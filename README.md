@@ -1,30 +1,66 @@
 # Name That Powder
 
-Identifies crystalline powders from their X-ray diffraction peaks. It packs a reference library
-into a small index of peak pairs, looks a measurement up in it, checks each candidate's full
-pattern, and then searches the unexplained peaks for further substances.
+Name That Powder tells you which crystalline substances are in a powder. It's a command for students
+in a teaching lab, who measure a powder with X-rays and get a list of peaks, each with a spacing and a
+strength. It compares that list with a reference library that you supply, and can take a mixture apart.
+
+## Identifying a powder
+From this folder, build the program, and then pack the library into an index. You only need to do that
+again when the library changes. Then give it the index and your list of peaks, which here is a beach sand:
 
     stet build -o tmp/powder
     tmp/powder index examples/minerals.txt tmp/minerals.idx
     tmp/powder identify tmp/minerals.idx examples/sand.txt
-    tmp/powder identify tmp/minerals.idx examples/sand.txt --tolerance 0.3%
 
-The report gives each match and the peaks that are missing from it, and then every measured peak.
-Here's a part of it:
+The last command prints this report:
+
+    13 peaks measured: 12 explained, 1 unexplained. The tolerance is 0.5%.
+
+    1. Quartz, SiO2
+       Explains 7 peaks.
+       Missing 6 of its 13 reference peaks, 17% of its pattern's strength:
+         spacing     strength
+          2.2370           4%
+          1.9790           4%
+          1.6720           4%
+          1.3820           6%  beyond the measured peaks
+          1.3750           7%  beyond the measured peaks
+          1.3720           8%  beyond the measured peaks
 
     2. Zircon, ZrSiO4
        Explains 5 peaks that no earlier substance did.
        Missing 6 of its 11 reference peaks, 22% of its pattern's strength:
          spacing     strength
           2.6500           8%
-          ...
+          2.3360          10%
+          1.9080          14%
+          1.7510          12%
+          1.6510          14%
+          1.3810          10%  beyond the measured peaks
+
     Measured peaks
          spacing     strength
-          ...
+          4.4410          310  explained by 2. Zircon, ZrSiO4
+          4.2620          520  explained by 1. Quartz, SiO2
+          3.3450         2400  explained by 1. Quartz, SiO2
           3.3040          700  explained by 2. Zircon, ZrSiO4
           2.9540           45  unexplained
+          2.5200          300  explained by 2. Zircon, ZrSiO4
+          2.4590          190  explained by 1. Quartz, SiO2
+          2.2830          180  explained by 1. Quartz, SiO2
+          2.1280          140  explained by 1. Quartz, SiO2
+          2.0670          150  explained by 2. Zircon, ZrSiO4
+          1.8190          330  explained by 1. Quartz, SiO2
+          1.7130          270  explained by 2. Zircon, ZrSiO4
+          1.5430          210  explained by 1. Quartz, SiO2
 
-The exit code is 0 on success, 1 if no substance matched, and 2 for an error.
+So the sand has quartz and zircon in it. Each numbered section proposes a substance, and lists its
+reference peaks that you didn't measure, since those are the evidence against it. The last table has
+every peak that you did measure, and says which substance explains it.
+
+Spacings match if they're within 0.5%, and an option such as `--tolerance 0.3%` changes that. The exit
+code is 0 on success, 1 if no substance matched, and 2 for an error. Before you use your own data, read
+"The files" and "Limits" below.
 
 ## From a diffractometer
 Give the wavelength, and each line starts with an angle, 2θ in degrees. Give the scan's range too, so
@@ -43,7 +79,7 @@ and matching goes by that. A line is refused if angle − zero isn't from 1 to 1
 the range.
 
 That run matches nothing, because this instrument's zero has drifted. To find the zero, run it again
-with a wide tolerance, by adding `--tolerance 2%`:
+with a wide tolerance, by adding `--tolerance 2%`. The first section then starts like this:
 
     1. Quartz, SiO2
        Explains 7 peaks.
@@ -189,20 +225,16 @@ An index from the program's first version still works. It's read into memory who
 ten times as long to search, so it's worth making again.
 
 ## What's proved
-Three gaps apply throughout:
-- Reading the options, and passing them to the search, are only tested.
-- A rule marked * is proved for an index that's held in memory, as one from a pipe is. An ordinary
-  index file goes through the same code, with a checksum on every read, but that's only tested. So is
-  searching an index from the first version.
-- Most rules are about a run that gives an answer. That a good file is never refused is only tested.
+The compiler proves these rules for every input. They're about a run that gives an answer, unless they
+speak of refusing or crashing, and they start from the options as they were read. A rule marked * is
+proved for an index of today's version that's held in memory, as one from a pipe is.
 
 The matches:
 - A measured peak is explained exactly when a proposed substance has a peak within the tolerance,
   and it's credited to the first that does. The search neither loses nor adds a measured peak.
 - Each proposed substance meets the two conditions above, and explains a peak that the earlier ones
   didn't. src/rules.stet states those conditions, with strengths as the index keeps them: in whole
-  percents, and at least 1%. That it's the best fit, and has the name and peaks that the library gave
-  it, is only tested.
+  percents, and at least 1%.
 - The search only stops when no substance in the index meets the conditions.*
 - A peak outside the scan counts for nothing in the second condition. With the same peaks left to
   explain, a substance that meets the conditions without a range meets them with any.
@@ -215,10 +247,9 @@ Known substances:
 
 The index, which is made of blocks of substances:
 - The step that leaves out very faint peaks keeps every peak of at least 0.5%, and a fainter one only
-  to make up a pair. That every substance goes through that step is only tested.
+  to make up a pair.
 - Once a substance is in a block, the search never overlooks it while it meets the conditions, even
-  across a bin boundary or with a range.* Putting every substance of the library in a block, and
-  every block in the file, is only tested.
+  across a bin boundary or with a range.*
 - A pattern reads back with the spacings and percents that were packed.
 - Looking up a pattern's peaks gives the same result with AVX-512 as without it.
 
@@ -226,54 +257,79 @@ The report:
 - It has a section for each proposed substance, and ends with one row for each measured peak, which
   says whether it's explained, and by which.
 - A section ends with a row for each of the substance's peaks that wasn't measured: first the missing
-  ones, and then any that are outside the scan, in their own table. That no other peak is shown as
-  missing is only tested. So are the counts, titles and remarks, and how a strength is written.
-- It has a line for each known name that was passed over, in the order given. That they're at its top,
-  and that no other name has one, is only tested.
+  ones, and then any that are outside the scan, in their own table.
+- It has a line for each known name that was passed over, in the order given.
 - A list of suggested zeros is found to disagree just when two of them are over 0.1 degrees apart.
-  That the report compares the zeros that it shows, and then prints its warning, is only tested.
 - All of it goes by the search's tolerance, and a report's exit code is 1 just when it proposes nothing.
 
 Bad input:
 - No index or measurement, however damaged, can crash `identify`, even if the index is an old one.
   That doesn't cover running out of memory, or `index`.
 - The search gets as many peaks as the measurement has lines, apart from blank ones and comments, or
-  the file is refused. That each peak has the numbers on its line is only tested. So are which lines
-  count as comments, and refusing UTF-16 or old Mac line ends.
+  the file is refused.
 - A measurement of no peaks, or of more than 500, is refused, and no other is refused for its length.
-  That a bad index is reported first is only tested.
 - Each peak that's read is in any range that was given. With a wavelength, its angle less the zero is
   from 1 to 179. A range is accepted just when its ends rise and each converts to a spacing.
 - No peak is taken from a line that has both a point and a comma, in a measurement or a library.
 - A library's usual lines, of two short numbers, are read by a quicker method. It gives the numbers
-  that are written, just as the ordinary one would. That no line of a library is lost is only tested.
+  that are written, just as the ordinary one would.
 
 Your files:
 - `identify` changes no file.
-- `index` only saves a file whole, and only after checking that it may be replaced. The check itself,
-  which allows only an index or an empty file, is only tested. So is checking again after packing, in
-  time to save a file that has appeared meanwhile. One that's saved there in the last moment, while
-  the index is synced to disk, is still replaced.
+- `index` only saves a file whole, and only after checking that it may be replaced.
 
 ## What's only tested
-- The bounds on scores change no answer, and the right look-alikes are named. The search is compared
-  with a plain one that scores every substance in every round, with or without AVX-512 or a range,
-  and for old indexes too. A bound is also compared with the score itself, in the first round and in
-  later ones.
-- That a known name's turn goes to its best fit, with the right look-alikes. This is compared with the
-  plain search too. So is finding a name in an old index. Examples test the `Named with --known.` line,
-  the warning on standard error, and which mistake is reported first.
-- The trigonometry between angles and spacings, the order of angles that share a spacing, and the
-  suggested zero. So are reading the options, and refusing a bad one before any file is read.
-- That a peak outside the scan changes neither the best fit nor the look-alikes.
-- The ranking, on examples and on noisy mixtures from a made-up library of 100,000. It's a heuristic, and
-  names a wrong substance in a few such mixtures out of a hundred.
+Everything else is only tested, on examples and on generated inputs.
+
+The matches:
+- The rules marked * also hold for an ordinary index file, which goes through the same code with a
+  checksum on every read, and for an index from the first version.
+- Each proposed substance is the best fit, has the right look-alikes, and has the name and peaks that
+  the library gave it. The search is compared with a plain one that scores every substance in every
+  round, with or without AVX-512, a range or known names, and for old indexes too.
+- The bounds on scores change no answer. A bound is also compared with the score itself, in the first
+  round and in later ones.
+- A peak outside the scan changes neither the best fit nor the look-alikes.
+- The best fit is usually the right substance. The ranking is a heuristic, which is tried on noisy
+  mixtures from a made-up library of 100,000, and it names a wrong substance in a few out of a hundred.
 - The order of a measurement's lines, or repeating one, doesn't change what's proposed. Nor does the
   order of a substance's lines in the library, so of two with the very same peaks, the first wins.
-- The rest of reading the text files: names, long numbers, byte order marks, which mistake is
-  reported, cutting a library into pieces, turning strengths into percents, and counting the peaks
-  that are left out.
-- Every substance of a library reads back from the file, with its name, and a sound index is never
-  refused.
+- Angles and spacings are converted correctly, and the suggested zero is the one described above.
+
+The index:
+- Every substance of a library has its very faint peaks left out and counted, and its strengths turned
+  into percents. It's put in a block, every block is put in the file, and it reads back with its name.
 - An index that's cut short or has a flipped bit is refused. All of it is checked on every run.
+
+The report:
+- No other peak is shown as missing, and no other name as passed over. Those names are at the report's
+  top, and on standard error too.
+- The zeros that it compares are the ones that it shows, and it warns if they disagree.
+- Its counts, titles and remarks are right, including `Named with --known.` So are the way that a
+  strength is written, and the order of angles that share a spacing.
+
+The input:
+- The options are read correctly and passed to the search, and a bad one is refused before any file is
+  read.
+- A good library, index or measurement is never refused.
+- Each peak has the numbers on its line, and no line of a library is lost, wherever it's cut into
+  pieces. Names, comments, long numbers and byte order marks are read as described above.
+- UTF-16 and old Mac line ends are refused.
+- The right mistake is reported first: one in the index, then one in the measurement, and then a known
+  name that isn't in the library.
+
+Your files:
+- The check before saving allows only an index or an empty file. It's made again after packing, in
+  time to spare a file that has appeared meanwhile, though not one from the build's last moment.
 - A crash, a power cut or a second run leaves the old index or the new one.
+
+## Changing the program
+src/main.stet reads the options, and src/commands has the code for each command. `identify` goes on to
+search.stet, which proposes substances, assessment.stet, which judges them, and report.stet, which lays
+out the report. NOTES.md has the rules that must always hold.
+
+A module's tests are beside it, and src/subjects has the tests that span modules, with a file for each
+subject. The scripts in test/ run the built program. A change has to pass both of these:
+
+    stet prove --thorough
+    stet test --thorough --scripts

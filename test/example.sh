@@ -5,6 +5,7 @@ examples=$(dirname "$0")/../examples
 
 "$PROGRAM" index "$examples/minerals.txt" minerals.idx
 "$PROGRAM" identify minerals.idx "$examples/sand.txt" > report
+sed -n '/^    13 peaks measured/,/^      *1.5430 /{s/^    //;p;}' "$examples/../README.md" | diff - report
 printf '1. Quartz, SiO2\n2. Zircon, ZrSiO4\n' > expected
 grep '^[0-9]*\. ' report | diff expected -
 grep -q '^ *2.9540 *45  unexplained$' report
