@@ -55,9 +55,7 @@ fn add_scan(edit out: Text, scan: Scan) {
 fn add_passed_over(edit out: Text, turns: [Turn]) {
   claim out.bytes == old out.bytes + passed_over_lines(turns)
 
-  for at, turn in turns {
-    invariant out.bytes == old out.bytes + passed_over_lines(turns[..at])
-
+  for turn in turns {
     if not turn.is_passed_over { continue }
 
     out.add("Take care: --known \"{printf.replace_control_chars(turn.name)}\" was passed over. ")

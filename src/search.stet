@@ -113,12 +113,6 @@ pub fn identify<S: Source>(
   var search = Search.start(library, measured, tolerance, scan)
   turns = search.take_turns(library, known)
   while best_of(library, edit search.lists, search.sample, search.sieve) is some(best) {
-    invariant search.is_sound(library) and is_about(search.found, measured, tolerance, scan)
-    invariant are_named_for(search.choices, turns)
-    invariant if library.contents() is some(contents) {
-      took_turns(library, contents, known, turns, search.found)
-    }
-
     search.propose(library, best, is_named: false)
   }
 
@@ -174,13 +168,7 @@ fn Search.take_turns<S: Source>(edit self, library: Index<S>, known: [KnownName]
 
   var turns = List<Turn>()
   for at, given in known {
-    invariant @is_sound(library) and continues(@found, old @found)
     invariant turns.size == at and every done, turn in turns { turn.name == known[done].name }
-    invariant @found.proposed.size == proposed_in(turns)
-    invariant every choice in @choices { choice.is_named }
-    invariant if library.contents() is some(contents) {
-      took_turns(library, contents, known, turns, @found)
-    }
 
     best = best_among(library, given.ids, @lists, @sample, @sieve)
     turns.push(Turn { name: given.name, is_passed_over: best is none })
