@@ -40,15 +40,15 @@
   /dev/null checks the library and keeps nothing.
 - A build that's interrupted, as by Ctrl-C, leaves a hidden file beside the index. The next build of
   that index removes it.
-- If both the index and the measurement are bad, it's the index that's refused. A mistyped line is
-  reported before there being too many peaks, wherever it is in the file.
+- A mistyped line is reported before there being too many peaks, wherever it is in the file.
 - Each `--known` is one turn, even if its name is repeated. Another substance that answers to the same
   name may still be chosen by the search, and then isn't marked as named.
 - Spaces count in a known name, so `[Quartz , SiO2]` doesn't answer to `Quartz`. Of several names that
   aren't in the library, the first is reported.
 - A tolerance is from 0% to 100%, with at most two decimals. It needs its % sign, so that a number
   of ångströms isn't misread.
-- A substance's four strongest peaks go by their whole percents. Where those tie, the wider spacing wins.
+- A substance's four strongest peaks go by their whole percents of its strongest. Where those tie, the
+  wider spacing wins.
 - An angle may be 0 or negative, in a line or a range, if the zero brings it to 1 degree or more. So
   `--zero -5 --range -2-40` is from -2 to 40 degrees.
 - `Cu`, `Co` and `Mo` are only taken with those capitals. Zeros at the end of a wavelength or a zero
@@ -60,8 +60,7 @@
   best fit and the warning. Each line counts toward a suggested zero, even one that's repeated.
 - A suggested zero is shown even if it's past the 5 degrees that `--zero` takes. Every zero that's
   shown counts toward the warning that they differ, even one from a single peak.
-- A library is refused if it's empty, or if a substance has fewer than two peaks. A measurement is
-  refused if it has no peaks.
+- A library is refused if it's empty, or if a substance has fewer than two peaks.
 - Two substances in a library may have the same name.
 - Several reference peaks may match one measured peak, and the other way around. A peak that's
   written twice is listed twice. Of measured peaks with the very same spacing, only the strongest
